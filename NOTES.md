@@ -1,0 +1,14 @@
+# Notes
+
+## Open questions
+- **Does the way to a pose have to clear the shelf too?** The spec asks it only of the returned pose, so only that pose is checked. The caller's motion planner has to check the way there.
+- **Should the arm be checked against itself?** The spec names only the shelf, so it isn't. The joint limits have to keep the links apart.
+- **What is travel time?** The spec doesn't say. Here all joints move at once, each at its top speed, so it's the time that the slowest one takes. Acceleration is left out.
+
+## Rules that must always hold
+1. I'm never given a pose that takes a joint past its limits.
+2. I'm never given a pose in which any part of the arm touches the shelf.
+3. A pose that I'm given puts the hand on its grasp, by a plain forward calculation.
+4. Each grasp that I ask about gets exactly one outcome: a move, or a reason why there's none.
+5. I'm only told that a grasp is out of reach if no angles could reach it. A search that stalls never says so.
+6. The moves come quickest first, each with its true travel time.
