@@ -1,0 +1,101 @@
+// An arm is a chain of links, each of which turns on one joint. This module has the plain forward
+// calculation, which every answer is checked by.
+import ./geometry { Capsule, Point, Pose, normalized, rotation_about }
+
+pub data Link {
+  // Where the joint is at angle 0, in the frame of the link before. For the first link, that's the
+  // frame of the shelf and the grasps.
+  mount: Pose,
+  // What the joint turns about, in this link's frame. It may have any length but zero.
+  axis: Point,
+  // The joint's limits, which are themselves allowed. They're infinite if it can turn forever.
+  low: F64,
+  high: F64,
+  // The joint's top speed, in radians a second.
+  speed: F64,
+  // The parts that mustn't touch the shelf, in this link's frame. The last link's include the hand.
+  body: List<Capsule>,
+}
+
+// What's wrong with an arm's description. A number is the index of a link.
+pub type ArmError =
+  | no_links
+  | bad_mount(Int)
+  | bad_axis(Int)
+  | bad_limits(Int)
+  | bad_speed(Int)
+  | bad_body(Int)
+  | bad_hand
+
+ArmError is Shown {
+  fn text(self) -> Text {
+    match self {
+      :no_links => "an arm needs at least one link"
+      :bad_mount(i) => "link {i}'s mount needs finite numbers and a quaternion that isn't zero"
+      :bad_axis(i) => "link {i}'s axis has to be finite and not zero"
+      :bad_limits(i) => "link {i}'s limits allow no angle"
+      :bad_speed(i) => "link {i}'s speed has to be finite and above zero"
+      :bad_body(i) => "link {i}'s body needs finite numbers and no negative radius"
+      :bad_hand => "the hand needs finite numbers and a quaternion that isn't zero"
+    }
+  }
+}
+
+pub type Arm { pub readonly links: List<Link>, pub readonly hand: Pose } where links.size > 0
+
+// `hand` is the frame that has to meet a grasp, given in the last link's frame.
+pub fn Arm.new(links: [Link], hand: Pose) -> Arm fails ArmError {
+  if links.is_empty() { fail :no_links }
+
+  var checked = List<Link>()
+  for i, link in links {
+    mount = normalized(link.mount) else fail :bad_mount(i)
+    axis = link.axis.normalize() else fail :bad_axis(i)
+    if not allows_an_angle(link.low, link.high) { fail :bad_limits(i) }
+    if not (link.speed.is_finite() and link.speed > 0.0) { fail :bad_speed(i) }
+    if not link.body.all(part => part.is_well_formed()) { fail :bad_body(i) }
+    checked.push(Link { ..link, mount, axis })
+  }
+
+  Arm { links: checked, hand: normalized(hand) else fail :bad_hand }
+}
+
+fn allows_an_angle(low: F64, high: F64) -> Bool {
+  low <= high and low < F64.infinity() and high > -F64.infinity()
+}
+
+// Where each part of an arm is, in the shelf's frame.
+pub data Posture { links: List<Pose>, hand: Pose }
+
+// The plain forward calculation.
+pub fn Arm.posture(self, angles: [F64]) -> Posture {
+  require angles.size == @links.size
+
+  var frame = Pose.identity(), frames = List<Pose>()
+  frames.reserve(@links.size)
+  for i, link in @links {
+    frame = frame.times(link.mount)
+    frame.turn = frame.turn.times(rotation_about(link.axis, angles[i]))
+    frames.push(frame)
+  }
+
+  Posture { links: frames, hand: frame.times(@hand) }
+}
+
+pub fn Arm.is_within_limits(self, angles: [F64]) -> Bool {
+  if angles.size != @links.size { return false }
+  for i, link in @links {
+    if not (link.low <= angles[i] <= link.high) { return false }
+  }
+
+  true
+}
+
+// Returns the seconds that a move takes if all the joints turn at once, each at its top speed.
+pub fn Arm.travel_time(self, from: [F64], to: [F64]) -> F64 {
+  require from.size == @links.size, to.size == @links.size
+
+  var slowest = 0.0
+  for i, link in @links { slowest = max(slowest, (to[i] - from[i]).abs() / link.speed) }
+  slowest
+}

@@ -1,0 +1,64 @@
+// A slow model of an arm, written from the textbook with 4 by 4 matrices. It calls nothing of the
+// package's, or of the quaternion library that the package uses.
+import ../solver/arm { Link }
+import ../solver/geometry { Point, Pose }
+
+pub type Matrix = [[F64; 4]; 4]
+
+fn product(a: Matrix, b: Matrix) -> Matrix {
+  var result = [[0.0; 4]; 4]
+  for i in 0..4 {
+    for j in 0..4 {
+      for k in 0..4 { result[i][j] += a[i][k] * b[k][j] }
+    }
+  }
+
+  result
+}
+
+pub fn matrix_of(pose: Pose) -> Matrix {
+  [x, y, z, w] = pose.turn.parts
+  s = 2.0 / (x * x + y * y + z * z + w * w)
+  [
+    [1.0 - s * (y * y + z * z), s * (x * y - z * w), s * (x * z + y * w), pose.at.x],
+    [s * (x * y + z * w), 1.0 - s * (x * x + z * z), s * (y * z - x * w), pose.at.y],
+    [s * (x * z - y * w), s * (y * z + x * w), 1.0 - s * (x * x + y * y), pose.at.z],
+    [0.0, 0.0, 0.0, 1.0],
+  ]
+}
+
+// Rodrigues' formula.
+fn turning(axis: Point, angle: F64) -> Matrix {
+  length = (axis.x * axis.x + axis.y * axis.y + axis.z * axis.z).sqrt()
+  (x, y, z) = (axis.x / length, axis.y / length, axis.z / length)
+  (s, c, t) = (angle.sin(), angle.cos(), 1.0 - angle.cos())
+  [
+    [t * x * x + c, t * x * y - s * z, t * x * z + s * y, 0.0],
+    [t * x * y + s * z, t * y * y + c, t * y * z - s * x, 0.0],
+    [t * x * z - s * y, t * y * z + s * x, t * z * z + c, 0.0],
+    [0.0, 0.0, 0.0, 1.0],
+  ]
+}
+
+// Returns the frame of each link, and then the hand's.
+pub fn frames(links: [Link], hand: Pose, angles: [F64]) -> List<Matrix> {
+  var result = List<Matrix>()
+  for i, link in links {
+    own = product(matrix_of(link.mount), turning(link.axis, angles[i]))
+    result.push(if i == 0 { own } else { product(result[i - 1], own) })
+  }
+
+  result.push(product(result[links.size - 1], matrix_of(hand)))
+  result
+}
+
+// Returns the distance between two frames' origins.
+pub fn distance(a: Matrix, b: Matrix) -> F64 {
+  [0, 1, 2].sum(i => (a[i][3] - b[i][3]).powi(2)).sqrt()
+}
+
+// Returns the angle between two frames, from how far their axes are apart.
+pub fn angle(a: Matrix, b: Matrix) -> F64 {
+  squares = [0, 1, 2].sum(i => [0, 1, 2].sum(j => (a[i][j] - b[i][j]).powi(2)))
+  2.0 * min((squares / 8.0).sqrt(), 1.0).asin()
+}

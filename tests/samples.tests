@@ -1,0 +1,65 @@
+// Arms and poses for the tests.
+import math { pi }
+import random { Rng }
+import vectors { vec3 }
+import ../solver/arm { Arm, Link }
+import ../solver/geometry { Capsule, Point, Pose, Rotation, offset }
+
+// A link that turns about z, `after` along x from the joint before it. Its body is 1 long.
+pub fn flat_link(after: F64, low: F64 = -3.0, high: F64 = 3.0, speed: F64 = 1.0) -> Link {
+  body = Capsule { from: vec3(0.0, 0.0, 0.0), to: vec3(1.0, 0.0, 0.0), radius: 0.05 }
+  Link { mount: offset(after, 0.0, 0.0), axis: vec3(0.0, 0.0, 1.0), low, high, speed, body: [body] }
+}
+
+// Three links of length 1 that lie along x at angle 0. It has two ways to reach most poses in its
+// plane, with the elbow on one side or the other.
+pub fn flat_arm() -> Arm {
+  Arm.new([flat_link(0.0), flat_link(1.0), flat_link(1.0)], offset(1.0, 0.0, 0.0))
+}
+
+pub fn between(edit rng: Rng, low: F64, high: F64) -> F64 { low + (high - low) * rng.float() }
+
+pub fn any_point(edit rng: Rng, size: F64) -> Point {
+  vec3(rng.float(), rng.float(), rng.float()) * (2.0 * size) - vec3(size, size, size)
+}
+
+// Its quaternion isn't of length 1.
+pub fn any_pose(edit rng: Rng, size: F64) -> Pose {
+  turn = Rotation { parts: [rng.normal(), rng.normal(), rng.normal(), rng.normal()] }
+  Pose { turn, at: any_point(edit rng, size) }
+}
+
+// Returns a crooked link. Its joint may be locked, have less or more than a turn, or have no end.
+pub fn any_link(edit rng: Rng) -> Link {
+  middle = between(edit rng, -4.0, 4.0)
+  (below, above) = match rng.below(12) {
+    0 => (0.0, 0.0)
+    1 => (F64.infinity(), F64.infinity())
+    2 => (0.0, F64.infinity())
+    3 => (pi, pi)
+    else => (between(edit rng, 0.5, 4.0), between(edit rng, 0.5, 4.0))
+  }
+
+  Link {
+    mount: any_pose(edit rng, 0.3),
+    axis: any_point(edit rng, 2.0),
+    low: middle - below,
+    high: middle + above,
+    speed: between(edit rng, 0.5, 3.0),
+    body: List.filled_by(rng.below(3), _ => Capsule {
+      from: any_point(edit rng, 0.1),
+      to: any_point(edit rng, 0.3),
+      radius: between(edit rng, 0.0, 0.05),
+    }),
+  }
+}
+
+// Returns from one to nine links.
+pub fn any_links(edit rng: Rng) -> List<Link> {
+  List.filled_by(1 + rng.below(9), _ => any_link(edit rng))
+}
+
+// Returns angles that are within the limits.
+pub fn any_angles(edit rng: Rng, links: [Link]) -> List<F64> {
+  links.map(link => between(edit rng, max(link.low, -9.0), min(link.high, 9.0)))
+}
