@@ -16,6 +16,11 @@ pub fn Capsule.is_well_formed(self) -> Bool {
   @from.is_finite() and @to.is_finite() and @radius.is_finite() and @radius >= 0.0
 }
 
+// Returns where a capsule is, if the frame that it's given in is at `frame`.
+pub fn Capsule.placed(self, frame: Pose) -> Capsule {
+  Capsule { ..self, from: frame.transform_point(@from), to: frame.transform_point(@to) }
+}
+
 // Returns the pose that moves a frame without turning it.
 pub fn offset(x: F64, y: F64, z: F64) -> Pose {
   Pose { turn: Rotation.identity(), at: Point { x, y, z } }

@@ -2,6 +2,7 @@
 // package's, or of the quaternion library that the package uses.
 import ../solver/arm { Link }
 import ../solver/geometry { Point, Pose }
+import ../solver/shelf { Bounds }
 
 pub type Matrix = [[F64; 4]; 4]
 
@@ -61,4 +62,47 @@ pub fn distance(a: Matrix, b: Matrix) -> F64 {
 pub fn angle(a: Matrix, b: Matrix) -> F64 {
   squares = [0, 1, 2].sum(i => [0, 1, 2].sum(j => (a[i][j] - b[i][j]).powi(2)))
   2.0 * min((squares / 8.0).sqrt(), 1.0).asin()
+}
+
+fn distance_to_box(frame: Matrix, point: Point, box: Bounds) -> F64 {
+  (low, high) = ([box.low.x, box.low.y, box.low.z], [box.high.x, box.high.y, box.high.z])
+  var squares = 0.0
+  for i in 0..3 {
+    placed = frame[i][0] * point.x + frame[i][1] * point.y + frame[i][2] * point.z + frame[i][3]
+    outside = max(0.0, max(low[i] - placed, placed - high[i]))
+    squares += outside * outside
+  }
+
+  squares.sqrt()
+}
+
+// Returns the room between a link and a box, which is at most 0 if they touch. The distance along a
+// segment is convex, so a ternary search finds its least value, to within 1e-10.
+pub fn gap(link: Link, frame: Matrix, box: Bounds) -> F64 {
+  var least = F64.infinity()
+  for part in link.body {
+    var a = part.from, b = part.to
+    for _ in 0..60 {
+      (near_a, near_b) = (a + (b - a) / 3.0, b - (b - a) / 3.0)
+      if distance_to_box(frame, near_a, box) < distance_to_box(frame, near_b, box) {
+        b = near_b
+      } else {
+        a = near_a
+      }
+    }
+
+    least = min(least, distance_to_box(frame, a, box) - part.radius)
+  }
+
+  least
+}
+
+// Returns the least room between any link and any box.
+pub fn least_gap(links: [Link], placed: [Matrix], boxes: [Bounds]) -> F64 {
+  var least = F64.infinity()
+  for i, link in links {
+    for box in boxes { least = min(least, gap(link, placed[i], box)) }
+  }
+
+  least
 }

@@ -1,9 +1,10 @@
-// Arms and poses for the tests.
+// Arms, poses and boxes for the tests.
 import math { pi }
 import random { Rng }
 import vectors { vec3 }
 import ../solver/arm { Arm, Link }
 import ../solver/geometry { Capsule, Point, Pose, Rotation, offset }
+import ../solver/shelf { Bounds }
 
 // A link that turns about z, `after` along x from the joint before it. Its body is 1 long.
 pub fn flat_link(after: F64, low: F64 = -3.0, high: F64 = 3.0, speed: F64 = 1.0) -> Link {
@@ -62,4 +63,20 @@ pub fn any_links(edit rng: Rng) -> List<Link> {
 // Returns angles that are within the limits.
 pub fn any_angles(edit rng: Rng, links: [Link]) -> List<F64> {
   links.map(link => between(edit rng, max(link.low, -9.0), min(link.high, 9.0)))
+}
+
+// Returns a box that stands across the flat arm's plane.
+pub fn post(x: F64, y: F64, half_width: F64 = 0.1) -> Bounds {
+  Bounds {
+    low: vec3(x - half_width, y - half_width, -1.0),
+    high: vec3(x + half_width, y + half_width, 1.0),
+  }
+}
+
+// Returns up to four boxes, near enough to the origin that a crooked arm often hits one.
+pub fn any_boxes(edit rng: Rng) -> List<Bounds> {
+  List.filled_by(rng.below(5), _ => {
+    low = any_point(edit rng, 0.7)
+    Bounds { low, high: low + any_point(edit rng, 0.5).abs() }
+  })
 }

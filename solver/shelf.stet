@@ -1,0 +1,106 @@
+// The shelf, and the plain test of whether an arm touches it.
+import extra/space
+import ./arm { Arm, Posture }
+import ./geometry { Capsule, Point }
+
+// A box from its `low` corner to its `high` one, with its sides along the axes.
+pub type Bounds = space.Bounds<F64>
+
+pub type ShelfError = bad_box(Int) | bad_clearance
+
+ShelfError is Shown {
+  fn text(self) -> Text {
+    match self {
+      :bad_box(i) => "box {i} needs finite corners, with `low` nowhere above `high`"
+      :bad_clearance => "the clearance has to be finite and not negative"
+    }
+  }
+}
+
+pub type Shelf { pub readonly boxes: List<Bounds>, pub readonly clearance: F64 }
+
+// The arm has to stay more than `clearance` away from every box.
+pub fn Shelf.new(boxes: [Bounds], clearance: F64 = 0.0) -> Shelf fails ShelfError {
+  // A box that's inside out would hold no points, so the arm would be sent through it.
+  if boxes.find_where(box => not is_well_formed(box)) is some(i) { fail :bad_box(i) }
+  if not (clearance.is_finite() and clearance >= 0.0) { fail :bad_clearance }
+  Shelf { boxes, clearance }
+}
+
+fn is_well_formed(box: Bounds) -> Bool {
+  box.low.is_finite()
+    and box.high.is_finite()
+    and box.low.x <= box.high.x
+    and box.low.y <= box.high.y
+    and box.low.z <= box.high.z
+}
+
+// The indexes of a link and of a box that it's too close to.
+pub data Contact { link: Int, box: Int }
+
+// Returns none if the whole arm clears the shelf. It starts at the hand, which is likeliest to hit.
+pub fn Shelf.contact(self, arm: Arm, posture: Posture) -> Contact? {
+  require posture.links.size == arm.links.size
+
+  for link, frame in reverse posture.links {
+    for part in arm.links[link].body {
+      if @box_touching(part.placed(frame)) is some(box) { return Contact { link, box } }
+    }
+  }
+
+  none
+}
+
+fn Shelf.box_touching(self, part: Capsule) -> Int? {
+  padded = Capsule { ..part, radius: part.radius + @clearance }
+  around =
+    Bounds { low: part.from.min(part.to), high: part.from.max(part.to) }.expand(padded.radius)
+  @boxes.find_where(box => not are_apart(around, box) and not clears(padded, box))
+}
+
+// A quick test that settles most pairs.
+fn are_apart(a: Bounds, b: Bounds) -> Bool {
+  (a.high.x < b.low.x)
+    | (a.high.y < b.low.y)
+    | (a.high.z < b.low.z)
+    | (b.high.x < a.low.x)
+    | (b.high.y < a.low.y)
+    | (b.high.z < a.low.z)
+}
+
+// The box lies behind the plane through `on_box` that faces `outward`, so a capsule clears it if
+// both of its ends do. That holds whatever point `nearest_point` returns, so an error there can't
+// hide a collision, even for a capsule with no thickness.
+fn clears(part: Capsule, box: Bounds) -> Bool {
+  point = nearest_point(part.from, part.to, box)
+  on_box = box.closest_point(point)
+  outward = (point - on_box).normalize() else return false
+  outward.dot(part.from - on_box) > part.radius and outward.dot(part.to - on_box) > part.radius
+}
+
+// Returns the point of a segment that's nearest to a box. Along the segment, the slope of the
+// squared distance never falls, and is linear between the places where it crosses the plane of a
+// face. So this narrows the range to the piece in which the slope reaches zero, and solves that.
+fn nearest_point(from: Point, to: Point, box: Bounds) -> Point {
+  along = to - from
+  var low = 0.0, low_slope = slope(from, along, box)
+  var high = 1.0, high_slope = slope(to, along, box)
+  if low_slope >= 0.0 { return from }
+  if high_slope <= 0.0 { return to }
+
+  for corner in [box.low, box.high] {
+    // A segment that's parallel to a face gives an infinity or a NaN, which is never in range.
+    crossings = (corner - from) / along
+    for t in [crossings.x, crossings.y, crossings.z] {
+      if not (low < t < high) { continue }
+      here = slope(from + along * t, along, box)
+      if here < 0.0 { (low, low_slope) = (t, here) } else { (high, high_slope) = (t, here) }
+    }
+  }
+
+  from + along * (low + (high - low) * low_slope / (low_slope - high_slope))
+}
+
+fn slope(point: Point, along: Point, box: Bounds) -> F64 {
+  along.dot(point - box.closest_point(point))
+}
