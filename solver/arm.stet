@@ -1,5 +1,6 @@
 // An arm is a chain of links, each of which turns on one joint. This module has the plain forward
 // calculation, which every answer is checked by.
+import math { tau }
 import ./geometry { Capsule, Point, Pose, normalized, rotation_about }
 
 pub data Link {
@@ -15,6 +16,21 @@ pub data Link {
   speed: F64,
   // The parts that mustn't touch the shelf, in this link's frame. The last link's include the hand.
   body: List<Capsule>,
+}
+
+// True if the joint can point in every direction, so that its limits never keep it from a pose.
+pub fn Link.turns_fully(self) -> Bool { @high - @low >= tau }
+
+// Of the allowed angles that point the link as `angle` does, returns the nearest to `from`. If the
+// joint can't make a full turn, `angle` should be within its limits, apart from rounding.
+pub fn Link.nearest_turn(self, angle: F64, from: F64) -> F64 {
+  var nearest = angle
+  if @turns_fully() {
+    nearest += tau * ((from.clamp(@low, @high) - angle) / tau).round()
+    if nearest > @high { nearest -= tau } else if nearest < @low { nearest += tau }
+  }
+
+  nearest.clamp(@low, @high)
 }
 
 // What's wrong with an arm's description. A number is the index of a link.
@@ -62,6 +78,15 @@ pub fn Arm.new(links: [Link], hand: Pose) -> Arm fails ArmError {
 
 fn allows_an_angle(low: F64, high: F64) -> Bool {
   low <= high and low < F64.infinity() and high > -F64.infinity()
+}
+
+// Returns the length from the first joint to the last, if the links between them were in line.
+pub fn Arm.span(self) -> F64 { @links[1..].sum(link => link.mount.at.length()) }
+
+// Returns the length that a search measures distances in, so that it works alike in any unit.
+pub fn Arm.scale(self) -> F64 {
+  length = @span() + @hand.at.length()
+  if length > 0.0 { length } else { 1.0 }
 }
 
 // Where each part of an arm is, in the shelf's frame.

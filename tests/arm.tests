@@ -1,4 +1,4 @@
-import math { pi }
+import math { pi, tau }
 import random
 import vectors { vec3 }
 import ../solver/arm { Arm, Link }
@@ -39,6 +39,18 @@ test "the slowest joint sets the travel time" {
   arm = Arm.new([flat_link(0.0, speed: 4.0), flat_link(1.0, speed: 0.5)], Pose.identity())
   expect arm.travel_time([0.0, 1.0], [2.0, 0.0]) == 2.0
   expect arm.travel_time([0.0, 1.0], [2.0, 1.0]) == 0.5
+}
+
+test "a joint takes the nearest turn that its limits allow" {
+  wide = flat_link(0.0, -7.0, 7.0)
+  expect wide.nearest_turn(1.0, 0.0) == 1.0
+  expect wide.nearest_turn(1.0, -4.0) == 1.0 - tau
+  expect wide.nearest_turn(1.0, each(6.9, 100.0)) == 1.0
+  expect wide.nearest_turn(-1.0, -6.9) == -1.0
+
+  endless = flat_link(0.0, -F64.infinity(), F64.infinity())
+  expect endless.nearest_turn(1.0, 63.0) == 1.0 + 10.0 * tau
+  expect flat_link(0.0).nearest_turn(2.9, -2.9) == 2.9
 }
 
 fn arm_ending_in(link: Link) -> Arm { Arm.new([flat_link(0.0), link], Pose.identity()) }

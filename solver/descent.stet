@@ -1,0 +1,112 @@
+// Damped least squares from one starting pose, written plainly in F64.
+//
+// Each step solves (J Jᵀ + damping) y = error, and turns the joints by Jᵀ y. J has a column for
+// each joint, which says how the hand moves as that joint turns. The damping shrinks with the
+// error, so steps are cautious far from the target, and as quick as Newton's method near it.
+import math
+import ./arm { Arm, Link, Posture }
+import ./geometry { Point, Pose }
+import ./goal { Tolerance, miss, turn_between }
+
+// In an error, distances count in arm lengths, and a radian counts as this many.
+pub const turn_weight = 0.25
+
+// The damping is this much of the squared error. A step is then at most 1 / (2 √0.1), or 1.6
+// radians.
+pub const damping_share = 0.1
+
+// A search has stalled once `patience` steps in a row fail to bring the squared error under this
+// share of what it last was.
+pub const progress = 0.9
+pub const patience = 5
+
+// Keeps the equations solvable where the arm can't move the hand in every direction.
+const least_damping = 1e-12
+
+// Where one search ended. The error is squared, and is only good for comparing attempts.
+pub data Attempt { angles: List<F64>, error: F64, has_arrived: Bool }
+
+// A movement of the hand: three numbers for its position, and three for its turn.
+type Motion = [F64; 6]
+
+// A joint that can make a full turn may end beyond its limits, as `Link.nearest_turn` can undo
+// that.
+pub fn descend(
+  arm: Arm,
+  target: Pose,
+  tolerance: Tolerance,
+  start: [F64],
+  max_steps: Int,
+) -> Attempt {
+  require start.size == arm.links.size
+
+  var best = Attempt { angles: copy start, error: F64.infinity(), has_arrived: false }
+  var angles = copy start, to_beat = F64.infinity(), idle_steps = 0
+  for _ in 0..=max_steps {
+    posture = arm.posture(angles)
+    wanted = motion(arm, target.at - posture.hand.at, turn_between(posture.hand, target))
+    error = math.dot(wanted, wanted)
+    if tolerance.allows(miss(posture.hand, target)) {
+      return Attempt { angles, error, has_arrived: true }
+    }
+
+    if error < best.error { best = Attempt { angles, error, has_arrived: false } }
+    if error < to_beat { (to_beat, idle_steps) = (error * progress, 0) } else { idle_steps += 1 }
+    if idle_steps == patience { break }
+    step(arm, posture, wanted, edit angles)
+  }
+
+  best
+}
+
+fn motion(arm: Arm, shift: Point, turn: Point) -> Motion {
+  (a, b) = (shift / arm.scale(), turn * turn_weight)
+  [a.x, a.y, a.z, b.x, b.y, b.z]
+}
+
+fn step(arm: Arm, posture: Posture, wanted: Motion, edit angles: [F64]) {
+  var columns = List<Motion>()
+  for i, link in arm.links {
+    axis = posture.links[i].turn.rotate(link.axis)
+    column = motion(arm, axis.cross(posture.hand.at - posture.links[i].at), axis)
+
+    // A joint that's pressed against a limit is left out, so that the others make up for it.
+    columns.push(
+      if is_pressed(link, angles[i], math.dot(column, wanted)) { [0.0; 6] } else { column }
+    )
+  }
+
+  var matrix = [[0.0; 6]; 6]
+  for row in 0..6 {
+    for other in 0..6 {
+      matrix[row][other] = columns.sum(column => column[row] * column[other])
+    }
+
+    matrix[row][row] += damping_share * math.dot(wanted, wanted) + least_damping
+  }
+
+  pull = solve_equations(matrix, wanted)
+  for i, link in arm.links {
+    angles[i] += math.dot(columns[i], pull)
+    if not link.turns_fully() { angles[i] = angles[i].clamp(link.low, link.high) }
+  }
+}
+
+fn is_pressed(link: Link, angle: F64, direction: F64) -> Bool {
+  not link.turns_fully() and if direction > 0.0 { angle >= link.high } else { angle <= link.low }
+}
+
+// Gauss-Jordan elimination. The matrix is positive definite, so it needs no pivoting.
+fn solve_equations(take matrix: [Motion; 6], take sums: Motion) -> Motion {
+  for pivot in 0..6 {
+    for row in 0..6 {
+      if row == pivot { continue }
+      factor = matrix[row][pivot] / matrix[pivot][pivot]
+      for other in 0..6 { matrix[row][other] -= factor * matrix[pivot][other] }
+      sums[row] -= factor * sums[pivot]
+    }
+  }
+
+  for row in 0..6 { sums[row] /= matrix[row][row] }
+  sums
+}

@@ -1,0 +1,21 @@
+// What it means for the hand to arrive.
+import ./geometry { Point, Pose }
+
+// How far the hand may be from a grasp. The defaults suit an arm that's measured in meters.
+pub data Tolerance { distance: F64 = 1e-4, angle: F64 = 1e-3 }
+
+// How far the hand is from a grasp.
+pub data Miss { distance: F64, angle: F64 }
+
+pub fn miss(hand: Pose, target: Pose) -> Miss {
+  Miss { distance: (target.at - hand.at).length(), angle: turn_between(hand, target).length() }
+}
+
+pub fn Tolerance.allows(self, miss: Miss) -> Bool {
+  miss.distance <= @distance and miss.angle <= @angle
+}
+
+// Returns the axis that turns the hand to face as the target does, scaled by the angle.
+pub fn turn_between(hand: Pose, target: Pose) -> Point {
+  target.turn.times(hand.turn.inverse()).to_rotation_vector()
+}
