@@ -4,6 +4,10 @@ import ./geometry { Point, Pose }
 // How far the hand may be from a grasp. The defaults suit an arm that's measured in meters.
 pub data Tolerance { distance: F64 = 1e-4, angle: F64 = 1e-3 }
 
+pub fn Tolerance.is_well_formed(self) -> Bool {
+  @distance.is_finite() and @distance > 0.0 and @angle.is_finite() and @angle > 0.0
+}
+
 // How far the hand is from a grasp.
 pub data Miss { distance: F64, angle: F64 }
 
