@@ -9,6 +9,7 @@ pub module
 import ./solver/arm as arms
 import ./solver/choice { choose }
 import ./solver/descent { descend }
+import ./solver/envelope { Envelope }
 import ./solver/geometry { normalized }
 import ./solver/goal
 import ./solver/shelf as shelves
@@ -50,6 +51,8 @@ pub data Failure { grasp: Int, reason: Reason }
 pub type Reason =
   // The grasp has a number that isn't finite, or a quaternion that's zero.
   | bad_pose
+  // No angles can reach the grasp. It's at least this much too far away for the arm's length.
+  | out_of_reach(F64)
   // The hand arrived, but only in poses that touch the shelf. Another pose may still clear it.
   | blocked(Contact)
   // No search arrived. The grasp may still be reachable.
@@ -86,11 +89,17 @@ pub fn solve(
   if from.size != arm.links.size or not from.all(angle => angle.is_finite()) { fail :bad_from }
   if not tolerance.is_well_formed() { fail :bad_tolerance }
 
+  envelope = Envelope.new(arm, tolerance)
   starts = starting_poses(arm, from, options.starts, options.seed)
   var moves = List<Move>(), failures = List<Failure>()
   for grasp, pose in grasps {
     target = normalized(pose) else {
       failures.push(Failure { grasp, reason: :bad_pose })
+      continue
+    }
+
+    if envelope.shortfall(target) is some(distance) {
+      failures.push(Failure { grasp, reason: :out_of_reach(distance) })
       continue
     }
 

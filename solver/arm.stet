@@ -80,12 +80,9 @@ fn allows_an_angle(low: F64, high: F64) -> Bool {
   low <= high and low < F64.infinity() and high > -F64.infinity()
 }
 
-// Returns the length from the first joint to the last, if the links between them were in line.
-pub fn Arm.span(self) -> F64 { @links[1..].sum(link => link.mount.at.length()) }
-
 // Returns the length that a search measures distances in, so that it works alike in any unit.
 pub fn Arm.scale(self) -> F64 {
-  length = @span() + @hand.at.length()
+  length = @links[1..].sum(link => link.mount.at.length()) + @hand.at.length()
   if length > 0.0 { length } else { 1.0 }
 }
 

@@ -1,0 +1,71 @@
+import random
+import reach { Arm, Link, Options, Pose, Reason, Rotation, Shelf, Tolerance, offset, solve }
+import vectors { vec3 }
+import ./samples { any_angles, any_links, any_point, any_pose, flat_arm, flat_link }
+
+// Gives the search as little as it can, so that it nearly always stalls.
+fn hasty_reason(arm: Arm, grasp: Pose, tolerance: Tolerance = Tolerance {}) -> Reason? {
+  options = Options { tolerance, starts: 1, max_steps: 1 }
+  plan = solve(arm, Shelf.new([]), arm.links.map(_ => 2.0), [grasp], options)
+  plan.failures.first()?.reason
+}
+
+test "a grasp beyond the arm's length is out of reach, and says by how much" {
+  expect hasty_reason(flat_arm(), offset(3.5, 0.0, 0.0)) is some(:out_of_reach(distance))
+    and 0.498 < distance <= 0.5
+  expect hasty_reason(flat_arm(), offset(0.0, 1e300, 0.0)) is some(:out_of_reach(_))
+}
+
+test "a near grasp is out of reach if the hand would have to come from the far side" {
+  facing_back = Pose { turn: Rotation { parts: [0.0, 0.0, 1.0, 0.0] }, at: vec3(1.5, 0.0, 0.0) }
+  expect hasty_reason(flat_arm(), facing_back) is some(:out_of_reach(_))
+}
+
+test "a grasp that's off the flat arm's plane only stalls, since nothing proves it unreachable" {
+  plan = solve(flat_arm(), Shelf.new([]), [0.0; 3], [offset(2.0, 0.0, 0.5)])
+  expect plan.failures[0].reason is :stalled(stall) and stall.miss.distance.is_near(0.5, 1e-2)
+}
+
+test "a search that's cut short is a stall, and a full one finds the grasp" {
+  grasp = flat_arm().posture([-0.5, 1.0, -0.5]).hand
+  expect hasty_reason(flat_arm(), grasp) is some(:stalled(_))
+  expect solve(flat_arm(), Shelf.new([]), [2.0; 3], [grasp]).moves.size == 1
+}
+
+test "a grasp that some angles reach is never out of reach" (seed: u32) {
+  var rng = random.new(seed)
+  arm = Arm.new(any_links(edit rng), any_pose(edit rng, 0.2))
+  for _ in 0..10 {
+    grasp = arm.posture(any_angles(edit rng, arm.links)).hand
+    expect hasty_reason(arm, grasp) is not some(:out_of_reach(_))
+  }
+}
+
+// Returns an arm whose links are in line at angle 0, in any direction and far from the origin.
+fn stretched_arm(base: Pose, unit: F64) -> Arm {
+  links = [Link { ..flat_link(0.0), mount: base }, flat_link(0.7 * unit), flat_link(0.1 * unit)]
+  Arm.new(links, offset(0.0, 0.3 * unit, 0.0))
+}
+
+test "rounding doesn't put a fully stretched arm's own pose out of reach" (seed: u32) {
+  var rng = random.new(seed)
+  for unit in [1e-170, 1e-3, 1.0, 1e3, 1.7e154] {
+    arm = stretched_arm(any_pose(edit rng, 1000.0 * unit), unit)
+    grasp = arm.posture([rng.float(), 0.0, rng.float()]).hand
+    tolerance = Tolerance { distance: 1e-300, angle: 1e-300 }
+    expect hasty_reason(arm, grasp, tolerance) is not some(:out_of_reach(_))
+  }
+}
+
+test "a grasp that a stretched arm only meets within the tolerance isn't out of reach" (seed: u32) {
+  var rng = random.new(seed)
+  arm = stretched_arm(any_pose(edit rng, 1.0), 1.0)
+  hand = arm.posture([0.0; 3]).hand
+  for _ in 0..20 {
+    shift = any_point(edit rng, 1.0).normalize_or_zero() * 0.01
+    tilt = Rotation.from_rotation_vector(any_point(edit rng, 1.0).normalize_or_zero() * 0.2)
+    grasp = Pose { turn: tilt.times(hand.turn), at: hand.at + shift }
+    expect hasty_reason(arm, grasp, Tolerance { distance: 0.01, angle: 0.2 })
+      is not some(:out_of_reach(_))
+  }
+}
