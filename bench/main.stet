@@ -1,0 +1,28 @@
+// Times the lanes against the plain search, on the demo's arm and its 420 grasps.
+import reach { Options }
+import extra/timing
+import ../demo/warehouse
+import ../solver/descent { descend }
+import ../solver/lanes { search }
+import ../solver/starts { starting_poses }
+
+const options = Options {}
+
+fn main() {
+  (arm, grasps) = (warehouse.arm(), warehouse.grasps())
+  start_lists = timing.inputs(
+    List.filled_by(4, seed => starting_poses(arm, warehouse.resting, options.starts, seed))
+  )
+
+  report = timing.run((edit bench) => {
+    bench.time("plain search", start_lists, starts => grasps.flat_map(grasp => {
+      starts.map(start => descend(arm, grasp, options.tolerance, start, options.max_steps))
+    }))
+
+    bench.time("lanes", start_lists, starts => {
+      search(arm, grasps, options.tolerance, starts, options.max_steps)
+    })
+  })
+
+  Console.print(report.comparison_text("plain search"))
+}

@@ -1,0 +1,79 @@
+import math { pi }
+import random
+import ../solver/arm { Arm }
+import ../solver/descent { descend }
+import ../solver/geometry { offset }
+import ../solver/goal { Tolerance }
+import ../solver/lanes { search }
+import ../solver/row { Row, width }
+import ./model
+import ./samples { any_angles, any_link, any_links, any_pose, flat_arm, flat_link }
+
+test "the lanes' sine and cosine are accurate for a quarter turn either way" {
+  for first in -400..=400 - width + 1 {
+    angles = Row.by_lane(k => F32(F64(first + k) * pi / 800.0))
+    (sin, cos) = angles.sin_cos()
+    for k, angle in angles.lanes {
+      expect (F64(sin.lanes[k]) - F64(angle).sin()).abs() <= 3e-7
+      expect (F64(cos.lanes[k]) - F64(angle).cos()).abs() <= 3e-7
+    }
+  }
+}
+
+test "each lane finds the elbow on its own start's side" {
+  target = flat_arm().posture([-0.5, 1.0, -0.5]).hand
+  attempts = search(flat_arm(), [target], Tolerance {}, [[0.0, 1.0, 0.0], [0.0, -1.0, 0.0]], 20)
+  expect attempts.all(attempt => attempt.has_arrived)
+  expect attempts.map(attempt => attempt.angles[1].round_to(2)) == [1.0, -1.0]
+}
+
+test "a lane stalls against a joint's limit, however many steps it's allowed" {
+  high = each(0.1, 0.7, 0.9, 1.0)
+  arm = Arm.new([flat_link(0.0, -1.0, high)], offset(1.0, 0.0, 0.0))
+  attempts = search(arm, [arm.posture([1.5]).hand], Tolerance {}, [[0.0]], Int.max_value())
+  expect not attempts[0].has_arrived and high <= attempts[0].angles[0] < high + 1e-6
+}
+
+test "a lane that says it arrived has, by the model" (seed: u32) {
+  var rng = random.new(seed)
+  links = any_links(edit rng)
+  hand = any_pose(edit rng, 0.2)
+  arm = Arm.new(links, hand)
+  target = arm.posture(any_angles(edit rng, links)).hand
+
+  starts = List.filled_by(width, _ => any_angles(edit rng, links))
+  for attempt in search(arm, [target], Tolerance {}, starts, 20) {
+    if not attempt.has_arrived { continue }
+    reached = model.frames(links, hand, attempt.angles)[links.size]
+    expect model.distance(reached, model.matrix_of(target)) <= 1e-4
+    expect model.angle(reached, model.matrix_of(target)) <= 1e-3
+  }
+}
+
+test "a search ends the same way alone as it does among others" {
+  var rng = random.new(1)
+  arm = Arm.new(List.filled_by(6, _ => any_link(edit rng)), any_pose(edit rng, 0.2))
+  starts = List.filled_by(each(1, 4, 5, width + 1), _ => any_angles(edit rng, arm.links))
+
+  // The far target fills its lanes with infinities and NaNs, which the next search mustn't inherit.
+  targets = [offset(1e300, 0.0, 0.0)]
+    + List.filled_by(3, _ => arm.posture(any_angles(edit rng, arm.links)).hand)
+  expect search(arm, targets, Tolerance {}, starts, 30)
+    == targets.flat_map(target => search(arm, [target], Tolerance {}, starts, 30))
+}
+
+test "the lanes arrive about as often as the plain search" {
+  set_time_limit(120s)
+
+  joint_count = each(2, 4, 6, 7, 12)
+  var rng = random.new(2), by_lanes = 0, by_plain = 0
+  for _ in 0..20 {
+    arm = Arm.new(List.filled_by(joint_count, _ => any_link(edit rng)), any_pose(edit rng, 0.2))
+    target = arm.posture(any_angles(edit rng, arm.links)).hand
+    starts = List.filled_by(width, _ => any_angles(edit rng, arm.links))
+    by_lanes += search(arm, [target], Tolerance {}, starts, 60).count(end => end.has_arrived)
+    by_plain += starts.count(start => descend(arm, target, Tolerance {}, start, 60).has_arrived)
+  }
+
+  expect by_plain > 50 and by_lanes * 10 >= by_plain * 9
+}
