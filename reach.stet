@@ -8,10 +8,10 @@ pub module
 
 import ./solver/arm as arms
 import ./solver/choice { choose }
-import ./solver/descent { descend }
 import ./solver/envelope { Envelope }
 import ./solver/geometry { normalized }
 import ./solver/goal
+import ./solver/lanes { search }
 import ./solver/shelf as shelves
 import ./solver/starts { starting_poses }
 
@@ -90,8 +90,7 @@ pub fn solve(
   if not tolerance.is_well_formed() { fail :bad_tolerance }
 
   envelope = Envelope.new(arm, tolerance)
-  starts = starting_poses(arm, from, options.starts, options.seed)
-  var moves = List<Move>(), failures = List<Failure>()
+  var moves = List<Move>(), failures = List<Failure>(), to_search = List<(Int, Pose)>()
   for grasp, pose in grasps {
     target = normalized(pose) else {
       failures.push(Failure { grasp, reason: :bad_pose })
@@ -100,11 +99,17 @@ pub fn solve(
 
     if envelope.shortfall(target) is some(distance) {
       failures.push(Failure { grasp, reason: :out_of_reach(distance) })
-      continue
+    } else {
+      to_search.push((grasp, target))
     }
+  }
 
-    attempts = starts.map(start => descend(arm, target, tolerance, start, options.max_steps))
-    match choose(arm, shelf, from, target, tolerance, attempts) {
+  starts = starting_poses(arm, from, options.starts, options.seed)
+  attempts =
+    search(arm, to_search.map(((_, target)) => target), tolerance, starts, options.max_steps)
+  for i, (grasp, target) in to_search {
+    own = attempts[i * starts.size..(i + 1) * starts.size]
+    match choose(arm, shelf, from, target, tolerance, own) {
       :found(angles) => moves.push(Move { grasp, seconds: arm.travel_time(from, angles), angles })
       :blocked(contact) => failures.push(Failure { grasp, reason: :blocked(contact) })
       :stalled(stall) => failures.push(Failure { grasp, reason: :stalled(stall) })
@@ -112,5 +117,6 @@ pub fn solve(
   }
 
   moves.sort_by(move => move.seconds)
+  failures.sort_by(failure => failure.grasp)
   Plan { moves, failures }
 }

@@ -6,11 +6,16 @@ test "the demo finds moves, and accounts for the other grasps" {
   var stdout = FakeStdout.new()
   code = with Console = edit stdout, Log = FakeLog.new() { main() }
   expect code == 0
-  expect stdout.out.utf8_lossy().lines() == [
+
+  // The quickest three only differ in the hand's turn, so they tie, and rounding sets their order.
+  printed = stdout.out.utf8_lossy()
+  var lines = printed.lines()
+  lines[1..4].sort()
+  expect lines == [
     "172 of 420 grasps have a move. The quickest are:",
     "  grasp 68 in 0.43 s, at 4 15 8 -28 8 30 degrees",
-    "  grasp 71 in 0.43 s, at 4 15 8 -28 8 -60 degrees",
     "  grasp 69 in 0.43 s, at 4 15 8 -28 8 120 degrees",
+    "  grasp 71 in 0.43 s, at 4 15 8 -28 8 -60 degrees",
     "The others:",
     "  156 blocked by the shelf",
     "  92 stalled, but may be reachable",

@@ -1,7 +1,7 @@
 // The searches only propose poses. This module checks them by the plain forward calculation, and
 // chooses the quickest that passes.
 import ./arm { Arm }
-import ./descent { Attempt }
+import ./descent { Attempt, descend }
 import ./geometry { Pose }
 import ./goal { Miss, Tolerance, miss }
 import ./shelf { Contact, Shelf }
@@ -12,6 +12,10 @@ pub data Stall { miss: Miss, joints_at_limit: List<Int> }
 // There's no case for a grasp that can't be reached, since no search can show that.
 pub type Choice = found(List<F64>) | blocked(Contact) | stalled(Stall)
 
+// How many steps the plain search may take to finish one that the lanes began. It needs two or
+// three, unless the arm is near a pose in which it can't move the hand in every direction.
+const finishing_steps = 30
+
 pub fn choose(
   arm: Arm,
   shelf: Shelf,
@@ -20,36 +24,44 @@ pub fn choose(
   tolerance: Tolerance,
   attempts: [Attempt],
 ) -> Choice {
-  require from.size == arm.links.size
+  require from.size == arm.links.size, attempts.size > 0
 
-  var setback: Choice? = none
-  for angles in candidates(arm, from, attempts) {
-    choice = examine(arm, shelf, target, tolerance, angles)
-    if choice is :found(_) { return choice }
+  var first_contact: Contact? = none
+  for (_, angles) in arrivals(arm, from, attempts) {
+    var choice = examine(arm, shelf, target, tolerance, angles)
 
-    // A pose that arrives and is blocked says more than one that misses.
-    if setback is none or (choice is :blocked(_) and setback is some(:stalled(_))) {
-      setback = choice
+    // The lanes stop at what F32 can tell apart, so a finer tolerance is finished in F64.
+    if choice is :stalled(_) {
+      finished = descend(arm, target, tolerance, angles, finishing_steps)
+      choice = examine(arm, shelf, target, tolerance, nearest_turns(arm, finished.angles, from))
+    }
+
+    match choice {
+      :found(_) => return choice
+      :blocked(contact) => first_contact = first_contact else contact
+      :stalled(_) => {}
     }
   }
 
-  setback else panic("every grasp has at least one attempt")
+  // A pose that arrives and is blocked says more than one that misses.
+  if first_contact is some(contact) { return :blocked(contact) }
+
+  nearest = attempts.min_by(attempt => attempt.error) else panic("there's at least one attempt")
+  examine(arm, shelf, target, tolerance, nearest_turns(arm, nearest.angles, from))
 }
 
-// Returns the poses that arrived, quickest first, or else the one that came nearest.
-fn candidates(arm: Arm, from: [F64], attempts: [Attempt]) -> List<List<F64>> {
+// Returns the travel time and the angles of each attempt that arrived, quickest first.
+fn arrivals(arm: Arm, from: [F64], attempts: [Attempt]) -> List<(F64, List<F64>)> {
   require from.size == arm.links.size
 
-  var poses = List<List<F64>>()
+  var poses = List<(F64, List<F64>)>()
   for attempt in attempts {
-    if attempt.has_arrived { poses.push(nearest_turns(arm, attempt.angles, from)) }
+    if not attempt.has_arrived { continue }
+    angles = nearest_turns(arm, attempt.angles, from)
+    poses.push((arm.travel_time(from, angles), angles))
   }
 
-  if poses.is_empty() and attempts.min_by(attempt => attempt.error) is some(nearest) {
-    poses.push(nearest_turns(arm, nearest.angles, from))
-  }
-
-  poses.sort_by(angles => arm.travel_time(from, angles))
+  poses.sort_by(((seconds, _)) => seconds)
   poses
 }
 

@@ -65,6 +65,25 @@ test "a grasp that makes no sense doesn't spoil the others" {
     == [(0, :bad_pose), (2, :bad_pose)]
 }
 
+test "failures keep the grasps' order, whether or not they were searched for" {
+  grasps = [offset(2.0, 0.0, 0.5), offset(9.0, 0.0, 0.0), ahead(), offset(F64.nan(), 0.0, 0.0)]
+  plan = solve(flat_arm(), Shelf.new([post(0.0, 0.0)]), [0.0; 3], grasps)
+  expect plan.failures.map(failure => failure.grasp) == [0, 1, 2, 3]
+  expect plan.failures.map(failure => failure.reason)
+    is [:stalled(_), :out_of_reach(_), :blocked(_), :bad_pose]
+}
+
+test "a tolerance that's too fine for F32 is still met, even at full stretch" {
+  arm = flat_arm()
+  grasp = each(ahead(), arm.posture([0.3, 0.0, 0.0]).hand)
+  tolerance = Tolerance { distance: 1e-11, angle: 1e-11 }
+  plan = solve(arm, Shelf.new([]), [1.0; 3], [grasp], Options { tolerance })
+
+  reached = model.frames(arm.links, arm.hand, plan.moves[0].angles)[3]
+  expect model.distance(reached, model.matrix_of(grasp)) <= 1e-11
+  expect model.angle(reached, model.matrix_of(grasp)) <= 1e-11
+}
+
 test "no grasps give an empty plan" {
   plan = solve(flat_arm(), Shelf.new([]), [0.0; 3], [])
   expect plan.moves.is_empty() and plan.failures.is_empty()
