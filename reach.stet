@@ -7,11 +7,12 @@
 pub module
 
 import ./solver/arm as arms
-import ./solver/choice { choose }
+import ./solver/choice { choose, is_valid }
 import ./solver/envelope { Envelope }
 import ./solver/geometry { normalized }
 import ./solver/goal
 import ./solver/lanes { search }
+import ./solver/plan { Outcome, mentions, rank }
 import ./solver/shelf as shelves
 import ./solver/starts { starting_poses }
 
@@ -30,6 +31,10 @@ pub type Contact = shelves.Contact
 pub type Tolerance = goal.Tolerance
 pub type Miss = goal.Miss
 pub type Stall = choice.Stall
+pub type Move = plan.Move
+pub type Failure = plan.Failure
+pub type Reason = plan.Reason
+pub type Plan = plan.Plan
 
 pub type Count = Int where it >= 1
 
@@ -42,25 +47,6 @@ pub data Options {
   // Picks the other starts, so a grasp that stalled can be tried again with another.
   seed: Int = 0,
 }
-
-// `grasp` is an index into the grasps that were asked about, and `seconds` is the travel time.
-pub data Move { grasp: Int, angles: List<F64>, seconds: F64 }
-
-pub data Failure { grasp: Int, reason: Reason }
-
-pub type Reason =
-  // The grasp has a number that isn't finite, or a quaternion that's zero.
-  | bad_pose
-  // No angles can reach the grasp. It's at least this much too far away for the arm's length.
-  | out_of_reach(F64)
-  // The hand arrived, but only in poses that touch the shelf. Another pose may still clear it.
-  | blocked(Contact)
-  // No search arrived. The grasp may still be reachable.
-  | stalled(Stall)
-
-// Each grasp is in one of the lists, once. The moves are quickest first, and the failures are in
-// the order of their grasps.
-pub data Plan { moves: List<Move>, failures: List<Failure> }
 
 pub type SolveError = bad_from | bad_tolerance
 
@@ -85,38 +71,111 @@ pub fn solve(
   grasps: [Pose],
   options: Options = Options {},
 ) -> Plan fails SolveError {
-  tolerance = options.tolerance
+  // Only a request that makes no sense is refused. A bad grasp never spoils the others.
+  claim succeeds
+    == (from.size == arm.links.size
+      and from.all(angle => angle.is_finite())
+      and options.tolerance.is_well_formed())
+
+  claim if succeeds {
+    // Each grasp has exactly one outcome, and there are no others.
+    result.moves.size + result.failures.size == grasps.size
+      and every grasp in 0..grasps.size { mentions(result.moves, result.failures, grasp) == 1 }
+  }
+
+  // Every move keeps the joints' limits, reaches its own grasp and clears the shelf.
+  claim if succeeds {
+    every move in result.moves {
+      0 <= move.grasp < grasps.size
+        and normalized(grasps[move.grasp]) is some(target)
+        and is_valid(arm, shelf, target, options.tolerance, move.angles)
+    }
+  }
+
+  // A grasp is only called out of reach on grounds that no search has a part in.
+  claim if succeeds {
+    every failure in result.failures {
+      if failure.reason is :out_of_reach(_) {
+        0 <= failure.grasp < grasps.size
+          and normalized(grasps[failure.grasp]) is some(target)
+          and Envelope.new(arm, options.tolerance).shortfall(target) is not none
+      }
+    }
+  }
+
+  // Each move has its own travel time, and none is quicker than the one before it.
+  claim if succeeds {
+    every move in result.moves { identical(move.seconds, arm.travel_time(from, move.angles)) }
+      and every i in 1..result.moves.size {
+        not (result.moves[i].seconds < result.moves[i - 1].seconds)
+      }
+  }
+
   if from.size != arm.links.size or not from.all(angle => angle.is_finite()) { fail :bad_from }
-  if not tolerance.is_well_formed() { fail :bad_tolerance }
+  if not options.tolerance.is_well_formed() { fail :bad_tolerance }
+  rank(arm, from, find_outcomes(arm, shelf, from, grasps, options))
+}
 
+fn find_outcomes(
+  arm: Arm,
+  shelf: Shelf,
+  from: [F64],
+  grasps: [Pose],
+  options: Options,
+) -> List<Outcome> {
+  claim result.size == grasps.size
+  claim every i, outcome in result { is_sound(arm, shelf, options.tolerance, grasps[i], outcome) }
+
+  tolerance = options.tolerance
   envelope = Envelope.new(arm, tolerance)
-  var moves = List<Move>(), failures = List<Failure>(), to_search = List<(Int, Pose)>()
-  for grasp, pose in grasps {
-    target = normalized(pose) else {
-      failures.push(Failure { grasp, reason: :bad_pose })
-      continue
-    }
-
-    if envelope.shortfall(target) is some(distance) {
-      failures.push(Failure { grasp, reason: :out_of_reach(distance) })
-    } else {
-      to_search.push((grasp, target))
-    }
-  }
-
+  screened = grasps.map(grasp => screen(envelope, grasp))
+  targets = screened.filter_map(grasp => if grasp is :possible(target) { target } else { none })
   starts = starting_poses(arm, from, options.starts, options.seed)
-  attempts =
-    search(arm, to_search.map(((_, target)) => target), tolerance, starts, options.max_steps)
-  for i, (grasp, target) in to_search {
-    own = attempts[i * starts.size..(i + 1) * starts.size]
-    match choose(arm, shelf, from, target, tolerance, own) {
-      :found(angles) => moves.push(Move { grasp, seconds: arm.travel_time(from, angles), angles })
-      :blocked(contact) => failures.push(Failure { grasp, reason: :blocked(contact) })
-      :stalled(stall) => failures.push(Failure { grasp, reason: :stalled(stall) })
-    }
+  attempts = search(arm, targets, tolerance, starts, options.max_steps)
+
+  var outcomes = List<Outcome>(), used = 0
+  for at, grasp in screened {
+    invariant outcomes.size == at
+    invariant every i, outcome in outcomes { is_sound(arm, shelf, tolerance, grasps[i], outcome) }
+
+    outcomes.push(match grasp {
+      :bad_pose => :failed(:bad_pose)
+      :too_far(distance) => :failed(:out_of_reach(distance))
+      :possible(target) => {
+        own = attempts[used..used + starts.size]
+        used += starts.size
+        match choose(arm, shelf, from, target, tolerance, own) {
+          :found(angles) => :found(angles)
+          :blocked(contact) => :failed(:blocked(contact))
+          :stalled(stall) => :failed(:stalled(stall))
+        }
+      }
+    })
   }
 
-  moves.sort_by(move => move.seconds)
-  failures.sort_by(failure => failure.grasp)
-  Plan { moves, failures }
+  outcomes
+}
+
+spec fn is_sound(
+  arm: Arm,
+  shelf: Shelf,
+  tolerance: Tolerance,
+  grasp: Pose,
+  outcome: Outcome,
+) -> Bool {
+  match outcome {
+    :found(angles) =>
+      normalized(grasp) is some(target) and is_valid(arm, shelf, target, tolerance, angles)
+    :failed(:out_of_reach(_)) => normalized(grasp) is some(target)
+      and Envelope.new(arm, tolerance).shortfall(target) is not none
+    :failed(_) => true
+  }
+}
+
+// What can be said of a grasp before any search.
+type Screening = bad_pose | too_far(F64) | possible(Pose)
+
+fn screen(envelope: Envelope, grasp: Pose) -> Screening {
+  target = normalized(grasp) else return :bad_pose
+  if envelope.shortfall(target) is some(distance) { :too_far(distance) } else { :possible(target) }
 }

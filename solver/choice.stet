@@ -16,6 +16,21 @@ pub type Choice = found(List<F64>) | blocked(Contact) | stalled(Stall)
 // three, unless the arm is near a pose in which it can't move the hand in every direction.
 const finishing_steps = 30
 
+// What every returned pose has to meet, by the plain forward calculation.
+pub spec fn is_valid(
+  arm: Arm,
+  shelf: Shelf,
+  target: Pose,
+  tolerance: Tolerance,
+  angles: [F64],
+) -> Bool {
+  angles.size == arm.links.size
+    and every i, link in arm.links { link.low <= angles[i] <= link.high }
+    and miss(arm.posture(angles).hand, target).distance <= tolerance.distance
+    and miss(arm.posture(angles).hand, target).angle <= tolerance.angle
+    and shelf.contact(arm, arm.posture(angles)) is none
+}
+
 pub fn choose(
   arm: Arm,
   shelf: Shelf,
@@ -25,6 +40,8 @@ pub fn choose(
   attempts: [Attempt],
 ) -> Choice {
   require from.size == arm.links.size, attempts.size > 0
+
+  claim if result is :found(angles) { is_valid(arm, shelf, target, tolerance, angles) }
 
   var first_contact: Contact? = none
   for (_, angles) in arrivals(arm, from, attempts) {
@@ -70,6 +87,8 @@ fn nearest_turns(arm: Arm, angles: [F64], from: [F64]) -> List<F64> {
 }
 
 fn examine(arm: Arm, shelf: Shelf, target: Pose, tolerance: Tolerance, angles: [F64]) -> Choice {
+  claim if result is :found(found) { is_valid(arm, shelf, target, tolerance, found) }
+
   if not arm.is_within_limits(angles) { panic("`nearest_turn` keeps a joint within its limits") }
 
   posture = arm.posture(angles)

@@ -1,0 +1,69 @@
+// What the caller is told: a move or a reason for each grasp.
+import ./arm { Arm }
+import ./choice { Stall }
+import ./shelf { Contact }
+
+// `grasp` is an index into the grasps that were asked about, and `seconds` is the travel time.
+pub data Move { grasp: Int, angles: List<F64>, seconds: F64 }
+
+pub data Failure { grasp: Int, reason: Reason }
+
+pub type Reason =
+  // The grasp has a number that isn't finite, or a quaternion that's zero.
+  | bad_pose
+  // No angles can reach the grasp. It's at least this much too far away for the arm's length.
+  | out_of_reach(F64)
+  // The hand arrived, but only in poses that touch the shelf. Another pose may still clear it.
+  | blocked(Contact)
+  // No search arrived. The grasp may still be reachable.
+  | stalled(Stall)
+
+// Each grasp is in one of the lists, once. The moves are quickest first, and the failures are in
+// the order of their grasps.
+pub data Plan { moves: List<Move>, failures: List<Failure> }
+
+// The angles that were found for a grasp, or why there are none.
+pub type Outcome = found(List<F64>) | failed(Reason)
+
+// How many times a plan answers for a grasp.
+pub spec fn mentions(moves: [Move], failures: [Failure], grasp: Int) -> Int {
+  moves.count(move => move.grasp == grasp) + failures.count(failure => failure.grasp == grasp)
+}
+
+// Makes a plan from an outcome for each grasp.
+pub fn rank(arm: Arm, from: [F64], outcomes: [Outcome]) -> Plan {
+  require from.size == arm.links.size
+
+  claim result.moves.size + result.failures.size == outcomes.size
+  claim every grasp in 0..outcomes.size { mentions(result.moves, result.failures, grasp) == 1 }
+  claim every move in result.moves {
+    0 <= move.grasp < outcomes.size
+      and outcomes[move.grasp] is :found(angles)
+      and identical(move.angles, angles)
+      and move.angles.size == arm.links.size
+      and identical(move.seconds, arm.travel_time(from, move.angles))
+  }
+
+  claim every failure in result.failures {
+    0 <= failure.grasp < outcomes.size
+      and outcomes[failure.grasp] is :failed(reason)
+      and identical(failure.reason, reason)
+  }
+
+  claim every i in 1..result.moves.size {
+    not (result.moves[i].seconds < result.moves[i - 1].seconds)
+  }
+
+  var moves = List<Move>(), failures = List<Failure>()
+  for grasp, outcome in outcomes {
+    invariant every i in 0..outcomes.size { mentions(moves, failures, i) == Int(i < grasp) }
+
+    match outcome {
+      :found(angles) => moves.push(Move { grasp, angles, seconds: arm.travel_time(from, angles) })
+      :failed(reason) => failures.push(Failure { grasp, reason })
+    }
+  }
+
+  moves.sort_by(move => move.seconds)
+  Plan { moves, failures }
+}
