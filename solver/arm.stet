@@ -61,6 +61,13 @@ pub type Arm { pub readonly links: List<Link>, pub readonly hand: Pose } where l
 
 // `hand` is the frame that has to meet a grasp, given in the last link's frame.
 pub fn Arm.new(links: [Link], hand: Pose) -> Arm fails ArmError {
+  // The limits that a move keeps, and the bodies that clear the shelf, are the caller's own.
+  claim if succeeds {
+    result.links.size == links.size and every i, link in result.links {
+      identical(link, Link { ..links[i], mount: link.mount, axis: link.axis })
+    }
+  }
+
   if links.is_empty() { fail :no_links }
 
   var checked = List<Link>()
@@ -116,6 +123,9 @@ pub fn Arm.is_within_limits(self, angles: [F64]) -> Bool {
 // Returns the seconds that a move takes if all the joints turn at once, each at its top speed.
 pub fn Arm.travel_time(self, from: [F64], to: [F64]) -> F64 {
   require from.size == @links.size, to.size == @links.size
+
+  // No joint would have to go faster than it can.
+  claim every i, link in @links { not (result < (to[i] - from[i]).abs() / link.speed) }
 
   var slowest = 0.0
   for i, link in @links { slowest = max(slowest, (to[i] - from[i]).abs() / link.speed) }

@@ -21,6 +21,10 @@ pub type Shelf { pub readonly boxes: List<Bounds>, pub readonly clearance: F64 }
 
 // The arm has to stay more than `clearance` away from every box.
 pub fn Shelf.new(boxes: [Bounds], clearance: F64 = 0.0) -> Shelf fails ShelfError {
+  claim if succeeds {
+    identical(result.boxes, boxes) and result.clearance == clearance
+  }
+
   // A box that's inside out would hold no points, so the arm would be sent through it.
   if boxes.find_where(box => not is_well_formed(box)) is some(i) { fail :bad_box(i) }
   if not (clearance.is_finite() and clearance >= 0.0) { fail :bad_clearance }
@@ -42,20 +46,32 @@ pub data Contact { link: Int, box: Int }
 pub fn Shelf.contact(self, arm: Arm, posture: Posture) -> Contact? {
   require posture.links.size == arm.links.size
 
+  // No link, part or box is skipped.
+  claim if result is none {
+    every i, link in arm.links {
+      every part in link.body {
+        every box in @boxes { not touches(part.placed(posture.links[i]), box, @clearance) }
+      }
+    }
+  }
+
   for link, frame in reverse posture.links {
     for part in arm.links[link].body {
-      if @box_touching(part.placed(frame)) is some(box) { return Contact { link, box } }
+      placed = part.placed(frame)
+      if @boxes.find_where(box => touches(placed, box, @clearance)) is some(box) {
+        return Contact { link, box }
+      }
     }
   }
 
   none
 }
 
-fn Shelf.box_touching(self, part: Capsule) -> Int? {
-  padded = Capsule { ..part, radius: part.radius + @clearance }
+fn touches(part: Capsule, box: Bounds, clearance: F64) -> Bool {
+  padded = Capsule { ..part, radius: part.radius + clearance }
   around =
     Bounds { low: part.from.min(part.to), high: part.from.max(part.to) }.expand(padded.radius)
-  @boxes.find_where(box => not are_apart(around, box) and not clears(padded, box))
+  not are_apart(around, box) and not clears(padded, box)
 }
 
 // A quick test that settles most pairs.
