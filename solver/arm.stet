@@ -1,7 +1,7 @@
 // An arm is a chain of links, each of which turns on one joint. This module has the plain forward
 // calculation, which every answer is checked by.
 import math { tau }
-import ./geometry { Capsule, Point, Pose, normalized, rotation_about }
+import ./geometry { Capsule, Point, Pose, direction_of, normalized, rotation_about }
 
 pub data Link {
   // Where the joint is at angle 0, in the frame of the link before. For the first link, that's the
@@ -73,7 +73,7 @@ pub fn Arm.new(links: [Link], hand: Pose) -> Arm fails ArmError {
   var checked = List<Link>()
   for i, link in links {
     mount = normalized(link.mount) else fail :bad_mount(i)
-    axis = link.axis.normalize() else fail :bad_axis(i)
+    axis = direction_of(link.axis) else fail :bad_axis(i)
     if not allows_an_angle(link.low, link.high) { fail :bad_limits(i) }
     if not (link.speed.is_finite() and link.speed > 0.0) { fail :bad_speed(i) }
     if not link.body.all(part => part.is_well_formed()) { fail :bad_body(i) }

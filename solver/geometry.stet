@@ -30,8 +30,16 @@ pub fn offset(x: F64, y: F64, z: F64) -> Pose {
 // arm. Returns none if a number isn't finite or the quaternion is zero.
 pub fn normalized(pose: Pose) -> Pose? {
   if not pose.at.is_finite() { return none }
-  Pose { turn: try pose.turn.normalize(), at: pose.at }
+
+  // `normalize` squares the parts, so very large or small ones are brought near 1 first.
+  [x, y, z, w] = pose.turn.parts
+  largest = max(max(x.abs(), y.abs()), max(z.abs(), w.abs()))
+  turn = Rotation { parts: [x / largest, y / largest, z / largest, w / largest] }
+  Pose { turn: try turn.normalize(), at: pose.at }
 }
+
+// Returns an axis scaled to length 1, or none if it's zero or isn't finite.
+pub fn direction_of(axis: Point) -> Point? { (axis / axis.max_abs_component()).normalize() }
 
 // Returns the rotation by `angle` about an axis of length 1.
 pub fn rotation_about(axis: Point, angle: F64) -> Rotation {

@@ -55,6 +55,13 @@ test "a joint takes the nearest turn that its limits allow" {
 
 fn arm_ending_in(link: Link) -> Arm { Arm.new([flat_link(0.0), link], Pose.identity()) }
 
+test "an axis or a quaternion may have any length but zero" {
+  length = each(5e-324, 1e-160, 3.0, 1e200, F64.max_value())
+  link = flat_link(1.0)
+  mount = Pose { ..link.mount, turn: Rotation { parts: [0.0, 0.0, 0.0, length] } }
+  expect arm_ending_in(Link { ..link, mount, axis: link.axis * length }).links[1] == link
+}
+
 test "a description that makes no sense is refused" {
   link = flat_link(1.0)
   (nan, infinity) = (F64.nan(), F64.infinity())

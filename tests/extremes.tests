@@ -1,0 +1,45 @@
+// Numbers that no real arm has, but that a caller could still pass.
+import math { pi, tau }
+import random { Rng }
+import reach { Arm, Link, Options, Shelf, Tolerance, solve }
+import ./samples { any_angles, any_boxes, any_links, any_pose }
+
+const sizes = [5e-324, 1e-200, 1e-40, 1e-9, 1.0, pi, tau, 1e9, 1e17, 1e40, 1e200, F64.max_value()]
+
+// Returns a number that's above zero and finite.
+fn any_size(edit rng: Rng) -> F64 { sizes[rng.below(sizes.size)] }
+
+fn any_number(edit rng: Rng) -> F64 { any_size(edit rng) * F64(rng.below(3) - 1) }
+
+fn make_extreme(edit rng: Rng, edit link: Link) {
+  (a, b) = (any_number(edit rng), any_number(edit rng))
+  match rng.below(8) {
+    0 => (link.low, link.high) = (min(a, b), max(a, b))
+    1 => (link.low, link.high) = (a, F64.infinity())
+    2 => (link.mount.at.x, link.mount.at.y) = (a, b)
+    3 => (link.axis.x, link.mount.turn.parts[0]) = (a, b)
+    4 => link.speed = any_size(edit rng)
+    else => {}
+  }
+}
+
+test "extreme numbers still give each grasp an outcome" (seed: u32) {
+  var rng = random.new(seed)
+  var links = any_links(edit rng)
+  var from = any_angles(edit rng, links)
+  for i, edit link in links {
+    make_extreme(edit rng, edit link)
+    if rng.chance(0.2) { from[i] = any_number(edit rng) }
+  }
+
+  arm = Arm.new(links, any_pose(edit rng, 0.2))
+  var far = any_pose(edit rng, 1.0)
+  far.at.z = any_number(edit rng)
+  grasps = [arm.posture(from).hand, any_pose(edit rng, 0.3), far]
+  tolerance = Tolerance { distance: any_size(edit rng), angle: any_size(edit rng) }
+
+  options = Options { tolerance, starts: 3, max_steps: Int.max_value() }
+  plan = solve(arm, Shelf.new(any_boxes(edit rng)), from, grasps, options)
+  expect plan.moves.size + plan.failures.size == 3
+  expect plan.moves.all(move => move.seconds >= 0.0 and move.angles.all(angle => angle.is_finite()))
+}
