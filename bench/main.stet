@@ -1,5 +1,5 @@
-// Times the lanes against the plain search, on the demo's arm and its 420 grasps.
-import reach { Options }
+// Times the plain search, the lanes and a whole `solve`, on the demo's arm and its 420 grasps.
+import reach { Options, solve }
 import extra/timing
 import ../demo/warehouse
 import ../solver/descent { descend }
@@ -9,7 +9,7 @@ import ../solver/starts { starting_poses }
 const options = Options {}
 
 fn main() {
-  (arm, grasps) = (warehouse.arm(), warehouse.grasps())
+  (arm, shelf, grasps) = (warehouse.arm(), warehouse.shelf(), warehouse.grasps())
   start_lists = timing.inputs(
     List.filled_by(4, seed => starting_poses(arm, warehouse.resting, options.starts, seed))
   )
@@ -21,6 +21,10 @@ fn main() {
 
     bench.time("lanes", start_lists, starts => {
       search(arm, grasps, options.tolerance, starts, options.max_steps)
+    })
+
+    bench.time("solve", timing.inputs([0, 1, 2, 3]), seed => {
+      solve(arm, shelf, warehouse.resting, grasps, Options { seed })
     })
   })
 

@@ -1,4 +1,5 @@
-// Damped least squares from one starting pose, written plainly in F64.
+// Damped least squares from one starting pose, written plainly in F64. The lanes are tested against
+// it, and it finishes their searches when a tolerance is too fine for F32.
 //
 // Each step solves (J Jᵀ + damping) y = error, and turns the joints by Jᵀ y. J has a column for
 // each joint, which says how the hand moves as that joint turns. The damping shrinks with the
