@@ -18,6 +18,20 @@ pub type Reason =
   // No search arrived. The grasp may still be reachable.
   | stalled(Stall)
 
+Reason is Shown {
+  fn text(self) -> Text {
+    match self {
+      :bad_pose => "a pose needs finite numbers and a quaternion that isn't zero"
+      :out_of_reach(distance) => "out of reach by {distance.to_fixed(4)}"
+      :blocked(contact) => "blocked, as link {contact.link} is too close to box {contact.box}"
+      :stalled(stall) => {
+        (distance, angle) = (stall.miss.distance.to_fixed(4), stall.miss.angle.to_fixed(4))
+        "stalled {distance} away and {angle} radians off, but may be reachable"
+      }
+    }
+  }
+}
+
 // Each grasp is in one of the lists, once. The moves are quickest first, and the failures are in
 // the order of their grasps.
 pub data Plan { moves: List<Move>, failures: List<Failure> }

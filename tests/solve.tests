@@ -73,6 +73,18 @@ test "failures keep the grasps' order, whether or not they were searched for" {
     is [:stalled(_), :out_of_reach(_), :blocked(_), :bad_pose]
 }
 
+test "each reason can be printed, and a stall says that it proves nothing" {
+  arm = Arm.new([flat_link(0.0, -1.0, 0.7)], offset(1.0, 0.0, 0.0))
+  grasps = [F64.nan(), 3.0, 1.0].map(x => offset(x, 0.0, 0.0)) + [arm.posture([1.2]).hand]
+  plan = solve(arm, Shelf.new([post(0.0, 5.0), post(0.5, 0.0)]), [0.0], grasps)
+  expect plan.failures.map(failure => "{failure.reason}") == [
+    "a pose needs finite numbers and a quaternion that isn't zero",
+    "out of reach by 1.9989",
+    "blocked, as link 0 is too close to box 1",
+    "stalled 0.4948 away and 0.5000 radians off, but may be reachable",
+  ]
+}
+
 test "a tolerance that's too fine for F32 is still met, even at full stretch" {
   arm = flat_arm()
   grasp = each(ahead(), arm.posture([0.3, 0.0, 0.0]).hand)
