@@ -12,3 +12,13 @@
 4. Each grasp that I ask about gets exactly one outcome: a move, or a reason why there's none.
 5. I'm only told that a grasp is out of reach if no angles could reach it. A search that stalls never says so.
 6. The moves come quickest first, each with its true travel time.
+
+## Other rules
+- Every joint turns, and none slides. A link's body is made of capsules, and the shelf's boxes have their sides along the axes.
+- A joint may be exactly at a limit, but an arm that's exactly the clearance away from a box is blocked.
+- A joint that can make a full turn takes the allowed turn that's nearest to its present angle.
+- The arm's present pose may be past a limit, or touch the shelf. Travel time is still measured from it.
+- Moves with equal times keep the order of their grasps, and so do the failures.
+- A grasp's outcome doesn't depend on the other grasps, and the same request always gets the same plan.
+- A blocked grasp names a contact of the quickest pose that arrived.
+- A search aims at the exact grasp, and the tolerance only says when it may stop. So a loose angle doesn't make it give up the hand's turn for its position, and it doesn't steer around boxes.
