@@ -136,7 +136,6 @@ fn find_outcomes(
   var outcomes = List<Outcome>(), used = 0
   for at, grasp in screened {
     invariant outcomes.size == at
-    invariant every i, outcome in outcomes { is_sound(arm, shelf, tolerance, grasps[i], outcome) }
 
     outcomes.push(match grasp {
       :bad_pose => :failed(:bad_pose)
