@@ -2,6 +2,7 @@
 import math { pi, tau }
 import random { Rng }
 import reach { Arm, Link, Options, Shelf, Tolerance, solve }
+import ./agreement { expect_plain_answers }
 import ./samples { any_angles, any_boxes, any_links, any_pose }
 
 const sizes = [5e-324, 1e-200, 1e-40, 1e-9, 1.0, pi, tau, 1e9, 1e17, 1e40, 1e200, F64.max_value()]
@@ -39,7 +40,10 @@ test "extreme numbers still give each grasp an outcome" (seed: u32) {
   tolerance = Tolerance { distance: any_size(edit rng), angle: any_size(edit rng) }
 
   options = Options { tolerance, starts: 3, max_steps: Int.max_value() }
-  plan = solve(arm, Shelf.new(any_boxes(edit rng)), from, grasps, options)
+  shelf = Shelf.new(any_boxes(edit rng))
+  expect_plain_answers(arm, shelf, from, grasps, options)
+
+  plan = solve(arm, shelf, from, grasps, options)
   expect plan.moves.size + plan.failures.size == 3
   expect plan.moves.all(move => move.seconds >= 0.0 and move.angles.all(angle => angle.is_finite()))
 }

@@ -1,0 +1,226 @@
+// The solver as it would be written with no thought for speed: one grasp and one start at a time.
+// `solve` has to give exactly these answers. A search magnifies the smallest difference, so the
+// order of the F32 operations here is part of what's specified.
+import math { pi, tau }
+import reach { Arm, Failure, Move, Options, Plan, Pose, Shelf, Stall, Tolerance }
+import ../solver/chain { Chain, Joint, LanePose }
+import ../solver/descent { Attempt, descend }
+import ../solver/envelope { Envelope }
+import ../solver/geometry { normalized }
+import ../solver/goal { miss }
+import ../solver/plan { Outcome }
+import ../solver/starts { starting_poses }
+
+pub fn solve(arm: Arm, shelf: Shelf, from: [F64], grasps: [Pose], options: Options) -> Plan {
+  var moves = List<Move>(), failures = List<Failure>()
+  for grasp, pose in grasps {
+    match outcome_of(arm, shelf, from, pose, options) {
+      :found(angles) => moves.push(Move { grasp, angles, seconds: arm.travel_time(from, angles) })
+      :failed(reason) => failures.push(Failure { grasp, reason })
+    }
+  }
+
+  Plan { moves: moves.sorted_by(move => move.seconds), failures }
+}
+
+fn outcome_of(arm: Arm, shelf: Shelf, from: [F64], grasp: Pose, options: Options) -> Outcome {
+  tolerance = options.tolerance
+  target = normalized(grasp) else return :failed(:bad_pose)
+  if Envelope.new(arm, tolerance).shortfall(target) is some(distance) {
+    return :failed(:out_of_reach(distance))
+  }
+
+  starts = starting_poses(arm, from, options.starts, options.seed)
+  attempts = search(arm, target, tolerance, starts, options.max_steps)
+  arrivals = attempts
+    .filter(attempt => attempt.has_arrived)
+    .map(attempt => nearest_turns(arm, attempt.angles, from))
+
+  var first_blocked: Outcome? = none
+  for angles in arrivals.sorted_by(angles => arm.travel_time(from, angles)) {
+    var outcome = examine(arm, shelf, target, tolerance, angles)
+    if outcome is :failed(:stalled(_)) {
+      finished = descend(arm, target, tolerance, angles, 30)
+      outcome = examine(arm, shelf, target, tolerance, nearest_turns(arm, finished.angles, from))
+    }
+
+    if outcome is :found(_) { return outcome }
+    if outcome is :failed(:blocked(_)) { first_blocked = first_blocked else outcome }
+  }
+
+  nearest = attempts.min_by(attempt => attempt.error) else panic("there's at least one start")
+  first_blocked
+    else examine(arm, shelf, target, tolerance, nearest_turns(arm, nearest.angles, from))
+}
+
+fn nearest_turns(arm: Arm, angles: [F64], from: [F64]) -> List<F64> {
+  List.filled_by(angles.size, i => arm.links[i].nearest_turn(angles[i], from[i]))
+}
+
+fn examine(arm: Arm, shelf: Shelf, target: Pose, tolerance: Tolerance, angles: [F64]) -> Outcome {
+  posture = arm.posture(angles)
+  off_by = miss(posture.hand, target)
+  if not tolerance.allows(off_by) {
+    var joints_at_limit = List<Int>()
+    for i, link in arm.links {
+      if not link.turns_fully() and not (link.low < angles[i] < link.high) {
+        joints_at_limit.push(i)
+      }
+    }
+
+    return :failed(:stalled(Stall { miss: off_by, joints_at_limit }))
+  }
+
+  if shelf.contact(arm, posture) is some(contact) { return :failed(:blocked(contact)) }
+  :found(angles)
+}
+
+// Returns where the F32 search ends from each start.
+pub fn search(
+  arm: Arm,
+  target: Pose,
+  tolerance: Tolerance,
+  starts: [List<F64>],
+  max_steps: Int,
+) -> List<Attempt> {
+  chain = Chain.new(arm, starts[0])
+  most_shift = F32((0.9 * (tolerance.distance / arm.scale())).powi(2))
+  most_turn = F32((0.9 * (0.5 * (min(tolerance.angle, pi) / 2.0).sin())).powi(2))
+  starts.map(start => {
+    var angles = chain.lane_angles(start), to_beat = F32.infinity(), idle_steps = 0, steps = 0
+    loop {
+      (columns, wanted) = linearize(chain.joints, angles, chain.lane_target(target))
+      (shift, turn) = (dot(wanted[..3], wanted[..3]), dot(wanted[3..], wanted[3..]))
+      error = shift + turn
+      has_arrived = (shift <= most_shift and turn <= most_turn) or error <= 1e-10
+      if error < to_beat { (to_beat, idle_steps) = (error * 0.9, 0) } else { idle_steps += 1 }
+      if has_arrived or idle_steps == 5 or steps == max_steps {
+        ended = List.filled_by(angles.size, j => chain.arm_angle(j, angles[j]))
+        return Attempt { angles: ended, error: F64(error), has_arrived }
+      }
+
+      step(chain.joints, edit angles, columns, wanted, error)
+      steps += 1
+    }
+  })
+}
+
+type Vector = [F32; 3]
+type Quaternion = [F32; 4]
+type Motion = [F32; 6]
+
+// Returns how the hand moves as each joint turns, and the motion that takes it to the target.
+fn linearize(joints: [Joint], angles: [F32], target: LanePose) -> (List<Motion>, Motion) {
+  var turn: Quaternion = [0.0, 0.0, 0.0, 1.0], at: Vector = [0.0; 3]
+  var places = List<(Vector, Vector)>()
+  for j, joint in joints {
+    half = angles[j] * 0.5
+    sin = half * quartic(half * half, [1.0, -0.16666657, 8.333025e-3, -1.980741e-4, 2.6019e-6])
+    cos = quartic(half * half, [0.99999995, -0.49999905, 4.1663583e-2, -1.3853704e-3, 2.315393e-5])
+    var own: Quaternion = [0.0; 4]
+    for i in 0..4 {
+      own[i] = cos.mul_add(joint.by_cos.parts[i], sin * joint.by_sin.parts[i])
+    }
+
+    turn = compose(turn, own)
+
+    [x, y, z, w] = turn
+    axis: Vector = [
+      x.mul_add(z, w * y) * 2.0,
+      y.mul_add(z, -(w * x)) * 2.0,
+      x.mul_add(x, y * y).mul_add(-2.0, 1.0),
+    ]
+
+    places.push((at, axis))
+    next = [joint.next.x, joint.next.y, joint.next.z]
+    first = cross([x, y, z], next)
+    second = cross([x, y, z], first)
+    for i in 0..3 {
+      at[i] += w.mul_add(first[i], second[i]).mul_add(2.0, next[i])
+    }
+  }
+
+  columns = places.map(((place, axis)) => {
+    [x, y, z] = cross(axis, [at[0] - place[0], at[1] - place[1], at[2] - place[2]])
+    column: Motion = [x, y, z, axis[0] * 0.25, axis[1] * 0.25, axis[2] * 0.25]
+    column
+  })
+
+  [x, y, z, w] = compose(target.turn.parts, [turn[0], turn[1], turn[2], -turn[3]])
+  way = F32(0.5).copysign(w)
+  goal = target.at
+  (columns, [goal.x - at[0], goal.y - at[1], goal.z - at[2], x * way, y * way, z * way])
+}
+
+fn step(
+  joints: [Joint],
+  edit angles: [F32],
+  take columns: List<Motion>,
+  wanted: Motion,
+  error: F32,
+) {
+  var matrix = [[F32(0.0); 6]; 6]
+  for i in 0..6 { matrix[i][i] = error * 0.1 + 1e-6 }
+  for j, edit column in columns {
+    if angles[j].abs() >= joints[j].limit and dot(column, wanted) * angles[j] >= 0.0 {
+      column = [0.0; 6]
+    }
+
+    for a in 0..6 {
+      for b in 0..=a { matrix[a][b] = column[a].mul_add(column[b], matrix[a][b]) }
+    }
+  }
+
+  var factors = [[F32(0.0); 6]; 6], pull = wanted
+  for pivot in 0..6 {
+    inverse = 1.0 / matrix[pivot][pivot]
+    for a in pivot + 1..6 {
+      factor = -(matrix[a][pivot] * inverse)
+      factors[a][pivot] = factor
+      pull[a] = factor.mul_add(pull[pivot], pull[a])
+      for b in pivot + 1..=a {
+        matrix[a][b] = factor.mul_add(matrix[b][pivot], matrix[a][b])
+      }
+    }
+
+    pull[pivot] *= inverse
+  }
+
+  for pivot in reverse 0..6 {
+    for a in 0..pivot { pull[a] = factors[pivot][a].mul_add(pull[pivot], pull[a]) }
+  }
+
+  for j, edit angle in angles {
+    angle += dot(columns[j], pull)
+    if not (angle > -joints[j].limit) { angle = -joints[j].limit }
+    if not (angle < joints[j].limit) { angle = joints[j].limit }
+    if angle.abs() > F32(pi) { angle -= F32(tau).copysign(angle) }
+  }
+}
+
+fn quartic(x: F32, terms: [F32; 5]) -> F32 {
+  terms[4].mul_add(x, terms[3]).mul_add(x, terms[2]).mul_add(x, terms[1]).mul_add(x, terms[0])
+}
+
+fn dot(a: [F32], b: [F32]) -> F32 {
+  var sum = F32(0.0)
+  for i, part in a { sum = part.mul_add(b[i], sum) }
+  sum
+}
+
+fn cross(a: Vector, b: Vector) -> Vector {
+  [ax, ay, az] = a
+  [bx, by, bz] = b
+  [ay.mul_add(bz, -(az * by)), az.mul_add(bx, -(ax * bz)), ax.mul_add(by, -(ay * bx))]
+}
+
+fn compose(a: Quaternion, b: Quaternion) -> Quaternion {
+  [ax, ay, az, aw] = a
+  [bx, by, bz, bw] = b
+  [
+    aw.mul_add(bx, ax.mul_add(bw, ay.mul_add(bz, -(az * by)))),
+    aw.mul_add(by, ay.mul_add(bw, az.mul_add(bx, -(ax * bz)))),
+    aw.mul_add(bz, az.mul_add(bw, ax.mul_add(by, -(ay * bx)))),
+    aw.mul_add(bw, -ax.mul_add(bx, ay.mul_add(by, az * bz))),
+  ]
+}
