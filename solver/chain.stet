@@ -15,6 +15,8 @@ pub type LanePose = space.Pose<F32>
 // frame.
 pub data Joint { by_cos: Quat<F32>, by_sin: Quat<F32>, limit: F32, next: Vec3<F32> }
 
+pub inline fn Joint.turns_fully(self) -> Bool { @limit == F32(tau) }
+
 pub type Chain {
   pub readonly joints: List<Joint>,
   centers: List<F64>,
@@ -66,11 +68,9 @@ pub fn Chain.lane_target(self, target: Pose) -> LanePose {
   Pose { turn: target.turn.times(@hand_to_joint), at: (target.at - @origin) / @scale }.to_f32()
 }
 
-pub fn Chain.lane_angles(self, angles: [F64]) -> List<F32> {
-  List.filled_by(angles.size, i => {
-    turned = angles[i] - @centers[i]
-    F32(turned - tau * (turned / tau).round())
-  })
+pub fn Chain.lane_angle(self, joint: Int, angle: F64) -> F32 {
+  turned = angle - @centers[joint]
+  F32(turned - tau * (turned / tau).round())
 }
 
 // The result may be past a limit by a rounding, or by whole turns. `Link.nearest_turn` undoes both.

@@ -5,12 +5,14 @@
 import masks { bitmask_x16 }
 import math { pi }
 import ./arm { Arm }
-import ./chain { Chain, LanePose }
+import ./chain { Chain, Joint, LanePose }
 import ./descent { Attempt, patience, progress, turn_weight }
 import ./geometry { Pose }
 import ./goal { Tolerance }
-import ./lane_descent { LaneJoint, Motions, Poses, motion_between, place_joints, step }
-import ./row { Lane, Row, dot, width }
+import ./lane_descent {
+  LaneJoint, Motions, Poses, find_columns, find_pull, motion_between, place_joints, store, turned,
+}
+import ./row { Lane, LaneSet, Points, Row, dot, in_every_lane, width }
 
 // The lanes aim at this share of the tolerance, which leaves room for their rounding.
 const aim = 0.9
@@ -18,30 +20,63 @@ const aim = 0.9
 // A squared error that F32 can't be relied on to get much under. It's 1e-5 arm lengths.
 const finest_error = 1e-10
 
-// A bit for each lane.
-type LaneSet = u16
+// A team is one vector's lanes. Several take turns, so that one's arithmetic fills the time that
+// another spends waiting for a result. A u64 has a bit for each of their lanes.
+const most_teams = 4
 
-const every_lane: LaneSet = 0xffff
+// What all the searches of one request have in common. The starts are in blocks of `width`.
+pub type Searcher {
+  pub readonly chain: Chain,
+  pub readonly start_count: Size,
+  goal: Aim,
+  max_steps: i32,
+  // Each block's joints, already placed, and its hands.
+  placed: List<LaneJoint>,
+  hands: List<Poses>,
+}
 
-// Returns an attempt for each target and start, with each target's side by side.
-pub fn search(
+pub fn Searcher.new(
   arm: Arm,
-  targets: [Pose],
   tolerance: Tolerance,
   starts: [List<F64>],
   max_steps: Int,
-) -> List<Attempt> {
-  require starts.size > 0
+) -> Searcher {
+  require starts.size > 0, max_steps >= 1
 
   chain = Chain.new(arm, starts[0])
-  run(
+  size = chain.joints.size
+  var placed = List.filled(starts.size.ceil_div(width) * size, LaneJoint {})
+  for s, start in starts {
+    for j, edit joint in placed.chunk(s / width, size) {
+      joint.angle.lanes[s % width] = chain.lane_angle(j, start[j])
+    }
+  }
+
+  hands = place_starts(chain.joints, edit placed)
+
+  // No F32 can shrink by `progress` 2,000 times, so every search stalls long before an i32 is full.
+  steps = i32(min(max_steps, i32.max_value()))
+  Searcher {
     chain,
-    targets.map(target => chain.lane_target(target)),
-    starts.map(start => chain.lane_angles(start)),
-    Aim.new(arm, tolerance),
-    max_steps,
-  )
+    start_count: starts.size,
+    goal: Aim.new(arm, tolerance),
+    max_steps: steps,
+    placed,
+    hands,
+  }
 }
+
+simd fn place_starts(shapes: [Joint], edit joints: [LaneJoint]) -> List<Poses> {
+  var hands = List<Poses>()
+  for block in 0..joints.size / shapes.size {
+    hands.push(place_joints(shapes, edit joints.chunk(block, shapes.size)))
+  }
+
+  hands
+}
+
+// How many blocks of searches each target has.
+pub fn Searcher.blocks_each(self) -> Size { @hands.size }
 
 // The tolerance, as limits on the squares of a motion's two halves.
 type Aim { shift: F32, turn: F32 }
@@ -52,80 +87,237 @@ fn Aim.new(arm: Arm, tolerance: Tolerance) -> Aim {
   Aim { shift: F32((aim * shift).powi(2)), turn: F32((aim * turn).powi(2)) }
 }
 
-simd fn run(
-  chain: Chain,
-  targets: [LanePose],
-  starts: [List<F32>],
-  goal: Aim,
+// Returns the squared error, and the lanes that have arrived.
+inline fn Aim.judge(self, wanted: Motions) -> (Row, LaneSet) {
+  [x, y, z, a, b, c] = wanted
+  (shift, turn) = (dot([x, y, z], [x, y, z]), dot([a, b, c], [a, b, c]))
+  error = shift + turn
+  arrived = bitmask_x16(k => {
+    ((shift.lanes[k] <= @shift) & (turn.lanes[k] <= @turn)) | (error.lanes[k] <= finest_error)
+  })
+
+  (error, arrived)
+}
+
+// Where some searches have got to. Search number s is lane `s % width` of block `s / width`. A
+// block has a row of angles for each joint, and each target's blocks are side by side.
+pub data Attempts { angles: List<Row>, errors: List<Row>, arrived: List<LaneSet> }
+
+// Returns where each of one target's searches ended.
+pub fn Searcher.attempts_at(self, attempts: Attempts, target: Size) -> List<Attempt> {
+  size = @chain.joints.size
+  List.filled_by(@start_count, start => {
+    (block, lane) = (target * @blocks_each() + start / width, start % width)
+    rows = attempts.angles.chunk(block, size)
+    Attempt {
+      angles: List.filled_by(size, j => @chain.arm_angle(j, rows[j].lanes[lane])),
+      error: F64(attempts.errors[block].lanes[lane]),
+      has_arrived: (attempts.arrived[block] >> lane) & 1 == 1,
+    }
+  })
+}
+
+// Returns an attempt for each target and start, with each target's side by side.
+pub fn search(
+  arm: Arm,
+  targets: [Pose],
+  tolerance: Tolerance,
+  starts: [List<F64>],
   max_steps: Int,
 ) -> List<Attempt> {
-  var attempts =
-    List.filled(targets.size * starts.size, Attempt { angles: [], error: 0.0, has_arrived: false })
-  var joints = chain.joints.map(shape => LaneJoint.new(shape))
-  var lanes = Lanes {}, free = every_lane, next = 0
+  require starts.size > 0, max_steps >= 1
+
+  searcher = Searcher.new(arm, tolerance, starts, max_steps)
+  attempts = searcher.search(targets)
+  List.filled_by(targets.size, target => searcher.attempts_at(attempts, target)).flatten()
+}
+
+pub fn Searcher.search(self, targets: [Pose]) -> Attempts {
+  var block_targets = List<LanePose>()
+  block_targets.reserve(targets.size * @blocks_each())
+  for target in targets {
+    block_targets.grow_by(@blocks_each(), @chain.lane_target(target))
+  }
+
+  var attempts = @first_steps(block_targets)
+  var queue = List<Size>()
+  queue.reserve(targets.size * @start_count)
+  for block, arrived in attempts.arrived {
+    for lane in 0..min(width, @start_count - block % @blocks_each() * width) {
+      if (arrived >> lane) & 1 == 0 { queue.push(block * width + lane) }
+    }
+  }
+
+  @run(block_targets, queue, edit attempts)
+  attempts
+}
+
+// Takes every search's first step, and notes the error that it had before that. The arm starts in
+// the same poses for each target, so it has only been placed once.
+simd fn Searcher.first_steps(self, targets: [LanePose]) -> Attempts {
+  shapes = @chain.joints[..]
+  var attempts = Attempts { angles: [], errors: [], arrived: [] }
+  attempts.angles.reserve(targets.size * shapes.size)
+  attempts.errors.reserve(targets.size)
+  attempts.arrived.reserve(targets.size)
+
+  var columns = List.filled(shapes.size, [Row.all(0.0); 6])
+  for block, target in targets {
+    starts = block % @blocks_each()
+    joints = @placed.chunk(starts, shapes.size)
+    [x, y, z, w] = target.turn.parts
+    turn = [Row.all(x), Row.all(y), Row.all(z), Row.all(w)]
+    wanted = motion_between(@hands[starts], Poses { turn, at: in_every_lane(target.at) })
+    (error, arrived) = @goal.judge(wanted)
+    attempts.errors.push(error)
+    attempts.arrived.push(arrived)
+
+    find_columns(shapes, joints, @hands[starts].at, wanted, edit columns)
+    pull = find_pull(columns, wanted, error)
+    for j, joint in joints {
+      stepped = turned(joint.angle, shapes[j].limit, columns[j], pull)
+      attempts.angles.push(Row.pick(arrived, joint.angle, stepped))
+    }
+  }
+
+  attempts
+}
+
+// Runs the searches in `queue` from their second steps to their ends.
+simd fn Searcher.run(self, targets: [LanePose], queue: [Size], edit attempts: Attempts) {
+  if queue.is_empty() { return }
+  shapes = @chain.joints[..]
+  size = shapes.size
+  count = min(most_teams, queue.size.ceil_div(width))
+  var teams = List.filled(count, Team {})
+  var joints = List.filled(count * size, LaneJoint {})
+  var columns = List.filled(count * size, [Row.all(0.0); 6])
+  var incoming = List.filled(count * size, Row.all(0.0))
+  edit angles = attempts.angles[..]
+  edit errors = attempts.errors[..]
+  edit arrivals = attempts.arrived[..]
+
+  var busy: u64 = 0, next = 0
   loop {
-    while free != 0 and next < attempts.size {
-      lane = free.trailing_zeros()
-      free &= free - 1
-      lanes.begin(lane, next, targets[next / starts.size], max_steps)
-      for j, angle in starts[next % starts.size] { joints[j].angle.lanes[lane] = angle }
-      next += 1
+    var ended: u64 = 0, arrived: u64 = 0
+    for t, edit team in teams {
+      if lanes_of(t, busy) == 0 { continue }
+      hand = place_joints(shapes, edit joints.chunk(t, size))
+      wanted = motion_between(hand, team.target)
+      (error, there) = @goal.judge(wanted)
+      store(edit team.hand, hand.at)
+      store(edit team.wanted, wanted)
+      team.error = error
+      arrived |= u64(there) << (t * width)
+      ended |= u64(there | team.note_progress(error, @max_steps)) << (t * width)
     }
 
-    if free == every_lane { return attempts }
+    for t, team in teams {
+      if lanes_of(t, busy) == 0 { continue }
+      find_columns(
+        shapes,
+        joints.chunk(t, size),
+        team.hand,
+        team.wanted,
+        edit columns.chunk(t, size),
+      )
+    }
 
-    hand = place_joints(edit joints)
-    wanted = motion_between(hand, lanes.target)
-    [x, y, z, a, b, c] = wanted
-    (shift, turn) = (dot([x, y, z], [x, y, z]), dot([a, b, c], [a, b, c]))
-    error = shift + turn
-    arrived = bitmask_x16(k => {
-      ((shift.lanes[k] <= goal.shift) & (turn.lanes[k] <= goal.turn))
-        | (error.lanes[k] <= finest_error)
-    })
-
-    var ended = (arrived | lanes.note_progress(error)) & ~free
-    free |= ended
+    // Lanes change searches in the middle of a step. By then it's long been known which have ended,
+    // and the numbers that are written one at a time won't be read as rows for a while.
+    ended &= busy
+    going = busy & ~ended
     while ended != 0 {
-      lane = ended.trailing_zeros()
+      slot = ended.trailing_zeros()
       ended &= ended - 1
-      attempts[lanes.search[lane]] = Attempt {
-        angles: List.filled_by(joints.size, j => chain.arm_angle(j, joints[j].angle.lanes[lane])),
-        error: F64(error.lanes[lane]),
-        has_arrived: (arrived >> lane) & 1 == 1,
+      (t, lane) = (slot / width, slot % width)
+      (block, start) = (teams[t].search[lane] / width, teams[t].search[lane] % width)
+      errors[block].lanes[start] = teams[t].error.lanes[lane]
+      arrivals[block] |= u16((arrived >> slot) & 1) << start
+      edit to = angles.chunk(block, size)
+      for j, joint in joints.chunk(t, size) { to[j].lanes[start] = joint.angle.lanes[lane] }
+    }
+
+    busy = going
+    var free = ~going & (u64.max_value() >> (64 - width * count))
+    while free != 0 and next < queue.size {
+      (slot, search) = (free.trailing_zeros(), queue[next])
+      busy |= u64(1) << slot
+      free &= free - 1
+      next += 1
+
+      (t, lane, block, start) = (slot / width, slot % width, search / width, search % width)
+      teams[t].take_on(lane, search, targets[block], errors[block].lanes[start])
+      edit to = incoming.chunk(t, size)
+      for j, row in angles.chunk(block, size) { to[j].lanes[lane] = row.lanes[start] }
+    }
+
+    if busy == 0 { return }
+
+    for t, edit team in teams {
+      if lanes_of(t, going) == 0 { continue }
+      store(edit team.pull, find_pull(columns.chunk(t, size), team.wanted, team.error))
+    }
+
+    for t, edit team in teams {
+      if lanes_of(t, busy) == 0 { continue }
+      kept = lanes_of(t, going)
+      team.reset_progress(kept)
+      (own_columns, own_incoming) = (columns.chunk(t, size), incoming.chunk(t, size))
+      for j, edit joint in joints.chunk(t, size) {
+        stepped = turned(joint.angle, shapes[j].limit, own_columns[j], team.pull)
+        joint.angle = Row.pick(kept, stepped, own_incoming[j])
       }
     }
-
-    step(edit joints, hand.at, wanted, error)
   }
 }
 
-// Which search each lane is running, and how it's going.
-type Lanes {
-  search: [Int; width] = [0; width],
+inline fn lanes_of(team: Int, all: u64) -> LaneSet { u16.wrap(all >> (team * width)) }
+
+// Which search each of a vector's lanes is running, and how it's going.
+type Team {
   target: Poses = Poses.identity(),
-  to_beat: [F32; width] = [0.0; width],
-  idle_steps: [u32; width] = [0; width],
-  steps_left: [Int; width] = [0; width],
+  hand: Points = [Row.all(0.0); 3],
+  wanted: Motions = [Row.all(0.0); 6],
+  pull: Motions = [Row.all(0.0); 6],
+  error: Row = Row.all(0.0),
+  first_error: Row = Row.all(0.0),
+  to_beat: Row = Row.all(0.0),
+  idle_steps: [i32; width] = [0; width],
+  steps: [i32; width] = [0; width],
+  search: [Size; width] = [0; width],
 }
 
-inline fn Lanes.begin(edit self, lane: Lane, search: Int, target: LanePose, max_steps: Int) {
+inline fn Team.take_on(edit self, lane: Lane, search: Size, target: LanePose, first_error: F32) {
   @search[lane] = search
-  for i, part in target.turn.parts { @target.turn[i].lanes[lane] = part }
-  for i, part in [target.at.x, target.at.y, target.at.z] { @target.at[i].lanes[lane] = part }
-  @to_beat[lane] = F32.infinity()
-  @idle_steps[lane] = 0
-  @steps_left[lane] = max_steps
+  for i in 0..4 { @target.turn[i].lanes[lane] = target.turn.parts[i] }
+  @target.at[0].lanes[lane] = target.at.x
+  @target.at[1].lanes[lane] = target.at.y
+  @target.at[2].lanes[lane] = target.at.z
+  @first_error.lanes[lane] = first_error
 }
 
-// Counts a step, and returns the lanes that have stalled or have no steps left.
-inline fn Lanes.note_progress(edit self, error: Row) -> LaneSet {
+// Leaves all but the `kept` lanes as `note_progress` would have after their first errors.
+inline fn Team.reset_progress(edit self, kept: LaneSet) {
   for k in 0..width {
-    is_better = error.lanes[k] < @to_beat[k]
-    @to_beat[k] = if is_better { error.lanes[k] * progress } else { @to_beat[k] }
+    is_kept = (u32(kept) >> k) & 1 == 1
+    is_better = @first_error.lanes[k] < F32.infinity()
+    to_beat = if is_better { @first_error.lanes[k] * progress } else { F32.infinity() }
+    @to_beat.lanes[k] = if is_kept { @to_beat.lanes[k] } else { to_beat }
+    @idle_steps[k] = if is_kept { @idle_steps[k] } else if is_better { 0 } else { 1 }
+    @steps[k] = if is_kept { @steps[k] } else { 0 }
+  }
+}
+
+// Counts a step, and returns the lanes that have stalled or have no steps left. A lane with no
+// search counts too, so the counts stop at their limits.
+inline fn Team.note_progress(edit self, error: Row, max_steps: i32) -> LaneSet {
+  for k in 0..width {
+    is_better = error.lanes[k] < @to_beat.lanes[k]
+    @to_beat.lanes[k] = if is_better { error.lanes[k] * progress } else { @to_beat.lanes[k] }
     @idle_steps[k] = if is_better { 0 } else { min(@idle_steps[k], patience) + 1 }
+    @steps[k] = min(@steps[k], max_steps - 1) + 1
   }
 
-  for k in 0..width { @steps_left[k] -= 1 }
-  bitmask_x16(k => @idle_steps[k] >= patience) | bitmask_x16(k => @steps_left[k] < 0)
+  bitmask_x16(k => (@idle_steps[k] >= patience) | (@steps[k] >= max_steps))
 }

@@ -7,6 +7,9 @@ pub const width = 16
 
 pub type Lane = Int where 0 <= it < width
 
+// A bit for each lane.
+pub type LaneSet = u16
+
 // One number for each lane.
 pub data Row { lanes: [F32; width] }
 
@@ -26,11 +29,19 @@ pub inline fn Row.by_lane(value: fn(Lane) -> F32) -> Row {
   row
 }
 
+// Takes the lanes whose bits are set from `chosen`, and the rest from `other`.
+pub inline fn Row.pick(lanes: LaneSet, chosen: Row, other: Row) -> Row {
+  Row.by_lane(k => if (u32(lanes) >> k) & 1 == 1 { chosen.lanes[k] } else { other.lanes[k] })
+}
+
 pub inline fn Row.times(self, other: Row) -> Row { Row.by_lane(k => @lanes[k] * other.lanes[k]) }
 
 pub inline fn Row.mul_add(self, factor: Row, addend: Row) -> Row {
   Row.by_lane(k => @lanes[k].mul_add(factor.lanes[k], addend.lanes[k]))
 }
+
+// Some processors can add while their multipliers are all busy.
+inline fn Row.doubled(self) -> Row { self + self }
 
 // Returns the sine and the cosine, to within 3e-7 for an angle of up to a quarter turn either way.
 pub inline fn Row.sin_cos(self) -> (Row, Row) {
@@ -82,20 +93,20 @@ pub inline fn transform(turn: Rotations, origin: Points, point: Points) -> Point
   [x, y, z, w] = turn
   first = cross([x, y, z], point)
   second = cross([x, y, z], first)
-  var placed = origin
+  var placed = [origin[0], origin[1], origin[2]]
   for i in 0..3 {
-    placed[i] += w.mul_add(first[i], second[i]).mul_add(Row.all(2.0), point[i])
+    placed[i] += w.mul_add(first[i], second[i]).doubled() + point[i]
   }
 
-  placed
+  [placed[0], placed[1], placed[2]]
 }
 
 // Returns where a turn takes the z axis.
 pub inline fn z_axis(turn: Rotations) -> Points {
   [x, y, z, w] = turn
   [
-    x.mul_add(z, w * y) * 2.0,
-    y.mul_add(z, -(w * x)) * 2.0,
-    x.mul_add(x, y * y).mul_add(Row.all(-2.0), Row.all(1.0)),
+    x.mul_add(z, w * y).doubled(),
+    y.mul_add(z, -(w * x)).doubled(),
+    1.0 - x.mul_add(x, y * y).doubled(),
   ]
 }

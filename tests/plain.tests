@@ -87,7 +87,8 @@ pub fn search(
   most_shift = F32((0.9 * (tolerance.distance / arm.scale())).powi(2))
   most_turn = F32((0.9 * (0.5 * (min(tolerance.angle, pi) / 2.0).sin())).powi(2))
   starts.map(start => {
-    var angles = chain.lane_angles(start), to_beat = F32.infinity(), idle_steps = 0, steps = 0
+    var angles = List.filled_by(start.size, j => chain.lane_angle(j, start[j]))
+    var to_beat = F32.infinity(), idle_steps = 0, steps = 0
     loop {
       (columns, wanted) = linearize(chain.joints, angles, chain.lane_target(target))
       (shift, turn) = (dot(wanted[..3], wanted[..3]), dot(wanted[3..], wanted[3..]))
