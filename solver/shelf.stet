@@ -69,19 +69,20 @@ pub fn Shelf.contact(self, arm: Arm, posture: Posture) -> Contact? {
 
 fn touches(part: Capsule, box: Bounds, clearance: F64) -> Bool {
   padded = Capsule { ..part, radius: part.radius + clearance }
-  around =
-    Bounds { low: part.from.min(part.to), high: part.from.max(part.to) }.expand(padded.radius)
-  not are_apart(around, box) and not clears(padded, box)
+  not is_beside(padded, box) and not clears(padded, box)
 }
 
-// A quick test that settles most pairs.
-fn are_apart(a: Bounds, b: Bounds) -> Bool {
-  (a.high.x < b.low.x)
-    | (a.high.y < b.low.y)
-    | (a.high.z < b.low.z)
-    | (b.high.x < a.low.x)
-    | (b.high.y < a.low.y)
-    | (b.high.z < a.low.z)
+// A quick test that settles most pairs. Both ends have to pass it, so an end that has overflowed to
+// a NaN is never taken to be out of the way.
+fn is_beside(part: Capsule, box: Bounds) -> Bool {
+  (from, to, radius) = (part.from, part.to, part.radius)
+  are_apart(from.x, to.x, radius, box.low.x, box.high.x)
+    | are_apart(from.y, to.y, radius, box.low.y, box.high.y)
+    | are_apart(from.z, to.z, radius, box.low.z, box.high.z)
+}
+
+fn are_apart(from: F64, to: F64, radius: F64, low: F64, high: F64) -> Bool {
+  ((from + radius < low) & (to + radius < low)) | ((high < from - radius) & (high < to - radius))
 }
 
 // The box lies behind the plane through `on_box` that faces `outward`, so a capsule clears it if

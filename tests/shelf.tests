@@ -1,3 +1,4 @@
+import math { pi }
 import random
 import vectors { vec3 }
 import ../solver/arm { Arm, Link }
@@ -43,6 +44,12 @@ test "a capsule is round where it passes an edge, and a ball where it meets a co
 
 test "a link that's wholly inside a box touches it" {
   expect touches(link_of(vec3(0.4, 0.5, 0.5), vec3(0.6, 0.5, 0.5), 0.01), cube)
+}
+
+test "a part so long that its end overflows still touches a box that it runs through" {
+  (near, far) = (vec3(0.0, 0.0, 0.0), vec3(F64.max_value(), 0.0, 0.0))
+  arm = Arm.new([each(link_of(near, far, 0.1), link_of(far, near, 0.1))], Pose.identity())
+  expect Shelf.new([post(0.0, 2.0)]).contact(arm, arm.posture([pi / 2.0])) is not none
 }
 
 test "a wire can't slip through a sheet" (seed: u32) {
