@@ -1,12 +1,11 @@
 // `solve` gives the plain solver's answers, to the last bit.
 import math { pi }
 import random { Rng }
-import reach { Arm, Bounds, Capsule, Link, Options, Point, Pose, Rotation, Shelf, Tolerance, solve }
-import vectors { vec3 }
+import reach { Arm, Options, Pose, Shelf, Tolerance, solve }
 import ../bench/picks
 import ../bench/tally { Tally }
 import ./plain
-import ./samples { any_angles, any_boxes, any_links, any_pose }
+import ./samples { any_angles, any_boxes, any_links, any_pose, grid_arm, grid_boxes, grid_pose }
 
 // Plans are compared by their hashes too, since `==` can't see a NaN or the sign of a zero.
 pub fn expect_plain_answers(arm: Arm, shelf: Shelf, from: [F64], grasps: [Pose], options: Options) {
@@ -49,46 +48,13 @@ test "crooked arms, with any options" (seed: u32) {
   expect_plain_answers(arm, shelf, any_angles(edit rng, arm.links), grasps, any_options(edit rng))
 }
 
-// Its numbers are multiples of a quarter, and most of them are zero.
-fn grid_point(edit rng: Rng) -> Point {
-  steps = [0.0, 0.0, 0.0, -0.0, 0.25, 0.5, -0.25]
-  vec3(steps[rng.below(7)], steps[rng.below(7)], steps[rng.below(7)])
-}
-
-fn grid_pose(edit rng: Rng) -> Pose {
-  var parts = [0.0; 4]
-  parts[if rng.chance(0.5) { 3 } else { rng.below(4) }] = 1.0
-  if rng.chance(0.3) { parts[rng.below(4)] = -1.0 }
-  Pose { turn: Rotation { parts }, at: grid_point(edit rng) }
-}
-
-fn grid_link(edit rng: Rng) -> Link {
-  limit = [0.0, 1.0, 3.0, 3.0, pi, F64.infinity()][rng.below(6)]
-  Link {
-    mount: grid_pose(edit rng),
-    axis: [vec3(1.0, 0.0, 0.0), vec3(0.0, -1.0, 0.0), vec3(0.0, 0.0, 1.0)][rng.below(3)],
-    low: -limit,
-    high: limit,
-    speed: 1.0,
-    body: List.filled_by(rng.below(3), _ => Capsule {
-      from: grid_point(edit rng),
-      to: grid_point(edit rng),
-      radius: 0.125 * F64(rng.below(3)),
-    }),
-  }
-}
-
 // These are full of exact zeros, ties, half turns and parts that just touch a box.
 test "arms, boxes and grasps that lie on a grid" (seed: u32) {
   set_time_limit(120s)
 
   var rng = random.new(seed)
-  arm = Arm.new(List.filled_by(1 + rng.below(7), _ => grid_link(edit rng)), grid_pose(edit rng))
-  boxes = List.filled_by(rng.below(4), _ => {
-    low = grid_point(edit rng) * 2.0 + 0.25
-    Bounds { low, high: low + grid_point(edit rng).abs() }
-  })
-
+  arm = grid_arm(edit rng)
+  boxes = grid_boxes(edit rng)
   grasps = List.filled_by(8, i => {
     angles = arm.links.map(_ => [0.0, 0.0, pi / 2.0, -pi][rng.below(4)])
     if i < 3 { grid_pose(edit rng) } else { arm.posture(angles).hand }

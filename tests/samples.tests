@@ -80,3 +80,43 @@ pub fn any_boxes(edit rng: Rng) -> List<Bounds> {
     Bounds { low, high: low + any_point(edit rng, 0.5).abs() }
   })
 }
+
+// Its numbers are multiples of a quarter, and most of them are zero.
+fn grid_point(edit rng: Rng) -> Point {
+  steps = [0.0, 0.0, 0.0, -0.0, 0.25, 0.5, -0.25]
+  vec3(steps[rng.below(7)], steps[rng.below(7)], steps[rng.below(7)])
+}
+
+pub fn grid_pose(edit rng: Rng) -> Pose {
+  var parts = [0.0; 4]
+  parts[if rng.chance(0.5) { 3 } else { rng.below(4) }] = 1.0
+  if rng.chance(0.3) { parts[rng.below(4)] = -1.0 }
+  Pose { turn: Rotation { parts }, at: grid_point(edit rng) }
+}
+
+fn grid_link(edit rng: Rng) -> Link {
+  limit = [0.0, 1.0, 3.0, 3.0, pi, F64.infinity()][rng.below(6)]
+  Link {
+    mount: grid_pose(edit rng),
+    axis: [vec3(1.0, 0.0, 0.0), vec3(0.0, -1.0, 0.0), vec3(0.0, 0.0, 1.0)][rng.below(3)],
+    low: -limit,
+    high: limit,
+    speed: 1.0,
+    body: List.filled_by(rng.below(3), _ => Capsule {
+      from: grid_point(edit rng),
+      to: grid_point(edit rng),
+      radius: 0.125 * F64(rng.below(3)),
+    }),
+  }
+}
+
+pub fn grid_arm(edit rng: Rng) -> Arm {
+  Arm.new(List.filled_by(1 + rng.below(7), _ => grid_link(edit rng)), grid_pose(edit rng))
+}
+
+pub fn grid_boxes(edit rng: Rng) -> List<Bounds> {
+  List.filled_by(rng.below(4), _ => {
+    low = grid_point(edit rng) * 2.0 + 0.25
+    Bounds { low, high: low + grid_point(edit rng).abs() }
+  })
+}

@@ -1,0 +1,84 @@
+// F64 geometry for a group of eight poses, laid out so that a loop over the members becomes vector
+// instructions.
+import vectors { vec3 }
+import ./geometry { Point, Pose, Rotation }
+
+pub const group_size = 8
+
+pub type Member = Int where 0 <= it < group_size
+
+// A bit for each member.
+pub type Members = u8
+
+// A number for each member.
+pub type Numbers = [F64; group_size]
+
+pub inline fn members_where(test: fn(Member) -> Bool) -> Members {
+  var found: u64 = 0
+  for k in 0..group_size {
+    found |= if test(k) { u64(1) << k } else { 0 }
+  }
+
+  u8.wrap(found)
+}
+
+pub inline fn has_member(members: Members, k: Member) -> Bool { (u64(members) >> k) & 1 == 1 }
+
+pub inline fn numbers_by(value: fn(Member) -> F64) -> Numbers {
+  var numbers = [0.0; group_size]
+  for k in 0..group_size { numbers[k] = value(k) }
+  numbers
+}
+
+pub data Places {
+  x: Numbers = [0.0; group_size],
+  y: Numbers = [0.0; group_size],
+  z: Numbers = [0.0; group_size],
+}
+
+pub inline fn Places.get(self, k: Member) -> Point { vec3(@x[k], @y[k], @z[k]) }
+
+pub inline fn Places.put(edit self, k: Member, point: Point) {
+  (@x[k], @y[k], @z[k]) = (point.x, point.y, point.z)
+}
+
+pub data Turns { axis: Places = Places {}, w: Numbers = [1.0; group_size] }
+
+pub inline fn Turns.get(self, k: Member) -> Rotation {
+  Rotation { parts: [@axis.x[k], @axis.y[k], @axis.z[k], @w[k]] }
+}
+
+pub inline fn Turns.put(edit self, k: Member, turn: Rotation) {
+  [x, y, z, w] = turn.parts
+  (@axis.x[k], @axis.y[k], @axis.z[k], @w[k]) = (x, y, z, w)
+}
+
+pub data Frames { turn: Turns = Turns {}, at: Places = Places {} }
+
+pub inline fn Frames.get(self, k: Member) -> Pose { Pose { turn: @turn.get(k), at: @at.get(k) } }
+
+pub inline fn Frames.put(edit self, k: Member, pose: Pose) {
+  @turn.put(k, pose.turn)
+  @at.put(k, pose.at)
+}
+
+// Multiplies each member's frame by `pose`, as `Pose.times` does.
+pub inline fn Frames.carry(edit self, pose: Pose) {
+  for k in 0..group_size { @at.put(k, @get(k).transform_point(pose.at)) }
+  for k in 0..group_size { @turn.put(k, product(@turn.get(k), pose.turn)) }
+}
+
+// This is `Rotation.times`, whose own loop over the parts would keep the members from being
+// vectorized.
+pub inline fn product(a: Rotation, b: Rotation) -> Rotation {
+  [ax, ay, az, aw] = a.parts
+  [bx, by, bz, bw] = b.parts
+  Rotation {
+    parts: [
+      aw * bx + ax * bw + ay * bz - az * by,
+      aw * by - ax * bz + ay * bw + az * bx,
+      aw * bz + ax * by - ay * bx + az * bw,
+      aw * bw - ax * bx - ay * by - az * bz,
+    ],
+  }
+}
