@@ -7,11 +7,13 @@
 pub module
 
 import ./solver/arm as arms
-import ./solver/choice { choose, is_valid }
+import ./solver/batch { Request }
+import ./solver/choice { is_valid }
 import ./solver/envelope { Envelope }
 import ./solver/geometry { normalized }
 import ./solver/goal
-import ./solver/lanes { search }
+import ./solver/group_contact { Obstacles }
+import ./solver/lanes { Searcher }
 import ./solver/plan { Outcome, mentions, rank }
 import ./solver/shelf as shelves
 import ./solver/starts { starting_poses }
@@ -84,7 +86,7 @@ pub fn solve(
   }
 
   // Every move keeps the joints' limits, reaches its own grasp and clears the shelf.
-  claim if succeeds {
+  tested claim if succeeds {
     every move in result.moves {
       0 <= move.grasp < grasps.size
         and normalized(grasps[move.grasp]) is some(target)
@@ -124,35 +126,33 @@ fn find_outcomes(
   options: Options,
 ) -> List<Outcome> {
   claim result.size == grasps.size
-  claim every i, outcome in result { is_sound(arm, shelf, options.tolerance, grasps[i], outcome) }
-
-  tolerance = options.tolerance
-  envelope = Envelope.new(arm, tolerance)
-  screened = grasps.map(grasp => screen(envelope, grasp))
-  targets = screened.filter_map(grasp => if grasp is :possible(target) { target } else { none })
-  starts = starting_poses(arm, from, options.starts, options.seed)
-  attempts = search(arm, targets, tolerance, starts, options.max_steps)
-
-  var outcomes = List<Outcome>(), used = 0
-  for at, grasp in screened {
-    invariant outcomes.size == at
-
-    outcomes.push(match grasp {
-      :bad_pose => :failed(:bad_pose)
-      :too_far(distance) => :failed(:out_of_reach(distance))
-      :possible(target) => {
-        own = attempts[used..used + starts.size]
-        used += starts.size
-        match choose(arm, shelf, from, target, tolerance, own) {
-          :found(angles) => :found(angles)
-          :blocked(contact) => :failed(:blocked(contact))
-          :stalled(stall) => :failed(:stalled(stall))
-        }
-      }
-    })
+  tested claim every i, outcome in result {
+    is_sound(arm, shelf, options.tolerance, grasps[i], outcome)
   }
 
-  outcomes
+  if grasps.is_empty() { return [] }
+  tolerance = options.tolerance
+  envelope = Envelope.new(arm, tolerance)
+  starts = starting_poses(arm, from, options.starts, options.seed)
+  searcher = Searcher.new(arm, tolerance, starts, options.max_steps)
+  request = Request { arm, obstacles: Obstacles.new(shelf), from, tolerance, searcher }
+  grasps.chunks(125).list().flat_map(batch => batch_outcomes(request, envelope, batch))
+}
+
+fn batch_outcomes(request: Request, envelope: Envelope, grasps: [Pose]) -> List<Outcome> {
+  screened = grasps.map(grasp => screen(envelope, grasp))
+  targets = screened.filter_map(grasp => if grasp is :possible(target) { target } else { none })
+  var choices = request.choose_all(targets)
+  choices.reverse()
+  screened.map(grasp => match grasp {
+    :bad_pose => :failed(:bad_pose)
+    :too_far(distance) => :failed(:out_of_reach(distance))
+    :possible(_) => match choices.pop() else panic("each target has a choice") {
+      :found(angles) => :found(angles)
+      :blocked(contact) => :failed(:blocked(contact))
+      :stalled(stall) => :failed(:stalled(stall))
+    }
+  })
 }
 
 spec fn is_sound(

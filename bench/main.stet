@@ -3,7 +3,7 @@ import reach { Options, solve }
 import extra/timing
 import ../demo/warehouse
 import ../solver/descent { descend }
-import ../solver/lanes { search }
+import ../solver/lanes { Searcher }
 import ../solver/starts { starting_poses }
 
 const options = Options {}
@@ -20,7 +20,7 @@ fn main() {
     }))
 
     bench.time("lanes", start_lists, starts => {
-      search(arm, grasps, options.tolerance, starts, options.max_steps)
+      Searcher.new(arm, options.tolerance, starts, options.max_steps).search(grasps)
     })
 
     bench.time("solve", timing.inputs([0, 1, 2, 3]), seed => {

@@ -100,7 +100,7 @@ fn examine(arm: Arm, shelf: Shelf, target: Pose, tolerance: Tolerance, angles: [
   if shelf.contact(arm, posture) is some(contact) { :blocked(contact) } else { :found(angles) }
 }
 
-fn joints_at_limit(arm: Arm, angles: [F64]) -> List<Int> {
+pub fn joints_at_limit(arm: Arm, angles: [F64]) -> List<Int> {
   var joints = List<Int>()
   for i, link in arm.links {
     if not link.turns_fully() and (angles[i] <= link.low or angles[i] >= link.high) {

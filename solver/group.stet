@@ -30,6 +30,22 @@ pub inline fn numbers_by(value: fn(Member) -> F64) -> Numbers {
   numbers
 }
 
+// Joins all the members' numbers into one.
+pub inline fn across(numbers: Numbers, join: fn(F64, F64) -> F64) -> F64 {
+  var half = [0.0; 4]
+  for k in 0..4 { half[k] = join(numbers[k], numbers[k + 4]) }
+  join(join(half[0], half[2]), join(half[1], half[3]))
+}
+
+// These are one instruction each, where `min` and `max` take several to look after NaNs.
+pub inline fn lesser(a: F64, b: F64) -> F64 {
+  if a < b { a } else { b }
+}
+
+pub inline fn greater(a: F64, b: F64) -> F64 {
+  if a > b { a } else { b }
+}
+
 pub data Places {
   x: Numbers = [0.0; group_size],
   y: Numbers = [0.0; group_size],

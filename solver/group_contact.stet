@@ -5,7 +5,8 @@ import vectors { vec3 }
 import ./arm { Arm }
 import ./geometry { Capsule, Point }
 import ./group {
-  Frames, Member, Members, Numbers, Places, group_size, has_member, members_where, numbers_by,
+  Frames, Member, Members, Numbers, Places, across, greater, lesser, group_size, has_member,
+  members_where, numbers_by,
 }
 import ./shelf { Bounds, Contact, Shelf }
 
@@ -61,6 +62,7 @@ pub simd fn Obstacles.find_contacts(
   edit scratch: Scratch,
   edit contacts: [Contact; group_size],
 ) -> Members {
+  if members == 0 { return 0 }
   var open = members
   for link in reverse 0..arm.links.size {
     body = arm.links[link].body[..]
@@ -162,21 +164,6 @@ inline fn Extent.least(self, members: Members) -> F64 {
 
 inline fn Extent.most(self, members: Members) -> F64 {
   across(numbers_by(k => if has_member(members, k) { @high[k] } else { -F64.infinity() }), greater)
-}
-
-inline fn across(numbers: Numbers, join: fn(F64, F64) -> F64) -> F64 {
-  var half = [0.0; 4]
-  for k in 0..4 { half[k] = join(numbers[k], numbers[k + 4]) }
-  join(join(half[0], half[2]), join(half[1], half[3]))
-}
-
-// These are one instruction each, where `min` and `max` take several to look after NaNs.
-inline fn lesser(a: F64, b: F64) -> F64 {
-  if a < b { a } else { b }
-}
-
-inline fn greater(a: F64, b: F64) -> F64 {
-  if a > b { a } else { b }
 }
 
 inline fn slope(point: Point, along: Point, box: Bounds) -> F64 {

@@ -78,6 +78,11 @@ simd fn place_starts(shapes: [Joint], edit joints: [LaneJoint]) -> List<Poses> {
 // How many blocks of searches each target has.
 pub fn Searcher.blocks_each(self) -> Size { @hands.size }
 
+// The last block of starts may not be full.
+inline fn Searcher.lanes_with_starts(self, block: Size) -> LaneSet {
+  u16((1 << min(width, @start_count - block * width)) - 1)
+}
+
 // The tolerance, as limits on the squares of a motion's two halves.
 type Aim { shift: F32, turn: F32 }
 
@@ -103,6 +108,23 @@ inline fn Aim.judge(self, wanted: Motions) -> (Row, LaneSet) {
 // block has a row of angles for each joint, and each target's blocks are side by side.
 pub data Attempts { angles: List<Row>, errors: List<Row>, arrived: List<LaneSet> }
 
+pub fn Attempts.has_arrived(self, search: Size) -> Bool {
+  (@arrived[search / width] >> (search % width)) & 1 == 1
+}
+
+// Of `count` searches in a row, returns the first that has the least error. A NaN counts as the
+// most.
+pub fn Attempts.nearest(self, first: Size, count: Size) -> Size {
+  var nearest = first, least = u32.max_value()
+  for search in first..first + count {
+    // An error is never negative, so errors are in the order of their bits.
+    error = @errors[search / width].lanes[search % width].bits()
+    (nearest, least) = (if error < least { search } else { nearest }, min(error, least))
+  }
+
+  nearest
+}
+
 // Returns where each of one target's searches ended.
 pub fn Searcher.attempts_at(self, attempts: Attempts, target: Size) -> List<Attempt> {
   size = @chain.joints.size
@@ -115,21 +137,6 @@ pub fn Searcher.attempts_at(self, attempts: Attempts, target: Size) -> List<Atte
       has_arrived: (attempts.arrived[block] >> lane) & 1 == 1,
     }
   })
-}
-
-// Returns an attempt for each target and start, with each target's side by side.
-pub fn search(
-  arm: Arm,
-  targets: [Pose],
-  tolerance: Tolerance,
-  starts: [List<F64>],
-  max_steps: Int,
-) -> List<Attempt> {
-  require starts.size > 0, max_steps >= 1
-
-  searcher = Searcher.new(arm, tolerance, starts, max_steps)
-  attempts = searcher.search(targets)
-  List.filled_by(targets.size, target => searcher.attempts_at(attempts, target)).flatten()
 }
 
 pub fn Searcher.search(self, targets: [Pose]) -> Attempts {
@@ -170,7 +177,7 @@ simd fn Searcher.first_steps(self, targets: [LanePose]) -> Attempts {
     wanted = motion_between(@hands[starts], Poses { turn, at: in_every_lane(target.at) })
     (error, arrived) = @goal.judge(wanted)
     attempts.errors.push(error)
-    attempts.arrived.push(arrived)
+    attempts.arrived.push(arrived & @lanes_with_starts(starts))
 
     find_columns(shapes, joints, @hands[starts].at, wanted, edit columns)
     pull = find_pull(columns, wanted, error)

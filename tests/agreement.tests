@@ -5,7 +5,9 @@ import reach { Arm, Options, Pose, Shelf, Tolerance, solve }
 import ../bench/picks
 import ../bench/tally { Tally }
 import ./plain
-import ./samples { any_angles, any_boxes, any_links, any_pose, grid_arm, grid_boxes, grid_pose }
+import ./samples {
+  any_angles, any_boxes, any_links, any_pose, flat_arm, grid_arm, grid_boxes, grid_pose,
+}
 
 // Plans are compared by their hashes too, since `==` can't see a NaN or the sign of a zero.
 pub fn expect_plain_answers(arm: Arm, shelf: Shelf, from: [F64], grasps: [Pose], options: Options) {
@@ -76,4 +78,10 @@ test "the first two picks of the shift keep the answers that they had before any
   }
 
   expect "{tally}" == "654 moves, 141 blocked, 160 stalled, 45 out of reach, hash c792952762a23ae6"
+}
+
+test "a lane that has no start doesn't find a grasp that's in the middle of the limits" {
+  arm = flat_arm()
+  options = Options { starts: 1, max_steps: 1 }
+  expect_plain_answers(arm, Shelf.new([]), [2.0; 3], [arm.posture([0.0; 3]).hand], options)
 }

@@ -1,13 +1,28 @@
 import math { pi }
 import random
 import ../solver/arm { Arm }
-import ../solver/descent { descend }
-import ../solver/geometry { offset }
+import ../solver/descent { Attempt, descend }
+import ../solver/geometry { Pose, offset }
 import ../solver/goal { Tolerance }
-import ../solver/lanes { search }
+import ../solver/lanes { Searcher }
 import ../solver/row { Row, width }
 import ./model
 import ./samples { any_angles, any_link, any_links, any_pose, flat_arm, flat_link }
+
+// Returns an attempt for each target and start, with each target's side by side.
+fn search(
+  arm: Arm,
+  targets: [Pose],
+  tolerance: Tolerance,
+  starts: [List<F64>],
+  max_steps: Int,
+) -> List<Attempt> {
+  require starts.size > 0, max_steps >= 1
+
+  searcher = Searcher.new(arm, tolerance, starts, max_steps)
+  attempts = searcher.search(targets)
+  List.filled_by(targets.size, target => searcher.attempts_at(attempts, target)).flatten()
+}
 
 test "the lanes' sine and cosine are accurate for a quarter turn either way" {
   for first in -400..=400 - width + 1 {

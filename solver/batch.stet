@@ -1,0 +1,214 @@
+// Makes choice.stet's choice for a batch of targets, checking a group of poses at a time.
+//
+// Most targets are settled by their quickest arrival, so those are checked first, eight targets to
+// a group. A target whose quickest is blocked then has its other arrivals checked.
+import ./arm { Arm }
+import ./choice { Choice, Stall, choose, is_valid, joints_at_limit }
+import ./geometry { Pose }
+import ./goal { Miss, Tolerance }
+import ./group {
+  Frames, Member, Members, Numbers, across, greater, group_size, has_member, lesser, members_where,
+  numbers_by,
+}
+import ./group_contact { Obstacles, Scratch }
+import ./group_posture { misses, place_links }
+import ./lanes { Attempts, Searcher }
+import ./row { width }
+import ./shelf { Contact }
+
+// What all the batches of one call have in common.
+pub data Request {
+  arm: read Arm,
+  obstacles: Obstacles,
+  from: [F64],
+  tolerance: Tolerance,
+  searcher: Searcher,
+}
+
+pub fn Request.choose_all(self, targets: [Pose]) -> List<Choice> {
+  attempts = @searcher.search(targets)
+  times = @travel_times(attempts)
+  firsts = @first_candidates(attempts, times)
+
+  var checker = Checker.new(@arm), choices = List<Choice>()
+  choices.reserve(targets.size)
+  for first in 0..targets.size by group_size {
+    count = min(group_size, targets.size - first)
+    for k in 0..count { checker.targets.put(k, targets[first + k]) }
+    checker.examine(self, attempts, firsts[first..first + count])
+    for k in 0..count { choices.push(checker.choice(@arm, k)) }
+  }
+
+  for i, edit choice in choices {
+    if choice is :found(_) or not attempts.has_arrived(firsts[i]) { continue }
+    if choice is :blocked(_) {
+      others = @other_arrivals(attempts, times, i, firsts[i])
+      match checker.first_unblocked(self, attempts, targets[i], others) {
+        none => continue
+        some(unblocked) => choice = unblocked
+      }
+    }
+
+    // A pose that arrived in F32 and misses in F64 has to be finished, which is left to plain code.
+    if choice is :stalled(_) {
+      own = @searcher.attempts_at(attempts, i)
+      choice = choose(@arm, @obstacles.shelf, @from, targets[i], @tolerance, own)
+    }
+  }
+
+  choices
+}
+
+// Returns the angle that a joint is sent to, for one that a lane ended at.
+inline fn Request.arm_angles(self, joint: Int, angle: fn(Member) -> F32) -> Numbers {
+  unturned = numbers_by(k => @searcher.chain.arm_angle(joint, angle(k)))
+  link = @arm.links[joint]
+  from = @from[joint]
+  if link.turns_fully() {
+    numbers_by(k => link.nearest_turn(unturned[k], from))
+  } else {
+    numbers_by(k => unturned[k].clamp(link.low, link.high))
+  }
+}
+
+// Returns the travel time to where each search ended, in groups.
+simd fn Request.travel_times(self, attempts: Attempts) -> List<Numbers> {
+  size = @arm.links.size
+  var times = List<Numbers>()
+  times.reserve(2 * attempts.arrived.size)
+  for block, arrived in attempts.arrived {
+    var first = [0.0; group_size], second = [0.0; group_size]
+    if arrived != 0 {
+      for j, row in attempts.angles.chunk(block, size) {
+        (from, speed) = (@from[j], @arm.links[j].speed)
+        low = @arm_angles(j, k => row.lanes[k])
+        high = @arm_angles(j, k => row.lanes[group_size + k])
+        for k in 0..group_size { first[k] = greater(first[k], (low[k] - from).abs() / speed) }
+        for k in 0..group_size {
+          second[k] = greater(second[k], (high[k] - from).abs() / speed)
+        }
+      }
+    }
+
+    times.push(first)
+    times.push(second)
+  }
+
+  times
+}
+
+// Returns the search to check first for each target. That's its quickest arrival, or if it has
+// none, the search that came nearest.
+simd fn Request.first_candidates(self, attempts: Attempts, times: [Numbers]) -> List<Size> {
+  groups_each = 2 * @searcher.blocks_each()
+  var firsts = List<Size>()
+  firsts.reserve(times.size / groups_each)
+  for first in 0..times.size by groups_each {
+    var quickest = -1, least = F64.infinity()
+    for g in first..first + groups_each {
+      arrived = u8.wrap(attempts.arrived[g / 2] >> (g % 2 * group_size))
+      own = numbers_by(k => if has_member(arrived, k) { times[g][k] } else { F64.infinity() })
+      seconds = across(own, lesser)
+      member = (arrived & members_where(k => own[k] == seconds)).trailing_zeros()
+      if (arrived != 0) & ((seconds < least) | (quickest < 0)) {
+        (quickest, least) = (g * group_size + member, seconds)
+      }
+    }
+
+    firsts.push(
+      if quickest >= 0 {
+        quickest
+      } else {
+        attempts.nearest(first * group_size, @searcher.start_count)
+      }
+    )
+  }
+
+  firsts
+}
+
+// Returns a target's arrivals but for one, quickest first.
+fn Request.other_arrivals(
+  self,
+  attempts: Attempts,
+  times: [Numbers],
+  target: Size,
+  but: Size,
+) -> List<Size> {
+  first = target * @searcher.blocks_each() * width
+  var searches = List<Size>()
+  searches.reserve(@searcher.start_count)
+  for search in first..first + @searcher.start_count {
+    if attempts.has_arrived(search) and search != but { searches.push(search) }
+  }
+
+  searches.sort_by(search => times[search / group_size][search % group_size])
+  searches
+}
+
+// A group of poses, and what the check found for each.
+type Checker {
+  targets: Frames = Frames {},
+  angles: List<Numbers>,
+  frames: List<Frames>,
+  scratch: Scratch = Scratch {},
+  misses: [Miss; group_size] = [Miss { distance: 0.0, angle: 0.0 }; group_size],
+  contacts: [Contact; group_size] = [Contact { link: 0, box: 0 }; group_size],
+  on_target: Members = 0,
+  touching: Members = 0,
+}
+
+fn Checker.new(arm: Arm) -> Checker {
+  size = arm.links.size
+  Checker { angles: List.filled(size, [0.0; group_size]), frames: List.filled(size + 1, Frames {}) }
+}
+
+// Checks where each search ended against its member of `targets`.
+simd fn Checker.examine(edit self, request: Request, attempts: Attempts, searches: [Size]) {
+  require 1 <= searches.size <= group_size
+
+  size = request.arm.links.size
+  for k, search in searches {
+    for j, row in attempts.angles.chunk(search / width, size) {
+      @angles[j][k] = F64(row.lanes[search % width])
+    }
+  }
+
+  for j, edit angles in @angles { angles = request.arm_angles(j, k => F32(angles[k])) }
+  place_links(request.arm, @angles, edit @frames)
+
+  off_by = misses(@frames[size], @targets)
+  @on_target = 0
+  for k in 0..searches.size {
+    @misses[k] = off_by.get(k)
+    @on_target |= u8(request.tolerance.allows(@misses[k])) << k
+  }
+
+  @touching =
+    request.obstacles.find_contacts(request.arm, @frames, @on_target, edit @scratch, edit @contacts)
+}
+
+fn Checker.choice(self, arm: Arm, k: Member) -> Choice {
+  if has_member(@touching, k) { return :blocked(@contacts[k]) }
+  angles = @angles.map(row => row[k])
+  if has_member(@on_target, k) { return :found(angles) }
+  :stalled(Stall { miss: @misses[k], joints_at_limit: joints_at_limit(arm, angles) })
+}
+
+// Returns the choice for the first of a target's searches that isn't blocked.
+fn Checker.first_unblocked(
+  edit self,
+  request: Request,
+  attempts: Attempts,
+  target: Pose,
+  searches: [Size],
+) -> Choice? {
+  for k in 0..group_size { @targets.put(k, target) }
+  for group in searches.chunks(group_size) {
+    @examine(request, attempts, group)
+    k = (~@touching).trailing_zeros()
+    if k < group.size { return @choice(request.arm, k) }
+  }
+
+  none
+}
