@@ -6,6 +6,7 @@
 
 pub module
 
+import parallel
 import ./solver/arm as arms
 import ./solver/batch { Request }
 import ./solver/choice { is_valid }
@@ -49,6 +50,10 @@ pub data Options {
   // Picks the other starts, so a grasp that stalled can be tried again with another.
   seed: Int = 0,
 }
+
+// A core takes on about this many blocks of searches at a time. With fewer, more of its lanes are
+// idle while a batch's last searches end, and with more, the cores finish further apart.
+const blocks_per_batch = 64
 
 pub type SolveError = bad_from | bad_tolerance
 
@@ -136,7 +141,15 @@ fn find_outcomes(
   starts = starting_poses(arm, from, options.starts, options.seed)
   searcher = Searcher.new(arm, tolerance, starts, options.max_steps)
   request = Request { arm, obstacles: Obstacles.new(shelf), from, tolerance, searcher }
-  grasps.chunks(125).list().flat_map(batch => batch_outcomes(request, envelope, batch))
+
+  // Neighboring grasps tend to be equally hard, so they're dealt out among the batches in turn.
+  count = min(grasps.size, (grasps.size * searcher.blocks_each()).ceil_div(blocks_per_batch))
+  var batches = parallel.filled_by(count, first => {
+    dealt = List.filled_by((grasps.size - first).ceil_div(count), i => grasps[first + i * count])
+    batch_outcomes(request, envelope, dealt)
+  })
+
+  List.filled_by(grasps.size, i => replace(edit batches[i % count][i / count], :failed(:bad_pose)))
 }
 
 fn batch_outcomes(request: Request, envelope: Envelope, grasps: [Pose]) -> List<Outcome> {
