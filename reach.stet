@@ -13,7 +13,6 @@ import ./solver/choice { is_valid }
 import ./solver/envelope { Envelope }
 import ./solver/geometry { normalized }
 import ./solver/goal
-import ./solver/group_contact { Obstacles }
 import ./solver/lanes { Searcher }
 import ./solver/plan { Outcome, mentions, rank }
 import ./solver/shelf as shelves
@@ -140,10 +139,11 @@ fn find_outcomes(
   envelope = Envelope.new(arm, tolerance)
   starts = starting_poses(arm, from, options.starts, options.seed)
   searcher = Searcher.new(arm, tolerance, starts, options.max_steps)
-  request = Request { arm, obstacles: Obstacles.new(shelf), from, tolerance, searcher }
+  request = Request.new(arm, shelf, from, tolerance, searcher)
 
   // Neighboring grasps tend to be equally hard, so they're dealt out among the batches in turn.
-  count = min(grasps.size, (grasps.size * searcher.blocks_each()).ceil_div(blocks_per_batch))
+  count =
+    min(grasps.size, (grasps.size * request.searcher.blocks_each()).ceil_div(blocks_per_batch))
   var batches = parallel.filled_by(count, first => {
     dealt = List.filled_by((grasps.size - first).ceil_div(count), i => grasps[first + i * count])
     batch_outcomes(request, envelope, dealt)

@@ -14,7 +14,8 @@ import ./group_contact { Obstacles, Scratch }
 import ./group_posture { misses, place_links }
 import ./lanes { Attempts, Searcher }
 import ./row { width }
-import ./shelf { Contact }
+import ./shelf { Contact, Shelf }
+import ./wrist { Wrist }
 
 // What all the batches of one call have in common.
 pub data Request {
@@ -23,14 +24,28 @@ pub data Request {
   from: [F64],
   tolerance: Tolerance,
   searcher: Searcher,
+  wrist: Wrist,
+}
+
+pub fn Request.new(
+  arm: Arm,
+  shelf: Shelf,
+  from: [F64],
+  tolerance: Tolerance,
+  take searcher: Searcher,
+) -> Request {
+  wrist = Wrist.new(arm, shelf.clearance, tolerance)
+  Request { arm, obstacles: Obstacles.new(shelf), from, tolerance, searcher, wrist }
 }
 
 pub fn Request.choose_all(self, targets: [Pose]) -> List<Choice> {
-  attempts = @searcher.search(targets)
+  var checker = Checker.new(@arm)
+  hopeless = @always_blocked(targets, edit checker)
+  attempts = @searcher.search(targets, hopeless)
   times = @travel_times(attempts)
   firsts = @first_candidates(attempts, times)
 
-  var checker = Checker.new(@arm), choices = List<Choice>()
+  var choices = List<Choice>()
   choices.reserve(targets.size)
   for first in 0..targets.size by group_size {
     count = min(group_size, targets.size - first)
@@ -42,6 +57,7 @@ pub fn Request.choose_all(self, targets: [Pose]) -> List<Choice> {
   for i, edit choice in choices {
     if choice is :found(_) or not attempts.has_arrived(firsts[i]) { continue }
     if choice is :blocked(_) {
+      if hopeless[i] { continue }
       others = @other_arrivals(attempts, times, i, firsts[i])
       match checker.first_unblocked(self, attempts, targets[i], others) {
         none => continue
@@ -51,12 +67,31 @@ pub fn Request.choose_all(self, targets: [Pose]) -> List<Choice> {
 
     // A pose that arrived in F32 and misses in F64 has to be finished, which is left to plain code.
     if choice is :stalled(_) {
-      own = @searcher.attempts_at(attempts, i)
+      own = if hopeless[i] {
+        @searcher.attempts_at(@searcher.search([targets[i]]), 0)
+      } else {
+        @searcher.attempts_at(attempts, i)
+      }
+
       choice = choose(@arm, @obstacles.shelf, @from, targets[i], @tolerance, own)
     }
   }
 
   choices
+}
+
+// Returns whether each target is known to block every pose that reaches it, in the same way.
+fn Request.always_blocked(self, targets: [Pose], edit checker: Checker) -> List<Bool> {
+  var hopeless = List.filled(targets.size, false)
+  for first in 0..targets.size by group_size {
+    count = min(group_size, targets.size - first)
+    for k in 0..count { checker.targets.put(k, targets[first + k]) }
+    members = Members((1 << count) - 1)
+    blocked = @wrist.always_blocked(@obstacles, checker.targets, members, edit checker.scratch)
+    for k in 0..count { hopeless[first + k] = has_member(blocked, k) }
+  }
+
+  hopeless
 }
 
 // Returns the angle that a joint is sent to, for one that a lane ended at.

@@ -81,10 +81,12 @@ pub simd fn Obstacles.find_contacts(
     for i, capsule in body {
       radius = capsule.radius + @shelf.clearance
       for index in scratch.nearby {
-        near = open & scratch.parts[i].near(radius, @shelf.boxes[index])
+        box = @shelf.boxes[index]
+        near = open & scratch.parts[i].near(radius, box)
         if near == 0 { continue }
 
-        var touching = near & ~clearing(scratch.parts[i], radius, @shelf.boxes[index])
+        nearest = nearest_points(scratch.parts[i], box)
+        var touching = near & ~clearing(scratch.parts[i], nearest, radius, box)
         open &= ~touching
         while touching != 0 {
           contacts[touching.trailing_zeros()] = Contact { link, box: index }
@@ -170,8 +172,8 @@ inline fn slope(point: Point, along: Point, box: Bounds) -> F64 {
   along.dot(point - box.closest_point(point))
 }
 
-// Returns the members whose capsules clear a box, as `clears` and `nearest_point` find it.
-pub inline fn clearing(part: Part, radius: F64, box: Bounds) -> Members {
+// This is `nearest_point`, with its branches turned into choices.
+pub inline fn nearest_points(part: Part, box: Bounds) -> Places {
   var along = Places {}
   for k in 0..group_size { along.put(k, part.to.get(k) - part.from.get(k)) }
   from_slope = numbers_by(k => slope(part.from.get(k), along.get(k), box))
@@ -217,9 +219,14 @@ pub inline fn clearing(part: Part, radius: F64, box: Bounds) -> Members {
     )
   }
 
+  point
+}
+
+// Returns the members for which `clears` is true, given their points that are nearest to the box.
+pub inline fn clearing(part: Part, nearest: Places, radius: F64, box: Bounds) -> Members {
   members_where(k => {
-    on_box = box.closest_point(point.get(k))
-    outward = (point.get(k) - on_box).normalize_or_zero()
+    on_box = box.closest_point(nearest.get(k))
+    outward = (nearest.get(k) - on_box).normalize_or_zero()
     (outward.dot(part.from.get(k) - on_box) > radius)
       & (outward.dot(part.to.get(k) - on_box) > radius)
   })

@@ -139,7 +139,9 @@ pub fn Searcher.attempts_at(self, attempts: Attempts, target: Size) -> List<Atte
   })
 }
 
-pub fn Searcher.search(self, targets: [Pose]) -> Attempts {
+// Searches for each target from each start. Where `one_will_do` is true for a target, its other
+// searches may be skipped once one has arrived. It may be left empty.
+pub fn Searcher.search(self, targets: [Pose], one_will_do: [Bool] = []) -> Attempts {
   var block_targets = List<LanePose>()
   block_targets.reserve(targets.size * @blocks_each())
   for target in targets {
@@ -147,16 +149,56 @@ pub fn Searcher.search(self, targets: [Pose]) -> Attempts {
   }
 
   var attempts = @first_steps(block_targets)
-  var queue = List<Size>()
-  queue.reserve(targets.size * @start_count)
-  for block, arrived in attempts.arrived {
-    for lane in 0..min(width, @start_count - block % @blocks_each() * width) {
-      if (arrived >> lane) & 1 == 0 { queue.push(block * width + lane) }
+  @run(block_targets, @queue(attempts.arrived, one_will_do), edit attempts)
+  attempts
+}
+
+// The searches to run, in order. One that's at `spares` or later is skipped if any other in its
+// block has arrived by then.
+type Queue { searches: List<Size>, spares: Size }
+
+fn Searcher.queue(self, arrived: [LaneSet], one_will_do: [Bool]) -> Queue {
+  var searches = List<Size>(), needed = List<Size>(), spares = List<Size>()
+  searches.reserve(arrived.size * width)
+  for block, done in arrived {
+    waiting = @lanes_with_starts(block % @blocks_each()) & ~done
+    if one_will_do.get(block / @blocks_each()) == true {
+      add_searches(edit searches, block, waiting & 1)
+      spares.push(block)
+    } else {
+      needed.push(block)
     }
   }
 
-  @run(block_targets, queue, edit attempts)
-  attempts
+  for block in needed {
+    add_searches(edit searches, block, @lanes_with_starts(block % @blocks_each()) & ~arrived[block])
+  }
+
+  first_spare = searches.size
+  for block in spares {
+    add_searches(
+      edit searches,
+      block,
+      @lanes_with_starts(block % @blocks_each()) & ~arrived[block] & ~1,
+    )
+  }
+
+  Queue { searches, spares: first_spare }
+}
+
+inline fn add_searches(edit searches: List<Size>, block: Size, lanes: LaneSet) {
+  if lanes == 0xffff {
+    var all = [Size(0); width]
+    for lane in 0..width { all[lane] = block * width + lane }
+    searches.extend(all)
+    return
+  }
+
+  var left = lanes
+  while left != 0 {
+    searches.push(block * width + left.trailing_zeros())
+    left &= left - 1
+  }
 }
 
 // Takes every search's first step, and notes the error that it had before that. The arm starts in
@@ -191,11 +233,11 @@ simd fn Searcher.first_steps(self, targets: [LanePose]) -> Attempts {
 }
 
 // Runs the searches in `queue` from their second steps to their ends.
-simd fn Searcher.run(self, targets: [LanePose], queue: [Size], edit attempts: Attempts) {
-  if queue.is_empty() { return }
+simd fn Searcher.run(self, targets: [LanePose], queue: Queue, edit attempts: Attempts) {
+  if queue.searches.is_empty() { return }
   shapes = @chain.joints[..]
   size = shapes.size
-  count = min(most_teams, queue.size.ceil_div(width))
+  count = min(most_teams, queue.searches.size.ceil_div(width))
   var teams = List.filled(count, Team {})
   var joints = List.filled(count * size, LaneJoint {})
   var columns = List.filled(count * size, [Row.all(0.0); 6])
@@ -247,11 +289,12 @@ simd fn Searcher.run(self, targets: [LanePose], queue: [Size], edit attempts: At
 
     busy = going
     var free = ~going & (u64.max_value() >> (64 - width * count))
-    while free != 0 and next < queue.size {
-      (slot, search) = (free.trailing_zeros(), queue[next])
+    while free != 0 and next < queue.searches.size {
+      (slot, search) = (free.trailing_zeros(), queue.searches[next])
+      next += 1
+      if next > queue.spares and arrivals[search / width] != 0 { continue }
       busy |= u64(1) << slot
       free &= free - 1
-      next += 1
 
       (t, lane, block, start) = (slot / width, slot % width, search / width, search % width)
       teams[t].take_on(lane, search, targets[block], errors[block].lanes[start])
