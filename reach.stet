@@ -119,7 +119,7 @@ pub fn solve(
 
   if from.size != arm.links.size or not from.all(angle => angle.is_finite()) { fail :bad_from }
   if not options.tolerance.is_well_formed() { fail :bad_tolerance }
-  rank(arm, from, find_outcomes(arm, shelf, from, grasps, options))
+  rank(find_outcomes(arm, shelf, from, grasps, options))
 }
 
 fn find_outcomes(
@@ -161,7 +161,10 @@ fn batch_outcomes(request: Request, envelope: Envelope, grasps: [Pose]) -> List<
     :bad_pose => :failed(:bad_pose)
     :too_far(distance) => :failed(:out_of_reach(distance))
     :possible(_) => match choices.pop() else panic("each target has a choice") {
-      :found(angles) => :found(angles)
+      :found(angles) => {
+        seconds = request.arm.travel_time(request.from, angles)
+        :found(angles, seconds)
+      }
       :blocked(contact) => :failed(:blocked(contact))
       :stalled(stall) => :failed(:stalled(stall))
     }
@@ -176,7 +179,7 @@ spec fn is_sound(
   outcome: Outcome,
 ) -> Bool {
   match outcome {
-    :found(angles) =>
+    :found(angles, _) =>
       normalized(grasp) is some(target) and is_valid(arm, shelf, target, tolerance, angles)
     :failed(:out_of_reach(_)) => normalized(grasp) is some(target)
       and Envelope.new(arm, tolerance).shortfall(target) is not none

@@ -26,7 +26,11 @@ pub fn Envelope.new(arm: Arm, tolerance: Tolerance) -> Envelope {
 
 // Returns how much too far away a target is. None doesn't mean that the arm can reach it.
 pub fn Envelope.shortfall(self, target: Pose) -> F64? {
-  distance = length(target.transform_point(@last_joint) - @center)
+  wanted = target.transform_point(@last_joint) - @center
+
+  // Most targets are so plainly inside the ball that their exact distance isn't needed.
+  if (wanted / @radius).length_squared() < 0.99 { return none }
+  distance = length(wanted)
   if distance > @radius { distance - @radius } else { none }
 }
 

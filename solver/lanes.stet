@@ -20,9 +20,9 @@ const aim = 0.9
 // A squared error that F32 can't be relied on to get much under. It's 1e-5 arm lengths.
 const finest_error = 1e-10
 
-// A team is one vector's lanes. Several take turns, so that one's arithmetic fills the time that
-// another spends waiting for a result. A u64 has a bit for each of their lanes.
-const most_teams = 4
+// A team is one vector's lanes. Two take turns, so that one's arithmetic fills the time that
+// the other spends waiting for a result. A u64 has room for a bit for each of their lanes.
+const most_teams = 2
 
 // What all the searches of one request have in common. The starts are in blocks of `width`.
 pub type Searcher {

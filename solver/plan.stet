@@ -1,5 +1,4 @@
 // What the caller is told: a move or a reason for each grasp.
-import ./arm { Arm }
 import ./choice { Stall }
 import ./shelf { Contact }
 
@@ -36,8 +35,8 @@ Reason is Shown {
 // the order of their grasps.
 pub data Plan { moves: List<Move>, failures: List<Failure> }
 
-// The angles that were found for a grasp, or why there are none.
-pub type Outcome = found(List<F64>) | failed(Reason)
+// The angles that were found for a grasp and their travel time, or why there are none.
+pub type Outcome = found(List<F64>, F64) | failed(Reason)
 
 // How many times a plan answers for a grasp.
 pub spec fn mentions(moves: [Move], failures: [Failure], grasp: Int) -> Int {
@@ -45,22 +44,21 @@ pub spec fn mentions(moves: [Move], failures: [Failure], grasp: Int) -> Int {
 }
 
 // Makes a plan from an outcome for each grasp.
-pub fn rank(arm: Arm, from: [F64], outcomes: [Outcome]) -> Plan {
-  require from.size == arm.links.size
+pub fn rank(take outcomes: List<Outcome>) -> Plan {
+  spec given = old outcomes
 
-  claim result.moves.size + result.failures.size == outcomes.size
-  claim every grasp in 0..outcomes.size { mentions(result.moves, result.failures, grasp) == 1 }
+  claim result.moves.size + result.failures.size == given.size
+  claim every grasp in 0..given.size { mentions(result.moves, result.failures, grasp) == 1 }
   claim every move in result.moves {
-    0 <= move.grasp < outcomes.size
-      and outcomes[move.grasp] is :found(angles)
+    0 <= move.grasp < given.size
+      and given[move.grasp] is :found(angles, seconds)
       and identical(move.angles, angles)
-      and move.angles.size == arm.links.size
-      and identical(move.seconds, arm.travel_time(from, move.angles))
+      and identical(move.seconds, seconds)
   }
 
   claim every failure in result.failures {
-    0 <= failure.grasp < outcomes.size
-      and outcomes[failure.grasp] is :failed(reason)
+    0 <= failure.grasp < given.size
+      and given[failure.grasp] is :failed(reason)
       and identical(failure.reason, reason)
   }
 
@@ -69,11 +67,14 @@ pub fn rank(arm: Arm, from: [F64], outcomes: [Outcome]) -> Plan {
   }
 
   var moves = List<Move>(), failures = List<Failure>()
-  for grasp, outcome in outcomes {
-    invariant every i in 0..outcomes.size { mentions(moves, failures, i) == Int(i < grasp) }
+  failed = outcomes.count(outcome => outcome is :failed(_))
+  moves.reserve(outcomes.size - failed)
+  failures.reserve(failed)
+  for grasp, outcome in take outcomes {
+    invariant every i in 0..given.size { mentions(moves, failures, i) == Int(i < grasp) }
 
-    match outcome {
-      :found(angles) => moves.push(Move { grasp, angles, seconds: arm.travel_time(from, angles) })
+    match take outcome {
+      :found(angles, seconds) => moves.push(Move { grasp, angles, seconds })
       :failed(reason) => failures.push(Failure { grasp, reason })
     }
   }

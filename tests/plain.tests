@@ -2,14 +2,15 @@
 // `solve` has to give exactly these answers. A search magnifies the smallest difference, so the
 // order of the F32 operations here is part of what's specified.
 import math { pi, tau }
-import reach { Arm, Failure, Move, Options, Plan, Pose, Shelf, Stall, Tolerance }
+import reach { Arm, Failure, Move, Options, Plan, Pose, Reason, Shelf, Stall, Tolerance }
 import ../solver/chain { Chain, Joint, LanePose }
 import ../solver/descent { Attempt, descend }
 import ../solver/envelope { Envelope }
 import ../solver/geometry { normalized }
 import ../solver/goal { miss }
-import ../solver/plan { Outcome }
 import ../solver/starts { starting_poses }
+
+type Outcome = found(List<F64>) | failed(Reason)
 
 pub fn solve(arm: Arm, shelf: Shelf, from: [F64], grasps: [Pose], options: Options) -> Plan {
   var moves = List<Move>(), failures = List<Failure>()
