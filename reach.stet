@@ -9,7 +9,7 @@ pub module
 import parallel
 import ./solver/arm as arms
 import ./solver/batch { Request }
-import ./solver/choice { is_valid }
+import ./solver/choice { Choice, is_valid }
 import ./solver/envelope { Envelope }
 import ./solver/geometry { normalized }
 import ./solver/goal
@@ -89,7 +89,15 @@ pub fn solve(
       and every grasp in 0..grasps.size { mentions(result.moves, result.failures, grasp) == 1 }
   }
 
-  // Every move keeps the joints' limits, reaches its own grasp and clears the shelf.
+  // Every move keeps the joints' limits.
+  claim if succeeds {
+    every move in result.moves {
+      move.angles.size == arm.links.size
+        and every i, link in arm.links { link.low <= move.angles[i] <= link.high }
+    }
+  }
+
+  // Every move also reaches its own grasp and clears the shelf.
   tested claim if succeeds {
     every move in result.moves {
       0 <= move.grasp < grasps.size
@@ -129,10 +137,10 @@ fn find_outcomes(
   grasps: [Pose],
   options: Options,
 ) -> List<Outcome> {
+  require from.size == arm.links.size
+
   claim result.size == grasps.size
-  tested claim every i, outcome in result {
-    is_sound(arm, shelf, options.tolerance, grasps[i], outcome)
-  }
+  claim every i, outcome in result { is_sound(arm, from, options.tolerance, grasps[i], outcome) }
 
   if grasps.is_empty() { return [] }
   tolerance = options.tolerance
@@ -144,43 +152,79 @@ fn find_outcomes(
   // Neighboring grasps tend to be equally hard, so they're dealt out among the batches in turn.
   count =
     min(grasps.size, (grasps.size * request.searcher.blocks_each()).ceil_div(blocks_per_batch))
-  var batches = parallel.filled_by(count, first => {
+  batches = parallel.filled_by(count, first => {
     dealt = List.filled_by((grasps.size - first).ceil_div(count), i => grasps[first + i * count])
     batch_outcomes(request, envelope, dealt)
   })
 
-  List.filled_by(grasps.size, i => replace(edit batches[i % count][i / count], :failed(:bad_pose)))
+  var outcomes = List.filled(grasps.size, Outcome.failed(:bad_pose))
+  for first, batch in take batches {
+    for i, outcome in take batch { outcomes[first + i * count] = outcome }
+  }
+
+  outcomes
 }
 
 fn batch_outcomes(request: Request, envelope: Envelope, grasps: [Pose]) -> List<Outcome> {
+  claim result.size == grasps.size
+  claim if identical(envelope, Envelope.new(request.arm, request.tolerance)) {
+    every i, outcome in result {
+      is_sound(request.arm, request.from, request.tolerance, grasps[i], outcome)
+    }
+  }
+
   screened = grasps.map(grasp => screen(envelope, grasp))
   targets = screened.filter_map(grasp => if grasp is :possible(target) { target } else { none })
-  var choices = request.choose_all(targets)
+  var choices = request.choose_all(targets), outcomes = List<Outcome>()
   choices.reverse()
-  screened.map(grasp => match grasp {
-    :bad_pose => :failed(:bad_pose)
-    :too_far(distance) => :failed(:out_of_reach(distance))
-    :possible(_) => match choices.pop() else panic("each target has a choice") {
-      :found(angles) => {
-        seconds = request.arm.travel_time(request.from, angles)
-        :found(angles, seconds)
-      }
-      :blocked(contact) => :failed(:blocked(contact))
-      :stalled(stall) => :failed(:stalled(stall))
+  outcomes.reserve(grasps.size)
+  for at, grasp in screened {
+    invariant outcomes.size == at
+
+    outcomes.push(match grasp {
+      :bad_pose => :failed(:bad_pose)
+      :too_far(distance) => :failed(:out_of_reach(distance))
+      :possible(_) =>
+        outcome_of(request.arm, request.from, choices.pop() else panic("each target has a choice"))
+    })
+  }
+
+  outcomes
+}
+
+fn outcome_of(arm: Arm, from: [F64], take choice: Choice) -> Outcome {
+  // No search can rule a grasp out.
+  claim result is not :failed(:out_of_reach(_))
+  claim if result is :found(angles, seconds) { is_timed_move(arm, from, angles, seconds) }
+
+  match take choice {
+    :found(angles) => {
+      if not arm.is_within_limits(angles) { panic("a joint is always sent to within its limits") }
+      seconds = arm.travel_time(from, angles)
+      :found(angles, seconds)
     }
-  })
+
+    :blocked(contact) => :failed(:blocked(contact))
+    :stalled(stall) => :failed(:stalled(stall))
+  }
+}
+
+spec fn is_timed_move(arm: Arm, from: [F64], angles: [F64], seconds: F64) -> Bool {
+  angles.size == arm.links.size
+    and from.size == arm.links.size
+    and every i, link in arm.links { link.low <= angles[i] <= link.high }
+    and identical(seconds, arm.travel_time(from, angles))
 }
 
 spec fn is_sound(
   arm: Arm,
-  shelf: Shelf,
+  from: [F64],
   tolerance: Tolerance,
   grasp: Pose,
   outcome: Outcome,
 ) -> Bool {
   match outcome {
-    :found(angles, _) =>
-      normalized(grasp) is some(target) and is_valid(arm, shelf, target, tolerance, angles)
+    :found(angles, seconds) => is_timed_move(arm, from, angles, seconds)
     :failed(:out_of_reach(_)) => normalized(grasp) is some(target)
       and Envelope.new(arm, tolerance).shortfall(target) is not none
     :failed(_) => true
