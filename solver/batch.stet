@@ -3,7 +3,7 @@
 // Most targets are settled by their quickest arrival, so those are checked first, eight targets to
 // a group. A target whose quickest is blocked then has its other arrivals checked.
 import ./arm { Arm }
-import ./choice { Choice, Stall, choose, is_valid, joints_at_limit }
+import ./choice { Choice, Stall, choose, joints_at_limit }
 import ./geometry { Pose }
 import ./goal { Miss, Tolerance }
 import ./group {
@@ -38,6 +38,7 @@ pub fn Request.new(
   Request { arm, obstacles: Obstacles.new(shelf), from, tolerance, searcher, wrist }
 }
 
+// Returns what `choose` would for each target, after a search from every start.
 pub fn Request.choose_all(self, targets: [Pose]) -> List<Choice> {
   var checker = Checker.new(@arm)
   hopeless = @always_blocked(targets, edit checker)
@@ -66,6 +67,7 @@ pub fn Request.choose_all(self, targets: [Pose]) -> List<Choice> {
     }
 
     // A pose that arrived in F32 and misses in F64 has to be finished, which is left to plain code.
+    // That may fail, so it needs the searches that were skipped.
     if choice is :stalled(_) {
       own = if hopeless[i] {
         @searcher.attempts_at(@searcher.search([targets[i]]), 0)
@@ -106,7 +108,7 @@ inline fn Request.arm_angles(self, joint: Int, angle: fn(Member) -> F32) -> Numb
   }
 }
 
-// Returns the travel time to where each search ended, in groups.
+// Returns the travel time to where each search ended. A block of searches makes two groups.
 simd fn Request.travel_times(self, attempts: Attempts) -> List<Numbers> {
   size = @arm.links.size
   var times = List<Numbers>()

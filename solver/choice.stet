@@ -1,5 +1,6 @@
 // The searches only propose poses. This module checks them by the plain forward calculation, and
-// chooses the quickest that passes.
+// chooses the quickest that passes. batch.stet makes the same choice faster, and comes here for a
+// grasp whose pose has to be finished in F64.
 import ./arm { Arm }
 import ./descent { Attempt, descend }
 import ./geometry { Pose }

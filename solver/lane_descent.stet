@@ -84,12 +84,12 @@ pub inline fn find_columns(
     axis = [joint.axis[0], joint.axis[1], joint.axis[2]]
     [x, y, z] = cross(axis, difference(hand, joint.at))
     column = [x, y, z, axis[0] * turn_weight, axis[1] * turn_weight, axis[2] * turn_weight]
-    (angle, limit) = (joint.angle, shapes[j].limit)
     if shapes[j].turns_fully() {
       store(edit columns[j], column)
       continue
     }
 
+    (angle, limit) = (joint.angle, shapes[j].limit)
     outward = dot(column, wanted) * angle
     for i in 0..6 {
       columns[j][i] = Row.by_lane(k => {

@@ -140,7 +140,7 @@ pub fn Searcher.attempts_at(self, attempts: Attempts, target: Size) -> List<Atte
 }
 
 // Searches for each target from each start. Where `one_will_do` is true for a target, its other
-// searches may be skipped once one has arrived. It may be left empty.
+// searches may be skipped once one has arrived. It counts as false past its end.
 pub fn Searcher.search(self, targets: [Pose], one_will_do: [Bool] = []) -> Attempts {
   var block_targets = List<LanePose>()
   block_targets.reserve(targets.size * @blocks_each())
@@ -157,33 +157,26 @@ pub fn Searcher.search(self, targets: [Pose], one_will_do: [Bool] = []) -> Attem
 // block has arrived by then.
 type Queue { searches: List<Size>, spares: Size }
 
+// Where one arrival will do, each block's first search goes at the front, so that it has ended by
+// the time that the others come up.
 fn Searcher.queue(self, arrived: [LaneSet], one_will_do: [Bool]) -> Queue {
-  var searches = List<Size>(), needed = List<Size>(), spares = List<Size>()
+  var searches = List<Size>(), all = List<(Size, LaneSet)>(), others = List<(Size, LaneSet)>()
   searches.reserve(arrived.size * width)
+  all.reserve(arrived.size)
   for block, done in arrived {
     waiting = @lanes_with_starts(block % @blocks_each()) & ~done
     if one_will_do.get(block / @blocks_each()) == true {
       add_searches(edit searches, block, waiting & 1)
-      spares.push(block)
+      others.push((block, waiting & ~1))
     } else {
-      needed.push(block)
+      all.push((block, waiting))
     }
   }
 
-  for block in needed {
-    add_searches(edit searches, block, @lanes_with_starts(block % @blocks_each()) & ~arrived[block])
-  }
-
-  first_spare = searches.size
-  for block in spares {
-    add_searches(
-      edit searches,
-      block,
-      @lanes_with_starts(block % @blocks_each()) & ~arrived[block] & ~1,
-    )
-  }
-
-  Queue { searches, spares: first_spare }
+  for (block, lanes) in all { add_searches(edit searches, block, lanes) }
+  spares = searches.size
+  for (block, lanes) in others { add_searches(edit searches, block, lanes) }
+  Queue { searches, spares }
 }
 
 inline fn add_searches(edit searches: List<Size>, block: Size, lanes: LaneSet) {

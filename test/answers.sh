@@ -1,14 +1,20 @@
 #!/bin/sh
 # Stet's tests run a lane at a time on one thread. This checks that the built code, on one core and on
-# several, gives the benchmarks the answers that they had before any tuning.
+# several, and with or without AVX-512, gives the benchmarks the answers that they had before any
+# tuning.
 set -e
 dir=$(mktemp -d)
 trap 'rm -rf "$dir"' EXIT
 
-stet build bench/shift.stet -o "$dir/shift"
-stet build bench/unusual.stet -o "$dir/unusual"
-for cores in 1 4; do
-  STET_CORES=$cores "$dir/shift" > "$dir/answers"
-  STET_CORES=$cores "$dir/unusual" | sed 's/^[^|]*| //' >> "$dir/answers"
+check() {
+  STET_CORES=$1 "$dir/shift" > "$dir/answers"
+  STET_CORES=$1 "$dir/unusual" | sed 's/^[^|]*| //' >> "$dir/answers"
   diff test/answers.txt "$dir/answers"
-done
+}
+
+for name in shift unusual; do stet build "bench/$name.stet" -o "$dir/$name"; done
+check 1
+check 4
+
+for name in shift unusual; do stet build "bench/$name.stet" --no-avx512 -o "$dir/$name"; done
+check 4

@@ -6,7 +6,7 @@ import ../bench/picks
 import ../bench/tally { Tally }
 import ./plain
 import ./samples {
-  any_angles, any_boxes, any_links, any_pose, flat_arm, grid_arm, grid_boxes, grid_pose,
+  any_angles, any_boxes, any_links, any_pose, flat_arm, grid_arm, grid_boxes, grid_pose, post,
 }
 
 // Plans are compared by their hashes too, since `==` can't see a NaN or the sign of a zero.
@@ -84,4 +84,18 @@ test "a lane that has no start doesn't find a grasp that's in the middle of the 
   arm = flat_arm()
   options = Options { starts: 1, max_steps: 1 }
   expect_plain_answers(arm, Shelf.new([]), [2.0; 3], [arm.posture([0.0; 3]).hand], options)
+}
+
+test "grasps that are dealt out unevenly, or one to a batch, come back in their order" {
+  set_time_limit(120s)
+
+  (count, starts) = each((64, 1), (65, 1), (131, 1), (3, 1100))
+  var rng = random.new(4)
+  grasps = List.filled_by(count, i => {
+    if i % 7 == 1 { return any_pose(edit rng, 3.0) }
+    flat_arm().posture(any_angles(edit rng, flat_arm().links)).hand
+  })
+
+  shelf = Shelf.new([post(1.0, 1.0, 0.4)])
+  expect_plain_answers(flat_arm(), shelf, [0.5; 3], grasps, Options { starts })
 }
