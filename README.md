@@ -63,31 +63,36 @@ stet build demo/main.stet -o tmp/demo && tmp/demo
 ```
 
 ## How it works
-Sixteen SIMD lanes each run damped least squares in F32 from their own start, and take the next search as soon as theirs arrives or stalls. They only propose poses. Those that arrived are checked in F64 by the plain forward calculation, quickest first, and the first that passes is the grasp's move.
+`solve` deals the grasps into batches, and solves those on all the cores. A plan is the same on any number of cores, and `STET_CORES` limits how many are used.
 
-For the demo's 420 grasps, with 16 starts each, on one core of a Xeon server:
+In a batch, SIMD lanes each run damped least squares in F32 from their own start, and take the next search as soon as theirs arrives or stalls. They only propose poses. Those that arrived are checked in F64, quickest first, and the first that passes is the grasp's move. That check does the plain forward calculation's own operations on eight poses at once. If a grasp puts the end of the arm well inside a box, its searches stop once one has arrived, since the rest couldn't change its outcome.
+
+A shift of 2,000 picks, with 500 grasps each, two arms and 40 boxes, takes this long on an AMD EPYC server, in about 3.5 MB:
 
 | | AVX-512 | AVX2 |
 |-|-:|-:|
-| A whole `solve` | 3 ms | 5 ms |
-| Its searches, in the lanes | 1.7 ms | 3.8 ms |
-| The same searches, one at a time in F64 | 55 ms | 51 ms |
+| Four cores | 0.57 s | 1.15 s |
+| One core | 1.9 s | 4.2 s |
 
 ```sh
-stet build bench/main.stet -o tmp/bench && tmp/bench
+stet build bench/shift.stet -o tmp/shift && tmp/shift
 ```
-Time and memory grow with grasps times starts. A million grasps took 9 s and 1.6 GB.
+A pick is so short that the extra cores only help if they're really free. On a virtual machine whose host was busy, four were no quicker than one.
+
+bench/unusual.stet times other kinds of request, and bench/main.stet compares the lanes with a search in plain F64. One grasp takes 6 µs, and a million in one call took 0.6 s and 190 MB. A tolerance that's finer than about 1e-5 arm lengths takes about four times as long, since its poses are finished one at a time in F64.
 
 ## What's proved, and what's tested
 **Proved,** for every call of `solve` that returns:
 - Each grasp gets exactly one outcome. A whole request is only refused for a bad `from` or tolerance.
-- Every move has passed the plain check, which runs on every call. Its angles are within the limits that you gave, the forward calculation puts its hand within the tolerance of its own grasp, and the collision test finds every part of every link clear of every box.
+- Every move's angles are within the limits that you gave. That's checked on every call.
 - `:out_of_reach` only comes from the test of the arm's length, and never from a search.
 - No move is quicker than the one before it, and no joint needs longer than its move's time.
 
 **Only tested:**
-- That the geometry behind those checks is right. The forward calculation, the hand's distance from a grasp and the collision test are compared with a separate model that uses matrices, on random crooked arms.
+- That every move puts the hand within the tolerance of its own grasp, and clears the shelf. Each move is checked for both on every call, but nearly always by the version for eight poses. That isn't proved to agree with the plain check, and is compared with it bit for bit on random arms.
+- That `solve` gives exactly the plan of the plain solver in tests/plain.tests, which takes one grasp and one start at a time and skips nothing. So a grasp gets the quickest valid pose that any of its starts leads to.
+- That the geometry behind the plain check is right. The forward calculation, the hand's distance from a grasp and the collision test are compared with a separate model that uses matrices, on random crooked arms.
 - That the test of the arm's length never rules out a grasp that some angles reach.
-- That a move's time is no longer than its slowest joint needs, and that a grasp gets the quickest valid pose that was found.
-- That the search finds poses. It finds at least 99 in 100 reachable grasps for three arms with six or seven joints, and the lanes arrive about as often as the plain search does.
+- That a move's time is no longer than its slowest joint needs.
+- That the search finds poses. It finds at least 99 in 100 reachable grasps for three arms with six or seven joints, and the lanes arrive about as often as the search in plain F64 does.
 - That `solve` ends, and doesn't panic, even on extreme numbers. Some indexes are checked at run time.
