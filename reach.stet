@@ -7,7 +7,7 @@
 pub module
 
 import parallel
-import ./solver/arm as arms
+import ./solver/arm as arms { is_travel_time }
 import ./solver/batch { Request }
 import ./solver/choice { Choice, is_valid }
 import ./solver/envelope { Envelope }
@@ -117,12 +117,26 @@ pub fn solve(
     }
   }
 
-  // Each move has its own travel time, and none is quicker than the one before it.
+  // Each move's time is just what its slowest joint needs.
   claim if succeeds {
-    every move in result.moves { identical(move.seconds, arm.travel_time(from, move.angles)) }
-      and every i in 1..result.moves.size {
-        not (result.moves[i].seconds < result.moves[i - 1].seconds)
-      }
+    every move in result.moves {
+      is_travel_time(arm, from, move.angles, move.seconds)
+        and identical(move.seconds, arm.travel_time(from, move.angles))
+    }
+  }
+
+  // The moves come quickest first, and those that tie keep the order of their grasps.
+  claim if succeeds {
+    every i in 1..result.moves.size {
+      (earlier, later) = (result.moves[i - 1], result.moves[i])
+      earlier.seconds < later.seconds
+        or (earlier.seconds == later.seconds and earlier.grasp < later.grasp)
+    }
+  }
+
+  // The failures keep the order of their grasps.
+  claim if succeeds {
+    every i in 1..result.failures.size { result.failures[i - 1].grasp < result.failures[i].grasp }
   }
 
   if from.size != arm.links.size or not from.all(angle => angle.is_finite()) { fail :bad_from }

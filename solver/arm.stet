@@ -58,6 +58,7 @@ ArmError is Shown {
 }
 
 pub type Arm { pub readonly links: List<Link>, pub readonly hand: Pose } where links.size > 0
+  claim every link in @links { link.speed.is_finite() and link.speed > 0.0 }
 
 // `hand` is the frame that has to meet a grasp, given in the last link's frame.
 pub fn Arm.new(links: [Link], hand: Pose) -> Arm fails ArmError {
@@ -127,7 +128,27 @@ pub fn Arm.travel_time(self, from: [F64], to: [F64]) -> F64 {
   // No joint would have to go faster than it can.
   claim every i, link in @links { not (result < (to[i] - from[i]).abs() / link.speed) }
 
+  spec has_numbers = every i in 0..@links.size { from[i].is_finite() and not to[i].is_nan() }
+  claim if has_numbers { is_travel_time(self, from, to, result) }
+
   var slowest = 0.0
-  for i, link in @links { slowest = max(slowest, (to[i] - from[i]).abs() / link.speed) }
+  for i, link in @links {
+    invariant if i == 0 { slowest == 0.0 }
+    invariant if has_numbers and i > 0 {
+      every j in 0..i { slowest >= (to[j] - from[j]).abs() / @links[j].speed }
+        and any j in 0..i { slowest == (to[j] - from[j]).abs() / @links[j].speed }
+    }
+
+    slowest = max(slowest, (to[i] - from[i]).abs() / link.speed)
+  }
+
   slowest
+}
+
+// Every joint can make the move in this time, and the slowest needs all of it.
+pub spec fn is_travel_time(arm: Arm, from: [F64], to: [F64], seconds: F64) -> Bool {
+  from.size == arm.links.size
+    and to.size == arm.links.size
+    and every i, link in arm.links { seconds >= (to[i] - from[i]).abs() / link.speed }
+    and any i, link in arm.links { seconds == (to[i] - from[i]).abs() / link.speed }
 }

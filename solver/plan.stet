@@ -66,12 +66,26 @@ pub fn rank(take outcomes: List<Outcome>) -> Plan {
     not (result.moves[i].seconds < result.moves[i - 1].seconds)
   }
 
+  claim every i in 1..result.moves.size {
+    (earlier, later) = (result.moves[i - 1], result.moves[i])
+    if earlier.seconds == later.seconds { earlier.grasp < later.grasp }
+  }
+
+  claim every i in 1..result.failures.size {
+    result.failures[i - 1].grasp < result.failures[i].grasp
+  }
+
   var moves = List<Move>(), failures = List<Failure>()
   failed = outcomes.count(outcome => outcome is :failed(_))
   moves.reserve(outcomes.size - failed)
   failures.reserve(failed)
   for grasp, outcome in take outcomes {
     invariant every i in 0..given.size { mentions(moves, failures, i) == Int(i < grasp) }
+    invariant every move in moves { move.grasp < grasp }
+    invariant every failure in failures { failure.grasp < grasp }
+    invariant every j in 0..moves.size {
+      every i in 0..j { moves[i].grasp < moves[j].grasp }
+    }
 
     match take outcome {
       :found(angles, seconds) => moves.push(Move { grasp, angles, seconds })
