@@ -24,13 +24,20 @@ pub fn Link.turns_fully(self) -> Bool { @high - @low >= tau }
 // Of the allowed angles that point the link as `angle` does, returns the nearest to `from`. If the
 // joint can't make a full turn, `angle` should be within its limits, apart from rounding.
 pub fn Link.nearest_turn(self, angle: F64, from: F64) -> F64 {
+  claim if @low <= @high { @low <= result <= @high }
+
   var nearest = angle
   if @turns_fully() {
     nearest += tau * ((from.clamp(@low, @high) - angle) / tau).round()
     if nearest > @high { nearest -= tau } else if nearest < @low { nearest += tau }
   }
 
-  nearest.clamp(@low, @high)
+  @limited(nearest)
+}
+
+// Unlike `clamp`, this sends a NaN to a limit, so nothing that a search proposes can get past it.
+pub inline fn Link.limited(self, angle: F64) -> F64 {
+  if angle > @high { @high } else if angle >= @low { angle } else { @low }
 }
 
 // What's wrong with an arm's description. A number is the index of a link.
@@ -58,6 +65,7 @@ ArmError is Shown {
 }
 
 pub type Arm { pub readonly links: List<Link>, pub readonly hand: Pose } where links.size > 0
+  claim every link in @links { link.low <= link.high }
   claim every link in @links { link.speed.is_finite() and link.speed > 0.0 }
 
 // `hand` is the frame that has to meet a grasp, given in the last link's frame.
@@ -112,7 +120,15 @@ pub fn Arm.posture(self, angles: [F64]) -> Posture {
   Posture { links: frames, hand: frame.times(@hand) }
 }
 
+// There's an angle for each joint, and it's one that the joint allows.
+pub spec fn keeps_limits(arm: Arm, angles: [F64]) -> Bool {
+  angles.size == arm.links.size
+    and every i, link in arm.links { link.low <= angles[i] <= link.high }
+}
+
 pub fn Arm.is_within_limits(self, angles: [F64]) -> Bool {
+  claim result == keeps_limits(self, angles)
+
   if angles.size != @links.size { return false }
   for i, link in @links {
     if not (link.low <= angles[i] <= link.high) { return false }

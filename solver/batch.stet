@@ -104,7 +104,7 @@ inline fn Request.arm_angles(self, joint: Int, angle: fn(Member) -> F32) -> Numb
   if link.turns_fully() {
     numbers_by(k => link.nearest_turn(unturned[k], from))
   } else {
-    numbers_by(k => unturned[k].clamp(link.low, link.high))
+    numbers_by(k => link.limited(unturned[k]))
   }
 }
 

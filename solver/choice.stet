@@ -1,7 +1,7 @@
 // The searches only propose poses. This module checks them by the plain forward calculation, and
 // chooses the quickest that passes. batch.stet makes the same choice faster, and comes here for a
 // grasp whose pose has to be finished in F64.
-import ./arm { Arm }
+import ./arm { Arm, keeps_limits }
 import ./descent { Attempt, descend }
 import ./geometry { Pose }
 import ./goal { Miss, Tolerance, miss }
@@ -25,8 +25,7 @@ pub spec fn is_valid(
   tolerance: Tolerance,
   angles: [F64],
 ) -> Bool {
-  angles.size == arm.links.size
-    and every i, link in arm.links { link.low <= angles[i] <= link.high }
+  keeps_limits(arm, angles)
     and miss(arm.posture(angles).hand, target).distance <= tolerance.distance
     and miss(arm.posture(angles).hand, target).angle <= tolerance.angle
     and shelf.contact(arm, arm.posture(angles)) is none
@@ -72,6 +71,8 @@ pub fn choose(
 fn arrivals(arm: Arm, from: [F64], attempts: [Attempt]) -> List<(F64, List<F64>)> {
   require from.size == arm.links.size
 
+  claim every pose in result { keeps_limits(arm, pose.1) }
+
   var poses = List<(F64, List<F64>)>()
   for attempt in attempts {
     if not attempt.has_arrived { continue }
@@ -84,13 +85,15 @@ fn arrivals(arm: Arm, from: [F64], attempts: [Attempt]) -> List<(F64, List<F64>)
 }
 
 fn nearest_turns(arm: Arm, angles: [F64], from: [F64]) -> List<F64> {
+  claim keeps_limits(arm, result)
+
   List.filled_by(arm.links.size, i => arm.links[i].nearest_turn(angles[i], from[i]))
 }
 
 fn examine(arm: Arm, shelf: Shelf, target: Pose, tolerance: Tolerance, angles: [F64]) -> Choice {
-  claim if result is :found(found) { is_valid(arm, shelf, target, tolerance, found) }
+  proved require keeps_limits(arm, angles)
 
-  if not arm.is_within_limits(angles) { panic("`nearest_turn` keeps a joint within its limits") }
+  claim if result is :found(found) { is_valid(arm, shelf, target, tolerance, found) }
 
   posture = arm.posture(angles)
   off_by = miss(posture.hand, target)

@@ -53,6 +53,12 @@ test "a joint takes the nearest turn that its limits allow" {
   expect flat_link(0.0).nearest_turn(2.9, -2.9) == 2.9
 }
 
+test "a joint is kept within its limits even if a search ends at no number" {
+  link = each(flat_link(0.0), flat_link(0.0, -7.0, 7.0))
+  angle = link.nearest_turn(each(F64.nan(), F64.infinity(), -F64.infinity()), 0.0)
+  expect link.low <= angle <= link.high
+}
+
 fn arm_ending_in(link: Link) -> Arm { Arm.new([flat_link(0.0), link], Pose.identity()) }
 
 test "an axis or a quaternion may have any length but zero" {
