@@ -105,13 +105,29 @@ pub fn Arm.scale(self) -> F64 {
 // Where each part of an arm is, in the shelf's frame.
 pub data Posture { links: List<Pose>, hand: Pose }
 
+// The frame at the end of the first `count` links.
+pub spec fn frame_after(arm: Arm, angles: [F64], count: Int) -> Pose {
+  if not (0 < count <= min(arm.links.size, angles.size)) { return Pose.identity() }
+  link = arm.links[count - 1]
+  joint = frame_after(arm, angles, count - 1).times(link.mount)
+  Pose { ..joint, turn: joint.turn.times(rotation_about(link.axis, angles[count - 1])) }
+}
+
 // The plain forward calculation.
 pub fn Arm.posture(self, angles: [F64]) -> Posture {
   require angles.size == @links.size
 
+  claim result.links.size == @links.size
+  claim every i, frame in result.links { identical(frame, frame_after(self, angles, i + 1)) }
+  claim identical(result.hand, frame_after(self, angles, @links.size).times(@hand))
+
   var frame = Pose.identity(), frames = List<Pose>()
   frames.reserve(@links.size)
   for i, link in @links {
+    invariant identical(frame, frame_after(self, angles, i))
+    invariant frames.size == i
+    invariant every j in 0..i { identical(frames[j], frame_after(self, angles, j + 1)) }
+
     frame = frame.times(link.mount)
     frame.turn = frame.turn.times(rotation_about(link.axis, angles[i]))
     frames.push(frame)

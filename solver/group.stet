@@ -3,6 +3,8 @@
 import vectors { vec3 }
 import ./geometry { Point, Pose, Rotation }
 
+part proofs/group
+
 pub const group_size = 8
 
 pub type Member = Int where 0 <= it < group_size
@@ -80,6 +82,8 @@ pub inline fn Frames.put(edit self, k: Member, pose: Pose) {
 
 // Multiplies each member's frame by `pose`, as `Pose.times` does.
 pub inline fn Frames.carry(edit self, pose: Pose) {
+  claim every k in 0..group_size { identical(@get(k), (old self).get(k).times(pose)) }
+
   for k in 0..group_size { @at.put(k, @get(k).transform_point(pose.at)) }
   for k in 0..group_size { @turn.put(k, product(@turn.get(k), pose.turn)) }
 }
@@ -87,6 +91,8 @@ pub inline fn Frames.carry(edit self, pose: Pose) {
 // This is `Rotation.times`, whose own loop over the parts would keep the members from being
 // vectorized.
 pub inline fn product(a: Rotation, b: Rotation) -> Rotation {
+  claim identical(result, a.times(b)) by { parts_of_product(a, b) }
+
   [ax, ay, az, aw] = a.parts
   [bx, by, bz, bw] = b.parts
   Rotation {
