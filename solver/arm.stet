@@ -66,6 +66,9 @@ ArmError is Shown {
 
 pub type Arm { pub readonly links: List<Link>, pub readonly hand: Pose } where links.size > 0
   claim every link in @links { link.low <= link.high }
+  claim every link in @links {
+    every part in link.body { part.is_well_formed() }
+  }
   claim every link in @links { link.speed.is_finite() and link.speed > 0.0 }
 
 // `hand` is the frame that has to meet a grasp, given in the last link's frame.

@@ -8,7 +8,9 @@ import ./group {
   Frames, Member, Members, Numbers, Places, across, greater, lesser, group_size, has_member,
   members_where, numbers_by,
 }
-import ./shelf { Bounds, Contact, Shelf }
+import ./shelf {
+  Bounds, Bracket, Contact, Shelf, bracket_after, bracketed_point, clears, crossing, is_beside,
+}
 
 // Eight boxes, or a box for each member.
 data Boxes { low: Places = Places {}, high: Places = Places {} }
@@ -31,13 +33,23 @@ pub fn Obstacles.new(shelf: Shelf) -> Obstacles {
 // The ends of a capsule in every member.
 pub data Part { from: Places = Places {}, to: Places = Places {} }
 
+pub inline fn Part.capsule(self, k: Member, radius: F64) -> Capsule {
+  Capsule { from: @from.get(k), to: @to.get(k), radius }
+}
+
 pub inline fn Part.place(edit self, capsule: Capsule, frames: Frames) {
+  claim every k in 0..group_size {
+    identical(@capsule(k, capsule.radius), capsule.placed(frames.get(k)))
+  }
+
   for k in 0..group_size { @from.put(k, frames.get(k).transform_point(capsule.from)) }
   for k in 0..group_size { @to.put(k, frames.get(k).transform_point(capsule.to)) }
 }
 
 // Returns the members in which the box around the capsule meets `box`.
 pub inline fn Part.near(self, radius: F64, box: Bounds) -> Members {
+  claim every k in 0..group_size { has_member(result, k) != is_beside(@capsule(k, radius), box) }
+
   members_where(k => {
     (from, to) = (@from.get(k), @to.get(k))
     not (are_apart(from.x, to.x, radius, box.low.x, box.high.x)
@@ -174,6 +186,10 @@ inline fn slope(point: Point, along: Point, box: Bounds) -> F64 {
 
 // This is `nearest_point`, with its branches turned into choices.
 pub inline fn nearest_points(part: Part, box: Bounds) -> Places {
+  claim every k in 0..group_size {
+    identical(result.get(k), bracketed_point(part.from.get(k), part.to.get(k), box))
+  }
+
   var along = Places {}
   for k in 0..group_size { along.put(k, part.to.get(k) - part.from.get(k)) }
   from_slope = numbers_by(k => slope(part.from.get(k), along.get(k), box))
@@ -188,10 +204,36 @@ pub inline fn nearest_points(part: Part, box: Bounds) -> Places {
     numbers_by(k => (box.high.z - part.from.z[k]) / along.z[k]),
   ]
 
+  prove every k in 0..group_size { identical(along.get(k), part.to.get(k) - part.from.get(k)) }
+  prove every i in 0..6 {
+    every k in 0..group_size {
+      identical(crossings[i][k], crossing(part.from.get(k), part.to.get(k), box, i))
+    }
+  }
+
   var low = [0.0; group_size], low_slope = copy from_slope
   var high = [1.0; group_size], high_slope = copy to_slope
   for i in 0..6 {
+    invariant every m in 0..group_size {
+      identical(
+        Bracket { low: low[m], low_slope: low_slope[m], high: high[m], high_slope: high_slope[m] },
+        bracket_after(part.from.get(m), part.to.get(m), box, i),
+      )
+    }
+
     for k in 0..group_size {
+      invariant every m in 0..group_size {
+        identical(
+          Bracket {
+            low: low[m],
+            low_slope: low_slope[m],
+            high: high[m],
+            high_slope: high_slope[m],
+          },
+          bracket_after(part.from.get(m), part.to.get(m), box, if m < k { i + 1 } else { i }),
+        )
+      }
+
       t = crossings[i][k]
       here = slope(part.from.get(k) + along.get(k) * t, along.get(k), box)
       is_inside = (low[k] < t) & (t < high[k])
@@ -205,6 +247,11 @@ pub inline fn nearest_points(part: Part, box: Bounds) -> Places {
 
   var point = Places {}
   for k in 0..group_size {
+    invariant every m in 0..k {
+      identical(point.get(m), bracketed_point(part.from.get(m), part.to.get(m), box))
+    }
+
+    proof unfold bracketed_point(part.from.get(k), part.to.get(k), box)
     t = low[k] + (high[k] - low[k]) * low_slope[k] / (low_slope[k] - high_slope[k])
     between = part.from.get(k) + along.get(k) * t
     point.put(
@@ -224,10 +271,25 @@ pub inline fn nearest_points(part: Part, box: Bounds) -> Places {
 
 // Returns the members for which `clears` is true, given their points that are nearest to the box.
 pub inline fn clearing(part: Part, nearest: Places, radius: F64, box: Bounds) -> Members {
-  members_where(k => {
-    on_box = box.closest_point(nearest.get(k))
-    outward = (nearest.get(k) - on_box).normalize_or_zero()
-    (outward.dot(part.from.get(k) - on_box) > radius)
-      & (outward.dot(part.to.get(k) - on_box) > radius)
-  })
+  claim every k in 0..group_size {
+    if radius >= 0.0
+        and identical(nearest.get(k), bracketed_point(part.from.get(k), part.to.get(k), box)) {
+      has_member(result, k) == clears(part.capsule(k, radius), box)
+    }
+  }
+
+  members_where(k => ends_clear(part.capsule(k, radius), nearest.get(k), box))
+}
+
+inline fn ends_clear(part: Capsule, nearest: Point, box: Bounds) -> Bool {
+  claim if part.radius >= 0.0 and identical(nearest, bracketed_point(part.from, part.to, box)) {
+    result == clears(part, box)
+  }
+
+  on_box = box.closest_point(nearest)
+  outward = (nearest - on_box).normalize_or_zero()
+  prove if (nearest - on_box).normalize() is some(unit) { identical(outward, unit) }
+  prove if (nearest - on_box).normalize() is none { identical(outward, Point.zero()) }
+  prove not (Point.zero().dot(part.from - on_box) > 0.0)
+  (outward.dot(part.from - on_box) > part.radius) & (outward.dot(part.to - on_box) > part.radius)
 }

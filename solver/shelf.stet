@@ -3,6 +3,8 @@ import extra/space
 import ./arm { Arm, Posture }
 import ./geometry { Capsule, Point }
 
+part proofs/shelf
+
 // A box from its `low` corner to its `high` one, with its sides along the axes.
 pub type Bounds = space.Bounds<F64>
 
@@ -18,6 +20,8 @@ ShelfError is Shown {
 }
 
 pub type Shelf { pub readonly boxes: List<Bounds>, pub readonly clearance: F64 }
+  claim every box in @boxes { is_well_formed(box) }
+  claim @clearance.is_finite() and @clearance >= 0.0
 
 // The arm has to stay more than `clearance` away from every box.
 pub fn Shelf.new(boxes: [Bounds], clearance: F64 = 0.0) -> Shelf fails ShelfError {
@@ -31,7 +35,7 @@ pub fn Shelf.new(boxes: [Bounds], clearance: F64 = 0.0) -> Shelf fails ShelfErro
   Shelf { boxes, clearance }
 }
 
-fn is_well_formed(box: Bounds) -> Bool {
+pub fn is_well_formed(box: Bounds) -> Bool {
   box.low.is_finite()
     and box.high.is_finite()
     and box.low.x <= box.high.x
@@ -55,6 +59,15 @@ pub fn Shelf.contact(self, arm: Arm, posture: Posture) -> Contact? {
     }
   }
 
+  // A contact names a link and a box that do touch.
+  claim if result is some(contact) {
+    0 <= contact.link < arm.links.size
+      and 0 <= contact.box < @boxes.size
+      and any part in arm.links[contact.link].body {
+        touches(part.placed(posture.links[contact.link]), @boxes[contact.box], @clearance)
+      }
+  }
+
   for link, frame in reverse posture.links {
     for part in arm.links[link].body {
       placed = part.placed(frame)
@@ -67,14 +80,14 @@ pub fn Shelf.contact(self, arm: Arm, posture: Posture) -> Contact? {
   none
 }
 
-fn touches(part: Capsule, box: Bounds, clearance: F64) -> Bool {
+pub fn touches(part: Capsule, box: Bounds, clearance: F64) -> Bool {
   padded = Capsule { ..part, radius: part.radius + clearance }
   not is_beside(padded, box) and not clears(padded, box)
 }
 
 // A quick test that settles most pairs. Both ends have to pass it, so an end that has overflowed to
 // a NaN is never taken to be out of the way.
-fn is_beside(part: Capsule, box: Bounds) -> Bool {
+pub fn is_beside(part: Capsule, box: Bounds) -> Bool {
   (from, to, radius) = (part.from, part.to, part.radius)
   are_apart(from.x, to.x, radius, box.low.x, box.high.x)
     | are_apart(from.y, to.y, radius, box.low.y, box.high.y)
@@ -88,7 +101,9 @@ fn are_apart(from: F64, to: F64, radius: F64, low: F64, high: F64) -> Bool {
 // The box lies behind the plane through `on_box` that faces `outward`, so a capsule clears it if
 // both of its ends do. That holds whatever point `nearest_point` returns, so an error there can't
 // hide a collision, even for a capsule with no thickness.
-fn clears(part: Capsule, box: Bounds) -> Bool {
+pub fn clears(part: Capsule, box: Bounds) -> Bool {
+  claim result == clears_from(part, bracketed_point(part.from, part.to, box), box)
+
   point = nearest_point(part.from, part.to, box)
   on_box = box.closest_point(point)
   outward = (point - on_box).normalize() else return false
@@ -99,16 +114,28 @@ fn clears(part: Capsule, box: Bounds) -> Bool {
 // squared distance never falls, and is linear between the places where it crosses the plane of a
 // face. So this narrows the range to the piece in which the slope reaches zero, and solves that.
 fn nearest_point(from: Point, to: Point, box: Bounds) -> Point {
+  claim identical(result, bracketed_point(from, to, box))
+
   along = to - from
   var low = 0.0, low_slope = slope(from, along, box)
   var high = 1.0, high_slope = slope(to, along, box)
   if low_slope >= 0.0 { return from }
   if high_slope <= 0.0 { return to }
 
-  for corner in [box.low, box.high] {
+  for _side, corner in [box.low, box.high] {
+    invariant identical(
+      Bracket { low, low_slope, high, high_slope },
+      bracket_after(from, to, box, 3 * _side),
+    )
+
     // A segment that's parallel to a face gives an infinity or a NaN, which is never in range.
     crossings = (corner - from) / along
-    for t in [crossings.x, crossings.y, crossings.z] {
+    for _axis, t in [crossings.x, crossings.y, crossings.z] {
+      invariant identical(
+        Bracket { low, low_slope, high, high_slope },
+        bracket_after(from, to, box, 3 * _side + _axis),
+      )
+
       if not (low < t < high) { continue }
       here = slope(from + along * t, along, box)
       if here < 0.0 { (low, low_slope) = (t, here) } else { (high, high_slope) = (t, here) }
