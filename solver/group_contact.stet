@@ -10,7 +10,10 @@ import ./group {
 }
 import ./shelf {
   Bounds, Bracket, Contact, Shelf, bracket_after, bracketed_point, clears, crossing, is_beside,
+  is_well_formed,
 }
+
+part proofs/group_contact
 
 // Eight boxes, or a box for each member.
 data Boxes { low: Places = Places {}, high: Places = Places {} }
@@ -19,10 +22,21 @@ inline fn Boxes.get(self, k: Member) -> Bounds { Bounds { low: @low.get(k), high
 
 // A shelf, with its boxes also laid out to be tested eight at a time.
 pub type Obstacles { pub readonly shelf: read Shelf, eights: List<Boxes> }
+  claim @eights.size * group_size >= @shelf.boxes.size
+  claim every i, box in @shelf.boxes {
+    @eights.get(i / group_size) is some(eight) and identical(eight.get(i % group_size), box)
+  }
 
 pub fn Obstacles.new(shelf: Shelf) -> Obstacles {
+  claim identical(result.shelf, shelf)
+
   var eights = List.filled(shelf.boxes.size.ceil_div(group_size), Boxes {})
   for i, box in shelf.boxes {
+    invariant eights.size * group_size >= shelf.boxes.size
+    invariant every j in 0..i {
+      identical(eights[j / group_size].get(j % group_size), shelf.boxes[j])
+    }
+
     eights[i / group_size].low.put(i % group_size, box.low)
     eights[i / group_size].high.put(i % group_size, box.high)
   }
@@ -115,19 +129,63 @@ pub simd fn Obstacles.find_contacts(
 
 // Lists the boxes that meet `region`, in order.
 pub inline fn Obstacles.find_nearby(self, region: Bounds, edit nearby: List<Size>) {
-  nearby.clear()
-  for first in 0..@eights.size by 8 {
-    var found: u64 = 0
-    for i, eight in @eights[first..min(first + 8, @eights.size)] {
-      found |= u64(members_where(k => meet(region, eight.get(k)))) << (i * group_size)
-    }
+  claim every index in nearby { index < @shelf.boxes.size }
+  claim @has_listed(region, nearby, @shelf.boxes.size)
 
+  nearby.clear()
+  for word in 0..@eights.size.ceil_div(8) {
+    invariant @has_listed(region, nearby, 64 * word)
+
+    first = 8 * word
+    var found = boxes_meeting(region, @eights[first..min(first + 8, @eights.size)])
     while found != 0 {
+      invariant every i, box in @shelf.boxes {
+        if i < 64 * word + 64 and meet(region, box) {
+          nearby.has(i) or has_bit(found, i - 64 * word)
+        }
+      }
+
+      proof lowest_bit_is_cleared(found)
       index = first * group_size + found.trailing_zeros()
       found &= found - 1
       if index < @shelf.boxes.size { nearby.push(index) }
     }
   }
+}
+
+// Of the first `count` boxes, each one that meets `region` is in `nearby`.
+spec fn Obstacles.has_listed(self, region: Bounds, nearby: [Size], count: Int) -> Bool {
+  every i, box in @shelf.boxes {
+    if i < count and meet(region, box) { nearby.has(i) }
+  }
+}
+
+// Returns a bit for each of up to 64 boxes.
+inline fn boxes_meeting(region: Bounds, eights: [Boxes]) -> u64 {
+  require eights.size <= 8
+
+  claim every bit in 0..group_size * eights.size {
+    if meet(region, eights[bit / group_size].get(bit % group_size)) { has_bit(result, bit) }
+  }
+
+  var found: u64 = 0
+  for i, eight in eights {
+    invariant every bit in 0..group_size * i {
+      if meet(region, eights[bit / group_size].get(bit % group_size)) { has_bit(found, bit) }
+    }
+
+    meeting = eight.meeting(region)
+    proof byte_is_added(found, meeting, i)
+    found |= u64(meeting) << (i * group_size)
+  }
+
+  found
+}
+
+inline fn Boxes.meeting(self, region: Bounds) -> Members {
+  claim every k in 0..group_size { has_member(result, k) == meet(region, @get(k)) }
+
+  members_where(k => meet(region, @get(k)))
 }
 
 inline fn meet(a: Bounds, b: Bounds) -> Bool {
@@ -141,15 +199,35 @@ inline fn meet(a: Bounds, b: Bounds) -> Bool {
 
 // Returns a box around all that's within `radius` of some members' parts.
 pub inline fn around(parts: [Part], members: Members, radius: F64) -> Bounds {
+  claim every part in parts {
+    every k in 0..group_size {
+      if has_member(members, k) and radius >= 0.0 { covers(result, part.capsule(k, radius)) }
+    }
+  }
+
   var x = Extent {}, y = Extent {}, z = Extent {}, total = [0.0; group_size]
-  for part in parts {
+  for _done, part in parts {
+    invariant every k in 0..group_size {
+      x.has_numbers(k) and y.has_numbers(k) and z.has_numbers(k)
+    }
+
+    invariant every i in 0.._done {
+      every k in 0..group_size {
+        (from, to) = (parts[i].from.get(k), parts[i].to.get(k))
+        if total[k].is_finite() {
+          from.is_finite()
+            and to.is_finite()
+            and x.holds(k, from.x, to.x)
+            and y.holds(k, from.y, to.y)
+            and z.holds(k, from.z, to.z)
+        }
+      }
+    }
+
     x.include(part.from.x, part.to.x)
     y.include(part.from.y, part.to.y)
     z.include(part.from.z, part.to.z)
-    for k in 0..group_size {
-      sum = part.from.get(k) + part.to.get(k)
-      total[k] += sum.x + sum.y + sum.z
-    }
+    add_up(edit total, part)
   }
 
   // An extent would lose a NaN, which the plain test takes to be near anything.
@@ -157,8 +235,36 @@ pub inline fn around(parts: [Part], members: Members, radius: F64) -> Bounds {
     return Bounds { low: Point.zero(), high: Point.zero() }.expand(F64.infinity())
   }
 
+  prove every k in 0..group_size {
+    if has_member(members, k) { total[k].abs() + radius < F64.infinity() }
+  }
+
+  prove every k in 0..group_size {
+    if has_member(members, k) and radius >= 0.0 { total[k].is_finite() and radius.is_finite() }
+  }
+
+  proof {
+    extent_spans(x, members, radius)
+    extent_spans(y, members, radius)
+    extent_spans(z, members, radius)
+  }
+
   low = vec3(x.least(members), y.least(members), z.least(members))
   Bounds { low, high: vec3(x.most(members), y.most(members), z.most(members)) }.expand(radius)
+}
+
+// Adds all of a part's numbers to a total, which is a quick way to find one that isn't finite.
+inline fn add_up(edit total: Numbers, part: Part) {
+  claim every k in 0..group_size {
+    if total[k].is_finite() {
+      (old total)[k].is_finite() and part.from.get(k).is_finite() and part.to.get(k).is_finite()
+    }
+  }
+
+  for k in 0..group_size {
+    sum = part.from.get(k) + part.to.get(k)
+    total[k] += sum.x + sum.y + sum.z
+  }
 }
 
 // The least and the most that each member has had along one axis.
@@ -168,15 +274,37 @@ type Extent {
 }
 
 inline fn Extent.include(edit self, from: Numbers, to: Numbers) {
+  claim every k in 0..group_size {
+    if (old self).has_numbers(k) { @low[k] <= (old @low)[k] and @high[k] >= (old @high)[k] }
+  }
+
+  claim every k in 0..group_size {
+    if (old self).has_numbers(k) and from[k].is_finite() and to[k].is_finite() {
+      @holds(k, from[k], to[k])
+    }
+  }
+
   for k in 0..group_size { @low[k] = lesser(lesser(from[k], to[k]), @low[k]) }
   for k in 0..group_size { @high[k] = greater(greater(from[k], to[k]), @high[k]) }
 }
 
 inline fn Extent.least(self, members: Members) -> F64 {
+  proved require every k in 0..group_size { @has_numbers(k) }
+
+  claim every k in 0..group_size {
+    if has_member(members, k) { result <= @low[k] }
+  }
+
   across(numbers_by(k => if has_member(members, k) { @low[k] } else { F64.infinity() }), lesser)
 }
 
 inline fn Extent.most(self, members: Members) -> F64 {
+  proved require every k in 0..group_size { @has_numbers(k) }
+
+  claim every k in 0..group_size {
+    if has_member(members, k) { result >= @high[k] }
+  }
+
   across(numbers_by(k => if has_member(members, k) { @high[k] } else { -F64.infinity() }), greater)
 }
 

@@ -1,0 +1,63 @@
+part of group_contact
+
+spec fn Extent.has_numbers(self, k: Member) -> Bool {
+  not @low[k].is_nan() and not @high[k].is_nan()
+}
+
+spec fn Extent.holds(self, k: Member, from: F64, to: F64) -> Bool {
+  @low[k] <= from <= @high[k] and @low[k] <= to <= @high[k]
+}
+
+// A region is either endless or has room for a capsule, along each axis.
+pub spec fn covers(region: Bounds, part: Capsule) -> Bool {
+  spans(region.low.x, region.high.x, part.from.x, part.to.x, part.radius)
+    and spans(region.low.y, region.high.y, part.from.y, part.to.y, part.radius)
+    and spans(region.low.z, region.high.z, part.from.z, part.to.z, part.radius)
+}
+
+spec fn spans(low: F64, high: F64, from: F64, to: F64, radius: F64) -> Bool {
+  (low == -F64.infinity() and high == F64.infinity())
+    or (low <= from - radius
+      and low <= to - radius
+      and from + radius <= high
+      and to + radius <= high)
+}
+
+proof fn extent_spans(extent: Extent, members: Members, radius: F64) {
+  require every k in 0..group_size { extent.has_numbers(k) }
+
+  claim every k in 0..group_size {
+    every from: F64 {
+      every to: F64 {
+        if has_member(members, k) and extent.holds(k, from, to) and radius.is_finite() {
+          spans(extent.least(members) - radius, extent.most(members) + radius, from, to, radius)
+        }
+      }
+    }
+  }
+}
+
+// A box that's outside the region around a capsule is beside that capsule, and any thinner one.
+proof fn outside_is_beside(region: Bounds, part: Capsule, widest: F64, box: Bounds) {
+  require covers(region, Capsule { ..part, radius: widest }), 0.0 <= part.radius <= widest
+  require is_well_formed(box), not meet(region, box)
+
+  claim is_beside(part, box)
+}
+
+proof fn lowest_bit_is_cleared(bits: u64) {
+  require bits != 0
+
+  claim every k in 0..64 {
+    has_bit(bits & (bits - 1), k) == (has_bit(bits, k) and k != bits.trailing_zeros())
+  }
+}
+
+proof fn byte_is_added(bits: u64, byte: u8, at: Int) {
+  require 0 <= at < 8
+
+  claim every k in 0..64 {
+    has_bit(bits | (u64(byte) << (at * 8)), k)
+      == (has_bit(bits, k) or (k / 8 == at and has_member(byte, k % 8)))
+  }
+}
