@@ -10,7 +10,7 @@ import ./group {
 }
 import ./shelf {
   Bounds, Bracket, Contact, Shelf, bracket_after, bracketed_point, clears, crossing, is_beside,
-  is_well_formed,
+  is_well_formed, touches,
 }
 
 part proofs/group_contact
@@ -52,9 +52,7 @@ pub inline fn Part.capsule(self, k: Member, radius: F64) -> Capsule {
 }
 
 pub inline fn Part.place(edit self, capsule: Capsule, frames: Frames) {
-  claim every k in 0..group_size {
-    identical(@capsule(k, capsule.radius), capsule.placed(frames.get(k)))
-  }
+  claim @is_placed(capsule, frames)
 
   for k in 0..group_size { @from.put(k, frames.get(k).transform_point(capsule.from)) }
   for k in 0..group_size { @to.put(k, frames.get(k).transform_point(capsule.to)) }
@@ -88,43 +86,171 @@ pub simd fn Obstacles.find_contacts(
   edit scratch: Scratch,
   edit contacts: [Contact; group_size],
 ) -> Members {
-  if members == 0 { return 0 }
+  require frames.size >= arm.links.size
+
+  // A member that isn't returned clears the shelf, by the plain test.
+  claim every k in 0..group_size {
+    if has_member(members, k) and not has_member(result, k) {
+      every i, link in arm.links { @shelf.is_clear_of(link.body, frames[i].get(k)) }
+    }
+  }
+
   var open = members
   for link in reverse 0..arm.links.size {
-    body = arm.links[link].body[..]
-    if body.is_empty() { continue }
-    scratch.parts.grow_to(body.size, Part {})
-    var widest = 0.0
-    for i, capsule in body {
-      scratch.parts[i].place(capsule, frames[link])
-      if capsule.radius > widest { widest = capsule.radius }
+    invariant every k in 0..group_size {
+      if has_member(open, k) {
+        every i in link..arm.links.size { @shelf.is_clear_of(arm.links[i].body, frames[i].get(k)) }
+      }
     }
 
-    @find_nearby(
-      around(scratch.parts[..body.size], open, widest + @shelf.clearance),
-      edit scratch.nearby,
+    if open == 0 { return members }
+    body = arm.links[link].body[..]
+    if body.is_empty() { continue }
+    @place_body(body, frames[link], open, edit scratch)
+    open = @test_body(link, body, proof_only(frames[link]), open, scratch, edit contacts)
+  }
+
+  members & ~open
+}
+
+// Places a link's capsules, and lists the boxes that they may touch in any of `members`.
+inline fn Obstacles.place_body(
+  self,
+  body: [Capsule],
+  frames: Frames,
+  members: Members,
+  edit scratch: Scratch,
+) {
+  proved require every capsule in body { capsule.is_well_formed() }
+
+  claim @is_ready(scratch, body, frames, members)
+
+  scratch.parts.grow_to(body.size, Part {})
+  var widest = 0.0
+  for i, capsule in body {
+    invariant scratch.parts.size >= body.size
+    invariant widest >= 0.0 and every j in 0..i { body[j].radius <= widest }
+    invariant every j in 0..i { scratch.parts[j].is_placed(body[j], frames) }
+
+    scratch.parts[i].place(capsule, frames)
+    if capsule.radius > widest { widest = capsule.radius }
+  }
+
+  radius = widest + @shelf.clearance
+  region = around(scratch.parts[..body.size], members, radius)
+  @find_nearby(region, edit scratch.nearby)
+  prove every i in 0..body.size {
+    @lists_all_near(scratch.nearby, scratch.parts[i], body[i].radius, members)
+  } by {
+    region_lists_all_near(
+      self,
+      region,
+      scratch.nearby,
+      scratch.parts[i],
+      body[i].radius,
+      widest,
+      members,
     )
-    for i, capsule in body {
-      radius = capsule.radius + @shelf.clearance
-      for index in scratch.nearby {
-        box = @shelf.boxes[index]
-        near = open & scratch.parts[i].near(radius, box)
-        if near == 0 { continue }
+  }
+}
 
-        nearest = nearest_points(scratch.parts[i], box)
-        var touching = near & ~clearing(scratch.parts[i], nearest, radius, box)
-        open &= ~touching
-        while touching != 0 {
-          contacts[touching.trailing_zeros()] = Contact { link, box: index }
-          touching &= touching - 1
-        }
+// Notes the first contact that a placed link has in each of `members`, and returns those with none.
+inline fn Obstacles.test_body(
+  self,
+  link: Int,
+  body: [Capsule],
+  frames: ProofOnly<Frames>,
+  members: Members,
+  scratch: Scratch,
+  edit contacts: [Contact; group_size],
+) -> Members {
+  proved require every capsule in body { capsule.is_well_formed() }
+  proved require @is_ready(scratch, body, frames, members)
 
-        if open == 0 { return members }
+  claim every k in 0..group_size {
+    if has_member(result, k) {
+      has_member(members, k) and @shelf.is_clear_of(body, frames.get(k))
+    }
+  }
+
+  var open = members
+  for i, capsule in body {
+    invariant every k in 0..group_size {
+      if has_member(open, k) {
+        has_member(members, k) and @shelf.is_clear_of(body[..i], frames.get(k))
+      }
+    }
+
+    open = @test_part(link, scratch.parts[i], capsule.radius, open, scratch.nearby, edit contacts)
+    if open == 0 { return 0 }
+  }
+
+  open
+}
+
+inline fn Obstacles.test_part(
+  self,
+  link: Int,
+  part: Part,
+  radius: F64,
+  members: Members,
+  nearby: [Size],
+  edit contacts: [Contact; group_size],
+) -> Members {
+  proved require radius >= 0.0, @lists_all_near(nearby, part, radius, members)
+  proved require every index in nearby { index < @shelf.boxes.size }
+
+  claim every k in 0..group_size {
+    if has_member(result, k) {
+      has_member(members, k) and every box in @shelf.boxes {
+        not touches(part.capsule(k, radius), box, @shelf.clearance)
       }
     }
   }
 
-  members & ~open
+  var open = members
+  for _done, index in nearby {
+    invariant every k in 0..group_size {
+      if has_member(open, k) {
+        has_member(members, k) and every i in 0.._done {
+          not touches(part.capsule(k, radius), @shelf.boxes[nearby[i]], @shelf.clearance)
+        }
+      }
+    }
+
+    var touching = part.touching(radius, @shelf.boxes[index], @shelf.clearance, open)
+    if touching == 0 { continue }
+    open &= ~touching
+    while touching != 0 {
+      contacts[touching.trailing_zeros()] = Contact { link, box: index }
+      touching &= touching - 1
+    }
+
+    if open == 0 { return 0 }
+  }
+
+  open
+}
+
+// Returns those of `members` in which the capsule touches a box.
+inline fn Part.touching(
+  self,
+  radius: F64,
+  box: Bounds,
+  clearance: F64,
+  members: Members,
+) -> Members {
+  proved require radius >= 0.0, clearance >= 0.0
+
+  claim every k in 0..group_size {
+    has_member(result, k)
+      == (has_member(members, k) and touches(@capsule(k, radius), box, clearance))
+  }
+
+  padded = radius + clearance
+  near = members & @near(padded, box)
+  if near == 0 { return 0 }
+  near & ~clearing(self, nearest_points(self, box), padded, box)
 }
 
 // Lists the boxes that meet `region`, in order.

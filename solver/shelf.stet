@@ -1,7 +1,7 @@
 // The shelf, and the plain test of whether an arm touches it.
 import extra/space
 import ./arm { Arm, Posture }
-import ./geometry { Capsule, Point }
+import ./geometry { Capsule, Point, Pose }
 
 part proofs/shelf
 
@@ -46,18 +46,19 @@ pub fn is_well_formed(box: Bounds) -> Bool {
 // The indexes of a link and of a box that it's too close to.
 pub data Contact { link: Int, box: Int }
 
+// No part of a link touches any box, when that link is at `frame`.
+pub spec fn Shelf.is_clear_of(self, body: [Capsule], frame: Pose) -> Bool {
+  every part in body {
+    every box in @boxes { not touches(part.placed(frame), box, @clearance) }
+  }
+}
+
 // Returns none if the whole arm clears the shelf. It starts at the hand, which is likeliest to hit.
 pub fn Shelf.contact(self, arm: Arm, posture: Posture) -> Contact? {
   require posture.links.size == arm.links.size
 
   // No link, part or box is skipped.
-  claim if result is none {
-    every i, link in arm.links {
-      every part in link.body {
-        every box in @boxes { not touches(part.placed(posture.links[i]), box, @clearance) }
-      }
-    }
-  }
+  claim (result is none) == every i, link in arm.links { @is_clear_of(link.body, posture.links[i]) }
 
   // A contact names a link and a box that do touch.
   claim if result is some(contact) {

@@ -1,5 +1,43 @@
 part of group_contact
 
+pub spec fn Part.is_placed(self, capsule: Capsule, frames: Frames) -> Bool {
+  every k in 0..group_size {
+    identical(@capsule(k, capsule.radius), capsule.placed(frames.get(k)))
+  }
+}
+
+// Every box that a part touches, in any of `members`, is in `nearby`.
+spec fn Obstacles.lists_all_near(
+  self,
+  nearby: [Size],
+  part: Part,
+  radius: F64,
+  members: Members,
+) -> Bool {
+  every k in 0..group_size {
+    every index, box in @shelf.boxes {
+      if has_member(members, k) and touches(part.capsule(k, radius), box, @shelf.clearance) {
+        nearby.has(index)
+      }
+    }
+  }
+}
+
+spec fn Obstacles.is_ready(
+  self,
+  scratch: Scratch,
+  body: [Capsule],
+  frames: Frames,
+  members: Members,
+) -> Bool {
+  scratch.parts.size >= body.size
+    and every index in scratch.nearby { index < @shelf.boxes.size }
+    and every i, capsule in body {
+      scratch.parts[i].is_placed(capsule, frames)
+        and @lists_all_near(scratch.nearby, scratch.parts[i], capsule.radius, members)
+    }
+}
+
 spec fn Extent.has_numbers(self, k: Member) -> Bool {
   not @low[k].is_nan() and not @high[k].is_nan()
 }
@@ -43,6 +81,41 @@ proof fn outside_is_beside(region: Bounds, part: Capsule, widest: F64, box: Boun
   require is_well_formed(box), not meet(region, box)
 
   claim is_beside(part, box)
+}
+
+proof fn region_lists_all_near(
+  obstacles: Obstacles,
+  region: Bounds,
+  nearby: [Size],
+  part: Part,
+  radius: F64,
+  widest: F64,
+  members: Members,
+) {
+  shelf = obstacles.shelf
+
+  require 0.0 <= radius <= widest, obstacles.has_listed(region, nearby, shelf.boxes.size)
+  require every k in 0..group_size {
+    if has_member(members, k) { covers(region, part.capsule(k, widest + shelf.clearance)) }
+  }
+
+  claim obstacles.lists_all_near(nearby, part, radius, members)
+
+  prove 0.0 <= radius + shelf.clearance <= widest + shelf.clearance
+  prove every k in 0..group_size {
+    every box in shelf.boxes {
+      if has_member(members, k) and not meet(region, box) {
+        is_beside(part.capsule(k, radius + shelf.clearance), box)
+      }
+    }
+  } by {
+    outside_is_beside(
+      region,
+      part.capsule(k, radius + shelf.clearance),
+      widest + shelf.clearance,
+      box,
+    )
+  }
 }
 
 proof fn lowest_bit_is_cleared(bits: u64) {
