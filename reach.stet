@@ -6,10 +6,14 @@
 
 pub module
 
+// A robot acts on these claims, so none of them may be left to tests.
+must be proved
+
 import parallel
 import ./solver/arm as arms { is_travel_time }
 import ./solver/batch { Request }
 import ./solver/choice { Choice, is_valid }
+import ./solver/dealing { deal, gather }
 import ./solver/envelope { Envelope }
 import ./solver/geometry { normalized }
 import ./solver/goal
@@ -98,7 +102,7 @@ pub fn solve(
   }
 
   // Every move also reaches its own grasp and clears the shelf.
-  tested claim if succeeds {
+  claim if succeeds {
     every move in result.moves {
       0 <= move.grasp < grasps.size
         and normalized(grasps[move.grasp]) is some(target)
@@ -113,6 +117,15 @@ pub fn solve(
         0 <= failure.grasp < grasps.size
           and normalized(grasps[failure.grasp]) is some(target)
           and Envelope.new(arm, options.tolerance).shortfall(target) is not none
+      }
+    }
+  }
+
+  // Nor is a grasp that makes sense ever called a bad pose.
+  claim if succeeds {
+    every failure in result.failures {
+      if failure.reason is :bad_pose {
+        0 <= failure.grasp < grasps.size and normalized(grasps[failure.grasp]) is none
       }
     }
   }
@@ -154,7 +167,17 @@ fn find_outcomes(
   require from.size == arm.links.size
 
   claim result.size == grasps.size
-  claim every i, outcome in result { is_sound(arm, from, options.tolerance, grasps[i], outcome) }
+  claim every i, outcome in result {
+    is_sound(
+      arm,
+      shelf,
+      from,
+      options.tolerance,
+      Envelope.new(arm, options.tolerance),
+      grasps[i],
+      outcome,
+    )
+  }
 
   if grasps.is_empty() { return [] }
   tolerance = options.tolerance
@@ -163,43 +186,51 @@ fn find_outcomes(
   searcher = Searcher.new(arm, tolerance, starts, options.max_steps)
   request = Request.new(arm, shelf, from, tolerance, searcher)
 
-  // Neighboring grasps tend to be equally hard, so they're dealt out among the batches in turn.
   count =
     min(grasps.size, (grasps.size * request.searcher.blocks_each()).ceil_div(blocks_per_batch))
-  batches = parallel.filled_by(count, first => {
-    dealt = List.filled_by((grasps.size - first).ceil_div(count), i => grasps[first + i * count])
-    batch_outcomes(request, envelope, dealt)
-  })
-
-  var outcomes = List.filled(grasps.size, Outcome.failed(:bad_pose))
-  for first, batch in take batches {
-    for i, outcome in take batch { outcomes[first + i * count] = outcome }
-  }
-
-  outcomes
+  batches =
+    parallel.filled_by(count, i => batch_outcomes(request, envelope, deal(grasps, i, count)))
+  gather(batches, grasps.size)
 }
 
 fn batch_outcomes(request: Request, envelope: Envelope, grasps: [Pose]) -> List<Outcome> {
   claim result.size == grasps.size
-  claim if identical(envelope, Envelope.new(request.arm, request.tolerance)) {
-    every i, outcome in result {
-      is_sound(request.arm, request.from, request.tolerance, grasps[i], outcome)
-    }
+  spec shelf = request.obstacles.shelf
+  claim every i, outcome in result {
+    is_sound(request.arm, shelf, request.from, request.tolerance, envelope, grasps[i], outcome)
   }
 
   screened = grasps.map(grasp => screen(envelope, grasp))
-  targets = screened.filter_map(grasp => if grasp is :possible(target) { target } else { none })
+  targets = screened.filter_map(target_of)
   var choices = request.choose_all(targets), outcomes = List<Outcome>()
   choices.reverse()
   outcomes.reserve(grasps.size)
   for at, grasp in screened {
-    invariant outcomes.size == at
+    invariant outcomes.size == at and choices.size <= targets.size
+    invariant identical(
+      targets[targets.size - choices.size..],
+      screened[at..].filter_map(target_of),
+    )
+    invariant every i, choice in choices { request.allows(targets[targets.size - 1 - i], choice) }
+    invariant every i, outcome in outcomes {
+      is_sound(request.arm, shelf, request.from, request.tolerance, envelope, grasps[i], outcome)
+    }
+
+    prove if grasp is :possible(target) {
+      identical(
+        screened[at..].filter_map(target_of),
+        [target] + screened[at + 1..].filter_map(target_of),
+      )
+    }
+
+    prove if grasp is :possible(target) {
+      choices.size > 0 and identical(target, targets[targets.size - choices.size])
+    }
 
     outcomes.push(match grasp {
       :bad_pose => :failed(:bad_pose)
       :too_far(distance) => :failed(:out_of_reach(distance))
-      :possible(_) =>
-        outcome_of(request.arm, request.from, choices.pop() else panic("each target has a choice"))
+      :possible(_) => outcome_of(request.arm, request.from, choices.pop() else never)
     })
   }
 
@@ -207,13 +238,14 @@ fn batch_outcomes(request: Request, envelope: Envelope, grasps: [Pose]) -> List<
 }
 
 fn outcome_of(arm: Arm, from: [F64], take choice: Choice) -> Outcome {
+  proved require from.size == arm.links.size
+  proved require if choice is :found(angles) { angles.size == arm.links.size }
+
   // No search can rule a grasp out.
   claim result is not :failed(:out_of_reach(_))
-  claim if result is :found(angles, seconds) { is_timed_move(arm, from, angles, seconds) }
 
   match take choice {
     :found(angles) => {
-      if not arm.is_within_limits(angles) { panic("a joint is always sent to within its limits") }
       seconds = arm.travel_time(from, angles)
       :found(angles, seconds)
     }
@@ -223,30 +255,33 @@ fn outcome_of(arm: Arm, from: [F64], take choice: Choice) -> Outcome {
   }
 }
 
-spec fn is_timed_move(arm: Arm, from: [F64], angles: [F64], seconds: F64) -> Bool {
-  angles.size == arm.links.size
-    and from.size == arm.links.size
-    and every i, link in arm.links { link.low <= angles[i] <= link.high }
-    and identical(seconds, arm.travel_time(from, angles))
-}
-
 spec fn is_sound(
   arm: Arm,
+  shelf: Shelf,
   from: [F64],
   tolerance: Tolerance,
+  envelope: Envelope,
   grasp: Pose,
   outcome: Outcome,
 ) -> Bool {
   match outcome {
-    :found(angles, seconds) => is_timed_move(arm, from, angles, seconds)
-    :failed(:out_of_reach(_)) => normalized(grasp) is some(target)
-      and Envelope.new(arm, tolerance).shortfall(target) is not none
+    :found(angles, seconds) => normalized(grasp) is some(target)
+      and is_valid(arm, shelf, target, tolerance, angles)
+      and from.size == arm.links.size
+      and identical(seconds, arm.travel_time(from, angles))
+    :failed(:bad_pose) => normalized(grasp) is none
+    :failed(:out_of_reach(_)) =>
+      normalized(grasp) is some(target) and envelope.shortfall(target) is not none
     :failed(_) => true
   }
 }
 
 // What can be said of a grasp before any search.
 type Screening = bad_pose | too_far(F64) | possible(Pose)
+
+fn target_of(grasp: Screening) -> Pose? {
+  if grasp is :possible(target) { target } else { none }
+}
 
 fn screen(envelope: Envelope, grasp: Pose) -> Screening {
   target = normalized(grasp) else return :bad_pose

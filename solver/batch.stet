@@ -2,16 +2,16 @@
 //
 // Most targets are settled by their quickest arrival, so those are checked first, eight targets to
 // a group. A target whose quickest is blocked then has its other arrivals checked.
-import ./arm { Arm }
-import ./choice { Choice, Stall, choose, joints_at_limit }
+import ./arm { Arm, keeps_limits }
+import ./choice { Choice, Stall, choose, is_valid, joints_at_limit }
 import ./geometry { Pose }
-import ./goal { Miss, Tolerance }
+import ./goal { Miss, Tolerance, miss }
 import ./group {
   Frames, Member, Members, Numbers, across, greater, group_size, has_member, lesser, members_where,
   numbers_by,
 }
 import ./group_contact { Obstacles, Scratch }
-import ./group_posture { misses, place_links }
+import ./group_posture { angles_of, misses, place_links }
 import ./lanes { Attempts, Searcher }
 import ./row { width }
 import ./shelf { Contact, Shelf }
@@ -25,7 +25,7 @@ pub data Request {
   tolerance: Tolerance,
   searcher: Searcher,
   wrist: Wrist,
-}
+} where from.size == arm.links.size
 
 pub fn Request.new(
   arm: Arm,
@@ -34,28 +34,35 @@ pub fn Request.new(
   tolerance: Tolerance,
   take searcher: Searcher,
 ) -> Request {
+  require from.size == arm.links.size
+
+  claim identical(result.arm, arm) and identical(result.obstacles.shelf, shelf)
+  claim identical(result.from, from) and identical(result.tolerance, tolerance)
+
   wrist = Wrist.new(arm, shelf.clearance, tolerance)
   Request { arm, obstacles: Obstacles.new(shelf), from, tolerance, searcher, wrist }
 }
 
+// A choice may only name angles that pass the plain check.
+pub spec fn Request.allows(self, target: Pose, choice: Choice) -> Bool {
+  if choice is :found(angles) { is_valid(@arm, @obstacles.shelf, target, @tolerance, angles) }
+}
+
 // Returns what `choose` would for each target, after a search from every start.
 pub fn Request.choose_all(self, targets: [Pose]) -> List<Choice> {
+  claim result.size == targets.size
+  claim every i, choice in result { @allows(targets[i], choice) }
+
   var checker = Checker.new(@arm)
   hopeless = @always_blocked(targets, edit checker)
   attempts = @searcher.search(targets, hopeless)
   times = @travel_times(attempts)
   firsts = @first_candidates(attempts, times)
 
-  var choices = List<Choice>()
-  choices.reserve(targets.size)
-  for first in 0..targets.size by group_size {
-    count = min(group_size, targets.size - first)
-    for k in 0..count { checker.targets.put(k, targets[first + k]) }
-    checker.examine(self, attempts, firsts[first..first + count])
-    for k in 0..count { choices.push(checker.choice(@arm, k)) }
-  }
-
+  var choices = checker.examine_each(self, attempts, targets, firsts)
   for i, edit choice in choices {
+    invariant every j in 0..choices.size { @allows(targets[j], choices[j]) }
+
     if choice is :found(_) or not attempts.has_arrived(firsts[i]) { continue }
     if choice is :blocked(_) {
       if hopeless[i] { continue }
@@ -87,7 +94,7 @@ fn Request.always_blocked(self, targets: [Pose], edit checker: Checker) -> List<
   var hopeless = List.filled(targets.size, false)
   for first in 0..targets.size by group_size {
     count = min(group_size, targets.size - first)
-    for k in 0..count { checker.targets.put(k, targets[first + k]) }
+    checker.targets.put_all(targets[first..first + count])
     members = Members((1 << count) - 1)
     blocked = @wrist.always_blocked(@obstacles, checker.targets, members, edit checker.scratch)
     for k in 0..count { hopeless[first + k] = has_member(blocked, k) }
@@ -98,6 +105,10 @@ fn Request.always_blocked(self, targets: [Pose], edit checker: Checker) -> List<
 
 // Returns the angle that a joint is sent to, for one that a lane ended at.
 inline fn Request.arm_angles(self, joint: Int, angle: fn(Member) -> F32) -> Numbers {
+  require 0 <= joint < @arm.links.size
+
+  claim every k in 0..group_size { @arm.links[joint].low <= result[k] <= @arm.links[joint].high }
+
   unturned = numbers_by(k => @searcher.chain.arm_angle(joint, angle(k)))
   link = @arm.links[joint]
   from = @from[joint]
@@ -200,9 +211,54 @@ fn Checker.new(arm: Arm) -> Checker {
   Checker { angles: List.filled(size, [0.0; group_size]), frames: List.filled(size + 1, Frames {}) }
 }
 
+// Returns the choice that one search leads to, for each target.
+fn Checker.examine_each(
+  edit self,
+  request: Request,
+  attempts: Attempts,
+  targets: [Pose],
+  searches: [Size],
+) -> List<Choice> {
+  require searches.size == targets.size
+
+  claim result.size == targets.size
+  claim every i, choice in result { request.allows(targets[i], choice) }
+
+  var choices = List<Choice>()
+  choices.reserve(targets.size)
+  while choices.size < targets.size {
+    invariant choices.size <= targets.size
+    invariant every i, choice in choices { request.allows(targets[i], choice) }
+
+    (first, end) = (choices.size, min(choices.size + group_size, targets.size))
+    @targets.put_all(targets[first..end])
+    @examine(request, attempts, searches[first..end])
+    for k in 0..end - first {
+      invariant choices.size == first + k
+      invariant every i, choice in choices { request.allows(targets[i], choice) }
+
+      choices.push(@choice(request.arm, k))
+    }
+  }
+
+  choices
+}
+
 // Checks where each search ended against its member of `targets`.
 simd fn Checker.examine(edit self, request: Request, attempts: Attempts, searches: [Size]) {
   require 1 <= searches.size <= group_size
+
+  claim every k in 0..group_size {
+    if @has_passed(k) {
+      is_valid(
+        request.arm,
+        request.obstacles.shelf,
+        @targets.get(k),
+        request.tolerance,
+        angles_of(@angles, k),
+      )
+    }
+  }
 
   size = request.arm.links.size
   for k, search in searches {
@@ -211,21 +267,55 @@ simd fn Checker.examine(edit self, request: Request, attempts: Attempts, searche
     }
   }
 
-  for j, edit angles in @angles { angles = request.arm_angles(j, k => F32(angles[k])) }
+  for j, edit angles in @angles {
+    invariant j <= size and every i in 0..j {
+      every k in 0..group_size {
+        request.arm.links[i].low <= @angles[i][k] <= request.arm.links[i].high
+      }
+    }
+
+    angles = request.arm_angles(j, k => F32(angles[k]))
+  }
+
   place_links(request.arm, @angles, edit @frames)
 
   off_by = misses(@frames[size], @targets)
   @on_target = 0
   for k in 0..searches.size {
+    invariant every m in 0..group_size {
+      if has_member(@on_target, m) { request.tolerance.allows(off_by.get(m)) }
+    }
+
     @misses[k] = off_by.get(k)
     @on_target |= u8(request.tolerance.allows(@misses[k])) << k
   }
 
   @touching =
     request.obstacles.find_contacts(request.arm, @frames, @on_target, edit @scratch, edit @contacts)
+  prove every k in 0..group_size { keeps_limits(request.arm, angles_of(@angles, k)) }
+  prove every k in 0..group_size {
+    if @has_passed(k) {
+      request.tolerance.allows(
+        miss(request.arm.posture(angles_of(@angles, k)).hand, @targets.get(k))
+      )
+    }
+  }
+
+  prove every k in 0..group_size {
+    if @has_passed(k) {
+      request.obstacles.shelf.contact(request.arm, request.arm.posture(angles_of(@angles, k)))
+        is none
+    }
+  }
+}
+
+spec fn Checker.has_passed(self, k: Member) -> Bool {
+  has_member(@on_target, k) and not has_member(@touching, k)
 }
 
 fn Checker.choice(self, arm: Arm, k: Member) -> Choice {
+  claim if result is :found(found) { @has_passed(k) and identical(found, angles_of(@angles, k)) }
+
   if has_member(@touching, k) { return :blocked(@contacts[k]) }
   angles = @angles.map(row => row[k])
   if has_member(@on_target, k) { return :found(angles) }
@@ -240,6 +330,8 @@ fn Checker.first_unblocked(
   target: Pose,
   searches: [Size],
 ) -> Choice? {
+  claim if result is some(choice) { request.allows(target, choice) }
+
   for k in 0..group_size { @targets.put(k, target) }
   for group in searches.chunks(group_size) {
     @examine(request, attempts, group)

@@ -80,6 +80,15 @@ pub inline fn Frames.put(edit self, k: Member, pose: Pose) {
   @at.put(k, pose.at)
 }
 
+// Gives the first few members a pose each.
+pub inline fn Frames.put_all(edit self, poses: [Pose]) {
+  require poses.size <= group_size
+
+  claim every k, pose in poses { identical(@get(k), pose) }
+
+  for k, pose in poses { @put(k, pose) }
+}
+
 // Multiplies each member's frame by `pose`, as `Pose.times` does.
 pub inline fn Frames.carry(edit self, pose: Pose) {
   claim every k in 0..group_size { identical(@get(k), (old self).get(k).times(pose)) }
