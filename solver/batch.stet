@@ -25,7 +25,7 @@ pub data Request {
   tolerance: Tolerance,
   searcher: Searcher,
   wrist: Wrist,
-} where from.size == arm.links.size
+} where from.size == arm.links.size and searcher.chain.joints.size == arm.links.size
 
 pub fn Request.new(
   arm: Arm,
@@ -34,7 +34,7 @@ pub fn Request.new(
   tolerance: Tolerance,
   take searcher: Searcher,
 ) -> Request {
-  require from.size == arm.links.size
+  require from.size == arm.links.size, searcher.chain.joints.size == arm.links.size
 
   claim identical(result.arm, arm) and identical(result.obstacles.shelf, shelf)
   claim identical(result.from, from) and identical(result.tolerance, tolerance)

@@ -3,10 +3,10 @@
 // - Every joint turns about its frame's z axis.
 // - Every angle is measured from a center, and stays within half a turn of it.
 import math { tau }
-import vectors { Vec3, vec3 }
+import vectors { Vec3 }
 import extra/space { Quat }
 import ./arm { Arm, Link }
-import ./geometry { Point, Pose, Rotation, rotation_about }
+import ./geometry { Point, Pose, Rotation, rotation_about, turn_from_z }
 
 pub type LanePose = space.Pose<F32>
 
@@ -24,12 +24,14 @@ pub type Chain {
   scale: F64,
   // Turns the hand's frame into the last joint's.
   hand_to_joint: Rotation,
-}
-
-const z_axis = vec3(0.0, 0.0, 1.0)
+} where centers.size == joints.size
 
 // A joint that turns fully is centered on its angle in `present`.
 pub fn Chain.new(arm: Arm, present: [F64]) -> Chain {
+  require present.size == arm.links.size
+
+  claim result.joints.size == arm.links.size
+
   scale = arm.scale()
   var joints = List<Joint>(), centers = List<F64>()
 
@@ -38,7 +40,7 @@ pub fn Chain.new(arm: Arm, present: [F64]) -> Chain {
   for i, link in arm.links {
     center = if link.turns_fully() { present[i] } else { link.low + half_range(link) }
     mount = upright.inverse().times(link.mount.turn).times(rotation_about(link.axis, center))
-    upright = Rotation.rotation_between(z_axis, link.axis) else panic("an axis has length 1")
+    upright = turn_from_z(link.axis)
     by_cos = mount.times(upright)
     next = if i + 1 < arm.links.size { arm.links[i + 1].mount.at } else { arm.hand.at }
 
@@ -69,9 +71,15 @@ pub fn Chain.lane_target(self, target: Pose) -> LanePose {
 }
 
 pub fn Chain.lane_angle(self, joint: Int, angle: F64) -> F32 {
+  require 0 <= joint < @joints.size
+
   turned = angle - @centers[joint]
   F32(turned - tau * (turned / tau).round())
 }
 
 // The result may be past a limit by a rounding, or by whole turns. `Link.nearest_turn` undoes both.
-pub fn Chain.arm_angle(self, joint: Int, angle: F32) -> F64 { @centers[joint] + F64(angle) }
+pub fn Chain.arm_angle(self, joint: Int, angle: F32) -> F64 {
+  require 0 <= joint < @joints.size
+
+  @centers[joint] + F64(angle)
+}

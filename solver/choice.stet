@@ -40,6 +40,7 @@ pub fn choose(
   attempts: [Attempt],
 ) -> Choice {
   require from.size == arm.links.size, attempts.size > 0
+  proved require every attempt in attempts { attempt.angles.size == arm.links.size }
 
   claim if result is :found(angles) { is_valid(arm, shelf, target, tolerance, angles) }
 
@@ -63,13 +64,14 @@ pub fn choose(
   // A pose that arrives and is blocked says more than one that misses.
   if first_contact is some(contact) { return :blocked(contact) }
 
-  nearest = attempts.min_by(attempt => attempt.error) else panic("there's at least one attempt")
+  nearest = attempts.min_by(attempt => attempt.error) else never
   examine(arm, shelf, target, tolerance, nearest_turns(arm, nearest.angles, from))
 }
 
 // Returns the travel time and the angles of each attempt that arrived, quickest first.
 fn arrivals(arm: Arm, from: [F64], attempts: [Attempt]) -> List<(F64, List<F64>)> {
   require from.size == arm.links.size
+  proved require every attempt in attempts { attempt.angles.size == arm.links.size }
 
   claim every pose in result { keeps_limits(arm, pose.1) }
 
@@ -85,6 +87,8 @@ fn arrivals(arm: Arm, from: [F64], attempts: [Attempt]) -> List<(F64, List<F64>)
 }
 
 fn nearest_turns(arm: Arm, angles: [F64], from: [F64]) -> List<F64> {
+  require angles.size == arm.links.size, from.size == arm.links.size
+
   claim keeps_limits(arm, result)
 
   List.filled_by(arm.links.size, i => arm.links[i].nearest_turn(angles[i], from[i]))
@@ -105,6 +109,8 @@ fn examine(arm: Arm, shelf: Shelf, target: Pose, tolerance: Tolerance, angles: [
 }
 
 pub fn joints_at_limit(arm: Arm, angles: [F64]) -> List<Int> {
+  require angles.size == arm.links.size
+
   var joints = List<Int>()
   for i, link in arm.links {
     if not link.turns_fully() and (angles[i] <= link.low or angles[i] >= link.high) {

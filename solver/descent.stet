@@ -41,9 +41,13 @@ pub fn descend(
 ) -> Attempt {
   require start.size == arm.links.size
 
+  claim result.angles.size == start.size
+
   var best = Attempt { angles: copy start, error: F64.infinity(), has_arrived: false }
   var angles = copy start, to_beat = F64.infinity(), idle_steps = 0
   for _ in 0..=max_steps {
+    invariant 0 <= idle_steps < patience
+
     posture = arm.posture(angles)
     wanted = motion(arm, target.at - posture.hand.at, turn_between(posture.hand, target))
     error = math.dot(wanted, wanted)
@@ -66,6 +70,8 @@ fn motion(arm: Arm, shift: Point, turn: Point) -> Motion {
 }
 
 fn step(arm: Arm, posture: Posture, wanted: Motion, edit angles: [F64]) {
+  require posture.links.size == arm.links.size, angles.size == arm.links.size
+
   var columns = List<Motion>()
   for i, link in arm.links {
     axis = posture.links[i].turn.rotate(link.axis)

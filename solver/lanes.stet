@@ -43,6 +43,8 @@ pub fn Searcher.new(
 ) -> Searcher {
   require starts.size > 0, max_steps >= 1
 
+  claim result.chain.joints.size == arm.links.size
+
   chain = Chain.new(arm, starts[0])
   size = chain.joints.size
   var placed = List.filled(starts.size.ceil_div(width) * size, LaneJoint {})
@@ -127,6 +129,9 @@ pub fn Attempts.nearest(self, first: Size, count: Size) -> Size {
 
 // Returns where each of one target's searches ended.
 pub fn Searcher.attempts_at(self, attempts: Attempts, target: Size) -> List<Attempt> {
+  claim result.size == @start_count
+  claim every attempt in result { attempt.angles.size == @chain.joints.size }
+
   size = @chain.joints.size
   List.filled_by(@start_count, start => {
     (block, lane) = (target * @blocks_each() + start / width, start % width)
