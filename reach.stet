@@ -8,6 +8,7 @@ pub module
 
 // A robot acts on these claims, so none of them may be left to tests.
 must be proved
+must not panic
 
 import parallel
 import ./solver/arm as arms { is_travel_time }
@@ -186,8 +187,8 @@ fn find_outcomes(
   searcher = Searcher.new(arm, tolerance, starts, options.max_steps)
   request = Request.new(arm, shelf, from, tolerance, searcher)
 
-  count =
-    min(grasps.size, (grasps.size * request.searcher.blocks_each()).ceil_div(blocks_per_batch))
+  blocks_each = min(request.searcher.blocks_each(), blocks_per_batch)
+  count = (grasps.size * blocks_each).ceil_div(blocks_per_batch)
   batches =
     parallel.filled_by(count, i => batch_outcomes(request, envelope, deal(grasps, i, count)))
   gather(batches, grasps.size)

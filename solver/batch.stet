@@ -57,7 +57,7 @@ pub fn Request.choose_all(self, targets: [Pose]) -> List<Choice> {
   hopeless = @always_blocked(targets, edit checker)
   attempts = @searcher.search(targets, hopeless)
   times = @travel_times(attempts)
-  firsts = @first_candidates(attempts, times)
+  firsts = @first_candidates(attempts, times, targets.size)
 
   var choices = checker.examine_each(self, attempts, targets, firsts)
   for i, edit choice in choices {
@@ -121,6 +121,10 @@ inline fn Request.arm_angles(self, joint: Int, angle: fn(Member) -> F32) -> Numb
 
 // Returns the travel time to where each search ended. A block of searches makes two groups.
 simd fn Request.travel_times(self, attempts: Attempts) -> List<Numbers> {
+  proved require attempts.has_shape(attempts.arrived.size, @arm.links.size)
+
+  claim result.size == 2 * attempts.arrived.size
+
   size = @arm.links.size
   var times = List<Numbers>()
   times.reserve(2 * attempts.arrived.size)
@@ -147,19 +151,31 @@ simd fn Request.travel_times(self, attempts: Attempts) -> List<Numbers> {
 
 // Returns the search to check first for each target. That's its quickest arrival, or if it has
 // none, the search that came nearest.
-simd fn Request.first_candidates(self, attempts: Attempts, times: [Numbers]) -> List<Size> {
+simd fn Request.first_candidates(
+  self,
+  attempts: Attempts,
+  times: [Numbers],
+  targets: Size,
+) -> List<Size> {
+  proved require attempts.has_shape(targets * @searcher.blocks_each(), @arm.links.size)
+  proved require times.size == 2 * attempts.arrived.size
+
+  claim result.size == targets and every search in result { attempts.has(search) }
+
   groups_each = 2 * @searcher.blocks_each()
   var firsts = List<Size>()
-  firsts.reserve(times.size / groups_each)
-  for first in 0..times.size by groups_each {
+  firsts.reserve(targets)
+  for target in 0..targets {
+    prove (target + 1) * groups_each <= times.size
+    first = target * groups_each
     var quickest = -1, least = F64.infinity()
     for g in first..first + groups_each {
       arrived = u8.wrap(attempts.arrived[g / 2] >> (g % 2 * group_size))
       own = numbers_by(k => if has_member(arrived, k) { times[g][k] } else { F64.infinity() })
       seconds = across(own, lesser)
-      member = (arrived & members_where(k => own[k] == seconds)).trailing_zeros()
-      if (arrived != 0) & ((seconds < least) | (quickest < 0)) {
-        (quickest, least) = (g * group_size + member, seconds)
+      winners = arrived & members_where(k => own[k] == seconds)
+      if (winners != 0) & ((seconds < least) | (quickest < 0)) {
+        (quickest, least) = (g * group_size + winners.trailing_zeros(), seconds)
       }
     }
 
@@ -183,6 +199,11 @@ fn Request.other_arrivals(
   target: Size,
   but: Size,
 ) -> List<Size> {
+  proved require (target + 1) * @searcher.blocks_each() <= attempts.arrived.size
+  proved require times.size == 2 * attempts.arrived.size
+
+  claim every search in result { attempts.has(search) }
+
   first = target * @searcher.blocks_each() * width
   var searches = List<Size>()
   searches.reserve(@searcher.start_count)
@@ -206,6 +227,14 @@ type Checker {
   touching: Members = 0,
 }
 
+// It has room for this arm, and so have the searches that it's to check.
+spec fn Checker.can_examine(self, arm: Arm, attempts: Attempts, searches: [Size]) -> Bool {
+  @angles.size == arm.links.size
+    and @frames.size == arm.links.size + 1
+    and attempts.has_shape(attempts.arrived.size, arm.links.size)
+    and every search in searches { attempts.has(search) }
+}
+
 fn Checker.new(arm: Arm) -> Checker {
   size = arm.links.size
   Checker { angles: List.filled(size, [0.0; group_size]), frames: List.filled(size + 1, Frames {}) }
@@ -220,6 +249,7 @@ fn Checker.examine_each(
   searches: [Size],
 ) -> List<Choice> {
   require searches.size == targets.size
+  proved require @can_examine(request.arm, attempts, searches)
 
   claim result.size == targets.size
   claim every i, choice in result { request.allows(targets[i], choice) }
@@ -247,6 +277,7 @@ fn Checker.examine_each(
 // Checks where each search ended against its member of `targets`.
 simd fn Checker.examine(edit self, request: Request, attempts: Attempts, searches: [Size]) {
   require 1 <= searches.size <= group_size
+  proved require @can_examine(request.arm, attempts, searches)
 
   claim every k in 0..group_size {
     if @has_passed(k) {
@@ -314,6 +345,8 @@ spec fn Checker.has_passed(self, k: Member) -> Bool {
 }
 
 fn Checker.choice(self, arm: Arm, k: Member) -> Choice {
+  require @angles.size == arm.links.size
+
   claim if result is :found(found) { @has_passed(k) and identical(found, angles_of(@angles, k)) }
 
   if has_member(@touching, k) { return :blocked(@contacts[k]) }
@@ -330,6 +363,8 @@ fn Checker.first_unblocked(
   target: Pose,
   searches: [Size],
 ) -> Choice? {
+  proved require @can_examine(request.arm, attempts, searches)
+
   claim if result is some(choice) { request.allows(target, choice) }
 
   for k in 0..group_size { @targets.put(k, target) }

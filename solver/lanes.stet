@@ -34,6 +34,9 @@ pub type Searcher {
   placed: List<LaneJoint>,
   hands: List<Poses>,
 }
+  claim @chain.joints.size > 0 and @start_count > 0 and @max_steps > 0
+  claim @hands.size == @start_count.ceil_div(width)
+  claim @placed.size == @hands.size * @chain.joints.size
 
 pub fn Searcher.new(
   arm: Arm,
@@ -42,19 +45,21 @@ pub fn Searcher.new(
   max_steps: Int,
 ) -> Searcher {
   require starts.size > 0, max_steps >= 1
+  require starts.all(start => start.size == arm.links.size)
 
   claim result.chain.joints.size == arm.links.size
 
   chain = Chain.new(arm, starts[0])
   size = chain.joints.size
-  var placed = List.filled(starts.size.ceil_div(width) * size, LaneJoint {})
+  blocks = starts.size.ceil_div(width)
+  var placed = List.filled(room_for(blocks, size), LaneJoint {})
   for s, start in starts {
     for j, edit joint in placed.chunk(s / width, size) {
       joint.angle.lanes[s % width] = chain.lane_angle(j, start[j])
     }
   }
 
-  hands = place_starts(chain.joints, edit placed)
+  hands = place_starts(chain.joints, blocks, edit placed)
 
   // No F32 can shrink by `progress` 2,000 times, so every search stalls long before an i32 is full.
   steps = i32(min(max_steps, i32.max_value()))
@@ -68,9 +73,20 @@ pub fn Searcher.new(
   }
 }
 
-simd fn place_starts(shapes: [Joint], edit joints: [LaneJoint]) -> List<Poses> {
+// Returns how many items a table needs. If that overflows, no machine has the memory for it.
+fn room_for(rows: Size, columns: Size) -> Int {
+  claim result == rows * columns
+
+  rows.checked_mul(columns) else out_of_memory()
+}
+
+simd fn place_starts(shapes: [Joint], blocks: Size, edit joints: [LaneJoint]) -> List<Poses> {
+  require joints.size == blocks * shapes.size
+
+  claim result.size == blocks
+
   var hands = List<Poses>()
-  for block in 0..joints.size / shapes.size {
+  for block in 0..blocks {
     hands.push(place_joints(shapes, edit joints.chunk(block, shapes.size)))
   }
 
@@ -82,6 +98,8 @@ pub fn Searcher.blocks_each(self) -> Size { @hands.size }
 
 // The last block of starts may not be full.
 inline fn Searcher.lanes_with_starts(self, block: Size) -> LaneSet {
+  proved require block < @blocks_each()
+
   u16((1 << min(width, @start_count - block * width)) - 1)
 }
 
@@ -110,13 +128,25 @@ inline fn Aim.judge(self, wanted: Motions) -> (Row, LaneSet) {
 // block has a row of angles for each joint, and each target's blocks are side by side.
 pub data Attempts { angles: List<Row>, errors: List<Row>, arrived: List<LaneSet> }
 
+pub spec fn Attempts.has_shape(self, blocks: Int, joints: Int) -> Bool {
+  @arrived.size == blocks and @errors.size == blocks and @angles.size == blocks * joints
+}
+
+pub spec fn Attempts.has(self, search: Int) -> Bool { 0 <= search < @arrived.size * width }
+
 pub fn Attempts.has_arrived(self, search: Size) -> Bool {
+  proved require @has(search)
+
   (@arrived[search / width] >> (search % width)) & 1 == 1
 }
 
 // Of `count` searches in a row, returns the first that has the least error. A NaN counts as the
 // most.
 pub fn Attempts.nearest(self, first: Size, count: Size) -> Size {
+  proved require count > 0, first + count <= @errors.size * width
+
+  claim first <= result < first + count
+
   var nearest = first, least = u32.max_value()
   for search in first..first + count {
     // An error is never negative, so errors are in the order of their bits.
@@ -129,6 +159,9 @@ pub fn Attempts.nearest(self, first: Size, count: Size) -> Size {
 
 // Returns where each of one target's searches ended.
 pub fn Searcher.attempts_at(self, attempts: Attempts, target: Size) -> List<Attempt> {
+  proved require attempts.has_shape(attempts.arrived.size, @chain.joints.size)
+  proved require (target + 1) * @blocks_each() <= attempts.arrived.size
+
   claim result.size == @start_count
   claim every attempt in result { attempt.angles.size == @chain.joints.size }
 
@@ -147,9 +180,13 @@ pub fn Searcher.attempts_at(self, attempts: Attempts, target: Size) -> List<Atte
 // Searches for each target from each start. Where `one_will_do` is true for a target, its other
 // searches may be skipped once one has arrived. It counts as false past its end.
 pub fn Searcher.search(self, targets: [Pose], one_will_do: [Bool] = []) -> Attempts {
+  claim result.has_shape(targets.size * @blocks_each(), @chain.joints.size)
+
   var block_targets = List<LanePose>()
-  block_targets.reserve(targets.size * @blocks_each())
-  for target in targets {
+  block_targets.reserve(room_for(targets.size, @blocks_each()))
+  for _done, target in targets {
+    invariant block_targets.size == _done * @blocks_each()
+
     block_targets.grow_by(@blocks_each(), @chain.lane_target(target))
   }
 
@@ -165,10 +202,16 @@ type Queue { searches: List<Size>, spares: Size }
 // Where one arrival will do, each block's first search goes at the front, so that it has ended by
 // the time that the others come up.
 fn Searcher.queue(self, arrived: [LaneSet], one_will_do: [Bool]) -> Queue {
+  claim every search in result.searches { search < arrived.size * width }
+
   var searches = List<Size>(), all = List<(Size, LaneSet)>(), others = List<(Size, LaneSet)>()
   searches.reserve(arrived.size * width)
   all.reserve(arrived.size)
   for block, done in arrived {
+    invariant every search in searches { search < arrived.size * width }
+    invariant every entry in all { entry.0 < arrived.size }
+    invariant every entry in others { entry.0 < arrived.size }
+
     waiting = @lanes_with_starts(block % @blocks_each()) & ~done
     if one_will_do.get(block / @blocks_each()) == true {
       add_searches(edit searches, block, waiting & 1)
@@ -202,14 +245,18 @@ inline fn add_searches(edit searches: List<Size>, block: Size, lanes: LaneSet) {
 // Takes every search's first step, and notes the error that it had before that. The arm starts in
 // the same poses for each target, so it has only been placed once.
 simd fn Searcher.first_steps(self, targets: [LanePose]) -> Attempts {
+  claim result.has_shape(targets.size, @chain.joints.size)
+
   shapes = @chain.joints[..]
   var attempts = Attempts { angles: [], errors: [], arrived: [] }
-  attempts.angles.reserve(targets.size * shapes.size)
+  attempts.angles.reserve(room_for(targets.size, shapes.size))
   attempts.errors.reserve(targets.size)
   attempts.arrived.reserve(targets.size)
 
   var columns = List.filled(shapes.size, [Row.all(0.0); 6])
   for block, target in targets {
+    invariant attempts.has_shape(block, shapes.size)
+
     starts = block % @blocks_each()
     joints = @placed.chunk(starts, shapes.size)
     [x, y, z, w] = target.turn.parts
@@ -232,6 +279,11 @@ simd fn Searcher.first_steps(self, targets: [LanePose]) -> Attempts {
 
 // Runs the searches in `queue` from their second steps to their ends.
 simd fn Searcher.run(self, targets: [LanePose], queue: Queue, edit attempts: Attempts) {
+  proved require attempts.has_shape(targets.size, @chain.joints.size)
+  proved require every search in queue.searches { search < targets.size * width }
+
+  claim attempts.has_shape(targets.size, @chain.joints.size)
+
   if queue.searches.is_empty() { return }
   shapes = @chain.joints[..]
   size = shapes.size
@@ -246,6 +298,11 @@ simd fn Searcher.run(self, targets: [LanePose], queue: Queue, edit attempts: Att
 
   var busy: u64 = 0, next = 0
   loop {
+    invariant busy < 1 << (width * count)
+    invariant every team in teams {
+      every search in team.search { search < targets.size * width }
+    }
+
     var ended: u64 = 0, arrived: u64 = 0
     for t, edit team in teams {
       if lanes_of(t, busy) == 0 { continue }
@@ -288,6 +345,8 @@ simd fn Searcher.run(self, targets: [LanePose], queue: Queue, edit attempts: Att
     busy = going
     var free = ~going & (u64.max_value() >> (64 - width * count))
     while free != 0 and next < queue.searches.size {
+      invariant free < 1 << (width * count)
+
       (slot, search) = (free.trailing_zeros(), queue.searches[next])
       next += 1
       if next > queue.spares and arrivals[search / width] != 0 { continue }

@@ -8,6 +8,8 @@ import ./arm { Arm }
 pub fn starting_poses(arm: Arm, from: [F64], count: Int, seed: Int) -> List<List<F64>> {
   require from.size == arm.links.size, count >= 1
 
+  claim result.size == count and every start in result { start.size == from.size }
+
   present = List.filled_by(from.size, i => from[i].clamp(arm.links[i].low, arm.links[i].high))
   var rng = random.new(seed), starts: List<List<F64>> = [present]
   for _ in 1..count {
