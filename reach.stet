@@ -82,6 +82,9 @@ pub fn solve(
   grasps: [Pose],
   options: Options = Options {},
 ) -> Plan fails SolveError {
+  claim never panics
+  claim terminates
+
   // Only a request that makes no sense is refused. A bad grasp never spoils the others.
   claim succeeds
     == (from.size == arm.links.size

@@ -296,8 +296,17 @@ simd fn Searcher.run(self, targets: [LanePose], queue: Queue, edit attempts: Att
   edit errors = attempts.errors[..]
   edit arrivals = attempts.arrived[..]
 
+  // Each round takes a search from the queue, or else brings every busy lane a step nearer its
+  // last.
+  spec var rounds_since_taking = 0
   var busy: u64 = 0, next = 0
   loop {
+    decreases (queue.searches.size - next, @max_steps - rounds_since_taking)
+    invariant 0 <= rounds_since_taking < @max_steps and next <= queue.searches.size
+    invariant every t, team in teams {
+      team.has_taken(lanes_of(t, busy), rounds_since_taking, @max_steps)
+    }
+
     invariant busy < 1 << (width * count)
     invariant every team in teams {
       every search in team.search { search < targets.size * width }
@@ -305,6 +314,14 @@ simd fn Searcher.run(self, targets: [LanePose], queue: Queue, edit attempts: Att
 
     var ended: u64 = 0, arrived: u64 = 0
     for t, edit team in teams {
+      invariant every u in t..count {
+        teams[u].has_taken(lanes_of(u, busy), rounds_since_taking, @max_steps)
+      }
+
+      invariant every u in 0..t {
+        teams[u].has_taken(lanes_of(u, busy & ~ended), rounds_since_taking + 1, @max_steps)
+      }
+
       if lanes_of(t, busy) == 0 { continue }
       hand = place_joints(shapes, edit joints.chunk(t, size))
       wanted = motion_between(hand, team.target)
@@ -342,10 +359,12 @@ simd fn Searcher.run(self, targets: [LanePose], queue: Queue, edit attempts: Att
       for j, joint in joints.chunk(t, size) { to[j].lanes[start] = joint.angle.lanes[lane] }
     }
 
+    spec taken = next
     busy = going
     var free = ~going & (u64.max_value() >> (64 - width * count))
     while free != 0 and next < queue.searches.size {
       invariant free < 1 << (width * count)
+      invariant next > taken or (next == taken and busy == going)
 
       (slot, search) = (free.trailing_zeros(), queue.searches[next])
       next += 1
@@ -360,6 +379,12 @@ simd fn Searcher.run(self, targets: [LanePose], queue: Queue, edit attempts: Att
     }
 
     if busy == 0 { return }
+    prove if going != 0 { rounds_since_taking + 1 < @max_steps } by {
+      slot = going.trailing_zeros()
+      prove slot / width < count and has_bit(lanes_of(slot / width, going), slot % width)
+    }
+
+    spec rounds_since_taking = if next > taken { 0 } else { rounds_since_taking + 1 }
 
     for t, edit team in teams {
       if lanes_of(t, going) == 0 { continue }
@@ -367,6 +392,14 @@ simd fn Searcher.run(self, targets: [LanePose], queue: Queue, edit attempts: Att
     }
 
     for t, edit team in teams {
+      invariant every u in t..count {
+        teams[u].has_taken(lanes_of(u, going), rounds_since_taking, @max_steps)
+      }
+
+      invariant every u in 0..t {
+        teams[u].has_taken(lanes_of(u, busy), rounds_since_taking, @max_steps)
+      }
+
       if lanes_of(t, busy) == 0 { continue }
       kept = lanes_of(t, going)
       team.reset_progress(kept)
@@ -395,6 +428,13 @@ type Team {
   search: [Size; width] = [0; width],
 }
 
+// Each of these lanes has taken at least `least` steps, and has one left.
+spec fn Team.has_taken(self, lanes: LaneSet, least: Int, max_steps: Int) -> Bool {
+  every k in 0..width {
+    if has_bit(lanes, k) { least <= @steps[k] < max_steps }
+  }
+}
+
 inline fn Team.take_on(edit self, lane: Lane, search: Size, target: LanePose, first_error: F32) {
   @search[lane] = search
   for i in 0..4 { @target.turn[i].lanes[lane] = target.turn.parts[i] }
@@ -406,6 +446,10 @@ inline fn Team.take_on(edit self, lane: Lane, search: Size, target: LanePose, fi
 
 // Leaves all but the `kept` lanes as `note_progress` would have after their first errors.
 inline fn Team.reset_progress(edit self, kept: LaneSet) {
+  claim every k in 0..width {
+    @steps[k] == if has_bit(kept, k) { (old @steps)[k] } else { 0 }
+  }
+
   for k in 0..width {
     is_kept = (u32(kept) >> k) & 1 == 1
     is_better = @first_error.lanes[k] < F32.infinity()
@@ -419,6 +463,12 @@ inline fn Team.reset_progress(edit self, kept: LaneSet) {
 // Counts a step, and returns the lanes that have stalled or have no steps left. A lane with no
 // search counts too, so the counts stop at their limits.
 inline fn Team.note_progress(edit self, error: Row, max_steps: i32) -> LaneSet {
+  proved require max_steps > 0
+
+  claim every k in 0..width {
+    has_bit(result, k) or (old @steps)[k] < @steps[k] < max_steps
+  }
+
   for k in 0..width {
     is_better = error.lanes[k] < @to_beat.lanes[k]
     @to_beat.lanes[k] = if is_better { error.lanes[k] * progress } else { @to_beat.lanes[k] }
