@@ -9,6 +9,7 @@ pub module
 // A robot acts on these claims, so none of them may be left to tests.
 must be proved
 must not panic
+must terminate
 
 import parallel
 import ./solver/arm as arms { is_travel_time }

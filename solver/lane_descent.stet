@@ -3,6 +3,10 @@
 //
 // A search magnifies the smallest difference, so any change to how these round changes the plans.
 // An array of rows that's copied whole goes through memory, so these take and store one at a time.
+
+// reach.stet's line covers this file too, but without its own, `stet add` gives up on two guards.
+must not panic
+
 import math { pi, tau }
 import ./chain { Joint }
 import ./descent { damping_share, turn_weight }

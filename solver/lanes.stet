@@ -297,10 +297,10 @@ simd fn Searcher.run(self, targets: [LanePose], queue: Queue, edit attempts: Att
   edit arrivals = attempts.arrived[..]
 
   // Each round takes a search from the queue, or else brings every busy lane a step nearer its
-  // last.
-  spec var rounds_since_taking = 0
+  // last. The rounds are really counted, so that `stet add` sees that this ends without any claims.
+  var rounds_since_taking = 0
   var busy: u64 = 0, next = 0
-  loop {
+  while rounds_since_taking < @max_steps {
     decreases (queue.searches.size - next, @max_steps - rounds_since_taking)
     invariant 0 <= rounds_since_taking < @max_steps and next <= queue.searches.size
     invariant every t, team in teams {
@@ -359,7 +359,7 @@ simd fn Searcher.run(self, targets: [LanePose], queue: Queue, edit attempts: Att
       for j, joint in joints.chunk(t, size) { to[j].lanes[start] = joint.angle.lanes[lane] }
     }
 
-    spec taken = next
+    taken = next
     busy = going
     var free = ~going & (u64.max_value() >> (64 - width * count))
     while free != 0 and next < queue.searches.size {
@@ -384,7 +384,7 @@ simd fn Searcher.run(self, targets: [LanePose], queue: Queue, edit attempts: Att
       prove slot / width < count and has_bit(lanes_of(slot / width, going), slot % width)
     }
 
-    spec rounds_since_taking = if next > taken { 0 } else { rounds_since_taking + 1 }
+    rounds_since_taking = if next > taken { 0 } else { rounds_since_taking + 1 }
 
     for t, edit team in teams {
       if lanes_of(t, going) == 0 { continue }
@@ -410,6 +410,8 @@ simd fn Searcher.run(self, targets: [LanePose], queue: Queue, edit attempts: Att
       }
     }
   }
+
+  never  // Every lane has ended before the count runs out.
 }
 
 inline fn lanes_of(team: Int, all: u64) -> LaneSet { u16.wrap(all >> (team * width)) }
