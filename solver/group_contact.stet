@@ -9,8 +9,8 @@ import ./group {
   members_where, numbers_by,
 }
 import ./shelf {
-  Bounds, Bracket, Contact, Shelf, bracket_after, bracketed_point, clears, crossing, is_beside,
-  is_well_formed, touches,
+  Bounds, Bracket, Contact, Shelf, bracket_after, bracketed_point, clears, clears_from, crossing,
+  is_beside, is_well_formed, touches,
 }
 
 part proofs/group_contact
@@ -536,8 +536,8 @@ pub inline fn clearing(part: Part, nearest: Places, radius: F64, box: Bounds) ->
 }
 
 inline fn ends_clear(part: Capsule, nearest: Point, box: Bounds) -> Bool {
-  claim if part.radius >= 0.0 and identical(nearest, bracketed_point(part.from, part.to, box)) {
-    result == clears(part, box)
+  claim if part.radius >= 0.0 { result == clears_from(part, nearest, box) } by {
+    unfold clears_from(part, nearest, box)
   }
 
   on_box = box.closest_point(nearest)

@@ -50,6 +50,8 @@ pub spec fn bracketed_point(from: Point, to: Point, box: Bounds) -> Point {
 
 // What `clears` decides, given the capsule's nearest point.
 pub spec fn clears_from(part: Capsule, point: Point, box: Bounds) -> Bool {
+  opaque
+
   on_box = box.closest_point(point)
   (point - on_box).normalize() is some(outward)
     and outward.dot(part.from - on_box) > part.radius
