@@ -1,7 +1,9 @@
 // An arm is a chain of links, each of which turns on one joint. This module has the plain forward
 // calculation, which every answer is checked by.
 import math { tau }
-import ./geometry { Capsule, Point, Pose, direction_of, is_direction, normalized, rotation_about }
+import ./geometry {
+  Capsule, Point, Pose, direction_of, is_direction, is_rigid, normalized, rotation_about,
+}
 
 pub data Link {
   // Where the joint is at angle 0, in the frame of the link before. For the first link, that's the
@@ -65,7 +67,8 @@ ArmError is Shown {
 }
 
 pub type Arm { pub readonly links: List<Link>, pub readonly hand: Pose } where links.size > 0
-  claim every link in @links { is_direction(link.axis) }
+  claim every link in @links { is_direction(link.axis) and is_rigid(link.mount.turn, 1e-14) }
+  claim is_rigid(@hand.turn, 1e-14)
   claim every link in @links { link.low <= link.high }
   claim every link in @links {
     every part in link.body { part.is_well_formed() }

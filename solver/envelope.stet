@@ -1,14 +1,19 @@
 // The only grounds for saying that a grasp is out of reach. No search has a part in it.
-import ./arm { Arm }
-import ./geometry { Point, Pose }
-import ./goal { Tolerance }
+import ./arm { Arm, frame_after }
+import ./geometry { Point, Pose, Rotation, is_rigid, rotation_about, squared_size }
+import ./goal { Tolerance, miss }
+import ./proofs/rounding as facts { fits, is_ordinary, is_short, is_turn }
+
+part proofs/envelope
 
 // A share of the lengths involved, and millions of times what one step of a calculation rounds by.
 const rounding = 1e-9
 
 // A ball around the first joint. If the hand is within its tolerance of a grasp, then the place
-// where that grasp puts the last joint is inside the ball, by the triangle inequality.
-pub type Envelope { center: Point, radius: F64, last_joint: Point }
+// where that grasp puts the last joint is inside the ball, by the triangle inequality. That's
+// proved of a slightly smaller ball, since the prover can't follow the `hypot` that `radius` is
+// made with.
+pub type Envelope { center: Point, radius: F64, inner_radius: F64, last_joint: Point }
 
 pub fn Envelope.new(arm: Arm, tolerance: Tolerance) -> Envelope {
   center = arm.links[0].mount.at
@@ -20,19 +25,109 @@ pub fn Envelope.new(arm: Arm, tolerance: Tolerance) -> Envelope {
   Envelope {
     center,
     radius: radius + rounding * (radius + hand + length(center)),
+    inner_radius: inner_radius(arm, tolerance),
     last_joint: arm.hand.inverse().at,
   }
+}
+
+// Returns 0 for an arm that's so large or small that its squared lengths may not be trusted.
+fn inner_radius(arm: Arm, tolerance: Tolerance) -> F64 {
+  claim if is_ordinary(size_of(arm, tolerance)) {
+    identical(result, reach_of(arm, tolerance) + 9e-10 * size_of(arm, tolerance))
+  }
+
+  var in_line = 0.0
+  for i in 1..arm.links.size {
+    invariant identical(in_line, length_in_line(arm, i))
+
+    in_line += arm.links[i].mount.at.length()
+  }
+
+  hand = arm.hand.at.length()
+  radius = in_line + tolerance.distance + hand * tolerance.angle
+  size = radius + hand + arm.links[0].mount.at.length()
+  if 1e-6 <= size <= 1e12 { radius + 9e-10 * size } else { 0.0 }
 }
 
 // Returns how much too far away a target is. None doesn't mean that the arm can reach it.
 pub fn Envelope.shortfall(self, target: Pose) -> F64? {
   wanted = target.transform_point(@last_joint) - @center
-
-  // Most targets are so plainly inside the ball that their exact distance isn't needed.
-  if (wanted / @radius).length_squared() < 0.99 { return none }
+  if wanted.length() < @inner_radius { return none }
   distance = length(wanted)
   if distance > @radius { distance - @radius } else { none }
 }
 
 // Unlike `Point.length`, this doesn't square its numbers, which could round a length to infinity.
 fn length(point: Point) -> F64 { point.x.hypot(point.y).hypot(point.z) }
+
+// The distance from the first joint to the last of `count`, if the links between are in line.
+spec fn length_in_line(arm: Arm, count: Int) -> F64 {
+  if not (1 < count <= arm.links.size) { return 0.0 }
+  length_in_line(arm, count - 1) + arm.links[count - 1].mount.at.length()
+}
+
+spec fn reach_of(arm: Arm, tolerance: Tolerance) -> F64 {
+  length_in_line(arm, arm.links.size) + tolerance.distance + arm.hand.at.length() * tolerance.angle
+}
+
+// The arm's length with its tolerances, plus its distance from the origin.
+spec fn size_of(arm: Arm, tolerance: Tolerance) -> F64 {
+  reach_of(arm, tolerance) + arm.hand.at.length() + arm.links[0].mount.at.length()
+}
+
+// The arms that the proof covers.
+pub spec fn is_ordinary_arm(arm: Arm, tolerance: Tolerance) -> Bool {
+  arm.links.size <= 20 and is_ordinary(size_of(arm, tolerance))
+}
+
+// The prover can't follow a sine, a cosine or an arctangent, so this is what it's told of them.
+// tests/envelope.tests tries both facts.
+pub spec fn trigonometry_holds(arm: Arm, angles: [F64], target: Pose) -> Bool {
+  angles.size == arm.links.size
+    and every i, link in arm.links { is_rigid(rotation_about(link.axis, angles[i]), 1e-14) }
+    and chord_fits_arc(arm.posture(angles).hand, target, arm.hand)
+}
+
+// Turning a hand from `reached` to `target` moves the last joint by no more than the arc.
+spec fn chord_fits_arc(reached: Pose, target: Pose, hand: Pose) -> Bool {
+  (lever, length) = (hand.inverse().at, hand.at.length())
+  chord = (target.turn.rotate(lever) - reached.turn.rotate(lever)).length()
+  chord <= length * miss(reached, target).angle + 1e-10 * length
+}
+
+// A target that some angles reach, by the plain forward calculation, is never too far away.
+pub proof fn reached_is_inside(arm: Arm, tolerance: Tolerance, target: Pose, angles: [F64]) {
+  require angles.size == arm.links.size, tolerance.is_well_formed(), is_rigid(target.turn, 1e-14)
+  require is_ordinary_arm(arm, tolerance), trigonometry_holds(arm, angles, target)
+  require tolerance.allows(miss(arm.posture(angles).hand, target))
+
+  claim Envelope.new(arm, tolerance).shortfall(target) is none
+
+  (size, in_line) = (size_of(arm, tolerance), length_in_line(arm, arm.links.size))
+  last = frame_after(arm, angles, arm.links.size)
+  in_line_is_not_negative(arm, arm.links.size)
+  parts_of_size(in_line, tolerance, arm.hand.at.length(), arm.links[0].mount.at.length(), size)
+  wanted = target.transform_point(arm.hand.inverse().at) - arm.links[0].mount.at
+  prove identical(arm.posture(angles).hand, last.times(arm.hand))
+  prove 1.0 <= F64(arm.links.size) <= 20.0
+  prove tolerance.allows(miss(last.times(arm.hand), target))
+  prove chord_fits_arc(last.times(arm.hand), target, arm.hand)
+  prove every way: Point {
+    if is_short(way, 1e-14) { is_near(way, wanted, reach_of(arm, tolerance), size) }
+  } by {
+    joint_is_near(arm, angles, arm.links.size, way, size)
+    target_is_near(
+      last,
+      arm.hand,
+      target,
+      tolerance,
+      arm.links[0].mount.at,
+      in_line,
+      F64(arm.links.size),
+      way,
+      size,
+    )
+  }
+
+  shadows_bound_length(wanted, reach_of(arm, tolerance), size)
+}

@@ -1,7 +1,12 @@
 import random
 import reach { Arm, Link, Options, Pose, Reason, Rotation, Shelf, Tolerance, offset, solve }
 import vectors { vec3 }
-import ./samples { any_angles, any_links, any_point, any_pose, flat_arm, flat_link }
+import ../bench/picks
+import ../solver/envelope { is_ordinary_arm, trigonometry_holds }
+import ../solver/geometry { normalized }
+import ./samples {
+  any_angles, any_link, any_links, any_point, any_pose, flat_arm, flat_link, grid_arm,
+}
 
 // Gives the search as little as it can, so that it nearly always stalls.
 fn hasty_reason(arm: Arm, grasp: Pose, tolerance: Tolerance = Tolerance {}) -> Reason? {
@@ -67,5 +72,26 @@ test "a grasp that a stretched arm only meets within the tolerance isn't out of 
     grasp = Pose { turn: tilt.times(hand.turn), at: hand.at + shift }
     expect hasty_reason(arm, grasp, Tolerance { distance: 0.01, angle: 0.2 })
       is not some(:out_of_reach(_))
+  }
+}
+
+// The proof that a reachable grasp is never out of reach says nothing where these are false.
+fn meet_the_conditions(arm: Arm, angles: [F64], grasp: Pose) {
+  tested claim is_ordinary_arm(arm, Tolerance {})
+  tested claim normalized(grasp) is some(target) and trigonometry_holds(arm, angles, target)
+}
+
+test "real arms meet the conditions of the proof, near a grasp or far from it" (seed: u32) {
+  var rng = random.new(seed)
+  crooked = Arm.new(any_links(edit rng), any_pose(edit rng, 0.2))
+  longest = Arm.new(List.filled_by(20, _ => any_link(edit rng)), any_pose(edit rng, 200.0))
+  for arm in [crooked, longest, grid_arm(edit rng), picks.six_joint_arm()] {
+    angles =
+      any_angles(edit rng, arm.links).map(angle => angle * [1.0, 1.0, 1e-9, 1e14][rng.below(4)])
+    hand = arm.posture(angles).hand
+    for size in [0.0, 1e-12, 1e-8, 1e-4, 0.1, 3.0] {
+      tilt = Rotation.from_rotation_vector(any_point(edit rng, size))
+      meet_the_conditions(arm, angles, Pose { ..hand, turn: tilt.times(hand.turn) })
+    }
   }
 }

@@ -30,5 +30,5 @@ proof fn turn_is_normalized(turn: Rotation) {
 // The prover only follows rounding where each number has a range.
 pub spec fn has_small_parts(turn: Rotation) -> Bool {
   [x, y, z, w] = turn.parts
-  x.abs() <= 2.0 and y.abs() <= 2.0 and z.abs() <= 2.0 and w.abs() <= 2.0
+  x.abs() <= 1.01 and y.abs() <= 1.01 and z.abs() <= 1.01 and w.abs() <= 1.01
 }
