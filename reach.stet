@@ -16,7 +16,7 @@ import ./solver/arm as arms { is_travel_time }
 import ./solver/batch { Request }
 import ./solver/choice { Choice, is_valid }
 import ./solver/dealing { deal, gather }
-import ./solver/envelope { Envelope }
+import ./solver/envelope { Envelope, is_ordinary_arm, no_angles_reach, too_far_is_unreachable }
 import ./solver/geometry { normalized }
 import ./solver/goal
 import ./solver/lanes { Searcher }
@@ -126,7 +126,18 @@ pub fn solve(
     }
   }
 
-  // Nor is a grasp that makes sense ever called a bad pose.
+  // No angles reach such a grasp, even past the limits. envelope.stet explains the two conditions.
+  claim if succeeds and is_ordinary_arm(arm, options.tolerance) {
+    every failure in result.failures {
+      if failure.reason is :out_of_reach(_) {
+        0 <= failure.grasp < grasps.size
+          and normalized(grasps[failure.grasp]) is some(target)
+          and no_angles_reach(arm, options.tolerance, target)
+      }
+    }
+  }
+
+  // A grasp that makes sense is never called a bad pose.
   claim if succeeds {
     every failure in result.failures {
       if failure.reason is :bad_pose {
@@ -159,6 +170,7 @@ pub fn solve(
 
   if from.size != arm.links.size or not from.all(angle => angle.is_finite()) { fail :bad_from }
   if not options.tolerance.is_well_formed() { fail :bad_tolerance }
+  proof too_far_is_unreachable(arm, options.tolerance)
   rank(find_outcomes(arm, shelf, from, grasps, options))
 }
 

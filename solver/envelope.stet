@@ -95,39 +95,27 @@ spec fn chord_fits_arc(reached: Pose, target: Pose, hand: Pose) -> Bool {
   chord <= length * miss(reached, target).angle + 1e-10 * length
 }
 
-// A target that some angles reach, by the plain forward calculation, is never too far away.
-pub proof fn reached_is_inside(arm: Arm, tolerance: Tolerance, target: Pose, angles: [F64]) {
-  require angles.size == arm.links.size, tolerance.is_well_formed(), is_rigid(target.turn, 1e-14)
-  require is_ordinary_arm(arm, tolerance), trigonometry_holds(arm, angles, target)
-  require tolerance.allows(miss(arm.posture(angles).hand, target))
+// The plain forward calculation never puts the hand within the tolerance of a target.
+pub spec fn no_angles_reach(arm: Arm, tolerance: Tolerance, target: Pose) -> Bool {
+  opaque
 
-  claim Envelope.new(arm, tolerance).shortfall(target) is none
-
-  (size, in_line) = (size_of(arm, tolerance), length_in_line(arm, arm.links.size))
-  last = frame_after(arm, angles, arm.links.size)
-  in_line_is_not_negative(arm, arm.links.size)
-  parts_of_size(in_line, tolerance, arm.hand.at.length(), arm.links[0].mount.at.length(), size)
-  wanted = target.transform_point(arm.hand.inverse().at) - arm.links[0].mount.at
-  prove identical(arm.posture(angles).hand, last.times(arm.hand))
-  prove 1.0 <= F64(arm.links.size) <= 20.0
-  prove tolerance.allows(miss(last.times(arm.hand), target))
-  prove chord_fits_arc(last.times(arm.hand), target, arm.hand)
-  prove every way: Point {
-    if is_short(way, 1e-14) { is_near(way, wanted, reach_of(arm, tolerance), size) }
-  } by {
-    joint_is_near(arm, angles, arm.links.size, way, size)
-    target_is_near(
-      last,
-      arm.hand,
-      target,
-      tolerance,
-      arm.links[0].mount.at,
-      in_line,
-      F64(arm.links.size),
-      way,
-      size,
-    )
+  every angles: List<F64> {
+    if trigonometry_holds(arm, angles, target) {
+      not tolerance.allows(miss(arm.posture(angles).hand, target))
+    }
   }
+}
 
-  shadows_bound_length(wanted, reach_of(arm, tolerance), size)
+pub proof fn too_far_is_unreachable(arm: Arm, tolerance: Tolerance) {
+  require tolerance.is_well_formed()
+
+  claim every target: Pose {
+    if is_ordinary_arm(arm, tolerance)
+        and is_rigid(target.turn, 1e-14)
+        and Envelope.new(arm, tolerance).shortfall(target) is not none {
+      no_angles_reach(arm, tolerance, target)
+    }
+  } by {
+    outside_is_unreached(arm, tolerance, target)
+  }
 }

@@ -24,6 +24,58 @@ spec fn is_near(way: Point, wanted: Point, reach: F64, size: F64) -> Bool {
   fits(wanted, 100.0 * size) and way.dot(wanted) <= reach + 8e-10 * size
 }
 
+proof fn outside_is_unreached(arm: Arm, tolerance: Tolerance, target: Pose) {
+  require tolerance.is_well_formed(), is_ordinary_arm(arm, tolerance), is_rigid(target.turn, 1e-14)
+  require Envelope.new(arm, tolerance).shortfall(target) is not none
+
+  claim no_angles_reach(arm, tolerance, target)
+
+  prove every angles: List<F64> {
+    if trigonometry_holds(arm, angles, target) {
+      not tolerance.allows(miss(arm.posture(angles).hand, target))
+    }
+  } by {
+    reached_is_inside(arm, tolerance, target, angles)
+  }
+}
+
+// A target that some angles reach, by the plain forward calculation, is never too far away.
+proof fn reached_is_inside(arm: Arm, tolerance: Tolerance, target: Pose, angles: [F64]) {
+  require angles.size == arm.links.size, tolerance.is_well_formed(), is_rigid(target.turn, 1e-14)
+  require is_ordinary_arm(arm, tolerance), trigonometry_holds(arm, angles, target)
+  require tolerance.allows(miss(arm.posture(angles).hand, target))
+
+  claim Envelope.new(arm, tolerance).shortfall(target) is none
+
+  (size, in_line) = (size_of(arm, tolerance), length_in_line(arm, arm.links.size))
+  last = frame_after(arm, angles, arm.links.size)
+  in_line_is_not_negative(arm, arm.links.size)
+  parts_of_size(in_line, tolerance, arm.hand.at.length(), arm.links[0].mount.at.length(), size)
+  wanted = target.transform_point(arm.hand.inverse().at) - arm.links[0].mount.at
+  prove identical(arm.posture(angles).hand, last.times(arm.hand))
+  prove 1.0 <= F64(arm.links.size) <= 20.0
+  prove tolerance.allows(miss(last.times(arm.hand), target))
+  prove chord_fits_arc(last.times(arm.hand), target, arm.hand)
+  prove every way: Point {
+    if is_short(way, 1e-14) { is_near(way, wanted, reach_of(arm, tolerance), size) }
+  } by {
+    joint_is_near(arm, angles, arm.links.size, way, size)
+    target_is_near(
+      last,
+      arm.hand,
+      target,
+      tolerance,
+      arm.links[0].mount.at,
+      in_line,
+      F64(arm.links.size),
+      way,
+      size,
+    )
+  }
+
+  shadows_bound_length(wanted, reach_of(arm, tolerance), size)
+}
+
 proof fn in_line_is_not_negative(arm: Arm, count: Int) {
   claim not (length_in_line(arm, count) < 0.0)
 
