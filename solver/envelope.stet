@@ -9,6 +9,9 @@ part proofs/envelope
 // A share of the lengths involved, and millions of times what one step of a calculation rounds by.
 const rounding = 1e-9
 
+// Numbers far below this have fewer digits, so they round by more than any such share.
+const least_margin = 1e-300
+
 // A ball around the first joint. If the hand is within its tolerance of a grasp, then the place
 // where that grasp puts the last joint is inside the ball, by the triangle inequality. That's
 // proved of a slightly smaller ball, since the prover can't follow the `hypot` that `radius` is
@@ -24,7 +27,7 @@ pub fn Envelope.new(arm: Arm, tolerance: Tolerance) -> Envelope {
   radius = in_line + tolerance.distance + hand * tolerance.angle
   Envelope {
     center,
-    radius: radius + rounding * (radius + hand + length(center)),
+    radius: radius + max(rounding * (radius + hand + length(center)), least_margin),
     inner_radius: inner_radius(arm, tolerance),
     last_joint: arm.hand.inverse().at,
   }
@@ -53,6 +56,9 @@ fn inner_radius(arm: Arm, tolerance: Tolerance) -> F64 {
 pub fn Envelope.shortfall(self, target: Pose) -> F64? {
   wanted = target.transform_point(@last_joint) - @center
   if wanted.length() < @inner_radius { return none }
+
+  // An overflow on the way says nothing about where the target is.
+  if not wanted.is_finite() { return none }
   distance = length(wanted)
   if distance > @radius { distance - @radius } else { none }
 }

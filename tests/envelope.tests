@@ -1,4 +1,4 @@
-import random
+import random { Rng }
 import reach { Arm, Link, Options, Pose, Reason, Rotation, Shelf, Tolerance, offset, solve }
 import vectors { vec3 }
 import ../bench/picks
@@ -94,4 +94,37 @@ test "real arms meet the conditions of the proof, near a grasp or far from it" (
       meet_the_conditions(arm, angles, Pose { ..hand, turn: tilt.times(hand.turn) })
     }
   }
+}
+
+// The proof doesn't cover these arms.
+test "a very large, small or long arm's own pose is never out of reach" (seed: u32) {
+  var rng = random.new(seed)
+  for unit in [5e-324, 1e-320, 1e-160, 1e-7, 1e13, 1e160, 1e308, F64.max_value()] {
+    count = [1, 1, 2, 3, 40][rng.below(5)]
+    links =
+      List.filled_by(count, _ => Link { ..any_link(edit rng), mount: scaled_pose(edit rng, unit) })
+    arm = Arm.new(links, scaled_pose(edit rng, unit))
+    grasp = arm.posture(any_angles(edit rng, links)).hand
+    tolerance = Tolerance { distance: 5e-324, angle: 1e-12 }
+    expect hasty_reason(arm, grasp, tolerance) is not some(:out_of_reach(_))
+  }
+}
+
+fn scaled_pose(edit rng: Rng, unit: F64) -> Pose {
+  pose = any_pose(edit rng, 1.0)
+  Pose { ..pose, at: pose.at * if rng.chance(0.3) { 0.0 } else { unit } }
+}
+
+test "a grasp isn't out of reach just because working out its distance overflows" {
+  hand = Pose { turn: Rotation { parts: [0.0, 0.0, 0.3, 0.5] }, at: vec3(1.5e308, 0.0, 0.0) }
+  arm = Arm.new([flat_link(0.0)], hand)
+  expect hasty_reason(arm, arm.posture([0.0]).hand) is not some(:out_of_reach(_))
+}
+
+test "nor is it because the least numbers round by far more than a share of their size" {
+  arm = Arm.new(List.filled(8, flat_link(F64(each(1..=9)) * 5e-324)), Pose.identity())
+  var angles = [0.0; 8]
+  angles[0] = each(0.5, 0.8, 1.1, 2.0)
+  grasp = arm.posture(angles).hand
+  expect hasty_reason(arm, grasp, Tolerance { distance: 5e-324 }) is not some(:out_of_reach(_))
 }
