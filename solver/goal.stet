@@ -12,7 +12,13 @@ pub fn Tolerance.is_well_formed(self) -> Bool {
 pub data Miss { distance: F64, angle: F64 }
 
 pub fn miss(hand: Pose, target: Pose) -> Miss {
-  Miss { distance: (target.at - hand.at).length(), angle: turn_between(hand, target).length() }
+  Miss { distance: gap_length(target.at - hand.at), angle: gap_length(turn_between(hand, target)) }
+}
+
+// `Point.length` squares its numbers, which would round a very small gap to nothing.
+pub inline fn gap_length(gap: Point) -> F64 {
+  length = gap.length()
+  if length < 1e-150 { max(length, (gap * 1e200).length() / 1e200) } else { length }
 }
 
 pub fn Tolerance.allows(self, miss: Miss) -> Bool {

@@ -2,7 +2,7 @@
 // operations in the same order as in arm.stet and goal.stet, so its answers are exactly theirs.
 import ./arm { Arm, frame_after }
 import ./geometry { Rotation, rotation_about }
-import ./goal { Miss, miss }
+import ./goal { Miss, gap_length, miss }
 import ./group { Frames, Member, Numbers, Turns, group_size, numbers_by, product }
 
 // One member's angle for each link.
@@ -80,9 +80,9 @@ pub simd fn misses(hands: Frames, targets: Frames) -> Misses {
     turn.put(k, product(targets.turn.get(k), Rotation { parts: [-x, -y, -z, w] }))
   }
 
-  Misses { distance: numbers_by(k => (targets.at.get(k) - hands.at.get(k)).length()), turn }
+  Misses { distance: numbers_by(k => gap_length(targets.at.get(k) - hands.at.get(k))), turn }
 }
 
 pub fn Misses.get(self, k: Member) -> Miss {
-  Miss { distance: @distance[k], angle: @turn.get(k).to_rotation_vector().length() }
+  Miss { distance: @distance[k], angle: gap_length(@turn.get(k).to_rotation_vector()) }
 }

@@ -96,6 +96,14 @@ test "a tolerance that's too fine for F32 is still met, even at full stretch" {
   expect model.angle(reached, model.matrix_of(grasp)) <= 1e-11
 }
 
+test "a miss isn't taken for none because its square is too small for an F64" {
+  arm = Arm.new([flat_link(0.0)], offset(1.0, 0.0, 0.0))
+  tilted = Pose { ..arm.hand, turn: Rotation { parts: [1e-170, 0.0, 0.0, 1.0] } }
+  grasps = [arm.hand, offset(1.0, 0.0, 1e-170), tilted]
+  options = Options { tolerance: Tolerance { distance: 1e-180, angle: 1e-180 } }
+  expect solve(arm, Shelf.new([]), [0.0], grasps, options).moves.map(move => move.grasp) == [0]
+}
+
 test "no grasps give an empty plan" {
   plan = solve(flat_arm(), Shelf.new([]), [0.0; 3], [])
   expect plan.moves.is_empty() and plan.failures.is_empty()
