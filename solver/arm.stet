@@ -84,6 +84,16 @@ pub fn Arm.new(links: [Link], hand: Pose) -> Arm fails ArmError {
     }
   }
 
+  // So is the arm's shape, once its quaternions and axes are scaled to length 1.
+  claim if succeeds {
+    identical(normalized(hand), some(result.hand))
+      and result.links.size == links.size
+      and every i, link in result.links {
+        identical(normalized(links[i].mount), some(link.mount))
+          and identical(direction_of(links[i].axis), some(link.axis))
+      }
+  }
+
   if links.is_empty() { fail :no_links }
 
   var checked = List<Link>()
