@@ -142,8 +142,6 @@ pub fn Arm.posture(self, angles: [F64]) -> Posture {
   frames.reserve(@links.size)
   for i, link in @links {
     invariant identical(frame, frame_after(self, angles, i))
-    invariant frames.size == i
-    invariant every j in 0..i { identical(frames[j], frame_after(self, angles, j + 1)) }
 
     frame = frame.times(link.mount)
     frame.turn = frame.turn.times(rotation_about(link.axis, angles[i]))

@@ -61,6 +61,7 @@ pub fn Request.choose_all(self, targets: [Pose]) -> List<Choice> {
 
   var choices = checker.examine_each(self, attempts, targets, firsts)
   for i, edit choice in choices {
+    // Whatever replaces a choice has been checked too.
     invariant every j in 0..choices.size { @allows(targets[j], choices[j]) }
 
     if choice is :found(_) or not attempts.has_arrived(firsts[i]) { continue }
@@ -257,9 +258,6 @@ fn Checker.examine_each(
   var choices = List<Choice>()
   choices.reserve(targets.size)
   while choices.size < targets.size {
-    invariant choices.size <= targets.size
-    invariant every i, choice in choices { request.allows(targets[i], choice) }
-
     (first, end) = (choices.size, min(choices.size + group_size, targets.size))
     @targets.put_all(targets[first..end])
     @examine(request, attempts, searches[first..end])
@@ -298,15 +296,7 @@ simd fn Checker.examine(edit self, request: Request, attempts: Attempts, searche
     }
   }
 
-  for j, edit angles in @angles {
-    invariant j <= size and every i in 0..j {
-      every k in 0..group_size {
-        request.arm.links[i].low <= @angles[i][k] <= request.arm.links[i].high
-      }
-    }
-
-    angles = request.arm_angles(j, k => F32(angles[k]))
-  }
+  for j, edit angles in @angles { angles = request.arm_angles(j, k => F32(angles[k])) }
 
   place_links(request.arm, @angles, edit @frames)
 

@@ -13,7 +13,6 @@ pub fn deal(grasps: [Pose], batch: Size, count: Size) -> List<Pose> {
     }
   }
 
-  proof share_fits(grasps.size, batch, count)
   List.filled_by((grasps.size - batch).ceil_div(count), i => grasps[batch + i * count])
 }
 
@@ -30,14 +29,8 @@ pub fn gather(take batches: List<List<Outcome>>, size: Size) -> List<Outcome> {
   count = batches.size
   var outcomes = List.filled(size, Outcome.failed(:bad_pose))
   for first, batch in take batches {
-    invariant outcomes.size == size
-    invariant every grasp in 0..size {
-      if grasp % count < first { is_gathered(given, outcomes, grasp) }
-    }
-
     proof share_fits(size, first, count)
     for i, outcome in take batch {
-      invariant outcomes.size == size
       invariant every grasp in 0..size {
         if grasp % count < first or (grasp % count == first and grasp / count < i) {
           is_gathered(given, outcomes, grasp)

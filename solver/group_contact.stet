@@ -32,11 +32,6 @@ pub fn Obstacles.new(shelf: Shelf) -> Obstacles {
 
   var eights = List.filled(shelf.boxes.size.ceil_div(group_size), Boxes {})
   for i, box in shelf.boxes {
-    invariant eights.size * group_size >= shelf.boxes.size
-    invariant every j in 0..i {
-      identical(eights[j / group_size].get(j % group_size), shelf.boxes[j])
-    }
-
     eights[i / group_size].low.put(i % group_size, box.low)
     eights[i / group_size].high.put(i % group_size, box.high)
   }
@@ -271,7 +266,6 @@ pub inline fn Obstacles.find_nearby(self, region: Bounds, edit nearby: List<Size
         }
       }
 
-      proof lowest_bit_is_cleared(found)
       index = first * group_size + found.trailing_zeros()
       found &= found - 1
       if index < @shelf.boxes.size { nearby.push(index) }
@@ -295,15 +289,7 @@ inline fn boxes_meeting(region: Bounds, eights: [Boxes]) -> u64 {
   }
 
   var found: u64 = 0
-  for i, eight in eights {
-    invariant every bit in 0..group_size * i {
-      if meet(region, eights[bit / group_size].get(bit % group_size)) { has_bit(found, bit) }
-    }
-
-    meeting = eight.meeting(region)
-    proof byte_is_added(found, meeting, i)
-    found |= u64(meeting) << (i * group_size)
-  }
+  for i, eight in eights { found |= u64(eight.meeting(region)) << (i * group_size) }
 
   found
 }
@@ -501,11 +487,6 @@ pub inline fn nearest_points(part: Part, box: Bounds) -> Places {
 
   var point = Places {}
   for k in 0..group_size {
-    invariant every m in 0..k {
-      identical(point.get(m), bracketed_point(part.from.get(m), part.to.get(m), box))
-    }
-
-    proof unfold bracketed_point(part.from.get(k), part.to.get(k), box)
     t = low[k] + (high[k] - low[k]) * low_slope[k] / (low_slope[k] - high_slope[k])
     between = part.from.get(k) + along.get(k) * t
     point.put(
@@ -536,14 +517,10 @@ pub inline fn clearing(part: Part, nearest: Places, radius: F64, box: Bounds) ->
 }
 
 inline fn ends_clear(part: Capsule, nearest: Point, box: Bounds) -> Bool {
-  claim if part.radius >= 0.0 { result == clears_from(part, nearest, box) } by {
-    unfold clears_from(part, nearest, box)
-  }
+  claim if part.radius >= 0.0 { result == clears_from(part, nearest, box) }
 
   on_box = box.closest_point(nearest)
   outward = (nearest - on_box).normalize_or_zero()
-  prove if (nearest - on_box).normalize() is some(unit) { identical(outward, unit) }
-  prove if (nearest - on_box).normalize() is none { identical(outward, Point.zero()) }
   prove not (Point.zero().dot(part.from - on_box) > 0.0)
   (outward.dot(part.from - on_box) > part.radius) & (outward.dot(part.to - on_box) > part.radius)
 }

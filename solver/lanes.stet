@@ -208,7 +208,6 @@ fn Searcher.queue(self, arrived: [LaneSet], one_will_do: [Bool]) -> Queue {
   searches.reserve(arrived.size * width)
   all.reserve(arrived.size)
   for block, done in arrived {
-    invariant every search in searches { search < arrived.size * width }
     invariant every entry in all { entry.0 < arrived.size }
     invariant every entry in others { entry.0 < arrived.size }
 

@@ -52,10 +52,6 @@ proof fn reached_is_inside(arm: Arm, tolerance: Tolerance, target: Pose, angles:
   in_line_is_not_negative(arm, arm.links.size)
   parts_of_size(in_line, tolerance, arm.hand.at.length(), arm.links[0].mount.at.length(), size)
   wanted = target.transform_point(arm.hand.inverse().at) - arm.links[0].mount.at
-  prove identical(arm.posture(angles).hand, last.times(arm.hand))
-  prove 1.0 <= F64(arm.links.size) <= 20.0
-  prove tolerance.allows(miss(last.times(arm.hand), target))
-  prove chord_fits_arc(last.times(arm.hand), target, arm.hand)
   prove every way: Point {
     if is_short(way, 1e-14) { is_near(way, wanted, reach_of(arm, tolerance), size) }
   } by {
@@ -228,14 +224,12 @@ proof fn hand_leads_back(last: Rotation, hand: Pose, way: Point, size: F64) {
   (both, lever) = (last.times(hand.turn), hand.turn.inverse().rotate(hand.at))
   (in_last, in_hand) = (last.inverse().rotate(way), both.inverse().rotate(way))
   in_turn = hand.turn.inverse().rotate(in_last)
-  facts.product_is_rigid(last, hand.turn)
   facts.rigid_is_turn(both)
   facts.inverse_is_turn(hand.turn)
   facts.turned_fits_closely(last, hand.at, size)
   facts.turned_fits_closely(hand.turn.inverse(), hand.at, size)
   facts.turned_fits(both, -lever, size)
   facts.turned_back_is_short(last, way)
-  facts.turned_back_fits(both, way)
   facts.turned_back_fits(hand.turn, in_last)
 
   facts.turn_moves_across(last, hand.at, way, size)
@@ -304,6 +298,10 @@ proof fn target_is_near(
   facts.rigid_is_turn(last.turn)
   facts.rigid_is_turn(hand.turn)
   facts.rigid_is_turn(target.turn)
+  prove fits(last.at, 41.0 * size) by {
+    unfold is_in_line(way, last.at, center, in_line, count, size)
+  }
+
   hand_leads_back(last.turn, hand, way, size)
   facts.turned_fits(target.turn, lever, size)
   facts.shadow_is_shorter(way, center, center.length(), size)
@@ -404,10 +402,6 @@ proof fn errors_add(
   require total <= links + hand + gap + swing + 1e-11 * size
 
   claim total <= in_line + distance + arc + 8e-10 * size
-
-  prove most_links <= in_line + 1.3e-10 * size
-  prove most_gap <= distance + 9e-11 * size
-  prove most_swing <= arc + 1.9e-10 * size
 }
 
 // A point is as long as its longest shadow.

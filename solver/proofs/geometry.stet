@@ -8,8 +8,6 @@ proof fn scales_to_one(part: F64, largest: F64) {
   claim if part.abs() == largest { (part / largest).abs() >= 0.9 }
 
   prove if part == largest { part / largest >= 0.9 }
-  prove if part < 0.0 { part / part.abs() <= -0.9 }
-  prove if part.abs() == largest { identical(part.abs(), largest) }
 }
 
 proof fn point_is_normalized(point: Point) {

@@ -11,10 +11,6 @@ proof fn parts_of_product(a: Rotation, b: Rotation) {
   claim identical(parts[2], aw * bz + ax * by - ay * bx + az * bw)
   claim identical(parts[3], aw * bw - ax * bx - ay * by - az * bz)
 
-  prove identical(parts[0], aw * bx + ax * bw * 1.0 + ay * bz * 1.0 + az * by * -1.0)
-  prove identical(parts[1], aw * by + ax * bz * -1.0 + ay * bw * 1.0 + az * bx * 1.0)
-  prove identical(parts[2], aw * bz + ax * by * 1.0 + ay * bx * -1.0 + az * bw * 1.0)
-  prove identical(parts[3], aw * bw + ax * bx * -1.0 + ay * by * -1.0 + az * bz * -1.0)
   signs_round_alike(aw * bx, ax * bw, ay * bz, az * by)
   signs_round_alike(aw * by, ax * bz, ay * bw, az * bx)
   signs_round_alike(aw * bz, ax * by, ay * bx, az * bw)

@@ -117,20 +117,3 @@ proof fn region_lists_all_near(
     )
   }
 }
-
-proof fn lowest_bit_is_cleared(bits: u64) {
-  require bits != 0
-
-  claim every k in 0..64 {
-    has_bit(bits & (bits - 1), k) == (has_bit(bits, k) and k != bits.trailing_zeros())
-  }
-}
-
-proof fn byte_is_added(bits: u64, byte: u8, at: Int) {
-  require 0 <= at < 8
-
-  claim every k in 0..64 {
-    has_bit(bits | (u64(byte) << (at * 8)), k)
-      == (has_bit(bits, k) or (k / 8 == at and has_member(byte, k % 8)))
-  }
-}

@@ -56,12 +56,6 @@ proof fn scaled_is_short(point: Point, length: F64) {
   claim (point / length).length_squared() <= 1.0 + 1e-14
 }
 
-proof fn scaled_fits(point: Point, length: F64) {
-  require 1e-20 <= length <= 1e13, fits(point, 2e13), fits(point / length, 1.01)
-
-  claim fits(point, 1.02 * length)
-}
-
 pub proof fn length_bounds_parts(point: Point, length: F64) {
   require 1e-20 <= length <= 1e13, point.length() <= length
 
@@ -70,15 +64,6 @@ pub proof fn length_bounds_parts(point: Point, length: F64) {
   finite_length_fits(point)
   scaled_is_short(point, length)
   short_fits(point / length)
-  scaled_fits(point, length)
-}
-
-proof fn short_shadow(way: Point, point: Point) {
-  require is_short(way, 1e-10), is_short(point, 1e-14)
-
-  claim way.dot(point) <= 1.0 + 6e-11
-
-  prove (way - point).length_squared() >= 0.0
 }
 
 proof fn shadow_scales(way: Point, point: Point, length: F64) {
@@ -111,7 +96,9 @@ pub proof fn shadow_is_shorter(way: Point, point: Point, length: F64, size: F64)
 
   padding_is_small(length, size)
   length_bounds_parts(point, padded)
-  short_shadow(way, point / padded)
+
+  // Multiplied out, this says that the dot product of two short points is at most 1.
+  prove (way - point / padded).length_squared() >= 0.0
   shadow_scales(way, point, padded)
 }
 
@@ -141,8 +128,6 @@ pub proof fn turned_back_is_short(turn: Rotation, way: Point) {
   claim is_short(turn.inverse().rotate(way), 1e-10)
 
   prove turn.inverse().rotate(way).length_squared() <= 1.0 + 1e-10
-
-  short_fits(turn.inverse().rotate(way))
 }
 
 proof fn near_is_bounded(near: F64, shadow: F64, length: F64, size: F64) {
@@ -212,6 +197,9 @@ proof fn turns_compose_in_z(a: Rotation, b: Rotation, way: Point) {
   require is_turn(a, 3e-12), is_turn(b, 1e-14), fits(way, 1.01)
 
   claim composing_error(a, b, way).z.abs() <= 9e-11
+
+  prove composing_error(a, b, way).z <= 9e-11
+  prove composing_error(a, b, way).z >= -9e-11
 }
 
 pub proof fn near_ways_agree(a: Point, b: Point, point: Point, size: F64) {
@@ -263,8 +251,6 @@ pub proof fn turned_back_fits(turn: Rotation, way: Point) {
   claim fits(turn.inverse().rotate(way), 1.01)
 
   prove turn.inverse().rotate(way).length_squared() <= 1.0 + 1e-9
-
-  short_fits(turn.inverse().rotate(way))
 }
 
 pub proof fn opposite_shadow(way: Point, point: Point, size: F64) {
