@@ -82,17 +82,26 @@ A pick is so short that the extra cores only help if they're really free. On a v
 bench/unusual.stet times other kinds of request, and bench/main.stet compares the lanes with a search in plain F64. One grasp takes 6 µs, and a million in one call took 0.6 s and 190 MB. A tolerance that's finer than about 1e-5 arm lengths takes about four times as long, since its poses are finished one at a time in F64.
 
 ## What's proved, and what's tested
-**Proved,** for every call of `solve` that returns:
-- Each grasp gets exactly one outcome. A whole request is only refused for a bad `from` or tolerance.
-- Every move's angles are within the limits that you gave. That's checked on every call.
+The *plain check* is the simple F64 code that says where the arm is, how far the hand is from a grasp, and whether a part touches a box: `Arm.posture`, `miss` and `Shelf.contact`.
+
+**Proved,** for every call of `solve`:
+- It ends, and doesn't panic, unless memory runs out.
+- Each grasp gets exactly one outcome. A whole request is only refused for a bad `from` or tolerance, and a grasp that makes sense is never a `:bad_pose`.
+- Every move's angles are within the limits that you gave.
+- Every move puts the hand within the tolerance of its own grasp, and every part of the arm clears every box, by the plain check. That covers the version for eight poses, and the dealing of grasps among the cores.
 - `:out_of_reach` only comes from the test of the arm's length, and never from a search.
-- No move is quicker than the one before it, and no joint needs longer than its move's time.
+- A move's time is exactly what its slowest joint needs, and the moves come quickest first. Those with equal times keep the order of their grasps, and so do the failures.
+
+**Proved, on two conditions:** no angles put the hand within the tolerance of a grasp that's called `:out_of_reach`, by the plain check and with all its rounding.
+- The arm has at most 20 joints, and its size is from 1e-6 to 1e12 in your unit. That's roughly its length, plus the tolerances and its distance from the origin. Other arms are only tested.
+- Two facts of trigonometry hold in F64. A joint's turn stretches nothing, to 14 digits, and a chord is no longer than its arc, to 10. The prover can't follow a sine or an arctangent, so those are only tested.
+
+The proofs take the claims of Stet's own libraries as given, and that work on several cores has a plain loop's result. test/answers.sh checks the built code's answers on one core and on four.
+
+`stet add` proves that the package can't panic, which takes up to a minute, and then has nothing to warn of. But a `must not panic` of your own doesn't yet accept a call of `solve`.
 
 **Only tested:**
-- That every move puts the hand within the tolerance of its own grasp, and clears the shelf. Each move is checked for both on every call, but nearly always by the version for eight poses. That isn't proved to agree with the plain check, and is compared with it bit for bit on random arms.
+- That the geometry behind the plain check is right. The forward calculation, the hand's distance from a grasp and the collision test are compared with a separate model that uses matrices, on random crooked arms. So is scaling your quaternions and axes to length 1.
+- That the search finds poses. A solver that called every grasp stalled would keep all that's proved. This one finds at least 99 in 100 reachable grasps for three arms with six or seven joints, and the lanes arrive about as often as the search in plain F64 does.
 - That `solve` gives exactly the plan of the plain solver in tests/plain.tests, which takes one grasp and one start at a time and skips nothing. So a grasp gets the quickest valid pose that any of its starts leads to.
-- That the geometry behind the plain check is right. The forward calculation, the hand's distance from a grasp and the collision test are compared with a separate model that uses matrices, on random crooked arms.
-- That the test of the arm's length never rules out a grasp that some angles reach.
-- That a move's time is no longer than its slowest joint needs.
-- That the search finds poses. It finds at least 99 in 100 reachable grasps for three arms with six or seven joints, and the lanes arrive about as often as the search in plain F64 does.
-- That `solve` ends, and doesn't panic, even on extreme numbers. Some indexes are checked at run time.
+- What a failure's reason holds: a blocked grasp's contact, how near a stall came, and how far a grasp is out of reach.
