@@ -98,7 +98,7 @@ The *plain check* is the simple F64 code that says where the arm is, how far the
 
 The proofs take the claims of Stet's own libraries as given, and that work on several cores has a plain loop's result. test/answers.sh checks the built code's answers on one core and on four.
 
-`stet add` proves that the package can't panic, which takes up to a minute, and then has nothing to warn of. But a `must not panic` of your own doesn't yet accept a call of `solve`.
+`stet add` proves that the package can't panic, which can take two or three minutes the first time, and then has nothing to warn of. But a `must not panic` of your own doesn't yet accept a call of `solve`.
 
 **Only tested:**
 - That the geometry behind the plain check is right. The forward calculation, the hand's distance from a grasp and the collision test are compared with a separate model that uses matrices, on random crooked arms. So is scaling your quaternions and axes to length 1.
