@@ -52,6 +52,11 @@ test "a part so long that its end overflows still touches a box that it runs thr
   expect Shelf.new([post(0.0, 2.0)]).contact(arm, arm.posture([pi / 2.0])) is not none
 }
 
+test "a ball so small that its squared gap loses digits still touches a box that it overlaps" {
+  center = vec3(-2.6e-162, -2.6e-162, 0.5)
+  expect touches(link_of(center, center, 3.9e-162), cube)
+}
+
 test "a wire can't slip through a sheet" (seed: u32) {
   var rng = random.new(seed)
   sheet = Bounds { low: vec3(-2.0, -2.0, 0.1), high: vec3(2.0, 2.0, 0.1) }
