@@ -83,6 +83,17 @@ test "a capsule touches a box at just the radius that the model finds" (seed: u3
   }
 }
 
+test "a capsule that overlaps a box touches it in every unit" (seed: u32) {
+  var rng = random.new(seed)
+  (from, to) = (any_point(edit rng, 3.0), any_point(edit rng, 3.0))
+  radius = model.gap(link_of(from, to, 0.0), model.matrix_of(Pose.identity()), cube) + 1e-8
+  for power in -307..=307 {
+    unit = 10.0.pow(F64(power))
+    box = Bounds { low: cube.low * unit, high: cube.high * unit }
+    expect touches(link_of(from * unit, to * unit, radius * unit), box)
+  }
+}
+
 test "a whole arm touches a shelf just when the model says so" (seed: u32) {
   var rng = random.new(seed)
   links = any_links(edit rng)
