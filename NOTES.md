@@ -16,7 +16,7 @@
 ## Other rules
 - Every joint turns, and none slides. A link's body is made of capsules, and the shelf's boxes have their sides along the axes.
 - A joint may be exactly at a limit, but an arm that's exactly the clearance away from a box is blocked.
-- A part so large that its position overflows an F64 may be called blocked by a box that it doesn't touch.
+- A part may be called blocked by a box that it doesn't touch if its position overflows an F64, or if its segment is under 1e-150 or over 1e154 from that box.
 - A grasp stalls, and isn't called out of reach, if its place relative to the arm overflows an F64, or if it's too far by less than 1e-300.
 - A joint that can make a full turn takes the allowed turn that's nearest to its present angle.
 - The arm's present pose may be past a limit, or touch the shelf. Travel time is still measured from it.

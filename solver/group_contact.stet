@@ -10,7 +10,7 @@ import ./group {
 }
 import ./shelf {
   Bounds, Bracket, Contact, Shelf, bracket_after, bracketed_point, clears, clears_from, crossing,
-  is_beside, is_well_formed, touches,
+  is_beside, is_measurable, is_well_formed, touches,
 }
 
 part proofs/group_contact
@@ -522,5 +522,7 @@ inline fn ends_clear(part: Capsule, nearest: Point, box: Bounds) -> Bool {
   on_box = box.closest_point(nearest)
   outward = (nearest - on_box).normalize_or_zero()
   prove not (Point.zero().dot(part.from - on_box) > 0.0)
-  (outward.dot(part.from - on_box) > part.radius) & (outward.dot(part.to - on_box) > part.radius)
+  is_measurable(nearest - on_box)
+    & (outward.dot(part.from - on_box) > part.radius)
+    & (outward.dot(part.to - on_box) > part.radius)
 }

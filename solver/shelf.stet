@@ -107,9 +107,13 @@ pub fn clears(part: Capsule, box: Bounds) -> Bool {
 
   point = nearest_point(part.from, part.to, box)
   on_box = box.closest_point(point)
+  if not is_measurable(point - on_box) { return false }
   outward = (point - on_box).normalize() else return false
   outward.dot(part.from - on_box) > part.radius and outward.dot(part.to - on_box) > part.radius
 }
+
+// A smaller gap's square has too few digits for `normalize` to give it length 1.
+pub inline fn is_measurable(gap: Point) -> Bool { gap.length_squared() > 1e-300 }
 
 // Returns the point of a segment that's nearest to a box. Along the segment, the slope of the
 // squared distance never falls, and is linear between the places where it crosses the plane of a

@@ -53,7 +53,8 @@ pub spec fn clears_from(part: Capsule, point: Point, box: Bounds) -> Bool {
   opaque
 
   on_box = box.closest_point(point)
-  (point - on_box).normalize() is some(outward)
+  is_measurable(point - on_box)
+    and (point - on_box).normalize() is some(outward)
     and outward.dot(part.from - on_box) > part.radius
     and outward.dot(part.to - on_box) > part.radius
 }
