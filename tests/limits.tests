@@ -1,7 +1,10 @@
 // A joint may be exactly at a limit, and a search that ends there mustn't be sent the long way
 // round.
-import reach { Arm, Options, Shelf, offset, solve }
-import ./samples { flat_link }
+import math { tau }
+import random { Rng }
+import reach { Arm, Options, Shelf, Tolerance, offset, solve }
+import ./agreement { expect_plain_answers }
+import ./samples { between, flat_link }
 
 test "a joint whose limits are pi to eight places stops at the near one" {
   limit = 3.14159265
@@ -12,4 +15,31 @@ test "a joint whose limits are pi to eight places stops at the near one" {
   plan =
     solve(arm, Shelf.new([]), [limit, elbow + each(0.1, -0.1), 0.0], [grasp], Options { starts: 1 })
   expect plan.moves.map(move => move.seconds.round_to(2)) == [0.1]
+}
+
+// Asks for a grasp that's 0.1 s away at most, and that has the first or last joint of a flat arm at
+// a limit, or both. Those joints can turn through `range`.
+fn expect_short_move(edit rng: Rng, range: F64) {
+  low = between(edit rng, -7.0, 1.0)
+  high = low + range
+  links = [flat_link(0.0, low, high), flat_link(1.0), flat_link(1.0, low, high)]
+  arm = Arm.new(links, offset(1.0, 0.0, 0.0))
+
+  ends = [low, high, low + range / 3.0]
+  to = [ends[rng.below(3)], between(edit rng, 1.0, 2.0), ends[rng.below(3)]]
+  from = to.map(angle => if rng.chance(0.3) { angle } else { angle + between(edit rng, -0.1, 0.1) })
+  size = [1e-9, 1e-6, 1e-4, 1e-2][rng.below(4)]
+  options = Options {
+    tolerance: Tolerance { distance: size, angle: size },
+    starts: [1, 16][rng.below(2)],
+  }
+
+  grasps = [arm.posture(to).hand]
+  expect solve(arm, Shelf.new([]), from, grasps, options).moves is [move] and move.seconds < 0.2
+  expect_plain_answers(arm, Shelf.new([]), from, grasps, options)
+}
+
+test "a short move to a limit is found, however near the range is to a full turn" (seed: u32) {
+  var rng = random.new(seed)
+  for digits in 0..=14 { expect_short_move(edit rng, tau - 0.1.powi(digits)) }
 }
