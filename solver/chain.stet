@@ -74,7 +74,7 @@ pub fn Chain.lane_angle(self, joint: Int, angle: F64) -> F32 {
   require 0 <= joint < @joints.size
 
   turned = angle - @centers[joint]
-  F32(turned - tau * (turned / tau).round())
+  F32(if @joints[joint].turns_fully() { turned - tau * (turned / tau).round() } else { turned })
 }
 
 // The result may be past a limit by a rounding, or by whole turns. `Link.nearest_turn` undoes both.

@@ -118,8 +118,8 @@ pub inline fn find_pull(columns: [Motions], wanted: Motions, error: Row) -> Moti
 }
 
 // Returns a joint's angle after a step.
-pub inline fn turned(angle: Row, limit: F32, column: Motions, pull: Motions) -> Row {
-  moved = angle + dot(column, pull)
+pub inline fn turned(angle: Row, shape: Joint, column: Motions, pull: Motions) -> Row {
+  (moved, limit) = (angle + dot(column, pull), shape.limit)
 
   // Unlike `clamp`, these send a NaN to a limit, so an angle is always a number.
   kept = Row.by_lane(k => {
@@ -127,7 +127,7 @@ pub inline fn turned(angle: Row, limit: F32, column: Motions, pull: Motions) -> 
     if raised < limit { raised } else { limit }
   })
 
-  if limit <= F32(pi) { return kept }
+  if not shape.turns_fully() { return kept }
   Row.by_lane(k => {
     past = kept.lanes[k]
     if past.abs() > F32(pi) { past - F32(tau).copysign(past) } else { past }

@@ -268,7 +268,7 @@ simd fn Searcher.first_steps(self, targets: [LanePose]) -> Attempts {
     find_columns(shapes, joints, @hands[starts].at, wanted, edit columns)
     pull = find_pull(columns, wanted, error)
     for j, joint in joints {
-      stepped = turned(joint.angle, shapes[j].limit, columns[j], pull)
+      stepped = turned(joint.angle, shapes[j], columns[j], pull)
       attempts.angles.push(Row.pick(arrived, joint.angle, stepped))
     }
   }
@@ -404,7 +404,7 @@ simd fn Searcher.run(self, targets: [LanePose], queue: Queue, edit attempts: Att
       team.reset_progress(kept)
       (own_columns, own_incoming) = (columns.chunk(t, size), incoming.chunk(t, size))
       for j, edit joint in joints.chunk(t, size) {
-        stepped = turned(joint.angle, shapes[j].limit, own_columns[j], team.pull)
+        stepped = turned(joint.angle, shapes[j], own_columns[j], team.pull)
         joint.angle = Row.pick(kept, stepped, own_incoming[j])
       }
     }

@@ -196,7 +196,7 @@ fn step(
     angle += dot(columns[j], pull)
     if not (angle > -joints[j].limit) { angle = -joints[j].limit }
     if not (angle < joints[j].limit) { angle = joints[j].limit }
-    if angle.abs() > F32(pi) { angle -= F32(tau).copysign(angle) }
+    if joints[j].turns_fully() and angle.abs() > F32(pi) { angle -= F32(tau).copysign(angle) }
   }
 }
 
