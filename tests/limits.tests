@@ -17,6 +17,15 @@ test "a joint whose limits are pi to eight places stops at the near one" {
   expect plan.moves.map(move => move.seconds.round_to(2)) == [0.1]
 }
 
+test "a joint that's resting at the start of its full turn stays there" {
+  arm = Arm.new([flat_link(0.0, 0.0, tau), flat_link(1.0), flat_link(1.0)], offset(1.0, 0.0, 0.0))
+  elbow = each(1.0, -1.0)
+  grasp = arm.posture([0.0, elbow, 0.0]).hand
+  options = each(Options { starts: 1 }, Options { tolerance: Tolerance { distance: 1e-9 } })
+  plan = solve(arm, Shelf.new([]), [0.0, elbow + each(0.1, -0.1), 0.0], [grasp], options)
+  expect plan.moves.map(move => move.seconds.round_to(2)) == [0.1]
+}
+
 // Asks for a grasp that's 0.1 s away at most, and that has the first or last joint of a flat arm at
 // a limit, or both. Those joints can turn through `range`.
 fn expect_short_move(edit rng: Rng, range: F64) {
