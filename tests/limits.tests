@@ -4,7 +4,7 @@ import math { tau }
 import random { Rng }
 import reach { Arm, Options, Shelf, Tolerance, offset, solve }
 import ./agreement { expect_plain_answers }
-import ./samples { between, flat_link }
+import ./samples { between, flat_link, post }
 
 test "a joint whose limits are pi to eight places stops at the near one" {
   limit = 3.14159265
@@ -51,4 +51,27 @@ fn expect_short_move(edit rng: Rng, range: F64) {
 test "a short move to a limit is found, however near the range is to a full turn" (seed: u32) {
   var rng = random.new(seed)
   for digits in 0..=14 { expect_short_move(edit rng, tau - 0.1.powi(digits)) }
+}
+
+test "a short move to a limit is found for a joint with a full turn or more" (seed: u32) {
+  var rng = random.new(seed)
+  for range in [tau, tau + 1e-7, 380.0.to_radians(), 2.0 * tau, 100.0] {
+    expect_short_move(edit rng, range)
+  }
+}
+
+test "a grasp that's really past a limit gets the other elbow, or else goes round" (seed: u32) {
+  var rng = random.new(seed)
+  arm = Arm.new([flat_link(0.0, 0.0, tau), flat_link(1.0), flat_link(1.0)], offset(1.0, 0.0, 0.0))
+  from = [0.0, between(edit rng, 0.9, 1.1), -0.5]
+  options = Options { tolerance: Tolerance { distance: 1e-10, angle: 1e-10 } }
+  for digits in 2..=8 {
+    grasps = [arm.posture([-(0.1.powi(digits)), 1.0, -0.5]).hand]
+    expect solve(arm, Shelf.new([]), from, grasps, options).moves is [move]
+      and move.angles[1].is_near(-1.0, 1e-6)
+
+    shelf = Shelf.new([post(1.0.cos(), 1.0.sin())])
+    expect solve(arm, shelf, from, grasps, options).moves is [round] and round.angles[0] > 6.0
+    expect_plain_answers(arm, shelf, from, grasps, options)
+  }
 }
