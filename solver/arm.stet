@@ -24,14 +24,16 @@ pub data Link {
 pub fn Link.turns_fully(self) -> Bool { @high - @low >= tau }
 
 // Of the allowed angles that point the link as `angle` does, returns the nearest to `from`. If the
-// joint can't make a full turn, `angle` should be within its limits, apart from rounding.
-pub fn Link.nearest_turn(self, angle: F64, from: F64) -> F64 {
+// joint can't make a full turn, `angle` should be within its limits, apart from rounding. If it
+// can, an angle that's past a limit by no more than `slack` stops at that limit, and doesn't go
+// round.
+pub fn Link.nearest_turn(self, angle: F64, from: F64, slack: F64 = 0.0) -> F64 {
   claim if @low <= @high { @low <= result <= @high }
 
   var nearest = angle
   if @turns_fully() {
     nearest += tau * ((from.clamp(@low, @high) - angle) / tau).round()
-    if nearest > @high { nearest -= tau } else if nearest < @low { nearest += tau }
+    if nearest > @high + slack { nearest -= tau } else if nearest < @low - slack { nearest += tau }
   }
 
   @limited(nearest)

@@ -2,8 +2,9 @@
 //
 // Most targets are settled by their quickest arrival, so those are checked first, eight targets to
 // a group. A target whose quickest is blocked then has its other arrivals checked.
+import masks { bitmask_x16 }
 import ./arm { Arm, keeps_limits }
-import ./choice { Choice, Stall, choose, is_valid, joints_at_limit }
+import ./choice { Choice, Stall, choose, is_valid, joints_at_limit, limit_slack }
 import ./geometry { Pose }
 import ./goal { Miss, Tolerance, miss }
 import ./group {
@@ -23,6 +24,7 @@ pub data Request {
   obstacles: Obstacles,
   from: [F64],
   tolerance: Tolerance,
+  slack: F64,
   searcher: Searcher,
   wrist: Wrist,
 } where from.size == arm.links.size and searcher.chain.joints.size == arm.links.size
@@ -40,7 +42,8 @@ pub fn Request.new(
   claim identical(result.from, from) and identical(result.tolerance, tolerance)
 
   wrist = Wrist.new(arm, shelf.clearance, tolerance)
-  Request { arm, obstacles: Obstacles.new(shelf), from, tolerance, searcher, wrist }
+  slack = limit_slack(arm, tolerance)
+  Request { arm, obstacles: Obstacles.new(shelf), from, tolerance, slack, searcher, wrist }
 }
 
 // A choice may only name angles that pass the plain check.
@@ -64,19 +67,19 @@ pub fn Request.choose_all(self, targets: [Pose]) -> List<Choice> {
     // Whatever replaces a choice has been checked too.
     invariant every j in 0..choices.size { @allows(targets[j], choices[j]) }
 
-    if choice is :found(_) or not attempts.has_arrived(firsts[i]) { continue }
+    if not attempts.has_arrived(firsts[i]) { continue }
     if choice is :blocked(_) {
       if hopeless[i] { continue }
       others = @other_arrivals(attempts, times, i, firsts[i])
-      match checker.first_unblocked(self, attempts, targets[i], others) {
-        none => continue
-        some(unblocked) => choice = unblocked
+      if checker.first_unblocked(self, attempts, targets[i], others) is some(unblocked) {
+        choice = unblocked
       }
     }
 
-    // A pose that arrived in F32 and misses in F64 has to be finished, which is left to plain code.
-    // That may fail, so it needs the searches that were skipped.
-    if choice is :stalled(_) {
+    // A pose that arrived in F32 and misses in F64 has to be finished, and so may one that's
+    // brought back to a limit. That's left to plain code, and may fail, so it needs the searches
+    // that were skipped.
+    if choice is :stalled(_) or @has_overshot(attempts, i) {
       own = if hopeless[i] {
         @searcher.attempts_at(@searcher.search([targets[i]]), 0)
       } else {
@@ -190,6 +193,29 @@ simd fn Request.first_candidates(
   }
 
   firsts
+}
+
+// True if one of a target's arrivals would send a joint round for being only just past a limit.
+simd fn Request.has_overshot(self, attempts: Attempts, target: Size) -> Bool {
+  proved require attempts.has_shape(attempts.arrived.size, @arm.links.size)
+  proved require (target + 1) * @searcher.blocks_each() <= attempts.arrived.size
+
+  first = target * @searcher.blocks_each()
+  for j, link in @arm.links {
+    if not link.turns_fully() { continue }
+    from = @from[j]
+    for block in first..first + @searcher.blocks_each() {
+      row = attempts.angles.chunk(block, @arm.links.size)[j]
+      past = bitmask_x16(k => {
+        angle = @searcher.chain.arm_angle(j, row.lanes[k])
+        link.nearest_turn(angle, from, @slack) != link.nearest_turn(angle, from)
+      })
+
+      if past & attempts.arrived[block] != 0 { return true }
+    }
+  }
+
+  false
 }
 
 // Returns a target's arrivals but for one, quickest first.

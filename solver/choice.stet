@@ -1,8 +1,9 @@
 // The searches only propose poses. This module checks them by the plain forward calculation, and
 // chooses the quickest that passes. batch.stet makes the same choice faster, and comes here for a
-// grasp whose pose has to be finished in F64.
+// grasp whose pose has to be finished in F64, or has a joint just past a limit.
+import math { pi }
 import ./arm { Arm, keeps_limits }
-import ./descent { Attempt, descend }
+import ./descent { Attempt, Limits, descend }
 import ./geometry { Pose }
 import ./goal { Miss, Tolerance, miss }
 import ./shelf { Contact, Shelf }
@@ -16,6 +17,12 @@ pub type Choice = found(List<F64>) | blocked(Contact) | stalled(Stall)
 // How many steps the plain search may take to finish one that the lanes began. It needs two or
 // three, unless the arm is near a pose in which it can't move the hand in every direction.
 const finishing_steps = 30
+
+// Returns how far from a limit a search may leave a joint that belongs at it. A search stops once
+// it's within the tolerance, and a joint can then be off by several times that.
+pub fn limit_slack(arm: Arm, tolerance: Tolerance) -> F64 {
+  min(0.01 + 4.0 * (tolerance.angle + tolerance.distance / arm.scale()), 1.0)
+}
 
 // What every returned pose has to meet, by the plain forward calculation.
 pub spec fn is_valid(
@@ -44,21 +51,36 @@ pub fn choose(
 
   claim if result is :found(angles) { is_valid(arm, shelf, target, tolerance, angles) }
 
-  var first_contact: Contact? = none
-  for (_, angles) in arrivals(arm, from, attempts) {
-    var choice = examine(arm, shelf, target, tolerance, angles)
+  var valid = List<List<F64>>(), first_contact: Contact? = none
+  for candidate in candidates(arm, from, limit_slack(arm, tolerance), attempts) {
+    invariant every angles in valid { is_valid(arm, shelf, target, tolerance, angles) }
 
-    // The lanes stop at what F32 can tell apart, so a finer tolerance is finished in F64.
+    var choice = examine(arm, shelf, target, tolerance, candidate.angles)
+
+    // A pose may miss because the tolerance is too fine for F32, or a joint stopped at its limit.
     if choice is :stalled(_) {
-      finished = descend(arm, target, tolerance, angles, finishing_steps)
+      finished =
+        descend(arm, target, tolerance, candidate.angles, finishing_steps, candidate.limits)
       choice = examine(arm, shelf, target, tolerance, nearest_turns(arm, finished.angles, from))
     }
 
     match choice {
-      :found(_) => return choice
+      :found(angles) => {
+        valid.push(angles)
+
+        // If finishing it held a joint back or sent one round, a later candidate may be quicker.
+        if candidate.limits is :unless_full_turn and not has_gone_round(candidate.angles, angles) {
+          break
+        }
+      }
+
       :blocked(contact) => first_contact = first_contact else contact
       :stalled(_) => {}
     }
+  }
+
+  if valid.min_by(angles => arm.travel_time(from, angles)) is some(quickest) {
+    return :found(quickest)
   }
 
   // A pose that arrives and is blocked says more than one that misses.
@@ -68,30 +90,66 @@ pub fn choose(
   examine(arm, shelf, target, tolerance, nearest_turns(arm, nearest.angles, from))
 }
 
-// Returns the travel time and the angles of each attempt that arrived, quickest first.
-fn arrivals(arm: Arm, from: [F64], attempts: [Attempt]) -> List<(F64, List<F64>)> {
+// A pose to check, its travel time, and the limits to keep if it has to be finished in F64.
+type Candidate { angles: List<F64>, seconds: F64, limits: Limits }
+
+// Returns a pose for each attempt that arrived, quickest first. The lanes ignore the limits of a
+// joint that turns fully, and being a hair past one costs a whole turn. So an attempt that ended
+// near such a limit is also tried with the joint kept on the near side.
+fn candidates(arm: Arm, from: [F64], slack: F64, attempts: [Attempt]) -> List<Candidate> {
   require from.size == arm.links.size
   proved require every attempt in attempts { attempt.angles.size == arm.links.size }
 
-  claim every pose in result { keeps_limits(arm, pose.1) }
+  claim every pose in result { keeps_limits(arm, pose.angles) }
 
-  var poses = List<(F64, List<F64>)>()
+  var poses = List<Candidate>()
   for attempt in attempts {
     if not attempt.has_arrived { continue }
+    if is_near_a_limit(arm, attempt.angles, from, slack) {
+      angles = nearest_turns(arm, attempt.angles, from, slack)
+      poses.push(Candidate { seconds: arm.travel_time(from, angles), angles, limits: :every_joint })
+    }
+
     angles = nearest_turns(arm, attempt.angles, from)
-    poses.push((arm.travel_time(from, angles), angles))
+    poses.push(Candidate {
+      seconds: arm.travel_time(from, angles),
+      angles,
+      limits: :unless_full_turn,
+    })
   }
 
-  poses.sort_by(((seconds, _)) => seconds)
+  poses.sort_by(pose => pose.seconds)
   poses
 }
 
-fn nearest_turns(arm: Arm, angles: [F64], from: [F64]) -> List<F64> {
+fn is_near_a_limit(arm: Arm, angles: [F64], from: [F64], slack: F64) -> Bool {
+  require angles.size == arm.links.size, from.size == arm.links.size
+
+  for i, link in arm.links {
+    if not link.turns_fully() { continue }
+    angle = link.nearest_turn(angles[i], from[i], slack)
+    if angle - link.low <= slack or link.high - angle <= slack { return true }
+  }
+
+  false
+}
+
+fn has_gone_round(before: [F64], after: [F64]) -> Bool {
+  proved require before.size == after.size
+
+  for i, angle in before {
+    if (after[i] - angle).abs() > pi { return true }
+  }
+
+  false
+}
+
+fn nearest_turns(arm: Arm, angles: [F64], from: [F64], slack: F64 = 0.0) -> List<F64> {
   require angles.size == arm.links.size, from.size == arm.links.size
 
   claim keeps_limits(arm, result)
 
-  List.filled_by(arm.links.size, i => arm.links[i].nearest_turn(angles[i], from[i]))
+  List.filled_by(arm.links.size, i => arm.links[i].nearest_turn(angles[i], from[i], slack))
 }
 
 fn examine(arm: Arm, shelf: Shelf, target: Pose, tolerance: Tolerance, angles: [F64]) -> Choice {

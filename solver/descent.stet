@@ -30,14 +30,19 @@ pub data Attempt { angles: List<F64>, error: F64, has_arrived: Bool }
 // A movement of the hand: three numbers for its position, and three for its turn.
 type Motion = [F64; 6]
 
-// A joint that can make a full turn may end beyond its limits, as `Link.nearest_turn` can undo
-// that.
+// Whose limits a search keeps. A joint that can make a full turn may be let past its own, as
+// `Link.nearest_turn` can undo that.
+pub type Limits = every_joint | unless_full_turn
+
+fn Limits.apply_to(self, link: Link) -> Bool { self is :every_joint or not link.turns_fully() }
+
 pub fn descend(
   arm: Arm,
   target: Pose,
   tolerance: Tolerance,
   start: [F64],
   max_steps: Int,
+  limits: Limits = :unless_full_turn,
 ) -> Attempt {
   require start.size == arm.links.size
 
@@ -58,7 +63,7 @@ pub fn descend(
     if error < best.error { best = Attempt { angles, error, has_arrived: false } }
     if error < to_beat { (to_beat, idle_steps) = (error * progress, 0) } else { idle_steps += 1 }
     if idle_steps == patience { break }
-    step(arm, posture, wanted, edit angles)
+    step(arm, limits, posture, wanted, edit angles)
   }
 
   best
@@ -69,7 +74,7 @@ fn motion(arm: Arm, shift: Point, turn: Point) -> Motion {
   [a.x, a.y, a.z, b.x, b.y, b.z]
 }
 
-fn step(arm: Arm, posture: Posture, wanted: Motion, edit angles: [F64]) {
+fn step(arm: Arm, limits: Limits, posture: Posture, wanted: Motion, edit angles: [F64]) {
   require posture.links.size == arm.links.size, angles.size == arm.links.size
 
   var columns = List<Motion>()
@@ -78,9 +83,8 @@ fn step(arm: Arm, posture: Posture, wanted: Motion, edit angles: [F64]) {
     column = motion(arm, axis.cross(posture.hand.at - posture.links[i].at), axis)
 
     // A joint that's pressed against a limit is left out, so that the others make up for it.
-    columns.push(
-      if is_pressed(link, angles[i], math.dot(column, wanted)) { [0.0; 6] } else { column }
-    )
+    is_held = limits.apply_to(link) and is_pressed(link, angles[i], math.dot(column, wanted))
+    columns.push(if is_held { [0.0; 6] } else { column })
   }
 
   var matrix = [[0.0; 6]; 6]
@@ -95,12 +99,12 @@ fn step(arm: Arm, posture: Posture, wanted: Motion, edit angles: [F64]) {
   pull = solve_equations(matrix, wanted)
   for i, link in arm.links {
     angles[i] += math.dot(columns[i], pull)
-    if not link.turns_fully() { angles[i] = angles[i].clamp(link.low, link.high) }
+    if limits.apply_to(link) { angles[i] = angles[i].clamp(link.low, link.high) }
   }
 }
 
 fn is_pressed(link: Link, angle: F64, direction: F64) -> Bool {
-  not link.turns_fully() and if direction > 0.0 { angle >= link.high } else { angle <= link.low }
+  if direction > 0.0 { angle >= link.high } else { angle <= link.low }
 }
 
 // Gauss-Jordan elimination. The matrix is positive definite, so it needs no pivoting.

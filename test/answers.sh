@@ -1,7 +1,6 @@
 #!/bin/sh
 # Stet's tests run a lane at a time on one thread. This checks that the built code, on one core and on
-# several, and with or without AVX-512, gives the benchmarks the answers that they had before any
-# tuning.
+# several, and with or without AVX-512, gives the benchmarks the answers in answers.txt.
 set -e
 dir=$(mktemp -d)
 trap 'rm -rf "$dir"' EXIT

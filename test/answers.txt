@@ -1,4 +1,4 @@
-595045 moves, 182604 blocked, 171876 stalled, 50475 out of reach, hash c19f62a162fe05b8
+595045 moves, 182604 blocked, 171876 stalled, 50475 out of reach, hash de065fb19b1c8366
 no grasps                  | 0 moves, 0 blocked, 0 stalled, 0 out of reach, hash 0000000000000000
 one grasp                  | 3264 moves, 1160 blocked, 486 stalled, 90 out of reach, hash fa67702f8b9a0c41
 one grasp, one start       | 3186 moves, 1172 blocked, 552 stalled, 90 out of reach, hash 8b8aab7894261c78

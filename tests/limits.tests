@@ -75,3 +75,19 @@ test "a grasp that's really past a limit gets the other elbow, or else goes roun
     expect_plain_answers(arm, shelf, from, grasps, options)
   }
 }
+
+test "a joint still goes round if stopping at its limit would touch a box" {
+  arm = Arm.new([flat_link(0.0, 0.0, tau)], offset(1.0, 0.0, 0.0))
+  options = Options { tolerance: Tolerance { distance: 0.02, angle: 0.02 } }
+  shelf = Shelf.new([post(0.9, 0.149)])
+  expect solve(arm, shelf, [1.0], [arm.posture([-0.015]).hand], options).moves is [move]
+    and move.angles[0] > 6.0
+}
+
+test "a joint stops at its limit if going round would touch a box" {
+  arm = Arm.new([flat_link(0.0, 0.0, tau)], offset(1.0, 0.0, 0.0))
+  options = Options { tolerance: Tolerance { distance: 0.02, angle: 0.02 } }
+  shelf = Shelf.new([post(0.9, -0.1501)])
+  expect solve(arm, shelf, [1.0], [arm.posture([-0.019]).hand], options).moves is [move]
+    and move.angles == [0.0]
+}

@@ -4,7 +4,8 @@
 import math { pi, tau }
 import reach { Arm, Failure, Move, Options, Plan, Pose, Reason, Shelf, Stall, Tolerance }
 import ../solver/chain { Chain, Joint, LanePose }
-import ../solver/descent { Attempt, descend }
+import ../solver/choice { limit_slack }
+import ../solver/descent { Attempt, Limits, descend }
 import ../solver/envelope { Envelope }
 import ../solver/geometry { normalized }
 import ../solver/goal { miss }
@@ -33,29 +34,47 @@ fn outcome_of(arm: Arm, shelf: Shelf, from: [F64], grasp: Pose, options: Options
 
   starts = starting_poses(arm, from, options.starts, options.seed)
   attempts = search(arm, target, tolerance, starts, options.max_steps)
-  arrivals = attempts
-    .filter(attempt => attempt.has_arrived)
-    .map(attempt => nearest_turns(arm, attempt.angles, from))
+  slack = limit_slack(arm, tolerance)
+  var candidates = List<(List<F64>, Limits)>()
+  for attempt in attempts.filter(attempt => attempt.has_arrived) {
+    held = nearest_turns(arm, attempt.angles, from, slack)
+    is_near_a_limit = joints_of(arm).any(j => {
+      link = arm.links[j]
+      link.turns_fully() and min(held[j] - link.low, link.high - held[j]) <= slack
+    })
 
-  var first_blocked: Outcome? = none
-  for angles in arrivals.sorted_by(angles => arm.travel_time(from, angles)) {
+    if is_near_a_limit { candidates.push((held, :every_joint)) }
+    candidates.push((nearest_turns(arm, attempt.angles, from), :unless_full_turn))
+  }
+
+  var valid = List<List<F64>>(), first_blocked: Outcome? = none
+  for (angles, limits) in candidates.sorted_by(((angles, _)) => arm.travel_time(from, angles)) {
     var outcome = examine(arm, shelf, target, tolerance, angles)
     if outcome is :failed(:stalled(_)) {
-      finished = descend(arm, target, tolerance, angles, 30)
+      finished = descend(arm, target, tolerance, angles, 30, limits)
       outcome = examine(arm, shelf, target, tolerance, nearest_turns(arm, finished.angles, from))
     }
 
-    if outcome is :found(_) { return outcome }
     if outcome is :failed(:blocked(_)) { first_blocked = first_blocked else outcome }
+    if outcome is :found(found) {
+      valid.push(found)
+      if limits is :unless_full_turn
+          and joints_of(arm).all(j => (found[j] - angles[j]).abs() <= pi) {
+        break
+      }
+    }
   }
 
+  if valid.min_by(angles => arm.travel_time(from, angles)) is some(found) { return :found(found) }
   nearest = attempts.min_by(attempt => attempt.error) else panic("there's at least one start")
   first_blocked
     else examine(arm, shelf, target, tolerance, nearest_turns(arm, nearest.angles, from))
 }
 
-fn nearest_turns(arm: Arm, angles: [F64], from: [F64]) -> List<F64> {
-  List.filled_by(angles.size, i => arm.links[i].nearest_turn(angles[i], from[i]))
+fn joints_of(arm: Arm) -> List<Int> { List.filled_by(arm.links.size, j => j) }
+
+fn nearest_turns(arm: Arm, angles: [F64], from: [F64], slack: F64 = 0.0) -> List<F64> {
+  List.filled_by(angles.size, i => arm.links[i].nearest_turn(angles[i], from[i], slack))
 }
 
 fn examine(arm: Arm, shelf: Shelf, target: Pose, tolerance: Tolerance, angles: [F64]) -> Outcome {
