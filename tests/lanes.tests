@@ -2,7 +2,7 @@ import math { pi }
 import random
 import ../solver/arm { Arm }
 import ../solver/descent { Attempt, descend }
-import ../solver/geometry { Pose, offset }
+import ../solver/geometry { Pose, normalized, offset }
 import ../solver/goal { Tolerance }
 import ../solver/lanes { Searcher }
 import ../solver/row { Row, width }
@@ -62,6 +62,23 @@ test "a lane that says it arrived has, by the model" (seed: u32) {
     reached = model.frames(links, hand, attempt.angles)[links.size]
     expect model.distance(reached, model.matrix_of(target)) <= 1e-4
     expect model.angle(reached, model.matrix_of(target)) <= 1e-3
+  }
+}
+
+test "a lane that ends within the tolerance says it arrived, however it ended" (seed: u32) {
+  var rng = random.new(seed)
+  links = any_links(edit rng)
+  hand = any_pose(edit rng, 0.2)
+  arm = Arm.new(links, hand)
+  target = normalized(any_pose(edit rng, 0.5)) else panic("a drawn pose makes sense")
+  tolerance = Tolerance { distance: rng.float(), angle: 4.0 * rng.float() }
+
+  starts = List.filled_by(width, _ => any_angles(edit rng, links))
+  for attempt in search(arm, [target], tolerance, starts, [1, 3, 60][rng.below(3)]) {
+    reached = model.frames(links, hand, attempt.angles)[links.size]
+    expect attempt.has_arrived
+      or model.distance(reached, model.matrix_of(target)) > tolerance.distance
+      or model.angle(reached, model.matrix_of(target)) > tolerance.angle
   }
 }
 

@@ -1,7 +1,9 @@
 // An arm with few joints meets most grasps only roughly, so it needs all of the tolerance.
+import random
 import reach { Options, Pose, Rotation, Shelf, Tolerance, solve }
 import vectors { vec3 }
-import ./samples { flat_arm, post }
+import ./agreement { expect_plain_answers }
+import ./samples { between, flat_arm, post }
 
 test "a grasp that's nearly the whole tolerance off the arm's plane gets the elbow that's clear" {
   var grasp = flat_arm().posture([-0.5, 1.0, -0.5]).hand
@@ -19,4 +21,24 @@ test "a fine distance is met though the hand can only be turned roughly" {
 
   options = Options { tolerance: Tolerance { distance: 1e-9, angle: 0.01 } }
   expect solve(flat_arm(), Shelf.new([]), [0.0; 3], [grasp], options).moves.size == 1
+}
+
+test "a short move is found to a grasp that's off the plane by any share of the tolerance" (
+  seed: u32,
+) {
+  var rng = random.new(seed)
+  sizes = [1e-9, 1e-6, 1e-5, 1e-4, 1e-3]
+  shares = [0.0, 0.5, 0.89, 0.91, 0.999]
+  tolerance = Tolerance { distance: sizes[rng.below(5)], angle: sizes[rng.below(5)] }
+
+  to = [between(edit rng, -2.0, 2.0), between(edit rng, 1.0, 2.0), between(edit rng, -2.0, 2.0)]
+  var grasp = flat_arm().posture(to).hand
+  grasp.at.z = tolerance.distance * shares[rng.below(5)]
+  tilt = vec3(tolerance.angle * shares[rng.below(5)], 0.0, 0.0)
+  grasp.turn = Rotation.from_rotation_vector(tilt).times(grasp.turn)
+
+  (from, options) = (to.map(angle => angle + 0.1), Options { tolerance })
+  expect solve(flat_arm(), Shelf.new([]), from, [grasp], options).moves is [move]
+    and move.seconds < 0.2
+  expect_plain_answers(flat_arm(), Shelf.new([]), from, [grasp], options)
 }
