@@ -103,25 +103,34 @@ inline fn Searcher.lanes_with_starts(self, block: Size) -> LaneSet {
   u16((1 << min(width, @start_count - block * width)) - 1)
 }
 
-// The tolerance, as limits on the squares of a motion's two halves.
-type Aim { shift: F32, turn: F32 }
+// The tolerance, as limits on the squares of a motion's two halves. A search stops once it's within
+// `shift` and `turn`. One that ends anyway has arrived if it's within the other two.
+type Aim { shift: F32, turn: F32, most_shift: F32, most_turn: F32 }
 
 fn Aim.new(arm: Arm, tolerance: Tolerance) -> Aim {
   shift = tolerance.distance / arm.scale()
   turn = turn_weight * 2.0 * (min(tolerance.angle, pi) / 2.0).sin()
-  Aim { shift: F32((aim * shift).powi(2)), turn: F32((aim * turn).powi(2)) }
+  rounding = F64(finest_error).sqrt()
+  Aim {
+    shift: F32((aim * shift).powi(2)),
+    turn: F32((aim * turn).powi(2)),
+    most_shift: F32((shift + rounding).powi(2)),
+    most_turn: F32((turn + rounding).powi(2)),
+  }
 }
 
-// Returns the squared error, and the lanes that have arrived.
-inline fn Aim.judge(self, wanted: Motions) -> (Row, LaneSet) {
+// Returns the squared error, the lanes that are near enough to stop, and those that are within the
+// tolerance as far as F32 can tell.
+inline fn Aim.judge(self, wanted: Motions) -> (Row, LaneSet, LaneSet) {
   [x, y, z, a, b, c] = wanted
   (shift, turn) = (dot([x, y, z], [x, y, z]), dot([a, b, c], [a, b, c]))
   error = shift + turn
-  arrived = bitmask_x16(k => {
+  done = bitmask_x16(k => {
     ((shift.lanes[k] <= @shift) & (turn.lanes[k] <= @turn)) | (error.lanes[k] <= finest_error)
   })
 
-  (error, arrived)
+  within = bitmask_x16(k => (shift.lanes[k] <= @most_shift) & (turn.lanes[k] <= @most_turn))
+  (error, done, within)
 }
 
 // Where some searches have got to. Search number s is lane `s % width` of block `s / width`. A
@@ -261,7 +270,7 @@ simd fn Searcher.first_steps(self, targets: [LanePose]) -> Attempts {
     [x, y, z, w] = target.turn.parts
     turn = [Row.all(x), Row.all(y), Row.all(z), Row.all(w)]
     wanted = motion_between(@hands[starts], Poses { turn, at: in_every_lane(target.at) })
-    (error, arrived) = @goal.judge(wanted)
+    (error, arrived, _) = @goal.judge(wanted)
     attempts.errors.push(error)
     attempts.arrived.push(arrived & @lanes_with_starts(starts))
 
@@ -324,12 +333,12 @@ simd fn Searcher.run(self, targets: [LanePose], queue: Queue, edit attempts: Att
       if lanes_of(t, busy) == 0 { continue }
       hand = place_joints(shapes, edit joints.chunk(t, size))
       wanted = motion_between(hand, team.target)
-      (error, there) = @goal.judge(wanted)
+      (error, done, within) = @goal.judge(wanted)
       store(edit team.hand, hand.at)
       store(edit team.wanted, wanted)
       team.error = error
-      arrived |= u64(there) << (t * width)
-      ended |= u64(there | team.note_progress(error, @max_steps)) << (t * width)
+      arrived |= u64(within) << (t * width)
+      ended |= u64(done | team.note_progress(error, @max_steps)) << (t * width)
     }
 
     for t, team in teams {

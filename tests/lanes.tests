@@ -49,7 +49,9 @@ test "a lane stalls against a joint's limit, however many steps it's allowed" {
   expect not attempts[0].has_arrived and high <= attempts[0].angles[0] < high + 1e-6
 }
 
-test "a lane that says it arrived has, by the model" (seed: u32) {
+// The lanes leave what's within 1e-5 arm lengths of the tolerance for the F64 check to decide. A
+// radian counts as a quarter of a length.
+test "a lane that says it arrived has, by the model, as far as F32 can tell" (seed: u32) {
   var rng = random.new(seed)
   links = any_links(edit rng)
   hand = any_pose(edit rng, 0.2)
@@ -60,8 +62,8 @@ test "a lane that says it arrived has, by the model" (seed: u32) {
   for attempt in search(arm, [target], Tolerance {}, starts, 20) {
     if not attempt.has_arrived { continue }
     reached = model.frames(links, hand, attempt.angles)[links.size]
-    expect model.distance(reached, model.matrix_of(target)) <= 1e-4
-    expect model.angle(reached, model.matrix_of(target)) <= 1e-3
+    expect model.distance(reached, model.matrix_of(target)) <= 1e-4 + 1.2e-5 * arm.scale()
+    expect model.angle(reached, model.matrix_of(target)) <= 1e-3 + 4.8e-5
   }
 }
 

@@ -104,8 +104,9 @@ pub fn search(
   max_steps: Int,
 ) -> List<Attempt> {
   chain = Chain.new(arm, starts[0])
-  most_shift = F32((0.9 * (tolerance.distance / arm.scale())).powi(2))
-  most_turn = F32((0.9 * (0.5 * (min(tolerance.angle, pi) / 2.0).sin())).powi(2))
+  allowed = [tolerance.distance / arm.scale(), 0.5 * (min(tolerance.angle, pi) / 2.0).sin()]
+  aim = allowed.map(size => F32((0.9 * size).powi(2)))
+  most = allowed.map(size => F32((size + 1e-5).powi(2)))
   starts.map(start => {
     var angles = List.filled_by(start.size, j => chain.lane_angle(j, start[j]))
     var to_beat = F32.infinity(), idle_steps = 0, steps = 0
@@ -113,9 +114,10 @@ pub fn search(
       (columns, wanted) = linearize(chain.joints, angles, chain.lane_target(target))
       (shift, turn) = (dot(wanted[..3], wanted[..3]), dot(wanted[3..], wanted[3..]))
       error = shift + turn
-      has_arrived = (shift <= most_shift and turn <= most_turn) or error <= 1e-10
+      is_done = (shift <= aim[0] and turn <= aim[1]) or error <= 1e-10
+      has_arrived = shift <= most[0] and turn <= most[1]
       if error < to_beat { (to_beat, idle_steps) = (error * 0.9, 0) } else { idle_steps += 1 }
-      if has_arrived or idle_steps == 5 or steps == max_steps {
+      if is_done or idle_steps == 5 or steps == max_steps {
         ended = List.filled_by(angles.size, j => chain.arm_angle(j, angles[j]))
         return Attempt { angles: ended, error: F64(error), has_arrived }
       }
