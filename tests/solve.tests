@@ -85,6 +85,13 @@ test "each reason can be printed, and a stall says that it proves nothing" {
   ]
 }
 
+test "a stall that misses a fine tolerance isn't printed as no distance away" {
+  arm = Arm.new([flat_link(0.0)], offset(1.0, 0.0, 0.0))
+  options = Options { tolerance: Tolerance { distance: 1e-6 } }
+  plan = solve(arm, Shelf.new([]), [0.0], [offset(1.0, 0.0, 3e-5)], options)
+  expect "{plan.failures[0].reason}".starts_with("stalled 0.00003 away")
+}
+
 test "a tolerance that's too fine for F32 is still met, even at full stretch" {
   arm = flat_arm()
   grasp = each(ahead(), arm.posture([0.3, 0.0, 0.0]).hand)
