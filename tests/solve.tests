@@ -1,8 +1,10 @@
 import math { tau }
 import random
-import reach { Arm, Contact, Options, Pose, Rotation, Shelf, Tolerance, offset, solve }
+import reach {
+  Arm, Contact, Miss, Options, Pose, Reason, Rotation, Shelf, Stall, Tolerance, offset, solve,
+}
 import ./model
-import ./samples { any_angles, any_boxes, any_links, any_pose, flat_arm, flat_link, post }
+import ./samples { any_angles, any_boxes, any_links, any_pose, between, flat_arm, flat_link, post }
 
 // The flat arm reaches this with its elbow at 1 or at -1.
 fn ahead() -> Pose { flat_arm().posture([-0.5, 1.0, -0.5]).hand }
@@ -90,6 +92,15 @@ test "a stall that misses a fine tolerance isn't printed as no distance away" {
   options = Options { tolerance: Tolerance { distance: 1e-6 } }
   plan = solve(arm, Shelf.new([]), [0.0], [offset(1.0, 0.0, 3e-5)], options)
   expect "{plan.failures[0].reason}".starts_with("stalled 0.00003 away")
+}
+
+test "each number in a reason is printed to within a tenth of itself" (seed: u32) {
+  var rng = random.new(seed)
+  size = 10.0.pow(between(edit rng, -12.0, 3.0))
+  stall = Stall { miss: Miss { distance: size, angle: size }, joints_at_limit: [] }
+  text = "{Reason.out_of_reach(size)} {Reason.stalled(stall)}"
+  numbers = text.words().filter_map(word => word.to_float())
+  expect numbers.size == 3 and numbers.all(number => (number - size).abs() <= 0.1 * size)
 }
 
 test "a tolerance that's too fine for F32 is still met, even at full stretch" {
