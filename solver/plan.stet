@@ -21,14 +21,19 @@ Reason is Shown {
   fn text(self) -> Text {
     match self {
       :bad_pose => "a pose needs finite numbers and a quaternion that isn't zero"
-      :out_of_reach(distance) => "out of reach by {distance.to_fixed(4)}"
+      :out_of_reach(distance) => "out of reach by {amount(distance)}"
       :blocked(contact) => "blocked, as link {contact.link} is too close to box {contact.box}"
       :stalled(stall) => {
-        (distance, angle) = (stall.miss.distance.to_fixed(4), stall.miss.angle.to_fixed(4))
+        (distance, angle) = (amount(stall.miss.distance), amount(stall.miss.angle))
         "stalled {distance} away and {angle} radians off, but may be reachable"
       }
     }
   }
+}
+
+// Four places would show a small miss as none.
+fn amount(size: F64) -> Text {
+  if 0.0 < size < 0.001 { "{size}" } else { size.to_fixed(4) }
 }
 
 // Each grasp is in one of the lists, once. The moves are quickest first, and the failures are in
