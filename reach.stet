@@ -90,7 +90,8 @@ pub fn solve(
   claim succeeds
     == (from.size == arm.links.size
       and from.all(angle => angle.is_finite())
-      and options.tolerance.is_well_formed())
+      and 0.0 < options.tolerance.distance < F64.infinity()
+      and 0.0 < options.tolerance.angle < F64.infinity())
 
   claim if succeeds {
     // Each grasp has exactly one outcome, and there are no others.

@@ -79,6 +79,12 @@ pub type Arm { pub readonly links: List<Link>, pub readonly hand: Pose } where l
 
 // `hand` is the frame that has to meet a grasp, given in the last link's frame.
 pub fn Arm.new(links: [Link], hand: Pose) -> Arm fails ArmError {
+  // Only a description that makes no sense is refused.
+  claim succeeds
+    == (links.size > 0
+      and normalized(hand) is not none
+      and every link in links { makes_sense(link) })
+
   // The limits that a move keeps, and the bodies that clear the shelf, are the caller's own.
   claim if succeeds {
     result.links.size == links.size and every i, link in result.links {
@@ -109,6 +115,17 @@ pub fn Arm.new(links: [Link], hand: Pose) -> Arm fails ArmError {
   }
 
   Arm { links: checked, hand: normalized(hand) else fail :bad_hand }
+}
+
+spec fn makes_sense(link: Link) -> Bool {
+  normalized(link.mount) is not none
+    and link.axis.is_finite()
+    and (link.axis.x != 0.0 or link.axis.y != 0.0 or link.axis.z != 0.0)
+    and (link.low < link.high or (link.low == link.high and link.low.is_finite()))
+    and 0.0 < link.speed < F64.infinity()
+    and every part in link.body {
+      part.from.is_finite() and part.to.is_finite() and 0.0 <= part.radius < F64.infinity()
+    }
 }
 
 fn allows_an_angle(low: F64, high: F64) -> Bool {

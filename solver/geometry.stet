@@ -71,6 +71,8 @@ pub fn normalized(pose: Pose) -> Pose? {
 // Returns an axis scaled to length 1, or none if it's zero or isn't finite.
 pub fn direction_of(axis: Point) -> Point? {
   claim if result is some(unit) { is_direction(unit) }
+  claim (result is not none)
+    == (axis.is_finite() and (axis.x != 0.0 or axis.y != 0.0 or axis.z != 0.0))
 
   largest = axis.max_abs_component()
   if not (axis.is_finite() and largest > 0.0) { return none }

@@ -25,6 +25,8 @@ pub type Shelf { pub readonly boxes: List<Bounds>, pub readonly clearance: F64 }
 
 // The arm has to stay more than `clearance` away from every box.
 pub fn Shelf.new(boxes: [Bounds], clearance: F64 = 0.0) -> Shelf fails ShelfError {
+  claim succeeds
+    == (0.0 <= clearance < F64.infinity() and every box in boxes { is_well_formed(box) })
   claim if succeeds {
     identical(result.boxes, boxes) and result.clearance == clearance
   }
