@@ -46,6 +46,21 @@ test "a grasp that some angles reach is never out of reach" (seed: u32) {
   }
 }
 
+test "a grasp is out of reach by no more than the arm would have to be carried" (seed: u32) {
+  var rng = random.new(seed)
+  crooked = Arm.new(any_links(edit rng), any_pose(edit rng, 0.2))
+  for arm in [crooked, stretched_arm(any_pose(edit rng, 1.0), 1.0)] {
+    posture = arm.posture(arm.links.map(_ => 0.0))
+    outward = posture.links[arm.links.size - 1].at - posture.links[0].at
+    for shift in [outward * rng.float(), any_point(edit rng, 5.0)] {
+      grasp = Pose { ..posture.hand, at: posture.hand.at + shift }
+      if hasty_reason(arm, grasp) is some(:out_of_reach(distance)) {
+        expect 0.0 < distance <= shift.length()
+      }
+    }
+  }
+}
+
 // Returns an arm whose links are in line at angle 0, in any direction and far from the origin.
 fn stretched_arm(base: Pose, unit: F64) -> Arm {
   links = [Link { ..flat_link(0.0), mount: base }, flat_link(0.7 * unit), flat_link(0.1 * unit)]
