@@ -65,7 +65,7 @@ stet build demo/main.stet -o tmp/demo && tmp/demo
 ## How it works
 `solve` deals the grasps into batches, and solves those on all the cores. A plan is the same on any number of cores, and `STET_CORES` limits how many are used.
 
-In a batch, SIMD lanes each run damped least squares in F32 from their own start, and take the next search as soon as theirs arrives or stalls. They only propose poses. Those that arrived are checked in F64, quickest first, and the first that passes is the grasp's move. That check does the plain forward calculation's own operations on eight poses at once. If a grasp puts the end of the arm well inside a box, its searches stop once one has arrived, since the rest couldn't change its outcome.
+In a batch, SIMD lanes each run damped least squares in F32 from their own start, and take the next search as soon as theirs arrives or stalls. They only propose poses. Those that arrived are checked in F64, quickest first, and the first that passes is the grasp's move. A pose that has a joint just past a limit is also tried with it at the limit, before it's sent a whole turn round. The check does the plain forward calculation's own operations on eight poses at once. If a grasp puts the end of the arm well inside a box, its searches stop once one has arrived, since the rest couldn't change its outcome.
 
 A shift of 2,000 picks, with 500 grasps each, two arms and 40 boxes, takes this long on an AMD EPYC server, in about 3.5 MB:
 
@@ -96,12 +96,15 @@ The *plain check* is the simple F64 code that says where the arm is, how far the
 - The arm has at most 20 joints, and its size is from 1e-6 to 1e12 in your unit. That's roughly its length, plus the tolerances and its distance from the origin. Other arms are only tested.
 - Two facts of trigonometry hold in F64. A joint's turn stretches nothing, to 14 digits, and a chord is no longer than its arc, to 10. The prover can't follow a sine or an arctangent, so those are only tested.
 
+It's also proved that `Arm.new` and `Shelf.new` keep the limits, bodies and boxes that you gave, and only refuse a description that makes no sense.
+
 The proofs take the claims of Stet's own libraries as given, and that work on several cores has a plain loop's result. test/answers.sh checks the built code's answers on one core and on four.
 
-`stet add` proves that the package can't panic, which can take two or three minutes the first time, and then has nothing to warn of. But a `must not panic` of your own doesn't yet accept a call of `solve`.
+`stet add` proves that the package can't panic, which can take four minutes the first time, and then has nothing to warn of. But a `must not panic` of your own doesn't yet accept a call of `solve`, so write `must only panic explicitly`.
 
 **Only tested:**
 - That the geometry behind the plain check is right. The forward calculation, the hand's distance from a grasp and the collision test are compared with a separate model that uses matrices, on random crooked arms. So is scaling your quaternions and axes to length 1.
-- That the search finds poses. A solver that called every grasp stalled would keep all that's proved. This one finds at least 99 in 100 reachable grasps for three arms with six or seven joints, and the lanes arrive about as often as the search in plain F64 does.
-- That `solve` gives exactly the plan of the plain solver in tests/plain.tests, which takes one grasp and one start at a time and skips nothing. So a grasp gets the quickest valid pose that any of its starts leads to.
-- What a failure's reason holds: a blocked grasp's contact, how near a stall came, and how far a grasp is out of reach.
+- That the search finds poses. A solver that called every grasp stalled or blocked would keep all that's proved. This one finds at least 99 in 100 reachable grasps for three arms with six or seven joints, and the lanes arrive about as often as the search in plain F64 does.
+- That `solve` gives exactly the plan of the plain solver in tests/plain.tests, which takes one grasp and one start at a time and skips nothing. So a grasp gets the quickest valid pose that its searches end at, give or take what finishing one in F64 changes. The two share their starts and that finishing.
+- That a grasp that's a short move away gets a short move, even at a joint's limit or the edge of the tolerance. That's tested on a flat arm with three joints.
+- What a failure's reason holds: a blocked grasp's contact (even that its link and box exist), how near a stall came, and how far a grasp is out of reach.
