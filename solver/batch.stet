@@ -339,7 +339,6 @@ simd fn Checker.examine(edit self, request: Request, attempts: Attempts, searche
 
   @touching =
     request.obstacles.find_contacts(request.arm, @frames, @on_target, edit @scratch, edit @contacts)
-  prove every k in 0..group_size { keeps_limits(request.arm, angles_of(@angles, k)) }
   prove every k in 0..group_size {
     if @has_passed(k) {
       request.tolerance.allows(

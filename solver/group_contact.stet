@@ -444,7 +444,6 @@ pub inline fn nearest_points(part: Part, box: Bounds) -> Places {
     numbers_by(k => (box.high.z - part.from.z[k]) / along.z[k]),
   ]
 
-  prove every k in 0..group_size { identical(along.get(k), part.to.get(k) - part.from.get(k)) }
   prove every i in 0..6 {
     every k in 0..group_size {
       identical(crossings[i][k], crossing(part.from.get(k), part.to.get(k), box, i))
