@@ -3,7 +3,7 @@
 // grasp whose pose has to be finished in F64, or has a joint just past a limit.
 import math { pi }
 import ./arm { Arm, keeps_limits }
-import ./descent { Attempt, Limits, descend }
+import ./descent { Attempt, Limits, descend, near_error }
 import ./geometry { Pose }
 import ./goal { Miss, Tolerance, miss }
 import ./shelf { Contact, Shelf }
@@ -59,8 +59,7 @@ pub fn choose(
 
     // A pose may miss because the tolerance is too fine for F32, or a joint stopped at its limit.
     if choice is :stalled(_) {
-      finished =
-        descend(arm, target, tolerance, candidate.angles, finishing_steps, candidate.limits)
+      finished = finish(arm, target, tolerance, candidate)
       choice = examine(arm, shelf, target, tolerance, nearest_turns(arm, finished.angles, from))
     }
 
@@ -92,6 +91,18 @@ pub fn choose(
 
 // A pose to check, its travel time, and the limits to keep if it has to be finished in F64.
 type Candidate { angles: List<F64>, seconds: F64, limits: Limits }
+
+// Heads for the exact grasp, and only uses the tolerance if that isn't enough.
+fn finish(arm: Arm, target: Pose, tolerance: Tolerance, candidate: Candidate) -> Attempt {
+  require candidate.angles.size == arm.links.size
+
+  claim result.angles.size == arm.links.size
+
+  limits = candidate.limits
+  exact = descend(arm, target, tolerance, candidate.angles, finishing_steps, limits)
+  if exact.has_arrived or exact.error > near_error(arm, tolerance) { return exact }
+  descend(arm, target, tolerance, exact.angles, finishing_steps, limits, :within_tolerance)
+}
 
 // Returns a pose for each attempt that arrived, quickest first. The lanes ignore the limits of a
 // joint that turns fully, and being a hair past one costs a whole turn. So an attempt that ended

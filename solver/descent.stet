@@ -1,11 +1,13 @@
 // Damped least squares from one starting pose, written plainly in F64. The lanes are tested against
-// it, and it finishes their searches when a tolerance is too fine for F32.
+// it. It finishes their searches when a tolerance is too fine for F32, and unlike them, it can give
+// up the hand's turn for its position, or its position for its turn.
 //
 // Each step solves (J Jᵀ + damping) y = error, and turns the joints by Jᵀ y. J has a column for
 // each joint, which says how the hand moves as that joint turns. The damping shrinks with the
 // error, so steps are cautious far from the target, and as quick as Newton's method near it.
 import math
 import ./arm { Arm, Link, Posture }
+import ./gap { Gap }
 import ./geometry { Point, Pose }
 import ./goal { Tolerance, miss, turn_between }
 
@@ -21,9 +23,6 @@ pub const damping_share = 0.1
 pub const progress = 0.9
 pub const patience = 5
 
-// Keeps the equations solvable where the arm can't move the hand in every direction.
-const least_damping = 1e-12
-
 // Where one search ended. The error is squared, and is only good for comparing attempts.
 pub data Attempt { angles: List<F64>, error: F64, has_arrived: Bool }
 
@@ -36,6 +35,17 @@ pub type Limits = every_joint | unless_full_turn
 
 fn Limits.apply_to(self, link: Link) -> Bool { self is :every_joint or not link.turns_fully() }
 
+// What a search heads for. Either way, it stops once it's within the tolerance. But if the exact
+// grasp can't be met, heading for it spreads the miss over position and turn, whatever's allowed.
+//
+// `leeway` is a share of the tolerance. A search closes in on that from outside, so it needs the
+// rest in order to arrive. `least_damping` keeps the equations solvable where the arm can't move
+// the hand in every direction. Gaps that hardly count need more, or rounding would steer the steps.
+pub table Heading  | leeway: F64 | least_damping: F64 {
+  exact_grasp      | 0.0         | 1e-12
+  within_tolerance | 0.9999      | 1e-8
+}
+
 pub fn descend(
   arm: Arm,
   target: Pose,
@@ -43,18 +53,27 @@ pub fn descend(
   start: [F64],
   max_steps: Int,
   limits: Limits = :unless_full_turn,
+  heading: Heading = :exact_grasp,
 ) -> Attempt {
   require start.size == arm.links.size
 
   claim result.angles.size == start.size
 
+  scale = arm.scale()
+  (distance, angle) = (heading.leeway * tolerance.distance, heading.leeway * tolerance.angle)
   var best = Attempt { angles: copy start, error: F64.infinity(), has_arrived: false }
   var angles = copy start, to_beat = F64.infinity(), idle_steps = 0
   for _ in 0..=max_steps {
     invariant 0 <= idle_steps < patience
 
     posture = arm.posture(angles)
-    wanted = motion(arm, target.at - posture.hand.at, turn_between(posture.hand, target))
+    gaps = Gaps {
+      shift: Gap { whole: target.at - posture.hand.at, leeway: distance },
+      turn: Gap { whole: turn_between(posture.hand, target), leeway: angle },
+      scale,
+    }
+
+    wanted = gaps.wanted()
     error = math.dot(wanted, wanted)
     if tolerance.allows(miss(posture.hand, target)) {
       return Attempt { angles, error, has_arrived: true }
@@ -63,24 +82,40 @@ pub fn descend(
     if error < best.error { best = Attempt { angles, error, has_arrived: false } }
     if error < to_beat { (to_beat, idle_steps) = (error * progress, 0) } else { idle_steps += 1 }
     if idle_steps == patience { break }
-    step(arm, limits, posture, wanted, edit angles)
+    step(arm, limits, posture, gaps, damping_share * error + heading.least_damping, edit angles)
   }
 
   best
 }
 
-fn motion(arm: Arm, shift: Point, turn: Point) -> Motion {
-  (a, b) = (shift / arm.scale(), turn * turn_weight)
+// A pose that's within the tolerance has at most half this error. So a search for the exact grasp
+// that ends with more has no such pose nearby, even if it stalled a little early.
+pub fn near_error(arm: Arm, tolerance: Tolerance) -> F64 {
+  2.0 * ((tolerance.distance / arm.scale()).powi(2) + (tolerance.angle * turn_weight).powi(2))
+}
+
+// How far the hand is from its target. `scale` is the arm's length.
+type Gaps { shift: Gap, turn: Gap, scale: F64 }
+
+fn Gaps.wanted(self) -> Motion { @motion(@shift.excess(), @turn.excess()) }
+
+fn Gaps.weigh(self, shift: Point, turn: Point) -> Motion {
+  @motion(@shift.weigh(shift), @turn.weigh(turn))
+}
+
+fn Gaps.motion(self, shift: Point, turn: Point) -> Motion {
+  (a, b) = (shift / @scale, turn * turn_weight)
   [a.x, a.y, a.z, b.x, b.y, b.z]
 }
 
-fn step(arm: Arm, limits: Limits, posture: Posture, wanted: Motion, edit angles: [F64]) {
+fn step(arm: Arm, limits: Limits, posture: Posture, gaps: Gaps, damping: F64, edit angles: [F64]) {
   require posture.links.size == arm.links.size, angles.size == arm.links.size
 
+  wanted = gaps.wanted()
   var columns = List<Motion>()
   for i, link in arm.links {
     axis = posture.links[i].turn.rotate(link.axis)
-    column = motion(arm, axis.cross(posture.hand.at - posture.links[i].at), axis)
+    column = gaps.weigh(axis.cross(posture.hand.at - posture.links[i].at), axis)
 
     // A joint that's pressed against a limit is left out, so that the others make up for it.
     is_held = limits.apply_to(link) and is_pressed(link, angles[i], math.dot(column, wanted))
@@ -93,7 +128,7 @@ fn step(arm: Arm, limits: Limits, posture: Posture, wanted: Motion, edit angles:
       matrix[row][other] = columns.sum(column => column[row] * column[other])
     }
 
-    matrix[row][row] += damping_share * math.dot(wanted, wanted) + least_damping
+    matrix[row][row] += damping
   }
 
   pull = solve_equations(matrix, wanted)

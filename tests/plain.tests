@@ -34,6 +34,7 @@ fn outcome_of(arm: Arm, shelf: Shelf, from: [F64], grasp: Pose, options: Options
 
   starts = starting_poses(arm, from, options.starts, options.seed)
   attempts = search(arm, target, tolerance, starts, options.max_steps)
+  near = 2.0 * ((tolerance.distance / arm.scale()).powi(2) + (tolerance.angle / 4.0).powi(2))
   slack = limit_slack(arm, tolerance)
   var candidates = List<(List<F64>, Limits)>()
   for attempt in attempts.filter(attempt => attempt.has_arrived) {
@@ -51,7 +52,11 @@ fn outcome_of(arm: Arm, shelf: Shelf, from: [F64], grasp: Pose, options: Options
   for (angles, limits) in candidates.sorted_by(((angles, _)) => arm.travel_time(from, angles)) {
     var outcome = examine(arm, shelf, target, tolerance, angles)
     if outcome is :failed(:stalled(_)) {
-      finished = descend(arm, target, tolerance, angles, 30, limits)
+      var finished = descend(arm, target, tolerance, angles, 30, limits)
+      if not finished.has_arrived and finished.error <= near {
+        finished = descend(arm, target, tolerance, finished.angles, 30, limits, :within_tolerance)
+      }
+
       outcome = examine(arm, shelf, target, tolerance, nearest_turns(arm, finished.angles, from))
     }
 

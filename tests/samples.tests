@@ -30,6 +30,16 @@ pub fn any_pose(edit rng: Rng, size: F64) -> Pose {
   Pose { turn, at: any_point(edit rng, size) }
 }
 
+// Returns a pose that's just this far from `hand`, in drawn directions.
+pub fn displaced(edit rng: Rng, hand: Pose, distance: F64, angle: F64) -> Pose {
+  tilt = Rotation.from_rotation_vector(any_direction(edit rng) * angle)
+  Pose { turn: tilt.times(hand.turn), at: hand.at + any_direction(edit rng) * distance }
+}
+
+fn any_direction(edit rng: Rng) -> Point {
+  vec3(rng.normal(), rng.normal(), rng.normal()).normalize_or_zero()
+}
+
 // Returns a crooked link. Its joint may be locked, have less or more than a turn, or have no end.
 pub fn any_link(edit rng: Rng) -> Link {
   middle = between(edit rng, -4.0, 4.0)
