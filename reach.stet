@@ -19,7 +19,6 @@ import ./solver/dealing { deal, gather }
 import ./solver/envelope { Envelope, is_ordinary_arm, no_angles_reach, too_far_is_unreachable }
 import ./solver/geometry { normalized }
 import ./solver/goal
-import ./solver/lanes { Searcher }
 import ./solver/plan { Outcome, mentions, rank }
 import ./solver/shelf as shelves
 import ./solver/starts { starting_poses }
@@ -201,8 +200,7 @@ fn find_outcomes(
   tolerance = options.tolerance
   envelope = Envelope.new(arm, tolerance)
   starts = starting_poses(arm, from, options.starts, options.seed)
-  searcher = Searcher.new(arm, tolerance, starts, options.max_steps)
-  request = Request.new(arm, shelf, from, tolerance, searcher)
+  request = Request.new(arm, shelf, from, tolerance, starts, options.max_steps)
 
   blocks_each = min(request.searcher.blocks_each(), blocks_per_batch)
   count = (grasps.size * blocks_each).ceil_div(blocks_per_batch)

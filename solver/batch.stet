@@ -5,6 +5,7 @@
 import masks { bitmask_x16 }
 import ./arm { Arm, keeps_limits }
 import ./choice { Choice, Stall, choose, is_valid, joints_at_limit, limit_slack }
+import ./descent { Attempt, near_error }
 import ./geometry { Pose }
 import ./goal { Miss, Tolerance, miss }
 import ./group {
@@ -14,6 +15,7 @@ import ./group {
 import ./group_contact { Obstacles, Scratch }
 import ./group_posture { angles_of, misses, place_links }
 import ./lanes { Attempts, Searcher }
+import ./retry { retry }
 import ./row { width }
 import ./shelf { Contact, Shelf }
 import ./wrist { Wrist }
@@ -25,25 +27,41 @@ pub data Request {
   from: [F64],
   tolerance: Tolerance,
   slack: F64,
+  near_error: F64,
+  starts: [List<F64>],
   searcher: Searcher,
   wrist: Wrist,
-} where from.size == arm.links.size and searcher.chain.joints.size == arm.links.size
+}
+  where from.size == arm.links.size
+    and searcher.chain.joints.size == arm.links.size
+    and starts.size == searcher.start_count
+    and starts.all(start => start.size == arm.links.size)
 
 pub fn Request.new(
   arm: Arm,
   shelf: Shelf,
   from: [F64],
   tolerance: Tolerance,
-  take searcher: Searcher,
+  starts: [List<F64>],
+  max_steps: Int,
 ) -> Request {
-  require from.size == arm.links.size, searcher.chain.joints.size == arm.links.size
+  require from.size == arm.links.size, starts.size > 0, max_steps >= 1
+  require starts.all(start => start.size == arm.links.size)
 
   claim identical(result.arm, arm) and identical(result.obstacles.shelf, shelf)
   claim identical(result.from, from) and identical(result.tolerance, tolerance)
 
-  wrist = Wrist.new(arm, shelf.clearance, tolerance)
-  slack = limit_slack(arm, tolerance)
-  Request { arm, obstacles: Obstacles.new(shelf), from, tolerance, slack, searcher, wrist }
+  Request {
+    arm,
+    obstacles: Obstacles.new(shelf),
+    from,
+    tolerance,
+    slack: limit_slack(arm, tolerance),
+    near_error: near_error(arm, tolerance),
+    starts,
+    searcher: Searcher.new(arm, tolerance, starts, max_steps),
+    wrist: Wrist.new(arm, shelf.clearance, tolerance),
+  }
 }
 
 // A choice may only name angles that pass the plain check.
@@ -67,7 +85,8 @@ pub fn Request.choose_all(self, targets: [Pose]) -> List<Choice> {
     // Whatever replaces a choice has been checked too.
     invariant every j in 0..choices.size { @allows(targets[j], choices[j]) }
 
-    if not attempts.has_arrived(firsts[i]) { continue }
+    needs_retry = @searcher.stalled_within(attempts, i, @near_error)
+    if not (needs_retry or attempts.has_arrived(firsts[i])) { continue }
     if choice is :blocked(_) {
       if hopeless[i] { continue }
       others = @other_arrivals(attempts, times, i, firsts[i])
@@ -77,20 +96,37 @@ pub fn Request.choose_all(self, targets: [Pose]) -> List<Choice> {
     }
 
     // A pose that arrived in F32 and misses in F64 has to be finished, and so may one that's
-    // brought back to a limit. That's left to plain code, and may fail, so it needs the searches
-    // that were skipped.
-    if choice is :stalled(_) or @has_overshot(attempts, i) {
-      own = if hopeless[i] {
+    // brought back to a limit. That's left to plain code, as a retry is. It may fail, so it needs
+    // the searches that were skipped.
+    if needs_retry or choice is :stalled(_) or @has_overshot(attempts, i) {
+      var own = if hopeless[i] {
         @searcher.attempts_at(@searcher.search([targets[i]]), 0)
       } else {
         @searcher.attempts_at(attempts, i)
       }
 
+      @retry_near(targets[i], edit own)
       choice = choose(@arm, @obstacles.shelf, @from, targets[i], @tolerance, own)
     }
   }
 
   choices
+}
+
+// Gives another try to each of a target's searches that stalled near it.
+fn Request.retry_near(self, target: Pose, edit attempts: [Attempt]) {
+  proved require attempts.size == @starts.size
+  proved require every attempt in attempts { attempt.angles.size == @arm.links.size }
+
+  claim every attempt in attempts { attempt.angles.size == @arm.links.size }
+
+  steps = @searcher.max_steps
+  for s, edit attempt in attempts {
+    if attempt.has_arrived or not (attempt.error <= @near_error) { continue }
+    if retry(@arm, target, @tolerance, @starts[s], attempt.angles, steps) is some(arrival) {
+      attempt = arrival
+    }
+  }
 }
 
 // Returns whether each target is known to block every pose that reaches it, in the same way.

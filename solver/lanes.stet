@@ -29,7 +29,7 @@ pub type Searcher {
   pub readonly chain: Chain,
   pub readonly start_count: Size,
   goal: Aim,
-  max_steps: i32,
+  pub readonly max_steps: i32,
   // Each block's joints, already placed, and its hands.
   placed: List<LaneJoint>,
   hands: List<Poses>,
@@ -47,7 +47,7 @@ pub fn Searcher.new(
   require starts.size > 0, max_steps >= 1
   require starts.all(start => start.size == arm.links.size)
 
-  claim result.chain.joints.size == arm.links.size
+  claim result.chain.joints.size == arm.links.size and result.start_count == starts.size
 
   chain = Chain.new(arm, starts[0])
   size = chain.joints.size
@@ -164,6 +164,20 @@ pub fn Attempts.nearest(self, first: Size, count: Size) -> Size {
   }
 
   nearest
+}
+
+// True if one of a target's searches didn't arrive, but ended with no more than this error.
+pub simd fn Searcher.stalled_within(self, attempts: Attempts, target: Size, error: F64) -> Bool {
+  proved require attempts.has_shape(attempts.arrived.size, @chain.joints.size)
+  proved require (target + 1) * @blocks_each() <= attempts.arrived.size
+
+  for own in 0..@blocks_each() {
+    block = target * @blocks_each() + own
+    near = bitmask_x16(k => F64(attempts.errors[block].lanes[k]) <= error)
+    if near & ~attempts.arrived[block] & @lanes_with_starts(own) != 0 { return true }
+  }
+
+  false
 }
 
 // Returns where each of one target's searches ended.

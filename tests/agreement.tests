@@ -27,9 +27,9 @@ test "a pick from the rack" {
 }
 
 fn any_options(edit rng: Rng) -> Options {
-  sizes = [1e-9, 1e-6, 1e-5, 1e-4, 1e-4, 1e-3, 1e-3, 0.02, 0.5]
+  sizes = [1e-9, 1e-6, 1e-5, 1e-4, 1e-4, 1e-3, 1e-3, 0.02, 0.5, 4.0]
   Options {
-    tolerance: Tolerance { distance: sizes[rng.below(9)], angle: sizes[rng.below(9)] },
+    tolerance: Tolerance { distance: sizes[rng.below(10)], angle: sizes[rng.below(10)] },
     starts: [1, 2, 3, 5, 15, 16, 17, 33][rng.below(8)],
     max_steps: [1, 2, 5, 8, 60, 60, 60, Int.max_value()][rng.below(8)],
     seed: rng.below(9),

@@ -33,8 +33,16 @@ fn outcome_of(arm: Arm, shelf: Shelf, from: [F64], grasp: Pose, options: Options
   }
 
   starts = starting_poses(arm, from, options.starts, options.seed)
-  attempts = search(arm, target, tolerance, starts, options.max_steps)
+  var attempts = search(arm, target, tolerance, starts, options.max_steps)
   near = 2.0 * ((tolerance.distance / arm.scale()).powi(2) + (tolerance.angle / 4.0).powi(2))
+  for s, edit attempt in attempts {
+    for angles in [copy starts[s], copy attempt.angles] {
+      if attempt.has_arrived or not (attempt.error <= near) { break }
+      again = descend(arm, target, tolerance, angles, options.max_steps, heading: :within_tolerance)
+      if again.has_arrived { attempt = again }
+    }
+  }
+
   slack = limit_slack(arm, tolerance)
   var candidates = List<(List<F64>, Limits)>()
   for attempt in attempts.filter(attempt => attempt.has_arrived) {

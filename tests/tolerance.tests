@@ -1,9 +1,17 @@
 // An arm with few joints meets most grasps only roughly, so it needs all of the tolerance.
+import math { pi }
 import random
-import reach { Arm, Capsule, Link, Options, Pose, Rotation, Shelf, Tolerance, offset, solve }
+import reach {
+  Arm, Capsule, Bounds, Contact, Link, Options, Plan, Point, Pose, Rotation, Shelf, Tolerance,
+  offset, solve,
+}
 import vectors { vec3 }
+import ../demo/warehouse
 import ./agreement { expect_plain_answers }
-import ./samples { between, displaced, flat_arm, flat_link, post }
+import ./model
+import ./samples {
+  any_angles, any_boxes, any_links, any_pose, between, displaced, flat_arm, flat_link, post,
+}
 
 test "a grasp that's nearly the whole tolerance off the arm's plane gets the elbow that's clear" {
   var grasp = flat_arm().posture([-0.5, 1.0, -0.5]).hand
@@ -59,4 +67,108 @@ fn two_link_arm() -> Arm {
   body = Capsule { from: vec3(0.0, 0.0, 0.0), to: vec3(0.4, 0.0, 0.0), radius: 0.03 }
   links = [0.0, 0.4].map(after => Link { ..flat_link(after, -2.5, 2.5, 2.0), body: [body] })
   Arm.new(links, offset(0.4, 0.0, 0.0))
+}
+
+fn bent_hand() -> Pose { two_link_arm().posture([0.3, 0.9]).hand }
+
+fn turned_about_z(at: Point, angle: F64) -> Pose {
+  Pose { at, turn: Rotation.from_rotation_vector(vec3(0.0, 0.0, angle)) }
+}
+
+fn two_link_plan(grasp: Pose, tolerance: Tolerance, boxes: [Bounds] = []) -> Plan {
+  (shelf, options) = (Shelf.new(boxes), Options { tolerance })
+  expect_plain_answers(two_link_arm(), shelf, [0.0; 2], [grasp], options)
+  solve(two_link_arm(), shelf, [0.0; 2], [grasp], options)
+}
+
+test "the hand's turn is given up for its position, but only as far as the angle allows" {
+  tolerance = Tolerance { angle: 0.1 }
+  expect two_link_plan(turned_about_z(bent_hand().at, 1.25), tolerance).moves is [move]
+    and move.angles[0].is_near(0.3, 0.002)
+    and move.angles[1].is_near(0.9, 0.002)
+    and move.seconds.is_near(0.45, 0.001)
+  expect two_link_plan(turned_about_z(bent_hand().at, 1.35), tolerance).moves.is_empty()
+}
+
+test "a grasp is blocked if the only pose that's within the tolerance touches a box" {
+  box = Bounds { low: vec3(0.18, 0.04, -1.0), high: vec3(0.2, 0.08, 1.0) }
+  plan = two_link_plan(turned_about_z(bent_hand().at, 1.25), Tolerance { angle: 0.1 }, [box])
+  expect plan.failures[0].reason == :blocked(Contact { link: 0, box: 0 })
+}
+
+test "the hand's position is given up for its turn" {
+  var grasp = bent_hand()
+  grasp.at.x += 0.01
+  expect two_link_plan(grasp, Tolerance { distance: 0.02 }).moves is [move]
+    and (move.angles.sum() - 1.2).abs() <= 0.001
+}
+
+test "an angle of pi or more lets the hand face any way" {
+  grasp = turned_about_z(vec3(0.4, 0.4, 0.0), each(3.0, pi, -pi / 2.0, -2.0))
+  expect two_link_plan(grasp, Tolerance { angle: each(3.2, pi, F64.max_value()) }).moves is [move]
+    and move.seconds.is_near(0.785, 0.001)
+    and [(0.0, pi / 2.0), (pi / 2.0, -pi / 2.0)].any(((shoulder, elbow)) => {
+      (move.angles[0] - shoulder).abs() <= 0.002 and (move.angles[1] - elbow).abs() <= 0.002
+    })
+}
+
+test "a hand that may face any way keeps its elbow, whichever way the grasp faces" (seed: u32) {
+  var rng = random.new(seed)
+  to = [between(edit rng, -2.0, 2.0), between(edit rng, 1.0, 2.0)]
+  grasp = Pose { ..any_pose(edit rng, 1.0), at: two_link_arm().posture(to).hand.at }
+  (from, options) = (to.map(angle => angle + 0.2), Options { tolerance: Tolerance { angle: pi } })
+  expect solve(two_link_arm(), Shelf.new([]), from, [grasp], options).moves is [move]
+    and move.seconds < 0.11
+}
+
+test "at least 98 in 100 grasps that can be met within the tolerance get a move" {
+  set_time_limit(120s)
+
+  five_joints = Arm.new(warehouse.arm().links[..5], offset(0.23, 0.0, 0.0))
+  (arm, tolerance, distance, angle) = each(
+    (five_joints, Tolerance { angle: 0.1 }, 0.0, 0.05),
+    (five_joints, Tolerance { distance: 0.02 }, 0.01, 0.0),
+    (five_joints, Tolerance {}, 0.95e-4, 0.95e-3),
+    (warehouse.arm(), Tolerance { angle: 0.1 }, 0.0, 0.05),
+    (warehouse.arm(), Tolerance { distance: 0.02 }, 0.01, 0.0),
+  )
+
+  var rng = random.new(1)
+  grasps = List.filled_by(1000, _ => {
+    displaced(edit rng, arm.posture(any_angles(edit rng, arm.links)).hand, distance, angle)
+  })
+
+  from = warehouse.resting[..arm.links.size]
+  expect solve(arm, Shelf.new([]), from, grasps, Options { tolerance }).moves.size >= 980
+}
+
+test "slack in one tolerance excuses nothing else, and never puts a grasp out of reach" (
+  seed: u32,
+) {
+  set_time_limit(120s)
+
+  var rng = random.new(seed)
+  (links, hand, boxes) = (any_links(edit rng), any_pose(edit rng, 0.2), any_boxes(edit rng))
+  arm = Arm.new(links, hand)
+  sizes = [1e-8, 1e-4, 0.02, 0.5, 4.0]
+  tolerance = Tolerance { distance: sizes[rng.below(5)], angle: sizes[rng.below(5)] }
+
+  // The first two can be met within the tolerance, and the others may not be.
+  grasps = [(0.5, 0.5), (0.99, 0.99), (1.5, 0.1), (0.1, 1.5)].map(((shift, tilt)) => {
+    met = arm.posture(any_angles(edit rng, links)).hand
+    displaced(edit rng, met, shift * tolerance.distance, tilt * tolerance.angle)
+  })
+
+  options = Options { tolerance, starts: 4 }
+  plan = solve(arm, Shelf.new(boxes), any_angles(edit rng, links), grasps, options)
+  expect plan.failures.all(failure => failure.grasp >= 2 or failure.reason is not :out_of_reach(_))
+  for move in plan.moves {
+    (frames, target) = (model.frames(links, hand, move.angles), model.matrix_of(grasps[move.grasp]))
+
+    // A move may be at the very edge of the tolerance, and the model rounds differently.
+    expect model.distance(frames[links.size], target) <= tolerance.distance + 1e-14
+    expect model.angle(frames[links.size], target) <= tolerance.angle + 1e-14
+    expect model.least_gap(links, frames, boxes) > 0.0
+    for i, link in links { expect link.low <= move.angles[i] <= link.high }
+  }
 }
