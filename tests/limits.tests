@@ -3,6 +3,7 @@
 import math { tau }
 import random { Rng }
 import reach { Arm, Options, Shelf, Tolerance, offset, solve }
+import ../demo/warehouse
 import ./agreement { expect_plain_answers }
 import ./samples { between, flat_link, post }
 
@@ -90,4 +91,14 @@ test "a joint stops at its limit if going round would touch a box" {
   shelf = Shelf.new([post(0.9, -0.1501)])
   expect solve(arm, shelf, [1.0], [arm.posture([-0.019]).hand], options).moves is [move]
     and move.angles == [0.0]
+}
+
+test "a nearly straight wrist with a joint near its limit isn't unwound" {
+  (from, to) = each(
+    ([0.5, 0.6, -0.8, 0.2, 0.0, 6.2], [0.3, 0.5, -0.8, 0.4, 0.0, 6.2]),
+    ([0.8, -0.2, -0.2, 3.3, 0.2, -0.8], [0.8, -0.3, -0.1, 3.3, 0.01, -0.6]),
+  )
+
+  arm = warehouse.arm()
+  expect solve(arm, Shelf.new([]), from, [arm.posture(to).hand]).moves[0].seconds <= 0.2
 }
