@@ -102,3 +102,44 @@ test "a nearly straight wrist with a joint near its limit isn't unwound" {
   arm = warehouse.arm()
   expect solve(arm, Shelf.new([]), from, [arm.posture(to).hand]).moves[0].seconds <= 0.2
 }
+
+test "a joint stops at its limit if one that's in line can make the rest of the turn" (seed: u32) {
+  var rng = random.new(seed)
+  limit = [tau / 2.0, 190.0.to_radians(), tau][rng.below(3)]
+  arm = Arm.new(List.filled(2, flat_link(0.0, -limit, limit)), offset(1.0, 0.0, 0.0))
+  (side, turn) = ([1.0, -1.0][rng.below(2)], between(edit rng, 0.05, 2.0))
+  var from = [0.0; 2]
+  from[rng.below(2)] = side * (limit - 0.5 * turn * rng.float())
+
+  size = [1e-9, 1e-4, 1e-3][rng.below(3)]
+  options = Options {
+    tolerance: Tolerance { distance: size, angle: size },
+    starts: [1, 16][rng.below(2)],
+  }
+
+  grasps = [arm.posture([from.sum(), side * turn]).hand]
+  expect solve(arm, Shelf.new([]), from, grasps, options).moves[0].seconds <= turn + 0.01
+  expect_plain_answers(arm, Shelf.new([]), from, grasps, options)
+}
+
+test "a grasp that's 0.1 s away gets a short move, however straight the wrist is at its limits" {
+  set_time_limit(120s)
+
+  arm = warehouse.arm()
+  var rng = random.new(1), long_moves = 0
+  for _ in 0..2000 {
+    var to = arm.links.map(link => 0.7 * between(edit rng, link.low, link.high))
+    to[4] = between(edit rng, -1.0, 1.0) * [0.0, 0.003, 0.02, 0.3][rng.below(4)]
+    for joint in [3, 5] {
+      near_limit = arm.links[joint].high - 0.15 * rng.float().powi(2)
+      to[joint] = [to[joint], near_limit, -near_limit][rng.below(3)]
+    }
+
+    from = List.filled_by(6, j => arm.links[j].limited(to[j] + between(edit rng, -0.2, 0.2)))
+    if solve(arm, Shelf.new([]), from, [arm.posture(to).hand]).moves[0].seconds > 0.2 {
+      long_moves += 1
+    }
+  }
+
+  expect long_moves == 0
+}
