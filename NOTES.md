@@ -20,7 +20,7 @@ None.
 - A part may be called blocked by a box that it doesn't touch if its position overflows an F64, or if its segment is under 1e-150 or over 1e154 from that box.
 - A grasp stalls, and isn't called out of reach, if its place relative to the arm overflows an F64, or if it's too far by less than 1e-300.
 - The search measures in arm lengths, so reachable grasps stall if that length is over 1e154, under 1e-162, or lost in the rounding of the arm's own position. They also stall, with a miss that's NaN, if an endless joint's present angle is about 1e17 or more.
-- A joint that can make a full turn takes the allowed turn that's nearest to its present angle. If a search leaves it just past a limit, it's also tried at that limit. That covers 0.01 radians plus four times the tolerances, so near a singular pose it may still be sent the long way round.
+- A joint that can make a full turn takes the allowed turn that's nearest to its present angle. If a search leaves it past a limit, it's also tried at that limit, with the other joints making up for it. That covers any distance for the search from the present pose, and 0.01 radians plus four times the tolerances for the others.
 - The arm's present pose may be past a limit, or touch the shelf. Travel time is still measured from it.
 - Moves with equal times keep the order of their grasps, and so do the failures.
 - A grasp's outcome doesn't depend on the other grasps, and the same request always gets the same plan.

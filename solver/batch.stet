@@ -4,7 +4,7 @@
 // a group. A target whose quickest is blocked then has its other arrivals checked.
 import masks { bitmask_x16 }
 import ./arm { Arm, keeps_limits }
-import ./choice { Choice, Stall, choose, is_valid, joints_at_limit, limit_slack }
+import ./choice { Choice, Stall, choose, is_valid, joints_at_limit, limit_slack, slack_for }
 import ./descent { Attempt, near_error }
 import ./geometry { Pose }
 import ./goal { Miss, Tolerance, miss }
@@ -231,7 +231,7 @@ simd fn Request.first_candidates(
   firsts
 }
 
-// True if one of a target's arrivals would send a joint round for being only just past a limit.
+// True if one of a target's arrivals would send a joint round, and has to be tried at its limit.
 simd fn Request.has_overshot(self, attempts: Attempts, target: Size) -> Bool {
   proved require attempts.has_shape(attempts.arrived.size, @arm.links.size)
   proved require (target + 1) * @searcher.blocks_each() <= attempts.arrived.size
@@ -244,7 +244,8 @@ simd fn Request.has_overshot(self, attempts: Attempts, target: Size) -> Bool {
       row = attempts.angles.chunk(block, @arm.links.size)[j]
       past = bitmask_x16(k => {
         angle = @searcher.chain.arm_angle(j, row.lanes[k])
-        link.nearest_turn(angle, from, @slack) != link.nearest_turn(angle, from)
+        slack = slack_for((block - first) * width + k, @slack)
+        link.nearest_turn(angle, from, slack) != link.nearest_turn(angle, from)
       })
 
       if past & attempts.arrived[block] != 0 { return true }

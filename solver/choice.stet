@@ -1,6 +1,6 @@
 // The searches only propose poses. This module checks them by the plain forward calculation, and
 // chooses the quickest that passes. batch.stet makes the same choice faster, and comes here for a
-// grasp whose pose has to be finished in F64, or has a joint just past a limit.
+// grasp whose pose has to be finished in F64, or has a joint past a limit.
 import math { pi }
 import ./arm { Arm, keeps_limits }
 import ./descent { Attempt, Limits, descend, near_error }
@@ -22,6 +22,12 @@ const finishing_steps = 30
 // it's within the tolerance, and a joint can then be off by several times that.
 pub fn limit_slack(arm: Arm, tolerance: Tolerance) -> F64 {
   min(0.01 + 4.0 * (tolerance.angle + tolerance.distance / arm.scale()), 1.0)
+}
+
+// The search from the present pose is the one that finds a short move, so it's tried at a limit
+// however far past it ended. Near a singular pose, the other joints may make up for all of that.
+pub inline fn slack_for(start: Int, slack: F64) -> F64 {
+  if start == 0 { pi } else { slack }
 }
 
 // What every returned pose has to meet, by the plain forward calculation.
@@ -114,10 +120,10 @@ fn candidates(arm: Arm, from: [F64], slack: F64, attempts: [Attempt]) -> List<Ca
   claim every pose in result { keeps_limits(arm, pose.angles) }
 
   var poses = List<Candidate>()
-  for attempt in attempts {
+  for start, attempt in attempts {
     if not attempt.has_arrived { continue }
-    if is_near_a_limit(arm, attempt.angles, from, slack) {
-      angles = nearest_turns(arm, attempt.angles, from, slack)
+    if is_near_a_limit(arm, attempt.angles, from, slack_for(start, slack)) {
+      angles = nearest_turns(arm, attempt.angles, from, slack_for(start, slack))
       poses.push(Candidate { seconds: arm.travel_time(from, angles), angles, limits: :every_joint })
     }
 

@@ -43,9 +43,10 @@ fn outcome_of(arm: Arm, shelf: Shelf, from: [F64], grasp: Pose, options: Options
     }
   }
 
-  slack = limit_slack(arm, tolerance)
   var candidates = List<(List<F64>, Limits)>()
-  for attempt in attempts.filter(attempt => attempt.has_arrived) {
+  for s, attempt in attempts {
+    if not attempt.has_arrived { continue }
+    slack = if s == 0 { pi } else { limit_slack(arm, tolerance) }
     held = nearest_turns(arm, attempt.angles, from, slack)
     is_near_a_limit = joints_of(arm).any(j => {
       link = arm.links[j]
