@@ -21,9 +21,11 @@ None.
 - A grasp stalls, and isn't called out of reach, if its place relative to the arm overflows an F64, or if it's too far by less than 1e-300.
 - The search measures in arm lengths, so reachable grasps stall if that length is over 1e154, under 1e-162, or lost in the rounding of the arm's own position. They also stall, with a miss that's NaN, if an endless joint's present angle is about 1e17 or more.
 - A joint that can make a full turn takes the allowed turn that's nearest to its present angle. If a search leaves it past a limit, it's also tried at that limit, with the other joints making up for it. That covers any distance for the search from the present pose, and 0.01 radians plus four times the tolerances for the others.
+- A pose that still has to be brought to a limit, or retried, may be passed over if it would save less than a thousandth of the travel time.
 - The arm's present pose may be past a limit, or touch the shelf. Travel time is still measured from it.
 - Moves with equal times keep the order of their grasps, and so do the failures.
 - A grasp's outcome doesn't depend on the other grasps, and the same request always gets the same plan.
 - A blocked grasp names a contact of the quickest pose that arrived.
 - A search may give up the hand's turn for its position, or its position for its turn, as far as the tolerance allows, with any number of joints. An angle of π or more lets the hand face any way.
+- It only does so once it has stalled short of the exact grasp, so it doesn't use the tolerance just to save time. Its move may then use nearly all of both tolerances, even if a nearer pose exists.
 - Any search that ends within the tolerance counts as arrived, so if all such poses touch the shelf, the grasp is blocked and not stalled. A search doesn't steer around boxes.

@@ -4,7 +4,10 @@
 // a group. A target whose quickest is blocked then has its other arrivals checked.
 import masks { bitmask_x16 }
 import ./arm { Arm, keeps_limits }
-import ./choice { Choice, Stall, choose, is_valid, joints_at_limit, limit_slack, slack_for }
+import ./choice {
+  Choice, Stall, choose, hoped_time, is_valid, joints_at_limit, limit_slack, nearest_turns,
+  slack_for,
+}
 import ./descent { Attempt, near_error }
 import ./geometry { Pose }
 import ./goal { Miss, Tolerance, miss }
@@ -15,8 +18,8 @@ import ./group {
 import ./group_contact { Obstacles, Scratch }
 import ./group_posture { angles_of, misses, place_links }
 import ./lanes { Attempts, Searcher }
-import ./retry { retry }
-import ./row { width }
+import ./retry { is_astray, retry }
+import ./row { LaneSet, width }
 import ./shelf { Contact, Shelf }
 import ./wrist { Wrist }
 
@@ -85,8 +88,9 @@ pub fn Request.choose_all(self, targets: [Pose]) -> List<Choice> {
     // Whatever replaces a choice has been checked too.
     invariant every j in 0..choices.size { @allows(targets[j], choices[j]) }
 
-    needs_retry = @searcher.stalled_within(attempts, i, @near_error)
-    if not (needs_retry or attempts.has_arrived(firsts[i])) { continue }
+    has_arrived = attempts.has_arrived(firsts[i])
+    came_near = @searcher.stalled_within(attempts, i, @near_error)
+    if not (has_arrived or came_near) { continue }
     if choice is :blocked(_) {
       if hopeless[i] { continue }
       others = @other_arrivals(attempts, times, i, firsts[i])
@@ -98,14 +102,19 @@ pub fn Request.choose_all(self, targets: [Pose]) -> List<Choice> {
     // A pose that arrived in F32 and misses in F64 has to be finished, and so may one that's
     // brought back to a limit. That's left to plain code, as a retry is. It may fail, so it needs
     // the searches that were skipped.
-    if needs_retry or choice is :stalled(_) or @has_overshot(attempts, i) {
-      var own = if hopeless[i] {
-        @searcher.attempts_at(@searcher.search([targets[i]]), 0)
-      } else {
-        @searcher.attempts_at(attempts, i)
-      }
+    needs_finishing = has_arrived and (choice is :stalled(_) or @has_overshot(attempts, i, choice))
+    if not (needs_finishing or came_near) { continue }
+    var own = if hopeless[i] {
+      @searcher.attempts_at(@searcher.search([targets[i]]), 0)
+    } else {
+      @searcher.attempts_at(attempts, i)
+    }
 
-      @retry_near(targets[i], edit own)
+    if needs_finishing {
+      choice = choose(@arm, @obstacles.shelf, @from, targets[i], @tolerance, own)
+    }
+
+    if @retry_near(targets[i], choice, edit own) {
       choice = choose(@arm, @obstacles.shelf, @from, targets[i], @tolerance, own)
     }
   }
@@ -113,20 +122,27 @@ pub fn Request.choose_all(self, targets: [Pose]) -> List<Choice> {
   choices
 }
 
-// Gives another try to each of a target's searches that stalled near it.
-fn Request.retry_near(self, target: Pose, edit attempts: [Attempt]) {
+// Gives another try to each of a target's searches that stalled near it, and may improve on
+// `choice`. Returns whether any then arrived.
+fn Request.retry_near(self, target: Pose, choice: Choice, edit attempts: [Attempt]) -> Bool {
+  proved require if choice is :found(angles) { angles.size == @arm.links.size }
   proved require attempts.size == @starts.size
   proved require every attempt in attempts { attempt.angles.size == @arm.links.size }
 
   claim every attempt in attempts { attempt.angles.size == @arm.links.size }
 
   steps = @searcher.max_steps
+  var any_arrived = false
   for s, edit attempt in attempts {
     if attempt.has_arrived or not (attempt.error <= @near_error) { continue }
-    if retry(@arm, target, @tolerance, @starts[s], attempt.angles, steps) is some(arrival) {
+    if not (is_astray(attempt) or @could_beat(choice, s, attempt.angles)) { continue }
+    if retry(@arm, target, @tolerance, @starts[s], attempt, steps) is some(arrival) {
       attempt = arrival
+      any_arrived = true
     }
   }
+
+  any_arrived
 }
 
 // Returns whether each target is known to block every pose that reaches it, in the same way.
@@ -231,28 +247,47 @@ simd fn Request.first_candidates(
   firsts
 }
 
-// True if one of a target's arrivals would send a joint round, and has to be tried at its limit.
-simd fn Request.has_overshot(self, attempts: Attempts, target: Size) -> Bool {
+// True if one of a target's arrivals would send a joint round, and is worth trying at its limit.
+simd fn Request.has_overshot(self, attempts: Attempts, target: Size, choice: Choice) -> Bool {
   proved require attempts.has_shape(attempts.arrived.size, @arm.links.size)
   proved require (target + 1) * @searcher.blocks_each() <= attempts.arrived.size
+  proved require if choice is :found(angles) { angles.size == @arm.links.size }
 
   first = target * @searcher.blocks_each()
-  for j, link in @arm.links {
-    if not link.turns_fully() { continue }
-    from = @from[j]
-    for block in first..first + @searcher.blocks_each() {
-      row = attempts.angles.chunk(block, @arm.links.size)[j]
-      past = bitmask_x16(k => {
-        angle = @searcher.chain.arm_angle(j, row.lanes[k])
-        slack = slack_for((block - first) * width + k, @slack)
+  for block in first..first + @searcher.blocks_each() {
+    (rows, first_start) = (attempts.angles.chunk(block, @arm.links.size), (block - first) * width)
+    var past: LaneSet = 0
+    for j, link in @arm.links {
+      // A joint that has over half a turn of room each way never has to go round.
+      (from, row) = (@from[j], rows[j])
+      if not link.turns_fully() or min(from - link.low, link.high - from) > 3.2 { continue }
+      past |= bitmask_x16(k => {
+        (angle, slack) =
+          (@searcher.chain.arm_angle(j, row.lanes[k]), slack_for(first_start + k, @slack))
         link.nearest_turn(angle, from, slack) != link.nearest_turn(angle, from)
       })
+    }
 
-      if past & attempts.arrived[block] != 0 { return true }
+    past &= attempts.arrived[block]
+    while past != 0 {
+      lane = past.trailing_zeros()
+      past &= past - 1
+      ended = List.filled_by(rows.size, j => @searcher.chain.arm_angle(j, rows[j].lanes[lane]))
+      if @could_beat(choice, first_start + lane, ended) { return true }
     }
   }
 
   false
+}
+
+// True if more work on the pose that a start's search ended at may improve on `choice`.
+fn Request.could_beat(self, choice: Choice, start: Int, ended: [F64]) -> Bool {
+  proved require ended.size == @arm.links.size
+  proved require if choice is :found(angles) { angles.size == @arm.links.size }
+
+  :found(angles) = choice else return true
+  held = nearest_turns(@arm, ended, @from, slack_for(start, @slack))
+  hoped_time(@arm, @from, held) <= @arm.travel_time(@from, angles)
 }
 
 // Returns a target's arrivals but for one, quickest first.

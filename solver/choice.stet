@@ -124,7 +124,7 @@ fn candidates(arm: Arm, from: [F64], slack: F64, attempts: [Attempt]) -> List<Ca
     if not attempt.has_arrived { continue }
     if is_near_a_limit(arm, attempt.angles, from, slack_for(start, slack)) {
       angles = nearest_turns(arm, attempt.angles, from, slack_for(start, slack))
-      poses.push(Candidate { seconds: arm.travel_time(from, angles), angles, limits: :every_joint })
+      poses.push(Candidate { seconds: hoped_time(arm, from, angles), angles, limits: :every_joint })
     }
 
     angles = nearest_turns(arm, attempt.angles, from)
@@ -137,6 +137,14 @@ fn candidates(arm: Arm, from: [F64], slack: F64, attempts: [Attempt]) -> List<Ca
 
   poses.sort_by(pose => pose.seconds)
   poses
+}
+
+// The time that a pose is ranked by while it still needs work in F64. That work is slow, and many
+// such poses only tie with one that needs none, so they have to win by a thousandth.
+pub fn hoped_time(arm: Arm, from: [F64], angles: [F64]) -> F64 {
+  require angles.size == arm.links.size, from.size == arm.links.size
+
+  1.001 * arm.travel_time(from, angles)
 }
 
 fn is_near_a_limit(arm: Arm, angles: [F64], from: [F64], slack: F64) -> Bool {
@@ -161,7 +169,7 @@ fn has_gone_round(before: [F64], after: [F64]) -> Bool {
   false
 }
 
-fn nearest_turns(arm: Arm, angles: [F64], from: [F64], slack: F64 = 0.0) -> List<F64> {
+pub fn nearest_turns(arm: Arm, angles: [F64], from: [F64], slack: F64 = 0.0) -> List<F64> {
   require angles.size == arm.links.size, from.size == arm.links.size
 
   claim keeps_limits(arm, result)

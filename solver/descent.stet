@@ -9,7 +9,7 @@ import math
 import ./arm { Arm, Link, Posture }
 import ./gap { Gap }
 import ./geometry { Point, Pose }
-import ./goal { Tolerance, miss, turn_between }
+import ./goal { Miss, Tolerance, gap_length, turn_between }
 
 // In an error, distances count in arm lengths, and a radian counts as this many.
 pub const turn_weight = 0.25
@@ -75,10 +75,7 @@ pub fn descend(
 
     wanted = gaps.wanted()
     error = math.dot(wanted, wanted)
-    if tolerance.allows(miss(posture.hand, target)) {
-      return Attempt { angles, error, has_arrived: true }
-    }
-
+    if tolerance.allows(gaps.miss()) { return Attempt { angles, error, has_arrived: true } }
     if error < best.error { best = Attempt { angles, error, has_arrived: false } }
     if error < to_beat { (to_beat, idle_steps) = (error * progress, 0) } else { idle_steps += 1 }
     if idle_steps == patience { break }
@@ -97,6 +94,10 @@ pub fn near_error(arm: Arm, tolerance: Tolerance) -> F64 {
 // How far the hand is from its target. `scale` is the arm's length.
 type Gaps { shift: Gap, turn: Gap, scale: F64 }
 
+fn Gaps.miss(self) -> Miss {
+  Miss { distance: gap_length(@shift.whole), angle: gap_length(@turn.whole) }
+}
+
 fn Gaps.wanted(self) -> Motion { @motion(@shift.excess(), @turn.excess()) }
 
 fn Gaps.weigh(self, shift: Point, turn: Point) -> Motion {
@@ -113,6 +114,7 @@ fn step(arm: Arm, limits: Limits, posture: Posture, gaps: Gaps, damping: F64, ed
 
   wanted = gaps.wanted()
   var columns = List<Motion>()
+  columns.reserve(arm.links.size)
   for i, link in arm.links {
     axis = posture.links[i].turn.rotate(link.axis)
     column = gaps.weigh(axis.cross(posture.hand.at - posture.links[i].at), axis)

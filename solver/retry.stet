@@ -6,26 +6,28 @@ import ./descent { Attempt, descend }
 import ./geometry { Pose }
 import ./goal { Tolerance }
 
+// A lane that stalls with more error than this may have been led far from the nearest pose that
+// will do, by chasing a turn that isn't needed. It's 0.003 arm lengths, or 0.013 radians.
+pub fn is_astray(stalled: Attempt) -> Bool { stalled.error > 1e-5 }
+
 // Returns an attempt that arrived in place of one that stalled, if it finds any.
-//
-// It begins again at the start, since chasing a turn that isn't needed may have led the lane far
-// from the nearest pose that will do. Failing that, it carries on from where the lane stalled.
 pub fn retry(
   arm: Arm,
   target: Pose,
   tolerance: Tolerance,
   start: [F64],
-  stalled_at: [F64],
+  stalled: Attempt,
   max_steps: Int,
 ) -> Attempt? {
-  require start.size == arm.links.size, stalled_at.size == arm.links.size
+  require start.size == arm.links.size, stalled.angles.size == arm.links.size
 
   claim if result is some(attempt) { attempt.angles.size == arm.links.size }
 
-  for angles in [start, stalled_at] {
-    attempt = descend(arm, target, tolerance, angles, max_steps, heading: :within_tolerance)
-    if attempt.has_arrived { return attempt }
+  if is_astray(stalled) {
+    afresh = descend(arm, target, tolerance, start, max_steps, heading: :within_tolerance)
+    if afresh.has_arrived { return afresh }
   }
 
-  none
+  onward = descend(arm, target, tolerance, stalled.angles, max_steps, heading: :within_tolerance)
+  if onward.has_arrived { onward } else { none }
 }

@@ -1,16 +1,16 @@
-595282 moves, 182668 blocked, 171575 stalled, 50475 out of reach, hash c7fc6795f0f7d3d3
+595279 moves, 182668 blocked, 171578 stalled, 50475 out of reach, hash 4083ea65a0f43122
 no grasps                  | 0 moves, 0 blocked, 0 stalled, 0 out of reach, hash 0000000000000000
-one grasp                  | 3266 moves, 1159 blocked, 485 stalled, 90 out of reach, hash fd2b9a70da8cd693
+one grasp                  | 3266 moves, 1159 blocked, 485 stalled, 90 out of reach, hash 8c05c301b5971dca
 one grasp, one start       | 3186 moves, 1172 blocked, 552 stalled, 90 out of reach, hash 4c97a04fc235146d
 one grasp, 1,000 starts    | 117 moves, 29 blocked, 37 stalled, 17 out of reach, hash e4b5412384043409
-20 grasps                  | 10904 moves, 2740 blocked, 4651 stalled, 1705 out of reach, hash 0b2d30cf8c19f714
-500 grasps, one start      | 48535 moves, 15315 blocked, 27945 stalled, 8205 out of reach, hash 660b897c3858db65
+20 grasps                  | 10904 moves, 2740 blocked, 4651 stalled, 1705 out of reach, hash c9a1d44a3f687051
+500 grasps, one start      | 48535 moves, 15314 blocked, 27946 stalled, 8205 out of reach, hash 32b9bfc50bfe49e9
 500 grasps, 3 steps        | 1268 moves, 232 blocked, 90295 stalled, 8205 out of reach, hash a91a00d81412ac73
 500 grasps, to a nanometer | 11277 moves, 2653 blocked, 4625 stalled, 1445 out of reach, hash d5883217c53e177b
 500 grasps, to 2 cm        | 36320 moves, 5265 blocked, 7320 stalled, 1095 out of reach, hash 2e9bf33ebefa4c97
-500 grasps, no boxes       | 34007 moves, 0 blocked, 12018 stalled, 3975 out of reach, hash e53e0fcf5dc926d5
+500 grasps, no boxes       | 34007 moves, 0 blocked, 12018 stalled, 3975 out of reach, hash 0d34dd7efd87c089
 500 grasps, 5,000 boxes    | 3026 moves, 484 blocked, 1075 stalled, 415 out of reach, hash de41dc1f23d4f4b6
 one grasp, 5,000 boxes     | 324 moves, 28 blocked, 107 stalled, 41 out of reach, hash 9445c61dce3399ae
 500 grasps, 3 joints       | 0 moves, 0 blocked, 44380 stalled, 5620 out of reach, hash 9aa7e0cbc38aefdb
 500 grasps, 100 joints     | 838 moves, 1662 blocked, 0 stalled, 0 out of reach, hash 108ba762d2ae5019
-200,000 grasps             | 130543 moves, 45442 blocked, 20045 stalled, 3970 out of reach, hash dbe4a3a67b78fcda
+200,000 grasps             | 130543 moves, 45442 blocked, 20045 stalled, 3970 out of reach, hash 63e6f38104111ace

@@ -34,19 +34,45 @@ fn outcome_of(arm: Arm, shelf: Shelf, from: [F64], grasp: Pose, options: Options
 
   starts = starting_poses(arm, from, options.starts, options.seed)
   var attempts = search(arm, target, tolerance, starts, options.max_steps)
-  near = 2.0 * ((tolerance.distance / arm.scale()).powi(2) + (tolerance.angle / 4.0).powi(2))
+  first = choose(arm, shelf, from, target, tolerance, attempts)
   for s, edit attempt in attempts {
-    for angles in [copy starts[s], copy attempt.angles] {
-      if attempt.has_arrived or not (attempt.error <= near) { break }
+    if attempt.has_arrived or not (attempt.error <= near_error(arm, tolerance)) { continue }
+    held = nearest_turns(arm, attempt.angles, from, slack_of(s, arm, tolerance))
+    is_slower =
+      first is :found(found) and 1.001 * arm.travel_time(from, held) > arm.travel_time(from, found)
+
+    var tries = List<List<F64>>()
+    if attempt.error > 1e-5 { tries.push(starts[s]) }
+    if attempt.error > 1e-5 or not is_slower { tries.push(attempt.angles) }
+    for angles in tries {
       again = descend(arm, target, tolerance, angles, options.max_steps, heading: :within_tolerance)
-      if again.has_arrived { attempt = again }
+      if again.has_arrived and not attempt.has_arrived { attempt = again }
     }
   }
 
+  choose(arm, shelf, from, target, tolerance, attempts)
+}
+
+fn near_error(arm: Arm, tolerance: Tolerance) -> F64 {
+  2.0 * ((tolerance.distance / arm.scale()).powi(2) + (tolerance.angle / 4.0).powi(2))
+}
+
+fn slack_of(start: Int, arm: Arm, tolerance: Tolerance) -> F64 {
+  if start == 0 { pi } else { limit_slack(arm, tolerance) }
+}
+
+fn choose(
+  arm: Arm,
+  shelf: Shelf,
+  from: [F64],
+  target: Pose,
+  tolerance: Tolerance,
+  attempts: [Attempt],
+) -> Outcome {
   var candidates = List<(List<F64>, Limits)>()
   for s, attempt in attempts {
     if not attempt.has_arrived { continue }
-    slack = if s == 0 { pi } else { limit_slack(arm, tolerance) }
+    slack = slack_of(s, arm, tolerance)
     held = nearest_turns(arm, attempt.angles, from, slack)
     is_near_a_limit = joints_of(arm).any(j => {
       link = arm.links[j]
@@ -57,12 +83,16 @@ fn outcome_of(arm: Arm, shelf: Shelf, from: [F64], grasp: Pose, options: Options
     candidates.push((nearest_turns(arm, attempt.angles, from), :unless_full_turn))
   }
 
+  candidates.sort_by(((angles, limits)) => {
+    (if limits is :every_joint { 1.001 } else { 1.0 }) * arm.travel_time(from, angles)
+  })
+
   var valid = List<List<F64>>(), first_blocked: Outcome? = none
-  for (angles, limits) in candidates.sorted_by(((angles, _)) => arm.travel_time(from, angles)) {
+  for (angles, limits) in candidates {
     var outcome = examine(arm, shelf, target, tolerance, angles)
     if outcome is :failed(:stalled(_)) {
       var finished = descend(arm, target, tolerance, angles, 30, limits)
-      if not finished.has_arrived and finished.error <= near {
+      if not finished.has_arrived and finished.error <= near_error(arm, tolerance) {
         finished = descend(arm, target, tolerance, finished.angles, 30, limits, :within_tolerance)
       }
 
