@@ -117,7 +117,7 @@ pub fn rack() -> Shelf {
   Shelf.new(boxes, clearance: 0.005)
 }
 
-fn between(edit rng: Rng, low: F64, high: F64) -> F64 { low + (high - low) * rng.float() }
+pub fn between(edit rng: Rng, low: F64, high: F64) -> F64 { low + (high - low) * rng.float() }
 
 // Returns angles from the middle half of each joint's range.
 pub fn present_pose(edit rng: Rng, arm: Arm) -> List<F64> {
