@@ -52,10 +52,12 @@ A move's `angles` has one angle for each link. A grasp is a `Pose { at, turn }`,
 
 | Option | Default | What it sets |
 |-|-|-|
-| `tolerance` | `Tolerance { distance: 1e-4, angle: 1e-3 }` | How far the hand may be from a grasp |
+| `tolerance` | `Tolerance { distance: 1e-4, angle: 1e-3 }` | How far the hand may be from a grasp. Each is a limit of its own, and an angle of π or more lets the hand face any way |
 | `starts` | 16 | How many poses each grasp's search starts from |
-| `max_steps` | 60 | How many times a lane adjusts the joints from each start |
+| `max_steps` | 60 | How many times a lane adjusts the joints from each start. Each retry gets as many again |
 | `seed` | 0 | Which starts are tried, besides the arm's present pose |
+
+Where the arm can't meet a grasp exactly, the search gives up the hand's turn for its position, or its position for its turn. Such a move may use nearly all of both tolerances, so allow only what your gripper can take.
 
 demo/ has a six-joint arm that chooses among 420 grasps in a rack. Start from its warehouse.stet to describe your own.
 ```sh
@@ -65,7 +67,9 @@ stet build demo/main.stet -o tmp/demo && tmp/demo
 ## How it works
 `solve` deals the grasps into batches, and solves those on all the cores. A plan is the same on any number of cores, and `STET_CORES` limits how many are used.
 
-In a batch, SIMD lanes each run damped least squares in F32 from their own start, and take the next search as soon as theirs arrives or stalls. They only propose poses. Those that arrived are checked in F64, quickest first, and the first that passes is the grasp's move. A pose that has a joint just past a limit is also tried with it at the limit, before it's sent a whole turn round. The check does the plain forward calculation's own operations on eight poses at once. If a grasp puts the end of the arm well inside a box, its searches stop once one has arrived, since the rest couldn't change its outcome.
+In a batch, SIMD lanes each run damped least squares in F32 from their own start, and take the next search as soon as theirs arrives or stalls. They only propose poses. Those that arrived are checked in F64, quickest first, and the first that passes is the grasp's move. The check does the plain forward calculation's own operations on eight poses at once. If a grasp puts the end of the arm well inside a box, its searches stop once one has arrived, since the rest couldn't change its outcome.
+
+Two things are left to a search in plain F64. A lane that stalls near its grasp is retried there, counting only the part of each miss that's beyond its tolerance. And a pose that has a joint past a limit is tried with it at the limit, before it's sent a whole turn round, so that a straight wrist's other joint can make the rest of the turn.
 
 A shift of 2,000 picks, with 500 grasps each, two arms and 40 boxes, takes this long on an AMD EPYC server, in about 3.5 MB:
 
@@ -80,6 +84,26 @@ stet build bench/shift.stet -o tmp/shift && tmp/shift
 A pick is so short that the extra cores only help if they're really free. On a virtual machine whose host was busy, four were no quicker than one.
 
 bench/unusual.stet times other kinds of request, and bench/main.stet compares the lanes with a search in plain F64. One grasp takes 6 µs, and a million in one call took 0.6 s and 190 MB. A tolerance that's finer than about 1e-5 arm lengths takes about four times as long, since its poses are finished one at a time in F64.
+
+A loose tolerance takes longer too, since more lanes are retried. Picks from the rack that are allowed 2 cm and 0.3 radians take 6.5 ms for 500 grasps on four cores. That's about 20 times as long as the default tolerance takes, and the next table has other cases.
+
+## How often it misses
+bench/misses.stet draws 10,000 poses of the demo's arm, or of its first few links, and moves and turns each hand pose by a set amount in a drawn direction. So every grasp can be met within the tolerance. This is how many got no move, and the time for all 10,000 on four cores:
+
+| Tolerance | The grasps are off by | 4 joints | 5 joints | 6 joints |
+|-|-|-:|-:|-:|
+| The default | Nothing | 87 in 4 ms | 89 in 5 ms | 8 in 6 ms |
+| The default | 99% of both tolerances | 171 in 14 ms | 97 in 10 ms | 7 in 6 ms |
+| 0.1 radians | Nothing | 87 in 16 ms | 62 in 37 ms | 0 in 38 ms |
+| 0.1 radians | 0.05 radians | 89 in 100 ms | 61 in 94 ms | 0 in 44 ms |
+| 0.1 radians | 99% of both tolerances | 89 in 111 ms | 71 in 111 ms | 3 in 53 ms |
+| 2 cm | 1 cm | 86 in 58 ms | 75 in 57 ms | 0 in 24 ms |
+| 3.2 radians | 3 radians | 9 in 199 ms | 0 in 220 ms | 0 in 213 ms |
+
+It also draws moves of at most 0.1 s that leave the demo's wrist nearly straight, and within 0.1 radians of a limit. Of 100,000, under 30 took more than 0.2 s with one wrist joint near a limit, and 138 with both. Nearly all of those had the elbow almost straight as well.
+```sh
+stet build bench/misses.stet -o tmp/misses && tmp/misses
+```
 
 ## What's proved, and what's tested
 The *plain check* is the simple F64 code that says where the arm is, how far the hand is from a grasp, and whether a part touches a box: `Arm.posture`, `miss` and `Shelf.contact`.
@@ -104,7 +128,7 @@ The proofs take the claims of Stet's own libraries as given, and that work on se
 
 **Only tested:**
 - That the geometry behind the plain check is right. The forward calculation, the hand's distance from a grasp and the collision test are compared with a separate model that uses matrices, on random crooked arms. So is scaling your quaternions and axes to length 1.
-- That the search finds poses. A solver that called every grasp stalled or blocked would keep all that's proved. This one finds at least 99 in 100 reachable grasps for three arms with six or seven joints, and the lanes arrive about as often as the search in plain F64 does.
-- That `solve` gives exactly the plan of the plain solver in tests/plain.tests, which takes one grasp and one start at a time and skips nothing. So a grasp gets the quickest valid pose that its searches end at, give or take what finishing one in F64 changes. The two share their starts and that finishing.
-- That a grasp that's a short move away gets a short move, even at a joint's limit or the edge of the tolerance. That's tested on a flat arm with three joints.
+- That the search finds poses. A solver that called every grasp stalled or blocked would keep all that's proved. This one finds at least 99 in 100 reachable grasps for three arms with six or seven joints. With five or six, it finds at least 98 in 100 that are off by half of a loose distance or angle. The lanes arrive about as often as the search in plain F64 does.
+- That `solve` gives exactly the plan of the plain solver in tests/plain.tests, which takes one grasp and one start at a time and skips nothing. So a grasp gets the quickest valid pose that its searches end at, give or take what finishing one in F64 changes. The two share their starts, and the search in F64 that finishes and retries.
+- That a grasp that's a short move away gets a short move, even at a joint's limit or the edge of the tolerance. That's tested on flat arms, on two joints in line, and on the demo's wrist when it's nearly straight.
 - What a failure's reason holds: a blocked grasp's contact (even that its link and box exist), how near a stall came, and how far a grasp is out of reach.

@@ -72,7 +72,7 @@ pub spec fn Request.allows(self, target: Pose, choice: Choice) -> Bool {
   if choice is :found(angles) { is_valid(@arm, @obstacles.shelf, target, @tolerance, angles) }
 }
 
-// Returns what `choose` would for each target, after a search from every start.
+// Returns what `choose` would for each target, after a search from every start and any retries.
 pub fn Request.choose_all(self, targets: [Pose]) -> List<Choice> {
   claim result.size == targets.size
   claim every i, choice in result { @allows(targets[i], choice) }

@@ -1,5 +1,5 @@
-// One step of the search in descent.stet, taken in every lane at once. No lane reads another's
-// numbers, so a search gives the same answer whichever lane runs it.
+// One step of descent.stet's search for the exact grasp, taken in every lane at once. No lane reads
+// another's numbers, so a search gives the same answer whichever lane runs it.
 //
 // A search magnifies the smallest difference, so any change to how these round changes the plans.
 // An array of rows that's copied whole goes through memory, so these take and store one at a time.
