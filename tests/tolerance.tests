@@ -112,10 +112,23 @@ test "an angle of pi or more lets the hand face any way" {
     })
 }
 
+test "an angle of exactly pi lets the hand face just the opposite way" {
+  grasp = Pose { turn: Rotation { parts: [1.0, 0.0, 0.0, 0.0] }, at: vec3(0.4, 0.4, 0.0) }
+  expect two_link_plan(grasp, Tolerance { angle: pi }).moves.size == 1
+
+  parts = [-1.347236950843038, -2.3429084528167783, 0.12527407561938125, -0.9328699258694972]
+  expect_elbow_is_kept([1.3530982291349858, 1.5214916987794016], Rotation { parts })
+}
+
 test "a hand that may face any way keeps its elbow, whichever way the grasp faces" (seed: u32) {
   var rng = random.new(seed)
   to = [between(edit rng, -2.0, 2.0), between(edit rng, 1.0, 2.0)]
-  grasp = Pose { ..any_pose(edit rng, 1.0), at: two_link_arm().posture(to).hand.at }
+  expect_elbow_is_kept(to, any_pose(edit rng, 1.0).turn)
+  expect_elbow_is_kept(to, displaced(edit rng, two_link_arm().posture(to).hand, 0.0, pi).turn)
+}
+
+fn expect_elbow_is_kept(to: [F64], turn: Rotation) {
+  grasp = Pose { turn, at: two_link_arm().posture(to).hand.at }
   (from, options) = (to.map(angle => angle + 0.2), Options { tolerance: Tolerance { angle: pi } })
   expect solve(two_link_arm(), Shelf.new([]), from, [grasp], options).moves is [move]
     and move.seconds < 0.11
