@@ -5,7 +5,7 @@
 // Each step solves (J Jᵀ + damping) y = error, and turns the joints by Jᵀ y. J has a column for
 // each joint, which says how the hand moves as that joint turns. The damping shrinks with the
 // error, so steps are cautious far from the target, and as quick as Newton's method near it.
-import math
+import math { pi, tau }
 import ./arm { Arm, Link, Posture }
 import ./gap { Gap }
 import ./geometry { Point, Pose }
@@ -59,8 +59,9 @@ pub fn descend(
 
   claim result.angles.size == start.size
 
-  scale = arm.scale()
-  (distance, angle) = (heading.leeway * tolerance.distance, heading.leeway * tolerance.angle)
+  // No turn is more than pi, so a tolerance of pi has no edge to close in on.
+  angle = heading.leeway * if tolerance.angle < pi { tolerance.angle } else { tau }
+  (distance, scale) = (heading.leeway * tolerance.distance, arm.scale())
   var best = Attempt { angles: copy start, error: F64.infinity(), has_arrived: false }
   var angles = copy start, to_beat = F64.infinity(), idle_steps = 0
   for _ in 0..=max_steps {
