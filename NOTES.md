@@ -1,7 +1,7 @@
 # Notes
 
 ## Open questions
-None.
+- **Should a loose tolerance also be used just to save time?** Today it isn't, so a search that can meet a grasp exactly goes all the way. Of grasps that were 0.1 s away within the tolerance, the demo's arm took over 0.3 s for 4 in 100 when it was allowed 0.1 radians, and for 28 in 100 when it could face any way. Changing that would change plans for grasps that are met exactly.
 
 ## Rules that must always hold
 1. I'm never given a pose that takes a joint past its limits.

@@ -85,7 +85,7 @@ A pick is so short that the extra cores only help if they're really free. On a v
 
 bench/unusual.stet times other kinds of request, and bench/main.stet compares the lanes with a search in plain F64. One grasp takes 6 µs, and a million in one call took 0.6 s and 190 MB. A tolerance that's finer than about 1e-5 arm lengths takes about four times as long, since its poses are finished one at a time in F64.
 
-A loose tolerance takes longer too, since more lanes are retried. Picks from the rack that are allowed 2 cm and 0.3 radians take 6.5 ms for 500 grasps on four cores. That's about 20 times as long as the default tolerance takes, and the next table has other cases.
+A loose tolerance takes longer too, since more lanes are retried. Picks from the rack that are allowed 2 cm and 0.3 radians take 6.5 ms for 500 grasps on four cores. That's about 20 times as long as the default tolerance takes. A million grasps that could face any way took 15 s and 200 MB, and the next table has other cases.
 
 ## How often it misses
 bench/misses.stet draws 10,000 poses of the demo's arm, or of its first few links, and moves and turns each hand pose by a set amount in a drawn direction. So every grasp can be met within the tolerance. This is how many got no move, and the time for all 10,000 on four cores:

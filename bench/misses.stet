@@ -71,7 +71,6 @@ fn main() {
   }
 
   Console.print("Short moves that took over 0.2 s, of {10 * draws}:")
-  Console.print(
-    "{long_moves([3])} at joint 3's limits, {long_moves([5])} at joint 5's and {long_moves([3, 5])} at both"
-  )
+  Console.print("{long_moves([3])} at joint 3's limits, {long_moves([5])} at joint 5's")
+  Console.print("{long_moves([3, 5])} at both")
 }
