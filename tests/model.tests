@@ -64,6 +64,24 @@ pub fn angle(a: Matrix, b: Matrix) -> F64 {
   2.0 * min((squares / 8.0).sqrt(), 1.0).asin()
 }
 
+// Returns the angles at `count + 1` evenly spaced moments of a leg, from its start to its end.
+pub fn moments(from: [F64], to: [F64], count: Int) -> List<List<F64>> {
+  List.filled_by(count + 1, k => {
+    share = F64(k) / F64(count)
+    List.filled_by(from.size, i => (1.0 - share) * from[i] + share * to[i])
+  })
+}
+
+// Returns a frame that's moved to a point that's given in it.
+pub fn moved(frame: Matrix, to: Point) -> Matrix {
+  var result = frame
+  for i in 0..3 {
+    result[i][3] += frame[i][0] * to.x + frame[i][1] * to.y + frame[i][2] * to.z
+  }
+
+  result
+}
+
 fn distance_to_box(frame: Matrix, point: Point, box: Bounds) -> F64 {
   (low, high) = ([box.low.x, box.low.y, box.low.z], [box.high.x, box.high.y, box.high.z])
   var squares = 0.0
