@@ -1,12 +1,14 @@
 // A leg is only clear if the arm clears the shelf at every moment of it.
-import random { Rng }
+import random
 import vectors { vec3 }
 import ../solver/arm { Arm, Link }
 import ../solver/geometry { Capsule, Point, offset }
 import ../solver/leg { drifts, leg_contact }
 import ../solver/shelf { Bounds, Contact, Shelf }
 import ./model
-import ./samples { any_angles, any_boxes, any_links, any_pose, between, flat_arm, flat_link, post }
+import ./samples {
+  any_angles, any_boxes, any_links, any_pose, between, flat_arm, flat_link, nearby, post,
+}
 
 // One endless joint, whose body is a point that's 1 from its axis.
 fn needle() -> Arm {
@@ -64,12 +66,6 @@ test "a leg of countless turns gets an answer" {
 
   // Beyond 2e16 radians, the plain check can't place the arm, and so takes it to touch any box.
   expect (leg_contact(needle(), Shelf.new([post(9.0, 0.0)]), [far], [0.0]) is none) == (far < 2e16)
-}
-
-// Returns angles that are up to a drawn size from these, which may be small or over a turn.
-fn nearby(edit rng: Rng, angles: [F64]) -> List<F64> {
-  size = 10.0.pow(between(edit rng, -3.0, 1.0))
-  angles.map(angle => if rng.chance(0.3) { angle } else { angle + between(edit rng, -size, size) })
 }
 
 test "no part moves further than its link's drift, by the model" (seed: u32) {

@@ -82,6 +82,25 @@ pub fn moved(frame: Matrix, to: Point) -> Matrix {
   result
 }
 
+// Returns how far a frame's origin is from the segment between two others', by a ternary search.
+pub fn distance_to_segment(frame: Matrix, from: Matrix, to: Matrix) -> F64 {
+  var low = 0.0, high = 1.0
+  for _ in 0..80 {
+    (a, b) = (low + (high - low) / 3.0, high - (high - low) / 3.0)
+    if distance_to_mix(frame, from, to, a) < distance_to_mix(frame, from, to, b) {
+      high = b
+    } else {
+      low = a
+    }
+  }
+
+  distance_to_mix(frame, from, to, low)
+}
+
+fn distance_to_mix(frame: Matrix, from: Matrix, to: Matrix, share: F64) -> F64 {
+  [0, 1, 2].sum(i => (frame[i][3] - (1.0 - share) * from[i][3] - share * to[i][3]).powi(2)).sqrt()
+}
+
 fn distance_to_box(frame: Matrix, point: Point, box: Bounds) -> F64 {
   (low, high) = ([box.low.x, box.low.y, box.low.z], [box.high.x, box.high.y, box.high.z])
   var squares = 0.0

@@ -75,6 +75,12 @@ pub fn any_angles(edit rng: Rng, links: [Link]) -> List<F64> {
   links.map(link => between(edit rng, max(link.low, -9.0), min(link.high, 9.0)))
 }
 
+// Returns angles that are up to a drawn size from these, which may be small or over a turn.
+pub fn nearby(edit rng: Rng, angles: [F64]) -> List<F64> {
+  size = 10.0.pow(between(edit rng, -3.0, 1.0))
+  angles.map(angle => if rng.chance(0.3) { angle } else { angle + between(edit rng, -size, size) })
+}
+
 // Returns a box that stands across the flat arm's plane.
 pub fn post(x: F64, y: F64, half_width: F64 = 0.1) -> Bounds {
   Bounds {
