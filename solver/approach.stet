@@ -1,0 +1,130 @@
+// Proposes the poses of an approach, by backing the hand out from a pose that meets the grasp.
+// Nothing here looks at the shelf.
+import math { tau }
+import ./arm { Arm, keeps_limits }
+import ./corridor { Corridor }
+import ./descent { Limits, descend }
+import ./geometry { Point, Pose }
+import ./goal { Tolerance, miss }
+
+// An approach is cut into this many steps, and each leg takes a whole number of them. An ordinary
+// leg takes a great many, but a fine sway or a nearly singular pose needs short ones.
+const steps = 1 << 20
+
+// If the search can't even move the hand this little further, it has stalled.
+const short_stride = steps / 64
+
+// How many times the joints may be adjusted for one pose. It's usually three or four.
+const max_adjustments = 30
+
+// The poses of an approach, from the one at the stand-off to the one at the grasp.
+pub data Path { poses: List<List<F64>> }
+
+pub spec fn Path.fits(self, arm: Arm) -> Bool {
+  @poses.size > 0 and every pose in @poses { pose.size == arm.links.size }
+}
+
+// Returns a path that leads to `end`, or none if the search stalls.
+pub fn follow(arm: Arm, corridor: Corridor, end: [F64], limits: Limits) -> Path? {
+  require end.size == arm.links.size
+
+  claim if result is some(path) { path.fits(arm) }
+
+  var poses: List<List<F64>> = [copy end]
+  if corridor.approach == Point.zero() { return Path { poses } }
+
+  // The hand keeps the miss that it has at the grasp, so that it travels by just the approach. It
+  // only uses the tolerance once that has failed, and from then on.
+  var kept: Pose? = arm.posture(end).hand
+  var done = 0, stride = steps
+  while done < steps {
+    decreases (steps - done, stride)
+    invariant 0 <= done <= steps and 1 <= stride <= 2 * steps
+    invariant poses.size > 0 and every pose in poses { pose.size == arm.links.size }
+
+    stride = min(stride, steps - done)
+    last = poses[poses.size - 1]
+    next = step_back(arm, corridor, last, F64(done + stride) / F64(steps), kept, limits)
+    if next is some(step) and corridor.holds(arm, step.angles, last) {
+      if not step.is_exact { kept = none }
+      poses.push(step.angles)
+      (done, stride) = (done + stride, 2 * stride)
+    } else if stride == 1 or (next is none and stride <= short_stride) {
+      return none
+    } else {
+      stride /= 2
+    }
+  }
+
+  poses.reverse()
+  Path { poses }
+}
+
+data Step { angles: List<F64>, is_exact: Bool }
+
+// Searches from `last` for a pose that's a share of the approach back from the grasp. If `hand` is
+// given, it first aims for exactly that pose, moved back as far.
+fn step_back(
+  arm: Arm,
+  corridor: Corridor,
+  last: [F64],
+  back: F64,
+  hand: Pose?,
+  limits: Limits,
+) -> Step? {
+  require last.size == arm.links.size
+
+  claim if result is some(step) { step.angles.size == arm.links.size }
+
+  // A pose on the way leaves half of the sway for the legs on either side of it.
+  allowed = corridor.widened(if back < 1.0 { 0.5 } else { 0.0 })
+  waypoint = corridor.waypoint(back)
+  if hand is some(at_grasp) {
+    aim = Pose { ..at_grasp, at: at_grasp.at + (waypoint.at - corridor.grasp.at) }
+    exact = descend(arm, aim, precision(corridor), last, max_adjustments, limits)
+    if allowed.allows(miss(arm.posture(exact.angles).hand, waypoint)) {
+      return Step { angles: exact.angles, is_exact: true }
+    }
+  }
+
+  rough = descend(arm, waypoint, allowed, last, max_adjustments, limits, :within_tolerance)
+  if rough.has_arrived { Step { angles: rough.angles, is_exact: false } } else { none }
+}
+
+// How near an exact step comes to its aim before it stops.
+fn precision(corridor: Corridor) -> Tolerance {
+  Tolerance {
+    distance: 0.01 * min(corridor.tolerance.distance, corridor.sway.distance),
+    angle: 0.01 * min(corridor.tolerance.angle, corridor.sway.angle),
+  }
+}
+
+// Gives each joint that turns fully the turn that keeps the whole path within its limits, and
+// starts nearest to `origin`. Returns none if a joint has no such turn.
+pub fn Path.turned_toward(self, arm: Arm, origin: [F64]) -> Path? {
+  proved require @fits(arm), origin.size == arm.links.size
+
+  claim if result is some(path) {
+    path.fits(arm) and every pose in path.poses { keeps_limits(arm, pose) }
+  }
+
+  var shifts = List.filled(arm.links.size, 0.0)
+  for i, link in arm.links {
+    if not link.turns_fully() { continue }
+    var fewest = -F64.infinity(), most = F64.infinity()
+    for pose in @poses {
+      fewest = max(fewest, ((link.low - pose[i]) / tau).ceil())
+      most = min(most, ((link.high - pose[i]) / tau).floor())
+    }
+
+    if not (fewest <= most) { return none }
+    shifts[i] = tau * ((origin[i] - @poses[0][i]) / tau).round().clamp(fewest, most)
+  }
+
+  // A shifted angle may be past its limit by a rounding.
+  Path {
+    poses: @poses.map(pose => {
+      List.filled_by(arm.links.size, i => arm.links[i].limited(pose[i] + shifts[i]))
+    }),
+  }
+}
