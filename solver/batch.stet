@@ -5,8 +5,8 @@
 import masks { bitmask_x16 }
 import ./arm { Arm, keeps_limits }
 import ./choice {
-  Choice, Stall, choose, hoped_time, is_valid, joints_at_limit, limit_slack, nearest_turns,
-  slack_for,
+  Choice, Stall, choose, clear_poses, hoped_time, is_valid, joints_at_limit, limit_slack,
+  nearest_turns, slack_for,
 }
 import ./descent { Attempt, near_error }
 import ./geometry { Pose }
@@ -122,10 +122,19 @@ pub fn Request.choose_all(self, targets: [Pose]) -> List<Choice> {
   choices
 }
 
+// Returns every clear pose that a target's searches find. No retry is skipped for being too slow.
+pub fn Request.all_poses(self, target: Pose) -> List<List<F64>> {
+  claim every angles in result { angles.size == @arm.links.size }
+
+  var attempts = @searcher.attempts_at(@searcher.search([target]), 0)
+  _ = @retry_near(target, none, edit attempts)
+  clear_poses(@arm, @obstacles.shelf, @from, target, @tolerance, attempts)
+}
+
 // Gives another try to each of a target's searches that stalled near it, and may improve on
-// `choice`. Returns whether any then arrived.
-fn Request.retry_near(self, target: Pose, choice: Choice, edit attempts: [Attempt]) -> Bool {
-  proved require if choice is :found(angles) { angles.size == @arm.links.size }
+// `choice`, if there is one. Returns whether any then arrived.
+fn Request.retry_near(self, target: Pose, choice: Choice?, edit attempts: [Attempt]) -> Bool {
+  proved require if choice is some(:found(angles)) { angles.size == @arm.links.size }
   proved require attempts.size == @starts.size
   proved require every attempt in attempts { attempt.angles.size == @arm.links.size }
 
@@ -135,7 +144,10 @@ fn Request.retry_near(self, target: Pose, choice: Choice, edit attempts: [Attemp
   var any_arrived = false
   for s, edit attempt in attempts {
     if attempt.has_arrived or not (attempt.error <= @near_error) { continue }
-    if not (is_astray(attempt) or @could_beat(choice, s, attempt.angles)) { continue }
+    if choice is some(best) and not (is_astray(attempt) or @could_beat(best, s, attempt.angles)) {
+      continue
+    }
+
     if retry(@arm, target, @tolerance, @starts[s], attempt, steps) is some(arrival) {
       attempt = arrival
       any_arrived = true

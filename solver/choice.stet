@@ -61,15 +61,7 @@ pub fn choose(
   for candidate in candidates(arm, from, limit_slack(arm, tolerance), attempts) {
     invariant every angles in valid { is_valid(arm, shelf, target, tolerance, angles) }
 
-    var choice = examine(arm, shelf, target, tolerance, candidate.angles)
-
-    // A pose may miss because the tolerance is too fine for F32, or a joint stopped at its limit.
-    if choice is :stalled(_) {
-      finished = finish(arm, target, tolerance, candidate)
-      choice = examine(arm, shelf, target, tolerance, nearest_turns(arm, finished.angles, from))
-    }
-
-    match choice {
+    match settle(arm, shelf, from, target, tolerance, candidate) {
       :found(angles) => {
         valid.push(angles)
 
@@ -95,8 +87,52 @@ pub fn choose(
   examine(arm, shelf, target, tolerance, nearest_turns(arm, nearest.angles, from))
 }
 
+// Returns every pose that `choose` could pick from, and not just the quickest.
+pub fn clear_poses(
+  arm: Arm,
+  shelf: Shelf,
+  from: [F64],
+  target: Pose,
+  tolerance: Tolerance,
+  attempts: [Attempt],
+) -> List<List<F64>> {
+  require from.size == arm.links.size
+  proved require every attempt in attempts { attempt.angles.size == arm.links.size }
+
+  claim every angles in result { angles.size == arm.links.size }
+
+  var poses = List<List<F64>>()
+  for candidate in candidates(arm, from, limit_slack(arm, tolerance), attempts) {
+    if settle(arm, shelf, from, target, tolerance, candidate) is :found(angles) {
+      poses.push_unique(angles)
+    }
+  }
+
+  poses
+}
+
 // A pose to check, its travel time, and the limits to keep if it has to be finished in F64.
 type Candidate { angles: List<F64>, seconds: F64, limits: Limits }
+
+// Checks a candidate, and finishes it in F64 if it misses. That may be because the tolerance is too
+// fine for F32, or a joint stopped at its limit.
+fn settle(
+  arm: Arm,
+  shelf: Shelf,
+  from: [F64],
+  target: Pose,
+  tolerance: Tolerance,
+  candidate: Candidate,
+) -> Choice {
+  proved require from.size == arm.links.size, keeps_limits(arm, candidate.angles)
+
+  claim if result is :found(angles) { is_valid(arm, shelf, target, tolerance, angles) }
+
+  choice = examine(arm, shelf, target, tolerance, candidate.angles)
+  if choice is not :stalled(_) { return choice }
+  finished = finish(arm, target, tolerance, candidate)
+  examine(arm, shelf, target, tolerance, nearest_turns(arm, finished.angles, from))
+}
 
 // Heads for the exact grasp, and only uses the tolerance if that isn't enough.
 fn finish(arm: Arm, target: Pose, tolerance: Tolerance, candidate: Candidate) -> Attempt {
