@@ -1,8 +1,9 @@
 // Finds a robot arm's joint angles for many candidate grasps at once, and ranks the valid ones by
 // how long the arm takes to get there.
 //
-// Describe the arm with `Arm.new` and the shelf with `Shelf.new`, and call `solve`. Lengths are in
-// any one unit, angles in radians and times in seconds.
+// Describe the arm with `Arm.new` and the shelf with `Shelf.new`. Then call `solve` for final
+// poses, or `plan_routes` for clear ways to them. Lengths are in any one unit, angles in radians
+// and times in seconds.
 
 pub module
 
@@ -15,11 +16,14 @@ import parallel
 import ./solver/arm as arms { is_travel_time }
 import ./solver/batch { Request }
 import ./solver/choice { Choice, is_valid }
+import ./solver/corridor as corridors { Corridor }
 import ./solver/dealing { deal, gather }
 import ./solver/envelope { Envelope, is_ordinary_arm, no_angles_reach, too_far_is_unreachable }
 import ./solver/geometry { normalized }
 import ./solver/goal
 import ./solver/plan { Outcome, mentions, rank }
+import ./solver/route as routes { RouteOutcome, rank_routes }
+import ./solver/router { Router }
 import ./solver/shelf as shelves
 import ./solver/starts { starting_poses }
 
@@ -42,6 +46,11 @@ pub type Move = plan.Move
 pub type Failure = plan.Failure
 pub type Reason = plan.Reason
 pub type Plan = plan.Plan
+pub type Sway = corridors.Sway
+pub type Route = routes.Route
+pub type RouteFailure = routes.RouteFailure
+pub type RouteReason = routes.RouteReason
+pub type RoutePlan = routes.RoutePlan
 
 pub type Count = Int where it >= 1
 
@@ -67,6 +76,21 @@ SolveError is Shown {
     match self {
       :bad_from => "`from` needs one finite angle for each link"
       :bad_tolerance => "both tolerances have to be finite and above zero"
+    }
+  }
+}
+
+pub type RouteError = bad_from | bad_tolerance | bad_approach | bad_sway | from_touches(Contact)
+
+RouteError is Shown {
+  fn text(self) -> Text {
+    match self {
+      :bad_from => "{SolveError.bad_from}"
+      :bad_tolerance => "{SolveError.bad_tolerance}"
+      :bad_approach => "the approach has to be finite"
+      :bad_sway => "both sways have to be finite and above zero"
+      :from_touches(contact) =>
+        "in the present pose, link {contact.link} is too close to box {contact.box}"
     }
   }
 }
@@ -173,6 +197,36 @@ pub fn solve(
   if not options.tolerance.is_well_formed() { fail :bad_tolerance }
   proof too_far_is_unreachable(arm, options.tolerance)
   rank(find_outcomes(arm, shelf, from, grasps, options))
+}
+
+// Finds the quickest route that it can to each grasp, on which the arm clears the shelf at every
+// moment. `approach` is the hand's last straight travel, in the grasp's own frame.
+pub fn plan_routes(
+  arm: Arm,
+  shelf: Shelf,
+  from: [F64],
+  grasps: [Pose],
+  approach: Point,
+  sway: Sway = Sway {},
+  options: Options = Options {},
+) -> RoutePlan fails RouteError {
+  tolerance = options.tolerance
+  if from.size != arm.links.size or not from.all(angle => angle.is_finite()) { fail :bad_from }
+  if not tolerance.is_well_formed() { fail :bad_tolerance }
+  if not approach.is_finite() { fail :bad_approach }
+  if not sway.is_well_formed() { fail :bad_sway }
+  if shelf.contact(arm, arm.posture(from)) is some(contact) { fail :from_touches(contact) }
+
+  // Finding the moves is a small part of the work, so a grasp that has one is searched for again.
+  moves = find_outcomes(arm, shelf, from, grasps, options)
+  starts = starting_poses(arm, from, options.starts, options.seed)
+  request = Request.new(arm, shelf, from, tolerance, starts, options.max_steps)
+  router = Router { arm, shelf, from }
+  rank_routes(parallel.filled_by(grasps.size, i => {
+    if moves[i] is :failed(reason) { return RouteOutcome.failed(:no_move(reason)) }
+    grasp = normalized(grasps[i]) else never
+    router.route_to(i, Corridor { grasp, approach, tolerance, sway }, request.all_poses(grasp))
+  }))
 }
 
 fn find_outcomes(
