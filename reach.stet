@@ -80,7 +80,15 @@ SolveError is Shown {
   }
 }
 
-pub type RouteError = bad_from | bad_tolerance | bad_approach | bad_sway | from_touches(Contact)
+// The number is the index of a via pose.
+pub type RouteError =
+  | bad_from
+  | bad_tolerance
+  | bad_approach
+  | bad_sway
+  | bad_via(Int)
+  | via_past_limit(Int)
+  | from_touches(Contact)
 
 RouteError is Shown {
   fn text(self) -> Text {
@@ -89,6 +97,8 @@ RouteError is Shown {
       :bad_tolerance => "{SolveError.bad_tolerance}"
       :bad_approach => "the approach has to be finite"
       :bad_sway => "both sways have to be finite and above zero"
+      :bad_via(i) => "via pose {i} needs one finite angle for each link"
+      :via_past_limit(i) => "via pose {i} is past a joint's limit"
       :from_touches(contact) =>
         "in the present pose, link {contact.link} is too close to box {contact.box}"
     }
@@ -193,40 +203,51 @@ pub fn solve(
     every i in 1..result.failures.size { result.failures[i - 1].grasp < result.failures[i].grasp }
   }
 
-  if from.size != arm.links.size or not from.all(angle => angle.is_finite()) { fail :bad_from }
+  if not has_an_angle_each(arm, from) { fail :bad_from }
   if not options.tolerance.is_well_formed() { fail :bad_tolerance }
   proof too_far_is_unreachable(arm, options.tolerance)
   rank(find_outcomes(arm, shelf, from, grasps, options))
 }
 
 // Finds the quickest route that it can to each grasp, on which the arm clears the shelf at every
-// moment. `approach` is the hand's last straight travel, in the grasp's own frame.
+// moment. `approach` is the hand's last straight travel, in the grasp's own frame. A swing may go
+// through one of the `via` poses, each of which has an angle for every joint.
 pub fn plan_routes(
   arm: Arm,
   shelf: Shelf,
   from: [F64],
   grasps: [Pose],
   approach: Point,
+  via: [List<F64>] = [],
   sway: Sway = Sway {},
   options: Options = Options {},
 ) -> RoutePlan fails RouteError {
   tolerance = options.tolerance
-  if from.size != arm.links.size or not from.all(angle => angle.is_finite()) { fail :bad_from }
+  if not has_an_angle_each(arm, from) { fail :bad_from }
   if not tolerance.is_well_formed() { fail :bad_tolerance }
   if not approach.is_finite() { fail :bad_approach }
   if not sway.is_well_formed() { fail :bad_sway }
+  for i, pose in via {
+    if not has_an_angle_each(arm, pose) { fail :bad_via(i) }
+    if not arm.is_within_limits(pose) { fail :via_past_limit(i) }
+  }
+
   if shelf.contact(arm, arm.posture(from)) is some(contact) { fail :from_touches(contact) }
 
   // Finding the moves is a small part of the work, so a grasp that has one is searched for again.
   moves = find_outcomes(arm, shelf, from, grasps, options)
   starts = starting_poses(arm, from, options.starts, options.seed)
   request = Request.new(arm, shelf, from, tolerance, starts, options.max_steps)
-  router = Router { arm, shelf, from }
+  router = Router.new(arm, shelf, from, via)
   rank_routes(parallel.filled_by(grasps.size, i => {
     if moves[i] is :failed(reason) { return RouteOutcome.failed(:no_move(reason)) }
     grasp = normalized(grasps[i]) else never
     router.route_to(i, Corridor { grasp, approach, tolerance, sway }, request.all_poses(grasp))
   }))
+}
+
+fn has_an_angle_each(arm: Arm, angles: [F64]) -> Bool {
+  angles.size == arm.links.size and angles.all(angle => angle.is_finite())
 }
 
 fn find_outcomes(

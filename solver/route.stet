@@ -8,6 +8,8 @@ pub data Route {
   grasp: Int,
   // The joints' angles at the end of each leg. The present pose isn't among them.
   poses: List<List<F64>>,
+  // If the swing goes through a via pose, this is its index, and it's the first of `poses`.
+  via: Int?,
   // The index of the pose that meets the stand-off. The legs after it are the approach.
   stand_off: Int,
   seconds: F64,

@@ -7,8 +7,27 @@ import ./leg { leg_contact }
 import ./route { Route, RouteOutcome, RouteReason, route_time }
 import ./shelf { Contact, Shelf }
 
-// What all the routes of one call have in common.
-pub data Router { arm: read Arm, shelf: read Shelf, from: [F64] } where from.size == arm.links.size
+// A route has to be quicker than an earlier one by this share of its time. Two legs often take just
+// as long as one, and the rounding of their sum mustn't decide that tie.
+const least_gain = 1e-9
+
+// A pose that the arm can swing from: its present one, or a via pose that it has a clear leg to.
+data Origin { via: Int?, angles: List<F64> }
+
+// What all the routes of one call have in common. The origins are in the order that settles ties.
+pub type Router { arm: read Arm, shelf: read Shelf, from: [F64], origins: List<Origin> }
+  where from.size == arm.links.size and origins.all(origin => origin.angles.size == arm.links.size)
+
+pub fn Router.new(arm: Arm, shelf: Shelf, from: [F64], via: [List<F64>]) -> Router {
+  require from.size == arm.links.size, via.all(pose => pose.size == arm.links.size)
+
+  var origins: List<Origin> = [Origin { via: none, angles: from }]
+  for i, angles in via {
+    if leg_contact(arm, shelf, from, angles) is none { origins.push(Origin { via: i, angles }) }
+  }
+
+  Router { arm, shelf, from, origins }
+}
 
 // Returns the quickest route that ends at one of `ends`, give or take whole turns, or why none
 // does.
@@ -24,17 +43,29 @@ fn Router.quickest(self, grasp: Int, corridor: Corridor, paths: [Path]) -> Route
   proved require every path in paths { path.fits(@arm) }
 
   var best: Route? = none
-  for proposed in paths {
-    path = proposed.turned_toward(@arm, @from) else continue
-    seconds = route_time(@arm, @from, path.poses)
-    if best is some(route) and not (seconds < route.seconds) { continue }
-    if leg_contact(@arm, @shelf, @from, path.poses[0]) is none
-        and @judge(corridor, path) is :clear {
-      best = Route { grasp, poses: path.poses, stand_off: 0, seconds }
+  for origin in @origins {
+    for proposed in paths {
+      path = proposed.turned_toward(@arm, origin.angles) else continue
+      route = @route_along(grasp, origin, path)
+      if best is some(other) and not (route.seconds < other.seconds * (1.0 - least_gain)) {
+        continue
+      }
+
+      if leg_contact(@arm, @shelf, origin.angles, path.poses[0]) is not none { continue }
+      if @judge(corridor, path) is :clear { best = route }
     }
   }
 
   best
+}
+
+fn Router.route_along(self, grasp: Int, origin: Origin, path: Path) -> Route {
+  proved require origin.angles.size == @arm.links.size, path.fits(@arm)
+
+  var poses = copy path.poses
+  if origin.via is not none { poses.insert(0, origin.angles) }
+  (stand_off, seconds) = (Int(origin.via is not none), route_time(@arm, @from, poses))
+  Route { grasp, poses, via: origin.via, stand_off, seconds }
 }
 
 // Says why none of these paths gave a route.

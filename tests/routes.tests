@@ -51,7 +51,7 @@ pub fn expect_route(route: Route, swings_to: [F64], ends_at: [F64], seconds: F64
 
 test "a route swings to the stand-off, and then approaches" {
   route = only_route(plan_routes(arm_of(), Shelf.new([]), start, ahead, forward))
-  expect route.stand_off == 0
+  expect route.via is none and route.stand_off == 0
   expect_route(route, [1.047, -2.094, 1.047], [0.723, -1.445, 0.723], 0.872)
 }
 
