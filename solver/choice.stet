@@ -130,18 +130,23 @@ fn settle(
 
   choice = examine(arm, shelf, target, tolerance, candidate.angles)
   if choice is not :stalled(_) { return choice }
-  finished = finish(arm, target, tolerance, candidate)
+  finished = finish(arm, target, tolerance, candidate.angles, candidate.limits)
   examine(arm, shelf, target, tolerance, nearest_turns(arm, finished.angles, from))
 }
 
 // Heads for the exact grasp, and only uses the tolerance if that isn't enough.
-fn finish(arm: Arm, target: Pose, tolerance: Tolerance, candidate: Candidate) -> Attempt {
-  require candidate.angles.size == arm.links.size
+pub fn finish(
+  arm: Arm,
+  target: Pose,
+  tolerance: Tolerance,
+  angles: [F64],
+  limits: Limits,
+) -> Attempt {
+  require angles.size == arm.links.size
 
   claim result.angles.size == arm.links.size
 
-  limits = candidate.limits
-  exact = descend(arm, target, tolerance, candidate.angles, finishing_steps, limits)
+  exact = descend(arm, target, tolerance, angles, finishing_steps, limits)
   if exact.has_arrived or exact.error > near_error(arm, tolerance) { return exact }
   descend(arm, target, tolerance, exact.angles, finishing_steps, limits, :within_tolerance)
 }
@@ -195,7 +200,7 @@ fn is_near_a_limit(arm: Arm, angles: [F64], from: [F64], slack: F64) -> Bool {
   false
 }
 
-fn has_gone_round(before: [F64], after: [F64]) -> Bool {
+pub fn has_gone_round(before: [F64], after: [F64]) -> Bool {
   proved require before.size == after.size
 
   for i, angle in before {

@@ -1,6 +1,7 @@
 // Chooses a grasp's route. approach.stet only proposes paths, and this module checks them.
 import ./approach { Path, follow }
 import ./arm { Arm }
+import ./choice { finish, has_gone_round, limit_slack, nearest_turns }
 import ./corridor { Corridor }
 import ./goal { miss }
 import ./leg { leg_contact }
@@ -34,9 +35,39 @@ pub fn Router.new(arm: Arm, shelf: Shelf, from: [F64], via: [List<F64>]) -> Rout
 pub fn Router.route_to(self, grasp: Int, corridor: Corridor, ends: [List<F64>]) -> RouteOutcome {
   proved require every end in ends { end.size == @arm.links.size }
 
-  paths = ends.filter_map(end => follow(@arm, corridor, end, :unless_full_turn))
+  paths = ends.flat_map(end => @paths_to(corridor, end))
   route = @quickest(grasp, corridor, paths) else return :failed(@reason(corridor, paths))
   :found(route)
+}
+
+// The first path ignores the limits of a joint that turns fully, and being a hair past one costs a
+// whole turn. So where it doesn't fit the turn that's nearest to an origin, another is tried that
+// keeps the joint at its limit, with the others making up for it.
+fn Router.paths_to(self, corridor: Corridor, end: [F64]) -> List<Path> {
+  proved require end.size == @arm.links.size
+
+  claim every path in result { path.fits(@arm) }
+
+  free = follow(@arm, corridor, end, :unless_full_turn) else return []
+  var paths: List<Path> = [free], held_ends = List<List<F64>>()
+  for origin in @origins {
+    near = nearest_turns(@arm, end, origin.angles, limit_slack(@arm, corridor.tolerance))
+    if free.turned_toward(@arm, origin.angles) is some(Path { poses })
+        and not has_gone_round(near, poses[poses.size - 1]) {
+      continue
+    }
+
+    held_ends.push_unique(near)
+  }
+
+  for near in held_ends {
+    held = finish(@arm, corridor.grasp, corridor.tolerance, near, :every_joint)
+    if held.has_arrived and follow(@arm, corridor, held.angles, :every_joint) is some(path) {
+      paths.push(path)
+    }
+  }
+
+  paths
 }
 
 fn Router.quickest(self, grasp: Int, corridor: Corridor, paths: [Path]) -> Route? {
