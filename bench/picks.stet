@@ -117,6 +117,14 @@ pub fn rack() -> Shelf {
   Shelf.new(boxes, clearance: 0.005)
 }
 
+// Small boxes all over the rack, as a depth camera would report them.
+pub fn voxels(edit rng: Rng, count: Size) -> Shelf {
+  Shelf.new(List.filled_by(count, _ => {
+    low = vec3(0.9 + rng.float(), 3.0 * rng.float() - 1.5, 2.0 * rng.float())
+    Bounds { low, high: low + 0.01 }
+  }))
+}
+
 pub fn between(edit rng: Rng, low: F64, high: F64) -> F64 { low + (high - low) * rng.float() }
 
 // Returns angles from the middle half of each joint's range.

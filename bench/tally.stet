@@ -1,5 +1,5 @@
 // Counts outcomes, and hashes every bit of them, so that two builds' answers can be compared.
-import reach { Plan }
+import reach { Plan, RoutePlan }
 
 pub data Tally {
   moves: Int = 0,
@@ -40,13 +40,31 @@ pub fn Tally.add(edit self, plan: Plan) {
   }
 }
 
-fn Tally.mix(edit self, word: u64) {
-  @hash = (@hash.rotate_left(23) ^ word) *% 0x9e37_79b9_7f4a_7c15
-}
+fn Tally.mix(edit self, word: u64) { @hash = mixed(@hash, word) }
+
+fn mixed(hash: u64, word: u64) -> u64 { (hash.rotate_left(23) ^ word) *% 0x9e37_79b9_7f4a_7c15 }
 
 Tally is Shown {
   fn text(self) -> Text {
     "{@moves} moves, {@blocked} blocked, {@stalled} stalled, {@out_of_reach} out of reach, "
       + "hash {@hash.hex(16)}"
   }
+}
+
+// Counts a plan's routes, their poses and its failures, and hashes the routes.
+pub fn summary(plan: RoutePlan) -> Text {
+  var hash: u64 = 0
+  for route in plan.routes {
+    hash = mixed(mixed(hash, u64(route.grasp)), route.seconds.bits())
+    for pose in route.poses {
+      for angle in pose { hash = mixed(hash, angle.bits()) }
+    }
+  }
+
+  poses = plan.routes.sum(route => route.poses.size)
+  swings = plan.failures.count(failure => failure.reason is :swing_blocked(_))
+  approaches = plan.failures.count(failure => failure.reason is :approach_blocked(_))
+  stalls = plan.failures.count(failure => failure.reason is :approach_stalled)
+  "{plan.routes.size} routes of {poses} poses, {swings} swings and {approaches} approaches "
+    + "blocked, {stalls} stalled, hash {hash.hex(16)}"
 }

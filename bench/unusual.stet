@@ -1,6 +1,6 @@
 // Times requests that aren't like the shift's, so that tuning for one doesn't slow the others.
 import random { Rng }
-import reach { Arm, Bounds, Link, Options, Shelf, Tolerance, offset, solve }
+import reach { Arm, Link, Options, Shelf, Tolerance, offset, solve }
 import vectors { vec3 }
 import ./picks
 import ./tally { Tally }
@@ -39,14 +39,6 @@ fn snake(edit rng: Rng, joints: Size) -> Arm {
   Arm.new(links, offset(length, 0.0, 0.0))
 }
 
-// Small boxes all over the rack, as a depth camera would report them.
-fn voxels(edit rng: Rng, count: Size) -> Shelf {
-  Shelf.new(List.filled_by(count, _ => {
-    low = vec3(0.9 + rng.float(), 3.0 * rng.float() - 1.5, 2.0 * rng.float())
-    Bounds { low, high: low + 0.01 }
-  }))
-}
-
 fn main() {
   var rng = random.new(2)
   (six, seven, rack) = (picks.six_joint_arm(), picks.seven_joint_arm(), picks.rack())
@@ -63,8 +55,8 @@ fn main() {
   time("500 grasps, to a nanometer", seven, rack, 500, 40, Options { tolerance: fine })
   time("500 grasps, to 2 cm", seven, rack, 500, 100, Options { tolerance: loose })
   time("500 grasps, no boxes", seven, Shelf.new([]), 500, 100)
-  time("500 grasps, 5,000 boxes", seven, voxels(edit rng, 5000), 500, 10)
-  time("one grasp, 5,000 boxes", seven, voxels(edit rng, 5000), 1, 500)
+  time("500 grasps, 5,000 boxes", seven, picks.voxels(edit rng, 5000), 500, 10)
+  time("one grasp, 5,000 boxes", seven, picks.voxels(edit rng, 5000), 1, 500)
   time("500 grasps, 3 joints", snake(edit rng, 3), rack, 500, 100)
   time("500 grasps, 100 joints", snake(edit rng, 100), rack, 500, 5)
   time("200,000 grasps", six, rack, 200_000, 1)

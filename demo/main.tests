@@ -1,6 +1,6 @@
 import system { FakeLog, FakeStdout }
 
-test "the demo finds moves, and accounts for the other grasps" {
+test "the demo finds moves and routes, and accounts for the other grasps" {
   set_time_limit(120s)
 
   var stdout = FakeStdout.new()
@@ -19,5 +19,17 @@ test "the demo finds moves, and accounts for the other grasps" {
     "The others:",
     "  156 blocked by the shelf",
     "  92 stalled, but may be reachable",
+    "",
+    "80 of 420 grasps have a route.",
+    "The quickest is to grasp 71, in 0.43 s:",
+    "  swing to 6 -6 20 -18 17 -70 degrees",
+    "  approach to 5 0 17 -20 14 -68 degrees",
+    "  approach to 5 5 14 -22 12 -65 degrees",
+    "  approach to 5 10 11 -25 10 -63 degrees",
+    "  approach to 4 15 8 -28 8 -60 degrees",
+    "The others:",
+    "  248 with no move",
+    "  84 blocked in the approach",
+    "  8 stalled in the approach, but may have a route",
   ]
 }

@@ -9,6 +9,9 @@ const z_axis = vec3(0.0, 0.0, 1.0)
 // The joints' angles when the arm is folded back from the shelf.
 pub const resting = [0.0, -0.6, 0.6, 0.0, 0.5, 0.0]
 
+// The hand comes straight at a grasp from 20 cm behind it.
+pub const approach = x_axis * 0.2
+
 // A waist, a shoulder, an elbow and a wrist with three joints, on a pedestal.
 pub fn arm() -> Arm {
   Arm.new(

@@ -8,12 +8,13 @@ trap 'rm -rf "$dir"' EXIT
 check() {
   STET_CORES=$1 "$dir/shift" > "$dir/answers"
   STET_CORES=$1 "$dir/unusual" | sed 's/^[^|]*| //' >> "$dir/answers"
+  STET_CORES=$1 "$dir/routes" | sed 's/^[^|]*| //' >> "$dir/answers"
   diff test/answers.txt "$dir/answers"
 }
 
-for name in shift unusual; do stet build "bench/$name.stet" -o "$dir/$name"; done
+for name in shift unusual routes; do stet build "bench/$name.stet" -o "$dir/$name"; done
 check 1
 check 4
 
-for name in shift unusual; do stet build "bench/$name.stet" --no-avx512 -o "$dir/$name"; done
+for name in shift unusual routes; do stet build "bench/$name.stet" --no-avx512 -o "$dir/$name"; done
 check 4
