@@ -1,9 +1,9 @@
 // Numbers that no real arm has, but that a caller could still pass.
 import math { pi, tau }
 import random { Rng }
-import reach { Arm, Link, Options, Shelf, Tolerance, solve }
+import reach { Arm, Link, Options, Shelf, Sway, Tolerance, plan_routes, solve }
 import ./agreement { expect_plain_answers }
-import ./samples { any_angles, any_boxes, any_links, any_pose }
+import ./samples { any_angles, any_boxes, any_links, any_point, any_pose }
 
 const sizes = [5e-324, 1e-200, 1e-40, 1e-9, 1.0, pi, tau, 1e9, 1e17, 1e40, 1e200, F64.max_value()]
 
@@ -46,4 +46,34 @@ test "extreme numbers still give each grasp an outcome" (seed: u32) {
   plan = solve(arm, shelf, from, grasps, options)
   expect plan.moves.size + plan.failures.size == 3
   expect plan.moves.all(move => move.seconds >= 0.0 and move.angles.all(angle => angle.is_finite()))
+}
+
+test "extreme numbers still give each grasp a route or a reason" (seed: u32) {
+  set_time_limit(120s)
+
+  var rng = random.new(seed)
+  var links = any_links(edit rng)
+  var from = any_angles(edit rng, links)
+  for i, edit link in links {
+    if rng.chance(0.3) { make_extreme(edit rng, edit link) }
+    if rng.chance(0.1) { from[i] = any_number(edit rng) }
+  }
+
+  arm = Arm.new(links, any_pose(edit rng, 0.2))
+  via = [links.map(link => any_number(edit rng).clamp(link.low, link.high))]
+  grasps = [arm.posture(from).hand, arm.posture(via[0]).hand]
+  approach = any_point(edit rng, 1.0) * any_number(edit rng)
+  sway = Sway { distance: any_size(edit rng), angle: any_size(edit rng) }
+  tolerance = Tolerance { distance: any_size(edit rng), angle: any_size(edit rng) }
+
+  (shelf, options) = (Shelf.new(any_boxes(edit rng)), Options { tolerance, starts: 2 })
+  plan = plan_routes(arm, shelf, from, grasps, approach, via, sway, options) catch e {
+    expect e is :from_touches(_)
+    return
+  }
+
+  expect plan.routes.size + plan.failures.size == 2
+  for route in plan.routes {
+    expect route.seconds >= 0.0 and route.poses.all(pose => pose.all(angle => angle.is_finite()))
+  }
 }
