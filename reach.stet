@@ -13,7 +13,7 @@ must not panic
 must terminate
 
 import parallel
-import ./solver/arm as arms { is_travel_time }
+import ./solver/arm as arms { is_travel_time, keeps_limits }
 import ./solver/batch { Request }
 import ./solver/choice { Choice, is_valid }
 import ./solver/corridor as corridors { Corridor }
@@ -22,7 +22,7 @@ import ./solver/envelope { Envelope, is_ordinary_arm, no_angles_reach, too_far_i
 import ./solver/geometry { normalized }
 import ./solver/goal
 import ./solver/plan { Outcome, mentions, rank }
-import ./solver/route as routes { RouteOutcome, rank_routes }
+import ./solver/route as routes { RouteOutcome, answers, has_clear_legs, rank_routes, time_of_legs }
 import ./solver/router { Router }
 import ./solver/shelf as shelves
 import ./solver/starts { starting_poses }
@@ -222,6 +222,92 @@ pub fn plan_routes(
   sway: Sway = Sway {},
   options: Options = Options {},
 ) -> RoutePlan fails RouteError {
+  claim never panics
+  claim terminates
+
+  // Only a request that makes no sense, or that starts by touching the shelf, is refused.
+  claim succeeds
+    == (from.size == arm.links.size
+      and from.all(angle => angle.is_finite())
+      and 0.0 < options.tolerance.distance < F64.infinity()
+      and 0.0 < options.tolerance.angle < F64.infinity()
+      and approach.is_finite()
+      and 0.0 < sway.distance < F64.infinity()
+      and 0.0 < sway.angle < F64.infinity()
+      and every pose in via {
+        pose.all(angle => angle.is_finite()) and keeps_limits(arm, pose)
+      }
+      and shelf.contact(arm, arm.posture(from)) is none)
+
+  // Each grasp has exactly one outcome, and there are no others.
+  claim if succeeds {
+    result.routes.size + result.failures.size == grasps.size
+      and every grasp in 0..grasps.size { answers(result.routes, result.failures, grasp) == 1 }
+  }
+
+  // Every pose keeps the joints' limits.
+  claim if succeeds {
+    every route in result.routes {
+      every pose in route.poses { keeps_limits(arm, pose) }
+    }
+  }
+
+  // Every leg is clear, from the present pose on.
+  claim if succeeds {
+    every route in result.routes { has_clear_legs(arm, shelf, from, route.poses) }
+  }
+
+  // A route swings directly, or through the via pose that it names.
+  claim if succeeds {
+    every route in result.routes { route.swings_through(via) }
+  }
+
+  // It then meets the stand-off, stays on course, and ends within the tolerance of its own grasp.
+  claim if succeeds {
+    every route in result.routes {
+      0 <= route.grasp < grasps.size
+        and normalized(grasps[route.grasp]) is some(grasp)
+        and Corridor { grasp, approach, tolerance: options.tolerance, sway }.is_followed(
+          arm, route.poses, route.stand_off,
+        )
+    }
+  }
+
+  // A route's time is the sum of its legs'.
+  claim if succeeds {
+    every route in result.routes {
+      identical(route.seconds, time_of_legs(arm, from, route.poses, route.poses.size))
+    }
+  }
+
+  // Only the grasp itself is called out of reach, and on the same grounds as in `solve`.
+  claim if succeeds {
+    every failure in result.failures {
+      if failure.reason is :no_move(:out_of_reach(_)) {
+        0 <= failure.grasp < grasps.size
+          and normalized(grasps[failure.grasp]) is some(target)
+          and Envelope.new(arm, options.tolerance).shortfall(target) is not none
+          and (if is_ordinary_arm(arm, options.tolerance) {
+            no_angles_reach(arm, options.tolerance, target)
+          })
+      }
+    }
+  }
+
+  // The routes come quickest first, and those that tie keep the order of their grasps.
+  claim if succeeds {
+    every i in 1..result.routes.size {
+      (earlier, later) = (result.routes[i - 1], result.routes[i])
+      not (later.seconds < earlier.seconds)
+        and (if earlier.seconds == later.seconds { earlier.grasp < later.grasp })
+    }
+  }
+
+  // The failures keep the order of their grasps.
+  claim if succeeds {
+    every i in 1..result.failures.size { result.failures[i - 1].grasp < result.failures[i].grasp }
+  }
+
   tolerance = options.tolerance
   if not has_an_angle_each(arm, from) { fail :bad_from }
   if not tolerance.is_well_formed() { fail :bad_tolerance }
@@ -235,6 +321,7 @@ pub fn plan_routes(
   if shelf.contact(arm, arm.posture(from)) is some(contact) { fail :from_touches(contact) }
 
   // Finding the moves is a small part of the work, so a grasp that has one is searched for again.
+  proof too_far_is_unreachable(arm, tolerance)
   moves = find_outcomes(arm, shelf, from, grasps, options)
   starts = starting_poses(arm, from, options.starts, options.seed)
   request = Request.new(arm, shelf, from, tolerance, starts, options.max_steps)

@@ -67,6 +67,22 @@ pub fn Corridor.holds(self, arm: Arm, from: [F64], to: [F64]) -> Bool {
   true
 }
 
+// The pose at `first` meets the stand-off, the last meets the grasp, and each leg between is
+// inside.
+pub spec fn Corridor.is_followed(self, arm: Arm, poses: [List<F64>], first: Int) -> Bool {
+  0 <= first < poses.size
+    and every pose in poses { pose.size == arm.links.size }
+    and meets(arm, poses[first], @stand_off(), @tolerance)
+    and meets(arm, poses[poses.size - 1], @grasp, @tolerance)
+    and every i in first + 1..poses.size { @holds(arm, poses[i - 1], poses[i]) }
+}
+
+spec fn meets(arm: Arm, angles: [F64], target: Pose, tolerance: Tolerance) -> Bool {
+  angles.size == arm.links.size
+    and miss(arm.posture(angles).hand, target).distance <= tolerance.distance
+    and miss(arm.posture(angles).hand, target).angle <= tolerance.angle
+}
+
 // Limits on what the hand does in a leg. It strays by at most `distance` and `angle` more than at
 // the worse end, and turns by at most `turn`. In half of the leg, the first two are a quarter.
 pub data Bend { distance: F64, angle: F64, turn: F64 }

@@ -1,7 +1,8 @@
 // What the caller of `plan_routes` is told: a route or a reason for each grasp.
 import ./arm { Arm }
+import ./leg { is_clear_leg }
 import ./plan { Reason }
-import ./shelf { Contact }
+import ./shelf { Contact, Shelf }
 
 pub data Route {
   // An index into the grasps that were asked about.
@@ -13,6 +14,21 @@ pub data Route {
   // The index of the pose that meets the stand-off. The legs after it are the approach.
   stand_off: Int,
   seconds: F64,
+}
+
+// The stand-off's pose comes first, or straight after the via pose that the route names.
+pub spec fn Route.swings_through(self, via: [List<F64>]) -> Bool {
+  if @via is some(i) {
+    0 <= i < via.size and @stand_off == 1 and @poses.size > 1 and identical(@poses[0], via[i])
+  } else {
+    @stand_off == 0 and @poses.size > 0
+  }
+}
+
+pub spec fn has_clear_legs(arm: Arm, shelf: Shelf, from: [F64], poses: [List<F64>]) -> Bool {
+  poses.size > 0
+    and is_clear_leg(arm, shelf, from, poses[0])
+    and every i in 1..poses.size { is_clear_leg(arm, shelf, poses[i - 1], poses[i]) }
 }
 
 pub data RouteFailure { grasp: Int, reason: RouteReason }
@@ -46,10 +62,52 @@ pub data RoutePlan { routes: List<Route>, failures: List<RouteFailure> }
 
 pub type RouteOutcome = found(Route) | failed(RouteReason)
 
+// How many times a plan answers for a grasp.
+pub spec fn answers(routes: [Route], failures: [RouteFailure], grasp: Int) -> Int {
+  routes.count(route => route.grasp == grasp) + failures.count(failure => failure.grasp == grasp)
+}
+
 // Makes a plan from an outcome for each grasp.
 pub fn rank_routes(take outcomes: List<RouteOutcome>) -> RoutePlan {
+  spec given = old outcomes
+
+  proved require every i, outcome in outcomes {
+    if outcome is :found(route) { route.grasp == i }
+  }
+
+  claim result.routes.size + result.failures.size == given.size
+  claim every grasp in 0..given.size { answers(result.routes, result.failures, grasp) == 1 }
+  claim every route in result.routes {
+    0 <= route.grasp < given.size
+      and given[route.grasp] is :found(found)
+      and identical(route, found)
+  }
+
+  claim every failure in result.failures {
+    0 <= failure.grasp < given.size
+      and given[failure.grasp] is :failed(reason)
+      and identical(failure.reason, reason)
+  }
+
+  claim every i in 1..result.routes.size {
+    (earlier, later) = (result.routes[i - 1], result.routes[i])
+    not (later.seconds < earlier.seconds)
+      and (if earlier.seconds == later.seconds { earlier.grasp < later.grasp })
+  }
+
+  claim every i in 1..result.failures.size {
+    result.failures[i - 1].grasp < result.failures[i].grasp
+  }
+
   var routes = List<Route>(), failures = List<RouteFailure>()
   for grasp, outcome in take outcomes {
+    invariant every i in 0..given.size { answers(routes, failures, i) == Int(i < grasp) }
+    invariant every route in routes { route.grasp < grasp }
+    invariant every failure in failures { failure.grasp < grasp }
+    invariant every j in 0..routes.size {
+      every i in 0..j { routes[i].grasp < routes[j].grasp }
+    }
+
     match take outcome {
       :found(route) => routes.push(route)
       :failed(reason) => failures.push(RouteFailure { grasp, reason })
@@ -60,13 +118,24 @@ pub fn rank_routes(take outcomes: List<RouteOutcome>) -> RoutePlan {
   RoutePlan { routes, failures }
 }
 
-// Returns the sum of the legs' times.
+// The sum of the times of the first `count` legs.
+pub spec fn time_of_legs(arm: Arm, from: [F64], poses: [List<F64>], count: Int) -> F64 {
+  if not (0 < count <= poses.size) { return 0.0 }
+  (start, end) = (if count == 1 { from } else { poses[count - 2][..] }, poses[count - 1])
+  if start.size != arm.links.size or end.size != arm.links.size { return 0.0 }
+  time_of_legs(arm, from, poses, count - 1) + arm.travel_time(start, end)
+}
+
 pub fn route_time(arm: Arm, from: [F64], poses: [List<F64>]) -> F64 {
   require from.size == arm.links.size
   proved require every pose in poses { pose.size == arm.links.size }
 
+  claim identical(result, time_of_legs(arm, from, poses, poses.size))
+
   var seconds = 0.0
   for i, pose in poses {
+    invariant identical(seconds, time_of_legs(arm, from, poses, i))
+
     seconds += arm.travel_time(if i == 0 { from } else { poses[i - 1][..] }, pose)
   }
 

@@ -1,11 +1,11 @@
 // Chooses a grasp's route. approach.stet only proposes paths, and this module checks them.
 import ./approach { Path, follow }
-import ./arm { Arm }
+import ./arm { Arm, keeps_limits }
 import ./choice { finish, has_gone_round, limit_slack, nearest_turns }
 import ./corridor { Corridor }
 import ./goal { miss }
-import ./leg { leg_contact }
-import ./route { Route, RouteOutcome, RouteReason, route_time }
+import ./leg { is_clear_leg, leg_contact }
+import ./route { Route, RouteOutcome, RouteReason, has_clear_legs, route_time, time_of_legs }
 import ./shelf { Contact, Shelf }
 
 // A route has to be quicker than an earlier one by this share of its time. Two legs often take just
@@ -16,24 +16,57 @@ const least_gain = 1e-9
 data Origin { via: Int?, angles: List<F64> }
 
 // What all the routes of one call have in common. The origins are in the order that settles ties.
-pub type Router { arm: read Arm, shelf: read Shelf, from: [F64], origins: List<Origin> }
-  where from.size == arm.links.size and origins.all(origin => origin.angles.size == arm.links.size)
+pub type Router {
+  pub readonly arm: read Arm,
+  pub readonly shelf: read Shelf,
+  pub readonly from: [F64],
+  pub readonly via: [List<F64>],
+  origins: List<Origin>,
+} where from.size == arm.links.size
+  claim every origin in @origins { is_origin(@arm, @shelf, @from, @via, origin) }
+
+spec fn is_origin(arm: Arm, shelf: Shelf, from: [F64], via: [List<F64>], origin: Origin) -> Bool {
+  if origin.via is some(i) {
+    0 <= i < via.size
+      and identical(origin.angles, via[i])
+      and keeps_limits(arm, origin.angles)
+      and is_clear_leg(arm, shelf, from, origin.angles)
+  } else {
+    identical(origin.angles, from)
+  }
+}
+
+// What every returned route has to meet.
+pub spec fn Router.allows(self, corridor: Corridor, route: Route) -> Bool {
+  every pose in route.poses { keeps_limits(@arm, pose) }
+    and has_clear_legs(@arm, @shelf, @from, route.poses)
+    and route.swings_through(@via)
+    and corridor.is_followed(@arm, route.poses, route.stand_off)
+    and identical(route.seconds, time_of_legs(@arm, @from, route.poses, route.poses.size))
+}
 
 pub fn Router.new(arm: Arm, shelf: Shelf, from: [F64], via: [List<F64>]) -> Router {
-  require from.size == arm.links.size, via.all(pose => pose.size == arm.links.size)
+  require from.size == arm.links.size
+  proved require every pose in via { keeps_limits(arm, pose) }
+
+  claim identical(result.arm, arm) and identical(result.shelf, shelf)
+  claim identical(result.from, from) and identical(result.via, via)
 
   var origins: List<Origin> = [Origin { via: none, angles: from }]
   for i, angles in via {
     if leg_contact(arm, shelf, from, angles) is none { origins.push(Origin { via: i, angles }) }
   }
 
-  Router { arm, shelf, from, origins }
+  Router { arm, shelf, from, via, origins }
 }
 
 // Returns the quickest route that ends at one of `ends`, give or take whole turns, or why none
 // does.
 pub fn Router.route_to(self, grasp: Int, corridor: Corridor, ends: [List<F64>]) -> RouteOutcome {
   proved require every end in ends { end.size == @arm.links.size }
+
+  claim if result is :found(route) { route.grasp == grasp and @allows(corridor, route) }
+  claim result is not :failed(:no_move(_))
 
   paths = ends.flat_map(end => @paths_to(corridor, end))
   route = @quickest(grasp, corridor, paths) else return :failed(@reason(corridor, paths))
@@ -51,6 +84,8 @@ fn Router.paths_to(self, corridor: Corridor, end: [F64]) -> List<Path> {
   free = follow(@arm, corridor, end, :unless_full_turn) else return []
   var paths: List<Path> = [free], held_ends = List<List<F64>>()
   for origin in @origins {
+    invariant every angles in held_ends { angles.size == @arm.links.size }
+
     near = nearest_turns(@arm, end, origin.angles, limit_slack(@arm, corridor.tolerance))
     if free.turned_toward(@arm, origin.angles) is some(Path { poses })
         and not has_gone_round(near, poses[poses.size - 1]) {
@@ -72,6 +107,8 @@ fn Router.paths_to(self, corridor: Corridor, end: [F64]) -> List<Path> {
 
 fn Router.quickest(self, grasp: Int, corridor: Corridor, paths: [Path]) -> Route? {
   proved require every path in paths { path.fits(@arm) }
+
+  claim if result is some(route) { route.grasp == grasp and @allows(corridor, route) }
 
   var best: Route? = none
   for origin in @origins {
@@ -103,6 +140,8 @@ fn Router.route_along(self, grasp: Int, origin: Origin, path: Path) -> Route {
 fn Router.reason(self, corridor: Corridor, paths: [Path]) -> RouteReason {
   proved require every path in paths { path.fits(@arm) }
 
+  claim result is not :no_move(_)
+
   var reason = RouteReason.approach_stalled
   for proposed in paths {
     path = proposed.turned_toward(@arm, @from) else continue
@@ -124,6 +163,12 @@ type Verdict = clear | blocked(Contact) | off_course
 // Checks an approach as it will be driven, with its joints at their chosen turns.
 fn Router.judge(self, corridor: Corridor, path: Path) -> Verdict {
   proved require path.fits(@arm)
+
+  claim if result is :clear {
+    corridor.is_followed(@arm, path.poses, 0) and every i in 1..path.poses.size {
+      is_clear_leg(@arm, @shelf, path.poses[i - 1], path.poses[i])
+    }
+  }
 
   poses = path.poses
   for i in 1..poses.size {

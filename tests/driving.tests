@@ -2,7 +2,8 @@
 import math { pi, tau }
 import random { Rng }
 import reach {
-  Arm, Bounds, Link, Options, Point, Pose, Route, Shelf, Sway, Tolerance, plan_routes, solve,
+  Arm, Failure, Link, Options, Point, Pose, Route, RoutePlan, Shelf, Sway, Tolerance, plan_routes,
+  solve,
 }
 import vectors { vec3 }
 import ../bench/picks
@@ -73,6 +74,12 @@ fn expect_nearest_turns(links: [Link], origin: [F64], route: Route) {
   }
 }
 
+fn without_moves(plan: RoutePlan) -> List<Failure> {
+  plan.failures.filter_map(failure => {
+    if failure.reason is :no_move(reason) { Failure { grasp: failure.grasp, reason } } else { none }
+  })
+}
+
 test "the demo's grasps get routes that keep the rules, where most of its moves hit the rack" {
   set_time_limit(120s)
 
@@ -83,11 +90,7 @@ test "the demo's grasps get routes that keep the rules, where most of its moves 
 
   plan = plan_routes(arm, shelf, from, grasps, approach)
   expect plan.routes.size >= 70 and plan.routes[0].seconds <= 0.44
-  kept = plan.failures.filter_map(failure => {
-    if failure.reason is :no_move(reason) { (failure.grasp, reason) } else { none }
-  })
-
-  expect kept.size == 248 and kept == today.failures.map(failure => (failure.grasp, failure.reason))
+  expect today.failures.size == 248 and without_moves(plan) == today.failures
   for route in plan.routes {
     Request { arm, shelf, from, grasps, approach }.drive(route, 7)
   }
@@ -131,6 +134,7 @@ test "a crooked arm's routes keep the rules, and don't depend on the other grasp
   answered = plan.routes.map(route => route.grasp) + plan.failures.map(failure => failure.grasp)
   expect answered.sorted() == [0, 1, 2]
   expect plan.routes.map(route => route.seconds).is_sorted()
+  expect without_moves(plan) == solve(arm, shelf, from, grasps, options).failures
   for route in plan.routes { request.drive(route, 9) }
 
   alone = plan_routes(arm, shelf, from, grasps[2..], approach, via, sway, options)
