@@ -327,9 +327,17 @@ pub fn plan_routes(
   request = Request.new(arm, shelf, from, tolerance, starts, options.max_steps)
   router = Router.new(arm, shelf, from, via)
   rank_routes(parallel.filled_by(grasps.size, i => {
-    if moves[i] is :failed(reason) { return RouteOutcome.failed(:no_move(reason)) }
-    grasp = normalized(grasps[i]) else never
-    router.route_to(i, Corridor { grasp, approach, tolerance, sway }, request.all_poses(grasp))
+    match moves[i] {
+      :failed(reason) => RouteOutcome.failed(:no_move(reason))
+      :found(angles, _) => {
+        grasp = normalized(grasps[i]) else never
+        var ends = request.all_poses(grasp)
+
+        // A move may come from a search that F32 couldn't see had arrived.
+        ends.push_unique(angles)
+        router.route_to(i, Corridor { grasp, approach, tolerance, sway }, ends)
+      }
+    }
   }))
 }
 

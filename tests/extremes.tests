@@ -1,7 +1,7 @@
 // Numbers that no real arm has, but that a caller could still pass.
 import math { pi, tau }
 import random { Rng }
-import reach { Arm, Link, Options, Shelf, Sway, Tolerance, plan_routes, solve }
+import reach { Arm, Link, Options, Point, Shelf, Sway, Tolerance, plan_routes, solve }
 import ./agreement { expect_plain_answers }
 import ./samples { any_angles, any_boxes, any_links, any_point, any_pose }
 
@@ -76,4 +76,26 @@ test "extreme numbers still give each grasp a route or a reason" (seed: u32) {
   for route in plan.routes {
     expect route.seconds >= 0.0 and route.poses.all(pose => pose.all(angle => angle.is_finite()))
   }
+}
+
+test "with no approach and no boxes, an extreme arm has a route wherever it has a move" (
+  seed: u32,
+) {
+  set_time_limit(120s)
+
+  var rng = random.new(seed)
+  var links = any_links(edit rng)
+  var from = any_angles(edit rng, links)
+  for i, edit link in links {
+    make_extreme(edit rng, edit link)
+    if rng.chance(0.2) { from[i] = any_number(edit rng) }
+  }
+
+  (arm, shelf) = (Arm.new(links, any_pose(edit rng, 0.2)), Shelf.new([]))
+  grasps = [arm.posture(from).hand, any_pose(edit rng, 0.3)]
+  tolerance = Tolerance { distance: any_size(edit rng), angle: any_size(edit rng) }
+  options = Options { tolerance, starts: 3 }
+  routes = plan_routes(arm, shelf, from, grasps, Point.zero(), options: options).routes
+  moves = solve(arm, shelf, from, grasps, options).moves
+  expect routes.map(route => route.grasp).sorted() == moves.map(move => move.grasp).sorted()
 }

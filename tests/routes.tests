@@ -124,6 +124,23 @@ test "routes come quickest first, and ties and failures keep their grasps' order
     == RoutePlan { routes: [], failures: [] }
 }
 
+test "each reason can be printed, and a stall says that it proves nothing" {
+  contact = Contact { link: 2, box: 1 }
+  reasons: List<RouteReason> = [
+    :no_move(:out_of_reach(0.3)),
+    :swing_blocked(contact),
+    :approach_blocked(contact),
+    :approach_stalled,
+  ]
+
+  expect reasons.map(reason => "{reason}") == [
+    "out of reach by 0.3000",
+    "swing blocked, as link 2 comes too close to box 1",
+    "approach blocked, as link 2 comes too close to box 1",
+    "approach stalled, but a route may exist",
+  ]
+}
+
 test "the present pose may be past a limit" {
   route = only_route(plan_routes(arm_of(), Shelf.new([]), [0.5, -2.6, 0.5], ahead, forward))
   expect_route(route, [1.047, -2.094, 1.047], [0.723, -1.445, 0.723], 0.598)
