@@ -2,9 +2,9 @@
 import math { pi, tau }
 import random
 import vectors { vec3 }
-import ../solver/arm { Arm }
+import ../solver/arm { Arm, Link }
 import ../solver/corridor { Corridor, Sway, bend }
-import ../solver/geometry { offset }
+import ../solver/geometry { Pose, offset }
 import ../solver/goal { Tolerance }
 import ./model
 import ./samples { any_angles, any_links, any_pose, between, flat_link, nearby }
@@ -48,6 +48,16 @@ test "a hand that spins on the spot strays, unless it may face any way" {
   arm = Arm.new([flat_link(0.0, -9.0, 9.0)], offset(0.0, 0.0, 0.0))
   angle = each(0.01, 3.1, pi)
   expect along(arm, [0.0], [tau], Sway { angle }).holds(arm, [0.0], [tau]) == (angle == pi)
+}
+
+test "two joints at right angles bend the hand's turn by all of its limit" {
+  tilting = Link { ..flat_link(0.0), axis: vec3(0.0, 1.0, 0.0) }
+  arm = Arm.new([flat_link(0.0), tilting], offset(1.0, 0.0, 0.0))
+  (from, middle, to) = ([0.0, 0.0], [0.05, 0.1], [0.1, 0.2])
+  first = arm.posture(from).hand
+  steady = Pose { ..first, turn: first.turn.slerp(arm.posture(to).hand.turn, 0.5) }
+  off_by = model.angle(model.frames(arm.links, arm.hand, middle)[2], model.matrix_of(steady))
+  expect (off_by / bend(arm, from, to).angle).is_near(1.0, 0.01)
 }
 
 test "a crooked arm's hand bends by no more than its limits, by the model" (seed: u32) {
