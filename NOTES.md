@@ -2,6 +2,7 @@
 
 ## Open questions
 - **Is an approach that both stalls and hits a box blocked, or stalled?** It's stalled, since taking the box away wouldn't give it a route. Only an approach that was followed all the way is checked against the shelf.
+- **May a leg of many thousands of turns be called blocked, though it's clear?** Today it may. A leg is checked in at most 2^24 spans, so one on which a part could travel over 30,000 arm lengths may be called blocked with more than a thousandth to spare. Otherwise a present angle of 1e12 would keep the call busy for days. It's never wrongly called clear.
 
 ## Rules that must always hold
 1. I'm never given a pose that takes a joint past its limits.
@@ -40,3 +41,10 @@
 - Routes with equal times keep the order of their grasps, and so do the failures. No grasp's outcome depends on the others.
 - A grasp that has no move keeps `solve`'s reason. Otherwise its reason is the first of these that holds for any of its poses: swing blocked, which names a contact of the direct swing, approach blocked, and approach stalled.
 - A request is refused for `solve`'s reasons, or if the present pose touches the shelf, a via pose lacks a finite angle within each joint's limits, the approach isn't finite, or either sway isn't finite and above zero.
+- The arm's length is the sum of the distances from each joint to the next, and from the last to the hand. It counts as 1 if that's zero.
+- A blocked leg names a link and a box that touch on it, or that come within that thousandth. They may not be the first to touch.
+- Times within a billionth of each other are a tie when one grasp's routes are compared, so a via pose never wins by a rounding.
+- Through an approach, the hand keeps whatever miss it has at the grasp, and so travels by just the approach. It only uses the tolerance and the sway to find a pose where the arm can't do that.
+- If an approach would take a joint that turns fully past a limit, it's also tried with the joint kept at that limit and the others making up for it, as a move is. That may use the tolerance.
+- An approach stalls if it would need a leg that's under about a millionth of its length. `max_steps` doesn't apply to its search.
+- A present angle beyond about 2e16 radians can't be placed, so it counts as touching the shelf if there's any box.

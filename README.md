@@ -1,5 +1,5 @@
 # reach
-A Stet package that finds a robot arm's joint angles for hundreds of candidate grasps at once. You describe the arm, the shelf as boxes, and the poses that the hand could grip from. It returns the valid moves, quickest first, and a reason for each grasp that has none.
+A Stet package that finds a robot arm's joint angles for hundreds of candidate grasps at once. You describe the arm, the shelf as boxes, and the poses that the hand could grip from. It returns the valid moves, quickest first, and a reason for each grasp that has none. A second call plans a clear route to each grasp.
 
 ## Using it
 Add this folder to your project with `stet add DIR robots/reach`.
@@ -39,7 +39,7 @@ grasp 1: blocked, as link 2 is too close to box 0
 
 A move's `angles` has one angle for each link. A grasp is a `Pose { at, turn }`, whose turn is a quaternion in the order x, y, z, w, and `offset` makes one that isn't turned. Angles are in radians, and lengths are in any one unit. solver/arm.stet explains a link's fields.
 
-**Only the final pose is checked against the shelf.** The way there isn't, and nor is the arm against itself.
+**`solve` only checks the final pose against the shelf.** For the way there, use [`plan_routes`](#planning-routes). Neither checks the arm against itself.
 
 | A failure's reason | What it means |
 |-|-|
@@ -59,10 +59,60 @@ A move's `angles` has one angle for each link. A grasp is a `Pose { at, turn }`,
 
 Where the arm can't meet a grasp exactly, the search gives up the hand's turn for its position, or its position for its turn. Such a move may use nearly all of both tolerances, so allow only what your gripper can take.
 
-demo/ has a six-joint arm that chooses among 420 grasps in a rack. Start from its warehouse.stet to describe your own.
+demo/ has a six-joint arm that chooses among 420 grasps in a rack, and shows its quickest route. Start from its warehouse.stet to describe your own.
 ```sh
 stet build demo/main.stet -o tmp/demo && tmp/demo
 ```
+
+## Planning routes
+`plan_routes` takes what `solve` does, and the *approach*: the hand's last straight travel, in the grasp's own frame. The arm *swings* to the *stand-off*, which is the grasp moved back by the approach, and then follows the segment from there to the grasp. It keeps the clearance at every moment. Import it, and add this to the example:
+```stet
+  approach = vec3(0.2, 0.0, 0.0)
+  routed = plan_routes(arm, shelf, [0.0, 0.0, 0.0], grasps, approach)
+  for route in routed.routes {
+    Console.print("grasp {route.grasp}: {route.poses.size} legs, {route.seconds.to_fixed(2)} s")
+  }
+
+  for failure in routed.failures { Console.print("grasp {failure.grasp}: {failure.reason}") }
+```
+```text
+grasp 0: 5 legs, 1.22 s
+grasp 2: 2 legs, 1.29 s
+grasp 1: blocked, as link 2 is too close to box 0
+```
+
+Drive through a route's `poses` in order, starting from the present pose, which isn't among them. **On each leg, all joints have to turn evenly, and start and end together,** since that's the path that was checked. `poses[route.stand_off]` meets the stand-off. If the swing goes through a via pose, `route.via` is its index, and it's the first of the poses.
+
+| After `approach` | Default | What it sets |
+|-|-|-|
+| `via` | None | Poses that you've taught the arm. A swing may go through one of them |
+| `sway` | `Sway { distance: 0.001, angle: 0.01 }` | How much further than the tolerance the hand may stray from the segment, and from the grasp's turn |
+| `options` | As for `solve` | The tolerance, and the searches for the grasp's own poses |
+
+| A failure's reason | What it means |
+|-|-|
+| `:no_move(reason)` | `solve` has no move for the grasp, for this reason. |
+| `:swing_blocked(contact)` | An approach is clear, but no swing to it is. It names a link and a box from the direct swing. A via pose may help. |
+| `:approach_blocked(contact)` | Every approach that the search could follow touches the shelf. |
+| `:approach_stalled` | The search couldn't follow the segment, or the stand-off is too far away. A route may still exist. |
+
+A leg that clears by less than a thousandth of the arm's length may be called blocked. Besides what `solve` refuses, a request is refused if the present pose touches the shelf, or if a via pose, the approach or the sway makes no sense.
+
+**The demo's routes take 0.03 s to plan on four cores,** and 0.1 s on one. 80 of its 420 grasps get one. These times are from an Intel Xeon server, on four cores:
+
+| Request | Time |
+|-|-:|
+| The demo | 30 ms |
+| With ten via poses | 55 ms |
+| With a tolerance and a sway of 1e-6 | 0.4 s |
+| Seven joints, 500 grasps and 40 boxes | 0.17 s |
+| Seven joints, 50 grasps and 5,000 boxes | 0.65 s |
+| A million of the demo's grasps, in 260 MB | 68 s |
+
+```sh
+stet build bench/routes.stet -o tmp/routes && tmp/routes
+```
+If the tolerance and the sway are both a hundred times finer, an approach needs ten times the legs. The demo's have 4 on average, and at 1e-12 one grasp took 131,072 legs and 9 s.
 
 ## How it works
 `solve` deals the grasps into batches, and solves those on all the cores. A plan is the same on any number of cores, and `STET_CORES` limits how many are used.
@@ -71,7 +121,9 @@ In a batch, SIMD lanes each run damped least squares in F32 from their own start
 
 Two things are left to a search in plain F64. A lane that stalls near its grasp is retried there, counting only the part of each miss that's beyond its tolerance. And a pose that has a joint past a limit is tried with it at the limit, before it's sent a whole turn round, so that a straight wrist's other joint can make the rest of the turn.
 
-A shift of 2,000 picks, with 500 grasps each, two arms and 40 boxes, takes this long on an AMD EPYC server, in about 3.5 MB:
+`plan_routes` starts from every clear pose that a grasp's searches find, and backs the hand out to the stand-off in F64, halving a leg until the hand stays on course. To check a leg against the shelf, it covers the leg with spans. The pose in the middle of each has to clear every box by as much as the arm can move within that span.
+
+A shift of 2,000 picks, with 500 grasps each, two arms and 40 boxes, takes `solve` this long on an AMD EPYC server, in about 3.5 MB:
 
 | | AVX-512 | AVX2 |
 |-|-:|-:|
@@ -120,6 +172,14 @@ The *plain check* is the simple F64 code that says where the arm is, how far the
 - The arm has at most 20 joints, and its size is from 1e-6 to 1e12 in your unit. That's roughly its length, plus the tolerances and its distance from the origin. Other arms are only tested.
 - Two facts of trigonometry hold in F64. A joint's turn stretches nothing, to 14 digits, and a chord is no longer than its arc, to 10. The prover can't follow a sine or an arctangent, so those are only tested.
 
+**Proved,** for every call of `plan_routes`:
+- It ends, and doesn't panic, unless memory runs out. It refuses just the requests that are listed above.
+- Each grasp gets exactly one outcome. `:out_of_reach` only comes from the test of the arm's length on the grasp itself, so the proof above covers it.
+- Every pose is within the limits and clears the shelf. One meets the stand-off and the last meets the grasp, within the tolerance, all by the plain check. A route that names a via pose goes through it.
+- No moment of a route goes unchecked. From the present pose on, each is in a span whose middle pose clears every box by that span's margin, by the plain test. That the margin is enough is only tested.
+- Every leg of an approach has passed the check that the hand stays on course. That this check is right is only tested, and so is where the stand-off is put.
+- A route's time is the sum of its legs', and the routes come quickest first. Those with equal times keep the order of their grasps, and so do the failures.
+
 It's also proved that `Arm.new` and `Shelf.new` keep the limits, bodies and boxes that you gave, and only refuse a description that makes no sense.
 
 The proofs take the claims of Stet's own libraries as given, and that work on several cores has a plain loop's result. test/answers.sh checks the built code's answers on one core and on four.
@@ -132,3 +192,7 @@ The proofs take the claims of Stet's own libraries as given, and that work on se
 - That `solve` gives exactly the plan of the plain solver in tests/plain.tests, which takes one grasp and one start at a time and skips nothing. So a grasp gets the quickest valid pose that its searches end at, give or take what finishing one in F64 changes. The two share their starts, and the search in F64 that finishes and retries.
 - That a grasp that's a short move away gets a short move, even at a joint's limit or the edge of the tolerance. That's tested on flat arms, on two joints in line, and on the demo's wrist when it's nearly straight.
 - What a failure's reason holds: a blocked grasp's contact (even that its link and box exist), how near a stall came, and how far a grasp is out of reach.
+- That no part moves further within a span than its margin, and that the hand stays within the tolerance plus the sway between poses. Both rest on sines, which the prover can't follow. They're compared with the model on crooked arms, and tried on sheets and specks with no thickness.
+- That routes are found, and that a leg with a thousandth to spare isn't called blocked. A planner that gave no routes would keep all that's proved. For two arms, this one finds at least 98 in 100 of the routes that a slow search shows to exist.
+- Which route is chosen, which turn a joint takes, and that no grasp's outcome depends on the others.
+- Which reason a grasp with no route is given, that it's `solve`'s if there's no move, and which link, box or via pose a reason or a refusal names.
