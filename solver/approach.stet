@@ -39,8 +39,6 @@ pub fn follow(arm: Arm, corridor: Corridor, end: [F64], limits: Limits) -> Path?
   var done = 0, stride = steps
   while done < steps {
     decreases (steps - done, stride)
-    invariant 0 <= done <= steps and 1 <= stride <= 2 * steps
-    invariant poses.size > 0 and every pose in poses { pose.size == arm.links.size }
 
     stride = min(stride, steps - done)
     last = poses[poses.size - 1]

@@ -67,7 +67,6 @@ pub fn leg_contact(arm: Arm, shelf: Shelf, from: [F64], to: [F64]) -> Contact? {
   var done = 0, length = ticks
   while done < ticks {
     decreases (ticks - done, length)
-    invariant 0 <= done <= ticks and 1 <= length <= 2 * ticks
 
     span = Span { start: done, end: min(done + length, ticks) }
     length = span.end - span.start

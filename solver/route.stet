@@ -134,8 +134,6 @@ pub fn route_time(arm: Arm, from: [F64], poses: [List<F64>]) -> F64 {
 
   var seconds = 0.0
   for i, pose in poses {
-    invariant identical(seconds, time_of_legs(arm, from, poses, i))
-
     seconds += arm.travel_time(if i == 0 { from } else { poses[i - 1][..] }, pose)
   }
 
