@@ -184,7 +184,7 @@ It's also proved that `Arm.new` and `Shelf.new` keep the limits, bodies and boxe
 
 The proofs take the claims of Stet's own libraries as given, and that work on several cores has a plain loop's result. test/answers.sh checks the built code's answers on one core and on four.
 
-`stet add` proves that the package can't panic, which can take four minutes the first time, and then has nothing to warn of. But a `must not panic` of your own doesn't yet accept a call of `solve`, so write `must only panic explicitly`.
+`stet add` proves that the package can't panic, which can take seven minutes the first time, and then has nothing to warn of. But a `must not panic` of your own doesn't yet accept a call of `solve`, so write `must only panic explicitly`.
 
 **Only tested:**
 - That the geometry behind the plain check is right. The forward calculation, the hand's distance from a grasp and the collision test are compared with a separate model that uses matrices, on random crooked arms. So is scaling your quaternions and axes to length 1.
