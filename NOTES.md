@@ -1,8 +1,7 @@
 # Notes
 
 ## Open questions
-- **Is an approach that both stalls and hits a box blocked, or stalled?** It's stalled, since taking the box away wouldn't give it a route. Only an approach that was followed all the way is checked against the shelf.
-- **May a leg of many thousands of turns be called blocked, though it's clear?** Today it may. A leg is checked in at most 2^24 spans, so one on which a part could travel over 30,000 arm lengths may be called blocked with more than a thousandth to spare. Otherwise a present angle of 1e12 would keep the call busy for days. It's never wrongly called clear.
+- **What if the nearest steps would break a rule that must always hold?** The ticket says to round to the nearest, but that can pass a limit, touch the shelf or miss the tolerance. Today the rules win: the grasp gets other steps or another pose, or else it fails. So a resolution that's coarse for the tolerance loses grasps. The tolerance isn't widened to make up for it.
 
 ## Rules that must always hold
 1. I'm never given a pose that takes a joint past its limits.
@@ -35,7 +34,8 @@
 - The approach is the hand's last straight travel, in the grasp's own frame, and may be zero. The stand-off is the grasp moved back by it, facing the same way.
 - A route swings to a pose that meets the stand-off within the tolerance, directly or through one via pose, and then approaches in as many legs as it needs. All through the approach, the hand stays within the tolerance plus the sway of the segment from stand-off to grasp, and of the grasp's turn.
 - On a leg, all joints turn evenly, and start and end together. A leg takes what its slowest joint needs, and a route takes the sum of its legs.
-- A leg may be called blocked if it clears by less than a thousandth of the arm's length, but not if it clears by more.
+- A leg may be called blocked if it clears by less than a thousandth of the arm's length, but not if it clears by more. The exception is a leg on which a part could travel over 30,000 arm lengths, which may be called blocked though it's clear.
+- An approach that both stalls and hits a box is stalled.
 - A grasp gets the quickest route to any clear pose that its searches find. On a tie, a direct swing wins, and then the earlier via pose. A via pose that touches the shelf is passed over.
 - A joint that can make a full turn takes, of the turns that keep the whole approach within its limits, the nearest to the pose that it swings from. It never unwinds during the approach.
 - Routes with equal times keep the order of their grasps, and so do the failures. No grasp's outcome depends on the others.
@@ -48,3 +48,13 @@
 - If an approach would take a joint that turns fully past a limit, it's also tried with the joint kept at that limit and the others making up for it, as a move is. That may use the tolerance.
 - An approach stalls if it would need a leg that's under about a millionth of its length. `max_steps` doesn't apply to its search.
 - A present angle beyond about 2e16 radians can't be placed, so it counts as touching the shelf if there's any box.
+
+## Other rules for a resolution
+- Every angle of a move or a route is a whole number of steps from zero, apart from the last digit. It's the nearest such angle that its joint's limits allow, and one that's halfway may go either way.
+- Every check and every time is of the rounded angles. The present pose isn't rounded.
+- A via pose is rounded in the same way, and keeps its index. It's refused if it's past a limit as it was given, and passed over if it touches the shelf once it's rounded.
+- A grasp's move or route, and the turn that each joint takes, are chosen by their times before rounding. But a via pose has to save time after rounding too.
+- If a rounded pose misses the tolerance, or a rounded approach strays, steps nearby are tried. If those fail, or the arm touches the shelf, the grasp's other poses are tried. Not all steps are, so some that would do may be missed.
+- A grasp that has no move without a resolution has none with one, for the same reason. One that loses its move to rounding is blocked if any rounded pose met the tolerance, and otherwise stalls, with the miss of its rounded move.
+- If a joint's limits allow no step at all, every such grasp stalls, with the miss that its move had before rounding.
+- Both calls refuse a resolution that isn't finite and above zero.

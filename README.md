@@ -94,9 +94,9 @@ Drive through a route's `poses` in order, starting from the present pose, which 
 | `:no_move(reason)` | `solve` has no move for the grasp, for this reason. |
 | `:swing_blocked(contact)` | An approach is clear, but no swing to it is. It names a link and a box from the direct swing. A via pose may help. |
 | `:approach_blocked(contact)` | Every approach that the search could follow touches the shelf. |
-| `:approach_stalled` | The search couldn't follow the segment, or the stand-off is too far away. A route may still exist. |
+| `:approach_stalled` | The search couldn't follow the segment, or the stand-off is too far away, whether or not a box is in the way too. A route may still exist. |
 
-A leg that clears by less than a thousandth of the arm's length may be called blocked. Besides what `solve` refuses, a request is refused if the present pose touches the shelf, or if a via pose, the approach or the sway makes no sense.
+A leg that clears by less than a thousandth of the arm's length may be called blocked. So may a clear leg on which a part could travel over 30,000 arm lengths. Besides what `solve` refuses, a request is refused if the present pose touches the shelf, or if a via pose, the approach or the sway makes no sense.
 
 **The demo's routes take 0.03 s to plan on four cores,** and 0.1 s on one. 80 of its 420 grasps get one. These times are from an Intel Xeon server, on four cores:
 
