@@ -63,19 +63,22 @@ pub data Options {
   max_steps: Count = 60,
   // Picks the other starts, so a grasp that stalled can be tried again with another.
   seed: Int = 0,
+  // The size of one step, in radians, if every angle has to be a whole number of them from zero.
+  resolution: F64? = none,
 }
 
 // A core takes on about this many blocks of searches at a time. With fewer, more of its lanes are
 // idle while a batch's last searches end, and with more, the cores finish further apart.
 const blocks_per_batch = 64
 
-pub type SolveError = bad_from | bad_tolerance
+pub type SolveError = bad_from | bad_tolerance | bad_resolution
 
 SolveError is Shown {
   fn text(self) -> Text {
     match self {
       :bad_from => "`from` needs one finite angle for each link"
       :bad_tolerance => "both tolerances have to be finite and above zero"
+      :bad_resolution => "the resolution has to be finite and above zero"
     }
   }
 }
@@ -125,7 +128,8 @@ pub fn solve(
     == (from.size == arm.links.size
       and from.all(angle => angle.is_finite())
       and 0.0 < options.tolerance.distance < F64.infinity()
-      and 0.0 < options.tolerance.angle < F64.infinity())
+      and 0.0 < options.tolerance.angle < F64.infinity()
+      and (if options.resolution is some(step) { 0.0 < step < F64.infinity() }))
 
   claim if succeeds {
     // Each grasp has exactly one outcome, and there are no others.
@@ -205,6 +209,7 @@ pub fn solve(
 
   if not has_an_angle_each(arm, from) { fail :bad_from }
   if not options.tolerance.is_well_formed() { fail :bad_tolerance }
+  if is_bad_resolution(options.resolution) { fail :bad_resolution }
   proof too_far_is_unreachable(arm, options.tolerance)
   rank(find_outcomes(arm, shelf, from, grasps, options))
 }
@@ -345,6 +350,10 @@ fn has_an_angle_each(arm: Arm, angles: [F64]) -> Bool {
   angles.size == arm.links.size and angles.all(angle => angle.is_finite())
 }
 
+fn is_bad_resolution(resolution: F64?) -> Bool {
+  resolution is some(step) and not (step.is_finite() and step > 0.0)
+}
+
 fn find_outcomes(
   arm: Arm,
   shelf: Shelf,
@@ -375,12 +384,19 @@ fn find_outcomes(
 
   blocks_each = min(request.searcher.blocks_each(), blocks_per_batch)
   count = (grasps.size * blocks_each).ceil_div(blocks_per_batch)
-  batches =
-    parallel.filled_by(count, i => batch_outcomes(request, envelope, deal(grasps, i, count)))
+  batches = parallel.filled_by(count, i => {
+    batch_outcomes(request, envelope, deal(grasps, i, count), options.resolution)
+  })
+
   gather(batches, grasps.size)
 }
 
-fn batch_outcomes(request: Request, envelope: Envelope, grasps: [Pose]) -> List<Outcome> {
+fn batch_outcomes(
+  request: Request,
+  envelope: Envelope,
+  grasps: [Pose],
+  resolution: F64?,
+) -> List<Outcome> {
   claim result.size == grasps.size
   spec shelf = request.obstacles.shelf
   claim every i, outcome in result {
@@ -417,7 +433,10 @@ fn batch_outcomes(request: Request, envelope: Envelope, grasps: [Pose]) -> List<
     outcomes.push(match grasp {
       :bad_pose => :failed(:bad_pose)
       :too_far(distance) => :failed(:out_of_reach(distance))
-      :possible(_) => outcome_of(request.arm, request.from, choices.pop() else never)
+      :possible(target) => {
+        choice = request.on_steps(target, choices.pop() else never, resolution)
+        outcome_of(request.arm, request.from, choice)
+      }
     })
   }
 

@@ -6,6 +6,7 @@ import ./arm { Arm, keeps_limits }
 import ./descent { Attempt, Limits, descend, near_error }
 import ./geometry { Pose }
 import ./goal { Miss, Tolerance, miss }
+import ./resolution { nearest_steps }
 import ./shelf { Contact, Shelf }
 
 // How near a search came, and the indexes of the joints that it left at a limit.
@@ -230,6 +231,27 @@ fn examine(arm: Arm, shelf: Shelf, target: Pose, tolerance: Tolerance, angles: [
   }
 
   if shelf.contact(arm, posture) is some(contact) { :blocked(contact) } else { :found(angles) }
+}
+
+// Rounds a pose to whole steps, and checks that in its place.
+pub fn examine_on_steps(
+  arm: Arm,
+  shelf: Shelf,
+  target: Pose,
+  tolerance: Tolerance,
+  angles: [F64],
+  step: F64,
+) -> Choice {
+  require angles.size == arm.links.size
+
+  claim if result is :found(found) { is_valid(arm, shelf, target, tolerance, found) }
+
+  rounded = nearest_steps(arm, angles, step) else {
+    off_by = miss(arm.posture(angles).hand, target)
+    return :stalled(Stall { miss: off_by, joints_at_limit: joints_at_limit(arm, angles) })
+  }
+
+  examine(arm, shelf, target, tolerance, rounded)
 }
 
 pub fn joints_at_limit(arm: Arm, angles: [F64]) -> List<Int> {

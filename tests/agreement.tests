@@ -50,6 +50,20 @@ test "crooked arms, with any options" (seed: u32) {
   expect_plain_answers(arm, shelf, any_angles(edit rng, arm.links), grasps, any_options(edit rng))
 }
 
+test "crooked arms, with a resolution that's near their tolerance" (seed: u32) {
+  set_time_limit(120s)
+
+  var rng = random.new(seed)
+  arm = Arm.new(any_links(edit rng), any_pose(edit rng, 0.2))
+  grasps = List.filled_by(4, _ => arm.posture(any_angles(edit rng, arm.links)).hand)
+  var options = any_options(edit rng)
+  options.resolution =
+    min(options.tolerance.distance, options.tolerance.angle) * (0.1 + 4.0 * rng.float())
+
+  shelf = Shelf.new(any_boxes(edit rng))
+  expect_plain_answers(arm, shelf, any_angles(edit rng, arm.links), grasps, options)
+}
+
 // These are full of exact zeros, ties, half turns and parts that just touch a box.
 test "arms, boxes and grasps that lie on a grid" (seed: u32) {
   set_time_limit(120s)

@@ -9,6 +9,7 @@ import ../solver/descent { Attempt, Limits, descend }
 import ../solver/envelope { Envelope }
 import ../solver/geometry { normalized }
 import ../solver/goal { miss }
+import ../solver/resolution { nearest_steps }
 import ../solver/starts { starting_poses }
 
 type Outcome = found(List<F64>) | failed(Reason)
@@ -33,13 +34,55 @@ fn outcome_of(arm: Arm, shelf: Shelf, from: [F64], grasp: Pose, options: Options
   }
 
   starts = starting_poses(arm, from, options.starts, options.seed)
-  var attempts = search(arm, target, tolerance, starts, options.max_steps)
+  attempts = search(arm, target, tolerance, starts, options.max_steps)
   first = choose(arm, shelf, from, target, tolerance, attempts)
+  worthwhile = retried(arm, from, target, options, starts, attempts, first)
+  outcome = choose(arm, shelf, from, target, tolerance, worthwhile)
+  step = options.resolution else return outcome
+  :found(move) = outcome else return outcome
+
+  all = retried(arm, from, target, options, starts, attempts, none)
+  var poses = candidates(arm, from, tolerance, all).filter_map(((angles, limits)) => {
+    settled = settle(arm, shelf, from, target, tolerance, angles, limits)
+    if settled is :found(found) { found } else { none }
+  })
+
+  poses.sort_by(angles => arm.travel_time(from, angles))
+  poses.insert(0, move)
+  rounded = poses.map(angles => on_steps(arm, shelf, target, tolerance, angles, step))
+  rounded.first_where(one => one is :found(_))
+    else rounded.first_where(one => one is :failed(:blocked(_)))
+    else rounded[0]
+}
+
+fn on_steps(
+  arm: Arm,
+  shelf: Shelf,
+  target: Pose,
+  tolerance: Tolerance,
+  angles: [F64],
+  step: F64,
+) -> Outcome {
+  rounded = nearest_steps(arm, angles, step) else return stalled(arm, target, angles)
+  examine(arm, shelf, target, tolerance, rounded)
+}
+
+// Retries the searches that stalled nearby, but for those that couldn't beat a `first` outcome.
+fn retried(
+  arm: Arm,
+  from: [F64],
+  target: Pose,
+  options: Options,
+  starts: [List<F64>],
+  take attempts: List<Attempt>,
+  first: Outcome?,
+) -> List<Attempt> {
+  tolerance = options.tolerance
   for s, edit attempt in attempts {
     if attempt.has_arrived or not (attempt.error <= near_error(arm, tolerance)) { continue }
     held = nearest_turns(arm, attempt.angles, from, slack_of(s, arm, tolerance))
-    is_slower =
-      first is :found(found) and 1.001 * arm.travel_time(from, held) > arm.travel_time(from, found)
+    is_slower = first is some(:found(found))
+      and 1.001 * arm.travel_time(from, held) > arm.travel_time(from, found)
 
     var tries = List<List<F64>>()
     if attempt.error > 1e-5 { tries.push(starts[s]) }
@@ -50,7 +93,7 @@ fn outcome_of(arm: Arm, shelf: Shelf, from: [F64], grasp: Pose, options: Options
     }
   }
 
-  choose(arm, shelf, from, target, tolerance, attempts)
+  attempts
 }
 
 fn near_error(arm: Arm, tolerance: Tolerance) -> F64 {
@@ -61,15 +104,13 @@ fn slack_of(start: Int, arm: Arm, tolerance: Tolerance) -> F64 {
   if start == 0 { pi } else { limit_slack(arm, tolerance) }
 }
 
-fn choose(
+fn candidates(
   arm: Arm,
-  shelf: Shelf,
   from: [F64],
-  target: Pose,
   tolerance: Tolerance,
   attempts: [Attempt],
-) -> Outcome {
-  var candidates = List<(List<F64>, Limits)>()
+) -> List<(List<F64>, Limits)> {
+  var poses = List<(List<F64>, Limits)>()
   for s, attempt in attempts {
     if not attempt.has_arrived { continue }
     slack = slack_of(s, arm, tolerance)
@@ -79,26 +120,45 @@ fn choose(
       link.turns_fully() and min(held[j] - link.low, link.high - held[j]) <= slack
     })
 
-    if is_near_a_limit { candidates.push((held, :every_joint)) }
-    candidates.push((nearest_turns(arm, attempt.angles, from), :unless_full_turn))
+    if is_near_a_limit { poses.push((held, :every_joint)) }
+    poses.push((nearest_turns(arm, attempt.angles, from), :unless_full_turn))
   }
 
-  candidates.sort_by(((angles, limits)) => {
+  poses.sorted_by(((angles, limits)) => {
     (if limits is :every_joint { 1.001 } else { 1.0 }) * arm.travel_time(from, angles)
   })
+}
 
+fn settle(
+  arm: Arm,
+  shelf: Shelf,
+  from: [F64],
+  target: Pose,
+  tolerance: Tolerance,
+  angles: [F64],
+  limits: Limits,
+) -> Outcome {
+  outcome = examine(arm, shelf, target, tolerance, angles)
+  if outcome is not :failed(:stalled(_)) { return outcome }
+  var finished = descend(arm, target, tolerance, angles, 30, limits)
+  if not finished.has_arrived and finished.error <= near_error(arm, tolerance) {
+    finished = descend(arm, target, tolerance, finished.angles, 30, limits, :within_tolerance)
+  }
+
+  examine(arm, shelf, target, tolerance, nearest_turns(arm, finished.angles, from))
+}
+
+fn choose(
+  arm: Arm,
+  shelf: Shelf,
+  from: [F64],
+  target: Pose,
+  tolerance: Tolerance,
+  attempts: [Attempt],
+) -> Outcome {
   var valid = List<List<F64>>(), first_blocked: Outcome? = none
-  for (angles, limits) in candidates {
-    var outcome = examine(arm, shelf, target, tolerance, angles)
-    if outcome is :failed(:stalled(_)) {
-      var finished = descend(arm, target, tolerance, angles, 30, limits)
-      if not finished.has_arrived and finished.error <= near_error(arm, tolerance) {
-        finished = descend(arm, target, tolerance, finished.angles, 30, limits, :within_tolerance)
-      }
-
-      outcome = examine(arm, shelf, target, tolerance, nearest_turns(arm, finished.angles, from))
-    }
-
+  for (angles, limits) in candidates(arm, from, tolerance, attempts) {
+    outcome = settle(arm, shelf, from, target, tolerance, angles, limits)
     if outcome is :failed(:blocked(_)) { first_blocked = first_blocked else outcome }
     if outcome is :found(found) {
       valid.push(found)
@@ -123,20 +183,18 @@ fn nearest_turns(arm: Arm, angles: [F64], from: [F64], slack: F64 = 0.0) -> List
 
 fn examine(arm: Arm, shelf: Shelf, target: Pose, tolerance: Tolerance, angles: [F64]) -> Outcome {
   posture = arm.posture(angles)
-  off_by = miss(posture.hand, target)
-  if not tolerance.allows(off_by) {
-    var joints_at_limit = List<Int>()
-    for i, link in arm.links {
-      if not link.turns_fully() and not (link.low < angles[i] < link.high) {
-        joints_at_limit.push(i)
-      }
-    }
-
-    return :failed(:stalled(Stall { miss: off_by, joints_at_limit }))
-  }
-
+  if not tolerance.allows(miss(posture.hand, target)) { return stalled(arm, target, angles) }
   if shelf.contact(arm, posture) is some(contact) { return :failed(:blocked(contact)) }
   :found(angles)
+}
+
+fn stalled(arm: Arm, target: Pose, angles: [F64]) -> Outcome {
+  var joints_at_limit = List<Int>()
+  for i, link in arm.links {
+    if not link.turns_fully() and not (link.low < angles[i] < link.high) { joints_at_limit.push(i) }
+  }
+
+  :failed(:stalled(Stall { miss: miss(arm.posture(angles).hand, target), joints_at_limit }))
 }
 
 // Returns where the F32 search ends from each start.

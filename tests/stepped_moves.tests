@@ -1,0 +1,116 @@
+// Moves whose angles are whole steps.
+import random
+import reach { Arm, Contact, Move, Options, Shelf, SolveError, Tolerance, offset, solve }
+import ../demo/warehouse
+import ./model
+import ./resolution { expect_on_steps }
+import ./routes { arm_of, box, link, start }
+import ./samples { any_angles, any_boxes, any_links, any_pose, between }
+
+pub const hundredths = Options { resolution: 0.01 }
+
+// Steps that are coarse enough to pass a limit or reach a box, with a tolerance to match.
+pub const tenths = Options { resolution: 0.1, tolerance: Tolerance { distance: 0.05, angle: 0.1 } }
+
+pub fn expect_angles(angles: [F64], expected: [F64]) {
+  expect angles.size == expected.size
+  for i, angle in angles { expect angle.is_near(expected[i], 1e-12) }
+}
+
+test "a move is rounded, and timed from the present pose as it was given" {
+  (elbow, seconds) = each((-1.0, 0.2), (-1.003, 0.1985))
+  grasps = [arm_of().posture([0.7, -1.4, 0.7]).hand]
+  move = solve(arm_of(), Shelf.new([]), [0.5, elbow, 0.5], grasps, hundredths).moves[0]
+  expect_angles(move.angles, [0.7, -1.4, 0.7])
+  expect move.seconds.is_near(seconds, 1e-12)
+}
+
+test "angles are rounded up or down, and a grasp that's too far is still out of reach" {
+  arm = arm_of([link(0.0)])
+  grasps =
+    [1.0001, 0.7099, -0.3099].map(angle => arm.posture([angle]).hand) + [offset(1.5, 0.0, 0.0)]
+  plan = solve(arm, Shelf.new([]), [0.0], grasps, hundredths)
+  expect plan.moves.map(move => move.grasp) == [2, 1, 0]
+  expect_angles(plan.moves.map(move => move.angles[0]), [-0.31, 0.71, 1.0])
+  expect plan.failures is [failure] and failure.reason is :out_of_reach(_)
+}
+
+test "moves that tie once they're rounded keep their grasps' order" {
+  arm = arm_of([link(0.0)])
+  grasps = [1.0002, -0.9998].map(angle => arm.posture([angle]).hand)
+  expect solve(arm, Shelf.new([]), [0.0], grasps, hundredths).moves.map(move => move.grasp)
+    == [0, 1]
+}
+
+test "a grasp that's between two steps stalls, and isn't out of reach" {
+  arm = arm_of([link(0.0)])
+  plan = solve(arm, Shelf.new([]), [0.0], [arm.posture([1.004]).hand], hundredths)
+  expect plan.failures[0].reason is :stalled(stall) and stall.miss.angle.is_near(0.004, 1e-12)
+}
+
+test "a move isn't rounded past a limit" {
+  arm = arm_of([link(0.0, high: 1.07)])
+  plan = solve(arm, Shelf.new([]), [1.06], [arm.posture([1.06]).hand], tenths)
+  expect_angles(plan.moves[0].angles, [1.0])
+}
+
+test "a grasp stalls if a joint is locked between two steps" {
+  arm = arm_of([link(0.0, 1.01, 1.01)])
+  plan = solve(arm, Shelf.new([]), [1.01], [arm.posture([1.01]).hand], tenths)
+  expect plan.failures[0].reason is :stalled(stall) and stall.joints_at_limit == [0]
+}
+
+test "a move isn't rounded into a box, but takes the other elbow if there is one" {
+  shelf = Shelf.new([box(0.2, 0.276, 0.29, 0.3)])
+  from = [0.66, -1.4, 0.7]
+  (short, long) = (arm_of([link(0.0, low: 0.65)]), arm_of())
+  expect shelf.contact(long, long.posture(from)) is none
+
+  blocked = solve(short, shelf, from[..1], [short.posture(from[..1]).hand], tenths)
+  expect blocked.failures[0].reason == :blocked(Contact { link: 0, box: 0 })
+  expect solve(long, shelf, from, [long.posture(from).hand], tenths).moves[0].angles[1] > 1.0
+}
+
+test "a resolution that makes no sense is refused" {
+  options = Options { resolution: each(0.0, -0.01, F64.infinity(), F64.nan()) }
+  expect solve(arm_of(), Shelf.new([]), start, [], options) fails :bad_resolution
+  expect "{SolveError.bad_resolution}" == "the resolution has to be finite and above zero"
+}
+
+test "with fine steps, the demo's moves are its usual ones, rounded" {
+  set_time_limit(120s)
+
+  (arm, shelf, grasps) = (warehouse.arm(), warehouse.shelf(), warehouse.grasps())
+  usual = solve(arm, shelf, warehouse.resting, grasps)
+  plan = solve(arm, shelf, warehouse.resting, grasps, Options { resolution: 1e-6 })
+  expect plan.moves.size == 172 and plan.failures == usual.failures
+  for Move { grasp, angles, .. } in usual.moves {
+    rounded = angles.map(angle => (angle / 1e-6).round() * 1e-6)
+    expect plan.moves.any(move => move.grasp == grasp and move.angles == rounded)
+  }
+}
+
+test "a crooked arm's rounded moves keep the rules, by the model" (seed: u32) {
+  var rng = random.new(seed)
+  (links, hand, boxes) = (any_links(edit rng), any_pose(edit rng, 0.2), any_boxes(edit rng))
+  (arm, from) = (Arm.new(links, hand), any_angles(edit rng, links))
+  grasps = List.filled_by(4, _ => arm.posture(any_angles(edit rng, links)).hand)
+  size = [1e-9, 1e-4, 0.02, 0.3][rng.below(4)]
+  step = size * between(edit rng, 0.1, 4.0)
+  options = Options {
+    tolerance: Tolerance { distance: size, angle: size },
+    starts: 5,
+    resolution: step,
+  }
+
+  plan = solve(arm, Shelf.new(boxes, 0.01), from, grasps, options)
+  expect plan.failures.all(failure => failure.reason is :stalled(_) | :blocked(_))
+  for move in plan.moves {
+    (frames, target) = (model.frames(links, hand, move.angles), model.matrix_of(grasps[move.grasp]))
+    expect_on_steps(move.angles, step)
+    expect arm.is_within_limits(move.angles)
+    expect model.distance(frames[links.size], target) <= size + 1e-14
+    expect model.angle(frames[links.size], target) <= size + 1e-14
+    expect model.least_gap(links, frames, boxes) > 0.01
+  }
+}
