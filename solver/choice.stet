@@ -6,7 +6,7 @@ import ./arm { Arm, keeps_limits }
 import ./descent { Attempt, Limits, descend, near_error }
 import ./geometry { Pose }
 import ./goal { Miss, Tolerance, miss }
-import ./resolution { nearest_steps }
+import ./resolution { steps_toward }
 import ./shelf { Contact, Shelf }
 
 // How near a search came, and the indexes of the joints that it left at a limit.
@@ -246,7 +246,7 @@ pub fn examine_on_steps(
 
   claim if result is :found(found) { is_valid(arm, shelf, target, tolerance, found) }
 
-  rounded = nearest_steps(arm, angles, step) else {
+  rounded = steps_toward(arm, target, tolerance, angles, step) else {
     off_by = miss(arm.posture(angles).hand, target)
     return :stalled(Stall { miss: off_by, joints_at_limit: joints_at_limit(arm, angles) })
   }

@@ -9,7 +9,7 @@ import ../solver/descent { Attempt, Limits, descend }
 import ../solver/envelope { Envelope }
 import ../solver/geometry { normalized }
 import ../solver/goal { miss }
-import ../solver/resolution { nearest_steps }
+import ../solver/resolution { steps_toward }
 import ../solver/starts { starting_poses }
 
 type Outcome = found(List<F64>) | failed(Reason)
@@ -63,7 +63,8 @@ fn on_steps(
   angles: [F64],
   step: F64,
 ) -> Outcome {
-  rounded = nearest_steps(arm, angles, step) else return stalled(arm, target, angles)
+  rounded =
+    steps_toward(arm, target, tolerance, angles, step) else return stalled(arm, target, angles)
   examine(arm, shelf, target, tolerance, rounded)
 }
 

@@ -5,7 +5,7 @@ import ../demo/warehouse
 import ./model
 import ./resolution { expect_on_steps }
 import ./routes { arm_of, box, link, start }
-import ./samples { any_angles, any_boxes, any_links, any_pose, between }
+import ./samples { any_angles, any_boxes, any_links, any_pose, between, displaced }
 
 pub const hundredths = Options { resolution: 0.01 }
 
@@ -88,6 +88,31 @@ test "with fine steps, the demo's moves are its usual ones, rounded" {
     rounded = angles.map(angle => (angle / 1e-6).round() * 1e-6)
     expect plan.moves.any(move => move.grasp == grasp and move.angles == rounded)
   }
+}
+
+test "a grasp that's exactly on steps is met, though its search stops short of them" (seed: u32) {
+  var rng = random.new(seed)
+  to = [rng.below(2000), -500 - rng.below(1500), rng.below(2000)].map(count => F64(count) * 0.001)
+  options = Options { tolerance: Tolerance { distance: 3e-4 }, starts: 1, resolution: 0.001 }
+  from = to.map(angle => angle + between(edit rng, -0.002, 0.002))
+  expect solve(arm_of(), Shelf.new([]), from, [arm_of().posture(to).hand], options).moves.size == 1
+}
+
+test "at least 99 in 100 moves survive steps of 0.01 degrees, even at the edge of the tolerance" {
+  set_time_limit(120s)
+
+  (joints, tolerance, off_by) = each((6, Tolerance {}, 0.0), (5, Tolerance { angle: 0.1 }, 0.05))
+  arm = Arm.new(warehouse.arm().links[..joints], offset(0.15, 0.0, 0.0))
+  var rng = random.new(3)
+  grasps = List.filled_by(300, _ => {
+    displaced(edit rng, arm.posture(any_angles(edit rng, arm.links)).hand, 0.0, off_by)
+  })
+
+  (from, options) = (warehouse.resting[..joints], Options { tolerance, starts: 4 })
+  usual = solve(arm, Shelf.new([]), from, grasps, options)
+  plan =
+    solve(arm, Shelf.new([]), from, grasps, Options { ..options, resolution: 0.01.to_radians() })
+  expect usual.moves.size > 250 and plan.moves.size * 100 >= usual.moves.size * 99
 }
 
 test "a crooked arm's rounded moves keep the rules, by the model" (seed: u32) {
