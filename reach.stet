@@ -87,6 +87,7 @@ SolveError is Shown {
 pub type RouteError =
   | bad_from
   | bad_tolerance
+  | bad_resolution
   | bad_approach
   | bad_sway
   | bad_via(Int)
@@ -98,6 +99,7 @@ RouteError is Shown {
     match self {
       :bad_from => "{SolveError.bad_from}"
       :bad_tolerance => "{SolveError.bad_tolerance}"
+      :bad_resolution => "{SolveError.bad_resolution}"
       :bad_approach => "the approach has to be finite"
       :bad_sway => "both sways have to be finite and above zero"
       :bad_via(i) => "via pose {i} needs one finite angle for each link"
@@ -236,6 +238,7 @@ pub fn plan_routes(
       and from.all(angle => angle.is_finite())
       and 0.0 < options.tolerance.distance < F64.infinity()
       and 0.0 < options.tolerance.angle < F64.infinity()
+      and (if options.resolution is some(step) { 0.0 < step < F64.infinity() })
       and approach.is_finite()
       and 0.0 < sway.distance < F64.infinity()
       and 0.0 < sway.angle < F64.infinity()
@@ -262,9 +265,9 @@ pub fn plan_routes(
     every route in result.routes { has_clear_legs(arm, shelf, from, route.poses) }
   }
 
-  // A route swings directly, or through the via pose that it names.
+  // A route swings directly, or through the via pose that it names, rounded to any resolution.
   claim if succeeds {
-    every route in result.routes { route.swings_through(via) }
+    every route in result.routes { route.swings_through(arm, via, options.resolution) }
   }
 
   // It then meets the stand-off, stays on course, and ends within the tolerance of its own grasp.
@@ -313,9 +316,10 @@ pub fn plan_routes(
     every i in 1..result.failures.size { result.failures[i - 1].grasp < result.failures[i].grasp }
   }
 
-  tolerance = options.tolerance
+  (tolerance, resolution) = (options.tolerance, options.resolution)
   if not has_an_angle_each(arm, from) { fail :bad_from }
   if not tolerance.is_well_formed() { fail :bad_tolerance }
+  if is_bad_resolution(resolution) { fail :bad_resolution }
   if not approach.is_finite() { fail :bad_approach }
   if not sway.is_well_formed() { fail :bad_sway }
   for i, pose in via {
@@ -326,16 +330,22 @@ pub fn plan_routes(
   if shelf.contact(arm, arm.posture(from)) is some(contact) { fail :from_touches(contact) }
 
   // Finding the moves is a small part of the work, so a grasp that has one is searched for again.
+  // A route is rounded as a whole, so it starts from a move that isn't.
   proof too_far_is_unreachable(arm, tolerance)
-  moves = find_outcomes(arm, shelf, from, grasps, options)
+  moves = find_outcomes(arm, shelf, from, grasps, Options { ..options, resolution: none })
   starts = starting_poses(arm, from, options.starts, options.seed)
   request = Request.new(arm, shelf, from, tolerance, starts, options.max_steps)
-  router = Router.new(arm, shelf, from, via)
+  router = Router.new(arm, shelf, from, via, resolution)
   rank_routes(parallel.filled_by(grasps.size, i => {
     match moves[i] {
       :failed(reason) => RouteOutcome.failed(:no_move(reason))
       :found(angles, _) => {
         grasp = normalized(grasps[i]) else never
+        rounded = request.on_steps(grasp, :found(angles), resolution)
+        if outcome_of(arm, from, rounded) is :failed(reason) {
+          return RouteOutcome.failed(:no_move(reason))
+        }
+
         var ends = request.all_poses(grasp)
 
         // A move may come from a search that F32 couldn't see had arrived.

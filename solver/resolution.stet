@@ -26,11 +26,21 @@ fn nearest_step(link: Link, angle: F64, step: F64) -> F64? {
   none
 }
 
+// `pose` has the nearest allowed step to each of these angles, or with no resolution, the angles.
+pub spec fn is_rounded_from(arm: Arm, pose: [F64], angles: [F64], resolution: F64?) -> Bool {
+  step = resolution else return identical(pose, angles)
+  pose.size == arm.links.size and angles.size == arm.links.size and every i, link in arm.links {
+    identical(nearest_step(link, angles[i], step), some(pose[i]))
+  }
+}
+
 // Returns none if there's a joint whose limits allow no step.
 pub fn nearest_steps(arm: Arm, angles: [F64], step: F64) -> List<F64>? {
   require angles.size == arm.links.size
 
-  claim if result is some(rounded) { keeps_limits(arm, rounded) }
+  claim if result is some(rounded) {
+    keeps_limits(arm, rounded) and is_rounded_from(arm, rounded, angles, step)
+  }
 
   var rounded = List<F64>()
   for i, link in arm.links { rounded.push(try nearest_step(link, angles[i], step)) }

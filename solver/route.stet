@@ -2,6 +2,7 @@
 import ./arm { Arm }
 import ./leg { is_clear_leg }
 import ./plan { Reason }
+import ./resolution { is_rounded_from }
 import ./shelf { Contact, Shelf }
 
 pub data Route {
@@ -17,9 +18,12 @@ pub data Route {
 }
 
 // The stand-off's pose comes first, or straight after the via pose that the route names.
-pub spec fn Route.swings_through(self, via: [List<F64>]) -> Bool {
+pub spec fn Route.swings_through(self, arm: Arm, via: [List<F64>], resolution: F64?) -> Bool {
   if @via is some(i) {
-    0 <= i < via.size and @stand_off == 1 and @poses.size > 1 and identical(@poses[0], via[i])
+    0 <= i < via.size
+      and @stand_off == 1
+      and @poses.size > 1
+      and is_rounded_from(arm, @poses[0], via[i], resolution)
   } else {
     @stand_off == 0 and @poses.size > 0
   }

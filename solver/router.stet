@@ -5,6 +5,7 @@ import ./choice { finish, has_gone_round, limit_slack, nearest_turns }
 import ./corridor { Corridor }
 import ./goal { miss }
 import ./leg { is_clear_leg, leg_contact }
+import ./resolution { is_rounded_from, nearest_steps }
 import ./route { Route, RouteOutcome, RouteReason, has_clear_legs, route_time, time_of_legs }
 import ./shelf { Contact, Shelf }
 
@@ -21,14 +22,22 @@ pub type Router {
   pub readonly shelf: read Shelf,
   pub readonly from: [F64],
   pub readonly via: [List<F64>],
+  pub readonly resolution: F64?,
   origins: List<Origin>,
 } where from.size == arm.links.size
-  claim every origin in @origins { is_origin(@arm, @shelf, @from, @via, origin) }
+  claim every origin in @origins { is_origin(@arm, @shelf, @from, @via, @resolution, origin) }
 
-spec fn is_origin(arm: Arm, shelf: Shelf, from: [F64], via: [List<F64>], origin: Origin) -> Bool {
+spec fn is_origin(
+  arm: Arm,
+  shelf: Shelf,
+  from: [F64],
+  via: [List<F64>],
+  resolution: F64?,
+  origin: Origin,
+) -> Bool {
   if origin.via is some(i) {
     0 <= i < via.size
-      and identical(origin.angles, via[i])
+      and is_rounded_from(arm, origin.angles, via[i], resolution)
       and keeps_limits(arm, origin.angles)
       and is_clear_leg(arm, shelf, from, origin.angles)
   } else {
@@ -40,24 +49,33 @@ spec fn is_origin(arm: Arm, shelf: Shelf, from: [F64], via: [List<F64>], origin:
 pub spec fn Router.allows(self, corridor: Corridor, route: Route) -> Bool {
   every pose in route.poses { keeps_limits(@arm, pose) }
     and has_clear_legs(@arm, @shelf, @from, route.poses)
-    and route.swings_through(@via)
+    and route.swings_through(@arm, @via, @resolution)
     and corridor.is_followed(@arm, route.poses, route.stand_off)
     and identical(route.seconds, time_of_legs(@arm, @from, route.poses, route.poses.size))
 }
 
-pub fn Router.new(arm: Arm, shelf: Shelf, from: [F64], via: [List<F64>]) -> Router {
+pub fn Router.new(
+  arm: Arm,
+  shelf: Shelf,
+  from: [F64],
+  via: [List<F64>],
+  resolution: F64?,
+) -> Router {
   require from.size == arm.links.size
   proved require every pose in via { keeps_limits(arm, pose) }
 
   claim identical(result.arm, arm) and identical(result.shelf, shelf)
   claim identical(result.from, from) and identical(result.via, via)
+  claim identical(result.resolution, resolution)
 
   var origins: List<Origin> = [Origin { via: none, angles: from }]
-  for i, angles in via {
+  for i, taught in via {
+    var angles = copy taught
+    if resolution is some(step) { angles = nearest_steps(arm, taught, step) else continue }
     if leg_contact(arm, shelf, from, angles) is none { origins.push(Origin { via: i, angles }) }
   }
 
-  Router { arm, shelf, from, via, origins }
+  Router { arm, shelf, from, via, resolution, origins }
 }
 
 // Returns the quickest route that ends at one of `ends`, give or take whole turns, or why none
@@ -110,21 +128,45 @@ fn Router.quickest(self, grasp: Int, corridor: Corridor, paths: [Path]) -> Route
 
   claim if result is some(route) { route.grasp == grasp and @allows(corridor, route) }
 
-  var best: Route? = none
+  // Routes are compared before they're rounded, so that a resolution doesn't swap one for another
+  // that's as quick. But a later origin has to win after rounding too.
+  var best: Route? = none, best_unrounded: F64? = none
   for origin in @origins {
+    from_earlier = best?.seconds
     for proposed in paths {
-      path = proposed.turned_toward(@arm, origin.angles) else continue
-      route = @route_along(grasp, origin, path)
-      if best is some(other) and not (route.seconds < other.seconds * (1.0 - least_gain)) {
-        continue
-      }
+      turned = proposed.turned_toward(@arm, origin.angles) else continue
+      unrounded = @route_along(grasp, origin, turned).seconds
+      if not is_quicker(unrounded, best_unrounded) { continue }
 
+      path = @on_steps(corridor, turned) else continue
       if leg_contact(@arm, @shelf, origin.angles, path.poses[0]) is not none { continue }
-      if @judge(corridor, path) is :clear { best = route }
+      if @judge(corridor, path) is not :clear { continue }
+      route = @route_along(grasp, origin, path)
+      if is_quicker(route.seconds, from_earlier) { (best, best_unrounded) = (route, unrounded) }
     }
   }
 
   best
+}
+
+fn is_quicker(seconds: F64, to_beat: F64?) -> Bool {
+  other = to_beat else return true
+  seconds < other * (1.0 - least_gain)
+}
+
+// Puts a path on whole steps, if there's a resolution, or returns none if it then goes off course.
+// A turn isn't a whole number of steps, so the joints have to be at their chosen turns already.
+fn Router.on_steps(self, corridor: Corridor, take path: Path) -> Path? {
+  proved require path.fits(@arm) and every pose in path.poses { keeps_limits(@arm, pose) }
+
+  claim if result is some(rounded) {
+    rounded.fits(@arm) and every pose in rounded.poses { keeps_limits(@arm, pose) }
+  }
+
+  step = @resolution else return path
+  var rounded = Path { poses: [] }
+  for pose in path.poses { rounded.poses.push(try nearest_steps(@arm, pose, step)) }
+  if @is_on_course(corridor, rounded) { rounded } else { none }
 }
 
 fn Router.route_along(self, grasp: Int, origin: Origin, path: Path) -> Route {
@@ -144,7 +186,8 @@ fn Router.reason(self, corridor: Corridor, paths: [Path]) -> RouteReason {
 
   var reason = RouteReason.approach_stalled
   for proposed in paths {
-    path = proposed.turned_toward(@arm, @from) else continue
+    turned = proposed.turned_toward(@arm, @from) else continue
+    path = @on_steps(corridor, turned) else continue
     match @judge(corridor, path) {
       :clear => if leg_contact(@arm, @shelf, @from, path.poses[0]) is some(contact) {
         return :swing_blocked(contact)
@@ -177,15 +220,20 @@ fn Router.judge(self, corridor: Corridor, path: Path) -> Verdict {
     }
   }
 
+  if @is_on_course(corridor, path) { :clear } else { :off_course }
+}
+
+fn Router.is_on_course(self, corridor: Corridor, path: Path) -> Bool {
+  proved require path.fits(@arm)
+
+  claim if result { corridor.is_followed(@arm, path.poses, 0) }
+
+  poses = path.poses
   for i in 1..poses.size {
-    if not corridor.holds(@arm, poses[i - 1], poses[i]) { return :off_course }
+    if not corridor.holds(@arm, poses[i - 1], poses[i]) { return false }
   }
 
   first = miss(@arm.posture(poses[0]).hand, corridor.stand_off())
   last = miss(@arm.posture(poses[poses.size - 1]).hand, corridor.grasp)
-  if corridor.tolerance.allows(first) and corridor.tolerance.allows(last) {
-    :clear
-  } else {
-    :off_course
-  }
+  corridor.tolerance.allows(first) and corridor.tolerance.allows(last)
 }

@@ -11,6 +11,7 @@ import ../demo/warehouse
 import ../solver/descent { descend }
 import ../solver/leg { leg_contact }
 import ./model
+import ./resolution { expect_on_steps }
 import ./samples { any_angles, any_boxes, any_link, any_point, any_pose, between }
 
 data Request {
@@ -25,12 +26,18 @@ data Request {
 }
 
 // Checks every rule of a route, looking at each leg in this many places.
-fn Request.drive(self, route: Route, count: Int) {
+fn Request.drive(self, route: Route, count: Int, resolution: F64? = none) {
   (links, hand) = (@arm.links, @arm.hand)
   grasp = model.matrix_of(@grasps[route.grasp])
   stand_off = model.moved(grasp, -@approach)
   expect route.stand_off == if route.via is none { 0 } else { 1 }
-  if route.via is some(i) { expect route.poses[0] == @via[i] }
+  if resolution is some(step) {
+    for pose in route.poses { expect_on_steps(pose, step) }
+    if route.via is some(i) { expect_nearest_steps(links, route.poses[0], @via[i], step) }
+  } else if route.via is some(i) {
+    expect route.poses[0] == @via[i]
+  }
+
   for (at, goal) in [(route.stand_off, stand_off), (route.poses.size - 1, grasp)] {
     reached = model.frames(links, hand, route.poses[at])[links.size]
     expect model.distance(reached, goal) <= @tolerance.distance + 1e-12
@@ -58,16 +65,29 @@ fn Request.drive(self, route: Route, count: Int) {
   }
 
   expect route.seconds == seconds
-  expect_nearest_turns(links, if route.via is some(i) { @via[i] } else { @from }, route)
+  origin = if route.via is none { @from } else { route.poses[0] }
+  expect_nearest_turns(links, origin, route, resolution else 0.0)
 }
 
-// No other turn of a joint both fits the whole approach, and starts nearer to `origin`.
-fn expect_nearest_turns(links: [Link], origin: [F64], route: Route) {
-  approach = route.poses[route.stand_off..]
+// Neither of the next steps is both allowed, and nearer to the angle that was given.
+fn expect_nearest_steps(links: [Link], pose: [F64], given: [F64], step: F64) {
+  for i, link in links {
+    for other in [pose[i] - step, pose[i] + step] {
+      if link.low <= other <= link.high {
+        expect (pose[i] - given[i]).abs() <= (other - given[i]).abs() + 1e-14
+      }
+    }
+  }
+}
+
+// No other turn of a joint both fits the whole approach, and starts nearer to `origin`, apart from
+// rounding to a step.
+fn expect_nearest_turns(links: [Link], origin: [F64], route: Route, step: F64) {
+  (approach, slack) = (route.poses[route.stand_off..], 1e-9 + step)
   for i, link in links {
     for turn in [-tau, tau] {
-      if approach.all(pose => link.low + 1e-9 <= pose[i] + turn <= link.high - 1e-9) {
-        expect (approach[0][i] - origin[i]).abs() <= pi + 1e-9
+      if approach.all(pose => link.low + slack <= pose[i] + turn <= link.high - slack) {
+        expect (approach[0][i] - origin[i]).abs() <= pi + slack
           or (approach[0][i] - origin[i]).abs() <= (approach[0][i] + turn - origin[i]).abs()
       }
     }
@@ -157,6 +177,23 @@ test "a crooked arm's route is never slower for having via poses" (seed: u32) {
       other.grasp == route.grasp and other.seconds <= route.seconds * (1.0 + 1e-8)
     })
   }
+}
+
+test "a crooked arm's rounded routes keep the rules" (seed: u32) {
+  set_time_limit(120s)
+
+  var rng = random.new(seed)
+  request = any_request(edit rng)
+  Request { arm, shelf, from, grasps, approach, via, sway, tolerance } = request
+  step = min(tolerance.distance, tolerance.angle) * between(edit rng, 0.1, 4.0)
+  options = Options { tolerance, starts: 4, resolution: step }
+  plan = plan_routes(arm, shelf, from, grasps, approach, via, sway, options) catch e {
+    expect e is :from_touches(_)
+    return
+  }
+
+  expect without_moves(plan) == solve(arm, shelf, from, grasps, options).failures
+  for route in plan.routes { request.drive(route, 9, step) }
 }
 
 // Creeps along an approach from these angles, and returns where that ends if it's smooth all the
