@@ -6,6 +6,7 @@ import ./corridor { Corridor }
 import ./descent { Limits, descend }
 import ./geometry { Point, Pose }
 import ./goal { Tolerance, miss }
+import ./resolution { steps_toward }
 
 // An approach is cut into this many steps, and each leg takes a whole number of them. An ordinary
 // leg takes a great many, but a fine sway or a nearly singular pose needs short ones.
@@ -24,8 +25,15 @@ pub spec fn Path.fits(self, arm: Arm) -> Bool {
   @poses.size > 0 and every pose in @poses { pose.size == arm.links.size }
 }
 
-// Returns a path that leads to `end`, or none if the search stalls.
-pub fn follow(arm: Arm, corridor: Corridor, end: [F64], limits: Limits) -> Path? {
+// Returns a path that leads to `end`, or none if the search stalls. With a resolution, each pose
+// that it adds is on whole steps.
+pub fn follow(
+  arm: Arm,
+  corridor: Corridor,
+  end: [F64],
+  limits: Limits,
+  resolution: F64? = none,
+) -> Path? {
   require end.size == arm.links.size
 
   claim if result is some(path) { path.fits(arm) }
@@ -42,7 +50,12 @@ pub fn follow(arm: Arm, corridor: Corridor, end: [F64], limits: Limits) -> Path?
 
     stride = min(stride, steps - done)
     last = poses[poses.size - 1]
-    next = step_back(arm, corridor, last, F64(done + stride) / F64(steps), kept, limits)
+    back = F64(done + stride) / F64(steps)
+    var next = step_back(arm, corridor, last, back, kept, limits)
+    if next is some(found) and resolution is some(size) {
+      next = found.rounded(arm, corridor, back, size)
+    }
+
     if next is some(step) and corridor.holds(arm, step.angles, last) {
       if not step.is_exact { kept = none }
       poses.push(step.angles)
@@ -74,9 +87,7 @@ fn step_back(
 
   claim if result is some(step) { step.angles.size == arm.links.size }
 
-  // A pose on the way leaves half of the sway for the legs on either side of it.
-  allowed = corridor.widened(if back < 1.0 { 0.5 } else { 0.0 })
-  waypoint = corridor.waypoint(back)
+  (waypoint, allowed) = (corridor.waypoint(back), allowed_at(corridor, back))
   if hand is some(at_grasp) {
     aim = Pose { ..at_grasp, at: at_grasp.at + (waypoint.at - corridor.grasp.at) }
     exact = descend(arm, aim, precision(corridor), last, max_adjustments, limits)
@@ -87,6 +98,26 @@ fn step_back(
 
   rough = descend(arm, waypoint, allowed, last, max_adjustments, limits, :within_tolerance)
   if rough.has_arrived { Step { angles: rough.angles, is_exact: false } } else { none }
+}
+
+// Returns none if the rounded pose is too far from its waypoint.
+fn Step.rounded(self, arm: Arm, corridor: Corridor, back: F64, resolution: F64) -> Step? {
+  require @angles.size == arm.links.size
+
+  claim if result is some(step) { step.angles.size == arm.links.size }
+
+  (waypoint, allowed) = (corridor.waypoint(back), allowed_at(corridor, back))
+  angles = try steps_toward(arm, waypoint, allowed, @angles, resolution)
+  if allowed.allows(miss(arm.posture(angles).hand, waypoint)) {
+    Step { ..self, angles }
+  } else {
+    none
+  }
+}
+
+// A pose on the way leaves half of the sway for the legs on either side of it.
+fn allowed_at(corridor: Corridor, back: F64) -> Tolerance {
+  corridor.widened(if back < 1.0 { 0.5 } else { 0.0 })
 }
 
 // How near an exact step comes to its aim before it stops.

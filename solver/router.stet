@@ -5,7 +5,7 @@ import ./choice { finish, has_gone_round, limit_slack, nearest_turns }
 import ./corridor { Corridor }
 import ./goal { miss }
 import ./leg { is_clear_leg, leg_contact }
-import ./resolution { is_rounded_from, nearest_steps }
+import ./resolution { is_rounded_from, nearest_steps, steps_toward }
 import ./route { Route, RouteOutcome, RouteReason, has_clear_legs, route_time, time_of_legs }
 import ./shelf { Contact, Shelf }
 
@@ -154,7 +154,7 @@ fn is_quicker(seconds: F64, to_beat: F64?) -> Bool {
   seconds < other * (1.0 - least_gain)
 }
 
-// Puts a path on whole steps, if there's a resolution, or returns none if it then goes off course.
+// Puts a path on whole steps, if there's a resolution, or returns none if it can't stay on course.
 // A turn isn't a whole number of steps, so the joints have to be at their chosen turns already.
 fn Router.on_steps(self, corridor: Corridor, take path: Path) -> Path? {
   proved require path.fits(@arm) and every pose in path.poses { keeps_limits(@arm, pose) }
@@ -164,6 +164,18 @@ fn Router.on_steps(self, corridor: Corridor, take path: Path) -> Path? {
   }
 
   step = @resolution else return path
+  if @nearest_path(corridor, path, step) is some(rounded) { return rounded }
+
+  // Its legs may have left no room for rounding, so it's followed again, a rounded pose at a time.
+  last = path.poses[path.poses.size - 1]
+  end = try steps_toward(@arm, corridor.grasp, corridor.tolerance, last, step)
+  @nearest_path(corridor, try follow(@arm, corridor, end, :every_joint, step), step)
+}
+
+// Rounds each pose to the nearest steps, and returns none if the path then goes off course.
+fn Router.nearest_path(self, corridor: Corridor, path: Path, step: F64) -> Path? {
+  proved require path.fits(@arm)
+
   var rounded = Path { poses: [] }
   for pose in path.poses { rounded.poses.push(try nearest_steps(@arm, pose, step)) }
   if @is_on_course(corridor, rounded) { rounded } else { none }

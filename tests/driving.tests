@@ -116,6 +116,18 @@ test "the demo's grasps get routes that keep the rules, where most of its moves 
   }
 }
 
+test "the demo keeps all its routes with steps of 0.01 degrees, though the nearest go off course" {
+  set_time_limit(120s)
+
+  (arm, shelf, grasps) = (warehouse.arm(), warehouse.shelf(), warehouse.grasps())
+  (from, approach, step) = (warehouse.resting, warehouse.approach, 0.01.to_radians())
+  plan = plan_routes(arm, shelf, from, grasps, approach, options: Options { resolution: step })
+  expect plan.routes.size == 80
+  for route in plan.routes {
+    Request { arm, shelf, from, grasps, approach }.drive(route, 3, step)
+  }
+}
+
 // Its present pose may touch the shelf, and its grasps can all be met if the shelf is left out.
 fn any_request(edit rng: Rng) -> Request {
   links = List.filled_by(if rng.chance(0.7) { 6 + rng.below(3) } else { 1 + rng.below(5) }, _ => {
