@@ -22,6 +22,7 @@ import ./solver/envelope { Envelope, is_ordinary_arm, no_angles_reach, too_far_i
 import ./solver/geometry { normalized }
 import ./solver/goal
 import ./solver/plan { Outcome, mentions, rank }
+import ./solver/resolution { is_on_steps }
 import ./solver/route as routes { RouteOutcome, answers, has_clear_legs, rank_routes, time_of_legs }
 import ./solver/router { Router }
 import ./solver/shelf as shelves
@@ -147,6 +148,11 @@ pub fn solve(
     }
   }
 
+  // With a resolution, every angle is a whole number of steps.
+  claim if succeeds {
+    every move in result.moves { is_on_steps(move.angles, options.resolution) }
+  }
+
   // Every move also reaches its own grasp and clears the shelf.
   claim if succeeds {
     every move in result.moves {
@@ -257,6 +263,13 @@ pub fn plan_routes(
   claim if succeeds {
     every route in result.routes {
       every pose in route.poses { keeps_limits(arm, pose) }
+    }
+  }
+
+  // With a resolution, every angle is a whole number of steps.
+  claim if succeeds {
+    every route in result.routes {
+      every pose in route.poses { is_on_steps(pose, options.resolution) }
     }
   }
 
@@ -380,6 +393,7 @@ fn find_outcomes(
       shelf,
       from,
       options.tolerance,
+      options.resolution,
       Envelope.new(arm, options.tolerance),
       grasps[i],
       outcome,
@@ -410,7 +424,16 @@ fn batch_outcomes(
   claim result.size == grasps.size
   spec shelf = request.obstacles.shelf
   claim every i, outcome in result {
-    is_sound(request.arm, shelf, request.from, request.tolerance, envelope, grasps[i], outcome)
+    is_sound(
+      request.arm,
+      shelf,
+      request.from,
+      request.tolerance,
+      resolution,
+      envelope,
+      grasps[i],
+      outcome,
+    )
   }
 
   screened = grasps.map(grasp => screen(envelope, grasp))
@@ -426,7 +449,16 @@ fn batch_outcomes(
     )
     invariant every i, choice in choices { request.allows(targets[targets.size - 1 - i], choice) }
     invariant every i, outcome in outcomes {
-      is_sound(request.arm, shelf, request.from, request.tolerance, envelope, grasps[i], outcome)
+      is_sound(
+        request.arm,
+        shelf,
+        request.from,
+        request.tolerance,
+        resolution,
+        envelope,
+        grasps[i],
+        outcome,
+      )
     }
 
     prove if grasp is :possible(target) {
@@ -476,6 +508,7 @@ spec fn is_sound(
   shelf: Shelf,
   from: [F64],
   tolerance: Tolerance,
+  resolution: F64?,
   envelope: Envelope,
   grasp: Pose,
   outcome: Outcome,
@@ -483,6 +516,7 @@ spec fn is_sound(
   match outcome {
     :found(angles, seconds) => normalized(grasp) is some(target)
       and is_valid(arm, shelf, target, tolerance, angles)
+      and is_on_steps(angles, resolution)
       and from.size == arm.links.size
       and identical(seconds, arm.travel_time(from, angles))
     :failed(:bad_pose) => normalized(grasp) is none

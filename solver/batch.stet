@@ -18,6 +18,7 @@ import ./group {
 import ./group_contact { Obstacles, Scratch }
 import ./group_posture { angles_of, misses, place_links }
 import ./lanes { Attempts, Searcher }
+import ./resolution { is_on_steps }
 import ./retry { is_astray, retry }
 import ./row { LaneSet, width }
 import ./shelf { Contact, Shelf }
@@ -137,6 +138,7 @@ pub fn Request.on_steps(self, target: Pose, take choice: Choice, resolution: F64
   proved require @allows(target, choice)
 
   claim @allows(target, result)
+  claim if result is :found(angles) { is_on_steps(angles, resolution) }
 
   step = resolution else return choice
   :found(move) = choice else return choice

@@ -6,7 +6,7 @@ import ./arm { Arm, keeps_limits }
 import ./descent { Attempt, Limits, descend, near_error }
 import ./geometry { Pose }
 import ./goal { Miss, Tolerance, miss }
-import ./resolution { steps_toward }
+import ./resolution { is_on_steps, steps_toward }
 import ./shelf { Contact, Shelf }
 
 // How near a search came, and the indexes of the joints that it left at a limit.
@@ -244,7 +244,9 @@ pub fn examine_on_steps(
 ) -> Choice {
   require angles.size == arm.links.size
 
-  claim if result is :found(found) { is_valid(arm, shelf, target, tolerance, found) }
+  claim if result is :found(found) {
+    is_valid(arm, shelf, target, tolerance, found) and is_on_steps(found, step)
+  }
 
   rounded = steps_toward(arm, target, tolerance, angles, step) else {
     off_by = miss(arm.posture(angles).hand, target)

@@ -12,15 +12,35 @@ const last_digit = 2.0 * F64.epsilon()
 // How many times the joints may be adjusted to bring a pose nearer, before or after it's rounded.
 const max_adjustments = 8
 
+// An angle is a whole number times the step, to within 5e-16 of itself. Any angle is, if the step
+// is finer than that.
+spec fn is_on_a_step(angle: F64, step: F64) -> Bool {
+  step <= 5e-16 * angle.abs() or any count: F64 {
+    count == count.floor() and (angle - count * step).abs() <= 5e-16 * angle.abs()
+  }
+}
+
+pub spec fn is_on_steps(angles: [F64], resolution: F64?) -> Bool {
+  if resolution is some(step) {
+    every angle in angles { is_on_a_step(angle, step) }
+  }
+}
+
 // Returns the nearest step that a joint's limits allow, to an angle that's within them.
 fn nearest_step(link: Link, angle: F64, step: F64) -> F64? {
+  claim if result is some(rounded) { is_on_a_step(rounded, step) }
+
   // The steps are finer than the last digit, and counting them could overflow.
-  if step <= last_digit * angle.abs() { return link.limited(angle) }
+  if step <= last_digit * link.limited(angle).abs() { return link.limited(angle) }
 
   steps = angle / step
   for count in [steps.round(), steps.floor(), steps.ceil()] {
     allowed = link.limited(count * step)
-    if (allowed - count * step).abs() <= last_digit * allowed.abs() { return allowed }
+    if (allowed - count * step).abs() <= last_digit * allowed.abs() {
+      prove count == count.floor()
+      prove (allowed - count * step).abs() <= 5e-16 * allowed.abs()
+      return allowed
+    }
   }
 
   none
@@ -39,7 +59,9 @@ pub fn nearest_steps(arm: Arm, angles: [F64], step: F64) -> List<F64>? {
   require angles.size == arm.links.size
 
   claim if result is some(rounded) {
-    keeps_limits(arm, rounded) and is_rounded_from(arm, rounded, angles, step)
+    keeps_limits(arm, rounded)
+      and is_on_steps(rounded, step)
+      and is_rounded_from(arm, rounded, angles, step)
   }
 
   var rounded = List<F64>()
@@ -58,7 +80,7 @@ pub fn steps_toward(
 ) -> List<F64>? {
   require angles.size == arm.links.size
 
-  claim if result is some(rounded) { keeps_limits(arm, rounded) }
+  claim if result is some(rounded) { keeps_limits(arm, rounded) and is_on_steps(rounded, step) }
 
   var best = try nearest_steps(arm, angles, step)
   var used = share_used(arm, target, tolerance, best)

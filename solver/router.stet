@@ -5,7 +5,7 @@ import ./choice { finish, has_gone_round, limit_slack, nearest_turns }
 import ./corridor { Corridor }
 import ./goal { miss }
 import ./leg { is_clear_leg, leg_contact }
-import ./resolution { is_rounded_from, nearest_steps, steps_toward }
+import ./resolution { is_on_steps, is_rounded_from, nearest_steps, steps_toward }
 import ./route { Route, RouteOutcome, RouteReason, has_clear_legs, route_time, time_of_legs }
 import ./shelf { Contact, Shelf }
 
@@ -39,6 +39,7 @@ spec fn is_origin(
     0 <= i < via.size
       and is_rounded_from(arm, origin.angles, via[i], resolution)
       and keeps_limits(arm, origin.angles)
+      and is_on_steps(origin.angles, resolution)
       and is_clear_leg(arm, shelf, from, origin.angles)
   } else {
     identical(origin.angles, from)
@@ -47,7 +48,7 @@ spec fn is_origin(
 
 // What every returned route has to meet.
 pub spec fn Router.allows(self, corridor: Corridor, route: Route) -> Bool {
-  every pose in route.poses { keeps_limits(@arm, pose) }
+  every pose in route.poses { keeps_limits(@arm, pose) and is_on_steps(pose, @resolution) }
     and has_clear_legs(@arm, @shelf, @from, route.poses)
     and route.swings_through(@arm, @via, @resolution)
     and corridor.is_followed(@arm, route.poses, route.stand_off)
@@ -160,7 +161,9 @@ fn Router.on_steps(self, corridor: Corridor, take path: Path) -> Path? {
   proved require path.fits(@arm) and every pose in path.poses { keeps_limits(@arm, pose) }
 
   claim if result is some(rounded) {
-    rounded.fits(@arm) and every pose in rounded.poses { keeps_limits(@arm, pose) }
+    rounded.fits(@arm) and every pose in rounded.poses {
+      keeps_limits(@arm, pose) and is_on_steps(pose, @resolution)
+    }
   }
 
   step = @resolution else return path
