@@ -44,6 +44,8 @@ fn main() {
     options: fine,
   )
 
+  time("steps of 0.01 degrees", demo, options: Options { resolution: 0.01.to_radians() })
+
   seven = Scene {
     arm: picks.seven_joint_arm(),
     shelf: picks.rack(),

@@ -60,4 +60,5 @@ fn main() {
   time("500 grasps, 3 joints", snake(edit rng, 3), rack, 500, 100)
   time("500 grasps, 100 joints", snake(edit rng, 100), rack, 500, 5)
   time("200,000 grasps", six, rack, 200_000, 1)
+  time("200,000 grasps, in steps", six, rack, 200_000, 1, Options { resolution: 0.01.to_radians() })
 }

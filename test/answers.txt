@@ -14,10 +14,12 @@ one grasp, 5,000 boxes     | 324 moves, 28 blocked, 107 stalled, 41 out of reach
 500 grasps, 3 joints       | 0 moves, 0 blocked, 44380 stalled, 5620 out of reach, hash 9aa7e0cbc38aefdb
 500 grasps, 100 joints     | 838 moves, 1662 blocked, 0 stalled, 0 out of reach, hash 108ba762d2ae5019
 200,000 grasps             | 130543 moves, 45442 blocked, 20045 stalled, 3970 out of reach, hash 63e6f38104111ace
+200,000 grasps, in steps   | 130504 moves, 45477 blocked, 20049 stalled, 3970 out of reach, hash 2a045e5e5e36941a
 the demo                   | 80 routes of 400 poses, 0 swings and 84 approaches blocked, 8 stalled, hash b746f8a2f5afde68
 ten via poses              | 80 routes of 400 poses, 0 swings and 84 approaches blocked, 8 stalled, hash b746f8a2f5afde68
 no boxes                   | 308 routes of 1564 poses, 0 swings and 0 approaches blocked, 20 stalled, hash 0153d50d409c181f
 to 2 cm                    | 92 routes of 185 poses, 3 swings and 107 approaches blocked, 14 stalled, hash 78d9d0935d5fe862
 to a micron, sway included | 80 routes of 8023 poses, 0 swings and 84 approaches blocked, 8 stalled, hash 10afbd1f2b99658b
+steps of 0.01 degrees      | 80 routes of 400 poses, 0 swings and 84 approaches blocked, 8 stalled, hash 4915875b544d1d15
 seven joints, 40 boxes     | 167 routes of 993 poses, 58 swings and 5 approaches blocked, 0 stalled, hash aeac7b108fe1020d
 50 grasps, 5,000 boxes     | 30 routes of 211 poses, 0 swings and 0 approaches blocked, 0 stalled, hash d4db484cab4ffacc
