@@ -1,6 +1,6 @@
 // Routes whose angles are whole steps.
 import math { tau }
-import reach { Options, RouteError, Shelf, Tolerance, plan_routes, solve }
+import reach { Link, Options, RouteError, Shelf, Tolerance, plan_routes, solve }
 import vectors { vec3 }
 import ../demo/warehouse
 import ./resolution { expect_on_steps }
@@ -65,6 +65,15 @@ test "a via pose that's rounded into a box is passed over, and the earlier wins 
   expect only_route(
     plan_routes(arm_of(), shelf, raised, grasps, no_approach, via, options: options)
   ).via == 1
+}
+
+test "a later via pose doesn't win by time that rounding the grasp's pose takes back" {
+  arm = arm_of([link(0.0), link(0.4), Link { ..link(0.4), speed: 0.01 }])
+  grasps = [arm.posture([-1.0, 1.9, -0.0002]).hand]
+  via: List<List<F64>> = [[1.5, 2.0, 0.1], [1.5, 2.0, -0.1]]
+  (options, winner) = each((Options {}, 1), (hundredths, 0))
+  plan = plan_routes(arm, in_the_way(), raised, grasps, no_approach, via, options: options)
+  expect only_route(plan).via == winner
 }
 
 test "a swing is blocked if rounding takes it through a sheet" {
