@@ -57,4 +57,6 @@
 - If a rounded pose misses the tolerance, or a rounded approach strays, steps nearby are tried. If those fail, or the arm touches the shelf, the grasp's other poses are tried. Not all steps are, so some that would do may be missed.
 - A grasp that has no move without a resolution has none with one, for the same reason. One that loses its move to rounding is blocked if any rounded pose met the tolerance, and otherwise stalls, with the miss of its rounded move.
 - If a joint's limits allow no step at all, every such grasp stalls, with the miss that its move had before rounding.
+- Two poses in a row of a route may round to the same steps. That leg takes no time.
+- An approach whose rounded poses can't meet the stand-off, or stay on course, is stalled.
 - Both calls refuse a resolution that isn't finite and above zero.

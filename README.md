@@ -45,7 +45,7 @@ A move's `angles` has one angle for each link. A grasp is a `Pose { at, turn }`,
 |-|-|
 | `:out_of_reach(distance)` | The arm is too short, by at least that much. This is the only reason that rules a grasp out. |
 | `:blocked(contact)` | The hand arrived, but only in poses that touch the shelf. It names a link and a box. Another pose may still clear it. |
-| `:stalled(stall)` | No search arrived. It says how far off the nearest one ended, and which joints were at a limit. The grasp may still be reachable. |
+| `:stalled(stall)` | No search arrived, or none that could be rounded to your resolution. It says how far off the nearest one ended, and which joints were at a limit. The grasp may still be reachable. |
 | `:bad_pose` | The grasp has a number that isn't finite, or a quaternion that's zero. |
 
 `solve` takes an `Options` last. To try harder at a grasp that stalled or was blocked, give it more starts or another seed.
@@ -56,6 +56,7 @@ A move's `angles` has one angle for each link. A grasp is a `Pose { at, turn }`,
 | `starts` | 16 | How many poses each grasp's search starts from |
 | `max_steps` | 60 | How many times a lane adjusts the joints from each start. Each retry gets as many again |
 | `seed` | 0 | Which starts are tried, besides the arm's present pose |
+| `resolution` | None | The size of your controller's [step](#angles-in-whole-steps), in radians |
 
 Where the arm can't meet a grasp exactly, the search gives up the hand's turn for its position, or its position for its turn. Such a move may use nearly all of both tolerances, so allow only what your gripper can take.
 
@@ -87,7 +88,7 @@ Drive through a route's `poses` in order, starting from the present pose, which 
 |-|-|-|
 | `via` | None | Poses that you've taught the arm. A swing may go through one of them |
 | `sway` | `Sway { distance: 0.001, angle: 0.01 }` | How much further than the tolerance the hand may stray from the segment, and from the grasp's turn |
-| `options` | As for `solve` | The tolerance, and the searches for the grasp's own poses |
+| `options` | As for `solve` | The tolerance, the resolution, and the searches for the grasp's own poses |
 
 | A failure's reason | What it means |
 |-|-|
@@ -113,6 +114,26 @@ A leg that clears by less than a thousandth of the arm's length may be called bl
 stet build bench/routes.stet -o tmp/routes && tmp/routes
 ```
 If the tolerance and the sway are both a hundred times finer, an approach needs ten times the legs. The demo's have 4 on average, and at 1e-12 one grasp took 131,072 legs and 9 s.
+
+## Angles in whole steps
+If your controller only takes whole steps, give either call a `resolution`: the size of one step in radians, the same for every joint. Import `Options`, and add this to the example:
+```stet
+  options = Options { resolution: 0.01.to_radians() }
+  stepped = solve(arm, shelf, [0.0, 0.0, 0.0], grasps, options)
+  stepped_routes = plan_routes(arm, shelf, [0.0, 0.0, 0.0], grasps, approach, options: options)
+```
+Each angle of a move or a route is then rounded to the nearest whole number of steps from zero. It's still in radians, and may be off in its last digit, so to count its steps, divide and round. A via pose is rounded too, and keeps its index. The present pose isn't, and times are measured from it as you gave it. A resolution that isn't finite and above zero is refused, as `:bad_resolution`.
+
+**It's the rounded angles that are checked and timed,** so you can send them as they come. Where the nearest steps won't do, you get others, or a failure:
+
+| If the nearest steps would | What's tried instead | If that fails too |
+|-|-|-|
+| Pass a joint's limit | The step before it | `:stalled` |
+| Miss the tolerance | Steps nearby, and then the grasp's other poses | `:stalled` |
+| Take an approach off course | Steps nearby, shorter legs, and the grasp's other routes | `:approach_stalled` |
+| Touch the shelf | The grasp's other poses, or its other routes | `:blocked`, `:swing_blocked` or `:approach_blocked` |
+
+**So coarse steps need a tolerance to match.** Allow about as much as one step moves the hand. With the default tolerance, the demo keeps all 172 moves and 80 routes with steps of 0.01 degrees, 149 and 60 with 0.02 degrees, and none with 0.1. At 0.01 degrees, a call takes up to twice as long as with no resolution. Steps that are too coarse for every grasp make `solve` about 30 times slower.
 
 ## How it works
 `solve` deals the grasps into batches, and solves those on all the cores. A plan is the same on any number of cores, and `STET_CORES` limits how many are used.
@@ -162,8 +183,9 @@ The *plain check* is the simple F64 code that says where the arm is, how far the
 
 **Proved,** for every call of `solve`:
 - It ends, and doesn't panic, unless memory runs out.
-- Each grasp gets exactly one outcome. A whole request is only refused for a bad `from` or tolerance, and a grasp that makes sense is never a `:bad_pose`.
+- Each grasp gets exactly one outcome. A whole request is only refused for a bad `from`, tolerance or resolution, and a grasp that makes sense is never a `:bad_pose`.
 - Every move's angles are within the limits that you gave.
+- With a resolution, each angle is a whole number times it, to 15 digits. All else in this list holds of the rounded angles.
 - Every move puts the hand within the tolerance of its own grasp, and every part of the arm clears every box, by the plain check. That covers the version for eight poses, and the dealing of grasps among the cores.
 - `:out_of_reach` only comes from the test of the arm's length, and never from a search.
 - A move's time is exactly what its slowest joint needs, and the moves come quickest first. Those with equal times keep the order of their grasps, and so do the failures.
@@ -175,7 +197,8 @@ The *plain check* is the simple F64 code that says where the arm is, how far the
 **Proved,** for every call of `plan_routes`:
 - It ends, and doesn't panic, unless memory runs out. It refuses just the requests that are listed above.
 - Each grasp gets exactly one outcome. `:out_of_reach` only comes from the test of the arm's length on the grasp itself, so the proof above covers it.
-- Every pose is within the limits and clears the shelf. One meets the stand-off and the last meets the grasp, within the tolerance, all by the plain check. A route that names a via pose goes through it.
+- Every pose is within the limits and clears the shelf. One meets the stand-off and the last meets the grasp, within the tolerance, all by the plain check. A route that names a via pose goes through it, rounded if there's a resolution.
+- With a resolution, each angle of every pose is a whole number times it, to 15 digits. All else in this list holds of the rounded poses.
 - No moment of a route goes unchecked. From the present pose on, each is in a span whose middle pose clears every box by that span's margin, by the plain test. That the margin is enough is only tested.
 - Every leg of an approach has passed the check that the hand stays on course. That this check is right is only tested, and so is where the stand-off is put.
 - A route's time is the sum of its legs', and the routes come quickest first. Those with equal times keep the order of their grasps, and so do the failures.
@@ -189,7 +212,9 @@ The proofs take the claims of Stet's own libraries as given, and that work on se
 **Only tested:**
 - That the geometry behind the plain check is right. The forward calculation, the hand's distance from a grasp and the collision test are compared with a separate model that uses matrices, on random crooked arms. So is scaling your quaternions and axes to length 1.
 - That the search finds poses. A solver that called every grasp stalled or blocked would keep all that's proved. This one finds at least 99 in 100 reachable grasps for three arms with six or seven joints. With five or six, it finds at least 98 in 100 that are off by half of a loose distance or angle. The lanes arrive about as often as the search in plain F64 does.
-- That `solve` gives exactly the plan of the plain solver in tests/plain.tests, which takes one grasp and one start at a time and skips nothing. So a grasp gets the quickest valid pose that its searches end at, give or take what finishing one in F64 changes. The two share their starts, and the search in F64 that finishes and retries.
+- That `solve` gives exactly the plan of the plain solver in tests/plain.tests, which takes one grasp and one start at a time and skips nothing. So a grasp gets the quickest valid pose that its searches end at, give or take what finishing one in F64 changes. The two share their starts, the search in F64 that finishes and retries, and the rounding of one pose.
+- That an angle goes to its nearest step, in a via pose too, and that grasps keep their moves and routes once they're rounded. With steps of 0.01 degrees, at least 99 in 100 moves do, for the demo's arm with five or six joints.
+- That answers with no resolution are what they were before that option, to the last bit, on the benchmarks.
 - That a grasp that's a short move away gets a short move, even at a joint's limit or the edge of the tolerance. That's tested on flat arms, on two joints in line, and on the demo's wrist when it's nearly straight.
 - What a failure's reason holds: a blocked grasp's contact (even that its link and box exist), how near a stall came, and how far a grasp is out of reach.
 - That no part moves further within a span than its margin, and that the hand stays within the tolerance plus the sway between poses. Both rest on sines, which the prover can't follow. They're compared with the model on crooked arms, and tried on sheets and specks with no thickness.

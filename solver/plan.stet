@@ -14,7 +14,8 @@ pub type Reason =
   | out_of_reach(F64)
   // The hand arrived, but only in poses that touch the shelf. Another pose may still clear it.
   | blocked(Contact)
-  // No search arrived. The grasp may still be reachable.
+  // No search arrived, or none that could be rounded to the resolution. The grasp may still be
+  // reachable.
   | stalled(Stall)
 
 Reason is Shown {
