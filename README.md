@@ -197,9 +197,10 @@ The *plain check* is the simple F64 code that says where the arm is, how far the
 **Proved,** for every call of `plan_routes`:
 - It ends, and doesn't panic, unless memory runs out. It refuses just the requests that are listed above.
 - Each grasp gets exactly one outcome. `:out_of_reach` only comes from the test of the arm's length on the grasp itself, so the proof above covers it.
-- Every pose is within the limits and clears the shelf. One meets the stand-off and the last meets the grasp, within the tolerance, all by the plain check. A route that names a via pose goes through it, rounded if there's a resolution.
+- Every pose is within the limits and clears the shelf. One meets the stand-off and the last meets the grasp, within the tolerance, all by the plain check.
+- A route that names a via pose goes through it, or through its rounded pose if there's a resolution. That rounding keeps it near the pose that you taught is only tested.
 - With a resolution, each angle of every pose is a whole number times it, to 15 digits. All else in this list holds of the rounded poses.
-- No moment of a route goes unchecked. From the present pose on, each is in a span whose middle pose clears every box by that span's margin, by the plain test. That the margin is enough is only tested.
+- Every leg, from the present pose on, has passed the check against the shelf, with no moment, part or box skipped. That this check catches every touch between two poses is only tested.
 - Every leg of an approach has passed the check that the hand stays on course. That this check is right is only tested, and so is where the stand-off is put.
 - A route's time is the sum of its legs', and the routes come quickest first. Those with equal times keep the order of their grasps, and so do the failures.
 
@@ -213,11 +214,11 @@ The proofs take the claims of Stet's own libraries as given, and that work on se
 - That the geometry behind the plain check is right. The forward calculation, the hand's distance from a grasp and the collision test are compared with a separate model that uses matrices, on random crooked arms. So is scaling your quaternions and axes to length 1.
 - That the search finds poses. A solver that called every grasp stalled or blocked would keep all that's proved. This one finds at least 99 in 100 reachable grasps for three arms with six or seven joints. With five or six, it finds at least 98 in 100 that are off by half of a loose distance or angle. The lanes arrive about as often as the search in plain F64 does.
 - That `solve` gives exactly the plan of the plain solver in tests/plain.tests, which takes one grasp and one start at a time and skips nothing. So a grasp gets the quickest valid pose that its searches end at, give or take what finishing one in F64 changes. The two share their starts, the search in F64 that finishes and retries, and the rounding of one pose.
-- That an angle goes to its nearest step, in a via pose too, and that grasps keep their moves and routes once they're rounded. With steps of 0.01 degrees, at least 99 in 100 moves do, for the demo's arm with five or six joints.
+- That an angle goes to its nearest step, in a via pose too, and that grasps keep their moves and routes once they're rounded. With steps of 0.01 degrees, at least 99 in 100 moves do, for the demo's arm with five or six joints. Nothing limits how much longer a route may take with a resolution than without.
 - That answers with no resolution are what they were before that option, to the last bit, on the benchmarks.
 - That a grasp that's a short move away gets a short move, even at a joint's limit or the edge of the tolerance. That's tested on flat arms, on two joints in line, and on the demo's wrist when it's nearly straight.
 - What a failure's reason holds: a blocked grasp's contact (even that its link and box exist), how near a stall came, and how far a grasp is out of reach.
-- That no part moves further within a span than its margin, and that the hand stays within the tolerance plus the sway between poses. Both rest on sines, which the prover can't follow. They're compared with the model on crooked arms, and tried on sheets and specks with no thickness.
+- That the two checks of a leg are right about where the arm goes between its poses, so that no part touches the shelf, and the hand stays within the tolerance plus the sway. Both rest on sines, which the prover can't follow. They're compared with the model on crooked arms, and tried on sheets and specks with no thickness.
 - That routes are found, and that a leg with a thousandth to spare isn't called blocked. A planner that gave no routes would keep all that's proved. For two arms, this one finds at least 98 in 100 of the routes that a slow search shows to exist.
 - Which route is chosen, which turn a joint takes, and that no grasp's outcome depends on the others.
 - Which reason a grasp with no route is given, that it's `solve`'s if there's no move, and which link, box or via pose a reason or a refusal names.
