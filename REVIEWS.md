@@ -35,3 +35,46 @@ README.md or NOTES.md allows each of these, but they could hurt a user.
 - Each of those again with no resolution, and with no via poses, to compare answers and times.
 - Steps of 5e-324, a whole turn and 1e308, a nearly straight elbow, a start past a limit, and grasps at the present pose.
 - A joint locked at each hundredth of a degree, with the limit and the step each converted to radians in three ways. None lost its move.
+
+## 2027-01-08, at 51b341c
+This second review looked at calls with no resolution. It found two bugs, which both lose clear routes. Nothing panicked.
+
+### Bug: allowing more sway, or more tolerance, blocks a clear approach
+**Input.** Call `plan_routes` with README.md's arm, from (1.5, -2, 0.5), and:
+- the grasp `offset(1.0, 0.3, 0.0)`, with the approach (0.2, 0, 0)
+- a slot between two boxes, from (0.9, 0.34, -1) to (1.2, 0.4, 1) and from (0.9, 0.2, -1) to (1.2, 0.26, 1), with no clearance
+- `Sway { distance: 0.02 }`
+
+**The right answer** is the route of 0.443 s that the default sway gets. By the matrix model, its approach clears the slot by 9.3 mm, which is nearly eight thousandths of the arm's length. The sway only says how far the hand *may* stray, so that route is just as valid with more. NOTES.md says that the sway is only used where the arm can't travel by just the approach.
+
+**What it did.** It said "approach blocked, as link 2 comes too close to box 0", with 1,000 starts too.
+
+**Other cases.** With a sway of 1.5 cm, or a tolerance of 1 cm, the demo loses 8 of its 80 routes: grasps 364 to 371. The two of those that I measured only clear by 1.1 mm, so test with the slot. In bench/picks.stet's rack, a sway of 2 cm loses 32 of the six-joint arm's 1,929 routes.
+
+### Bug: an arm that's at its own route's stand-off may be told that it can't go on
+**Input.** Plan the demo's grasp 53 with `Tolerance { angle: 3.2 }`. Then make the same call again from `route.poses[route.stand_off]`, as a robot would that stops there for a closer look.
+
+**The right answer** is a route about as quick as the rest of the first one. That takes 0.138 s, needs no swing, and has 5 cm more than the clearance by the matrix model. README.md lets a search miss some routes, but this one goes straight ahead from where the arm is.
+
+**What it did.** It said "approach blocked, as link 4 comes too close to box 4". For grasp 94, whose first route has 0.122 s left, it gave one of **1.690 s**, which swings the waist half a turn and reaches back over the shoulder.
+
+| The demo's tolerance | Routes | Lost when asked again | Over 1.5 times as long |
+|-|-:|-:|-:|
+| The default | 80 | 0 | 0 |
+| 5 mm and 0.05 radians | 83 | 3 | 0 |
+| 2 cm and 0.3 radians | 92 | 0 | 1 |
+| 3.2 radians | 213 | 51 | 37 |
+
+**With the default options** it's rare. Start bench/picks.stet's seven-joint arm from (-120, 0, -150, 120, 120, 120, 30) degrees, with no boxes. Ask for its hand's pose moved 0.1 along its own x, with that as the approach. Going straight there takes 0.056 s, but the route takes 1.007 s, and turns the waist 47 degrees away and back.
+
+### For the owner to decide
+README.md or NOTES.md allows each of these, but they could hurt a user.
+- **Wider limits can block a swing.** Take README.md's first link, from 2 to its hand's pose at -2, with no approach and a box from (-0.5, -1, -1) to (-0.3, 1, 1). With limits of ±2.5 it gets a route of 2 s. With ±6.3 the swing is blocked, as only the nearest turn is tried. A via pose at 0 gets the route back.
+- **Routes are slow among many small boxes.** With the demo's rack cut into 18,921 boxes of 2 cm, as a camera might give it, `solve` takes 2 ms. `plan_routes` takes 4 s on four cores, and 55 s with 50 via poses. With the rack's ten boxes, those take 0.02 s and 0.1 s.
+- **More starts can give a slower move.** Send the demo's arm, with no boxes, from (-45, -90, 90, 180, -45, -225) degrees to its hand's pose at (45, 0, 90, 90, 45, 225). That takes 0.280 s with 1 or 16 starts, and 0.387 s with 64. Of 660,000 grasps, 17 lost over 0.01 s with 50 starts.
+
+### What else was tried
+- Eleven arms with three to seven joints, including ones with an offset wrist, and limits of ±π, ±3.14, ±2π, 0 to 2π, and none. Each started at the stand-off of a known straight approach, at drawn angles and at multiples of 30 degrees. Of 58,869 such grasps, 2 got no route, and 48 took over twice the known time plus 0.1 s.
+- 66,000 grasps for those arms, with no boxes. A zero approach never cost over 0.01 s more than `solve`'s move, reversing the grasps changed no time, and via poses never slowed a route.
+- The demo in millimeters, in kilometers and 5,000 km from the origin, with its boxes reversed. The same grasps had routes, with the same times to 0.005 s.
+- The demo with 1 to 1,000 starts, five other seeds, the extremes of `max_steps`, tolerances from 1e-9, and sways from 1e-12 to 10. README.md's arm with approaches from 5e-324 to 1e308.
