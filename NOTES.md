@@ -1,7 +1,7 @@
 # Notes
 
 ## Open questions
-- **What if the nearest steps would break a rule that must always hold?** The ticket says to round to the nearest, but that can pass a limit, touch the shelf or miss the tolerance. Today the rules win: the grasp gets other steps or another pose, or else it fails. So a resolution that's coarse for the tolerance loses grasps. The tolerance isn't widened to make up for it.
+None.
 
 ## Rules that must always hold
 1. I'm never given a pose that takes a joint past its limits.
@@ -51,6 +51,7 @@
 
 ## Other rules for a resolution
 - Every angle of a move or a route is a whole number of steps from zero, apart from the last digit. It's the nearest such angle that its joint's limits allow, and one that's halfway may go either way.
+- If the nearest steps would break a rule that must always hold, the rule wins: the grasp gets other steps or another pose, or else it fails. The tolerance isn't widened to make up for that.
 - Every check and every time is of the rounded angles. The present pose isn't rounded.
 - A via pose is rounded in the same way, and keeps its index. It's refused if it's past a limit as it was given, and passed over if it touches the shelf once it's rounded.
 - A grasp's move or route, and the turn that each joint takes, are chosen by their times before rounding. But a via pose has to save time after rounding too.
