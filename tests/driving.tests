@@ -14,7 +14,7 @@ import ./model
 import ./resolution { expect_on_steps }
 import ./samples { any_angles, any_boxes, any_link, any_point, any_pose, between }
 
-data Request {
+pub data Request {
   arm: Arm,
   shelf: Shelf,
   from: List<F64>,
@@ -26,7 +26,7 @@ data Request {
 }
 
 // Checks every rule of a route, looking at each leg in this many places.
-fn Request.drive(self, route: Route, count: Int, resolution: F64? = none) {
+pub fn Request.drive(self, route: Route, count: Int, resolution: F64? = none) {
   (links, hand) = (@arm.links, @arm.hand)
   grasp = model.matrix_of(@grasps[route.grasp])
   stand_off = model.moved(grasp, -@approach)
