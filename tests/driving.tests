@@ -208,19 +208,19 @@ test "a crooked arm's rounded routes keep the rules" (seed: u32) {
   for route in plan.routes { request.drive(route, 9, step) }
 }
 
-// Creeps along an approach from these angles, and returns where that ends if it's smooth all the
-// way.
-fn creep(arm: Arm, start: [F64], approach: Point) -> List<F64>? {
+// Creeps along an approach from these angles, and returns every pose if it's smooth all the way.
+pub fn creep(arm: Arm, start: [F64], approach: Point) -> List<List<F64>>? {
   stand_off = arm.posture(start).hand
-  var angles = copy start
+  var poses: List<List<F64>> = [copy start]
   for step in 1..=100 {
+    angles = poses[poses.size - 1]
     target = Pose { ..stand_off, at: stand_off.transform_point(approach * F64(step) / 100.0) }
     next = descend(arm, target, Tolerance { distance: 1e-6, angle: 1e-6 }, angles, 30, :every_joint)
     if not next.has_arrived or arm.travel_time(angles, next.angles) > 0.1 { return none }
-    angles = next.angles
+    poses.push(next.angles)
   }
 
-  angles
+  poses
 }
 
 test "at least 98 in 100 grasps get a route, if a creeping search shows that there is one" {
@@ -229,8 +229,8 @@ test "at least 98 in 100 grasps get a route, if a creeping search shows that the
   var rng = random.new(7), grasps = List<Pose>()
   (arm, approach) = (each(warehouse.arm(), picks.seven_joint_arm()), vec3(0.2, 0.0, 0.05))
   while grasps.size < 200 {
-    if creep(arm, any_angles(edit rng, arm.links), approach) is some(end) {
-      grasps.push(arm.posture(end).hand)
+    if creep(arm, any_angles(edit rng, arm.links), approach) is some(poses) {
+      grasps.push(arm.posture(poses[poses.size - 1]).hand)
     }
   }
 

@@ -36,7 +36,7 @@ pub fn displaced(edit rng: Rng, hand: Pose, distance: F64, angle: F64) -> Pose {
   Pose { turn: tilt.times(hand.turn), at: hand.at + any_direction(edit rng) * distance }
 }
 
-fn any_direction(edit rng: Rng) -> Point {
+pub fn any_direction(edit rng: Rng) -> Point {
   vec3(rng.normal(), rng.normal(), rng.normal()).normalize_or_zero()
 }
 
