@@ -83,22 +83,23 @@ pub fn Shelf.contact(self, arm: Arm, posture: Posture) -> Contact? {
   none
 }
 
-pub fn touches(part: Capsule, box: Bounds, clearance: F64) -> Bool {
+pub inline fn touches(part: Capsule, box: Bounds, clearance: F64) -> Bool {
   padded = Capsule { ..part, radius: part.radius + clearance }
   not is_beside(padded, box) and not clears(padded, box)
 }
 
 // A quick test that settles most pairs. Both ends have to pass it, so an end that has overflowed to
-// a NaN is never taken to be out of the way.
-pub fn is_beside(part: Capsule, box: Bounds) -> Bool {
+// a NaN is never taken to be out of the way. Routes spend much of their time here, so it's inlined,
+// and stops as soon as it has its answer.
+pub inline fn is_beside(part: Capsule, box: Bounds) -> Bool {
   (from, to, radius) = (part.from, part.to, part.radius)
   are_apart(from.x, to.x, radius, box.low.x, box.high.x)
-    | are_apart(from.y, to.y, radius, box.low.y, box.high.y)
-    | are_apart(from.z, to.z, radius, box.low.z, box.high.z)
+    or are_apart(from.y, to.y, radius, box.low.y, box.high.y)
+    or are_apart(from.z, to.z, radius, box.low.z, box.high.z)
 }
 
 fn are_apart(from: F64, to: F64, radius: F64, low: F64, high: F64) -> Bool {
-  ((from + radius < low) & (to + radius < low)) | ((high < from - radius) & (high < to - radius))
+  (from + radius < low and to + radius < low) or (high < from - radius and high < to - radius)
 }
 
 // The box lies behind the plane through `on_box` that faces `outward`, so a capsule clears it if
