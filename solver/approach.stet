@@ -25,6 +25,10 @@ pub spec fn Path.fits(self, arm: Arm) -> Bool {
   @poses.size > 0 and every pose in @poses { pose.size == arm.links.size }
 }
 
+pub spec fn Path.keeps_limits(self, arm: Arm) -> Bool {
+  @fits(arm) and every pose in @poses { keeps_limits(arm, pose) }
+}
+
 // Returns a path that leads to `end`, or none if the search stalls. With a resolution, each pose
 // that it adds is on whole steps.
 pub fn follow(
@@ -133,9 +137,7 @@ fn precision(corridor: Corridor) -> Tolerance {
 pub fn Path.turned_toward(self, arm: Arm, origin: [F64]) -> Path? {
   proved require @fits(arm), origin.size == arm.links.size
 
-  claim if result is some(path) {
-    path.fits(arm) and every pose in path.poses { keeps_limits(arm, pose) }
-  }
+  claim if result is some(path) { path.keeps_limits(arm) }
 
   var shifts = List.filled(arm.links.size, 0.0)
   for i, link in arm.links {

@@ -3,11 +3,11 @@ import ./approach { Path, follow }
 import ./arm { Arm, keeps_limits }
 import ./choice { finish, has_gone_round, limit_slack, nearest_turns }
 import ./corridor { Corridor }
-import ./goal { miss }
+import ./judge { Judge }
 import ./leg { is_clear_leg, leg_contact }
-import ./resolution { is_on_steps, is_rounded_from, nearest_steps, steps_toward }
+import ./resolution { is_on_steps, is_rounded_from, nearest_steps }
 import ./route { Route, RouteOutcome, RouteReason, has_clear_legs, route_time, time_of_legs }
-import ./shelf { Contact, Shelf }
+import ./shelf { Shelf }
 
 // A route has to be quicker than an earlier one by this share of its time. Two legs often take just
 // as long as one, and the rounding of their sum mustn't decide that tie.
@@ -88,8 +88,15 @@ pub fn Router.route_to(self, grasp: Int, corridor: Corridor, ends: [List<F64>]) 
   claim result is not :failed(:no_move(_))
 
   paths = ends.flat_map(end => @paths_to(corridor, end))
-  route = @quickest(grasp, corridor, paths) else return :failed(@reason(corridor, paths))
+  var judge = Judge.new(@arm, @shelf, corridor, @resolution)
+  route = @quickest(grasp, paths, edit judge) else return :failed(@reason(paths, edit judge))
   :found(route)
+}
+
+spec fn Router.can_use(self, judge: Judge) -> Bool {
+  identical(judge.arm, @arm)
+    and identical(judge.shelf, @shelf)
+    and identical(judge.resolution, @resolution)
 }
 
 // The first path ignores the limits of a joint that turns fully, and being a hair past one costs a
@@ -124,10 +131,10 @@ fn Router.paths_to(self, corridor: Corridor, end: [F64]) -> List<Path> {
   paths
 }
 
-fn Router.quickest(self, grasp: Int, corridor: Corridor, paths: [Path]) -> Route? {
-  proved require every path in paths { path.fits(@arm) }
+fn Router.quickest(self, grasp: Int, paths: [Path], edit judge: Judge) -> Route? {
+  proved require @can_use(judge), every path in paths { path.fits(@arm) }
 
-  claim if result is some(route) { route.grasp == grasp and @allows(corridor, route) }
+  claim if result is some(route) { route.grasp == grasp and @allows(judge.corridor, route) }
 
   // Routes are compared before they're rounded, so that a resolution doesn't swap one for another
   // that's as quick. But a later origin has to win after rounding too.
@@ -139,9 +146,9 @@ fn Router.quickest(self, grasp: Int, corridor: Corridor, paths: [Path]) -> Route
       unrounded = @route_along(grasp, origin, turned).seconds
       if not is_quicker(unrounded, best_unrounded) { continue }
 
-      path = @on_steps(corridor, turned) else continue
+      rounded = judge.on_steps(turned) else continue
+      :clear(path) = judge.verdict(rounded) else continue
       if leg_contact(@arm, @shelf, origin.angles, path.poses[0]) is not none { continue }
-      if @judge(corridor, path) is not :clear { continue }
       route = @route_along(grasp, origin, path)
       if is_quicker(route.seconds, from_earlier) { (best, best_unrounded) = (route, unrounded) }
     }
@@ -155,35 +162,6 @@ fn is_quicker(seconds: F64, to_beat: F64?) -> Bool {
   seconds < other * (1.0 - least_gain)
 }
 
-// Puts a path on whole steps, if there's a resolution, or returns none if it can't stay on course.
-// A turn isn't a whole number of steps, so the joints have to be at their chosen turns already.
-fn Router.on_steps(self, corridor: Corridor, take path: Path) -> Path? {
-  proved require path.fits(@arm) and every pose in path.poses { keeps_limits(@arm, pose) }
-
-  claim if result is some(rounded) {
-    rounded.fits(@arm) and every pose in rounded.poses {
-      keeps_limits(@arm, pose) and is_on_steps(pose, @resolution)
-    }
-  }
-
-  step = @resolution else return path
-  if @nearest_path(corridor, path, step) is some(rounded) { return rounded }
-
-  // Its legs may have left no room for rounding, so it's followed again, a rounded pose at a time.
-  last = path.poses[path.poses.size - 1]
-  end = try steps_toward(@arm, corridor.grasp, corridor.tolerance, last, step)
-  @nearest_path(corridor, try follow(@arm, corridor, end, :every_joint, step), step)
-}
-
-// Rounds each pose to the nearest steps, and returns none if the path then goes off course.
-fn Router.nearest_path(self, corridor: Corridor, path: Path, step: F64) -> Path? {
-  proved require path.fits(@arm)
-
-  var rounded = Path { poses: [] }
-  for pose in path.poses { rounded.poses.push(try nearest_steps(@arm, pose, step)) }
-  if @is_on_course(corridor, rounded) { rounded } else { none }
-}
-
 fn Router.route_along(self, grasp: Int, origin: Origin, path: Path) -> Route {
   proved require origin.angles.size == @arm.links.size, path.fits(@arm)
 
@@ -194,17 +172,17 @@ fn Router.route_along(self, grasp: Int, origin: Origin, path: Path) -> Route {
 }
 
 // Says why none of these paths gave a route.
-fn Router.reason(self, corridor: Corridor, paths: [Path]) -> RouteReason {
-  proved require every path in paths { path.fits(@arm) }
+fn Router.reason(self, paths: [Path], edit judge: Judge) -> RouteReason {
+  proved require @can_use(judge), every path in paths { path.fits(@arm) }
 
   claim result is not :no_move(_)
 
   var reason = RouteReason.approach_stalled
   for proposed in paths {
     turned = proposed.turned_toward(@arm, @from) else continue
-    path = @on_steps(corridor, turned) else continue
-    match @judge(corridor, path) {
-      :clear => if leg_contact(@arm, @shelf, @from, path.poses[0]) is some(contact) {
+    rounded = judge.on_steps(turned) else continue
+    match judge.verdict(rounded) {
+      :clear(path) => if leg_contact(@arm, @shelf, @from, path.poses[0]) is some(contact) {
         return :swing_blocked(contact)
       }
 
@@ -214,41 +192,4 @@ fn Router.reason(self, corridor: Corridor, paths: [Path]) -> RouteReason {
   }
 
   reason
-}
-
-type Verdict = clear | blocked(Contact) | off_course
-
-// Checks an approach as it will be driven, with its joints at their chosen turns.
-fn Router.judge(self, corridor: Corridor, path: Path) -> Verdict {
-  proved require path.fits(@arm)
-
-  claim if result is :clear {
-    corridor.is_followed(@arm, path.poses, 0) and every i in 1..path.poses.size {
-      is_clear_leg(@arm, @shelf, path.poses[i - 1], path.poses[i])
-    }
-  }
-
-  poses = path.poses
-  for i in 1..poses.size {
-    if leg_contact(@arm, @shelf, poses[i - 1], poses[i]) is some(contact) {
-      return :blocked(contact)
-    }
-  }
-
-  if @is_on_course(corridor, path) { :clear } else { :off_course }
-}
-
-fn Router.is_on_course(self, corridor: Corridor, path: Path) -> Bool {
-  proved require path.fits(@arm)
-
-  claim if result { corridor.is_followed(@arm, path.poses, 0) }
-
-  poses = path.poses
-  for i in 1..poses.size {
-    if not corridor.holds(@arm, poses[i - 1], poses[i]) { return false }
-  }
-
-  first = miss(@arm.posture(poses[0]).hand, corridor.stand_off())
-  last = miss(@arm.posture(poses[poses.size - 1]).hand, corridor.grasp)
-  corridor.tolerance.allows(first) and corridor.tolerance.allows(last)
 }

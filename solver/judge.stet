@@ -1,0 +1,127 @@
+// Puts one grasp's approaches on steps, and checks them as they will be driven. The swings from
+// many via poses lead to the same few approaches, so each answer is remembered.
+import ./approach { Path, follow }
+import ./arm { Arm }
+import ./corridor { Corridor }
+import ./goal { miss }
+import ./leg { is_clear_leg, leg_contact }
+import ./resolution { is_on_steps, nearest_steps, steps_toward }
+import ./shelf { Contact, Shelf }
+
+// A clear verdict holds the very path that was checked, since `==` overlooks the sign of a zero.
+pub type Verdict = clear(Path) | blocked(Contact) | off_course
+
+data Rounded { path: Path, on_steps: Path? }
+data Judged { path: Path, verdict: Verdict }
+
+pub type Judge {
+  pub readonly arm: read Arm,
+  pub readonly shelf: read Shelf,
+  pub readonly corridor: Corridor,
+  pub readonly resolution: F64?,
+  rounded: List<Rounded> = [],
+  judged: List<Judged> = [],
+}
+  claim every known in @rounded {
+    if known.on_steps is some(path) { can_be_sent(@arm, @resolution, path) }
+  }
+  claim every known in @judged {
+    if known.verdict is :clear(path) {
+      can_be_sent(@arm, @resolution, path) and is_clear_approach(@arm, @shelf, @corridor, path)
+    }
+  }
+
+pub spec fn can_be_sent(arm: Arm, resolution: F64?, path: Path) -> Bool {
+  path.keeps_limits(arm) and every pose in path.poses { is_on_steps(pose, resolution) }
+}
+
+pub spec fn is_clear_approach(arm: Arm, shelf: Shelf, corridor: Corridor, path: Path) -> Bool {
+  corridor.is_followed(arm, path.poses, 0)
+    and every i in 1..path.poses.size { is_clear_leg(arm, shelf, path.poses[i - 1], path.poses[i]) }
+}
+
+pub fn Judge.new(arm: Arm, shelf: Shelf, corridor: Corridor, resolution: F64?) -> Judge {
+  Judge { arm, shelf, corridor, resolution }
+}
+
+// Checks an approach as it will be driven, with its joints at their chosen turns.
+pub fn Judge.verdict(edit self, path: Path) -> Verdict {
+  proved require can_be_sent(@arm, @resolution, path)
+
+  claim if result is :clear(clear) {
+    can_be_sent(@arm, @resolution, clear) and is_clear_approach(@arm, @shelf, @corridor, clear)
+  }
+
+  if @judged.first_where(known => known.path == path) is some(known) { return known.verdict }
+  verdict = @check(path)
+  @judged.push(Judged { path, verdict })
+  verdict
+}
+
+fn Judge.check(self, path: Path) -> Verdict {
+  proved require can_be_sent(@arm, @resolution, path)
+
+  claim if result is :clear(clear) {
+    can_be_sent(@arm, @resolution, clear) and is_clear_approach(@arm, @shelf, @corridor, clear)
+  }
+
+  poses = path.poses
+  for i in 1..poses.size {
+    if leg_contact(@arm, @shelf, poses[i - 1], poses[i]) is some(contact) {
+      return :blocked(contact)
+    }
+  }
+
+  if @is_on_course(path) { :clear(path) } else { :off_course }
+}
+
+fn Judge.is_on_course(self, path: Path) -> Bool {
+  proved require path.fits(@arm)
+
+  claim if result { @corridor.is_followed(@arm, path.poses, 0) }
+
+  poses = path.poses
+  for i in 1..poses.size {
+    if not @corridor.holds(@arm, poses[i - 1], poses[i]) { return false }
+  }
+
+  first = miss(@arm.posture(poses[0]).hand, @corridor.stand_off())
+  last = miss(@arm.posture(poses[poses.size - 1]).hand, @corridor.grasp)
+  @corridor.tolerance.allows(first) and @corridor.tolerance.allows(last)
+}
+
+// Puts a path on whole steps, if there's a resolution, or returns none if it can't stay on course.
+// A turn isn't a whole number of steps, so the joints have to be at their chosen turns already.
+pub fn Judge.on_steps(edit self, path: Path) -> Path? {
+  proved require path.keeps_limits(@arm)
+
+  claim if result is some(rounded) { can_be_sent(@arm, @resolution, rounded) }
+
+  step = @resolution else return path
+  if @rounded.first_where(known => known.path == path) is some(known) { return known.on_steps }
+  on_steps = @nearest_path(path, step) else @followed_again(path, step)
+  @rounded.push(Rounded { path, on_steps })
+  on_steps
+}
+
+// Rounds each pose to the nearest steps, and returns none if the path then goes off course.
+fn Judge.nearest_path(self, path: Path, step: F64) -> Path? {
+  proved require path.fits(@arm)
+
+  claim if result is some(nearest) { can_be_sent(@arm, step, nearest) }
+
+  var rounded = Path { poses: [] }
+  for pose in path.poses { rounded.poses.push(try nearest_steps(@arm, pose, step)) }
+  if @is_on_course(rounded) { rounded } else { none }
+}
+
+// A path's legs may have left no room for rounding, so this follows it a rounded pose at a time.
+fn Judge.followed_again(self, path: Path, step: F64) -> Path? {
+  proved require path.fits(@arm)
+
+  claim if result is some(rounded) { can_be_sent(@arm, step, rounded) }
+
+  last = path.poses[path.poses.size - 1]
+  end = try steps_toward(@arm, @corridor.grasp, @corridor.tolerance, last, step)
+  @nearest_path(try follow(@arm, @corridor, end, :every_joint, step), step)
+}
