@@ -1,7 +1,7 @@
 # Notes
 
 ## Open questions
-None.
+- **Which way is "straight in" for an arm with a spare joint?** It has many straight ways to one last pose. Today it's the one that backs out from that pose with the joints turning as little as they can. The elbow isn't steered round a box, so an approach may be called blocked though another of those ways is clear.
 
 ## Rules that must always hold
 1. I'm never given a pose that takes a joint past its limits.
@@ -10,6 +10,7 @@ None.
 4. Each grasp that I ask about gets exactly one outcome: a move or a route, or a reason why there's none.
 5. I'm only told that a grasp is out of reach if no angles could meet it within my tolerance. A search that stalls never says so, and nor does a stand-off that's too far away.
 6. The moves, or the routes, come quickest first, each with its true travel time.
+7. Whatever my sway and tolerance, an approach isn't called blocked if going straight in to the same last pose would clear by two thousandths of the arm's length.
 
 ## Other rules
 - Every joint turns, and none slides. A link's body is made of capsules, and the shelf's boxes have their sides along the axes.
@@ -35,6 +36,7 @@ None.
 - A route swings to a pose that meets the stand-off within the tolerance, directly or through one via pose, and then approaches in as many legs as it needs. All through the approach, the hand stays within the tolerance plus the sway of the segment from stand-off to grasp, and of the grasp's turn.
 - On a leg, all joints turn evenly, and start and end together. A leg takes what its slowest joint needs, and a route takes the sum of its legs.
 - A leg may be called blocked if it clears by less than a thousandth of the arm's length, but not if it clears by more. The exception is a leg on which a part could travel over 30,000 arm lengths, which may be called blocked though it's clear.
+- An approach's legs are as long as the tolerance and the sway allow. If those touch the shelf, it goes as straight as the arm can, in more legs.
 - An approach that both stalls and hits a box is stalled.
 - A grasp gets the quickest route to any clear pose that its searches find. On a tie, a direct swing wins, and then the earlier via pose. A via pose that touches the shelf is passed over.
 - A joint that can make a full turn takes, of the turns that keep the whole approach within its limits, the nearest to the pose that it swings from. It never unwinds during the approach.
@@ -58,6 +60,7 @@ None.
 - If a rounded pose misses the tolerance, or a rounded approach strays, steps nearby are tried. If those fail, or the arm touches the shelf, the grasp's other poses are tried. Not all steps are, so some that would do may be missed.
 - A grasp that has no move without a resolution has none with one, for the same reason. One that loses its move to rounding is blocked if any rounded pose met the tolerance, and otherwise stalls, with the miss of its rounded move.
 - If a joint's limits allow no step at all, every such grasp stalls, with the miss that its move had before rounding.
+- A straight approach has to clear the shelf on steps too, so steps that move the arm by more than its room may block it.
 - Two poses in a row of a route may round to the same steps. That leg takes no time.
 - An approach whose rounded poses can't meet the stand-off, or stay on course, is stalled.
 - Both calls refuse a resolution that isn't finite and above zero.

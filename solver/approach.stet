@@ -10,10 +10,10 @@ import ./resolution { steps_toward }
 
 // An approach is cut into this many steps, and each leg takes a whole number of them. An ordinary
 // leg takes a great many, but a fine sway or a nearly singular pose needs short ones.
-const steps = 1 << 20
+pub const steps = 1 << 20
 
 // If the search can't even move the hand this little further, it has stalled.
-const short_stride = steps / 64
+pub const short_stride = steps / 64
 
 // How many times the joints may be adjusted for one pose. It's usually three or four.
 const max_adjustments = 30
@@ -75,11 +75,11 @@ pub fn follow(
   Path { poses }
 }
 
-data Step { angles: List<F64>, is_exact: Bool }
+pub data Step { angles: List<F64>, is_exact: Bool }
 
 // Searches from `last` for a pose that's a share of the approach back from the grasp. If `hand` is
 // given, it first aims for exactly that pose, moved back as far.
-fn step_back(
+pub fn step_back(
   arm: Arm,
   corridor: Corridor,
   last: [F64],
@@ -100,12 +100,28 @@ fn step_back(
     }
   }
 
-  rough = descend(arm, waypoint, allowed, last, max_adjustments, limits, :within_tolerance)
-  if rough.has_arrived { Step { angles: rough.angles, is_exact: false } } else { none }
+  Step { angles: try brought_on_course(arm, corridor, last, back, limits), is_exact: false }
+}
+
+// Moves the hand no further than it takes to be near enough to a waypoint.
+pub fn brought_on_course(
+  arm: Arm,
+  corridor: Corridor,
+  angles: [F64],
+  back: F64,
+  limits: Limits,
+) -> List<F64>? {
+  require angles.size == arm.links.size
+
+  claim if result is some(pose) { pose.size == arm.links.size }
+
+  (waypoint, allowed) = (corridor.waypoint(back), allowed_at(corridor, back))
+  rough = descend(arm, waypoint, allowed, angles, max_adjustments, limits, :within_tolerance)
+  if rough.has_arrived { rough.angles } else { none }
 }
 
 // Returns none if the rounded pose is too far from its waypoint.
-fn Step.rounded(self, arm: Arm, corridor: Corridor, back: F64, resolution: F64) -> Step? {
+pub fn Step.rounded(self, arm: Arm, corridor: Corridor, back: F64, resolution: F64) -> Step? {
   require @angles.size == arm.links.size
 
   claim if result is some(step) { step.angles.size == arm.links.size }

@@ -7,9 +7,15 @@ import ./goal { miss }
 import ./leg { is_clear_leg, leg_contact }
 import ./resolution { is_on_steps, nearest_steps, steps_toward }
 import ./shelf { Contact, Shelf }
+import ./straight { go_straight }
 
-// A clear verdict holds the very path that was checked, since `==` overlooks the sign of a zero.
-pub type Verdict = clear(Path) | blocked(Contact) | off_course
+pub type Verdict =
+  // This is the very path that was checked, since `==` overlooks the sign of a zero.
+  | clear(Path)
+  // The path touches the shelf, but this straight one to the same last pose doesn't seem to.
+  | bowed(Path)
+  | blocked(Contact)
+  | off_course
 
 data Rounded { path: Path, on_steps: Path? }
 data Judged { path: Path, verdict: Verdict }
@@ -26,18 +32,29 @@ pub type Judge {
     if known.on_steps is some(path) { can_be_sent(@arm, @resolution, path) }
   }
   claim every known in @judged {
-    if known.verdict is :clear(path) {
-      can_be_sent(@arm, @resolution, path) and is_clear_approach(@arm, @shelf, @corridor, path)
-    }
+    is_sound(@arm, @shelf, @corridor, @resolution, known.verdict)
   }
 
 pub spec fn can_be_sent(arm: Arm, resolution: F64?, path: Path) -> Bool {
   path.keeps_limits(arm) and every pose in path.poses { is_on_steps(pose, resolution) }
 }
 
-pub spec fn is_clear_approach(arm: Arm, shelf: Shelf, corridor: Corridor, path: Path) -> Bool {
-  corridor.is_followed(arm, path.poses, 0)
-    and every i in 1..path.poses.size { is_clear_leg(arm, shelf, path.poses[i - 1], path.poses[i]) }
+pub spec fn is_sound(
+  arm: Arm,
+  shelf: Shelf,
+  corridor: Corridor,
+  resolution: F64?,
+  verdict: Verdict,
+) -> Bool {
+  match verdict {
+    :clear(path) => can_be_sent(arm, resolution, path)
+      and corridor.is_followed(arm, path.poses, 0)
+      and every i in 1..path.poses.size {
+        is_clear_leg(arm, shelf, path.poses[i - 1], path.poses[i])
+      }
+    :bowed(straight) => straight.keeps_limits(arm)
+    :blocked(_) | :off_course => true
+  }
 }
 
 pub fn Judge.new(arm: Arm, shelf: Shelf, corridor: Corridor, resolution: F64?) -> Judge {
@@ -48,9 +65,7 @@ pub fn Judge.new(arm: Arm, shelf: Shelf, corridor: Corridor, resolution: F64?) -
 pub fn Judge.verdict(edit self, path: Path) -> Verdict {
   proved require can_be_sent(@arm, @resolution, path)
 
-  claim if result is :clear(clear) {
-    can_be_sent(@arm, @resolution, clear) and is_clear_approach(@arm, @shelf, @corridor, clear)
-  }
+  claim is_sound(@arm, @shelf, @corridor, @resolution, result)
 
   if @judged.first_where(known => known.path == path) is some(known) { return known.verdict }
   verdict = @check(path)
@@ -61,14 +76,14 @@ pub fn Judge.verdict(edit self, path: Path) -> Verdict {
 fn Judge.check(self, path: Path) -> Verdict {
   proved require can_be_sent(@arm, @resolution, path)
 
-  claim if result is :clear(clear) {
-    can_be_sent(@arm, @resolution, clear) and is_clear_approach(@arm, @shelf, @corridor, clear)
-  }
+  claim is_sound(@arm, @shelf, @corridor, @resolution, result)
 
   poses = path.poses
   for i in 1..poses.size {
     if leg_contact(@arm, @shelf, poses[i - 1], poses[i]) is some(contact) {
-      return :blocked(contact)
+      straight = go_straight(@arm, @shelf, @corridor, poses[poses.size - 1], @resolution)
+        else return :blocked(contact)
+      return :bowed(straight)
     }
   }
 

@@ -8,6 +8,7 @@ import ./leg { is_clear_leg, leg_contact }
 import ./resolution { is_on_steps, is_rounded_from, nearest_steps }
 import ./route { Route, RouteOutcome, RouteReason, has_clear_legs, route_time, time_of_legs }
 import ./shelf { Shelf }
+import ./straight { go_straight }
 
 // A route has to be quicker than an earlier one by this share of its time. Two legs often take just
 // as long as one, and the rounding of their sum mustn't decide that tie.
@@ -87,8 +88,34 @@ pub fn Router.route_to(self, grasp: Int, corridor: Corridor, ends: [List<F64>]) 
   claim if result is :found(route) { route.grasp == grasp and @allows(corridor, route) }
   claim result is not :failed(:no_move(_))
 
-  paths = ends.flat_map(end => @paths_to(corridor, end))
+  var paths = List<Path>(), stalled = List<List<F64>>()
+  for end in ends {
+    invariant every pose in stalled { pose.size == @arm.links.size }
+
+    found = @paths_to(corridor, end)
+    if found.is_empty() { stalled.push(end) } else { paths.append(found) }
+  }
+
   var judge = Judge.new(@arm, @shelf, corridor, @resolution)
+  outcome = @outcome(grasp, paths, edit judge)
+  if outcome is not :failed(:approach_blocked(_)) { return outcome }
+
+  // A search may have stalled only because the hand was let stray so far. That's rare, and slow to
+  // rule out, so it's left until the approach would be called blocked.
+  var straight = List<Path>()
+  for end in stalled {
+    if go_straight(@arm, @shelf, corridor, end, @resolution) is some(path) { straight.push(path) }
+  }
+
+  if straight.is_empty() { outcome } else { @outcome(grasp, paths + straight, edit judge) }
+}
+
+fn Router.outcome(self, grasp: Int, paths: [Path], edit judge: Judge) -> RouteOutcome {
+  proved require @can_use(judge), every path in paths { path.fits(@arm) }
+
+  claim if result is :found(route) { route.grasp == grasp and @allows(judge.corridor, route) }
+  claim result is not :failed(:no_move(_))
+
   route = @quickest(grasp, paths, edit judge) else return :failed(@reason(paths, edit judge))
   :found(route)
 }
@@ -141,16 +168,23 @@ fn Router.quickest(self, grasp: Int, paths: [Path], edit judge: Judge) -> Route?
   var best: Route? = none, best_unrounded: F64? = none
   for origin in @origins {
     from_earlier = best?.seconds
-    for proposed in paths {
-      turned = proposed.turned_toward(@arm, origin.angles) else continue
-      unrounded = @route_along(grasp, origin, turned).seconds
-      if not is_quicker(unrounded, best_unrounded) { continue }
 
-      rounded = judge.on_steps(turned) else continue
-      :clear(path) = judge.verdict(rounded) else continue
-      if leg_contact(@arm, @shelf, origin.angles, path.poses[0]) is not none { continue }
-      route = @route_along(grasp, origin, path)
-      if is_quicker(route.seconds, from_earlier) { (best, best_unrounded) = (route, unrounded) }
+    // The second round is for the straight paths that stand in for bowed ones.
+    var waiting = copy paths
+    for _ in 0..2 {
+      for proposed in replace(edit waiting, []) {
+        turned = proposed.turned_toward(@arm, origin.angles) else continue
+        unrounded = @route_along(grasp, origin, turned).seconds
+        if not is_quicker(unrounded, best_unrounded) { continue }
+
+        rounded = judge.on_steps(turned) else continue
+        verdict = judge.verdict(rounded)
+        if verdict is :bowed(straight) { waiting.push(straight) }
+        :clear(path) = verdict else continue
+        if leg_contact(@arm, @shelf, origin.angles, path.poses[0]) is not none { continue }
+        route = @route_along(grasp, origin, path)
+        if is_quicker(route.seconds, from_earlier) { (best, best_unrounded) = (route, unrounded) }
+      }
     }
   }
 
@@ -184,6 +218,13 @@ fn Router.reason(self, paths: [Path], edit judge: Judge) -> RouteReason {
     match judge.verdict(rounded) {
       :clear(path) => if leg_contact(@arm, @shelf, @from, path.poses[0]) is some(contact) {
         return :swing_blocked(contact)
+      }
+
+      :bowed(straight) => if reason is not :swing_blocked(_) {
+        if straight.turned_toward(@arm, @from) is some(path)
+            and leg_contact(@arm, @shelf, @from, path.poses[0]) is some(on_swing) {
+          reason = :swing_blocked(on_swing)
+        }
       }
 
       :blocked(contact) => if reason is :approach_stalled { reason = :approach_blocked(contact) }

@@ -18,7 +18,7 @@ one grasp, 5,000 boxes     | 324 moves, 28 blocked, 107 stalled, 41 out of reach
 the demo                   | 80 routes of 400 poses, 0 swings and 84 approaches blocked, 8 stalled, hash b746f8a2f5afde68
 ten via poses              | 80 routes of 400 poses, 0 swings and 84 approaches blocked, 8 stalled, hash b746f8a2f5afde68
 no boxes                   | 308 routes of 1564 poses, 0 swings and 0 approaches blocked, 20 stalled, hash 0153d50d409c181f
-to 2 cm                    | 92 routes of 185 poses, 3 swings and 107 approaches blocked, 14 stalled, hash 78d9d0935d5fe862
+to 2 cm                    | 92 routes of 193 poses, 7 swings and 103 approaches blocked, 14 stalled, hash 9715888190a20093
 to a micron, sway included | 80 routes of 8023 poses, 0 swings and 84 approaches blocked, 8 stalled, hash 10afbd1f2b99658b
 steps of 0.01 degrees      | 80 routes of 400 poses, 0 swings and 84 approaches blocked, 8 stalled, hash 4915875b544d1d15
 seven joints, 40 boxes     | 167 routes of 993 poses, 58 swings and 5 approaches blocked, 0 stalled, hash aeac7b108fe1020d
