@@ -1,10 +1,15 @@
 // An arm that's already at a stand-off can go straight in from there.
-import reach { Options, Pose, Shelf, Tolerance, plan_routes }
+import random
+import reach { Options, Pose, Shelf, Sway, Tolerance, offset, plan_routes, solve }
 import vectors { vec3 }
 import ../bench/picks
 import ../demo/warehouse
+import ../solver/route { route_time }
 import ./driving { Request }
-import ./routes { only_route }
+import ./routes { arm_of, forward, link, only_reason, only_route }
+import ./samples { displaced }
+import ./stepped_moves { expect_angles }
+import ./straight { Tunnel, any_arm, any_sway, any_tolerance, any_tunnel, slot }
 
 const any_way = Options { tolerance: Tolerance { angle: 3.2 } }
 
@@ -53,4 +58,42 @@ test "an arm with a spare joint goes straight in, and doesn't turn its waist awa
   grasps = [Pose { ..hand, at: hand.transform_point(approach) }]
   route = only_route(plan_routes(arm, Shelf.new([]), from, grasps, approach))
   expect route.seconds <= 0.07 and route.poses[0] == from
+}
+
+test "from any stand-off, a grasp with a move gets a route as quick as creeping in" (seed: u32) {
+  set_time_limit(120s)
+
+  var rng = random.new(seed)
+  arm = if rng.chance(0.3) { picks.seven_joint_arm() } else { any_arm(edit rng) }
+  Tunnel { poses, shelf, .. } = any_tunnel(edit rng, arm)
+  (from, hand) = (poses[0], arm.posture(poses[0]).hand)
+  creeping = route_time(arm, from, poses)
+  for _ in 0..4 {
+    (sway, tolerance) = (any_sway(edit rng), any_tolerance(edit rng))
+    off_by = [0.0, 0.5, 0.9999][rng.below(3)] * tolerance.distance
+    grasps = [displaced(edit rng, Pose { ..hand, at: hand.transform_point(forward) }, off_by, 0.0)]
+    resolution: F64? = if rng.chance(0.5) { 1e-5 } else { none }
+    options = Options { tolerance, starts: 2, resolution }
+    plan = plan_routes(arm, shelf, from, grasps, forward, [], sway, options)
+    if solve(arm, shelf, from, grasps, options).failures is [failure] {
+      expect only_reason(plan) == :no_move(failure.reason)
+    } else {
+      expect only_route(plan).seconds <= 1.05 * creeping + 0.001
+    }
+  }
+}
+
+test "a route from the mouth of a slot starts at the present pose, rounded, whatever the sway" {
+  (arm, grasps) = (arm_of(), [offset(1.0, 0.3, 0.0)])
+  from = solve(arm, slot(), [1.5, -2.0, 0.5], [offset(0.795, 0.303, 0.0)]).moves[0].angles
+  sway = each(Sway {}, Sway { distance: 10.0, angle: 10.0 })
+  options = Options { tolerance: Tolerance { distance: 0.006 }, resolution: 1e-4 }
+  route = only_route(plan_routes(arm, slot(), from, grasps, forward, [], sway, options))
+  expect_angles(route.poses[0], from.map(angle => (angle / 1e-4).round() * 1e-4))
+}
+
+test "a present pose that's past a limit isn't a route's first, though it meets the stand-off" {
+  (arm, from) = (arm_of([link(0.0)]), [2.5001])
+  plan = plan_routes(arm, Shelf.new([]), from, [arm.posture(from).hand], vec3(0.0, 0.0, 0.0))
+  expect only_route(plan).poses == [[2.5]]
 }
