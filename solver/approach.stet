@@ -137,7 +137,7 @@ pub fn Step.rounded(self, arm: Arm, corridor: Corridor, back: F64, resolution: F
 
 // A pose on the way leaves half of the sway for the legs on either side of it.
 fn allowed_at(corridor: Corridor, back: F64) -> Tolerance {
-  corridor.widened(if back < 1.0 { 0.5 } else { 0.0 })
+  corridor.widened(if 0.0 < back < 1.0 { 0.5 } else { 0.0 })
 }
 
 // How near an exact step comes to its aim before it stops.

@@ -81,7 +81,7 @@ fn Judge.check(self, path: Path) -> Verdict {
   poses = path.poses
   for i in 1..poses.size {
     if leg_contact(@arm, @shelf, poses[i - 1], poses[i]) is some(contact) {
-      straight = go_straight(@arm, @shelf, @corridor, poses[poses.size - 1], @resolution)
+      straight = go_straight(@arm, @shelf, @corridor, poses[poses.size - 1], :grasp, @resolution)
         else return :blocked(contact)
       return :bowed(straight)
     }

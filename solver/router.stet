@@ -3,6 +3,7 @@ import ./approach { Path, follow }
 import ./arm { Arm, keeps_limits }
 import ./choice { finish, has_gone_round, limit_slack, nearest_turns }
 import ./corridor { Corridor }
+import ./goal { miss }
 import ./judge { Judge }
 import ./leg { is_clear_leg, leg_contact }
 import ./resolution { is_on_steps, is_rounded_from, nearest_steps }
@@ -80,8 +81,8 @@ pub fn Router.new(
   Router { arm, shelf, from, via, resolution, origins }
 }
 
-// Returns the quickest route that ends at one of `ends`, give or take whole turns, or why none
-// does.
+// Returns the quickest route, or why there's none. It either goes straight in from the present
+// pose, or ends at one of `ends`, give or take whole turns.
 pub fn Router.route_to(self, grasp: Int, corridor: Corridor, ends: [List<F64>]) -> RouteOutcome {
   proved require every end in ends { end.size == @arm.links.size }
 
@@ -89,6 +90,7 @@ pub fn Router.route_to(self, grasp: Int, corridor: Corridor, ends: [List<F64>]) 
   claim result is not :failed(:no_move(_))
 
   var paths = List<Path>(), stalled = List<List<F64>>()
+  if @path_from_here(corridor) is some(path) { paths.push(path) }
   for end in ends {
     invariant every pose in stalled { pose.size == @arm.links.size }
 
@@ -104,7 +106,9 @@ pub fn Router.route_to(self, grasp: Int, corridor: Corridor, ends: [List<F64>]) 
   // rule out, so it's left until the approach would be called blocked.
   var straight = List<Path>()
   for end in stalled {
-    if go_straight(@arm, @shelf, corridor, end, @resolution) is some(path) { straight.push(path) }
+    if go_straight(@arm, @shelf, corridor, end, :grasp, @resolution) is some(path) {
+      straight.push(path)
+    }
   }
 
   if straight.is_empty() { outcome } else { @outcome(grasp, paths + straight, edit judge) }
@@ -124,6 +128,14 @@ spec fn Router.can_use(self, judge: Judge) -> Bool {
   identical(judge.arm, @arm)
     and identical(judge.shelf, @shelf)
     and identical(judge.resolution, @resolution)
+}
+
+// If the arm is at the stand-off already, it can go straight in, perhaps to a pose that none of the
+// grasp's searches found.
+fn Router.path_from_here(self, corridor: Corridor) -> Path? {
+  off_by = miss(@arm.posture(@from).hand, corridor.stand_off())
+  if not (@arm.is_within_limits(@from) and corridor.tolerance.allows(off_by)) { return none }
+  go_straight(@arm, @shelf, corridor, @from, :stand_off, @resolution)
 }
 
 // The first path ignores the limits of a joint that turns fully, and being a hair past one costs a

@@ -27,13 +27,22 @@ const line_width = 1e-4
 // clear by well under two thousandths, and shorter legs needn't be tried.
 const least_drift = 1e-3
 
-// Returns a path that leads to `start`, or none if it stalls or is blocked. With a resolution,
-// every pose is on whole steps.
+// An end of an approach, and the share of the approach that it's back from the grasp.
+pub table End | back: F64 {
+  grasp       | 0.0
+  stand_off   | 1.0
+}
+
+fn End.back_after(self, done: Int) -> F64 { (@back - F64(done) / F64(steps)).abs() }
+
+// Returns a path that has the pose `start` at one end, or none if it stalls or is blocked. With a
+// resolution, every pose is on whole steps.
 pub fn go_straight(
   arm: Arm,
   shelf: Shelf,
   corridor: Corridor,
   start: [F64],
+  end: End,
   resolution: F64?,
 ) -> Path? {
   require start.size == arm.links.size
@@ -42,23 +51,27 @@ pub fn go_straight(
 
   // Each search starts from a pose that isn't rounded, so that the roundings don't add up.
   var last = Step { angles: start, is_exact: true }
-  var poses: List<List<F64>> = [try as_driven(arm, corridor, last, 0.0, resolution)]
+  var poses: List<List<F64>> = [try as_driven(arm, corridor, last, end.back, resolution)]
   if corridor.approach == Point.zero() { return Path { poses } }
 
-  at_grasp = arm.posture(start).hand
+  // The hand keeps the miss that it starts with, so that it travels by just the approach.
+  var at_grasp = arm.posture(start).hand
+  at_grasp.at += corridor.grasp.at - corridor.waypoint(end.back).at
   var done = 0, stride = steps / 16
   while done < steps {
     decreases (steps - done, stride)
 
     stride = min(stride, steps - done)
-    (was, back) = (F64(done) / F64(steps), F64(done + stride) / F64(steps))
+    (was, back) = (end.back_after(done), end.back_after(done + stride))
     next = creep(arm, corridor, last, was, back, at_grasp)
     var trial = Trial.too_long
     if next is some(step) and as_driven(arm, corridor, step, back, resolution) is some(pose) {
       turns = List.filled_by(pose.size, i => (step.angles[i] - last.angles[i]).abs())
       if turns.sum() <= most_turn or stride <= tiny_stride {
         if shelf.contact(arm, arm.posture(pose)) is not none { return none }
-        trial = try_leg(arm, shelf, corridor, pose, poses[poses.size - 1], turns)
+        known = poses[poses.size - 1]
+        (from, to) = if end is :grasp { (pose, known) } else { (known, pose) }
+        trial = try_leg(arm, shelf, corridor, from, to, turns)
       }
 
       if trial is :clear {
@@ -75,7 +88,7 @@ pub fn go_straight(
     stride /= 2
   }
 
-  poses.reverse()
+  if end is :grasp { poses.reverse() }
   Path { poses }
 }
 
