@@ -66,7 +66,7 @@ pub fn Request.drive(self, route: Route, count: Int, resolution: F64? = none) {
 
   expect route.seconds == seconds
   origin = if route.via is none { @from } else { route.poses[0] }
-  expect_nearest_turns(links, origin, route, resolution else 0.0)
+  @expect_nearest_turns(origin, route, resolution else 0.0)
 }
 
 // Neither of the next steps is both allowed, and nearer to the angle that was given.
@@ -81,17 +81,25 @@ fn expect_nearest_steps(links: [Link], pose: [F64], given: [F64], step: F64) {
 }
 
 // No other turn of a joint both fits the whole approach, and starts nearer to `origin`, apart from
-// rounding to a step.
-fn expect_nearest_turns(links: [Link], origin: [F64], route: Route, step: F64) {
+// rounding to a step. One joint is let off if the swing to its nearer turn is blocked.
+fn Request.expect_nearest_turns(self, origin: [F64], route: Route, step: F64) {
   (approach, slack) = (route.poses[route.stand_off..], 1e-9 + step)
-  for i, link in links {
+  var long_ways = 0
+  for i, link in @arm.links {
     for turn in [-tau, tau] {
-      if approach.all(pose => link.low + slack <= pose[i] + turn <= link.high - slack) {
-        expect (approach[0][i] - origin[i]).abs() <= pi + slack
-          or (approach[0][i] - origin[i]).abs() <= (approach[0][i] + turn - origin[i]).abs()
+      var other = approach[0]
+      other[i] += turn
+      if approach.all(pose => link.low + slack <= pose[i] + turn <= link.high - slack)
+          and (approach[0][i] - origin[i]).abs() > max(pi + slack, (other[i] - origin[i]).abs()) {
+        // The swing that was blocked had steps of its own.
+        padded = Shelf.new(@shelf.boxes, @shelf.clearance + slack * @arm.scale())
+        expect leg_contact(@arm, padded, origin, other) is not none
+        long_ways += 1
       }
     }
   }
+
+  expect long_ways <= 1
 }
 
 fn without_moves(plan: RoutePlan) -> List<Failure> {
