@@ -16,6 +16,9 @@ const graze = 1e-4
 // on a leg of countless turns, which is called blocked if one tick could take it into a box.
 const ticks = 1 << 24
 
+// The poses that `is_plainly_blocked` tries are at least this many radians apart in some joint.
+const least_spacing = 0.08
+
 // From the start of one tick to the start of a later one.
 data Span { start: Int, end: Int } where 0 <= start < end <= ticks
 
@@ -80,6 +83,24 @@ pub fn leg_contact(arm: Arm, shelf: Shelf, from: [F64], to: [F64]) -> Contact? {
   }
 
   none
+}
+
+// True if one of a few poses on a leg touches the shelf. Most blocked swings go well into a box,
+// and this finds that far sooner than `leg_contact`, which has to creep up to the first touch.
+pub fn is_plainly_blocked(arm: Arm, shelf: Shelf, from: [F64], to: [F64]) -> Bool {
+  require from.size == arm.links.size, to.size == arm.links.size
+
+  var widest = 0.0
+  for i, angle in from { widest = max(widest, (to[i] - angle).abs()) }
+  for pieces in [2, 4, 8, 16, 32, 64] {
+    if widest / F64(pieces) < least_spacing { break }
+    for end in 1..pieces by 2 {
+      pose = part_way(from, to, F64(end) / F64(pieces))
+      if shelf.contact(arm, arm.posture(pose)) is not none { return true }
+    }
+  }
+
+  false
 }
 
 // A link that may touch a box within a span, and where the part in question is in its middle.

@@ -2,21 +2,21 @@
 import ./approach { Path, follow }
 import ./arm { Arm, keeps_limits }
 import ./choice { finish, has_gone_round, limit_slack, nearest_turns }
+import ./contest { Contest }
 import ./corridor { Corridor }
 import ./goal { miss }
 import ./judge { Judge }
-import ./leg { is_clear_leg, leg_contact }
+import ./leg { is_clear_leg, is_plainly_blocked, leg_contact }
 import ./resolution { is_on_steps, is_rounded_from, nearest_steps }
 import ./route { Route, RouteOutcome, RouteReason, has_clear_legs, route_time, time_of_legs }
 import ./shelf { Shelf }
 import ./straight { go_straight }
 
-// A route has to be quicker than an earlier one by this share of its time. Two legs often take just
-// as long as one, and the rounding of their sum mustn't decide that tie.
-const least_gain = 1e-9
-
 // A pose that the arm can swing from: its present one, or a via pose that it has a clear leg to.
 data Origin { via: Int?, angles: List<F64> }
+
+// A path to swing to, and its whole route's time before it's put on steps.
+data Candidate { path: Path, unrounded: F64 }
 
 // What all the routes of one call have in common. The origins are in the order that settles ties.
 pub type Router {
@@ -175,37 +175,91 @@ fn Router.quickest(self, grasp: Int, paths: [Path], edit judge: Judge) -> Route?
 
   claim if result is some(route) { route.grasp == grasp and @allows(judge.corridor, route) }
 
-  // Routes are compared before they're rounded, so that a resolution doesn't swap one for another
-  // that's as quick. But a later origin has to win after rounding too.
-  var best: Route? = none, best_unrounded: F64? = none
+  var contest = Contest.new()
   for origin in @origins {
-    from_earlier = best?.seconds
+    invariant @has_checked(grasp, judge.corridor, contest)
+
+    contest.next_origin()
+    var waiting = List<Candidate>()
+    for path in paths {
+      if @nearest(origin, path) is some(candidate) { waiting.push(candidate) }
+    }
 
     // The second round is for the straight paths that stand in for bowed ones.
-    var waiting = copy paths
     for _ in 0..2 {
-      for proposed in replace(edit waiting, []) {
-        turned = proposed.turned_toward(@arm, origin.angles) else continue
-        unrounded = @route_along(grasp, origin, turned).seconds
-        if not is_quicker(unrounded, best_unrounded) { continue }
+      invariant @has_checked(grasp, judge.corridor, contest)
+      invariant every next in waiting { next.path.keeps_limits(@arm) }
 
-        rounded = judge.on_steps(turned) else continue
-        verdict = judge.verdict(rounded)
-        if verdict is :bowed(straight) { waiting.push(straight) }
-        :clear(path) = verdict else continue
-        if leg_contact(@arm, @shelf, origin.angles, path.poses[0]) is not none { continue }
-        route = @route_along(grasp, origin, path)
-        if is_quicker(route.seconds, from_earlier) { (best, best_unrounded) = (route, unrounded) }
+      // Once one is clear, the slower needn't be checked. In F32, times that tie keep their order.
+      waiting.sort_by(next => F32(next.unrounded))
+      for candidate in replace(edit waiting, []) {
+        invariant @has_checked(grasp, judge.corridor, contest)
+        invariant every next in waiting { next.path.keeps_limits(@arm) }
+
+        waiting.append(@offer(grasp, origin, candidate, edit judge, edit contest))
       }
     }
   }
 
-  best
+  contest.winner()
 }
 
-fn is_quicker(seconds: F64, to_beat: F64?) -> Bool {
-  other = to_beat else return true
-  seconds < other * (1.0 - least_gain)
+spec fn Router.has_checked(self, grasp: Int, corridor: Corridor, contest: Contest) -> Bool {
+  if contest.favorite is some(route) { route.grasp == grasp and @allows(corridor, route) }
+}
+
+// Enters a candidate's route, if it could win and is clear. Returns any to try in its place.
+fn Router.offer(
+  self,
+  grasp: Int,
+  origin: Origin,
+  candidate: Candidate,
+  edit judge: Judge,
+  edit contest: Contest,
+) -> List<Candidate> {
+  proved require @can_use(judge), @has_checked(grasp, judge.corridor, contest)
+  proved require is_origin(@arm, @shelf, @from, @via, @resolution, origin)
+  proved require candidate.path.keeps_limits(@arm)
+
+  claim @has_checked(grasp, judge.corridor, contest)
+  claim every next in result { next.path.keeps_limits(@arm) }
+
+  Candidate { path: proposed, unrounded } = candidate
+  if not contest.wants(0.0, unrounded) { return [] }
+  rounded = judge.on_steps(proposed) else return []
+  match judge.verdict(rounded) {
+    :clear(path) => if @can_swing(origin.angles, path.poses[0]) {
+      contest.enter(@route_along(grasp, origin, path), unrounded)
+    }
+
+    :bowed(straight) => if @nearest(origin, straight) is some(turned) { return [turned] }
+    :blocked(_) | :off_course => {}
+  }
+
+  []
+}
+
+fn Router.nearest(self, origin: Origin, path: Path) -> Candidate? {
+  proved require origin.angles.size == @arm.links.size, path.fits(@arm)
+
+  claim if result is some(candidate) { candidate.path.keeps_limits(@arm) }
+
+  @candidate(origin, try path.turned_toward(@arm, origin.angles))
+}
+
+fn Router.candidate(self, origin: Origin, take path: Path) -> Candidate {
+  proved require origin.angles.size == @arm.links.size, path.fits(@arm)
+
+  unrounded = @arm.travel_time(@from, origin.angles) + route_time(@arm, origin.angles, path.poses)
+  Candidate { path, unrounded }
+}
+
+fn Router.can_swing(self, from: [F64], to: [F64]) -> Bool {
+  proved require from.size == @arm.links.size, to.size == @arm.links.size
+
+  claim if result { is_clear_leg(@arm, @shelf, from, to) }
+
+  not is_plainly_blocked(@arm, @shelf, from, to) and leg_contact(@arm, @shelf, from, to) is none
 }
 
 fn Router.route_along(self, grasp: Int, origin: Origin, path: Path) -> Route {
