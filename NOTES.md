@@ -41,8 +41,9 @@
 - A grasp gets the quickest route to any clear pose that its searches find. On a tie, a direct swing wins, and then the earlier via pose. A via pose that touches the shelf is passed over.
 - If the present pose is within the limits and meets a grasp's stand-off within the tolerance, going straight in from there is one of that grasp's routes, unless it has no move. Its first pose is the present one, rounded to any resolution, and the hand keeps the miss that it has there. If that way isn't clear, it has no part in the grasp's reason.
 - A joint that can make a full turn takes, of the turns that keep the whole approach within its limits, the nearest to the pose that it swings from. It never unwinds during the approach.
+- If the swing to those turns is blocked, from the present pose or a via pose, the swings with any one joint going the other way round count too. That joint has to keep its limits for the whole approach. If it would be just past one, it's tried at that limit, which may use the tolerance.
 - Routes with equal times keep the order of their grasps, and so do the failures. No grasp's outcome depends on the others.
-- A grasp that has no move keeps `solve`'s reason. Otherwise its reason is the first of these that holds for any of its poses: swing blocked, which names a contact of the direct swing, approach blocked, and approach stalled.
+- A grasp that has no move keeps `solve`'s reason. Otherwise its reason is the first of these that holds for any of its poses: swing blocked, which names a contact of the direct swing to the nearest turns, approach blocked, and approach stalled.
 - A request is refused for `solve`'s reasons, or if the present pose touches the shelf, a via pose lacks a finite angle within each joint's limits, the approach isn't finite, or either sway isn't finite and above zero.
 - The arm's length is the sum of the distances from each joint to the next, and from the last to the hand. It counts as 1 if that's zero.
 - A blocked leg names a link and a box that touch on it, or that come within that thousandth. They may not be the first to touch.

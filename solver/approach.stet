@@ -168,7 +168,36 @@ pub fn Path.turned_toward(self, arm: Arm, origin: [F64]) -> Path? {
     shifts[i] = tau * ((origin[i] - @poses[0][i]) / tau).round().clamp(fewest, most)
   }
 
-  // A shifted angle may be past its limit by a rounding.
+  @shifted(arm, shifts)
+}
+
+// Returns each path that has one joint swing the other way round from `origin`, and stay within its
+// limits. A joint that would be past one by no more than `slack` stops at it.
+pub fn Path.other_ways_round(self, arm: Arm, origin: [F64], slack: F64) -> List<Path> {
+  proved require @fits(arm), origin.size == arm.links.size
+
+  claim every path in result { path.keeps_limits(arm) }
+
+  var paths = List<Path>()
+  for i, link in arm.links {
+    if not link.turns_fully() { continue }
+    shift = if @poses[0][i] > origin[i] { -tau } else { tau }
+    if @poses.all(pose => link.low - slack <= pose[i] + shift <= link.high + slack) {
+      var shifts = List.filled(arm.links.size, 0.0)
+      shifts[i] = shift
+      paths.push(@shifted(arm, shifts))
+    }
+  }
+
+  paths
+}
+
+fn Path.shifted(self, arm: Arm, shifts: [F64]) -> Path {
+  proved require @fits(arm), shifts.size == arm.links.size
+
+  claim result.keeps_limits(arm)
+
+  // A shifted angle may be a hair past its limit.
   Path {
     poses: @poses.map(pose => {
       List.filled_by(arm.links.size, i => arm.links[i].limited(pose[i] + shifts[i]))

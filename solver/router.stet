@@ -15,8 +15,9 @@ import ./straight { go_straight }
 // A pose that the arm can swing from: its present one, or a via pose that it has a clear leg to.
 data Origin { via: Int?, angles: List<F64> }
 
-// A path to swing to, and its whole route's time before it's put on steps.
-data Candidate { path: Path, unrounded: F64 }
+// A path to swing to, and its whole route's time before it's put on steps. Either its joints are
+// all at their nearest turns, or one goes the long way round.
+data Candidate { path: Path, unrounded: F64, is_nearest: Bool }
 
 // What all the routes of one call have in common. The origins are in the order that settles ties.
 pub type Router {
@@ -185,8 +186,9 @@ fn Router.quickest(self, grasp: Int, paths: [Path], edit judge: Judge) -> Route?
       if @nearest(origin, path) is some(candidate) { waiting.push(candidate) }
     }
 
-    // The second round is for the straight paths that stand in for bowed ones.
-    for _ in 0..2 {
+    // A nearest path may lead to a straight one, that to the long ways round, and those to straight
+    // ones of their own, since each turn is rounded differently.
+    for _ in 0..4 {
       invariant @has_checked(grasp, judge.corridor, contest)
       invariant every next in waiting { next.path.keeps_limits(@arm) }
 
@@ -224,19 +226,36 @@ fn Router.offer(
   claim @has_checked(grasp, judge.corridor, contest)
   claim every next in result { next.path.keeps_limits(@arm) }
 
-  Candidate { path: proposed, unrounded } = candidate
+  Candidate { path: proposed, unrounded, is_nearest } = candidate
   if not contest.wants(0.0, unrounded) { return [] }
+
+  // Most of the long ways are blocked too, and aren't worth rounding and judging.
+  if not is_nearest and is_plainly_blocked(@arm, @shelf, origin.angles, proposed.poses[0]) {
+    return []
+  }
+
+  var instead = List<Candidate>()
   rounded = judge.on_steps(proposed) else return []
   match judge.verdict(rounded) {
     :clear(path) => if @can_swing(origin.angles, path.poses[0]) {
       contest.enter(@route_along(grasp, origin, path), unrounded)
+    } else if is_nearest {
+      slack = limit_slack(@arm, judge.corridor.tolerance)
+      for other in proposed.other_ways_round(@arm, origin.angles, slack) {
+        instead.push(@candidate(origin, other, is_nearest: false))
+      }
     }
 
-    :bowed(straight) => if @nearest(origin, straight) is some(turned) { return [turned] }
+    :bowed(straight) => if not is_nearest {
+      instead.push(@candidate(origin, straight, is_nearest: false))
+    } else if @nearest(origin, straight) is some(turned) {
+      instead.push(turned)
+    }
+
     :blocked(_) | :off_course => {}
   }
 
-  []
+  instead
 }
 
 fn Router.nearest(self, origin: Origin, path: Path) -> Candidate? {
@@ -244,14 +263,14 @@ fn Router.nearest(self, origin: Origin, path: Path) -> Candidate? {
 
   claim if result is some(candidate) { candidate.path.keeps_limits(@arm) }
 
-  @candidate(origin, try path.turned_toward(@arm, origin.angles))
+  @candidate(origin, try path.turned_toward(@arm, origin.angles), is_nearest: true)
 }
 
-fn Router.candidate(self, origin: Origin, take path: Path) -> Candidate {
+fn Router.candidate(self, origin: Origin, take path: Path, is_nearest: Bool) -> Candidate {
   proved require origin.angles.size == @arm.links.size, path.fits(@arm)
 
   unrounded = @arm.travel_time(@from, origin.angles) + route_time(@arm, origin.angles, path.poses)
-  Candidate { path, unrounded }
+  Candidate { path, unrounded, is_nearest }
 }
 
 fn Router.can_swing(self, from: [F64], to: [F64]) -> Bool {
