@@ -58,7 +58,7 @@
 - If the nearest steps would break a rule that must always hold, the rule wins: the grasp gets other steps or another pose, or else it fails. The tolerance isn't widened to make up for that.
 - Every check and every time is of the rounded angles. The present pose isn't rounded.
 - A via pose is rounded in the same way, and keeps its index. It's refused if it's past a limit as it was given, and passed over if it touches the shelf once it's rounded.
-- A grasp's move or route, and the turn that each joint takes, are chosen by their times before rounding. But a via pose has to save time after rounding too.
+- A grasp's move or route, and the turn that each joint takes, are chosen by their times before rounding. But a via pose has to save time after rounding too. And if that route is over 0.01 s slower on steps than the grasp's quickest on steps, it gets the quickest.
 - If a rounded pose misses the tolerance, or a rounded approach strays, steps nearby are tried. If those fail, or the arm touches the shelf, the grasp's other poses are tried. Not all steps are, so some that would do may be missed.
 - A grasp that has no move without a resolution has none with one, for the same reason. One that loses its move to rounding is blocked if any rounded pose met the tolerance, and otherwise stalls, with the miss of its rounded move.
 - If a joint's limits allow no step at all, every such grasp stalls, with the miss that its move had before rounding.

@@ -2,10 +2,12 @@
 // many via poses lead to the same few approaches, so each answer is remembered.
 import ./approach { Path, follow }
 import ./arm { Arm }
+import ./contest { most_lost }
 import ./corridor { Corridor }
 import ./goal { miss }
 import ./leg { is_clear_leg, leg_contact }
 import ./resolution { is_on_steps, nearest_steps, steps_toward }
+import ./route { route_time }
 import ./shelf { Contact, Shelf }
 import ./straight { go_straight }
 
@@ -17,7 +19,7 @@ pub type Verdict =
   | blocked(Contact)
   | off_course
 
-data Rounded { path: Path, on_steps: Path? }
+data Rounded { path: Path, on_steps: List<Path> }
 data Judged { path: Path, verdict: Verdict }
 
 pub type Judge {
@@ -29,7 +31,7 @@ pub type Judge {
   judged: List<Judged> = [],
 }
   claim every known in @rounded {
-    if known.on_steps is some(path) { can_be_sent(@arm, @resolution, path) }
+    every path in known.on_steps { can_be_sent(@arm, @resolution, path) }
   }
   claim every known in @judged {
     is_sound(@arm, @shelf, @corridor, @resolution, known.verdict)
@@ -105,18 +107,38 @@ fn Judge.is_on_course(self, path: Path) -> Bool {
   @corridor.tolerance.allows(first) and @corridor.tolerance.allows(last)
 }
 
-// Puts a path on whole steps, if there's a resolution, or returns none if it can't stay on course.
+// Returns the ways found to put a path on whole steps and stay on course, if there's a resolution.
 // A turn isn't a whole number of steps, so the joints have to be at their chosen turns already.
-pub fn Judge.on_steps(edit self, path: Path) -> Path? {
+pub fn Judge.on_steps(edit self, path: Path) -> List<Path> {
   proved require path.keeps_limits(@arm)
 
-  claim if result is some(rounded) { can_be_sent(@arm, @resolution, rounded) }
+  claim every rounded in result { can_be_sent(@arm, @resolution, rounded) }
 
-  step = @resolution else return path
+  step = @resolution else return [path]
   if @rounded.first_where(known => known.path == path) is some(known) { return known.on_steps }
-  on_steps = @nearest_path(path, step) else @followed_again(path, step)
+  on_steps = @round(path, step)
   @rounded.push(Rounded { path, on_steps })
   on_steps
+}
+
+fn Judge.round(self, path: Path, step: F64) -> List<Path> {
+  proved require path.fits(@arm)
+
+  claim every rounded in result { can_be_sent(@arm, step, rounded) }
+
+  if @nearest_path(path, step) is some(nearest) { return [nearest] }
+
+  // Following it again may lead somewhere else, for better or worse. Then both ways count.
+  var ways = List<Path>()
+  if @followed_again(path, step) is some(again) {
+    ways.push(again)
+    first = path.poses[0]
+    detour = route_time(@arm, first, again.poses) - route_time(@arm, first, path.poses)
+    if detour <= most_lost { return ways }
+  }
+
+  if @nudged(path, step) is some(nudged) { ways.push(nudged) }
+  ways
 }
 
 // Rounds each pose to the nearest steps, and returns none if the path then goes off course.
@@ -139,4 +161,17 @@ fn Judge.followed_again(self, path: Path, step: F64) -> Path? {
   last = path.poses[path.poses.size - 1]
   end = try steps_toward(@arm, @corridor.grasp, @corridor.tolerance, last, step)
   @nearest_path(try follow(@arm, @corridor, end, :every_joint, step), step)
+}
+
+// A path's ends have no sway to spare, so this gives them steps nearby, and the rest the nearest.
+fn Judge.nudged(self, path: Path, step: F64) -> Path? {
+  proved require path.fits(@arm)
+
+  claim if result is some(rounded) { can_be_sent(@arm, step, rounded) }
+
+  var poses = copy path.poses
+  (last, tolerance) = (poses.size - 1, @corridor.tolerance)
+  poses[0] = try steps_toward(@arm, @corridor.stand_off(), tolerance, path.poses[0], step)
+  poses[last] = try steps_toward(@arm, @corridor.grasp, tolerance, path.poses[last], step)
+  @nearest_path(Path { poses }, step)
 }

@@ -12,6 +12,9 @@ import ./route { Route, RouteOutcome, RouteReason, has_clear_legs, route_time, t
 import ./shelf { Shelf }
 import ./straight { go_straight }
 
+// How far a last pose is taken to move, at most, when it's given steps nearby. It's usually one.
+const nearby_steps = 16.0
+
 // A pose that the arm can swing from: its present one, or a via pose that it has a clear leg to.
 data Origin { via: Int?, angles: List<F64> }
 
@@ -207,7 +210,8 @@ fn Router.quickest(self, grasp: Int, paths: [Path], edit judge: Judge) -> Route?
 }
 
 spec fn Router.has_checked(self, grasp: Int, corridor: Corridor, contest: Contest) -> Bool {
-  if contest.favorite is some(route) { route.grasp == grasp and @allows(corridor, route) }
+  (if contest.favorite is some(route) { route.grasp == grasp and @allows(corridor, route) })
+    and (if contest.quickest is some(route) { route.grasp == grasp and @allows(corridor, route) })
 }
 
 // Enters a candidate's route, if it could win and is clear. Returns any to try in its place.
@@ -227,7 +231,8 @@ fn Router.offer(
   claim every next in result { next.path.keeps_limits(@arm) }
 
   Candidate { path: proposed, unrounded, is_nearest } = candidate
-  if not contest.wants(0.0, unrounded) { return [] }
+  least = @least_time(origin, candidate)
+  if not contest.wants(least, least) { return [] }
 
   // Most of the long ways are blocked too, and aren't worth rounding and judging.
   if not is_nearest and is_plainly_blocked(@arm, @shelf, origin.angles, proposed.poses[0]) {
@@ -235,27 +240,47 @@ fn Router.offer(
   }
 
   var instead = List<Candidate>()
-  rounded = judge.on_steps(proposed) else return []
-  match judge.verdict(rounded) {
-    :clear(path) => if @can_swing(origin.angles, path.poses[0]) {
-      contest.enter(@route_along(grasp, origin, path), unrounded)
-    } else if is_nearest {
-      slack = limit_slack(@arm, judge.corridor.tolerance)
-      for other in proposed.other_ways_round(@arm, origin.angles, slack) {
-        instead.push(@candidate(origin, other, is_nearest: false))
+  for rounded in judge.on_steps(proposed) {
+    invariant @has_checked(grasp, judge.corridor, contest)
+    invariant every next in instead { next.path.keeps_limits(@arm) }
+
+    if not contest.wants(@route_along(grasp, origin, rounded).seconds, unrounded) { continue }
+    match judge.verdict(rounded) {
+      :clear(path) => if @can_swing(origin.angles, path.poses[0]) {
+        contest.enter(@route_along(grasp, origin, path), unrounded)
+      } else if is_nearest {
+        slack = limit_slack(@arm, judge.corridor.tolerance)
+        for other in proposed.other_ways_round(@arm, origin.angles, slack) {
+          instead.push(@candidate(origin, other, is_nearest: false))
+        }
       }
-    }
 
-    :bowed(straight) => if not is_nearest {
-      instead.push(@candidate(origin, straight, is_nearest: false))
-    } else if @nearest(origin, straight) is some(turned) {
-      instead.push(turned)
-    }
+      :bowed(straight) => if not is_nearest {
+        instead.push(@candidate(origin, straight, is_nearest: false))
+      } else if @nearest(origin, straight) is some(turned) {
+        instead.push(turned)
+      }
 
-    :blocked(_) | :off_course => {}
+      :blocked(_) | :off_course => {}
+    }
   }
 
   instead
+}
+
+// Returns a time that a candidate won't beat, however it's put on steps. That may change all of it
+// but its last pose.
+fn Router.least_time(self, origin: Origin, candidate: Candidate) -> F64 {
+  proved require origin.angles.size == @arm.links.size, candidate.path.fits(@arm)
+
+  step = @resolution else return candidate.unrounded
+  last = candidate.path.poses[candidate.path.poses.size - 1]
+  var onward = 0.0
+  for i, link in @arm.links {
+    onward = max(onward, ((last[i] - origin.angles[i]).abs() - nearby_steps * step) / link.speed)
+  }
+
+  @arm.travel_time(@from, origin.angles) + onward
 }
 
 fn Router.nearest(self, origin: Origin, path: Path) -> Candidate? {
@@ -299,21 +324,22 @@ fn Router.reason(self, paths: [Path], edit judge: Judge) -> RouteReason {
   var reason = RouteReason.approach_stalled
   for proposed in paths {
     turned = proposed.turned_toward(@arm, @from) else continue
-    rounded = judge.on_steps(turned) else continue
-    match judge.verdict(rounded) {
-      :clear(path) => if leg_contact(@arm, @shelf, @from, path.poses[0]) is some(contact) {
-        return :swing_blocked(contact)
-      }
-
-      :bowed(straight) => if reason is not :swing_blocked(_) {
-        if straight.turned_toward(@arm, @from) is some(path)
-            and leg_contact(@arm, @shelf, @from, path.poses[0]) is some(on_swing) {
-          reason = :swing_blocked(on_swing)
+    for rounded in judge.on_steps(turned) {
+      match judge.verdict(rounded) {
+        :clear(path) => if leg_contact(@arm, @shelf, @from, path.poses[0]) is some(contact) {
+          return :swing_blocked(contact)
         }
-      }
 
-      :blocked(contact) => if reason is :approach_stalled { reason = :approach_blocked(contact) }
-      :off_course => {}
+        :bowed(straight) => if reason is not :swing_blocked(_) {
+          if straight.turned_toward(@arm, @from) is some(path)
+              and leg_contact(@arm, @shelf, @from, path.poses[0]) is some(on_swing) {
+            reason = :swing_blocked(on_swing)
+          }
+        }
+
+        :blocked(contact) => if reason is :approach_stalled { reason = :approach_blocked(contact) }
+        :off_course => {}
+      }
     }
   }
 
