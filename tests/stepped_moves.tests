@@ -54,12 +54,6 @@ test "a move isn't rounded past a limit" {
   expect_angles(plan.moves[0].angles, [1.0])
 }
 
-test "a grasp stalls if a joint is locked between two steps" {
-  arm = arm_of([link(0.0, 1.01, 1.01)])
-  plan = solve(arm, Shelf.new([]), [1.01], [arm.posture([1.01]).hand], tenths)
-  expect plan.failures[0].reason is :stalled(stall) and stall.joints_at_limit == [0]
-}
-
 test "a move isn't rounded into a box, but takes the other elbow if there is one" {
   shelf = Shelf.new([box(0.2, 0.276, 0.29, 0.3)])
   from = [0.66, -1.4, 0.7]

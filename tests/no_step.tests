@@ -1,0 +1,40 @@
+// A joint whose limits allow no step can't be sent anywhere, so the request is refused.
+import math { pi }
+import reach { Arm, Options, Pose, Shelf, plan_routes, solve }
+import vectors { vec3 }
+import ./routes { arm_of, link, only_route }
+
+const no_approach = vec3(0.0, 0.0, 0.0)
+
+// Returns why both calls refuse a request, or none if neither does.
+fn refusal(arm: Arm, from: [F64], grasps: [Pose], resolution: F64) -> Text? {
+  (shelf, options) = (Shelf.new([]), Options { resolution })
+  var for_moves: Text? = none, for_routes: Text? = none
+  _ = solve(arm, shelf, from, grasps, options) catch e { for_moves = "{e}" }
+  _ = plan_routes(arm, shelf, from, grasps, no_approach, options: options) catch e {
+    for_routes = "{e}"
+  }
+
+  expect for_moves == for_routes
+  for_moves
+}
+
+fn locked_at(elbow: F64) -> (Arm, List<F64>, List<Pose>) {
+  arm = arm_of([link(0.0), link(0.4, elbow, elbow), link(0.4)])
+  (arm, [0.0, elbow, 0.0], [arm.posture([20.0.to_radians(), elbow, 10.0.to_radians()]).hand])
+}
+
+test "both calls name a joint that's locked between two steps" {
+  (arm, from, grasps) = locked_at(1.5708)
+  expect refusal(arm, from, grasps, 0.01.to_radians())
+    == "joint 1's limits allow no whole number of steps"
+}
+
+test "a joint may be locked on a step, or anywhere if there's no resolution" {
+  (elbow, options) =
+    each((1.5708, Options {}), (pi / 2.0, Options { resolution: 0.01.to_radians() }))
+  (arm, from, grasps) = locked_at(elbow)
+  expect solve(arm, Shelf.new([]), from, grasps, options).moves[0].seconds.is_near(0.175, 0.01)
+  plan = plan_routes(arm, Shelf.new([]), from, grasps, no_approach, options: options)
+  expect only_route(plan).seconds.is_near(0.175, 0.01)
+}
