@@ -61,8 +61,8 @@
 - A grasp's move or route, and the turn that each joint takes, are chosen by their times before rounding. But a via pose has to save time after rounding too. And if that route is over 0.01 s slower on steps than the grasp's quickest on steps, it gets the quickest.
 - If a rounded pose misses the tolerance, or a rounded approach strays, steps nearby are tried. If those fail, or the arm touches the shelf, the grasp's other poses are tried. Not all steps are, so some that would do may be missed.
 - A grasp that has no move without a resolution has none with one, for the same reason. One that loses its move to rounding is blocked if any rounded pose met the tolerance, and otherwise stalls, with the miss of its rounded move.
-- If a joint's limits allow no step at all, every such grasp stalls, with the miss that its move had before rounding.
 - A straight approach has to clear the shelf on steps too, so steps that move the arm by more than its room may block it.
 - Two poses in a row of a route may round to the same steps. That leg takes no time.
 - An approach whose rounded poses can't meet the stand-off, or stay on course, is stalled.
 - Both calls refuse a resolution that isn't finite and above zero.
+- They also refuse a request in which a joint's limits allow no step, and name the first such joint. Every other reason for refusing comes first. A limit that's on a step, apart from its last digit, allows that step.

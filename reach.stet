@@ -22,7 +22,7 @@ import ./solver/envelope { Envelope, is_ordinary_arm, no_angles_reach, too_far_i
 import ./solver/geometry { normalized }
 import ./solver/goal
 import ./solver/plan { Outcome, mentions, rank }
-import ./solver/resolution { is_on_steps }
+import ./solver/resolution { allows_a_step, is_on_steps }
 import ./solver/route as routes { RouteOutcome, answers, has_clear_legs, rank_routes, time_of_legs }
 import ./solver/router { Router }
 import ./solver/shelf as shelves
@@ -72,7 +72,8 @@ pub data Options {
 // idle while a batch's last searches end, and with more, the cores finish further apart.
 const blocks_per_batch = 64
 
-pub type SolveError = bad_from | bad_tolerance | bad_resolution
+// The number is the index of the first joint whose limits allow no step.
+pub type SolveError = bad_from | bad_tolerance | bad_resolution | no_step(Int)
 
 SolveError is Shown {
   fn text(self) -> Text {
@@ -80,11 +81,12 @@ SolveError is Shown {
       :bad_from => "`from` needs one finite angle for each link"
       :bad_tolerance => "both tolerances have to be finite and above zero"
       :bad_resolution => "the resolution has to be finite and above zero"
+      :no_step(i) => "joint {i}'s limits allow no whole number of steps"
     }
   }
 }
 
-// The number is the index of a via pose.
+// A number is the index of a via pose, or for `no_step`, of a joint.
 pub type RouteError =
   | bad_from
   | bad_tolerance
@@ -94,6 +96,7 @@ pub type RouteError =
   | bad_via(Int)
   | via_past_limit(Int)
   | from_touches(Contact)
+  | no_step(Int)
 
 RouteError is Shown {
   fn text(self) -> Text {
@@ -107,6 +110,7 @@ RouteError is Shown {
       :via_past_limit(i) => "via pose {i} is past a joint's limit"
       :from_touches(contact) =>
         "in the present pose, link {contact.link} is too close to box {contact.box}"
+      :no_step(i) => "{SolveError.no_step(i)}"
     }
   }
 }
@@ -132,7 +136,9 @@ pub fn solve(
       and from.all(angle => angle.is_finite())
       and 0.0 < options.tolerance.distance < F64.infinity()
       and 0.0 < options.tolerance.angle < F64.infinity()
-      and (if options.resolution is some(step) { 0.0 < step < F64.infinity() }))
+      and (if options.resolution is some(step) {
+        0.0 < step < F64.infinity() and every link in arm.links { allows_a_step(link, step) }
+      }))
 
   claim if succeeds {
     // Each grasp has exactly one outcome, and there are no others.
@@ -218,6 +224,7 @@ pub fn solve(
   if not has_an_angle_each(arm, from) { fail :bad_from }
   if not options.tolerance.is_well_formed() { fail :bad_tolerance }
   if is_bad_resolution(options.resolution) { fail :bad_resolution }
+  if joint_with_no_step(arm, options.resolution) is some(i) { fail :no_step(i) }
   proof too_far_is_unreachable(arm, options.tolerance)
   rank(find_outcomes(arm, shelf, from, grasps, options))
 }
@@ -244,7 +251,9 @@ pub fn plan_routes(
       and from.all(angle => angle.is_finite())
       and 0.0 < options.tolerance.distance < F64.infinity()
       and 0.0 < options.tolerance.angle < F64.infinity()
-      and (if options.resolution is some(step) { 0.0 < step < F64.infinity() })
+      and (if options.resolution is some(step) {
+        0.0 < step < F64.infinity() and every link in arm.links { allows_a_step(link, step) }
+      })
       and approach.is_finite()
       and 0.0 < sway.distance < F64.infinity()
       and 0.0 < sway.angle < F64.infinity()
@@ -341,6 +350,7 @@ pub fn plan_routes(
   }
 
   if shelf.contact(arm, arm.posture(from)) is some(contact) { fail :from_touches(contact) }
+  if joint_with_no_step(arm, resolution) is some(i) { fail :no_step(i) }
 
   // Finding the moves is a small part of the work, so a grasp that has one is searched for again.
   // A route is rounded as a whole, so it starts from a move that isn't.
@@ -375,6 +385,11 @@ fn has_an_angle_each(arm: Arm, angles: [F64]) -> Bool {
 
 fn is_bad_resolution(resolution: F64?) -> Bool {
   resolution is some(step) and not (step.is_finite() and step > 0.0)
+}
+
+fn joint_with_no_step(arm: Arm, resolution: F64?) -> Int? {
+  step = try resolution
+  arm.links.find_where(link => not allows_a_step(link, step))
 }
 
 fn find_outcomes(

@@ -46,6 +46,11 @@ fn nearest_step(link: Link, angle: F64, step: F64) -> F64? {
   none
 }
 
+// If a joint's limits allow any step, they allow one that's next to a limit.
+pub fn allows_a_step(link: Link, step: F64) -> Bool {
+  nearest_step(link, link.low, step) is not none or nearest_step(link, link.high, step) is not none
+}
+
 // `pose` has the nearest allowed step to each of these angles, or with no resolution, the angles.
 pub spec fn is_rounded_from(arm: Arm, pose: [F64], angles: [F64], resolution: F64?) -> Bool {
   step = resolution else return identical(pose, angles)

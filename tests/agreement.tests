@@ -5,6 +5,7 @@ import reach { Arm, Options, Pose, Shelf, Tolerance, solve }
 import ../bench/picks
 import ../bench/tally { Tally }
 import ./plain
+import ./resolution { first_with_no_step }
 import ./samples {
   any_angles, any_boxes, any_links, any_pose, flat_arm, grid_arm, grid_boxes, grid_pose, post,
 }
@@ -57,11 +58,15 @@ test "crooked arms, with a resolution that's near their tolerance" (seed: u32) {
   arm = Arm.new(any_links(edit rng), any_pose(edit rng, 0.2))
   grasps = List.filled_by(4, _ => arm.posture(any_angles(edit rng, arm.links)).hand)
   var options = any_options(edit rng)
-  options.resolution =
-    min(options.tolerance.distance, options.tolerance.angle) * (0.1 + 4.0 * rng.float())
+  step = min(options.tolerance.distance, options.tolerance.angle) * (0.1 + 4.0 * rng.float())
+  options.resolution = step
 
-  shelf = Shelf.new(any_boxes(edit rng))
-  expect_plain_answers(arm, shelf, any_angles(edit rng, arm.links), grasps, options)
+  (shelf, from) = (Shelf.new(any_boxes(edit rng)), any_angles(edit rng, arm.links))
+  if first_with_no_step(arm.links, step) is some(joint) {
+    expect solve(arm, shelf, from, grasps, options) fails :no_step(joint)
+  } else {
+    expect_plain_answers(arm, shelf, from, grasps, options)
+  }
 }
 
 // These are full of exact zeros, ties, half turns and parts that just touch a box.

@@ -11,7 +11,7 @@ import ../demo/warehouse
 import ../solver/descent { descend }
 import ../solver/leg { leg_contact }
 import ./model
-import ./resolution { expect_on_steps }
+import ./resolution { expect_on_steps, first_with_no_step }
 import ./samples { any_angles, any_boxes, any_link, any_point, any_pose, between }
 
 pub data Request {
@@ -209,6 +209,7 @@ test "a crooked arm's rounded routes keep the rules" (seed: u32) {
   options = Options { tolerance, starts: 4, resolution: step }
   plan = plan_routes(arm, shelf, from, grasps, approach, via, sway, options) catch e {
     expect e is :from_touches(_)
+      or (e is :no_step(joint) and joint == first_with_no_step(arm.links, step))
     return
   }
 

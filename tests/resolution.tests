@@ -1,6 +1,6 @@
 // Rounding a pose to whole steps.
 import random
-import ../solver/arm { Arm }
+import ../solver/arm { Arm, Link }
 import ../solver/geometry { offset }
 import ../solver/resolution { nearest_steps }
 import ./samples { between, flat_link }
@@ -11,6 +11,11 @@ pub fn expect_on_steps(angles: [F64], step: F64) {
     over = angle.abs() % step
     expect min(over, step - over) <= 6e-16 * angle.abs()
   }
+}
+
+// For limits that were drawn at random, and so aren't within a last digit of a step.
+pub fn first_with_no_step(links: [Link], step: F64) -> Int? {
+  links.find_where(link => (link.low / step).ceil() > link.high / step)
 }
 
 fn rounded(angle: F64, step: F64, limit: F64 = F64.infinity()) -> F64 {

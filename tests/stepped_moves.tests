@@ -3,7 +3,7 @@ import random
 import reach { Arm, Contact, Move, Options, Shelf, SolveError, Tolerance, offset, solve }
 import ../demo/warehouse
 import ./model
-import ./resolution { expect_on_steps }
+import ./resolution { expect_on_steps, first_with_no_step }
 import ./routes { arm_of, box, link, start }
 import ./samples { any_angles, any_boxes, any_links, any_pose, between, displaced }
 
@@ -122,7 +122,11 @@ test "a crooked arm's rounded moves keep the rules, by the model" (seed: u32) {
     resolution: step,
   }
 
-  plan = solve(arm, Shelf.new(boxes, 0.01), from, grasps, options)
+  plan = solve(arm, Shelf.new(boxes, 0.01), from, grasps, options) catch SolveError(e) {
+    expect e is :no_step(joint) and joint == first_with_no_step(links, step)
+    return
+  }
+
   expect plan.failures.all(failure => failure.reason is :stalled(_) | :blocked(_))
   for move in plan.moves {
     (frames, target) = (model.frames(links, hand, move.angles), model.matrix_of(grasps[move.grasp]))
