@@ -12,30 +12,37 @@ import ./shelf { Contact, Shelf }
 import ./straight { go_straight }
 
 pub type Verdict =
-  // This is the very path that was checked, since `==` overlooks the sign of a zero.
+  // It holds the path that was checked, so a route's safety doesn't rest on how it's looked up.
   | clear(Path)
   // The path touches the shelf, but this straight one to the same last pose doesn't seem to.
   | bowed(Path)
   | blocked(Contact)
   | off_course
 
-data Rounded { path: Path, on_steps: List<Path> }
-data Judged { path: Path, verdict: Verdict }
+// The bits of a path's angles, in order.
+type PathKey = List<u64>
+
+fn key_of(path: Path) -> PathKey {
+  var key = List<u64>()
+  for pose in path.poses {
+    for angle in pose { key.push(angle.bits()) }
+  }
+
+  key
+}
 
 pub type Judge {
   pub readonly arm: read Arm,
   pub readonly shelf: read Shelf,
   pub readonly corridor: Corridor,
   pub readonly resolution: F64?,
-  rounded: List<Rounded> = [],
-  judged: List<Judged> = [],
+  roundings: Map<PathKey, List<Path>> = Map(),
+  verdicts: Map<PathKey, Verdict> = Map(),
 }
-  claim every known in @rounded {
-    every path in known.on_steps { can_be_sent(@arm, @resolution, path) }
+  claim every _, ways in @roundings {
+    every path in ways { can_be_sent(@arm, @resolution, path) }
   }
-  claim every known in @judged {
-    is_sound(@arm, @shelf, @corridor, @resolution, known.verdict)
-  }
+  claim every _, verdict in @verdicts { is_sound(@arm, @shelf, @corridor, @resolution, verdict) }
 
 pub spec fn can_be_sent(arm: Arm, resolution: F64?, path: Path) -> Bool {
   path.keeps_limits(arm) and every pose in path.poses { is_on_steps(pose, resolution) }
@@ -69,9 +76,10 @@ pub fn Judge.verdict(edit self, path: Path) -> Verdict {
 
   claim is_sound(@arm, @shelf, @corridor, @resolution, result)
 
-  if @judged.first_where(known => known.path == path) is some(known) { return known.verdict }
+  key = key_of(path)
+  if @verdicts.get(key) is some(known) { return known }
   verdict = @check(path)
-  @judged.push(Judged { path, verdict })
+  @verdicts[key] = verdict
   verdict
 }
 
@@ -115,10 +123,11 @@ pub fn Judge.on_steps(edit self, path: Path) -> List<Path> {
   claim every rounded in result { can_be_sent(@arm, @resolution, rounded) }
 
   step = @resolution else return [path]
-  if @rounded.first_where(known => known.path == path) is some(known) { return known.on_steps }
-  on_steps = @round(path, step)
-  @rounded.push(Rounded { path, on_steps })
-  on_steps
+  key = key_of(path)
+  if @roundings.get(key) is some(known) { return known }
+  ways = @round(path, step)
+  @roundings[key] = ways
+  ways
 }
 
 fn Judge.round(self, path: Path, step: F64) -> List<Path> {
