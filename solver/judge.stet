@@ -1,9 +1,10 @@
 // Puts one grasp's approaches on steps, and checks them as they will be driven. The swings from
 // many via poses lead to the same few approaches, so each answer is remembered.
 import ./approach { Path, follow }
-import ./arm { Arm }
+import ./arm { Arm, keeps_limits }
 import ./contest { most_lost }
 import ./corridor { Corridor }
+import ./geometry { Pose }
 import ./goal { miss }
 import ./leg { is_clear_leg, leg_contact }
 import ./resolution { is_on_steps, nearest_steps, steps_toward }
@@ -137,17 +138,37 @@ fn Judge.round(self, path: Path, step: F64) -> List<Path> {
 
   if @nearest_path(path, step) is some(nearest) { return [nearest] }
 
-  // Following it again may lead somewhere else, for better or worse. Then both ways count.
+  last = path.poses[path.poses.size - 1]
+  end = @steps_meeting(@corridor.grasp, last, step) else return []
+  if path.poses.size == 1 { return [Path { poses: [end] }] }
+
+  // Its legs may have left no room for rounding, so it's followed again, a rounded pose at a time.
   var ways = List<Path>()
-  if @followed_again(path, step) is some(again) {
+  first = path.poses[0]
+  if follow(@arm, @corridor, end, :every_joint, step) is some(followed)
+      and @nearest_path(followed, step) is some(again) {
     ways.push(again)
-    first = path.poses[0]
     detour = route_time(@arm, first, again.poses) - route_time(@arm, first, path.poses)
     if detour <= most_lost { return ways }
   }
 
-  if @nudged(path, step) is some(nudged) { ways.push(nudged) }
+  // That stalled, or led somewhere else. So the path also counts with just its ends moved, since
+  // they have no sway to spare.
+  var nudged = copy path
+  nudged.poses[0] = @steps_meeting(@corridor.stand_off(), first, step) else return ways
+  nudged.poses[path.poses.size - 1] = end
+  if @nearest_path(nudged, step) is some(rounded) { ways.push(rounded) }
   ways
+}
+
+// Returns steps near a pose that meet its target, if it finds any.
+fn Judge.steps_meeting(self, target: Pose, pose: [F64], step: F64) -> List<F64>? {
+  proved require pose.size == @arm.links.size
+
+  claim if result is some(steps) { keeps_limits(@arm, steps) and is_on_steps(steps, step) }
+
+  rounded = try steps_toward(@arm, target, @corridor.tolerance, pose, step)
+  if @corridor.tolerance.allows(miss(@arm.posture(rounded).hand, target)) { rounded } else { none }
 }
 
 // Rounds each pose to the nearest steps, and returns none if the path then goes off course.
@@ -159,28 +180,4 @@ fn Judge.nearest_path(self, path: Path, step: F64) -> Path? {
   var rounded = Path { poses: [] }
   for pose in path.poses { rounded.poses.push(try nearest_steps(@arm, pose, step)) }
   if @is_on_course(rounded) { rounded } else { none }
-}
-
-// A path's legs may have left no room for rounding, so this follows it a rounded pose at a time.
-fn Judge.followed_again(self, path: Path, step: F64) -> Path? {
-  proved require path.fits(@arm)
-
-  claim if result is some(rounded) { can_be_sent(@arm, step, rounded) }
-
-  last = path.poses[path.poses.size - 1]
-  end = try steps_toward(@arm, @corridor.grasp, @corridor.tolerance, last, step)
-  @nearest_path(try follow(@arm, @corridor, end, :every_joint, step), step)
-}
-
-// A path's ends have no sway to spare, so this gives them steps nearby, and the rest the nearest.
-fn Judge.nudged(self, path: Path, step: F64) -> Path? {
-  proved require path.fits(@arm)
-
-  claim if result is some(rounded) { can_be_sent(@arm, step, rounded) }
-
-  var poses = copy path.poses
-  (last, tolerance) = (poses.size - 1, @corridor.tolerance)
-  poses[0] = try steps_toward(@arm, @corridor.stand_off(), tolerance, path.poses[0], step)
-  poses[last] = try steps_toward(@arm, @corridor.grasp, tolerance, path.poses[last], step)
-  @nearest_path(Path { poses }, step)
 }

@@ -244,7 +244,7 @@ fn Router.offer(
     invariant @has_checked(grasp, judge.corridor, contest)
     invariant every next in instead { next.path.keeps_limits(@arm) }
 
-    if not contest.wants(@route_along(grasp, origin, rounded).seconds, unrounded) { continue }
+    if not contest.wants(@time_along(origin, rounded), unrounded) { continue }
     match judge.verdict(rounded) {
       :clear(path) => if @can_swing(origin.angles, path.poses[0]) {
         contest.enter(@route_along(grasp, origin, path), unrounded)
@@ -294,8 +294,14 @@ fn Router.nearest(self, origin: Origin, path: Path) -> Candidate? {
 fn Router.candidate(self, origin: Origin, take path: Path, is_nearest: Bool) -> Candidate {
   proved require origin.angles.size == @arm.links.size, path.fits(@arm)
 
-  unrounded = @arm.travel_time(@from, origin.angles) + route_time(@arm, origin.angles, path.poses)
-  Candidate { path, unrounded, is_nearest }
+  Candidate { unrounded: @time_along(origin, path), path, is_nearest }
+}
+
+// This is the time of `route_along`, apart from its last digits, without copying the poses.
+fn Router.time_along(self, origin: Origin, path: Path) -> F64 {
+  proved require origin.angles.size == @arm.links.size, path.fits(@arm)
+
+  @arm.travel_time(@from, origin.angles) + route_time(@arm, origin.angles, path.poses)
 }
 
 fn Router.can_swing(self, from: [F64], to: [F64]) -> Bool {
