@@ -39,7 +39,7 @@
 - An approach's legs are as long as the tolerance and the sway allow. If those touch the shelf, it goes as straight as the arm can, in more legs.
 - An approach that both stalls and hits a box is stalled.
 - A grasp gets the quickest route to any clear pose that its searches find. On a tie, a direct swing wins, and then the earlier via pose. A via pose that touches the shelf is passed over.
-- If the present pose is within the limits and meets a grasp's stand-off within the tolerance, going straight in from there is one of that grasp's routes, unless it has no move. Its first pose is the present one, rounded to any resolution, and the hand keeps the miss that it has there. If that way isn't clear, it has no part in the grasp's reason.
+- If the present pose is within the limits and meets a grasp's stand-off within the tolerance, going straight in from there is one of that grasp's routes, unless it has no move. Its first pose is the present one, rounded to any resolution, and the hand keeps the miss that it has there. If that way stalls or is blocked, the grasp's reason comes from its other poses.
 - A joint that can make a full turn takes, of the turns that keep the whole approach within its limits, the nearest to the pose that it swings from. It never unwinds during the approach.
 - If the swing to those turns is blocked, from the present pose or a via pose, the swings with any one joint going the other way round count too. That joint has to keep its limits for the whole approach. If it would be just past one, it's tried at that limit, which may use the tolerance.
 - Routes with equal times keep the order of their grasps, and so do the failures. No grasp's outcome depends on the others.

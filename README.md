@@ -90,30 +90,37 @@ Drive through a route's `poses` in order, starting from the present pose, which 
 | `sway` | `Sway { distance: 0.001, angle: 0.01 }` | How much further than the tolerance the hand may stray from the segment, and from the grasp's turn |
 | `options` | As for `solve` | The tolerance, the resolution, and the searches for the grasp's own poses |
 
+The sway and the tolerance only say how far the hand *may* stray. More of them gives fewer, longer legs, but if those would touch the shelf, the hand goes straight in by shorter ones. So an approach isn't called blocked if going straight in to the same last pose would clear by two thousandths of the arm's length. An arm with a spare joint has many such ways, and only the one that turns its joints least is tried.
+
+**You can stop at a stand-off, and ask again.** If the present pose is within the limits and meets the stand-off, going straight in from there is one of that grasp's routes. Its first pose is the present one, rounded if there's a resolution.
+
+A joint that can make a full turn swings to its nearest one. If that swing is blocked, each such joint is tried going the other way round, where its limits allow. **Two joints are never sent the other way at once,** so a route that needs that is missed, unless a via pose leads there.
+
 | A failure's reason | What it means |
 |-|-|
 | `:no_move(reason)` | `solve` has no move for the grasp, for this reason. |
-| `:swing_blocked(contact)` | An approach is clear, but no swing to it is. It names a link and a box from the direct swing. A via pose may help. |
+| `:swing_blocked(contact)` | An approach is clear, but no swing to it is. It names a link and a box from the direct swing to the nearest turns. A via pose may help. |
 | `:approach_blocked(contact)` | Every approach that the search could follow touches the shelf. |
 | `:approach_stalled` | The search couldn't follow the segment, or the stand-off is too far away, whether or not a box is in the way too. A route may still exist. |
 
 A leg that clears by less than a thousandth of the arm's length may be called blocked. So may a clear leg on which a part could travel over 30,000 arm lengths. Besides what `solve` refuses, a request is refused if the present pose touches the shelf, or if a via pose, the approach or the sway makes no sense.
 
-**The demo's routes take 0.03 s to plan on four cores,** and 0.1 s on one. 80 of its 420 grasps get one. These times are from an Intel Xeon server, on four cores:
+**The demo's routes take 13 ms to plan on four cores.** 80 of its 420 grasps get one. These times are from an AMD EPYC server, on four cores:
 
 | Request | Time |
 |-|-:|
-| The demo | 30 ms |
-| With ten via poses | 55 ms |
-| With a tolerance and a sway of 1e-6 | 0.4 s |
-| Seven joints, 500 grasps and 40 boxes | 0.17 s |
-| Seven joints, 50 grasps and 5,000 boxes | 0.65 s |
-| A million of the demo's grasps, in 260 MB | 68 s |
+| The demo | 13 ms |
+| With ten via poses | 17 ms |
+| With a tolerance and a sway of 1e-6 | 0.2 s |
+| Seven joints, 500 grasps and 40 boxes | 41 ms |
+| Seven joints, 50 grasps and 5,000 boxes | 29 ms |
+| Six joints that turn fully, 50 grasps, 1,000 starts and 200 via poses, in 900 MB | 16 s |
+| A million of the demo's grasps, in 260 MB | 32 s |
 
 ```sh
 stet build bench/routes.stet -o tmp/routes && tmp/routes
 ```
-If the tolerance and the sway are both a hundred times finer, an approach needs ten times the legs. The demo's have 4 on average, and at 1e-12 one grasp took 131,072 legs and 9 s.
+If the tolerance and the sway are both a hundred times finer, an approach needs ten times the legs. The demo's have 4 on average, and at 1e-12 one grasp took 131,072 legs and 5 s.
 
 ## Angles in whole steps
 If your controller only takes whole steps, give either call a `resolution`: the size of one step in radians, the same for every joint. Import `Options`, and add this to the example:
@@ -122,18 +129,20 @@ If your controller only takes whole steps, give either call a `resolution`: the 
   stepped = solve(arm, shelf, [0.0, 0.0, 0.0], grasps, options)
   stepped_routes = plan_routes(arm, shelf, [0.0, 0.0, 0.0], grasps, approach, options: options)
 ```
-Each angle of a move or a route is then rounded to the nearest whole number of steps from zero. It's still in radians, and may be off in its last digit, so to count its steps, divide and round. A via pose is rounded too, and keeps its index. The present pose isn't, and times are measured from it as you gave it. A resolution that isn't finite and above zero is refused, as `:bad_resolution`.
+Each angle of a move or a route is then rounded to the nearest whole number of steps from zero. It's still in radians, and may be off in its last digit, so to count its steps, divide and round. A via pose is rounded too, and keeps its index. The present pose isn't, and times are measured from it as you gave it. A resolution that isn't finite and above zero is refused, as `:bad_resolution`. So is one for which a joint's limits allow no step at all, as `:no_step(joint)`, which names the first such joint.
 
 **It's the rounded angles that are checked and timed,** so you can send them as they come. Where the nearest steps won't do, you get others, or a failure:
 
 | If the nearest steps would | What's tried instead | If that fails too |
 |-|-|-|
-| Pass a joint's limit | The step before it | `:stalled` |
+| Pass a joint's limit | The step before it | The request is refused |
 | Miss the tolerance | Steps nearby, and then the grasp's other poses | `:stalled` |
 | Take an approach off course | Steps nearby, shorter legs, and the grasp's other routes | `:approach_stalled` |
 | Touch the shelf | The grasp's other poses, or its other routes | `:blocked`, `:swing_blocked` or `:approach_blocked` |
 
-**So coarse steps need a tolerance to match.** Allow about as much as one step moves the hand. With the default tolerance, the demo keeps all 172 moves and 80 routes with steps of 0.01 degrees, 149 and 60 with 0.02 degrees, and none with 0.1. At 0.01 degrees, a call takes up to twice as long as with no resolution. Steps that are too coarse for every grasp make `solve` about 30 times slower.
+Putting an approach on steps can change its course. Of the routes that are found for a grasp, you get one that's within 0.01 s of the quickest on steps.
+
+**Coarse steps need a tolerance to match.** Allow about as much as one step moves the hand. With the default tolerance, the demo keeps all 172 moves and 80 routes with steps of 0.01 degrees, 149 and 63 with 0.02 degrees, and none with 0.1. At 0.01 degrees, a call takes up to twice as long as with no resolution. Steps that are too coarse for every grasp make `solve` about 30 times slower.
 
 ## How it works
 `solve` deals the grasps into batches, and solves those on all the cores. A plan is the same on any number of cores, and `STET_CORES` limits how many are used.
@@ -142,7 +151,7 @@ In a batch, SIMD lanes each run damped least squares in F32 from their own start
 
 Two things are left to a search in plain F64. A lane that stalls near its grasp is retried there, counting only the part of each miss that's beyond its tolerance. And a pose that has a joint past a limit is tried with it at the limit, before it's sent a whole turn round, so that a straight wrist's other joint can make the rest of the turn.
 
-`plan_routes` starts from every clear pose that a grasp's searches find, and backs the hand out to the stand-off in F64, halving a leg until the hand stays on course. To check a leg against the shelf, it covers the leg with spans. The pose in the middle of each has to clear every box by as much as the arm can move within that span.
+`plan_routes` starts from every clear pose that a grasp's searches find, and backs the hand out to the stand-off in F64, halving a leg until the hand stays on course. If that approach touches the shelf, it's followed again in short legs, which are halved beside a box. To check a leg against the shelf, it covers the leg with spans. The pose in the middle of each has to clear every box by as much as the arm can move within that span.
 
 A shift of 2,000 picks, with 500 grasps each, two arms and 40 boxes, takes `solve` this long on an AMD EPYC server, in about 3.5 MB:
 
@@ -183,7 +192,7 @@ The *plain check* is the simple F64 code that says where the arm is, how far the
 
 **Proved,** for every call of `solve`:
 - It ends, and doesn't panic, unless memory runs out.
-- Each grasp gets exactly one outcome. A whole request is only refused for a bad `from`, tolerance or resolution, and a grasp that makes sense is never a `:bad_pose`.
+- Each grasp gets exactly one outcome. A whole request is only refused for a bad `from`, tolerance or resolution, or a joint for which no step is found. A grasp that makes sense is never a `:bad_pose`.
 - Every move's angles are within the limits that you gave.
 - With a resolution, each angle is a whole number times it, to 15 digits. All else in this list holds of the rounded angles.
 - Every move puts the hand within the tolerance of its own grasp, and every part of the arm clears every box, by the plain check. That covers the version for eight poses, and the dealing of grasps among the cores.
@@ -195,7 +204,7 @@ The *plain check* is the simple F64 code that says where the arm is, how far the
 - Two facts of trigonometry hold in F64. A joint's turn stretches nothing, to 14 digits, and a chord is no longer than its arc, to 10. The prover can't follow a sine or an arctangent, so those are only tested.
 
 **Proved,** for every call of `plan_routes`:
-- It ends, and doesn't panic, unless memory runs out. It refuses just the requests that are listed above.
+- It ends, and doesn't panic, unless memory runs out. It refuses just the requests that are listed above, going by the same test as `solve` for whether a joint has a step.
 - Each grasp gets exactly one outcome. `:out_of_reach` only comes from the test of the arm's length on the grasp itself, so the proof above covers it.
 - Every pose is within the limits and clears the shelf. One meets the stand-off and the last meets the grasp, within the tolerance, all by the plain check.
 - A route that names a via pose goes through it, or through its rounded pose if there's a resolution. That rounding keeps it near the pose that you taught is only tested.
@@ -214,11 +223,15 @@ The proofs take the claims of Stet's own libraries as given, and that work on se
 - That the geometry behind the plain check is right. The forward calculation, the hand's distance from a grasp and the collision test are compared with a separate model that uses matrices, on random crooked arms. So is scaling your quaternions and axes to length 1.
 - That the search finds poses. A solver that called every grasp stalled or blocked would keep all that's proved. This one finds at least 99 in 100 reachable grasps for three arms with six or seven joints. With five or six, it finds at least 98 in 100 that are off by half of a loose distance or angle. The lanes arrive about as often as the search in plain F64 does.
 - That `solve` gives exactly the plan of the plain solver in tests/plain.tests, which takes one grasp and one start at a time and skips nothing. So a grasp gets the quickest valid pose that its searches end at, give or take what finishing one in F64 changes. The two share their starts, the search in F64 that finishes and retries, and the rounding of one pose.
-- That an angle goes to its nearest step, in a via pose too, and that grasps keep their moves and routes once they're rounded. With steps of 0.01 degrees, at least 99 in 100 moves do, for the demo's arm with five or six joints. Nothing limits how much longer a route may take with a resolution than without.
-- That answers with no resolution are what they were before that option, to the last bit, on the benchmarks.
+- That an angle goes to its nearest step, in a via pose too, and that grasps keep their moves and routes once they're rounded. With steps of 0.01 degrees, at least 99 in 100 moves do, for the demo's arm with five or six joints.
+- That a joint is refused just if its limits allow no step, that it's the first such joint, and that other refusals come first.
+- That on steps, another via pose costs at most 0.01 s, and that steps of 1e-6 or finer cost about that at most. Both are tested on the demo's arm, with its hand free to face any way. Coarse steps may cost more.
+- That the benchmarks' answers stay the same, to the last bit.
 - That a grasp that's a short move away gets a short move, even at a joint's limit or the edge of the tolerance. That's tested on flat arms, on two joints in line, and on the demo's wrist when it's nearly straight.
 - What a failure's reason holds: a blocked grasp's contact (even that its link and box exist), how near a stall came, and how far a grasp is out of reach.
 - That the two checks of a leg are right about where the arm goes between its poses, so that no part touches the shelf, and the hand stays within the tolerance plus the sway. Both rest on sines, which the prover can't follow. They're compared with the model on crooked arms, and tried on sheets and specks with no thickness.
 - That routes are found, and that a leg with a thousandth to spare isn't called blocked. A planner that gave no routes would keep all that's proved. For two arms, this one finds at least 98 in 100 of the routes that a slow search shows to exist.
-- Which route is chosen, which turn a joint takes, and that no grasp's outcome depends on the others.
+- That no sway or tolerance blocks a straight approach with two thousandths to spare. That's tested among drawn specks, for three arms with no spare joint. A seven-joint arm has to get through 95 in 100, since its elbow may take another way.
+- That an arm at a stand-off gets a route about as quick as creeping straight in, if the grasp has a move.
+- Which route is chosen, which turn a joint takes, and that no grasp's outcome depends on the others. The long ways round are compared with a model that tries every turn, on arms with two links.
 - Which reason a grasp with no route is given, that it's `solve`'s if there's no move, and which link, box or via pose a reason or a refusal names.

@@ -1,4 +1,5 @@
 # Reviews
+The three bugs below have since been fixed, and so have the points about a joint that's locked between two steps, and about wider limits.
 
 ## 2027-01-08, at 00878e5
 One bug, which costs time. No unsafe pose, angle off its steps or panic was seen.
