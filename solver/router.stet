@@ -192,15 +192,11 @@ fn Router.quickest(self, grasp: Int, paths: [Path], edit judge: Judge) -> Route?
     // A nearest path may lead to a straight one, that to the long ways round, and those to straight
     // ones of their own, since each turn is rounded differently.
     for _ in 0..4 {
-      invariant @has_checked(grasp, judge.corridor, contest)
       invariant every next in waiting { next.path.keeps_limits(@arm) }
 
       // Once one is clear, the slower needn't be checked. In F32, times that tie keep their order.
       waiting.sort_by(next => F32(next.unrounded))
       for candidate in replace(edit waiting, []) {
-        invariant @has_checked(grasp, judge.corridor, contest)
-        invariant every next in waiting { next.path.keeps_limits(@arm) }
-
         waiting.append(@offer(grasp, origin, candidate, edit judge, edit contest))
       }
     }

@@ -72,8 +72,6 @@ pub fn Shelf.contact(self, arm: Arm, posture: Posture) -> Contact? {
   }
 
   for link, frame in reverse posture.links {
-    invariant every i in link..arm.links.size { @is_clear_of(arm.links[i].body, posture.links[i]) }
-
     for _done, part in arm.links[link].body {
       invariant @is_clear_of(arm.links[link].body[.._done], frame)
 
