@@ -1,22 +1,14 @@
 // `solve` gives the plain solver's answers, to the last bit.
 import math { pi }
 import random { Rng }
-import reach { Arm, Options, Pose, Shelf, Tolerance, solve }
+import reach { Arm, Options, Shelf, Tolerance, solve }
 import ../bench/picks
 import ../bench/tally { Tally }
-import ./plain
-import ./resolution { first_with_no_step }
-import ./samples {
+import ./helpers/checks { expect_plain_answers, first_with_no_step }
+import ./helpers/samples {
   any_angles, any_boxes, any_links, any_pose, flat_arm, grid_arm, grid_boxes, grid_pose, post,
 }
-
-// Plans are compared by their hashes too, since `==` can't see a NaN or the sign of a zero.
-pub fn expect_plain_answers(arm: Arm, shelf: Shelf, from: [F64], grasps: [Pose], options: Options) {
-  var fast = Tally {}, slow = Tally {}
-  fast.add(solve(arm, shelf, from, grasps, options))
-  slow.add(plain.solve(arm, shelf, from, grasps, options))
-  expect fast == slow
-}
+import ./plain
 
 test "a pick from the rack" {
   set_time_limit(120s)

@@ -6,8 +6,8 @@ import ../solver/arm { Arm }
 import ../solver/corridor { Corridor, Sway }
 import ../solver/geometry { offset }
 import ../solver/goal { Tolerance, miss }
+import ./helpers/samples { flat_arm, flat_link }
 import ./model
-import ./samples { flat_arm, flat_link }
 
 const bent = [0.5, -1.0, 0.5]
 

@@ -3,8 +3,8 @@ import random
 import vectors { vec3 }
 import ../solver/arm { Arm, Link }
 import ../solver/geometry { Capsule, Pose, Rotation, offset }
+import ./helpers/samples { any_angles, any_links, any_pose, flat_arm, flat_link }
 import ./model
-import ./samples { any_angles, any_links, any_pose, flat_arm, flat_link }
 
 test "a flat arm's hand is where a drawing puts it" {
   expect flat_arm().posture([0.0, 0.0, 0.0]).hand.at == vec3(3.0, 0.0, 0.0)

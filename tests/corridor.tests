@@ -6,8 +6,8 @@ import ../solver/arm { Arm, Link }
 import ../solver/corridor { Corridor, Sway, bend }
 import ../solver/geometry { Pose, offset }
 import ../solver/goal { Tolerance }
+import ./helpers/samples { any_angles, any_links, any_pose, between, flat_link, nearby }
 import ./model
-import ./samples { any_angles, any_links, any_pose, between, flat_link, nearby }
 
 // The corridor whose segment joins the hand's places at the two ends of a leg.
 fn along(arm: Arm, from: [F64], to: [F64], sway: Sway) -> Corridor {

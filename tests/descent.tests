@@ -3,8 +3,10 @@ import ../solver/arm { Arm }
 import ../solver/descent { Heading, descend }
 import ../solver/geometry { offset }
 import ../solver/goal { Tolerance }
+import ./helpers/samples {
+  any_angles, any_links, any_pose, between, displaced, flat_arm, flat_link,
+}
 import ./model
-import ./samples { any_angles, any_links, any_pose, between, displaced, flat_arm, flat_link }
 
 test "each start leads to the elbow on its own side" {
   arm = flat_arm()

@@ -4,7 +4,7 @@ import vectors { vec3 }
 import ../bench/picks
 import ../solver/envelope { is_ordinary_arm, trigonometry_holds }
 import ../solver/geometry { normalized }
-import ./samples {
+import ./helpers/samples {
   any_angles, any_link, any_links, any_point, any_pose, flat_arm, flat_link, grid_arm,
 }
 

@@ -2,8 +2,8 @@
 import math { pi, tau }
 import random { Rng }
 import reach { Arm, Link, Options, Point, Shelf, Sway, Tolerance, plan_routes, solve }
-import ./agreement { expect_plain_answers }
-import ./samples { any_angles, any_boxes, any_links, any_point, any_pose }
+import ./helpers/checks { expect_plain_answers }
+import ./helpers/samples { any_angles, any_boxes, any_links, any_point, any_pose }
 
 const sizes = [5e-324, 1e-200, 1e-40, 1e-9, 1.0, pi, tau, 1e9, 1e17, 1e40, 1e200, F64.max_value()]
 

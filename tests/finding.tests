@@ -4,7 +4,7 @@ import random
 import reach { Arm, Link, Options, Point, Pose, Rotation, Shelf, Tolerance, offset, solve }
 import vectors { vec3 }
 import ../demo/warehouse
-import ./samples { any_angles, any_link, flat_link }
+import ./helpers/samples { any_angles, any_link, flat_link }
 
 // A link whose joint turns about z, after its frame is tipped about x by some quarter turns.
 fn tipped(at: Point, quarters: F64, low: F64, high: F64) -> Link {
@@ -27,7 +27,7 @@ fn offset_wrist_arm() -> Arm {
 }
 
 // Seven joints, none of which can make a full turn.
-fn seven_joint_arm() -> Arm {
+fn short_range_arm() -> Arm {
   links = [
     tipped(vec3(0.0, 0.0, 0.33), 0.0, -2.9, 2.9),
     tipped(vec3(0.0, 0.0, 0.0), -1.0, -1.76, 1.76),
@@ -59,7 +59,7 @@ fn count_found(arm: Arm, count: Size, options: Options = Options {}) -> Int {
 test "the default search finds at least 99 in 100 reachable grasps" {
   set_time_limit(120s)
 
-  expect count_found(each(warehouse.arm(), offset_wrist_arm(), seven_joint_arm()), 500) >= 495
+  expect count_found(each(warehouse.arm(), offset_wrist_arm(), short_range_arm()), 500) >= 495
 }
 
 test "it does as well in millimeters, with the arm far from the origin" {
@@ -73,7 +73,7 @@ test "it does as well in millimeters, with the arm far from the origin" {
 
 test "it does as well at a nanometer" {
   tolerance = Tolerance { distance: 1e-9, angle: 1e-9 }
-  expect count_found(each(warehouse.arm(), seven_joint_arm()), 200, Options { tolerance }) >= 198
+  expect count_found(each(warehouse.arm(), short_range_arm()), 200, Options { tolerance }) >= 198
 }
 
 test "an arm may have a hundred joints" {

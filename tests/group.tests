@@ -8,7 +8,9 @@ import ../solver/group { Frames, Members, group_size, has_member, numbers_by }
 import ../solver/group_contact { Obstacles, Scratch }
 import ../solver/group_posture { misses, place_links }
 import ../solver/shelf { Bounds, Contact, Shelf }
-import ./samples { any_angles, any_boxes, any_links, any_point, any_pose, grid_arm, grid_boxes }
+import ./helpers/samples {
+  any_angles, any_boxes, any_links, any_point, any_pose, grid_arm, grid_boxes,
+}
 
 fn bits_of(pose: Pose) -> List<u64> {
   pose.turn.parts.map(part => part.bits()) + [pose.at.x, pose.at.y, pose.at.z].map(x => x.bits())

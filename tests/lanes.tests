@@ -6,8 +6,8 @@ import ../solver/geometry { Pose, normalized, offset }
 import ../solver/goal { Tolerance }
 import ../solver/lanes { Searcher }
 import ../solver/row { Row, width }
+import ./helpers/samples { any_angles, any_link, any_links, any_pose, flat_arm, flat_link }
 import ./model
-import ./samples { any_angles, any_link, any_links, any_pose, flat_arm, flat_link }
 
 // Returns an attempt for each target and start, with each target's side by side.
 fn search(

@@ -5,10 +5,10 @@ import ../solver/arm { Arm, Link }
 import ../solver/geometry { Capsule, Point, offset }
 import ../solver/leg { drifts, leg_contact }
 import ../solver/shelf { Bounds, Contact, Shelf }
-import ./model
-import ./samples {
+import ./helpers/samples {
   any_angles, any_boxes, any_links, any_pose, between, flat_arm, flat_link, nearby, post,
 }
+import ./model
 
 // One endless joint, whose body is a point that's 1 from its axis.
 fn needle() -> Arm {

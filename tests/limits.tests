@@ -4,8 +4,8 @@ import math { tau }
 import random { Rng }
 import reach { Arm, Options, Shelf, Tolerance, offset, solve }
 import ../demo/warehouse
-import ./agreement { expect_plain_answers }
-import ./samples { between, flat_link, post }
+import ./helpers/checks { expect_plain_answers }
+import ./helpers/samples { between, flat_link, post }
 
 test "a joint whose limits are pi to eight places stops at the near one" {
   limit = 3.14159265

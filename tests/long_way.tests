@@ -2,13 +2,12 @@
 import math { pi, tau }
 import random
 import reach { Arm, Bounds, Contact, Link, Options, RoutePlan, Shelf, offset, plan_routes }
-import vectors { vec3 }
 import ../solver/leg { leg_contact }
-import ./driving { Request }
-import ./routes { arm_of, box, expect_route, forward, link, only_reason, only_route }
-import ./samples { any_angles, between, post }
+import ./helpers/checks { expect_route, only_reason, only_route }
+import ./helpers/example { arm_of, box, forward, link, no_approach }
+import ./helpers/request { Request }
+import ./helpers/samples { any_angles, between, post }
 
-const no_approach = vec3(0.0, 0.0, 0.0)
 const behind = box(-0.5, -1.0, -0.3, 1.0)
 
 fn swing_one_link(limit: F64, boxes: [Bounds], via: [List<F64>] = []) -> RoutePlan {

@@ -2,10 +2,8 @@
 import math { pi }
 import random
 import reach { Arm, Options, Pose, Shelf, Tolerance, plan_routes, solve }
-import vectors { vec3 }
-import ./routes { arm_of, box, link, only_route }
-
-const no_approach = vec3(0.0, 0.0, 0.0)
+import ./helpers/checks { only_route }
+import ./helpers/example { arm_of, box, link, no_approach }
 
 // Returns why both calls refuse a request, or none if neither does.
 fn refusal(arm: Arm, from: [F64], grasps: [Pose], resolution: F64) -> Text? {

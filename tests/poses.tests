@@ -4,7 +4,7 @@ import reach { Arm, Options, Pose, Shelf, Tolerance, solve }
 import ../solver/batch { Request }
 import ../solver/geometry { normalized }
 import ../solver/starts { starting_poses }
-import ./samples { any_angles, any_boxes, any_links, any_pose, displaced, flat_arm, post }
+import ./helpers/samples { any_angles, any_boxes, any_links, any_pose, displaced, flat_arm, post }
 
 fn all_poses(
   arm: Arm,

@@ -1,22 +1,10 @@
 // Rounding a pose to whole steps.
 import random
-import ../solver/arm { Arm, Link }
+import ../solver/arm { Arm }
 import ../solver/geometry { offset }
 import ../solver/resolution { nearest_steps }
-import ./samples { between, flat_link }
-
-// A remainder is exact in F64, so this shares no arithmetic with the rounding.
-pub fn expect_on_steps(angles: [F64], step: F64) {
-  for angle in angles {
-    over = angle.abs() % step
-    expect min(over, step - over) <= 6e-16 * angle.abs()
-  }
-}
-
-// For limits that were drawn at random, and so aren't within a last digit of a step.
-pub fn first_with_no_step(links: [Link], step: F64) -> Int? {
-  links.find_where(link => (link.low / step).ceil() > link.high / step)
-}
+import ./helpers/checks { expect_on_steps }
+import ./helpers/samples { between, flat_link }
 
 fn rounded(angle: F64, step: F64, limit: F64 = F64.infinity()) -> F64 {
   arm = Arm.new([flat_link(0.0, -limit, limit)], offset(1.0, 0.0, 0.0))

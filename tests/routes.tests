@@ -1,53 +1,10 @@
 // Routes for the three-link arm of README.md's example.
 import reach {
-  Arm, Bounds, Capsule, Contact, Link, Options, Route, RoutePlan, RouteReason, Shelf, Sway,
-  Tolerance, offset, plan_routes, solve,
+  Contact, Options, RoutePlan, RouteReason, Shelf, Sway, Tolerance, offset, plan_routes, solve,
 }
 import vectors { vec3 }
-
-pub const start = [0.5, -1.0, 0.5]
-pub const forward = vec3(0.2, 0.0, 0.0)
-
-pub fn link(after: F64, low: F64 = -2.5, high: F64 = 2.5) -> Link {
-  body = Capsule { from: vec3(0.0, 0.0, 0.0), to: vec3(0.4, 0.0, 0.0), radius: 0.03 }
-  Link {
-    mount: offset(after, 0.0, 0.0),
-    axis: vec3(0.0, 0.0, 1.0),
-    low,
-    high,
-    speed: 2.0,
-    body: [body],
-  }
-}
-
-pub fn arm_of(links: [Link] = [link(0.0), link(0.4), link(0.4)]) -> Arm {
-  Arm.new(links, offset(0.4, 0.0, 0.0))
-}
-
-pub fn box(x1: F64, y1: F64, x2: F64, y2: F64) -> Bounds {
-  Bounds { low: vec3(x1, y1, -1.0), high: vec3(x2, y2, 1.0) }
-}
-
-pub const ahead = [offset(1.0, 0.0, 0.0)]
-
-pub fn only_route(plan: RoutePlan) -> Route {
-  expect plan.routes.size == 1 and plan.failures.is_empty()
-  plan.routes[0]
-}
-
-pub fn only_reason(plan: RoutePlan) -> RouteReason {
-  expect plan.failures.size == 1 and plan.routes.is_empty()
-  plan.failures[0].reason
-}
-
-pub fn expect_route(route: Route, swings_to: [F64], ends_at: [F64], seconds: F64) {
-  for i in 0..ends_at.size {
-    expect route.poses[route.stand_off][i].is_near(swings_to[i], 0.01)
-    expect route.poses[route.poses.size - 1][i].is_near(ends_at[i], 0.01)
-  }
-
-  expect route.seconds.is_near(seconds, 0.01)
-}
+import ./helpers/checks { expect_route, only_reason, only_route }
+import ./helpers/example { ahead, arm_of, box, forward, link, no_approach, start }
 
 test "a route swings to the stand-off, and then approaches" {
   route = only_route(plan_routes(arm_of(), Shelf.new([]), start, ahead, forward))
@@ -56,7 +13,7 @@ test "a route swings to the stand-off, and then approaches" {
 }
 
 test "with an approach of zero, a route swings straight to the grasp" {
-  route = only_route(plan_routes(arm_of(), Shelf.new([]), start, ahead, vec3(0.0, 0.0, 0.0)))
+  route = only_route(plan_routes(arm_of(), Shelf.new([]), start, ahead, no_approach))
   expect route.poses.size == 1
   expect_route(route, [0.723, -1.445, 0.723], [0.723, -1.445, 0.723], 0.223)
 }
@@ -98,11 +55,12 @@ test "a joint goes round before the approach, if it would pass its limit during 
 
 test "a sheet that a link only grazes blocks its swing" {
   arm = arm_of([link(0.0)])
-  (grasps, zero) = ([arm.posture([1.0]).hand], vec3(0.0, 0.0, 0.0))
-  grazed = plan_routes(arm, Shelf.new([box(0.429999, 0.0, 0.5, 0.0)]), [-0.737], grasps, zero)
+  grasps = [arm.posture([1.0]).hand]
+  grazed =
+    plan_routes(arm, Shelf.new([box(0.429999, 0.0, 0.5, 0.0)]), [-0.737], grasps, no_approach)
   expect only_reason(grazed) == :swing_blocked(Contact { link: 0, box: 0 })
 
-  missed = plan_routes(arm, Shelf.new([box(0.431, 0.0, 0.5, 0.0)]), [-0.737], grasps, zero)
+  missed = plan_routes(arm, Shelf.new([box(0.431, 0.0, 0.5, 0.0)]), [-0.737], grasps, no_approach)
   expect_route(only_route(missed), [1.0], [1.0], 0.869)
 }
 

@@ -4,8 +4,8 @@ import vectors { vec3 }
 import ../solver/arm { Arm, Link }
 import ../solver/geometry { Capsule, Point, Pose }
 import ../solver/shelf { Bounds, Contact, Shelf }
+import ./helpers/samples { any_angles, any_boxes, any_links, any_point, flat_arm, flat_link, post }
 import ./model
-import ./samples { any_angles, any_boxes, any_links, any_point, flat_arm, flat_link, post }
 
 const cube = Bounds { low: vec3(0.0, 0.0, 0.0), high: vec3(1.0, 1.0, 1.0) }
 

@@ -3,8 +3,10 @@ import random
 import reach {
   Arm, Contact, Miss, Options, Pose, Reason, Rotation, Shelf, Stall, Tolerance, offset, solve,
 }
+import ./helpers/samples {
+  any_angles, any_boxes, any_links, any_pose, between, flat_arm, flat_link, post,
+}
 import ./model
-import ./samples { any_angles, any_boxes, any_links, any_pose, between, flat_arm, flat_link, post }
 
 // The flat arm reaches this with its elbow at 1 or at -1.
 fn ahead() -> Pose { flat_arm().posture([-0.5, 1.0, -0.5]).hand }

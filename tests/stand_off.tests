@@ -5,11 +5,11 @@ import vectors { vec3 }
 import ../bench/picks
 import ../demo/warehouse
 import ../solver/route { route_time }
-import ./driving { Request }
-import ./routes { arm_of, forward, link, only_reason, only_route }
-import ./samples { displaced }
-import ./stepped_moves { expect_angles }
-import ./straight { Tunnel, any_arm, any_sway, any_tolerance, any_tunnel, slot }
+import ./helpers/checks { expect_angles, only_reason, only_route }
+import ./helpers/example { arm_of, forward, link, no_approach, slot }
+import ./helpers/request { Request }
+import ./helpers/samples { any_sway, any_tolerance, displaced }
+import ./helpers/tunnels { Tunnel, any_arm, any_tunnel }
 
 const any_way = Options { tolerance: Tolerance { angle: 3.2 } }
 
@@ -94,6 +94,6 @@ test "a route from the mouth of a slot starts at the present pose, rounded, what
 
 test "a present pose that's past a limit isn't a route's first, though it meets the stand-off" {
   (arm, from) = (arm_of([link(0.0)]), [2.5001])
-  plan = plan_routes(arm, Shelf.new([]), from, [arm.posture(from).hand], vec3(0.0, 0.0, 0.0))
+  plan = plan_routes(arm, Shelf.new([]), from, [arm.posture(from).hand], no_approach)
   expect only_route(plan).poses == [[2.5]]
 }

@@ -2,20 +2,13 @@
 import random
 import reach { Arm, Contact, Move, Options, Shelf, SolveError, Tolerance, offset, solve }
 import ../demo/warehouse
+import ./helpers/checks { expect_angles, expect_on_steps, first_with_no_step }
+import ./helpers/example { arm_of, box, hundredths, link, start }
+import ./helpers/samples { any_angles, any_boxes, any_links, any_pose, between, displaced }
 import ./model
-import ./resolution { expect_on_steps, first_with_no_step }
-import ./routes { arm_of, box, link, start }
-import ./samples { any_angles, any_boxes, any_links, any_pose, between, displaced }
-
-pub const hundredths = Options { resolution: 0.01 }
 
 // Steps that are coarse enough to pass a limit or reach a box, with a tolerance to match.
-pub const tenths = Options { resolution: 0.1, tolerance: Tolerance { distance: 0.05, angle: 0.1 } }
-
-pub fn expect_angles(angles: [F64], expected: [F64]) {
-  expect angles.size == expected.size
-  for i, angle in angles { expect angle.is_near(expected[i], 1e-12) }
-}
+const tenths = Options { resolution: 0.1, tolerance: Tolerance { distance: 0.05, angle: 0.1 } }
 
 test "a move is rounded, and timed from the present pose as it was given" {
   (elbow, seconds) = each((-1.0, 0.2), (-1.003, 0.1985))

@@ -1,15 +1,13 @@
 // Routes whose angles are whole steps.
 import math { tau }
 import reach { Link, Options, RouteError, Shelf, Tolerance, plan_routes, solve }
-import vectors { vec3 }
 import ../demo/warehouse
-import ./resolution { expect_on_steps }
-import ./routes { ahead, arm_of, box, expect_route, forward, link, only_reason, only_route, start }
-import ./stepped_moves { expect_angles, hundredths }
-import ./via { in_the_way, raised }
+import ./helpers/checks { expect_angles, expect_on_steps, expect_route, only_reason, only_route }
+import ./helpers/example {
+  ahead, arm_of, box, forward, hundredths, in_the_way, link, no_approach, raised, start,
+}
 
 const fine = Options { resolution: 1e-5 }
-const no_approach = vec3(0.0, 0.0, 0.0)
 const bent = [0.7, -1.4, 0.7]
 const folded = [-1.0, 1.9, 0.0]
 

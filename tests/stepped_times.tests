@@ -2,9 +2,9 @@
 import random { Rng }
 import reach { Options, Pose, RoutePlan, Shelf, Tolerance, offset, plan_routes }
 import ../demo/warehouse { approach, resting }
-import ./driving { Request }
-import ./routes { only_route }
-import ./samples { any_angles }
+import ./helpers/checks { only_route }
+import ./helpers/request { Request }
+import ./helpers/samples { any_angles }
 
 const any_way = Tolerance { angle: 3.2 }
 

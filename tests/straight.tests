@@ -1,18 +1,15 @@
 // The sway and the tolerance only say how far the hand may stray, so more of them blocks nothing.
 import random { Rng }
-import reach { Arm, Bounds, Options, Point, Shelf, Sway, Tolerance, offset, plan_routes }
+import reach { Options, Sway, Tolerance, offset, plan_routes }
 import ../bench/picks
 import ../demo/warehouse
 import ../solver/corridor { Corridor }
-import ../solver/leg { leg_contact }
 import ../solver/router { Router }
-import ./driving { Request, creep }
-import ./routes { arm_of, box, forward, only_route }
-import ./samples { any_angles, any_direction, between, displaced }
-
-pub fn slot() -> Shelf {
-  Shelf.new([box(0.9, 0.34, 1.2, 0.4), box(0.9, 0.2, 1.2, 0.26)])
-}
+import ./helpers/checks { only_route }
+import ./helpers/example { arm_of, forward, slot }
+import ./helpers/request { Request }
+import ./helpers/samples { any_sway, any_tolerance, between, displaced }
+import ./helpers/tunnels { Tunnel, any_arm, any_tunnel }
 
 test "the hand enters a slot with 9 mm to spare, though it may stray by more" {
   (sway, tolerance) = each(
@@ -32,56 +29,6 @@ test "the hand enters a slot with 9 mm to spare, though it may stray by more" {
     5,
     resolution,
   )
-}
-
-// The poses of an approach that goes straight in, and specks that it only just clears.
-pub data Tunnel { arm: Arm, poses: List<List<F64>>, shelf: Shelf }
-
-pub fn any_arm(edit rng: Rng) -> Arm {
-  [arm_of(), warehouse.arm(), picks.six_joint_arm()][rng.below(3)]
-}
-
-pub fn any_tunnel(edit rng: Rng, arm: Arm) -> Tunnel {
-  loop {
-    poses = creep(arm, any_angles(edit rng, arm.links), forward) else continue
-    room = 0.002 * arm.scale()
-    var specks = List<Bounds>()
-    for _ in 0..100 {
-      at = any_point_beside(edit rng, arm, poses[rng.below(poses.size)], 1.1 * room)
-      padded = Shelf.new([Bounds { low: at, high: at }], room)
-      if clears(arm, padded, poses) { specks.extend(padded.boxes) }
-    }
-
-    return Tunnel { arm, poses, shelf: Shelf.new(specks) }
-  }
-}
-
-fn clears(arm: Arm, shelf: Shelf, poses: [List<F64>]) -> Bool {
-  for i in 1..poses.size {
-    if leg_contact(arm, shelf, poses[i - 1], poses[i]) is not none { return false }
-  }
-
-  true
-}
-
-// Returns a point that's this far from the side of one of the arm's parts.
-fn any_point_beside(edit rng: Rng, arm: Arm, angles: [F64], gap: F64) -> Point {
-  link = rng.below(arm.links.size)
-  body = arm.links[link].body
-  part = body[rng.below(body.size)].placed(arm.posture(angles).links[link])
-  along = part.to - part.from
-  outward = along.cross(any_direction(edit rng)).normalize_or_zero()
-  part.from + along * rng.float() + outward * (part.radius + gap)
-}
-
-pub fn any_sway(edit rng: Rng) -> Sway {
-  sizes = [1e-5, 1e-3, 0.02, 0.3, 10.0]
-  Sway { distance: sizes[rng.below(5)], angle: sizes[rng.below(5)] }
-}
-
-pub fn any_tolerance(edit rng: Rng) -> Tolerance {
-  sizes = [1e-4, 1e-3, 0.02, 0.3, 3.2]
-  Tolerance { distance: sizes[rng.below(5)], angle: sizes[rng.below(5)] }
 }
 
 // True if the tunnel's approach isn't called blocked, with any of some drawn sways and tolerances.

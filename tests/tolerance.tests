@@ -2,16 +2,16 @@
 import math { pi }
 import random
 import reach {
-  Arm, Capsule, Bounds, Contact, Link, Options, Plan, Point, Pose, Rotation, Shelf, Tolerance,
-  offset, solve,
+  Arm, Bounds, Contact, Options, Plan, Point, Pose, Rotation, Shelf, Tolerance, offset, solve,
 }
 import vectors { vec3 }
 import ../demo/warehouse
-import ./agreement { expect_plain_answers }
-import ./model
-import ./samples {
-  any_angles, any_boxes, any_links, any_pose, between, displaced, flat_arm, flat_link, post,
+import ./helpers/checks { expect_plain_answers }
+import ./helpers/example { arm_of, link }
+import ./helpers/samples {
+  any_angles, any_boxes, any_links, any_pose, between, displaced, flat_arm, post,
 }
+import ./model
 
 test "a grasp that's nearly the whole tolerance off the arm's plane gets the elbow that's clear" {
   var grasp = flat_arm().posture([-0.5, 1.0, -0.5]).hand
@@ -63,11 +63,7 @@ test "a grasp that needs nearly all of two tolerances that are too fine for F32 
 }
 
 // The arm of README.md's example, without its last link.
-fn two_link_arm() -> Arm {
-  body = Capsule { from: vec3(0.0, 0.0, 0.0), to: vec3(0.4, 0.0, 0.0), radius: 0.03 }
-  links = [0.0, 0.4].map(after => Link { ..flat_link(after, -2.5, 2.5, 2.0), body: [body] })
-  Arm.new(links, offset(0.4, 0.0, 0.0))
-}
+fn two_link_arm() -> Arm { arm_of([link(0.0), link(0.4)]) }
 
 fn bent_hand() -> Pose { two_link_arm().posture([0.3, 0.9]).hand }
 

@@ -3,8 +3,9 @@ import math { pi, tau }
 import random
 import reach { Arm, Link, Shelf, offset, plan_routes }
 import vectors { vec3 }
-import ./routes { arm_of, box, forward, link, only_route }
-import ./samples { between }
+import ./helpers/checks { only_route }
+import ./helpers/example { arm_of, box, forward, link }
+import ./helpers/samples { between }
 
 // The three-link arm with a fourth joint, which rolls the hand about the line of its approach.
 fn rolling_arm(low: F64, high: F64) -> Arm {

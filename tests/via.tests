@@ -2,12 +2,9 @@
 import math { tau }
 import random
 import reach { Contact, RouteError, Shelf, plan_routes }
-import ./routes { ahead, arm_of, box, expect_route, forward, link, only_reason, only_route, start }
-import ./samples { between }
-
-pub const raised = [1.5, 0.0, 0.0]
-
-pub fn in_the_way() -> Shelf { Shelf.new([box(0.5, 0.8, 0.6, 0.9)]) }
+import ./helpers/checks { expect_route, only_reason, only_route }
+import ./helpers/example { ahead, arm_of, box, forward, in_the_way, link, raised, start }
+import ./helpers/samples { between }
 
 test "a blocked swing goes through a via pose, passing over one that touches the shelf" {
   reason = only_reason(plan_routes(arm_of(), in_the_way(), raised, ahead, forward))

@@ -1,14 +1,14 @@
 import random { Rng }
-import reach { Options, solve }
-import ../solver/arm { Arm, Link }
+import reach { Options }
+import ../solver/arm { Arm }
 import ../solver/geometry { Capsule, Pose, Rotation, offset }
 import ../solver/goal { Tolerance }
 import ../solver/group { Frames }
 import ../solver/group_contact { Obstacles, Scratch }
-import ../solver/shelf { Bounds, Contact, Shelf }
+import ../solver/shelf { Bounds, Shelf }
 import ../solver/wrist { Wrist }
-import ./agreement { expect_plain_answers }
-import ./samples { any_angles, any_links, any_point, any_pose, between, flat_arm, post }
+import ./helpers/checks { expect_plain_answers }
+import ./helpers/samples { any_angles, any_links, any_point, any_pose, between, flat_arm, post }
 
 fn is_always_blocked(
   arm: Arm,

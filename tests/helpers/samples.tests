@@ -2,9 +2,11 @@
 import math { pi }
 import random { Rng }
 import vectors { vec3 }
-import ../solver/arm { Arm, Link }
-import ../solver/geometry { Capsule, Point, Pose, Rotation, offset }
-import ../solver/shelf { Bounds }
+import ../../solver/arm { Arm, Link }
+import ../../solver/corridor { Sway }
+import ../../solver/geometry { Capsule, Point, Pose, Rotation, offset }
+import ../../solver/goal { Tolerance }
+import ../../solver/shelf { Bounds }
 
 // A link that turns about z, `after` along x from the joint before it. Its body is 1 long.
 pub fn flat_link(after: F64, low: F64 = -3.0, high: F64 = 3.0, speed: F64 = 1.0) -> Link {
@@ -135,4 +137,14 @@ pub fn grid_boxes(edit rng: Rng) -> List<Bounds> {
     low = grid_point(edit rng) * 2.0 + 0.25
     Bounds { low, high: low + grid_point(edit rng).abs() }
   })
+}
+
+pub fn any_sway(edit rng: Rng) -> Sway {
+  sizes = [1e-5, 1e-3, 0.02, 0.3, 10.0]
+  Sway { distance: sizes[rng.below(5)], angle: sizes[rng.below(5)] }
+}
+
+pub fn any_tolerance(edit rng: Rng) -> Tolerance {
+  sizes = [1e-4, 1e-3, 0.02, 0.3, 3.2]
+  Tolerance { distance: sizes[rng.below(5)], angle: sizes[rng.below(5)] }
 }
