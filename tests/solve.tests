@@ -3,6 +3,7 @@ import random
 import reach {
   Arm, Contact, Miss, Options, Pose, Reason, Rotation, Shelf, Stall, Tolerance, offset, solve,
 }
+import ./helpers/checks { expect_valid_move }
 import ./helpers/samples {
   any_angles, any_boxes, any_links, any_pose, between, flat_arm, flat_link, post,
 }
@@ -144,30 +145,22 @@ test "every plan for a crooked arm keeps the rules, by the model" (seed: u32) {
   var rng = random.new(seed)
   links = any_links(edit rng)
   hand = any_pose(edit rng, 0.2)
-  boxes = any_boxes(edit rng)
+  shelf = Shelf.new(any_boxes(edit rng), 0.01)
   from = any_angles(edit rng, links)
   arm = Arm.new(links, hand)
   grasps = List.filled_by(6, i => {
     if i < 4 { arm.posture(any_angles(edit rng, links)).hand } else { any_pose(edit rng, 1.0) }
   })
 
-  plan = solve(arm, Shelf.new(boxes, 0.01), from, grasps, Options { starts: 5, seed })
+  plan = solve(arm, shelf, from, grasps, Options { starts: 5, seed })
   answered = plan.moves.map(move => move.grasp) + plan.failures.map(failure => failure.grasp)
   expect answered.sorted() == [0, 1, 2, 3, 4, 5]
   expect plan.moves.map(move => move.seconds).is_sorted()
+
+  by_default = Tolerance { distance: 1e-4, angle: 1e-3 }
   for move in plan.moves {
-    frames = model.frames(links, hand, move.angles)
-    target = model.matrix_of(grasps[move.grasp])
-    expect model.distance(frames[links.size], target) <= 1e-4
-    expect model.angle(frames[links.size], target) <= 1e-3
-    expect model.least_gap(links, frames, boxes) > 0.01
-
-    var times = List<F64>()
-    for i, link in links {
-      expect link.low <= move.angles[i] <= link.high
-      times.push((move.angles[i] - from[i]).abs() / link.speed)
-    }
-
+    expect_valid_move(links, hand, shelf, grasps[move.grasp], by_default, move.angles)
+    times = List.filled_by(links.size, i => (move.angles[i] - from[i]).abs() / links[i].speed)
     expect move.seconds == times.max()
   }
 }

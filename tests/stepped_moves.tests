@@ -2,10 +2,9 @@
 import random
 import reach { Arm, Contact, Move, Options, Shelf, SolveError, Tolerance, offset, solve }
 import ../demo/warehouse
-import ./helpers/checks { expect_angles, expect_on_steps, first_with_no_step }
+import ./helpers/checks { expect_angles, expect_on_steps, expect_valid_move, first_with_no_step }
 import ./helpers/example { arm_of, box, hundredths, link, start }
 import ./helpers/samples { any_angles, any_boxes, any_links, any_pose, between, displaced }
-import ./model
 
 // Steps that are coarse enough to pass a limit or reach a box, with a tolerance to match.
 const tenths = Options { resolution: 0.1, tolerance: Tolerance { distance: 0.05, angle: 0.1 } }
@@ -109,24 +108,17 @@ test "a crooked arm's rounded moves keep the rules, by the model" (seed: u32) {
   grasps = List.filled_by(4, _ => arm.posture(any_angles(edit rng, links)).hand)
   size = [1e-9, 1e-4, 0.02, 0.3][rng.below(4)]
   step = size * between(edit rng, 0.1, 4.0)
-  options = Options {
-    tolerance: Tolerance { distance: size, angle: size },
-    starts: 5,
-    resolution: step,
-  }
+  (shelf, tolerance) = (Shelf.new(boxes, 0.01), Tolerance { distance: size, angle: size })
+  options = Options { tolerance, starts: 5, resolution: step }
 
-  plan = solve(arm, Shelf.new(boxes, 0.01), from, grasps, options) catch SolveError(e) {
+  plan = solve(arm, shelf, from, grasps, options) catch SolveError(e) {
     expect e is :no_step(joint) and joint == first_with_no_step(links, step)
     return
   }
 
   expect plan.failures.all(failure => failure.reason is :stalled(_) | :blocked(_))
   for move in plan.moves {
-    (frames, target) = (model.frames(links, hand, move.angles), model.matrix_of(grasps[move.grasp]))
     expect_on_steps(move.angles, step)
-    expect arm.is_within_limits(move.angles)
-    expect model.distance(frames[links.size], target) <= size + 1e-14
-    expect model.angle(frames[links.size], target) <= size + 1e-14
-    expect model.least_gap(links, frames, boxes) > 0.01
+    expect_valid_move(links, hand, shelf, grasps[move.grasp], tolerance, move.angles, slack: 1e-14)
   }
 }

@@ -6,12 +6,11 @@ import reach {
 }
 import vectors { vec3 }
 import ../demo/warehouse
-import ./helpers/checks { expect_plain_answers }
+import ./helpers/checks { expect_plain_answers, expect_valid_move }
 import ./helpers/example { arm_of, link }
 import ./helpers/samples {
   any_angles, any_boxes, any_links, any_pose, between, displaced, flat_arm, post,
 }
-import ./model
 
 test "a grasp that's nearly the whole tolerance off the arm's plane gets the elbow that's clear" {
   var grasp = flat_arm().posture([-0.5, 1.0, -0.5]).hand
@@ -158,7 +157,7 @@ test "slack in one tolerance excuses nothing else, and never puts a grasp out of
 
   var rng = random.new(seed)
   (links, hand, boxes) = (any_links(edit rng), any_pose(edit rng, 0.2), any_boxes(edit rng))
-  arm = Arm.new(links, hand)
+  (arm, shelf) = (Arm.new(links, hand), Shelf.new(boxes))
   sizes = [1e-8, 1e-4, 0.02, 0.5, 4.0]
   tolerance = Tolerance { distance: sizes[rng.below(5)], angle: sizes[rng.below(5)] }
 
@@ -169,15 +168,9 @@ test "slack in one tolerance excuses nothing else, and never puts a grasp out of
   })
 
   options = Options { tolerance, starts: 4 }
-  plan = solve(arm, Shelf.new(boxes), any_angles(edit rng, links), grasps, options)
+  plan = solve(arm, shelf, any_angles(edit rng, links), grasps, options)
   expect plan.failures.all(failure => failure.grasp >= 2 or failure.reason is not :out_of_reach(_))
   for move in plan.moves {
-    (frames, target) = (model.frames(links, hand, move.angles), model.matrix_of(grasps[move.grasp]))
-
-    // A move may be at the very edge of the tolerance, and the model rounds differently.
-    expect model.distance(frames[links.size], target) <= tolerance.distance + 1e-14
-    expect model.angle(frames[links.size], target) <= tolerance.angle + 1e-14
-    expect model.least_gap(links, frames, boxes) > 0.0
-    for i, link in links { expect link.low <= move.angles[i] <= link.high }
+    expect_valid_move(links, hand, shelf, grasps[move.grasp], tolerance, move.angles, slack: 1e-14)
   }
 }

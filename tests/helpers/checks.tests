@@ -1,6 +1,7 @@
 // What the tests expect of a move, a route or a plan.
-import reach { Arm, Link, Options, Pose, Route, RoutePlan, RouteReason, Shelf, solve }
+import reach { Arm, Link, Options, Pose, Route, RoutePlan, RouteReason, Shelf, Tolerance, solve }
 import ../../bench/tally { Tally }
+import ../model
 import ../plain
 
 // Plans are compared by their hashes too, since `==` can't see a NaN or the sign of a zero.
@@ -9,6 +10,25 @@ pub fn expect_plain_answers(arm: Arm, shelf: Shelf, from: [F64], grasps: [Pose],
   fast.add(solve(arm, shelf, from, grasps, options))
   slow.add(plain.solve(arm, shelf, from, grasps, options))
   expect fast == slow
+}
+
+// By the model, these angles keep the limits, meet the grasp and clear the shelf. The model rounds
+// differently, so a move at the very edge of the tolerance needs some `slack`.
+pub fn expect_valid_move(
+  links: [Link],
+  hand: Pose,
+  shelf: Shelf,
+  grasp: Pose,
+  tolerance: Tolerance,
+  angles: [F64],
+  slack: F64 = 0.0,
+) {
+  (frames, target) = (model.frames(links, hand, angles), model.matrix_of(grasp))
+  expect angles.size == links.size
+  for i, link in links { expect link.low <= angles[i] <= link.high }
+  expect model.distance(frames[links.size], target) <= tolerance.distance + slack
+  expect model.angle(frames[links.size], target) <= tolerance.angle + slack
+  expect model.least_gap(links, frames, shelf.boxes) > shelf.clearance
 }
 
 pub fn only_route(plan: RoutePlan) -> Route {
