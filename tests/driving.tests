@@ -1,14 +1,12 @@
 // Drives routes through the model, which shares no code with the package.
 import random { Rng }
-import reach {
-  Arm, Failure, Options, Pose, Route, RoutePlan, Shelf, Sway, Tolerance, plan_routes, solve,
-}
+import reach { Arm, Failure, Options, Pose, Route, RoutePlan, Shelf, Sway, Tolerance, plan_routes }
 import vectors { vec3 }
 import ../bench/picks
 import ../demo/warehouse
 import ../solver/leg { leg_contact }
 import ./helpers/checks { first_with_no_step }
-import ./helpers/request { Request }
+import ./helpers/request { Request, demo_request }
 import ./helpers/samples { any_angles, any_boxes, any_link, any_point, any_pose, between }
 import ./helpers/tunnels { creep }
 import ./model
@@ -22,29 +20,24 @@ fn without_moves(plan: RoutePlan) -> List<Failure> {
 test "the demo's grasps get routes that keep the rules, where most of its moves hit the rack" {
   set_time_limit(120s)
 
-  (arm, shelf, grasps) = (warehouse.arm(), warehouse.shelf(), warehouse.grasps())
-  (from, approach) = (warehouse.resting, warehouse.approach)
-  today = solve(arm, shelf, from, grasps)
-  expect today.moves.count(move => leg_contact(arm, shelf, from, move.angles) is not none) == 118
+  demo = demo_request()
+  Request { arm, shelf, from, .. } = demo
+  solved = demo.solve()
+  expect solved.moves.count(move => leg_contact(arm, shelf, from, move.angles) is not none) == 118
 
-  plan = plan_routes(arm, shelf, from, grasps, approach)
+  plan = demo.plan_routes()
   expect plan.routes.size >= 70 and plan.routes[0].seconds <= 0.44
-  expect today.failures.size == 248 and without_moves(plan) == today.failures
-  for route in plan.routes {
-    Request { arm, shelf, from, grasps, approach }.drive(route, 7)
-  }
+  expect solved.failures.size == 248 and without_moves(plan) == solved.failures
+  for route in plan.routes { demo.drive(route, 7) }
 }
 
 test "the demo keeps all its routes with steps of 0.01 degrees, though the nearest go off course" {
   set_time_limit(120s)
 
-  (arm, shelf, grasps) = (warehouse.arm(), warehouse.shelf(), warehouse.grasps())
-  (from, approach, step) = (warehouse.resting, warehouse.approach, 0.01.to_radians())
-  plan = plan_routes(arm, shelf, from, grasps, approach, options: Options { resolution: step })
+  demo = demo_request(Options { resolution: 0.01.to_radians() })
+  plan = demo.plan_routes()
   expect plan.routes.size == 80
-  for route in plan.routes {
-    Request { arm, shelf, from, grasps, approach }.drive(route, 3, step)
-  }
+  for route in plan.routes { demo.drive(route, 3) }
 }
 
 // Its present pose may touch the shelf, and its grasps can all be met if the shelf is left out.
@@ -62,7 +55,10 @@ fn any_request(edit rng: Rng) -> Request {
     approach: any_point(edit rng, [0.0, 0.01, 0.1, 0.1][rng.below(4)]),
     via: List.filled_by(rng.below(4), _ => any_angles(edit rng, links)),
     sway: Sway { distance: sizes[rng.below(5)], angle: sizes[rng.below(7)] },
-    tolerance: Tolerance { distance: sizes[rng.below(5)], angle: sizes[rng.below(7)] },
+    options: Options {
+      tolerance: Tolerance { distance: sizes[rng.below(5)], angle: sizes[rng.below(7)] },
+      starts: 4,
+    },
     arm,
   }
 }
@@ -72,9 +68,8 @@ test "a crooked arm's routes keep the rules, and don't depend on the other grasp
 
   var rng = random.new(seed)
   request = any_request(edit rng)
-  Request { arm, shelf, from, grasps, approach, via, sway, tolerance } = request
-  options = Options { tolerance, starts: 4 }
-  plan = plan_routes(arm, shelf, from, grasps, approach, via, sway, options) catch e {
+  Request { arm, shelf, from, grasps, .. } = request
+  plan = request.plan_routes() catch e {
     frames = model.frames(arm.links, arm.hand, from)
     expect e is :from_touches(contact)
       and model.gap(arm.links[contact.link], frames[contact.link], shelf.boxes[contact.box])
@@ -85,10 +80,10 @@ test "a crooked arm's routes keep the rules, and don't depend on the other grasp
   answered = plan.routes.map(route => route.grasp) + plan.failures.map(failure => failure.grasp)
   expect answered.sorted() == [0, 1, 2]
   expect plan.routes.map(route => route.seconds).is_sorted()
-  expect without_moves(plan) == solve(arm, shelf, from, grasps, options).failures
+  expect without_moves(plan) == request.solve().failures
   for route in plan.routes { request.drive(route, 9) }
 
-  alone = plan_routes(arm, shelf, from, grasps[2..], approach, via, sway, options)
+  alone = Request { ..request, grasps: grasps[2..] }.plan_routes()
   expect alone.routes.map(route => Route { ..route, grasp: 2 })
     == plan.routes.filter(route => route.grasp == 2)
   expect alone.failures.map(failure => failure.reason)
@@ -99,10 +94,9 @@ test "a crooked arm's route is never slower for having via poses" (seed: u32) {
   set_time_limit(120s)
 
   var rng = random.new(seed)
-  Request { arm, shelf, from, grasps, approach, via, sway, tolerance } = any_request(edit rng)
-  options = Options { tolerance, starts: 4 }
-  direct = plan_routes(arm, shelf, from, grasps, approach, [], sway, options) catch _ { return }
-  plan = plan_routes(arm, shelf, from, grasps, approach, via, sway, options)
+  request = any_request(edit rng)
+  direct = Request { ..request, via: [] }.plan_routes() catch _ { return }
+  plan = request.plan_routes()
   for route in direct.routes {
     expect plan.routes.any(other => {
       other.grasp == route.grasp and other.seconds <= route.seconds * (1.0 + 1e-8)
@@ -114,18 +108,18 @@ test "a crooked arm's rounded routes keep the rules" (seed: u32) {
   set_time_limit(120s)
 
   var rng = random.new(seed)
-  request = any_request(edit rng)
-  Request { arm, shelf, from, grasps, approach, via, sway, tolerance } = request
+  var request = any_request(edit rng)
+  tolerance = request.options.tolerance
   step = min(tolerance.distance, tolerance.angle) * between(edit rng, 0.1, 4.0)
-  options = Options { tolerance, starts: 4, resolution: step }
-  plan = plan_routes(arm, shelf, from, grasps, approach, via, sway, options) catch e {
+  request.options.resolution = step
+  plan = request.plan_routes() catch e {
     expect e is :from_touches(_)
-      or (e is :no_step(joint) and joint == first_with_no_step(arm.links, step))
+      or (e is :no_step(joint) and joint == first_with_no_step(request.arm.links, step))
     return
   }
 
-  expect without_moves(plan) == solve(arm, shelf, from, grasps, options).failures
-  for route in plan.routes { request.drive(route, 9, step) }
+  expect without_moves(plan) == request.solve().failures
+  for route in plan.routes { request.drive(route, 9) }
 }
 
 test "at least 98 in 100 grasps get a route, if a creeping search shows that there is one" {

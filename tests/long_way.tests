@@ -100,10 +100,9 @@ test "a route is the quickest clear one on which at most one joint goes the long
     }
 
     grasps = [arm.posture(pose).hand]
-    routes = plan_routes(arm, shelf, from, grasps, no_approach, via).routes
+    request = Request { arm, shelf, from, grasps, approach: no_approach, via }
+    routes = request.plan_routes().routes
     expect (routes.first()?.seconds else F64.infinity()) <= quickest + 0.01
-    for route in routes {
-      Request { arm, shelf, from, grasps, approach: no_approach, via }.drive(route, 20)
-    }
+    for route in routes { request.drive(route, 20) }
   }
 }

@@ -7,7 +7,7 @@ import ../demo/warehouse
 import ../solver/route { route_time }
 import ./helpers/checks { expect_angles, only_reason, only_route }
 import ./helpers/example { arm_of, forward, link, no_approach, slot }
-import ./helpers/request { Request }
+import ./helpers/request { Request, demo_request }
 import ./helpers/samples { any_sway, any_tolerance, displaced }
 import ./helpers/tunnels { Tunnel, any_arm, any_tunnel }
 
@@ -27,11 +27,10 @@ test "the demo's arm goes on from a stand-off, with its hand free to face any wa
     ),
   )
 
-  (arm, shelf, grasps) = (warehouse.arm(), warehouse.shelf(), [warehouse.grasps()[grasp]])
-  approach = warehouse.approach
-  route = only_route(plan_routes(arm, shelf, from, grasps, approach, options: any_way))
+  request = Request { ..demo_request(any_way), from, grasps: [warehouse.grasps()[grasp]] }
+  route = only_route(request.plan_routes())
   expect route.seconds <= seconds and route.poses[0] == from
-  Request { arm, shelf, from, grasps, approach, tolerance: any_way.tolerance }.drive(route, 5)
+  request.drive(route, 5)
 }
 
 test "at least 85 in 100 of the demo's routes go on about as quickly, if they're asked for again" {

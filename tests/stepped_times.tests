@@ -3,20 +3,22 @@ import random { Rng }
 import reach { Options, Pose, RoutePlan, Shelf, Tolerance, offset, plan_routes }
 import ../demo/warehouse { approach, resting }
 import ./helpers/checks { only_route }
-import ./helpers/request { Request }
+import ./helpers/request { Request, demo_request }
 import ./helpers/samples { any_angles }
 
 const any_way = Tolerance { angle: 3.2 }
 
 test "a via pose doesn't send the waist to its limit and back" {
-  (arm, shelf, grasps) = (warehouse.arm(), Shelf.new([]), [offset(0.2, -0.2, 0.4)])
-  via: List<List<F64>> = [[0.0, 0.0, 0.0, 0.0, 0.0, 5.0]]
-  options = Options { tolerance: any_way, resolution: each(1e-6, 0.01.to_radians()) }
-  route = only_route(plan_routes(arm, shelf, resting, grasps, approach, via, options: options))
-  expect route.seconds <= 0.788
+  request = Request {
+    ..demo_request(Options { tolerance: any_way, resolution: each(1e-6, 0.01.to_radians()) }),
+    shelf: Shelf.new([]),
+    grasps: [offset(0.2, -0.2, 0.4)],
+    via: [[0.0, 0.0, 0.0, 0.0, 0.0, 5.0]],
+  }
 
-  request = Request { arm, shelf, from: resting, grasps, approach, via, tolerance: any_way }
-  request.drive(route, 5, options.resolution)
+  route = only_route(request.plan_routes())
+  expect route.seconds <= 0.788
+  request.drive(route, 5)
 }
 
 test "finer steps don't slow the demo's route" {

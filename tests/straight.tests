@@ -1,6 +1,6 @@
 // The sway and the tolerance only say how far the hand may stray, so more of them blocks nothing.
 import random { Rng }
-import reach { Options, Sway, Tolerance, offset, plan_routes }
+import reach { Options, Sway, Tolerance, offset }
 import ../bench/picks
 import ../demo/warehouse
 import ../solver/corridor { Corridor }
@@ -22,13 +22,10 @@ test "the hand enters a slot with 9 mm to spare, though it may stray by more" {
   resolution: F64? = each(none, 1e-4)
   (arm, shelf, from, grasps) = (arm_of(), slot(), [1.5, -2.0, 0.5], [offset(1.0, 0.3, 0.0)])
   options = Options { tolerance, resolution }
-  route = only_route(plan_routes(arm, shelf, from, grasps, forward, [], sway, options))
+  request = Request { arm, shelf, from, grasps, approach: forward, sway, options }
+  route = only_route(request.plan_routes())
   expect route.seconds.is_near(0.44, 0.01)
-  Request { arm, shelf, from, grasps, approach: forward, sway, tolerance }.drive(
-    route,
-    5,
-    resolution,
-  )
+  request.drive(route, 5)
 }
 
 // True if the tunnel's approach isn't called blocked, with any of some drawn sways and tolerances.

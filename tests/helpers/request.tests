@@ -1,6 +1,9 @@
-// A request for routes, which can drive them through the model.
+// A request that a test writes once, to plan its routes and to drive them through the model.
 import math { pi, tau }
-import reach { Arm, Link, Point, Pose, Route, Shelf, Sway, Tolerance }
+import reach {
+  Arm, Link, Options, Plan, Point, Pose, Route, RoutePlan, Shelf, Sway, plan_routes, solve,
+}
+import ../../demo/warehouse
 import ../../solver/leg { leg_contact }
 import ../model
 import ./checks { expect_on_steps }
@@ -13,12 +16,30 @@ pub data Request {
   approach: Point,
   via: List<List<F64>> = [],
   sway: Sway = Sway {},
-  tolerance: Tolerance = Tolerance {},
+  options: Options = Options {},
+}
+
+pub fn Request.solve(self) -> Plan { solve(@arm, @shelf, @from, @grasps, @options) }
+
+pub fn Request.plan_routes(self) -> RoutePlan {
+  plan_routes(@arm, @shelf, @from, @grasps, @approach, @via, @sway, @options)
+}
+
+pub fn demo_request(options: Options = Options {}) -> Request {
+  Request {
+    arm: warehouse.arm(),
+    shelf: warehouse.shelf(),
+    from: warehouse.resting,
+    grasps: warehouse.grasps(),
+    approach: warehouse.approach,
+    options,
+  }
 }
 
 // Checks every rule of a route, looking at each leg in this many places.
-pub fn Request.drive(self, route: Route, count: Int, resolution: F64? = none) {
+pub fn Request.drive(self, route: Route, count: Int) {
   (links, hand) = (@arm.links, @arm.hand)
+  Options { tolerance, resolution, .. } = @options
   grasp = model.matrix_of(@grasps[route.grasp])
   stand_off = model.moved(grasp, -@approach)
   expect route.stand_off == if route.via is none { 0 } else { 1 }
@@ -31,8 +52,8 @@ pub fn Request.drive(self, route: Route, count: Int, resolution: F64? = none) {
 
   for (at, goal) in [(route.stand_off, stand_off), (route.poses.size - 1, grasp)] {
     reached = model.frames(links, hand, route.poses[at])[links.size]
-    expect model.distance(reached, goal) <= @tolerance.distance + 1e-12
-    expect model.angle(reached, goal) <= @tolerance.angle + 1e-12
+    expect model.distance(reached, goal) <= tolerance.distance + 1e-12
+    expect model.angle(reached, goal) <= tolerance.angle + 1e-12
   }
 
   var before = @from, seconds = 0.0
@@ -48,8 +69,8 @@ pub fn Request.drive(self, route: Route, count: Int, resolution: F64? = none) {
       expect model.least_gap(links, frames, @shelf.boxes) > @shelf.clearance
       if leg <= route.stand_off { continue }
       expect model.distance_to_segment(frames[links.size], stand_off, grasp)
-        <= @tolerance.distance + @sway.distance
-      expect model.angle(frames[links.size], grasp) <= @tolerance.angle + @sway.angle
+        <= tolerance.distance + @sway.distance
+      expect model.angle(frames[links.size], grasp) <= tolerance.angle + @sway.angle
     }
 
     (before, seconds) = (pose, seconds + slowest)
