@@ -8,7 +8,6 @@ import ./helpers/checks { expect_plain_answers, first_with_no_step }
 import ./helpers/samples {
   any_angles, any_boxes, any_links, any_pose, flat_arm, grid_arm, grid_boxes, grid_pose, post,
 }
-import ./plain
 
 test "a pick from the rack" {
   set_time_limit(120s)

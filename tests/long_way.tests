@@ -1,14 +1,15 @@
 // If the swing to a joint's nearest turn is blocked, it may go the other way round.
 import math { pi, tau }
 import random
-import reach { Arm, Bounds, Contact, Link, Options, RoutePlan, Shelf, offset, plan_routes }
+import reach { Arm, Bounds, Contact, Link, Options, RoutePlan, Shelf, Sway, offset, plan_routes }
 import ../solver/leg { leg_contact }
 import ./helpers/checks { expect_route, only_reason, only_route }
-import ./helpers/example { arm_of, box, forward, link, no_approach }
+import ./helpers/example { arm_of, box, forward, link, no_approach, slot }
 import ./helpers/request { Request }
 import ./helpers/samples { any_angles, between, post }
 
 const behind = box(-0.5, -1.0, -0.3, 1.0)
+const post_behind = box(-0.2, -0.05, -0.1, 0.05)
 
 fn swing_one_link(limit: F64, boxes: [Bounds], via: [List<F64>] = []) -> RoutePlan {
   arm = arm_of([link(0.0, -limit, limit)])
@@ -47,6 +48,50 @@ test "the long way only counts if the whole approach keeps the joint's limits" {
   } else {
     expect only_reason(plan) is :swing_blocked(_)
   }
+}
+
+test "a straight approach on steps goes the long way too, if a post blocks the short one" {
+  (shelf, first_joint, seconds) =
+    each((slot(), -4.744, 1.691), (Shelf.new(slot().boxes + [post_behind]), 1.539, 2.089))
+  request = Request {
+    arm: arm_of([link(0.0, -6.3, 6.3), link(0.4, -2.5, 0.0), link(0.4)]),
+    shelf,
+    from: [-2.0, -2.0, 0.5],
+    grasps: [offset(1.0, 0.3, 0.0)],
+    approach: forward,
+    sway: Sway { distance: 0.02 },
+    options: Options { resolution: 1e-4 },
+  }
+
+  route = only_route(request.plan_routes())
+  for i, angle in [first_joint, -1.792, 0.252] { expect route.poses[0][i].is_near(angle, 0.01) }
+  expect route.seconds.is_near(seconds, 0.01)
+  request.drive(route, 5)
+}
+
+fn between_two_posts() -> Request {
+  arm = arm_of([link(0.0, -6.3, 6.3), link(0.4, -6.3, 6.3)])
+  Request {
+    shelf: Shelf.new([post_behind, box(0.6, -0.05, 0.7, 0.05)]),
+    from: [2.0, 1.0],
+    grasps: [arm.posture([-2.0, -1.0]).hand],
+    approach: no_approach,
+    arm,
+  }
+}
+
+test "two joints aren't sent the other way at once" {
+  reason = only_reason(between_two_posts().plan_routes())
+  expect reason == :swing_blocked(Contact { link: 0, box: 0 })
+}
+
+test "a joint may go the long way from a via pose" {
+  options = each(Options {}, Options { resolution: 1e-4 })
+  request = Request { ..between_two_posts(), via: [[1.2, 2.3]], options }
+  route = only_route(request.plan_routes())
+  expect route.via == 0
+  expect_route(route, [-2.0, 5.283], [-2.0, 5.283], 2.25)
+  request.drive(route, 20)
 }
 
 // Tries every turn of every joint, and returns the time of the quickest clear swing that counts.

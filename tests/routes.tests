@@ -5,6 +5,7 @@ import reach {
 import vectors { vec3 }
 import ./helpers/checks { expect_route, only_reason, only_route }
 import ./helpers/example { ahead, arm_of, box, forward, link, no_approach, start }
+import ./helpers/request { Request }
 
 test "a route swings to the stand-off, and then approaches" {
   route = only_route(plan_routes(arm_of(), Shelf.new([]), start, ahead, forward))
@@ -127,4 +128,37 @@ test "a request that makes no sense is refused" {
       expect plan_routes(arm, shelf, start, [], forward, sway: sway) fails :bad_sway
     }
   }
+}
+
+test "a request with nine things wrong is refused for each in turn, as they're mended" {
+  var request = Request {
+    arm: arm_of([link(0.0), link(0.4, 1.5708, 1.5708), link(0.4)]),
+    shelf: Shelf.new([box(0.1, -0.1, 0.2, 0.1)]),
+    from: [0.0, 1.5708],
+    grasps: [],
+    approach: vec3(F64.infinity(), 0.0, 0.0),
+    via: [[2.504, 1.5708, 0.0], [0.0]],
+    sway: Sway { distance: 0.0 },
+    options: Options { tolerance: Tolerance { angle: 0.0 }, resolution: 0.0 },
+  }
+
+  expect request.plan_routes() fails :bad_from
+  request.from = [0.0, 1.5708, 0.0]
+  expect request.plan_routes() fails :bad_tolerance
+  request.options.tolerance = Tolerance {}
+  expect request.plan_routes() fails :bad_resolution
+  request.options.resolution = 0.01
+  expect request.plan_routes() fails :bad_approach
+  request.approach = forward
+  expect request.plan_routes() fails :bad_sway
+  request.sway = Sway {}
+
+  // It's past its limit as it was given, though it would round to that limit.
+  expect request.plan_routes() fails :via_past_limit(0)
+  request.via[0][0] = 2.5
+  expect request.plan_routes() fails :bad_via(1)
+  request.via.truncate(1)
+  expect request.plan_routes() fails :from_touches(Contact { link: 0, box: 0 })
+  request.shelf = Shelf.new([])
+  expect request.plan_routes() fails :no_step(1)
 }

@@ -1,12 +1,13 @@
 // An arm that's already at a stand-off can go straight in from there.
+import math { pi }
 import random
-import reach { Options, Pose, Shelf, Sway, Tolerance, offset, plan_routes, solve }
+import reach { Contact, Options, Pose, Shelf, Sway, Tolerance, offset, plan_routes, solve }
 import vectors { vec3 }
 import ../bench/picks
 import ../demo/warehouse
 import ../solver/route { route_time }
 import ./helpers/checks { expect_angles, only_reason, only_route }
-import ./helpers/example { arm_of, forward, link, no_approach, slot }
+import ./helpers/example { ahead, arm_of, box, forward, link, no_approach, slot }
 import ./helpers/request { Request, demo_request }
 import ./helpers/samples { any_sway, any_tolerance, displaced }
 import ./helpers/tunnels { Tunnel, any_arm, any_tunnel }
@@ -95,4 +96,13 @@ test "a present pose that's past a limit isn't a route's first, though it meets 
   (arm, from) = (arm_of([link(0.0)]), [2.5001])
   plan = plan_routes(arm, Shelf.new([]), from, [arm.posture(from).hand], no_approach)
   expect only_route(plan).poses == [[2.5]]
+}
+
+test "if the way straight in is blocked, the reason comes from the other elbow" {
+  boxes = [box(0.27, 0.33, 0.29, 0.35), box(0.27, -0.35, 0.29, -0.33)]
+  (from, contact) = ([pi / 3.0, -2.0 * pi / 3.0, pi / 3.0], Contact { link: 1, box: 0 })
+  expect only_reason(plan_routes(arm_of(), Shelf.new(boxes[..1]), from, ahead, forward))
+    == :swing_blocked(contact)
+  expect only_reason(plan_routes(arm_of(), Shelf.new(boxes), from, ahead, forward))
+    == :approach_blocked(contact)
 }

@@ -1,11 +1,10 @@
 // The sway and the tolerance only say how far the hand may stray, so more of them blocks nothing.
 import random { Rng }
-import reach { Options, Sway, Tolerance, offset }
+import reach { Contact, Options, Sway, Tolerance, offset, plan_routes }
 import ../bench/picks
-import ../demo/warehouse
 import ../solver/corridor { Corridor }
 import ../solver/router { Router }
-import ./helpers/checks { only_route }
+import ./helpers/checks { only_reason, only_route }
 import ./helpers/example { arm_of, forward, slot }
 import ./helpers/request { Request }
 import ./helpers/samples { any_sway, any_tolerance, between, displaced }
@@ -26,6 +25,12 @@ test "the hand enters a slot with 9 mm to spare, though it may stray by more" {
   route = only_route(request.plan_routes())
   expect route.seconds.is_near(0.44, 0.01)
   request.drive(route, 5)
+}
+
+test "if only the swing to a slot is blocked, the reason says so whatever the sway" {
+  sway = each(Sway {}, Sway { distance: 0.02 })
+  plan = plan_routes(arm_of(), slot(), [0.0; 3], [offset(1.0, 0.3, 0.0)], forward, sway: sway)
+  expect only_reason(plan) == :swing_blocked(Contact { link: 2, box: 1 })
 }
 
 // True if the tunnel's approach isn't called blocked, with any of some drawn sways and tolerances.
