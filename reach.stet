@@ -60,7 +60,7 @@ pub data Options {
   // How many poses each grasp's search starts from. The first is the one that the arm is in.
   starts: Count = 16,
   // How many times the joints are adjusted from each start, at most. A search that stalls near its
-  // grasp is retried up to twice, with as many steps again each time.
+  // grasp is retried up to twice, with as many adjustments again each time.
   max_steps: Count = 60,
   // Picks the other starts, so a grasp that stalled can be tried again with another.
   seed: Int = 0,

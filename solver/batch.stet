@@ -47,9 +47,9 @@ pub fn Request.new(
   from: [F64],
   tolerance: Tolerance,
   starts: [List<F64>],
-  max_steps: Int,
+  max_adjustments: Int,
 ) -> Request {
-  require from.size == arm.links.size, starts.size > 0, max_steps >= 1
+  require from.size == arm.links.size, starts.size > 0, max_adjustments >= 1
   require starts.all(start => start.size == arm.links.size)
 
   claim identical(result.arm, arm) and identical(result.obstacles.shelf, shelf)
@@ -63,7 +63,7 @@ pub fn Request.new(
     slack: limit_slack(arm, tolerance),
     near_error: near_error(arm, tolerance),
     starts,
-    searcher: Searcher.new(arm, tolerance, starts, max_steps),
+    searcher: Searcher.new(arm, tolerance, starts, max_adjustments),
     wrist: Wrist.new(arm, shelf.clearance, tolerance),
   }
 }
@@ -163,7 +163,7 @@ fn Request.retry_near(self, target: Pose, choice: Choice?, edit attempts: [Attem
 
   claim every attempt in attempts { attempt.angles.size == @arm.links.size }
 
-  steps = @searcher.max_steps
+  most = @searcher.max_adjustments
   var any_arrived = false
   for s, edit attempt in attempts {
     if attempt.has_arrived or not (attempt.error <= @near_error) { continue }
@@ -171,7 +171,7 @@ fn Request.retry_near(self, target: Pose, choice: Choice?, edit attempts: [Attem
       continue
     }
 
-    if retry(@arm, target, @tolerance, @starts[s], attempt, steps) is some(arrival) {
+    if retry(@arm, target, @tolerance, @starts[s], attempt, most) is some(arrival) {
       attempt = arrival
       any_arrived = true
     }

@@ -15,9 +15,9 @@ pub data Stall { miss: Miss, joints_at_limit: List<Int> }
 // There's no case for a grasp that can't be reached, since no search can show that.
 pub type Choice = found(List<F64>) | blocked(Contact) | stalled(Stall)
 
-// How many steps the plain search may take to finish one that the lanes began. It needs two or
-// three, unless the arm is near a pose in which it can't move the hand in every direction.
-const finishing_steps = 30
+// How many adjustments the plain search may make to finish one that the lanes began. It needs two
+// or three, unless the arm is near a pose in which it can't move the hand in every direction.
+const finishing_adjustments = 30
 
 // Returns how far from a limit a search may leave a joint that belongs at it. A search stops once
 // it's within the tolerance, and a joint can then be off by several times that.
@@ -147,9 +147,9 @@ pub fn finish(
 
   claim result.angles.size == arm.links.size
 
-  exact = descend(arm, target, tolerance, angles, finishing_steps, limits)
+  exact = descend(arm, target, tolerance, angles, finishing_adjustments, limits)
   if exact.has_arrived or exact.error > near_error(arm, tolerance) { return exact }
-  descend(arm, target, tolerance, exact.angles, finishing_steps, limits, :within_tolerance)
+  descend(arm, target, tolerance, exact.angles, finishing_adjustments, limits, :within_tolerance)
 }
 
 // Returns a pose for each attempt that arrived, quickest first. The lanes ignore the limits of a

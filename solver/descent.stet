@@ -2,9 +2,9 @@
 // it. It finishes their searches when a tolerance is too fine for F32, and unlike them, it can give
 // up the hand's turn for its position, or its position for its turn.
 //
-// Each step solves (J Jᵀ + damping) y = error, and turns the joints by Jᵀ y. J has a column for
-// each joint, which says how the hand moves as that joint turns. The damping shrinks with the
-// error, so steps are cautious far from the target, and as quick as Newton's method near it.
+// Each adjustment solves (J Jᵀ + damping) y = error, and turns the joints by Jᵀ y. J has a column
+// for each joint, which says how the hand moves as that joint turns. The damping shrinks with the
+// error, so adjustments are cautious far from the target, and as quick as Newton's method near it.
 import math { pi, tau }
 import ./arm { Arm, Link, Posture }
 import ./gap { Gap }
@@ -14,12 +14,12 @@ import ./goal { Miss, Tolerance, gap_length, turn_between }
 // In an error, distances count in arm lengths, and a radian counts as this many.
 pub const turn_weight = 0.25
 
-// The damping is this much of the squared error. A step is then at most 1 / (2 √0.1), or 1.6
+// The damping is this much of the squared error. An adjustment is then at most 1 / (2 √0.1), or 1.6
 // radians.
 pub const damping_share = 0.1
 
-// A search has stalled once `patience` steps in a row fail to bring the squared error under this
-// share of what it last was.
+// A search has stalled once `patience` adjustments in a row fail to bring the squared error under
+// this share of what it last was.
 pub const progress = 0.9
 pub const patience = 5
 
@@ -40,7 +40,8 @@ fn Limits.apply_to(self, link: Link) -> Bool { self is :every_joint or not link.
 //
 // `leeway` is a share of the tolerance. A search closes in on that from outside, so it needs the
 // rest in order to arrive. `least_damping` keeps the equations solvable where the arm can't move
-// the hand in every direction. Gaps that hardly count need more, or rounding would steer the steps.
+// the hand in every direction. Gaps that hardly count need more, or rounding would steer the
+// adjustments.
 pub table Heading  | leeway: F64 | least_damping: F64 {
   exact_grasp      | 0.0         | 1e-12
   within_tolerance | 0.9999      | 1e-8
@@ -51,7 +52,7 @@ pub fn descend(
   target: Pose,
   tolerance: Tolerance,
   start: [F64],
-  max_steps: Int,
+  max_adjustments: Int,
   limits: Limits = :unless_full_turn,
   heading: Heading = :exact_grasp,
 ) -> Attempt {
@@ -63,9 +64,9 @@ pub fn descend(
   angle = heading.leeway * if tolerance.angle < pi { tolerance.angle } else { tau }
   (distance, scale) = (heading.leeway * tolerance.distance, arm.scale())
   var best = Attempt { angles: copy start, error: F64.infinity(), has_arrived: false }
-  var angles = copy start, to_beat = F64.infinity(), idle_steps = 0
-  for _ in 0..=max_steps {
-    invariant 0 <= idle_steps < patience
+  var angles = copy start, to_beat = F64.infinity(), idle = 0
+  for _ in 0..=max_adjustments {
+    invariant 0 <= idle < patience
 
     posture = arm.posture(angles)
     gaps = Gaps {
@@ -78,9 +79,9 @@ pub fn descend(
     error = math.dot(wanted, wanted)
     if tolerance.allows(gaps.miss()) { return Attempt { angles, error, has_arrived: true } }
     if error < best.error { best = Attempt { angles, error, has_arrived: false } }
-    if error < to_beat { (to_beat, idle_steps) = (error * progress, 0) } else { idle_steps += 1 }
-    if idle_steps == patience { break }
-    step(arm, limits, posture, gaps, damping_share * error + heading.least_damping, edit angles)
+    if error < to_beat { (to_beat, idle) = (error * progress, 0) } else { idle += 1 }
+    if idle == patience { break }
+    adjust(arm, limits, posture, gaps, damping_share * error + heading.least_damping, edit angles)
   }
 
   best
@@ -110,7 +111,14 @@ fn Gaps.motion(self, shift: Point, turn: Point) -> Motion {
   [a.x, a.y, a.z, b.x, b.y, b.z]
 }
 
-fn step(arm: Arm, limits: Limits, posture: Posture, gaps: Gaps, damping: F64, edit angles: [F64]) {
+fn adjust(
+  arm: Arm,
+  limits: Limits,
+  posture: Posture,
+  gaps: Gaps,
+  damping: F64,
+  edit angles: [F64],
+) {
   require posture.links.size == arm.links.size, angles.size == arm.links.size
 
   wanted = gaps.wanted()

@@ -8,9 +8,9 @@ pub data Gap { whole: Point, leeway: F64 }
 // Returns the least change of the hand that brings the gap within its leeway.
 pub fn Gap.excess(self) -> Point { @whole * @excess_share() }
 
-// Returns how much a small change of the hand counts in a step's equations, going by how it curves
-// the squared excess. Within the leeway, that's not at all. Beyond it, a change toward the grasp
-// counts in full, and one sideways counts less as the leeway gets nearer.
+// Returns how much a small change of the hand counts in an adjustment's equations, going by how it
+// curves the squared excess. Within the leeway, that's not at all. Beyond it, a change toward the
+// grasp counts in full, and one sideways counts less as the leeway gets nearer.
 pub fn Gap.weigh(self, change: Point) -> Point {
   share = @excess_share()
   if share == 0.0 or share == 1.0 { return change * share }

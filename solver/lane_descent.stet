@@ -1,5 +1,5 @@
-// One step of descent.stet's search for the exact grasp, taken in every lane at once. No lane reads
-// another's numbers, so a search gives the same answer whichever lane runs it.
+// One adjustment of descent.stet's search for the exact grasp, made in every lane at once. No lane
+// reads another's numbers, so a search gives the same answer whichever lane runs it.
 //
 // A search magnifies the smallest difference, so any change to how these round changes the plans.
 // An array of rows that's copied whole goes through memory, so these take and store one at a time.
@@ -22,7 +22,7 @@ pub type Motions = [Row; 6]
 
 pub data Poses { turn: Rotations, at: Points }
 
-// A joint in every lane. All but its angle is worked out again in each step.
+// A joint in every lane. All but its angle is worked out again in each adjustment.
 pub data LaneJoint {
   angle: Row = Row.all(0.0),
   // How its frame is turned from the one before.
@@ -117,7 +117,7 @@ pub inline fn find_pull(columns: [Motions], wanted: Motions, error: Row) -> Moti
   solve_equations(matrix, wanted)
 }
 
-// Returns a joint's angle after a step.
+// Returns a joint's angle after an adjustment.
 pub inline fn turned(angle: Row, shape: Joint, column: Motions, pull: Motions) -> Row {
   (moved, limit) = (angle + dot(column, pull), shape.limit)
 

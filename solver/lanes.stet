@@ -1,7 +1,7 @@
 // Runs many searches at once, one in each SIMD lane.
 //
-// Searches take very different numbers of steps, so no lane waits for the others: as soon as its
-// own search ends, it's given the next one.
+// Searches take very different numbers of adjustments, so no lane waits for the others: as soon as
+// its own search ends, it's given the next one.
 import masks { bitmask_x16 }
 import math { pi }
 import ./arm { Arm }
@@ -29,12 +29,12 @@ pub type Searcher {
   pub readonly chain: Chain,
   pub readonly start_count: Size,
   goal: Aim,
-  pub readonly max_steps: i32,
+  pub readonly max_adjustments: i32,
   // Each block's joints, already placed, and its hands.
   placed: List<LaneJoint>,
   hands: List<Poses>,
 }
-  claim @chain.joints.size > 0 and @start_count > 0 and @max_steps > 0
+  claim @chain.joints.size > 0 and @start_count > 0 and @max_adjustments > 0
   claim @hands.size == @start_count.ceil_div(width)
   claim @placed.size == @hands.size * @chain.joints.size
 
@@ -42,9 +42,9 @@ pub fn Searcher.new(
   arm: Arm,
   tolerance: Tolerance,
   starts: [List<F64>],
-  max_steps: Int,
+  max_adjustments: Int,
 ) -> Searcher {
-  require starts.size > 0, max_steps >= 1
+  require starts.size > 0, max_adjustments >= 1
   require starts.all(start => start.size == arm.links.size)
 
   claim result.chain.joints.size == arm.links.size and result.start_count == starts.size
@@ -62,12 +62,12 @@ pub fn Searcher.new(
   hands = place_starts(chain.joints, blocks, edit placed)
 
   // No F32 can shrink by `progress` 2,000 times, so every search stalls long before an i32 is full.
-  steps = i32(min(max_steps, i32.max_value()))
+  adjustments = i32(min(max_adjustments, i32.max_value()))
   Searcher {
     chain,
     start_count: starts.size,
     goal: Aim.new(arm, tolerance),
-    max_steps: steps,
+    max_adjustments: adjustments,
     placed,
     hands,
   }
@@ -213,7 +213,7 @@ pub fn Searcher.search(self, targets: [Pose], one_will_do: [Bool] = []) -> Attem
     block_targets.grow_by(@blocks_each(), @chain.lane_target(target))
   }
 
-  var attempts = @first_steps(block_targets)
+  var attempts = @first_adjustments(block_targets)
   @run(block_targets, @queue(attempts.arrived, one_will_do), edit attempts)
   attempts
 }
@@ -264,9 +264,9 @@ inline fn add_searches(edit searches: List<Size>, block: Size, lanes: LaneSet) {
   }
 }
 
-// Takes every search's first step, and notes the error that it had before that. The arm starts in
-// the same poses for each target, so it has only been placed once.
-simd fn Searcher.first_steps(self, targets: [LanePose]) -> Attempts {
+// Makes every search's first adjustment, and notes the error that it had before that. The arm
+// starts in the same poses for each target, so it has only been placed once.
+simd fn Searcher.first_adjustments(self, targets: [LanePose]) -> Attempts {
   claim result.has_shape(targets.size, @chain.joints.size)
 
   shapes = @chain.joints[..]
@@ -291,15 +291,15 @@ simd fn Searcher.first_steps(self, targets: [LanePose]) -> Attempts {
     find_columns(shapes, joints, @hands[starts].at, wanted, edit columns)
     pull = find_pull(columns, wanted, error)
     for j, joint in joints {
-      stepped = turned(joint.angle, shapes[j], columns[j], pull)
-      attempts.angles.push(Row.pick(arrived, joint.angle, stepped))
+      adjusted = turned(joint.angle, shapes[j], columns[j], pull)
+      attempts.angles.push(Row.pick(arrived, joint.angle, adjusted))
     }
   }
 
   attempts
 }
 
-// Runs the searches in `queue` from their second steps to their ends.
+// Runs the searches in `queue` from their second adjustments to their ends.
 simd fn Searcher.run(self, targets: [LanePose], queue: Queue, edit attempts: Attempts) {
   proved require attempts.has_shape(targets.size, @chain.joints.size)
   proved require every search in queue.searches { search < targets.size * width }
@@ -318,15 +318,16 @@ simd fn Searcher.run(self, targets: [LanePose], queue: Queue, edit attempts: Att
   edit errors = attempts.errors[..]
   edit arrivals = attempts.arrived[..]
 
-  // Each round takes a search from the queue, or else brings every busy lane a step nearer its
-  // last. The rounds are really counted, so that `stet add` sees that this ends without any claims.
+  // Each round takes a search from the queue, or else brings every busy lane an adjustment nearer
+  // its last. The rounds are really counted, so that `stet add` sees that this ends without any
+  // claims.
   var rounds_since_taking = 0
   var busy: u64 = 0, next = 0
-  while rounds_since_taking < @max_steps {
-    decreases (queue.searches.size - next, @max_steps - rounds_since_taking)
-    invariant 0 <= rounds_since_taking < @max_steps and next <= queue.searches.size
+  while rounds_since_taking < @max_adjustments {
+    decreases (queue.searches.size - next, @max_adjustments - rounds_since_taking)
+    invariant 0 <= rounds_since_taking < @max_adjustments and next <= queue.searches.size
     invariant every t, team in teams {
-      team.has_taken(lanes_of(t, busy), rounds_since_taking, @max_steps)
+      team.has_made(lanes_of(t, busy), rounds_since_taking, @max_adjustments)
     }
 
     invariant busy < 1 << (width * count)
@@ -337,11 +338,11 @@ simd fn Searcher.run(self, targets: [LanePose], queue: Queue, edit attempts: Att
     var ended: u64 = 0, arrived: u64 = 0
     for t, edit team in teams {
       invariant every u in t..count {
-        teams[u].has_taken(lanes_of(u, busy), rounds_since_taking, @max_steps)
+        teams[u].has_made(lanes_of(u, busy), rounds_since_taking, @max_adjustments)
       }
 
       invariant every u in 0..t {
-        teams[u].has_taken(lanes_of(u, busy & ~ended), rounds_since_taking + 1, @max_steps)
+        teams[u].has_made(lanes_of(u, busy & ~ended), rounds_since_taking + 1, @max_adjustments)
       }
 
       if lanes_of(t, busy) == 0 { continue }
@@ -352,7 +353,7 @@ simd fn Searcher.run(self, targets: [LanePose], queue: Queue, edit attempts: Att
       store(edit team.wanted, wanted)
       team.error = error
       arrived |= u64(within) << (t * width)
-      ended |= u64(done | team.note_progress(error, @max_steps)) << (t * width)
+      ended |= u64(done | team.note_progress(error, @max_adjustments)) << (t * width)
     }
 
     for t, team in teams {
@@ -366,8 +367,8 @@ simd fn Searcher.run(self, targets: [LanePose], queue: Queue, edit attempts: Att
       )
     }
 
-    // Lanes change searches in the middle of a step. By then it's long been known which have ended,
-    // and the numbers that are written one at a time won't be read as rows for a while.
+    // Lanes change searches in the middle of an adjustment. By then it's long been known which have
+    // ended, and the numbers that are written one at a time won't be read as rows for a while.
     ended &= busy
     going = busy & ~ended
     while ended != 0 {
@@ -401,7 +402,7 @@ simd fn Searcher.run(self, targets: [LanePose], queue: Queue, edit attempts: Att
     }
 
     if busy == 0 { return }
-    prove if going != 0 { rounds_since_taking + 1 < @max_steps } by {
+    prove if going != 0 { rounds_since_taking + 1 < @max_adjustments } by {
       slot = going.trailing_zeros()
       prove slot / width < count and has_bit(lanes_of(slot / width, going), slot % width)
     }
@@ -415,11 +416,11 @@ simd fn Searcher.run(self, targets: [LanePose], queue: Queue, edit attempts: Att
 
     for t, edit team in teams {
       invariant every u in t..count {
-        teams[u].has_taken(lanes_of(u, going), rounds_since_taking, @max_steps)
+        teams[u].has_made(lanes_of(u, going), rounds_since_taking, @max_adjustments)
       }
 
       invariant every u in 0..t {
-        teams[u].has_taken(lanes_of(u, busy), rounds_since_taking, @max_steps)
+        teams[u].has_made(lanes_of(u, busy), rounds_since_taking, @max_adjustments)
       }
 
       if lanes_of(t, busy) == 0 { continue }
@@ -427,8 +428,8 @@ simd fn Searcher.run(self, targets: [LanePose], queue: Queue, edit attempts: Att
       team.reset_progress(kept)
       (own_columns, own_incoming) = (columns.chunk(t, size), incoming.chunk(t, size))
       for j, edit joint in joints.chunk(t, size) {
-        stepped = turned(joint.angle, shapes[j], own_columns[j], team.pull)
-        joint.angle = Row.pick(kept, stepped, own_incoming[j])
+        adjusted = turned(joint.angle, shapes[j], own_columns[j], team.pull)
+        joint.angle = Row.pick(kept, adjusted, own_incoming[j])
       }
     }
   }
@@ -447,15 +448,15 @@ type Team {
   error: Row = Row.all(0.0),
   first_error: Row = Row.all(0.0),
   to_beat: Row = Row.all(0.0),
-  idle_steps: [i32; width] = [0; width],
-  steps: [i32; width] = [0; width],
+  idle_adjustments: [i32; width] = [0; width],
+  adjustments: [i32; width] = [0; width],
   search: [Size; width] = [0; width],
 }
 
-// Each of these lanes has taken at least `least` steps, and has one left.
-spec fn Team.has_taken(self, lanes: LaneSet, least: Int, max_steps: Int) -> Bool {
+// Each of these lanes has made at least `least` adjustments, and has one left.
+spec fn Team.has_made(self, lanes: LaneSet, least: Int, max_adjustments: Int) -> Bool {
   every k in 0..width {
-    if has_bit(lanes, k) { least <= @steps[k] < max_steps }
+    if has_bit(lanes, k) { least <= @adjustments[k] < max_adjustments }
   }
 }
 
@@ -471,7 +472,7 @@ inline fn Team.take_on(edit self, lane: Lane, search: Size, target: LanePose, fi
 // Leaves all but the `kept` lanes as `note_progress` would have after their first errors.
 inline fn Team.reset_progress(edit self, kept: LaneSet) {
   claim every k in 0..width {
-    @steps[k] == if has_bit(kept, k) { (old @steps)[k] } else { 0 }
+    @adjustments[k] == if has_bit(kept, k) { (old @adjustments)[k] } else { 0 }
   }
 
   for k in 0..width {
@@ -479,26 +480,26 @@ inline fn Team.reset_progress(edit self, kept: LaneSet) {
     is_better = @first_error.lanes[k] < F32.infinity()
     to_beat = if is_better { @first_error.lanes[k] * progress } else { F32.infinity() }
     @to_beat.lanes[k] = if is_kept { @to_beat.lanes[k] } else { to_beat }
-    @idle_steps[k] = if is_kept { @idle_steps[k] } else if is_better { 0 } else { 1 }
-    @steps[k] = if is_kept { @steps[k] } else { 0 }
+    @idle_adjustments[k] = if is_kept { @idle_adjustments[k] } else if is_better { 0 } else { 1 }
+    @adjustments[k] = if is_kept { @adjustments[k] } else { 0 }
   }
 }
 
-// Counts a step, and returns the lanes that have stalled or have no steps left. A lane with no
-// search counts too, so the counts stop at their limits.
-inline fn Team.note_progress(edit self, error: Row, max_steps: i32) -> LaneSet {
-  proved require max_steps > 0
+// Counts an adjustment, and returns the lanes that have stalled or have no adjustments left. A lane
+// with no search counts too, so the counts stop at their limits.
+inline fn Team.note_progress(edit self, error: Row, max_adjustments: i32) -> LaneSet {
+  proved require max_adjustments > 0
 
   claim every k in 0..width {
-    has_bit(result, k) or (old @steps)[k] < @steps[k] < max_steps
+    has_bit(result, k) or (old @adjustments)[k] < @adjustments[k] < max_adjustments
   }
 
   for k in 0..width {
     is_better = error.lanes[k] < @to_beat.lanes[k]
     @to_beat.lanes[k] = if is_better { error.lanes[k] * progress } else { @to_beat.lanes[k] }
-    @idle_steps[k] = if is_better { 0 } else { min(@idle_steps[k], patience) + 1 }
-    @steps[k] = min(@steps[k], max_steps - 1) + 1
+    @idle_adjustments[k] = if is_better { 0 } else { min(@idle_adjustments[k], patience) + 1 }
+    @adjustments[k] = min(@adjustments[k], max_adjustments - 1) + 1
   }
 
-  bitmask_x16(k => (@idle_steps[k] >= patience) | (@steps[k] >= max_steps))
+  bitmask_x16(k => (@idle_adjustments[k] >= patience) | (@adjustments[k] >= max_adjustments))
 }

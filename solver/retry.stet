@@ -17,17 +17,18 @@ pub fn retry(
   tolerance: Tolerance,
   start: [F64],
   stalled: Attempt,
-  max_steps: Int,
+  max_adjustments: Int,
 ) -> Attempt? {
   require start.size == arm.links.size, stalled.angles.size == arm.links.size
 
   claim if result is some(attempt) { attempt.angles.size == arm.links.size }
 
   if is_astray(stalled) {
-    afresh = descend(arm, target, tolerance, start, max_steps, heading: :within_tolerance)
+    afresh = descend(arm, target, tolerance, start, max_adjustments, heading: :within_tolerance)
     if afresh.has_arrived { return afresh }
   }
 
-  onward = descend(arm, target, tolerance, stalled.angles, max_steps, heading: :within_tolerance)
+  onward =
+    descend(arm, target, tolerance, stalled.angles, max_adjustments, heading: :within_tolerance)
   if onward.has_arrived { onward } else { none }
 }

@@ -15,11 +15,11 @@ fn search(
   targets: [Pose],
   tolerance: Tolerance,
   starts: [List<F64>],
-  max_steps: Int,
+  max_adjustments: Int,
 ) -> List<Attempt> {
-  require starts.size > 0, max_steps >= 1
+  require starts.size > 0, max_adjustments >= 1
 
-  searcher = Searcher.new(arm, tolerance, starts, max_steps)
+  searcher = Searcher.new(arm, tolerance, starts, max_adjustments)
   attempts = searcher.search(targets)
   List.filled_by(targets.size, target => searcher.attempts_at(attempts, target)).flatten()
 }
@@ -42,7 +42,7 @@ test "each lane finds the elbow on its own start's side" {
   expect attempts.map(attempt => attempt.angles[1].round_to(2)) == [1.0, -1.0]
 }
 
-test "a lane stalls against a joint's limit, however many steps it's allowed" {
+test "a lane stalls against a joint's limit, however many adjustments it's allowed" {
   high = each(0.1, 0.7, 0.9, 1.0)
   arm = Arm.new([flat_link(0.0, -1.0, high)], offset(1.0, 0.0, 0.0))
   attempts = search(arm, [arm.posture([1.5]).hand], Tolerance {}, [[0.0]], Int.max_value())

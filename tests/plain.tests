@@ -204,7 +204,7 @@ pub fn search(
   target: Pose,
   tolerance: Tolerance,
   starts: [List<F64>],
-  max_steps: Int,
+  max_adjustments: Int,
 ) -> List<Attempt> {
   chain = Chain.new(arm, starts[0])
   allowed = [tolerance.distance / arm.scale(), 0.5 * (min(tolerance.angle, pi) / 2.0).sin()]
@@ -212,21 +212,21 @@ pub fn search(
   most = allowed.map(size => F32((size + 1e-5).powi(2)))
   starts.map(start => {
     var angles = List.filled_by(start.size, j => chain.lane_angle(j, start[j]))
-    var to_beat = F32.infinity(), idle_steps = 0, steps = 0
+    var to_beat = F32.infinity(), idle = 0, adjustments = 0
     loop {
       (columns, wanted) = linearize(chain.joints, angles, chain.lane_target(target))
       (shift, turn) = (dot(wanted[..3], wanted[..3]), dot(wanted[3..], wanted[3..]))
       error = shift + turn
       is_done = (shift <= aim[0] and turn <= aim[1]) or error <= 1e-10
       has_arrived = shift <= most[0] and turn <= most[1]
-      if error < to_beat { (to_beat, idle_steps) = (error * 0.9, 0) } else { idle_steps += 1 }
-      if is_done or idle_steps == 5 or steps == max_steps {
+      if error < to_beat { (to_beat, idle) = (error * 0.9, 0) } else { idle += 1 }
+      if is_done or idle == 5 or adjustments == max_adjustments {
         ended = List.filled_by(angles.size, j => chain.arm_angle(j, angles[j]))
         return Attempt { angles: ended, error: F64(error), has_arrived }
       }
 
-      step(chain.joints, edit angles, columns, wanted, error)
-      steps += 1
+      adjust(chain.joints, edit angles, columns, wanted, error)
+      adjustments += 1
     }
   })
 }
@@ -278,7 +278,7 @@ fn linearize(joints: [Joint], angles: [F32], target: LanePose) -> (List<Motion>,
   (columns, [goal.x - at[0], goal.y - at[1], goal.z - at[2], x * way, y * way, z * way])
 }
 
-fn step(
+fn adjust(
   joints: [Joint],
   edit angles: [F32],
   take columns: List<Motion>,
