@@ -1,11 +1,11 @@
 // Proposes the poses of an approach, by backing the hand out from a pose that meets the grasp.
 // Nothing here looks at the shelf.
-import math { tau }
-import ./arm { Arm, keeps_limits }
+import ./arm { Arm }
 import ./corridor { Corridor }
 import ./descent { Limits, descend }
 import ./geometry { Point, Pose }
 import ./goal { Tolerance, miss }
+import ./path { Path }
 import ./resolution { steps_toward }
 
 // An approach is cut into this many steps, and each leg takes a whole number of them. An ordinary
@@ -17,17 +17,6 @@ pub const short_stride = steps / 64
 
 // How many times the joints may be adjusted for one pose. It's usually three or four.
 const max_adjustments = 30
-
-// The poses of an approach, from the one at the stand-off to the one at the grasp.
-pub data Path { poses: List<List<F64>> }
-
-pub spec fn Path.fits(self, arm: Arm) -> Bool {
-  @poses.size > 0 and every pose in @poses { pose.size == arm.links.size }
-}
-
-pub spec fn Path.keeps_limits(self, arm: Arm) -> Bool {
-  @fits(arm) and every pose in @poses { keeps_limits(arm, pose) }
-}
 
 // Returns a path that leads to `end`, or none if the search stalls. With a resolution, each pose
 // that it adds is on whole steps.
@@ -145,62 +134,5 @@ fn precision(corridor: Corridor) -> Tolerance {
   Tolerance {
     distance: 0.01 * min(corridor.tolerance.distance, corridor.sway.distance),
     angle: 0.01 * min(corridor.tolerance.angle, corridor.sway.angle),
-  }
-}
-
-// Gives each joint that turns fully the turn that keeps the whole path within its limits, and
-// starts nearest to `origin`. Returns none if a joint has no such turn.
-pub fn Path.turned_toward(self, arm: Arm, origin: [F64]) -> Path? {
-  proved require @fits(arm), origin.size == arm.links.size
-
-  claim if result is some(path) { path.keeps_limits(arm) }
-
-  var shifts = List.filled(arm.links.size, 0.0)
-  for i, link in arm.links {
-    if not link.turns_fully() { continue }
-    var fewest = -F64.infinity(), most = F64.infinity()
-    for pose in @poses {
-      fewest = max(fewest, ((link.low - pose[i]) / tau).ceil())
-      most = min(most, ((link.high - pose[i]) / tau).floor())
-    }
-
-    if not (fewest <= most) { return none }
-    shifts[i] = tau * ((origin[i] - @poses[0][i]) / tau).round().clamp(fewest, most)
-  }
-
-  @shifted(arm, shifts)
-}
-
-// Returns each path that has one joint swing the other way round from `origin`, and stay within its
-// limits. A joint that would be past one by no more than `slack` stops at it.
-pub fn Path.other_ways_round(self, arm: Arm, origin: [F64], slack: F64) -> List<Path> {
-  proved require @fits(arm), origin.size == arm.links.size
-
-  claim every path in result { path.keeps_limits(arm) }
-
-  var paths = List<Path>()
-  for i, link in arm.links {
-    if not link.turns_fully() { continue }
-    shift = if @poses[0][i] > origin[i] { -tau } else { tau }
-    if @poses.all(pose => link.low - slack <= pose[i] + shift <= link.high + slack) {
-      var shifts = List.filled(arm.links.size, 0.0)
-      shifts[i] = shift
-      paths.push(@shifted(arm, shifts))
-    }
-  }
-
-  paths
-}
-
-fn Path.shifted(self, arm: Arm, shifts: [F64]) -> Path {
-  proved require @fits(arm), shifts.size == arm.links.size
-
-  claim result.keeps_limits(arm)
-
-  // A shifted angle may be a hair past its limit.
-  Path {
-    poses: @poses.map(pose => {
-      List.filled_by(arm.links.size, i => arm.links[i].limited(pose[i] + shifts[i]))
-    }),
   }
 }

@@ -3,10 +3,9 @@
 // Most targets are settled by their quickest arrival, so those are checked first, eight targets to
 // a group. A target whose quickest is blocked then has its other arrivals checked.
 import masks { bitmask_x16 }
-import ./arm { Arm, keeps_limits }
+import ./arm { Arm }
 import ./choice {
   Choice, Stall, choose, clear_poses, examine_on_steps, hoped_time, is_valid, joints_at_limit,
-  limit_slack, nearest_turns, slack_for,
 }
 import ./descent { Attempt, near_error }
 import ./geometry { Pose }
@@ -22,6 +21,7 @@ import ./resolution { is_on_steps }
 import ./retry { is_astray, retry }
 import ./row { LaneSet, width }
 import ./shelf { Contact, Shelf }
+import ./turns { limit_slack, nearest_turns, slack_for }
 import ./wrist { Wrist }
 
 // What all the batches of one call have in common.

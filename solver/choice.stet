@@ -1,13 +1,13 @@
 // The searches only propose poses. This module checks them by the plain forward calculation, and
 // chooses the quickest that passes. batch.stet makes the same choice faster, and comes here for a
 // grasp whose pose has to be finished in F64, or has a joint past a limit.
-import math { pi }
 import ./arm { Arm, keeps_limits }
 import ./descent { Attempt, Limits, descend, near_error }
 import ./geometry { Pose }
 import ./goal { Miss, Tolerance, miss }
 import ./resolution { is_on_steps, steps_toward }
 import ./shelf { Contact, Shelf }
+import ./turns { has_gone_round, is_near_a_limit, limit_slack, nearest_turns, slack_for }
 
 // How near a search came, and the indexes of the joints that it left at a limit.
 pub data Stall { miss: Miss, joints_at_limit: List<Int> }
@@ -18,18 +18,6 @@ pub type Choice = found(List<F64>) | blocked(Contact) | stalled(Stall)
 // How many adjustments the plain search may make to finish one that the lanes began. It needs two
 // or three, unless the arm is near a pose in which it can't move the hand in every direction.
 const finishing_adjustments = 30
-
-// Returns how far from a limit a search may leave a joint that belongs at it. A search stops once
-// it's within the tolerance, and a joint can then be off by several times that.
-pub fn limit_slack(arm: Arm, tolerance: Tolerance) -> F64 {
-  min(0.01 + 4.0 * (tolerance.angle + tolerance.distance / arm.scale()), 1.0)
-}
-
-// The search from the present pose is the one that finds a short move, so it's tried at a limit
-// however far past it ended. Near a singular pose, the other joints may make up for all of that.
-pub inline fn slack_for(start: Int, slack: F64) -> F64 {
-  if start == 0 { pi } else { slack }
-}
 
 // What every returned pose has to meet, by the plain forward calculation.
 pub spec fn is_valid(
@@ -187,36 +175,6 @@ pub fn hoped_time(arm: Arm, from: [F64], angles: [F64]) -> F64 {
   require angles.size == arm.links.size, from.size == arm.links.size
 
   1.001 * arm.travel_time(from, angles)
-}
-
-fn is_near_a_limit(arm: Arm, angles: [F64], from: [F64], slack: F64) -> Bool {
-  require angles.size == arm.links.size, from.size == arm.links.size
-
-  for i, link in arm.links {
-    if not link.turns_fully() { continue }
-    angle = link.nearest_turn(angles[i], from[i], slack)
-    if angle - link.low <= slack or link.high - angle <= slack { return true }
-  }
-
-  false
-}
-
-pub fn has_gone_round(before: [F64], after: [F64]) -> Bool {
-  proved require before.size == after.size
-
-  for i, angle in before {
-    if (after[i] - angle).abs() > pi { return true }
-  }
-
-  false
-}
-
-pub fn nearest_turns(arm: Arm, angles: [F64], from: [F64], slack: F64 = 0.0) -> List<F64> {
-  require angles.size == arm.links.size, from.size == arm.links.size
-
-  claim keeps_limits(arm, result)
-
-  List.filled_by(arm.links.size, i => arm.links[i].nearest_turn(angles[i], from[i], slack))
 }
 
 fn examine(arm: Arm, shelf: Shelf, target: Pose, tolerance: Tolerance, angles: [F64]) -> Choice {

@@ -1,12 +1,13 @@
 // Puts one grasp's approaches on steps, and checks them as they will be driven. The swings from
 // many via poses lead to the same few approaches, so each answer is remembered.
-import ./approach { Path, follow }
+import ./approach { follow }
 import ./arm { Arm, keeps_limits }
 import ./contest { most_lost }
 import ./corridor { Corridor }
 import ./geometry { Pose }
 import ./goal { miss }
 import ./leg { is_clear_leg, leg_contact }
+import ./path { Path }
 import ./resolution { is_on_steps, nearest_steps, steps_toward }
 import ./route { route_time }
 import ./shelf { Contact, Shelf }

@@ -1,16 +1,18 @@
 // Chooses a grasp's route. approach.stet only proposes paths, and this module checks them.
-import ./approach { Path, follow }
+import ./approach { follow }
 import ./arm { Arm, keeps_limits }
-import ./choice { finish, has_gone_round, limit_slack, nearest_turns }
+import ./choice { finish }
 import ./contest { Contest }
 import ./corridor { Corridor }
 import ./goal { miss }
 import ./judge { Judge }
 import ./leg { is_clear_leg, is_plainly_blocked, leg_contact }
+import ./path { Path }
 import ./resolution { is_on_steps, is_rounded_from, nearest_steps }
 import ./route { Route, RouteOutcome, RouteReason, has_clear_legs, route_time, time_of_legs }
 import ./shelf { Shelf }
 import ./straight { go_straight }
+import ./turns { has_gone_round, limit_slack, nearest_turns, other_ways_round, turned_toward }
 
 // How far a last pose is taken to move, at most, when it's given steps nearby. It's usually one.
 const nearby_steps = 16.0
@@ -156,7 +158,7 @@ fn Router.paths_to(self, corridor: Corridor, end: [F64]) -> List<Path> {
     invariant every angles in held_ends { angles.size == @arm.links.size }
 
     near = nearest_turns(@arm, end, origin.angles, limit_slack(@arm, corridor.tolerance))
-    if free.turned_toward(@arm, origin.angles) is some(Path { poses })
+    if turned_toward(@arm, free, origin.angles) is some(Path { poses })
         and not has_gone_round(near, poses[poses.size - 1]) {
       continue
     }
@@ -246,7 +248,7 @@ fn Router.offer(
         contest.enter(@route_along(grasp, origin, path), unrounded)
       } else if is_nearest {
         slack = limit_slack(@arm, judge.corridor.tolerance)
-        for other in proposed.other_ways_round(@arm, origin.angles, slack) {
+        for other in other_ways_round(@arm, proposed, origin.angles, slack) {
           instead.push(@candidate(origin, other, is_nearest: false))
         }
       }
@@ -284,7 +286,7 @@ fn Router.nearest(self, origin: Origin, path: Path) -> Candidate? {
 
   claim if result is some(candidate) { candidate.path.keeps_limits(@arm) }
 
-  @candidate(origin, try path.turned_toward(@arm, origin.angles), is_nearest: true)
+  @candidate(origin, try turned_toward(@arm, path, origin.angles), is_nearest: true)
 }
 
 fn Router.candidate(self, origin: Origin, take path: Path, is_nearest: Bool) -> Candidate {
@@ -325,7 +327,7 @@ fn Router.reason(self, paths: [Path], edit judge: Judge) -> RouteReason {
 
   var reason = RouteReason.approach_stalled
   for proposed in paths {
-    turned = proposed.turned_toward(@arm, @from) else continue
+    turned = turned_toward(@arm, proposed, @from) else continue
     for rounded in judge.on_steps(turned) {
       match judge.verdict(rounded) {
         :clear(path) => if leg_contact(@arm, @shelf, @from, path.poses[0]) is some(contact) {
@@ -333,7 +335,7 @@ fn Router.reason(self, paths: [Path], edit judge: Judge) -> RouteReason {
         }
 
         :bowed(straight) => if reason is not :swing_blocked(_) {
-          if straight.turned_toward(@arm, @from) is some(path)
+          if turned_toward(@arm, straight, @from) is some(path)
               and leg_contact(@arm, @shelf, @from, path.poses[0]) is some(on_swing) {
             reason = :swing_blocked(on_swing)
           }

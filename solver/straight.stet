@@ -2,11 +2,12 @@
 //
 // approach.stet makes each leg as long as the tolerance and the sway allow, so its legs may bow
 // into a box that the straight way clears. Here they're short, and shorter still beside a box.
-import ./approach { Path, Step, brought_on_course, short_stride, step_back, steps }
+import ./approach { Step, brought_on_course, short_stride, step_back, steps }
 import ./arm { Arm, keeps_limits }
 import ./corridor { Corridor }
 import ./geometry { Point, Pose }
 import ./leg { drifts, leg_contact }
+import ./path { Path }
 import ./shelf { Shelf }
 
 // The most that a leg's joints turn in all, in radians. A longer search could end with the wrist or

@@ -1,11 +1,13 @@
 // Backing the hand out from a grasp to its stand-off.
 import math { tau }
 import vectors { vec3 }
-import ../solver/approach { Path, follow }
+import ../solver/approach { follow }
 import ../solver/arm { Arm }
 import ../solver/corridor { Corridor, Sway }
 import ../solver/geometry { offset }
 import ../solver/goal { Tolerance, miss }
+import ../solver/path { Path }
+import ../solver/turns { turned_toward }
 import ./helpers/samples { flat_arm, flat_link }
 import ./model
 
@@ -68,11 +70,11 @@ test "a joint takes the nearest turn that keeps the whole path within its limits
   (middle, origin, turns) =
     each((0.2, 3.0, 0.0), (0.2, 4.0, 1.0), (0.2, -99.0, -1.0), (0.8, 7.0, 0.0))
   path = Path { poses: [[0.1], [middle], [0.3]] }
-  expect path.turned_toward(arm, [origin])?.poses
+  expect turned_toward(arm, path, [origin])?.poses
     == path.poses.map(pose => pose.map(angle => angle + turns * tau))
 }
 
 test "a path that no turn keeps within the limits isn't unwound halfway" {
   arm = Arm.new([flat_link(0.0, 0.0, tau)], offset(1.0, 0.0, 0.0))
-  expect Path { poses: [[-0.1], [0.1]] }.turned_toward(arm, [0.0]) is none
+  expect turned_toward(arm, Path { poses: [[-0.1], [0.1]] }, [0.0]) is none
 }

@@ -4,13 +4,13 @@
 import math { pi, tau }
 import reach { Arm, Failure, Move, Options, Plan, Pose, Reason, Shelf, Stall, Tolerance }
 import ../solver/chain { Chain, Joint, LanePose }
-import ../solver/choice { limit_slack }
 import ../solver/descent { Attempt, Limits, descend }
 import ../solver/envelope { Envelope }
 import ../solver/geometry { normalized }
 import ../solver/goal { miss }
 import ../solver/resolution { steps_toward }
 import ../solver/starts { starting_poses }
+import ../solver/turns { limit_slack }
 
 type Outcome = found(List<F64>) | failed(Reason)
 
