@@ -22,7 +22,8 @@ import ./solver/envelope { Envelope, is_ordinary_arm, no_angles_reach, too_far_i
 import ./solver/geometry { normalized }
 import ./solver/goal
 import ./solver/plan { Outcome, mentions, rank }
-import ./solver/resolution { allows_a_step, is_on_steps }
+import ./solver/rounding/move { move_on_steps }
+import ./solver/rounding/pose { allows_a_step, is_on_steps }
 import ./solver/route as routes { RouteOutcome, answers, has_clear_legs, rank_routes, time_of_legs }
 import ./solver/router { Router }
 import ./solver/shelf as shelves
@@ -364,7 +365,7 @@ pub fn plan_routes(
       :failed(reason) => RouteOutcome.failed(:no_move(reason))
       :found(angles, _) => {
         grasp = normalized(grasps[i]) else never
-        rounded = request.on_steps(grasp, :found(angles), resolution)
+        rounded = move_on_steps(request, grasp, :found(angles), resolution)
         if outcome_of(arm, from, rounded) is :failed(reason) {
           return RouteOutcome.failed(:no_move(reason))
         }
@@ -491,7 +492,7 @@ fn batch_outcomes(
       :bad_pose => :failed(:bad_pose)
       :too_far(distance) => :failed(:out_of_reach(distance))
       :possible(target) => {
-        choice = request.on_steps(target, choices.pop() else never, resolution)
+        choice = move_on_steps(request, target, choices.pop() else never, resolution)
         outcome_of(request.arm, request.from, choice)
       }
     })

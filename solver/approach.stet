@@ -6,7 +6,7 @@ import ./descent { Limits, descend }
 import ./geometry { Point, Pose }
 import ./goal { Tolerance, miss }
 import ./path { Path }
-import ./resolution { steps_toward }
+import ./rounding/pose { steps_meeting }
 
 // An approach is cut into this many steps, and each leg takes a whole number of them. An ordinary
 // leg takes a great many, but a fine sway or a nearly singular pose needs short ones.
@@ -116,12 +116,7 @@ pub fn Step.rounded(self, arm: Arm, corridor: Corridor, back: F64, resolution: F
   claim if result is some(step) { step.angles.size == arm.links.size }
 
   (waypoint, allowed) = (corridor.waypoint(back), allowed_at(corridor, back))
-  angles = try steps_toward(arm, waypoint, allowed, @angles, resolution)
-  if allowed.allows(miss(arm.posture(angles).hand, waypoint)) {
-    Step { ..self, angles }
-  } else {
-    none
-  }
+  Step { ..self, angles: try steps_meeting(arm, waypoint, allowed, @angles, resolution) }
 }
 
 // A pose on the way leaves half of the sway for the legs on either side of it.

@@ -4,9 +4,7 @@
 // a group. A target whose quickest is blocked then has its other arrivals checked.
 import masks { bitmask_x16 }
 import ./arm { Arm }
-import ./choice {
-  Choice, Stall, choose, clear_poses, examine_on_steps, hoped_time, is_valid, joints_at_limit,
-}
+import ./choice { Choice, Stall, choose, clear_poses, hoped_time, is_valid, joints_at_limit }
 import ./descent { Attempt, near_error }
 import ./geometry { Pose }
 import ./goal { Miss, Tolerance, miss }
@@ -17,7 +15,6 @@ import ./group {
 import ./group_contact { Obstacles, Scratch }
 import ./group_posture { angles_of, misses, place_links }
 import ./lanes { Attempts, Searcher }
-import ./resolution { is_on_steps }
 import ./retry { is_astray, retry }
 import ./row { LaneSet, width }
 import ./shelf { Contact, Shelf }
@@ -130,28 +127,6 @@ pub fn Request.all_poses(self, target: Pose) -> List<List<F64>> {
   var attempts = @searcher.attempts_at(@searcher.search([target]), 0)
   _ = @retry_near(target, none, edit attempts)
   clear_poses(@arm, @obstacles.shelf, @from, target, @tolerance, attempts)
-}
-
-// Puts a choice's angles on whole steps, if there's a resolution. If they then fail the check, the
-// target's other poses are tried, quickest first.
-pub fn Request.on_steps(self, target: Pose, take choice: Choice, resolution: F64?) -> Choice {
-  proved require @allows(target, choice)
-
-  claim @allows(target, result)
-  claim if result is :found(angles) { is_on_steps(angles, resolution) }
-
-  step = resolution else return choice
-  :found(move) = choice else return choice
-  var rounded = examine_on_steps(@arm, @obstacles.shelf, target, @tolerance, move, step)
-  if rounded is :found(_) { return rounded }
-
-  for angles in @all_poses(target).sorted_by(pose => @arm.travel_time(@from, pose)) {
-    other = examine_on_steps(@arm, @obstacles.shelf, target, @tolerance, angles, step)
-    if other is :found(_) { return other }
-    if other is :blocked(_) and rounded is :stalled(_) { rounded = other }
-  }
-
-  rounded
 }
 
 // Gives another try to each of a target's searches that stalled near it, and may improve on

@@ -5,7 +5,6 @@ import ./arm { Arm, keeps_limits }
 import ./descent { Attempt, Limits, descend, near_error }
 import ./geometry { Pose }
 import ./goal { Miss, Tolerance, miss }
-import ./resolution { is_on_steps, steps_toward }
 import ./shelf { Contact, Shelf }
 import ./turns { has_gone_round, is_near_a_limit, limit_slack, nearest_turns, slack_for }
 
@@ -177,7 +176,13 @@ pub fn hoped_time(arm: Arm, from: [F64], angles: [F64]) -> F64 {
   1.001 * arm.travel_time(from, angles)
 }
 
-fn examine(arm: Arm, shelf: Shelf, target: Pose, tolerance: Tolerance, angles: [F64]) -> Choice {
+pub fn examine(
+  arm: Arm,
+  shelf: Shelf,
+  target: Pose,
+  tolerance: Tolerance,
+  angles: [F64],
+) -> Choice {
   proved require keeps_limits(arm, angles)
 
   claim if result is :found(found) { is_valid(arm, shelf, target, tolerance, found) }
@@ -189,29 +194,6 @@ fn examine(arm: Arm, shelf: Shelf, target: Pose, tolerance: Tolerance, angles: [
   }
 
   if shelf.contact(arm, posture) is some(contact) { :blocked(contact) } else { :found(angles) }
-}
-
-// Rounds a pose to whole steps, and checks that in its place.
-pub fn examine_on_steps(
-  arm: Arm,
-  shelf: Shelf,
-  target: Pose,
-  tolerance: Tolerance,
-  angles: [F64],
-  step: F64,
-) -> Choice {
-  require angles.size == arm.links.size
-
-  claim if result is :found(found) {
-    is_valid(arm, shelf, target, tolerance, found) and is_on_steps(found, step)
-  }
-
-  rounded = steps_toward(arm, target, tolerance, angles, step) else {
-    off_by = miss(arm.posture(angles).hand, target)
-    return :stalled(Stall { miss: off_by, joints_at_limit: joints_at_limit(arm, angles) })
-  }
-
-  examine(arm, shelf, target, tolerance, rounded)
 }
 
 pub fn joints_at_limit(arm: Arm, angles: [F64]) -> List<Int> {

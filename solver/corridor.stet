@@ -7,6 +7,7 @@ import ./arm { Arm }
 import ./geometry { Point, Pose }
 import ./goal { Miss, Tolerance, gap_length, miss }
 import ./leg { part_way }
+import ./path { Path }
 
 // How much further than the tolerance the hand may stray during an approach. The defaults suit an
 // arm that's measured in meters.
@@ -65,6 +66,22 @@ pub fn Corridor.holds(self, arm: Arm, from: [F64], to: [F64]) -> Bool {
   }
 
   true
+}
+
+// True only if a path leads from the stand-off to the grasp, and stays inside all the way.
+pub fn Corridor.is_on_course(self, arm: Arm, path: Path) -> Bool {
+  proved require path.fits(arm)
+
+  claim if result { @is_followed(arm, path.poses, 0) }
+
+  poses = path.poses
+  for i in 1..poses.size {
+    if not @holds(arm, poses[i - 1], poses[i]) { return false }
+  }
+
+  first = miss(arm.posture(poses[0]).hand, @stand_off())
+  last = miss(arm.posture(poses[poses.size - 1]).hand, @grasp)
+  @tolerance.allows(first) and @tolerance.allows(last)
 }
 
 // The pose at `first` meets the stand-off, the last meets the grasp, and each leg between is

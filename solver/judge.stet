@@ -1,15 +1,10 @@
 // Puts one grasp's approaches on steps, and checks them as they will be driven. The swings from
 // many via poses lead to the same few approaches, so each answer is remembered.
-import ./approach { follow }
-import ./arm { Arm, keeps_limits }
-import ./contest { most_lost }
+import ./arm { Arm }
 import ./corridor { Corridor }
-import ./geometry { Pose }
-import ./goal { miss }
 import ./leg { is_clear_leg, leg_contact }
 import ./path { Path }
-import ./resolution { is_on_steps, nearest_steps, steps_toward }
-import ./route { route_time }
+import ./rounding/path as rounding { can_be_sent, paths_on_steps }
 import ./shelf { Contact, Shelf }
 import ./straight { go_straight }
 
@@ -45,10 +40,6 @@ pub type Judge {
     every path in ways { can_be_sent(@arm, @resolution, path) }
   }
   claim every _, verdict in @verdicts { is_sound(@arm, @shelf, @corridor, @resolution, verdict) }
-
-pub spec fn can_be_sent(arm: Arm, resolution: F64?, path: Path) -> Bool {
-  path.keeps_limits(arm) and every pose in path.poses { is_on_steps(pose, resolution) }
-}
 
 pub spec fn is_sound(
   arm: Arm,
@@ -99,26 +90,10 @@ fn Judge.check(self, path: Path) -> Verdict {
     }
   }
 
-  if @is_on_course(path) { :clear(path) } else { :off_course }
+  if @corridor.is_on_course(@arm, path) { :clear(path) } else { :off_course }
 }
 
-fn Judge.is_on_course(self, path: Path) -> Bool {
-  proved require path.fits(@arm)
-
-  claim if result { @corridor.is_followed(@arm, path.poses, 0) }
-
-  poses = path.poses
-  for i in 1..poses.size {
-    if not @corridor.holds(@arm, poses[i - 1], poses[i]) { return false }
-  }
-
-  first = miss(@arm.posture(poses[0]).hand, @corridor.stand_off())
-  last = miss(@arm.posture(poses[poses.size - 1]).hand, @corridor.grasp)
-  @corridor.tolerance.allows(first) and @corridor.tolerance.allows(last)
-}
-
-// Returns the ways found to put a path on whole steps and stay on course, if there's a resolution.
-// A turn isn't a whole number of steps, so the joints have to be at their chosen turns already.
+// Returns a path's ways on whole steps, or the path itself if there's no resolution.
 pub fn Judge.on_steps(edit self, path: Path) -> List<Path> {
   proved require path.keeps_limits(@arm)
 
@@ -127,58 +102,7 @@ pub fn Judge.on_steps(edit self, path: Path) -> List<Path> {
   step = @resolution else return [path]
   key = key_of(path)
   if @roundings.get(key) is some(known) { return known }
-  ways = @round(path, step)
+  ways = paths_on_steps(@arm, @corridor, path, step)
   @roundings[key] = ways
   ways
-}
-
-fn Judge.round(self, path: Path, step: F64) -> List<Path> {
-  proved require path.fits(@arm)
-
-  claim every rounded in result { can_be_sent(@arm, step, rounded) }
-
-  if @nearest_path(path, step) is some(nearest) { return [nearest] }
-
-  last = path.poses[path.poses.size - 1]
-  end = @steps_meeting(@corridor.grasp, last, step) else return []
-  if path.poses.size == 1 { return [Path { poses: [end] }] }
-
-  // Its legs may have left no room for rounding, so it's followed again, a rounded pose at a time.
-  var ways = List<Path>()
-  first = path.poses[0]
-  if follow(@arm, @corridor, end, :every_joint, step) is some(followed)
-      and @nearest_path(followed, step) is some(again) {
-    ways.push(again)
-    detour = route_time(@arm, first, again.poses) - route_time(@arm, first, path.poses)
-    if detour <= most_lost { return ways }
-  }
-
-  // That stalled, or led somewhere else. So the path also counts with just its ends moved, since
-  // they have no sway to spare.
-  var nudged = copy path
-  nudged.poses[0] = @steps_meeting(@corridor.stand_off(), first, step) else return ways
-  nudged.poses[path.poses.size - 1] = end
-  if @nearest_path(nudged, step) is some(rounded) { ways.push(rounded) }
-  ways
-}
-
-// Returns steps near a pose that meet its target, if it finds any.
-fn Judge.steps_meeting(self, target: Pose, pose: [F64], step: F64) -> List<F64>? {
-  proved require pose.size == @arm.links.size
-
-  claim if result is some(steps) { keeps_limits(@arm, steps) and is_on_steps(steps, step) }
-
-  rounded = try steps_toward(@arm, target, @corridor.tolerance, pose, step)
-  if @corridor.tolerance.allows(miss(@arm.posture(rounded).hand, target)) { rounded } else { none }
-}
-
-// Rounds each pose to the nearest steps, and returns none if the path then goes off course.
-fn Judge.nearest_path(self, path: Path, step: F64) -> Path? {
-  proved require path.fits(@arm)
-
-  claim if result is some(nearest) { can_be_sent(@arm, step, nearest) }
-
-  var rounded = Path { poses: [] }
-  for pose in path.poses { rounded.poses.push(try nearest_steps(@arm, pose, step)) }
-  if @is_on_course(rounded) { rounded } else { none }
 }

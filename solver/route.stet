@@ -2,7 +2,7 @@
 import ./arm { Arm }
 import ./leg { is_clear_leg }
 import ./plan { Reason }
-import ./resolution { is_rounded_from }
+import ./rounding/pose { is_rounded_from }
 import ./shelf { Contact, Shelf }
 
 pub data Route {

@@ -8,7 +8,7 @@ import ./goal { miss }
 import ./judge { Judge }
 import ./leg { is_clear_leg, is_plainly_blocked, leg_contact }
 import ./path { Path }
-import ./resolution { is_on_steps, is_rounded_from, nearest_steps }
+import ./rounding/pose { is_on_steps, is_rounded_from, nearest_steps }
 import ./route { Route, RouteOutcome, RouteReason, has_clear_legs, route_time, time_of_legs }
 import ./shelf { Shelf }
 import ./straight { go_straight }
@@ -79,6 +79,7 @@ pub fn Router.new(
 
   var origins: List<Origin> = [Origin { via: none, angles: from }]
   for i, taught in via {
+    // A joint with no step was refused, but `nearest_steps` says why it can still find none.
     var angles = copy taught
     if resolution is some(step) { angles = nearest_steps(arm, taught, step) else continue }
     if leg_contact(arm, shelf, from, angles) is none { origins.push(Origin { via: i, angles }) }

@@ -2,7 +2,7 @@
 import math { pi }
 import random
 import reach { Arm, Options, Pose, Shelf, Tolerance, plan_routes, solve }
-import ./helpers/checks { only_route }
+import ./helpers/checks { only_reason, only_route }
 import ./helpers/example { arm_of, box, link, no_approach }
 
 // Returns why both calls refuse a request, or none if neither does.
@@ -71,4 +71,15 @@ test "every other reason for refusing comes first" {
 
   // This is the last of the reasons for a route.
   expect plan_routes(arm, shelf, from, grasps, no_approach, options: options) fails :from_touches(_)
+}
+
+test "a grasp stalls if its joint has steps, but counting them underflows" {
+  (arm, from) = (arm_of([link(0.0, 1e-300, F64.infinity())]), [1e-300])
+  grasps = [arm.posture(from).hand]
+  var options = Options { starts: 1 }
+  expect solve(arm, Shelf.new([]), from, grasps, options).moves[0].angles == from
+
+  options.resolution = 1e100
+  plan = plan_routes(arm, Shelf.new([]), from, grasps, no_approach, [from], options: options)
+  expect only_reason(plan) is :no_move(:stalled(stall)) and stall.miss.distance == 0.0
 }

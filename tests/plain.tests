@@ -8,7 +8,7 @@ import ../solver/descent { Attempt, Limits, descend }
 import ../solver/envelope { Envelope }
 import ../solver/geometry { normalized }
 import ../solver/goal { miss }
-import ../solver/resolution { steps_toward }
+import ../solver/rounding/pose { steps_toward }
 import ../solver/starts { starting_poses }
 import ../solver/turns { limit_slack }
 

@@ -2,7 +2,7 @@
 import random
 import ../solver/arm { Arm }
 import ../solver/geometry { offset }
-import ../solver/resolution { nearest_steps }
+import ../solver/rounding/pose { nearest_steps }
 import ./helpers/checks { expect_on_steps }
 import ./helpers/samples { between, flat_link }
 

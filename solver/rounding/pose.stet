@@ -1,9 +1,10 @@
-// A controller may only take angles that are whole steps from zero. This module proposes such
-// angles for a pose. Rounding moves the arm, so its callers have to check the pose again.
-import ./arm { Arm, Link, keeps_limits }
-import ./descent { descend }
-import ./geometry { Pose }
-import ./goal { Tolerance, miss }
+// A controller may only take angles that are whole steps from zero. This folder puts angles on such
+// steps: one pose's here, a grasp's move in move.stet, and an approach in path.stet. Rounding moves
+// the arm, so a rounded pose has to be checked again.
+import ../arm { Arm, Link, keeps_limits }
+import ../descent { descend }
+import ../geometry { Pose }
+import ../goal { Tolerance, miss }
 
 // How far an angle may be from a whole number of steps, as a share of itself. A limit of 0.7 is 70
 // steps of 0.01, though in F64 their product is a little more.
@@ -59,7 +60,8 @@ pub spec fn is_rounded_from(arm: Arm, pose: [F64], angles: [F64], resolution: F6
   }
 }
 
-// Returns none if there's a joint whose limits allow no step.
+// Returns none if no step is found for some joint. A request is refused if a joint's limits allow
+// none, but that doesn't rule this out: with extreme numbers, the count of steps can underflow.
 pub fn nearest_steps(arm: Arm, angles: [F64], step: F64) -> List<F64>? {
   require angles.size == arm.links.size
 
@@ -112,6 +114,22 @@ pub fn steps_toward(
   }
 
   best
+}
+
+// Returns steps near a pose that meet its target, if it finds any.
+pub fn steps_meeting(
+  arm: Arm,
+  target: Pose,
+  tolerance: Tolerance,
+  angles: [F64],
+  step: F64,
+) -> List<F64>? {
+  require angles.size == arm.links.size
+
+  claim if result is some(rounded) { keeps_limits(arm, rounded) and is_on_steps(rounded, step) }
+
+  rounded = try steps_toward(arm, target, tolerance, angles, step)
+  if tolerance.allows(miss(arm.posture(rounded).hand, target)) { rounded } else { none }
 }
 
 // Returns how much of the tolerance a pose uses, in distance or in angle, whichever is more.
