@@ -10,3 +10,9 @@ pub spec fn Path.fits(self, arm: Arm) -> Bool {
 pub spec fn Path.keeps_limits(self, arm: Arm) -> Bool {
   @fits(arm) and every pose in @poses { keeps_limits(arm, pose) }
 }
+
+pub fn Path.end(self) -> [F64] {
+  proved require @poses.size > 0
+
+  @poses[@poses.size - 1]
+}

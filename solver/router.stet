@@ -5,8 +5,8 @@ import ./choice { finish }
 import ./contest { Contest }
 import ./corridor { Corridor }
 import ./goal { miss }
-import ./judge { Judge }
 import ./leg { is_clear_leg, is_plainly_blocked, leg_contact }
+import ./memo { Memo }
 import ./path { Path }
 import ./rounding/pose { is_on_steps, is_rounded_from, nearest_steps }
 import ./route { Route, RouteOutcome, RouteReason, has_clear_legs, route_time, time_of_legs }
@@ -105,8 +105,8 @@ pub fn Router.route_to(self, grasp: Int, corridor: Corridor, ends: [List<F64>]) 
     if found.is_empty() { stalled.push(end) } else { paths.append(found) }
   }
 
-  var judge = Judge.new(@arm, @shelf, corridor, @resolution)
-  outcome = @outcome(grasp, paths, edit judge)
+  var memo = Memo.new(@arm, @shelf, corridor, @resolution)
+  outcome = @outcome(grasp, paths, edit memo)
   if outcome is not :failed(:approach_blocked(_)) { return outcome }
 
   // A search may have stalled only because the hand was let stray so far. That's rare, and slow to
@@ -118,23 +118,23 @@ pub fn Router.route_to(self, grasp: Int, corridor: Corridor, ends: [List<F64>]) 
     }
   }
 
-  if straight.is_empty() { outcome } else { @outcome(grasp, paths + straight, edit judge) }
+  if straight.is_empty() { outcome } else { @outcome(grasp, paths + straight, edit memo) }
 }
 
-fn Router.outcome(self, grasp: Int, paths: [Path], edit judge: Judge) -> RouteOutcome {
-  proved require @can_use(judge), every path in paths { path.fits(@arm) }
+fn Router.outcome(self, grasp: Int, paths: [Path], edit memo: Memo) -> RouteOutcome {
+  proved require @can_use(memo), every path in paths { path.fits(@arm) }
 
-  claim if result is :found(route) { route.grasp == grasp and @allows(judge.corridor, route) }
+  claim if result is :found(route) { route.grasp == grasp and @allows(memo.corridor, route) }
   claim result is not :failed(:no_move(_))
 
-  route = @quickest(grasp, paths, edit judge) else return :failed(@reason(paths, edit judge))
+  route = @quickest(grasp, paths, edit memo) else return :failed(@reason(paths, edit memo))
   :found(route)
 }
 
-spec fn Router.can_use(self, judge: Judge) -> Bool {
-  identical(judge.arm, @arm)
-    and identical(judge.shelf, @shelf)
-    and identical(judge.resolution, @resolution)
+spec fn Router.can_use(self, memo: Memo) -> Bool {
+  identical(memo.arm, @arm)
+    and identical(memo.shelf, @shelf)
+    and identical(memo.resolution, @resolution)
 }
 
 // If the arm is at the stand-off already, it can go straight in, perhaps to a pose that none of the
@@ -177,14 +177,14 @@ fn Router.paths_to(self, corridor: Corridor, end: [F64]) -> List<Path> {
   paths
 }
 
-fn Router.quickest(self, grasp: Int, paths: [Path], edit judge: Judge) -> Route? {
-  proved require @can_use(judge), every path in paths { path.fits(@arm) }
+fn Router.quickest(self, grasp: Int, paths: [Path], edit memo: Memo) -> Route? {
+  proved require @can_use(memo), every path in paths { path.fits(@arm) }
 
-  claim if result is some(route) { route.grasp == grasp and @allows(judge.corridor, route) }
+  claim if result is some(route) { route.grasp == grasp and @allows(memo.corridor, route) }
 
   var contest = Contest.new()
   for origin in @origins {
-    invariant @has_checked(grasp, judge.corridor, contest)
+    invariant @has_checked(grasp, memo.corridor, contest)
 
     contest.next_origin()
     var waiting = List<Candidate>()
@@ -200,7 +200,7 @@ fn Router.quickest(self, grasp: Int, paths: [Path], edit judge: Judge) -> Route?
       // Once one is clear, the slower needn't be checked. In F32, times that tie keep their order.
       waiting.sort_by(next => F32(next.unrounded))
       for candidate in replace(edit waiting, []) {
-        waiting.append(@offer(grasp, origin, candidate, edit judge, edit contest))
+        waiting.append(@offer(grasp, origin, candidate, edit memo, edit contest))
       }
     }
   }
@@ -219,14 +219,14 @@ fn Router.offer(
   grasp: Int,
   origin: Origin,
   candidate: Candidate,
-  edit judge: Judge,
+  edit memo: Memo,
   edit contest: Contest,
 ) -> List<Candidate> {
-  proved require @can_use(judge), @has_checked(grasp, judge.corridor, contest)
+  proved require @can_use(memo), @has_checked(grasp, memo.corridor, contest)
   proved require is_origin(@arm, @shelf, @from, @via, @resolution, origin)
   proved require candidate.path.keeps_limits(@arm)
 
-  claim @has_checked(grasp, judge.corridor, contest)
+  claim @has_checked(grasp, memo.corridor, contest)
   claim every next in result { next.path.keeps_limits(@arm) }
 
   Candidate { path: proposed, unrounded, is_nearest } = candidate
@@ -239,28 +239,30 @@ fn Router.offer(
   }
 
   var instead = List<Candidate>()
-  for rounded in judge.on_steps(proposed) {
-    invariant @has_checked(grasp, judge.corridor, contest)
+  for rounded in memo.on_steps(proposed) {
+    invariant @has_checked(grasp, memo.corridor, contest)
     invariant every next in instead { next.path.keeps_limits(@arm) }
 
     if not contest.wants(@time_along(origin, rounded), unrounded) { continue }
-    match judge.verdict(rounded) {
+    match memo.verdict(rounded) {
       :clear(path) => if @can_swing(origin.angles, path.poses[0]) {
         contest.enter(@route_along(grasp, origin, path), unrounded)
       } else if is_nearest {
-        slack = limit_slack(@arm, judge.corridor.tolerance)
+        slack = limit_slack(@arm, memo.corridor.tolerance)
         for other in other_ways_round(@arm, proposed, origin.angles, slack) {
           instead.push(@candidate(origin, other, is_nearest: false))
         }
       }
 
-      :bowed(straight) => if not is_nearest {
-        instead.push(@candidate(origin, straight, is_nearest: false))
-      } else if @nearest(origin, straight) is some(turned) {
-        instead.push(turned)
+      :blocked(_) => if memo.straight_to(rounded.end()) is some(straight) {
+        if not is_nearest {
+          instead.push(@candidate(origin, straight, is_nearest: false))
+        } else if @nearest(origin, straight) is some(turned) {
+          instead.push(turned)
+        }
       }
 
-      :blocked(_) | :off_course => {}
+      :off_course => {}
     }
   }
 
@@ -321,28 +323,30 @@ fn Router.route_along(self, grasp: Int, origin: Origin, path: Path) -> Route {
 }
 
 // Says why none of these paths gave a route.
-fn Router.reason(self, paths: [Path], edit judge: Judge) -> RouteReason {
-  proved require @can_use(judge), every path in paths { path.fits(@arm) }
+fn Router.reason(self, paths: [Path], edit memo: Memo) -> RouteReason {
+  proved require @can_use(memo), every path in paths { path.fits(@arm) }
 
   claim result is not :no_move(_)
 
   var reason = RouteReason.approach_stalled
   for proposed in paths {
     turned = turned_toward(@arm, proposed, @from) else continue
-    for rounded in judge.on_steps(turned) {
-      match judge.verdict(rounded) {
+    for rounded in memo.on_steps(turned) {
+      match memo.verdict(rounded) {
         :clear(path) => if leg_contact(@arm, @shelf, @from, path.poses[0]) is some(contact) {
           return :swing_blocked(contact)
         }
 
-        :bowed(straight) => if reason is not :swing_blocked(_) {
-          if turned_toward(@arm, straight, @from) is some(path)
+        :blocked(contact) => if memo.straight_to(rounded.end()) is some(straight) {
+          if reason is not :swing_blocked(_)
+              and turned_toward(@arm, straight, @from) is some(path)
               and leg_contact(@arm, @shelf, @from, path.poses[0]) is some(on_swing) {
             reason = :swing_blocked(on_swing)
           }
+        } else if reason is :approach_stalled {
+          reason = :approach_blocked(contact)
         }
 
-        :blocked(contact) => if reason is :approach_stalled { reason = :approach_blocked(contact) }
         :off_course => {}
       }
     }

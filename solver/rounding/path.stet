@@ -20,7 +20,7 @@ pub fn paths_on_steps(arm: Arm, corridor: Corridor, path: Path, step: F64) -> Li
 
   if nearest_path(arm, corridor, path, step) is some(nearest) { return [nearest] }
 
-  (first, last) = (path.poses[0], path.poses[path.poses.size - 1])
+  (first, last) = (path.poses[0], path.end())
   end = steps_meeting(arm, corridor.grasp, corridor.tolerance, last, step) else return []
   if path.poses.size == 1 { return [Path { poses: [end] }] }
 
