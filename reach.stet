@@ -26,6 +26,7 @@ import ./solver/rounding/move { move_on_steps }
 import ./solver/rounding/pose { allows_a_step, is_on_steps }
 import ./solver/route as routes { RouteOutcome, answers, has_clear_legs, rank_routes, time_of_legs }
 import ./solver/router { Router }
+import ./solver/selection { route_to }
 import ./solver/shelf as shelves
 import ./solver/starts { starting_poses }
 
@@ -374,7 +375,7 @@ pub fn plan_routes(
 
         // A move may come from a search that F32 couldn't see had arrived.
         ends.push_unique(angles)
-        router.route_to(i, Corridor { grasp, approach, tolerance, sway }, ends)
+        route_to(router, i, Corridor { grasp, approach, tolerance, sway }, ends)
       }
     }
   }))

@@ -41,6 +41,9 @@ pub fn Contest.wants(self, seconds: F64, unrounded: F64) -> Bool {
   @would_favor(seconds, unrounded) or is_quicker(seconds, @quickest?.seconds)
 }
 
+// False if no route would be wanted whose times, before rounding and after, are both at least this.
+pub fn Contest.might_want(self, least: F64) -> Bool { @wants(seconds: least, unrounded: least) }
+
 pub fn Contest.enter(edit self, route: Route, unrounded: F64) {
   if @would_favor(route.seconds, unrounded) {
     (@favorite, @favorite_unrounded) = (route, unrounded)

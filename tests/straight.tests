@@ -4,6 +4,7 @@ import reach { Contact, Options, Sway, Tolerance, offset, plan_routes }
 import ../bench/picks
 import ../solver/corridor { Corridor }
 import ../solver/router { Router }
+import ../solver/selection { route_to }
 import ./helpers/checks { only_reason, only_route }
 import ./helpers/example { arm_of, forward, slot }
 import ./helpers/request { Request }
@@ -49,7 +50,7 @@ fn is_never_blocked(edit rng: Rng, tunnel: Tunnel) -> Bool {
     (sway, tolerance) = (any_sway(edit rng), any_tolerance(edit rng))
     off_by = [0.0, 0.5, 0.9999][rng.below(3)] * tolerance.distance
     grasp = displaced(edit rng, tunnel.arm.posture(last).hand, off_by, 0.0)
-    outcome = router.route_to(0, Corridor { grasp, approach: forward, tolerance, sway }, ends)
+    outcome = route_to(router, 0, Corridor { grasp, approach: forward, tolerance, sway }, ends)
     if outcome is :failed(:approach_blocked(_)) { return false }
   }
 
