@@ -1,7 +1,8 @@
 // Makes choice.stet's choice for a batch of targets, checking a group of poses at a time.
 //
 // Most targets are settled by their quickest arrival, so those are checked first, eight targets to
-// a group. A target whose quickest is blocked then has its other arrivals checked.
+// a group. A target whose quickest is blocked then has its other arrivals checked. Only the targets
+// that `slow_work` picks out go on to plain F64 code.
 import masks { bitmask_x16 }
 import ./arm { Arm }
 import ./choice { Choice, Stall, choose, clear_poses, hoped_time, is_valid, joints_at_limit }
@@ -76,55 +77,96 @@ pub fn Request.choose_all(self, targets: [Pose]) -> List<Choice> {
   claim every i, choice in result { @allows(targets[i], choice) }
 
   var checker = Checker.new(@arm)
-  hopeless = @always_blocked(targets, edit checker)
-  attempts = @searcher.search(targets, hopeless)
+  always_blocked = @always_blocked(targets, edit checker)
+  attempts = @searcher.search(targets, always_blocked)
   times = @travel_times(attempts)
   firsts = @first_candidates(attempts, times, targets.size)
 
   var choices = checker.examine_each(self, attempts, targets, firsts)
   for i, edit choice in choices {
-    // Whatever replaces a choice has been checked too.
     invariant every j in 0..choices.size { @allows(targets[j], choices[j]) }
 
-    has_arrived = attempts.has_arrived(firsts[i])
-    came_near = @searcher.stalled_within(attempts, i, @near_error)
-    if not (has_arrived or came_near) { continue }
-    if choice is :blocked(_) {
-      if hopeless[i] { continue }
-      others = @other_arrivals(attempts, times, i, firsts[i])
-      if checker.first_unblocked(self, attempts, targets[i], others) is some(unblocked) {
-        choice = unblocked
-      }
-    }
+    if choice is not :blocked(_) or always_blocked[i] { continue }
+    others = @other_arrivals(attempts, times, i, firsts[i])
+    choice = checker.first_unblocked(self, attempts, targets[i], others) else continue
+  }
 
-    // A pose that arrived in F32 and misses in F64 has to be finished, and so may one that's
-    // brought back to a limit. That's left to plain code, as a retry is. It may fail, so it needs
-    // the searches that were skipped.
-    needs_finishing = has_arrived and (choice is :stalled(_) or @has_overshot(attempts, i, choice))
-    if not (needs_finishing or came_near) { continue }
-    var own = if hopeless[i] {
-      @searcher.attempts_at(@searcher.search([targets[i]]), 0)
+  for i, edit choice in choices {
+    invariant every j in 0..choices.size { @allows(targets[j], choices[j]) }
+
+    work = @slow_work(attempts, i, firsts[i], choice) else continue
+
+    // A target that's always blocked had its searches stopped at the first arrival. That one may
+    // fail in F64, so they're all run now.
+    own = if always_blocked[i] {
+      @search_alone(targets[i])
     } else {
       @searcher.attempts_at(attempts, i)
     }
 
-    if needs_finishing {
-      choice = choose(@arm, @obstacles.shelf, @from, targets[i], @tolerance, own)
-    }
-
-    if @retry_near(targets[i], choice, edit own) {
-      choice = choose(@arm, @obstacles.shelf, @from, targets[i], @tolerance, own)
-    }
+    @choose_slowly(targets[i], work, own, edit choice)
   }
 
   choices
+}
+
+// What's left to do for a target in plain F64.
+type SlowWork = finish_and_retry | retry
+
+// Returns none if the groups have settled a target. `first` is its first candidate.
+fn Request.slow_work(
+  self,
+  attempts: Attempts,
+  target: Size,
+  first: Size,
+  choice: Choice,
+) -> SlowWork? {
+  proved require attempts.has_shape(attempts.arrived.size, @arm.links.size), attempts.has(first)
+  proved require (target + 1) * @searcher.blocks_each() <= attempts.arrived.size
+  proved require if choice is :found(angles) { angles.size == @arm.links.size }
+
+  // A pose that arrived in F32 has to be finished if it misses in F64, or is brought back to a
+  // limit.
+  if attempts.has_arrived(first)
+      and (choice is :stalled(_) or @has_overshot(attempts, target, choice)) {
+    return :finish_and_retry
+  }
+
+  // A search that stalled nearby may yet come within the tolerance.
+  if @searcher.stalled_within(attempts, target, @near_error) { :retry } else { none }
+}
+
+fn Request.choose_slowly(
+  self,
+  target: Pose,
+  work: SlowWork,
+  take attempts: List<Attempt>,
+  edit choice: Choice,
+) {
+  proved require @allows(target, choice), attempts.size == @starts.size
+  proved require every attempt in attempts { attempt.angles.size == @arm.links.size }
+
+  claim @allows(target, choice)
+
+  if work is :finish_and_retry {
+    choice = choose(@arm, @obstacles.shelf, @from, target, @tolerance, attempts)
+  }
+
+  if @retry_near(target, choice, edit attempts) {
+    choice = choose(@arm, @obstacles.shelf, @from, target, @tolerance, attempts)
+  }
+}
+
+// Runs all of one target's searches, and returns where each ended.
+fn Request.search_alone(self, target: Pose) -> List<Attempt> {
+  @searcher.attempts_at(@searcher.search([target]), 0)
 }
 
 // Returns every clear pose that a target's searches find. No retry is skipped for being too slow.
 pub fn Request.all_poses(self, target: Pose) -> List<List<F64>> {
   claim every angles in result { angles.size == @arm.links.size }
 
-  var attempts = @searcher.attempts_at(@searcher.search([target]), 0)
+  var attempts = @search_alone(target)
   _ = @retry_near(target, none, edit attempts)
   clear_poses(@arm, @obstacles.shelf, @from, target, @tolerance, attempts)
 }
@@ -157,16 +199,16 @@ fn Request.retry_near(self, target: Pose, choice: Choice?, edit attempts: [Attem
 
 // Returns whether each target is known to block every pose that reaches it, in the same way.
 fn Request.always_blocked(self, targets: [Pose], edit checker: Checker) -> List<Bool> {
-  var hopeless = List.filled(targets.size, false)
+  var is_blocked = List.filled(targets.size, false)
   for first in 0..targets.size by group_size {
     count = min(group_size, targets.size - first)
     checker.targets.put_all(targets[first..first + count])
     members = Members((1 << count) - 1)
     blocked = @wrist.always_blocked(@obstacles, checker.targets, members, edit checker.scratch)
-    for k in 0..count { hopeless[first + k] = has_member(blocked, k) }
+    for k in 0..count { is_blocked[first + k] = has_member(blocked, k) }
   }
 
-  hopeless
+  is_blocked
 }
 
 // Returns the angle that a joint is sent to, for one that a lane ended at.
