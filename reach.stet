@@ -12,23 +12,20 @@ must be proved
 must not panic
 must terminate
 
-import parallel
 import ./solver/arm as arms { is_travel_time, keeps_limits }
 import ./solver/batch { Request }
-import ./solver/choice { Choice, is_valid }
+import ./solver/choice { is_valid }
 import ./solver/corridor as corridors { Corridor }
-import ./solver/dealing { deal, gather }
 import ./solver/envelope { Envelope, is_ordinary_arm, no_angles_reach, too_far_is_unreachable }
 import ./solver/geometry { normalized }
 import ./solver/goal
-import ./solver/plan { Outcome, mentions, rank }
-import ./solver/rounding/move { move_on_steps }
-import ./solver/rounding/pose { allows_a_step, is_on_steps }
-import ./solver/route as routes { RouteOutcome, answers, has_clear_legs, rank_routes, time_of_legs }
+import ./solver/move_outcomes { find_moves }
+import ./solver/plan { mentions, rank }
+import ./solver/rounding/pose as rounding { allows_a_step, is_on_steps }
+import ./solver/route as routes { answers, has_clear_legs, rank_routes, time_of_legs }
+import ./solver/route_outcomes { find_routes }
 import ./solver/router { Router }
-import ./solver/selection { route_to }
 import ./solver/shelf as shelves
-import ./solver/starts { starting_poses }
 
 pub type Point = geometry.Point
 pub type Rotation = geometry.Rotation
@@ -69,10 +66,6 @@ pub data Options {
   // The size of one step, in radians, if every angle has to be a whole number of them from zero.
   resolution: F64? = none,
 }
-
-// A core takes on about this many blocks of searches at a time. With fewer, more of its lanes are
-// idle while a batch's last searches end, and with more, the cores finish further apart.
-const blocks_per_batch = 64
 
 // The number is the index of the first joint whose limits allow no step.
 pub type SolveError = bad_from | bad_tolerance | bad_resolution | no_step(Int)
@@ -227,8 +220,10 @@ pub fn solve(
   if not options.tolerance.is_well_formed() { fail :bad_tolerance }
   if is_bad_resolution(options.resolution) { fail :bad_resolution }
   if joint_with_no_step(arm, options.resolution) is some(i) { fail :no_step(i) }
+  if grasps.is_empty() { return Plan { moves: [], failures: [] } }
+
   proof too_far_is_unreachable(arm, options.tolerance)
-  rank(find_outcomes(arm, shelf, from, grasps, options))
+  rank(find_moves(request_for(arm, shelf, from, options), grasps, options.resolution))
 }
 
 // Finds the quickest route that it can to each grasp, on which the arm clears the shelf at every
@@ -354,31 +349,15 @@ pub fn plan_routes(
   if shelf.contact(arm, arm.posture(from)) is some(contact) { fail :from_touches(contact) }
   if joint_with_no_step(arm, resolution) is some(i) { fail :no_step(i) }
 
-  // Finding the moves is a small part of the work, so a grasp that has one is searched for again.
-  // A route is rounded as a whole, so it starts from a move that isn't.
   proof too_far_is_unreachable(arm, tolerance)
-  moves = find_outcomes(arm, shelf, from, grasps, Options { ..options, resolution: none })
-  starts = starting_poses(arm, from, options.starts, options.seed)
-  request = Request.new(arm, shelf, from, tolerance, starts, options.max_steps)
   router = Router.new(arm, shelf, from, via, resolution)
-  rank_routes(parallel.filled_by(grasps.size, i => {
-    match moves[i] {
-      :failed(reason) => RouteOutcome.failed(:no_move(reason))
-      :found(angles, _) => {
-        grasp = normalized(grasps[i]) else never
-        rounded = move_on_steps(request, grasp, :found(angles), resolution)
-        if outcome_of(arm, from, rounded) is :failed(reason) {
-          return RouteOutcome.failed(:no_move(reason))
-        }
+  rank_routes(find_routes(request_for(arm, shelf, from, options), router, grasps, approach, sway))
+}
 
-        var ends = request.all_poses(grasp)
+fn request_for(arm: Arm, shelf: Shelf, from: [F64], options: Options) -> Request {
+  proved require from.size == arm.links.size
 
-        // A move may come from a search that F32 couldn't see had arrived.
-        ends.push_unique(angles)
-        route_to(router, i, Corridor { grasp, approach, tolerance, sway }, ends)
-      }
-    }
-  }))
+  Request.new(arm, shelf, from, options.tolerance, options.starts, options.seed, options.max_steps)
 }
 
 fn has_an_angle_each(arm: Arm, angles: [F64]) -> Bool {
@@ -392,165 +371,4 @@ fn is_bad_resolution(resolution: F64?) -> Bool {
 fn joint_with_no_step(arm: Arm, resolution: F64?) -> Int? {
   step = try resolution
   arm.links.find_where(link => not allows_a_step(link, step))
-}
-
-fn find_outcomes(
-  arm: Arm,
-  shelf: Shelf,
-  from: [F64],
-  grasps: [Pose],
-  options: Options,
-) -> List<Outcome> {
-  require from.size == arm.links.size
-
-  claim result.size == grasps.size
-  claim every i, outcome in result {
-    is_sound(
-      arm,
-      shelf,
-      from,
-      options.tolerance,
-      options.resolution,
-      Envelope.new(arm, options.tolerance),
-      grasps[i],
-      outcome,
-    )
-  }
-
-  if grasps.is_empty() { return [] }
-  tolerance = options.tolerance
-  envelope = Envelope.new(arm, tolerance)
-  starts = starting_poses(arm, from, options.starts, options.seed)
-  request = Request.new(arm, shelf, from, tolerance, starts, options.max_steps)
-
-  blocks_each = min(request.searcher.blocks_each(), blocks_per_batch)
-  count = (grasps.size * blocks_each).ceil_div(blocks_per_batch)
-  batches = parallel.filled_by(count, i => {
-    batch_outcomes(request, envelope, deal(grasps, i, count), options.resolution)
-  })
-
-  gather(batches, grasps.size)
-}
-
-fn batch_outcomes(
-  request: Request,
-  envelope: Envelope,
-  grasps: [Pose],
-  resolution: F64?,
-) -> List<Outcome> {
-  claim result.size == grasps.size
-  spec shelf = request.obstacles.shelf
-  claim every i, outcome in result {
-    is_sound(
-      request.arm,
-      shelf,
-      request.from,
-      request.tolerance,
-      resolution,
-      envelope,
-      grasps[i],
-      outcome,
-    )
-  }
-
-  screened = grasps.map(grasp => screen(envelope, grasp))
-  targets = screened.filter_map(target_of)
-  var choices = request.choose_all(targets), outcomes = List<Outcome>()
-  choices.reverse()
-  outcomes.reserve(grasps.size)
-  for at, grasp in screened {
-    invariant outcomes.size == at and choices.size <= targets.size
-    invariant identical(
-      targets[targets.size - choices.size..],
-      screened[at..].filter_map(target_of),
-    )
-    invariant every i, choice in choices { request.allows(targets[targets.size - 1 - i], choice) }
-    invariant every i, outcome in outcomes {
-      is_sound(
-        request.arm,
-        shelf,
-        request.from,
-        request.tolerance,
-        resolution,
-        envelope,
-        grasps[i],
-        outcome,
-      )
-    }
-
-    prove if grasp is :possible(target) {
-      identical(
-        screened[at..].filter_map(target_of),
-        [target] + screened[at + 1..].filter_map(target_of),
-      )
-    }
-
-    prove if grasp is :possible(target) {
-      choices.size > 0 and identical(target, targets[targets.size - choices.size])
-    }
-
-    outcomes.push(match grasp {
-      :bad_pose => :failed(:bad_pose)
-      :too_far(distance) => :failed(:out_of_reach(distance))
-      :possible(target) => {
-        choice = move_on_steps(request, target, choices.pop() else never, resolution)
-        outcome_of(request.arm, request.from, choice)
-      }
-    })
-  }
-
-  outcomes
-}
-
-fn outcome_of(arm: Arm, from: [F64], take choice: Choice) -> Outcome {
-  proved require from.size == arm.links.size
-  proved require if choice is :found(angles) { angles.size == arm.links.size }
-
-  // No search can rule a grasp out.
-  claim result is not :failed(:out_of_reach(_))
-
-  match take choice {
-    :found(angles) => {
-      seconds = arm.travel_time(from, angles)
-      :found(angles, seconds)
-    }
-
-    :blocked(contact) => :failed(:blocked(contact))
-    :stalled(stall) => :failed(:stalled(stall))
-  }
-}
-
-spec fn is_sound(
-  arm: Arm,
-  shelf: Shelf,
-  from: [F64],
-  tolerance: Tolerance,
-  resolution: F64?,
-  envelope: Envelope,
-  grasp: Pose,
-  outcome: Outcome,
-) -> Bool {
-  match outcome {
-    :found(angles, seconds) => normalized(grasp) is some(target)
-      and is_valid(arm, shelf, target, tolerance, angles)
-      and is_on_steps(angles, resolution)
-      and from.size == arm.links.size
-      and identical(seconds, arm.travel_time(from, angles))
-    :failed(:bad_pose) => normalized(grasp) is none
-    :failed(:out_of_reach(_)) =>
-      normalized(grasp) is some(target) and envelope.shortfall(target) is not none
-    :failed(_) => true
-  }
-}
-
-// What can be said of a grasp before any search.
-type Screening = bad_pose | too_far(F64) | possible(Pose)
-
-fn target_of(grasp: Screening) -> Pose? {
-  if grasp is :possible(target) { target } else { none }
-}
-
-fn screen(envelope: Envelope, grasp: Pose) -> Screening {
-  target = normalized(grasp) else return :bad_pose
-  if envelope.shortfall(target) is some(distance) { :too_far(distance) } else { :possible(target) }
 }

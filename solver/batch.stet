@@ -19,6 +19,7 @@ import ./lanes { Attempts, Searcher }
 import ./retry { is_astray, retry }
 import ./row { LaneSet, width }
 import ./shelf { Contact, Shelf }
+import ./starts { starting_poses }
 import ./turns { limit_slack, nearest_turns, slack_for }
 import ./wrist { Wrist }
 
@@ -30,7 +31,7 @@ pub data Request {
   tolerance: Tolerance,
   slack: F64,
   near_error: F64,
-  starts: [List<F64>],
+  starts: List<List<F64>>,
   searcher: Searcher,
   wrist: Wrist,
 }
@@ -44,15 +45,16 @@ pub fn Request.new(
   shelf: Shelf,
   from: [F64],
   tolerance: Tolerance,
-  starts: [List<F64>],
+  start_count: Int,
+  seed: Int,
   max_adjustments: Int,
 ) -> Request {
-  require from.size == arm.links.size, starts.size > 0, max_adjustments >= 1
-  require starts.all(start => start.size == arm.links.size)
+  require from.size == arm.links.size, start_count >= 1, max_adjustments >= 1
 
   claim identical(result.arm, arm) and identical(result.obstacles.shelf, shelf)
   claim identical(result.from, from) and identical(result.tolerance, tolerance)
 
+  starts = starting_poses(arm, from, start_count, seed)
   Request {
     arm,
     obstacles: Obstacles.new(shelf),
@@ -60,8 +62,8 @@ pub fn Request.new(
     tolerance,
     slack: limit_slack(arm, tolerance),
     near_error: near_error(arm, tolerance),
-    starts,
     searcher: Searcher.new(arm, tolerance, starts, max_adjustments),
+    starts,
     wrist: Wrist.new(arm, shelf.clearance, tolerance),
   }
 }

@@ -3,7 +3,6 @@ import random
 import reach { Arm, Options, Pose, Shelf, Tolerance, solve }
 import ../solver/batch { Request }
 import ../solver/geometry { normalized }
-import ../solver/starts { starting_poses }
 import ./helpers/samples { any_angles, any_boxes, any_links, any_pose, displaced, flat_arm, post }
 
 fn all_poses(
@@ -13,8 +12,8 @@ fn all_poses(
   grasp: Pose,
   options: Options,
 ) -> List<List<F64>> {
-  starts = starting_poses(arm, from, options.starts, options.seed)
-  request = Request.new(arm, shelf, from, options.tolerance, starts, options.max_steps)
+  Options { tolerance, starts, seed, max_steps, .. } = options
+  request = Request.new(arm, shelf, from, tolerance, starts, seed, max_steps)
   request.all_poses(normalized(grasp) else panic("a bad pose"))
 }
 
