@@ -74,20 +74,24 @@ fn Selection.try_paths(edit self, paths: [Path]) {
   proved require every path in paths { path.fits(@router.arm) }
 
   router = @router
-  for origin in router.origins {
-    @contest.next_origin()
-    nearest = paths.filter_map(path => Candidate.nearest(router.arm, origin, path))
-    var round = @try_round(origin, nearest)
-    if origin.via is none {
-      round.setbacks.sort_by(((index, _)) => index)
-      for (_, setback) in round.setbacks { @direct_setbacks.push(setback) }
-    }
+  for origin in router.origins { @try_from(origin, paths) }
+}
 
-    for _ in 0..rounds_of_fallbacks {
-      invariant round.fits(router.arm)
+fn Selection.try_from(edit self, origin: Origin, paths: [Path]) {
+  proved require @router.has_origin(origin), every path in paths { path.fits(@router.arm) }
 
-      round = @try_round(origin, round.fallbacks)
-    }
+  @contest.next_origin()
+  nearest = paths.filter_map(path => Candidate.nearest(@router.arm, origin, path))
+  var round = @try_round(origin, nearest)
+  if origin.via is none {
+    round.setbacks.sort_by(((index, _)) => index)
+    for (_, setback) in round.setbacks { @direct_setbacks.push(setback) }
+  }
+
+  for _ in 0..rounds_of_fallbacks {
+    invariant round.fits(@router.arm)
+
+    round = @try_round(origin, round.fallbacks)
   }
 }
 
