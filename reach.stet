@@ -20,9 +20,10 @@ import ./solver/envelope { Envelope, is_ordinary_arm, no_angles_reach, too_far_i
 import ./solver/geometry { normalized }
 import ./solver/goal
 import ./solver/move_outcomes { find_moves }
-import ./solver/plan { mentions, rank }
+import ./solver/plan { mentions }
+import ./solver/ranking { rank_moves, rank_routes }
 import ./solver/rounding/pose as rounding { allows_a_step, is_on_steps }
-import ./solver/route as routes { answers, has_clear_legs, rank_routes, time_of_legs }
+import ./solver/route as routes { answers, has_clear_legs, time_of_legs }
 import ./solver/route_outcomes { find_routes }
 import ./solver/router { Router }
 import ./solver/shelf as shelves
@@ -223,7 +224,7 @@ pub fn solve(
   if grasps.is_empty() { return Plan { moves: [], failures: [] } }
 
   proof too_far_is_unreachable(arm, options.tolerance)
-  rank(find_moves(request_for(arm, shelf, from, options), grasps, options.resolution))
+  rank_moves(find_moves(request_for(arm, shelf, from, options), grasps, options.resolution))
 }
 
 // Finds the quickest route that it can to each grasp, on which the arm clears the shelf at every

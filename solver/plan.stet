@@ -48,57 +48,3 @@ pub type Outcome = found(List<F64>, F64) | failed(Reason)
 pub spec fn mentions(moves: [Move], failures: [Failure], grasp: Int) -> Int {
   moves.count(move => move.grasp == grasp) + failures.count(failure => failure.grasp == grasp)
 }
-
-// Makes a plan from an outcome for each grasp.
-pub fn rank(take outcomes: List<Outcome>) -> Plan {
-  spec given = old outcomes
-
-  claim result.moves.size + result.failures.size == given.size
-  claim every grasp in 0..given.size { mentions(result.moves, result.failures, grasp) == 1 }
-  claim every move in result.moves {
-    0 <= move.grasp < given.size
-      and given[move.grasp] is :found(angles, seconds)
-      and identical(move.angles, angles)
-      and identical(move.seconds, seconds)
-  }
-
-  claim every failure in result.failures {
-    0 <= failure.grasp < given.size
-      and given[failure.grasp] is :failed(reason)
-      and identical(failure.reason, reason)
-  }
-
-  claim every i in 1..result.moves.size {
-    not (result.moves[i].seconds < result.moves[i - 1].seconds)
-  }
-
-  claim every i in 1..result.moves.size {
-    (earlier, later) = (result.moves[i - 1], result.moves[i])
-    if earlier.seconds == later.seconds { earlier.grasp < later.grasp }
-  }
-
-  claim every i in 1..result.failures.size {
-    result.failures[i - 1].grasp < result.failures[i].grasp
-  }
-
-  var moves = List<Move>(), failures = List<Failure>()
-  failed = outcomes.count(outcome => outcome is :failed(_))
-  moves.reserve(outcomes.size - failed)
-  failures.reserve(failed)
-  for grasp, outcome in take outcomes {
-    invariant every i in 0..given.size { mentions(moves, failures, i) == Int(i < grasp) }
-    invariant every move in moves { move.grasp < grasp }
-    invariant every failure in failures { failure.grasp < grasp }
-    invariant every j in 0..moves.size {
-      every i in 0..j { moves[i].grasp < moves[j].grasp }
-    }
-
-    match take outcome {
-      :found(angles, seconds) => moves.push(Move { grasp, angles, seconds })
-      :failed(reason) => failures.push(Failure { grasp, reason })
-    }
-  }
-
-  moves.sort_by(move => move.seconds)
-  Plan { moves, failures }
-}

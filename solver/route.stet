@@ -71,57 +71,6 @@ pub spec fn answers(routes: [Route], failures: [RouteFailure], grasp: Int) -> In
   routes.count(route => route.grasp == grasp) + failures.count(failure => failure.grasp == grasp)
 }
 
-// Makes a plan from an outcome for each grasp.
-pub fn rank_routes(take outcomes: List<RouteOutcome>) -> RoutePlan {
-  spec given = old outcomes
-
-  proved require every i, outcome in outcomes {
-    if outcome is :found(route) { route.grasp == i }
-  }
-
-  claim result.routes.size + result.failures.size == given.size
-  claim every grasp in 0..given.size { answers(result.routes, result.failures, grasp) == 1 }
-  claim every route in result.routes {
-    0 <= route.grasp < given.size
-      and given[route.grasp] is :found(found)
-      and identical(route, found)
-  }
-
-  claim every failure in result.failures {
-    0 <= failure.grasp < given.size
-      and given[failure.grasp] is :failed(reason)
-      and identical(failure.reason, reason)
-  }
-
-  claim every i in 1..result.routes.size {
-    (earlier, later) = (result.routes[i - 1], result.routes[i])
-    not (later.seconds < earlier.seconds)
-      and (if earlier.seconds == later.seconds { earlier.grasp < later.grasp })
-  }
-
-  claim every i in 1..result.failures.size {
-    result.failures[i - 1].grasp < result.failures[i].grasp
-  }
-
-  var routes = List<Route>(), failures = List<RouteFailure>()
-  for grasp, outcome in take outcomes {
-    invariant every i in 0..given.size { answers(routes, failures, i) == Int(i < grasp) }
-    invariant every route in routes { route.grasp < grasp }
-    invariant every failure in failures { failure.grasp < grasp }
-    invariant every j in 0..routes.size {
-      every i in 0..j { routes[i].grasp < routes[j].grasp }
-    }
-
-    match take outcome {
-      :found(route) => routes.push(route)
-      :failed(reason) => failures.push(RouteFailure { grasp, reason })
-    }
-  }
-
-  routes.sort_by(route => route.seconds)
-  RoutePlan { routes, failures }
-}
-
 // The sum of the times of the first `count` legs.
 pub spec fn time_of_legs(arm: Arm, from: [F64], poses: [List<F64>], count: Int) -> F64 {
   if not (0 < count <= poses.size) { return 0.0 }
