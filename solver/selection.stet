@@ -73,8 +73,7 @@ fn Selection.new(router: Router, grasp: Int, corridor: Corridor) -> Selection {
 fn Selection.try_paths(edit self, paths: [Path]) {
   proved require every path in paths { path.fits(@router.arm) }
 
-  router = @router
-  for origin in router.origins { @try_from(origin, paths) }
+  for origin in @router.origins { @try_from(origin, paths) }
 }
 
 fn Selection.try_from(edit self, origin: Origin, paths: [Path]) {
@@ -143,8 +142,11 @@ fn Selection.try_route(edit self, origin: Origin, path: Path, unrounded: F64) ->
 
   match @memo.verdict(path) {
     :off_course => none
-    :blocked(contact) =>
-      :bowed(@memo.straight_to(path.end()) else return :approach_blocked(contact))
+    :blocked(contact) => {
+      straight = @memo.straight_to(path.end()) else return :approach_blocked(contact)
+      :bowed(straight)
+    }
+
     :clear(checked) => {
       first = checked.poses[0]
       if not can_swing(@router.arm, @router.shelf, origin.angles, first) {

@@ -63,6 +63,7 @@ pub fn go_straight(
   walk.path()
 }
 
+// What all the strides of one straight approach have in common.
 type Way { arm: read Arm, shelf: read Shelf, corridor: Corridor, resolution: F64? }
 
 // Returns a corridor that's hardly wider than a line, and that takes the hand to a point.

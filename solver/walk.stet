@@ -30,15 +30,17 @@ pub type Trial =
 pub data Leg { pose: List<F64>, station: Station, can_lengthen: Bool }
 
 // The poses are in the order that they were reached. `done` and `stride` count slices.
+//
+// `stet add` has to see that a walk ends without proving any claims. That's why the bounds are in a
+// `where`, and why `go_on` and `advance` are inline.
 pub type Walk {
   pub readonly start: End,
   pub readonly poses: List<List<F64>>,
   pub readonly station: Station,
   pub readonly done: Int,
   pub readonly stride: Int,
-}
-  claim @poses.size > 0 and 0 <= @done <= slices and 0 <= @stride <= slices - @done
-  claim @stride > 0 or @done == slices
+} where 0 <= done <= slices and 0 <= stride <= slices - done and (stride > 0 or done == slices)
+  claim @poses.size > 0
 
 pub spec fn Walk.fits(self, arm: Arm) -> Bool {
   @station.angles.size == arm.links.size and every pose in @poses { pose.size == arm.links.size }
@@ -62,7 +64,7 @@ pub fn Walk.has_arrived(self) -> Bool { @done == slices }
 
 // Takes a trial's leg, if it has one, and chooses the next stride. Returns false if the walk has
 // stalled or is blocked.
-pub fn Walk.go_on(edit self, take trial: Trial) -> Bool {
+pub inline fn Walk.go_on(edit self, take trial: Trial) -> Bool {
   match take trial {
     :taken(leg) => @advance(leg)
     :too_long if @stride > 1 => @stride /= 2
@@ -73,12 +75,12 @@ pub fn Walk.go_on(edit self, take trial: Trial) -> Bool {
   true
 }
 
-fn Walk.advance(edit self, take leg: Leg) {
+inline fn Walk.advance(edit self, take leg: Leg) {
   Leg { pose, station, can_lengthen } = take leg
   @poses.push(pose)
   @station = station
-  @done += @stride
-  @stride = min(if can_lengthen { 2 * @stride } else { @stride }, slices - @done)
+  (done, wanted) = (@done + @stride, if can_lengthen { 2 * @stride } else { @stride })
+  (@done, @stride) = (done, min(wanted, slices - done))
 }
 
 pub fn Walk.path(take self) -> Path {
