@@ -17,9 +17,9 @@ These are the rules that neither SPEC.md nor README.md gives.
 ### Both calls
 - **Refusals.** A request is refused for the first of these that's wrong: the present pose's angles, the tolerance, the resolution, the approach, the sway, each via pose in turn, a present pose that touches the shelf, and the first joint with no step. A via pose is judged as it was given, before any rounding. The present pose may be past a limit, and travel time is still measured from it.
 - **Ties.** Grasps with equal times keep their order, as failures do. Among one grasp's routes, times within a billionth of each other are a tie, which a direct swing wins, and then the earlier via pose.
-- **Independence.** A grasp's outcome doesn't depend on the other grasps, and the same request always gets the same plan.
+- **Independence.** A grasp's outcome doesn't depend on the other grasps, and the same request always gets the same plan, on any number of cores.
 - **The nearest turn.** A joint that can make a full turn takes the allowed turn that's nearest to the pose that it moves or swings from. In a route, a turn is only allowed if it keeps the whole approach within the limits, so a joint never unwinds on the way in. If the swing to the nearest turns is blocked, from the present pose or a via pose, the allowed swings with any one joint going the other way round count too.
-- **Just past a limit.** A joint may be exactly at a limit. If one that turns fully would be past it, it's also tried at that limit, with the other joints making up for it, which may use the tolerance. For a move's search from the present pose, that covers any distance. For the other searches, and for the other way round, it covers 0.01 radians plus four times the tolerances.
+- **Just past a limit.** A joint may be exactly at a limit. If one that turns fully would be past it, in a move or during an approach, it's also tried at that limit, with the other joints making up for it, which may use the tolerance. For a move's search from the present pose, that covers any distance. For a move's other searches, and for the other way round, it covers 0.01 radians plus four times the tolerances.
 - **Clearance.** An arm that's exactly the clearance away from a box is blocked, apart from rounding in the last digit.
 
 ### Moves
