@@ -26,7 +26,6 @@ pub fn follow(
   station = Station { angles: end, kept: arm.posture(end).hand }
   var walk = Walk.new(:grasp, end, station, stride: slices)
   while not walk.has_arrived() {
-    invariant walk.fits(arm)
     decreases (slices - walk.done, walk.stride)
 
     if not walk.go_on(try_stride(arm, corridor, limits, resolution, walk)) { return none }

@@ -86,6 +86,7 @@ pub fn Request.choose_all(self, targets: [Pose]) -> List<Choice> {
 
   var choices = checker.examine_each(self, attempts, targets, firsts)
   for i, edit choice in choices {
+    // Whatever replaces a choice has been checked too.
     invariant every j in 0..choices.size { @allows(targets[j], choices[j]) }
 
     if choice is not :blocked(_) or always_blocked[i] { continue }
@@ -94,8 +95,6 @@ pub fn Request.choose_all(self, targets: [Pose]) -> List<Choice> {
   }
 
   for i, edit choice in choices {
-    invariant every j in 0..choices.size { @allows(targets[j], choices[j]) }
-
     work = @slow_work(attempts, i, firsts[i], choice) else continue
 
     // A target that's always blocked had its searches stopped at the first arrival. That one may

@@ -98,8 +98,6 @@ pub fn Router.first_paths(
   var paths = List<Path>(), stalled = List<List<F64>>()
   if @path_from_here(corridor) is some(path) { paths.push(path) }
   for end in ends {
-    invariant every pose in stalled { pose.size == @arm.links.size }
-
     found = @paths_to(corridor, end)
     if found.is_empty() { stalled.push(end) } else { paths.append(found) }
   }

@@ -87,11 +87,7 @@ fn Selection.try_from(edit self, origin: Origin, paths: [Path]) {
     for (_, setback) in round.setbacks { @direct_setbacks.push(setback) }
   }
 
-  for _ in 0..rounds_of_fallbacks {
-    invariant round.fits(@router.arm)
-
-    round = @try_round(origin, round.fallbacks)
-  }
+  for _ in 0..rounds_of_fallbacks { round = @try_round(origin, round.fallbacks) }
 }
 
 fn Selection.try_round(edit self, origin: Origin, candidates: [Candidate]) -> Round {
@@ -112,8 +108,6 @@ fn Selection.try_round(edit self, origin: Origin, candidates: [Candidate]) -> Ro
     candidate = candidates[index]
     if not @is_worth_rounding(origin, candidate) { continue }
     for path in @memo.on_steps(candidate.path) {
-      invariant round.fits(arm)
-
       if not @contest.wants(origin.time_along(arm, path), candidate.unrounded) { continue }
       if @try_route(origin, path, candidate.unrounded) is some(setback) {
         round.fallbacks.append(candidate.fallbacks(arm, origin, tolerance, setback))

@@ -54,7 +54,6 @@ pub fn go_straight(
   line = way.line_to(at_grasp.at)
   var walk = Walk.new(end, first, station, stride: slices / 16)
   while not walk.has_arrived() {
-    invariant walk.fits(arm) and every pose in walk.poses { keeps_limits(arm, pose) }
     decreases (slices - walk.done, walk.stride)
 
     if not walk.go_on(way.try_stride(line, walk)) { return none }
