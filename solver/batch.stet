@@ -89,12 +89,16 @@ pub fn Request.choose_all(self, targets: [Pose]) -> List<Choice> {
     // Whatever replaces a choice has been checked too.
     invariant every j in 0..choices.size { @allows(targets[j], choices[j]) }
 
-    if choice is not :blocked(_) or always_blocked[i] { continue }
-    others = @other_arrivals(attempts, times, i, firsts[i])
-    choice = checker.first_unblocked(self, attempts, targets[i], others) else continue
-  }
+    if choice is :blocked(_) {
+      // No other arrival could change this, and nor could any slow work.
+      if always_blocked[i] { continue }
 
-  for i, edit choice in choices {
+      others = @other_arrivals(attempts, times, i, firsts[i])
+      if checker.first_unblocked(self, attempts, targets[i], others) is some(unblocked) {
+        choice = unblocked
+      }
+    }
+
     work = @slow_work(attempts, i, firsts[i], choice) else continue
 
     // A target that's always blocked had its searches stopped at the first arrival. That one may
